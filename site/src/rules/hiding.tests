@@ -1,0 +1,36 @@
+const lifted = Refuge { hides: 30, distance: 0, is_held: true }
+
+fn near(hides: Percent) -> Refuge { Refuge { hides, distance: 200 } }
+
+test "she passes a nearer sheet for one that hides more" {
+  expect next_move([lifted, near(80), Refuge { hides: 81, distance: 600 }], 0) == :run(2)
+}
+
+test "better cover is no use if it's too far, down or in a hand" {
+  better = each(
+    Refuge { hides: 100, distance: 601 },
+    Refuge { hides: 100, distance: 200, is_up: false },
+    Refuge { hides: 100, distance: 200, is_held: true },
+  )
+  expect next_move([better, lifted, near(40)], 1) == :run(2)
+  expect next_move([better, lifted], 1) == :give_up
+}
+
+test "of two equal sheets, she takes the one that she's been away from longer" {
+  recent = Refuge { hides: 100, distance: 100, last_visit: 5 }
+  fresh = Refuge { hides: 100, distance: 500, last_visit: 2 }
+  expect next_move([lifted, recent, fresh], 0) == :run(2)
+}
+
+test "a tug that leaves her hidden doesn't move her" {
+  expect next_move([Refuge { ..lifted, hides: 75 }, near(100)], 0) == :stay
+  expect next_move([Refuge { ..lifted, hides: 74 }, near(10)], 0) == :run(1)
+}
+
+test "she leaves a sheet that the wind lifts, but only for a much better one" {
+  blown = Refuge { hides: 50, distance: 0 }
+  expect next_move([blown, near(69)], 0) == :stay
+  expect next_move([blown, near(70)], 0) == :run(1)
+}
+
+expect best_refuge([]) is none
