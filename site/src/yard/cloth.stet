@@ -1,0 +1,129 @@
+// A cloth is a grid of knots joined by threads, and moves by Verlet integration: each knot coasts,
+// and is then pulled back to where its threads and pins allow.
+import ./space { Vector, mix }
+import ./wind { Wind }
+
+// Knots are numbered row by row, from the top left corner.
+pub const across = 37
+pub const down = 25
+pub const knot_count = across * down
+
+pub const tick_seconds = 1.0 / 60.0
+
+const gravity = 9.8
+
+// Soaked cloth weighs this many times as much as dry.
+const soaked_weight = 9.0
+
+pub data Knot {
+  at: Vector,
+  was: Vector,
+  normal: Vector = Vector { z: -1.0 },
+  // This goes from 0 for dry to 1 for soaked.
+  wetness: F64 = 0.0,
+}
+
+// A knot that's held in place, by a peg or a hand.
+pub data Pin { knot: Int, at: Vector }
+
+pub data Cloth { width: F64, length: F64, knots: List<Knot> }
+
+// How far across and how far down the cloth a knot is, each from 0 to 1.
+pub fn weave_position(knot: Int) -> (F64, F64) {
+  (F64(knot % across) / F64(across - 1), F64(knot / across) / F64(down - 1))
+}
+
+// `place` is given each knot's weave position.
+pub fn Cloth.new(width: F64, length: F64, place: fn(F64, F64) -> Vector) -> Cloth {
+  knots = List.filled_by(knot_count, knot => {
+    (u, v) = weave_position(knot)
+    at = place(u, v)
+    Knot { at, was: at }
+  })
+
+  Cloth { width, length, knots }
+}
+
+// Lets each knot coast for a tick. The air pushes all cloth alike, so it moves wet cloth less.
+pub fn Cloth.drift(edit self, wind: Wind) {
+  for edit knot in @knots {
+    velocity = (knot.at - knot.was) / tick_seconds
+    air = wind.velocity(knot.at) - velocity
+    head_on = air.dot(knot.normal)
+    push = knot.normal * (head_on * min(2.5 + 1.2 * head_on.abs(), 20.0)) + air * 0.7
+    acceleration = push / mix(1.0, soaked_weight, knot.wetness) - Vector { y: gravity }
+    liveliness = mix(0.995, 0.975, knot.wetness)
+    knot.was = knot.at
+    knot.at += (velocity * liveliness + acceleration * tick_seconds) * tick_seconds
+  }
+}
+
+// Brings each thread closer to its proper length.
+pub fn Cloth.tighten(edit self) {
+  (weft, warp) = @spacing()
+  bias = weft.hypot(warp)
+  for row in 0..down {
+    first = row * across
+    for start in 0..2 {
+      for knot in first + start..first + across - 1 by 2 { @pull(knot, knot + 1, weft, 1.0) }
+    }
+
+    if row == down - 1 { break }
+    for knot in first..first + across { @pull(knot, knot + across, warp, 1.0) }
+
+    // Woven cloth gives easily on the bias, which is what lets it drape.
+    for knot in first..first + across - 1 { @pull(knot, knot + across + 1, bias, 0.25) }
+    for knot in first..first + across - 1 { @pull(knot + 1, knot + across, bias, 0.25) }
+  }
+}
+
+fn Cloth.pull(edit self, a: Int, b: Int, length: F64, stiffness: F64) {
+  thread = @knots[b].at - @knots[a].at
+
+  // This is half the stretch to a first approximation, and needs no square root.
+  excess = 0.5 - length * length / (thread.dot(thread) + length * length)
+  shift = thread * (excess * stiffness)
+  @knots[a].at += shift
+  @knots[b].at -= shift
+}
+
+// Keeps every knot within its length of cloth from the pin. Threads alone would stretch like
+// rubber.
+pub fn Cloth.hang_from(edit self, pin: Pin) {
+  for index, edit knot in @knots {
+    knot.at = knot.at.tied_to(pin.at, cloth_between(index, pin.knot, @width, @length))
+  }
+}
+
+// The distance between two knots when the cloth lies flat.
+pub fn cloth_between(a: Int, b: Int, width: F64, length: F64) -> F64 {
+  x = F64(a % across - b % across) * (width / F64(across - 1))
+  y = F64(a / across - b / across) * (length / F64(down - 1))
+  (x * x + y * y).sqrt()
+}
+
+// Cloth comes to rest a little above the ground, in rumples, and doesn't slide there.
+pub fn Cloth.rest_on_grass(edit self) {
+  for index, edit knot in @knots {
+    if knot.at.y > 0.08 { continue }
+    (u, v) = weave_position(index)
+    floor = 0.04 + 0.035 * (17.0 * u + 2.0 * (9.0 * v).sin()).sin() * (11.0 * v + 3.0 * u).cos()
+    if knot.at.y < floor {
+      knot.at = Vector { ..knot.at.toward(knot.was, 0.9), y: floor }
+    }
+  }
+}
+
+pub fn Cloth.update_normals(edit self) {
+  for row in 0..down {
+    for column in 0..across {
+      along = @at(row, min(column + 1, across - 1)) - @at(row, max(column - 1, 0))
+      downward = @at(min(row + 1, down - 1), column) - @at(max(row - 1, 0), column)
+      @knots[row * across + column].normal = along.cross(downward).direction()
+    }
+  }
+}
+
+pub fn Cloth.at(self, row: Int, column: Int) -> Vector { @knots[row * across + column].at }
+
+fn Cloth.spacing(self) -> (F64, F64) { (@width / F64(across - 1), @length / F64(down - 1)) }
