@@ -27,6 +27,33 @@ pub fn Vector.tied_to(self, anchor: Vector, length: F64) -> Vector {
   if offset.dot(offset) <= length * length { self } else { anchor + offset.direction() * length }
 }
 
+// The picture is the upright plane where z is 0, and has the yard's own x and y.
+pub data Point { x: F64 = 0.0, y: F64 = 0.0 }
+pub Point is vector
+
+pub fn Point.length(self) -> F64 { (@x * @x + @y * @y).sqrt() }
+
+// Twice the area of a triangle, with a sign that says which way its corners go round.
+pub fn signed_area(a: Point, b: Point, c: Point) -> F64 {
+  (b.x - a.x) * (c.y - a.y) - (b.y - a.y) * (c.x - a.x)
+}
+
+// You see the yard as if from an upstairs window.
+pub data Eye { height: F64, distance: F64 }
+
+// How large a thing looks at this depth, where 1 is its size at the front line.
+pub fn Eye.scale(self, depth: F64) -> F64 { @distance / (@distance + depth) }
+
+pub fn Eye.project(self, at: Vector) -> Point {
+  scale = @scale(at.z)
+  Point { x: at.x * scale, y: @height + (at.y - @height) * scale }
+}
+
+pub fn Eye.unproject(self, point: Point, depth: F64) -> Vector {
+  scale = @scale(depth)
+  Vector { x: point.x / scale, y: @height + (point.y - @height) / scale, z: depth }
+}
+
 pub fn mix(from: F64, to: F64, share: F64) -> F64 { from + (to - from) * share }
 
 // Rises gently from 0 to 1 as the value goes from `from` to `to`.
@@ -37,3 +64,10 @@ pub fn ramp(value: F64, from: F64, to: F64) -> F64 {
 
 expect Vector { x: 8.0 }.tied_to(Vector {}, 2.0) == Vector { x: 2.0 }
 expect (ramp(0.0, 1.0, 3.0), ramp(2.0, 1.0, 3.0), ramp(0.0, 3.0, 1.0)) == (0.0, 0.5, 1.0)
+
+test "what's as far behind the picture as the eye is before it looks half the size" {
+  eye = Eye { height: 8.0, distance: 10.0 }
+  at = Vector { x: 3.0, y: 2.0, z: 10.0 }
+  expect eye.project(at) == Point { x: 1.5, y: 5.0 }
+  expect eye.unproject(Point { x: 1.5, y: 5.0 }, 10.0) == at
+}

@@ -1,0 +1,57 @@
+// What's in the wash, and where it hangs.
+import ./space { Eye }
+
+// The sheets went out one after another, so some start much wetter than others.
+pub table Fabric | title: Str       | drops: Int {
+  ticking        | "blue stripes"   | 2100
+  linen          | "white linen"    | 1700
+  gingham        | "red gingham"    | 700
+  daisies        | "yellow daisies" | 500
+  mint           | "mint bands"     | 1900
+  dots           | "pink dots"      | 1100
+  lavender       | "lavender check" | 2000
+}
+
+// A washing line runs between two posts, each `reach` from the middle of the yard.
+pub data Span { depth: F64, reach: F64 }
+
+// A sheet's place on a line. Its top edge is pegged from `left` to `right`.
+pub data Place { fabric: Fabric, line: Int, left: F64, right: F64, length: F64 }
+
+pub fn Place.middle(self) -> F64 { (@left + @right) / 2.0 }
+
+// Lines are listed from front to back, and the places on each from left to right.
+pub data Plan { eye: Eye, spans: List<Span>, places: List<Place> }
+
+pub const wide = Plan {
+  eye: Eye { height: 8.2, distance: 10.0 },
+  spans: [Span { depth: 0.0, reach: 3.9 }, Span { depth: 3.2, reach: 5.3 }],
+  places: [
+    Place { fabric: :ticking, line: 0, left: -3.35, right: -1.55, length: 1.72 },
+    Place { fabric: :linen, line: 0, left: -0.95, right: 0.95, length: 1.7 },
+    Place { fabric: :gingham, line: 0, left: 1.55, right: 3.25, length: 1.62 },
+    Place { fabric: :daisies, line: 1, left: -4.65, right: -2.9, length: 1.72 },
+    Place { fabric: :mint, line: 1, left: -2.2, right: -0.35, length: 1.62 },
+    Place { fabric: :dots, line: 1, left: 0.35, right: 2.2, length: 1.6 },
+    Place { fabric: :lavender, line: 1, left: 2.9, right: 4.65, length: 1.72 },
+  ],
+}
+
+// On a screen that's taller than it's wide, the same wash goes on three shorter lines.
+pub const narrow = Plan {
+  eye: Eye { height: 14.0, distance: 16.0 },
+  spans: [
+    Span { depth: 0.0, reach: 2.4 },
+    Span { depth: 3.0, reach: 2.8 },
+    Span { depth: 6.0, reach: 3.35 },
+  ],
+  places: [
+    Place { fabric: :ticking, line: 0, left: -2.1, right: -0.28, length: 1.82 },
+    Place { fabric: :linen, line: 0, left: 0.25, right: 2.1, length: 1.82 },
+    Place { fabric: :gingham, line: 1, left: -2.2, right: -0.35, length: 1.7 },
+    Place { fabric: :mint, line: 1, left: 0.35, right: 2.2, length: 1.8 },
+    Place { fabric: :daisies, line: 2, left: -3.0, right: -1.4, length: 1.78 },
+    Place { fabric: :lavender, line: 2, left: -0.8, right: 0.8, length: 1.7 },
+    Place { fabric: :dots, line: 2, left: 1.4, right: 3.0, length: 1.78 },
+  ],
+}

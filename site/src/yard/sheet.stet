@@ -1,0 +1,60 @@
+// A sheet is a cloth, the water in it, and the pegs that hold it to its line.
+import ../rules/pegs { Peg, Pegs, peg_count }
+import ./cloth { Cloth, Pin }
+import ./line { Line }
+import ./plan { Place }
+import ./space { Vector }
+import ./wind { Wind }
+
+// A sheet is pegged a little short of its width, so that it hangs in folds.
+const fullness = 1.07
+
+const dry_weight = 0.5
+
+pub data Sheet { place: Place, cloth: Cloth, pegs: Pegs = Pegs() }
+
+pub fn Sheet.new(place: Place, line: Line) -> Sheet {
+  width = (place.right - place.left) * fullness
+  fabric = Cloth(width, place.length, (u, v) => {
+    fold = 0.07 * (19.0 * u + 5.0 * place.left).sin() + 0.03 * (31.0 * u + place.left).sin()
+    line.point_at(space.mix(place.left, place.right, u)) + Vector { y: -v * place.length, z: fold }
+  })
+
+  Sheet { place, cloth: fabric }
+}
+
+pub fn Sheet.is_up(self) -> Bool { @pegs.keep_sheet_up() }
+
+// This is in kilograms.
+pub fn Sheet.weight(self) -> F64 { dry_weight }
+
+// The knot that a peg grips, and where on the line it goes.
+pub fn peg_pin(place: Place, peg: Peg, line: Line) -> Pin {
+  x = space.mix(place.left, place.right, F64(peg) / F64(peg_count - 1))
+  Pin { knot: peg * ((cloth.across - 1) / (peg_count - 1)), at: line.point_at(x) }
+}
+
+pub fn Sheet.pins(self, line: Line) -> List<Pin> {
+  var pins = List<Pin>()
+  for peg in 0..peg_count {
+    if @pegs.holds(peg) { pins.push(peg_pin(@place, peg, line)) }
+  }
+
+  pins
+}
+
+// The pegs that are left share the sheet's weight.
+pub fn Sheet.weigh_on(self, edit line: Line) {
+  pins = @pins(line)
+  for pin in pins { line.load(pin.at.x, @weight() / F64(pins.size)) }
+}
+
+pub fn Sheet.sway(edit self, line: Line, wind: Wind) {
+  pins = @pins(line)
+  @cloth.drift(wind)
+  for _ in 0..3 { @cloth.tighten() }
+  @cloth.rest_on_grass()
+  for pin in pins { @cloth.hang_from(pin) }
+  @cloth.update_normals()
+  for pin in pins { @cloth.knots[pin.knot].at = pin.at }
+}
