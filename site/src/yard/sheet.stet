@@ -1,6 +1,9 @@
 // A sheet is a cloth, the water in it, and the pegs that hold it to its line.
+import random { Rng }
 import ../rules/pegs { Peg, Pegs, peg_count }
+import ../rules/water { Water }
 import ./cloth { Cloth, Pin }
+import ./drying
 import ./line { Line }
 import ./plan { Place }
 import ./space { Vector }
@@ -9,24 +12,27 @@ import ./wind { Wind }
 // A sheet is pegged a little short of its width, so that it hangs in folds.
 const fullness = 1.07
 
-const dry_weight = 0.5
+// Weights are in kilograms.
+const dry_weight = 0.8
+const drop_weight = 0.0012
 
-pub data Sheet { place: Place, cloth: Cloth, pegs: Pegs = Pegs() }
+pub data Sheet { place: Place, cloth: Cloth, water: Water, pegs: Pegs = Pegs() }
 
 pub fn Sheet.new(place: Place, line: Line) -> Sheet {
   width = (place.right - place.left) * fullness
-  fabric = Cloth(width, place.length, (u, v) => {
+  var fabric = Cloth(width, place.length, (u, v) => {
     fold = 0.07 * (19.0 * u + 5.0 * place.left).sin() + 0.03 * (31.0 * u + place.left).sin()
     line.point_at(space.mix(place.left, place.right, u)) + Vector { y: -v * place.length, z: fold }
   })
 
-  Sheet { place, cloth: fabric }
+  soaked = drying.soak(place.fabric.drops)
+  drying.dampen(edit fabric, soaked, 1.0)
+  Sheet { place, cloth: fabric, water: soaked }
 }
 
 pub fn Sheet.is_up(self) -> Bool { @pegs.keep_sheet_up() }
 
-// This is in kilograms.
-pub fn Sheet.weight(self) -> F64 { dry_weight }
+pub fn Sheet.weight(self) -> F64 { dry_weight + drop_weight * F64(@water.in_cloth()) }
 
 // The knot that a peg grips, and where on the line it goes.
 pub fn peg_pin(place: Place, peg: Peg, line: Line) -> Pin {
@@ -57,4 +63,11 @@ pub fn Sheet.sway(edit self, line: Line, wind: Wind) {
   for pin in pins { @cloth.hang_from(pin) }
   @cloth.update_normals()
   for pin in pins { @cloth.knots[pin.knot].at = pin.at }
+}
+
+// Dries the sheet for a tick, and returns the places from which drops fell.
+pub fn Sheet.dry(edit self, wind: Wind, edit rng: Rng) -> List<Vector> {
+  drying.evaporate(edit @water, if @is_up() { wind.gust(@place.middle()) } else { 0.0 }, edit rng)
+  drying.dampen(edit @cloth, @water, 0.04)
+  drying.seep(edit @water, @cloth, edit rng)
 }

@@ -1,14 +1,29 @@
 // The whole yard, which moves on one tick at a time.
+import random { Rng }
+import ../rules/water { Tally }
 import ./cloth { tick_seconds }
 import ./line { Line }
 import ./plan { Plan }
+import ./rain { Drip, Rain }
 import ./sheet { Sheet }
 import ./wind { Wind }
 
-pub data Yard { plan: Plan, lines: List<Line>, sheets: List<Sheet>, wind: Wind = Wind {} }
+pub data Yard {
+  plan: Plan,
+  lines: List<Line>,
+  sheets: List<Sheet>,
+  wind: Wind = Wind {},
+  rain: Rain = Rain {},
+  rng: Rng,
+}
 
-pub fn Yard.new(plan: Plan) -> Yard {
-  var yard = Yard { plan, lines: plan.spans.map(span => Line(span)), sheets: [] }
+pub fn Yard.new(plan: Plan, seed: Int) -> Yard {
+  var yard = Yard {
+    plan,
+    lines: plan.spans.map(span => Line(span)),
+    sheets: [],
+    rng: random.new(seed),
+  }
 
   // The wash is hung once to find how the lines sag, and again so that it starts at rest on them.
   yard.hang_out()
@@ -24,7 +39,21 @@ fn Yard.hang_out(edit self) {
 pub fn Yard.tick(edit self) {
   @wind.time += tick_seconds
   @bend_lines()
-  for edit sheet in @sheets { sheet.sway(@lines[sheet.place.line], @wind) }
+  @rain.tick()
+  for edit sheet in @sheets {
+    sheet.sway(@lines[sheet.place.line], @wind)
+    for at in sheet.dry(@wind, edit @rng) { @rain.drips.push(Drip { at }) }
+  }
+}
+
+pub fn Yard.tally(self) -> Tally {
+  claim result.in_cloth == @sheets.sum(sheet => sheet.water.patches.sum())
+  claim result.fallen == @sheets.sum(sheet => sheet.water.fallen)
+  claim result.evaporated == @sheets.sum(sheet => sheet.water.evaporated)
+
+  var tally = Tally()
+  for sheet in @sheets { tally.add(sheet.water) }
+  tally
 }
 
 fn Yard.bend_lines(edit self) {

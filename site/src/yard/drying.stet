@@ -1,0 +1,108 @@
+// How quickly water moves. Where a drop may go is up to rules/water.stet.
+import random { Rng }
+import ../rules/water { Patch, Water, columns, patch_count, rows }
+import ./cloth { Cloth, tick_seconds }
+import ./space { Vector, mix }
+
+// A patch with this many drops looks and acts soaked.
+const soaked_drops = 13.0
+
+// The fibers of a patch hold on to this many drops, which only wringing or the air can take.
+const bound_drops = 2
+
+// Spreads drops over a cloth as if it had hung for a while, so that the fewer there are, the more
+// of its top and sides is dry.
+pub fn soak(drops: Int) -> Water {
+  var amounts = List.filled(patch_count, u8(0))
+  var levels = List.filled_by(patch_count, patch => head_start(patch))
+  for _ in 0..drops {
+    lowest = levels.min() else panic("a cloth has patches")
+    patch = levels.find(lowest) else panic("the lowest level is one of them")
+    amounts[patch] += 1
+    levels[patch] += 1.0
+  }
+
+  Water(patch => amounts[patch])
+}
+
+// How many drops drier than the middle of the hem a patch starts.
+fn head_start(patch: Int) -> F64 {
+  outward = (F64(patch % columns) + 0.5) / F64(columns) * 2.0 - 1.0
+  2.0 * F64(rows - 1 - patch / columns) + 16.0 * outward.abs().powi(3)
+}
+
+// Lets water run down for a tick, and returns the places from which drops fell.
+pub fn seep(edit held: Water, fabric: Cloth, edit rng: Rng) -> List<Vector> {
+  heights =
+    List.filled_by(patch_count, patch => (1000.0 * middle_of(patch, fabric).y).to_int_clamped())
+  var fallen = List<Vector>()
+  for patch in 0..patch_count {
+    loose = F64(max(held.patches[patch] - bound_drops, 0))
+    if happens(0.004 * loose * loose + 0.02 * loose, edit rng)
+        and held.seep(patch, heights) is :dripped {
+      fallen.push(bottom_of(patch, fabric, edit rng))
+    }
+  }
+
+  fallen
+}
+
+// A damp spot dries fastest at its edges, and in a wind.
+pub fn evaporate(edit held: Water, gust: F64, edit rng: Rng) {
+  for patch in 0..patch_count {
+    exposure = F64(1 + 3 * dry_sides(patch, held))
+    if happens(0.006 * exposure * (1.0 + 8.0 * gust), edit rng) { held.evaporate(patch) }
+  }
+}
+
+fn dry_sides(patch: Patch, held: Water) -> Int {
+  (row, column) = (patch / columns, patch % columns)
+  sides = [(row - 1, column), (row + 1, column), (row, column - 1), (row, column + 1)]
+  sides.count(
+    ((y, x)) => not (0 <= y < rows and 0 <= x < columns) or held.patches[y * columns + x] == 0
+  )
+}
+
+fn happens(times_a_second: F64, edit rng: Rng) -> Bool {
+  rng.float() < times_a_second * tick_seconds
+}
+
+// Moves each knot's wetness a share of the way toward that of the patches around it.
+pub fn dampen(edit fabric: Cloth, held: Water, share: F64) {
+  for index, edit knot in fabric.knots {
+    (u, v) = cloth.weave_position(index)
+    knot.wetness = mix(knot.wetness, min(drops_around(u, v, held) / soaked_drops, 1.0), share)
+  }
+}
+
+fn drops_around(u: F64, v: F64, held: Water) -> F64 {
+  (column, rightward) = between_patches(u, columns)
+  (row, downward) = between_patches(v, rows)
+  first = row * columns + column
+  upper = mix(F64(held.patches[first]), F64(held.patches[first + 1]), rightward)
+  lower = mix(F64(held.patches[first + columns]), F64(held.patches[first + columns + 1]), rightward)
+  mix(upper, lower, downward)
+}
+
+// Returns the patch whose middle comes before a weave position, and how far it is to the next.
+fn between_patches(position: F64, count: Int) -> (Int, F64) {
+  along = position * F64(count) - 0.5
+  before = along.to_int_clamped(0, count - 2)
+  (before, (along - F64(before)).clamp(0.0, 1.0))
+}
+
+const knots_across_patch = (cloth.across - 1) / columns
+const knots_down_patch = (cloth.down - 1) / rows
+
+fn middle_of(patch: Int, fabric: Cloth) -> Vector {
+  (row, column) = (patch / columns * knots_down_patch, patch % columns * knots_across_patch)
+  fabric.at(row, column).toward(fabric.at(row + knots_down_patch, column + knots_across_patch), 0.5)
+}
+
+// The lower end of one of a patch's threads, chosen at random.
+fn bottom_of(patch: Patch, fabric: Cloth, edit rng: Rng) -> Vector {
+  row = patch / columns * knots_down_patch
+  column = patch % columns * knots_across_patch + rng.below(knots_across_patch + 1)
+  (a, b) = (fabric.at(row, column), fabric.at(row + knots_down_patch, column))
+  if a.y < b.y { a } else { b }
+}
