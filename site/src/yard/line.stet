@@ -14,7 +14,7 @@ const weight_per_meter = 0.25
 // This is the inertia of one segment, and includes its share of the washing.
 const inertia = 0.2
 
-pub type Line { pub readonly span: Span, nodes: List<Node> }
+pub type Line { span: Span, nodes: List<Node> }
 
 data Node { sag: F64 = 0.0, speed: F64 = 0.0, load: F64 = 0.0 }
 
@@ -44,6 +44,14 @@ pub fn Line.tick(edit self) {
 pub fn Line.point_at(self, x: F64) -> Vector {
   (node, share) = @segment_at(x)
   Vector { x, y: post_height - mix(@nodes[node].sag, @nodes[node + 1].sag, share), z: @span.depth }
+}
+
+// The line from post to post.
+pub fn Line.points(self) -> List<Vector> {
+  List.filled_by(
+    segments + 1,
+    node => @point_at(mix(-@span.reach, @span.reach, F64(node) / F64(segments))),
+  )
 }
 
 // Returns the node to the left of x, and how far x is toward the next one.

@@ -1,11 +1,13 @@
 // The whole yard, which moves on one tick at a time.
 import random { Rng }
+import ../rules/pegs { Peg, peg_count }
 import ../rules/water { Tally }
 import ./cloth { tick_seconds }
 import ./line { Line }
 import ./plan { Plan }
 import ./rain { Drip, Rain }
-import ./sheet { Sheet }
+import ./sheet { Sheet, peg_pin }
+import ./space { Vector }
 import ./wind { Wind }
 
 pub data Yard {
@@ -16,6 +18,9 @@ pub data Yard {
   rain: Rain = Rain {},
   rng: Rng,
 }
+
+// A place on a line where a peg goes, whether or not it's there now.
+pub data PegSpot { sheet: Int, peg: Peg, at: Vector, holds: Bool }
 
 pub fn Yard.new(plan: Plan, seed: Int) -> Yard {
   var yard = Yard {
@@ -59,4 +64,16 @@ pub fn Yard.tally(self) -> Tally {
 fn Yard.bend_lines(edit self) {
   for sheet in @sheets { sheet.weigh_on(edit @lines[sheet.place.line]) }
   for edit line in @lines { line.tick() }
+}
+
+pub fn Yard.peg_spots(self) -> List<PegSpot> {
+  var spots = List<PegSpot>()
+  for index, sheet in @sheets {
+    for peg in 0..peg_count {
+      at = peg_pin(sheet.place, peg, @lines[sheet.place.line]).at
+      spots.push(PegSpot { sheet: index, peg, at, holds: sheet.pegs.holds(peg) })
+    }
+  }
+
+  spots
 }

@@ -1,0 +1,53 @@
+// The page's one way in to the yard. This module runs as Wasm, and the yard stays inside it.
+import ./picture/raster { Sprite }
+import ./picture/shading
+import ./picture/texture { Texture }
+import ./picture/viewport { Viewport }
+import ./yard/plan { Plan }
+import ./yard/rain { Rain }
+import ./yard/space { Vector }
+import ./yard/wind { Wind }
+import ./yard/yard { PegSpot, Yard }
+
+// Cloth is soft anyway, so on a large canvas it's drawn at this zoom and then enlarged.
+const finest_zoom = 170.0
+
+pub unique type Engine { yard: Yard, textures: List<Texture> }
+
+// All that's needed to paint one frame.
+pub data Scene {
+  lines: List<List<Vector>>,
+  sheets: List<SheetPicture>,
+  pegs: List<PegSpot>,
+  rain: Rain,
+  wind: Wind,
+}
+
+pub data SheetPicture { line: Int, sprite: Sprite, enlargement: F64 }
+
+export fn start(layout: Plan, seed: Int) -> Engine {
+  Engine { yard: Yard(layout, seed), textures: layout.places.map(place => Texture(place.fabric)) }
+}
+
+export fn advance(edit engine: Engine, wind_strength: F64, ticks: Int) {
+  engine.yard.wind.strength = wind_strength
+  for _ in 0..ticks { engine.yard.tick() }
+}
+
+export fn scene_of(engine: Engine, fitted: Viewport) -> Scene {
+  enlargement = max(fitted.zoom / finest_zoom, 1.0)
+  coarse = fitted.scaled(1.0 / enlargement)
+  var sheets = List<SheetPicture>()
+  for index, sheet in engine.yard.sheets {
+    sprite = shading.sprite_of(sheet.cloth, engine.textures[index], coarse)
+    sheets.push(SheetPicture { line: sheet.place.line, sprite, enlargement })
+  }
+
+  Scene {
+    lines: engine.yard.lines.map(line => line.points()),
+    sheets,
+    pegs: engine.yard.peg_spots(),
+    rain: engine.yard.rain,
+    wind: engine.yard.wind,
+  }
+}

@@ -1,0 +1,54 @@
+// The posts, lines, sheets and pegs.
+import browser
+import ../engine { SheetPicture }
+import ../yard/line { post_height }
+import ../yard/space { Vector }
+import ../yard/yard { PegSpot }
+import ./pen { Pen }
+
+pub fn paint_line(pen: Pen, rope: [Vector]) {
+  for end in [rope[0], rope[rope.size - 1]] { pen.at(Vector { ..end, y: 0.0 }, () => post(pen)) }
+  points = rope.map(at => pen.viewport.pixel(at)).map(pixel => (pixel.x, pixel.y))
+  meter = pen.viewport.meter(rope[0].z)
+  pen.stroke("#6f5b45", 0.018 * meter, points)
+  pen.stroke("#f1e4c6", 0.009 * meter, points)
+}
+
+fn post(pen: Pen) {
+  top = post_height + 0.1
+  pen.stroke("rgb(30 70 50 / 0.2)", 0.07, [(0.0, 0.0), (0.8, 0.5)])
+  pen.stroke("#7c5a3c", 0.085, [(0.0, 0.02), (0.0, top)])
+  pen.stroke("#ab8358", 0.036, [(-0.018, 0.02), (-0.018, top)])
+  for turn in [-0.025, 0.0, 0.025] {
+    pen.stroke("#f1e4c6", 0.013, [
+      (-0.044, post_height + turn),
+      (0.044, post_height + turn - 0.012),
+    ])
+  }
+}
+
+// Pixels can't be blended straight onto a canvas, so they go by way of a spare one.
+pub fn paint_sheet(pen: Pen, spare: CanvasRenderingContext2D, sheet: SheetPicture) {
+  sprite = sheet.sprite
+  if spare.canvas.width < sprite.width { spare.canvas.width = sprite.width }
+  if spare.canvas.height < sprite.height { spare.canvas.height = sprite.height }
+  spare.put_image_data(
+    ImageData(Uint8ClampedArray(sprite.pixels), sprite.width, sprite.height),
+    0,
+    0,
+  )
+  pen.context.scale(sheet.enlargement, sheet.enlargement)
+  (width, height) = (sprite.width, sprite.height)
+  pen.context.draw_image(spare.canvas, 0, 0, width, height, sprite.left, sprite.top, width, height)
+  pen.context.reset_transform()
+}
+
+pub fn paint_peg(pen: Pen, spot: PegSpot) {
+  pen.at(spot.at, () => {
+    pen.context.rotate(0.16 * (7.0 * spot.at.x).sin())
+    pen.stroke("#8a5f33", 0.044, [(0.0, -0.06), (0.0, 0.065)])
+    pen.stroke("#ecc184", 0.031, [(0.0, -0.06), (0.0, 0.065)])
+    pen.stroke("#8a5f33", 0.007, [(0.0, -0.07), (0.0, 0.075)])
+    pen.stroke("#77808a", 0.013, [(-0.018, 0.008), (0.018, 0.008)])
+  })
+}

@@ -1,0 +1,55 @@
+// Fits the picture of the yard to a canvas.
+import ../yard/line { post_height }
+import ../yard/plan { Plan }
+import ../yard/space { Eye, Point, Vector }
+
+// At least this much grass and sky always shows, in meters.
+const foreground = 0.6
+const headroom = 1.15
+const beside_posts = 0.16
+
+// `zoom` is in pixels to the meter, and `origin` is the pixel at the foot of the front line's
+// middle.
+pub data Viewport { eye: Eye, width: F64, height: F64, zoom: F64, origin: Point }
+
+pub fn Viewport.new(plan: Plan, width: F64, height: F64) -> Viewport {
+  back = plan.spans[plan.spans.size - 1]
+  corner = plan.eye.project(Vector { x: back.reach, y: post_height, z: back.depth })
+  needed_height = foreground + corner.y + headroom
+  zoom = min(width / (2.0 * (corner.x + beside_posts)), height / needed_height)
+  spare = height - zoom * needed_height
+  origin = Point { x: width / 2.0, y: height - zoom * foreground - 0.25 * spare }
+  Viewport { eye: plan.eye, width, height, zoom, origin }
+}
+
+pub fn Viewport.pixel(self, at: Vector) -> Point {
+  point = @eye.project(at)
+  Point { x: @origin.x + point.x * @zoom, y: @origin.y - point.y * @zoom }
+}
+
+pub fn Viewport.point_at(self, pixel: Point) -> Point {
+  Point { x: pixel.x - @origin.x, y: @origin.y - pixel.y } / @zoom
+}
+
+// The number of pixels in a meter at this depth.
+pub fn Viewport.meter(self, depth: F64) -> F64 { @zoom * @eye.scale(depth) }
+
+pub fn Viewport.scaled(self, factor: F64) -> Viewport {
+  Viewport {
+    eye: @eye,
+    width: @width * factor,
+    height: @height * factor,
+    zoom: @zoom * factor,
+    origin: @origin * factor,
+  }
+}
+
+test "every post fits, whatever the canvas" {
+  layout = each(plan.wide, plan.narrow)
+  fitted = Viewport(layout, each(320.0, 1440.0), each(300.0, 900.0))
+  for span in layout.spans {
+    top = fitted.pixel(Vector { x: -span.reach, y: post_height, z: span.depth })
+    foot = fitted.pixel(Vector { x: span.reach, z: span.depth })
+    expect top.x > 0.0 and top.y > 0.0 and foot.x < fitted.width and foot.y < fitted.height
+  }
+}
