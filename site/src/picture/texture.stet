@@ -1,75 +1,107 @@
-// The print on each fabric, worked out once and then looked up for every pixel.
+// How each fabric looks. All of it is worked out beforehand, so that a pixel takes two lookups: one
+// for the thread that it shows, and one for that thread's color at its wetness and in its light.
 import ../yard/plan { Fabric }
 import ../yard/space { ramp }
-import ./color { Color, hex, to_byte }
+import ./color { Color, Pixel, hex }
+import ./raster { Surface, nearest }
 
-const side = 448
+const side = 512
+const dye_steps = 17
+const wet_steps = 48
+const light_steps = 96
 
-// `thirst` varies from thread to thread, which gives a wet patch its ragged edge.
-pub data Texel { red: u8, green: u8, blue: u8, thirst: u8 }
-
-pub type Texture { texels: List<Texel> }
-
-pub fn Texture.new(fabric: Fabric) -> Texture {
-  texels = List.filled_by(side * side, index => {
-    (column, row) = (index % side, index / side)
-    (u, v) = (F64(column) / F64(side - 1), F64(row) / F64(side - 1))
-    weave = 1.0 - 0.016 * scatter(column) - 0.016 * scatter(row + side)
-    dyed = print(fabric, u, v) * (weave * stitching(u, v))
-    Texel {
-      red: to_byte(dyed.red),
-      green: to_byte(dyed.green),
-      blue: to_byte(dyed.blue),
-      thirst: to_byte(
-        0.55 * streaks(26.0 * u + 1.5 * v)
-          + 0.35 * streaks(70.0 * u - 2.0 * v + 99.0)
-          + 0.1 * scatter(column)
-      ),
-    }
-  })
-
-  Texture { texels }
-}
-
-pub fn Texture.at(self, u: F64, v: F64) -> Texel {
-  column = (u * F64(side)).to_int_clamped(0, side - 1)
-  @texels[(v * F64(side)).to_int_clamped(0, side - 1) * side + column]
-}
-
-pub fn Texel.color(self) -> Color {
-  Color { red: F64(@red), green: F64(@green), blue: F64(@blue) } * (1.0 / 255.0)
-}
+// The most steps by which a thread's own thirst and shine can change its color.
+const most_thirst = 6
+const most_shine = 8
 
 const white = hex(0xfffdf7)
+const shadow = Color { red: 0.5, green: 0.56, blue: 0.72 }
+const sunlight = Color { red: 1.1, green: 1.07, blue: 1.02 }
+const soaked_tint = Color { red: 0.82, green: 0.87, blue: 0.93 }
 
-fn print(fabric: Fabric, u: F64, v: F64) -> Color {
-  match fabric {
-    :ticking =>
-      white.toward(hex(0x7fa9d8), 0.85 * stripe(u, 9.0, 0.3) + 0.5 * stripe(u + 0.5, 9.0, 0.06))
-    :linen => white.toward(
-      hex(0x8fb0cc),
-      band(v, 0.86, 0.008) + band(v, 0.93, 0.008) + band(v, 0.895, 0.018) * stripe(u, 36.0, 0.5),
-    )
-    :gingham => white.toward(hex(0xe8705f), 0.36 * (stripe(u, 13.0, 0.5) + stripe(v, 12.0, 0.5)))
-    :daisies => daisy(u, v)
-    :mint => hex(0xbfe6d2).toward(
-      white,
-      band(v, 0.14, 0.06) + band(v, 0.21, 0.02) + band(v, 0.79, 0.02) + band(v, 0.86, 0.06),
-    )
-    :dots => {
-      (x, y) = in_repeat(u, v, 9.0)
-      hex(0xf9c3cb).toward(white, ramp(x.hypot(y), 0.19, 0.14))
+// `thirst` varies from thread to thread, which gives a wet patch its ragged edge.
+data Thread { dye: u8, thirst: u8, shine: u8 }
+
+pub type Texture { threads: List<Thread>, colors: List<Pixel> }
+
+pub fn Texture.new(fabric: Fabric) -> Texture {
+  var colors = List<Pixel>()
+  for dye in 0..dye_steps {
+    for wet in 0..wet_steps {
+      wetness = F64(wet - most_thirst) / F64(wet_steps - 1 - most_thirst)
+      damp = dampened(dyed(fabric, F64(dye) / F64(dye_steps - 1)), wetness)
+      for light in 0..light_steps {
+        colors.push(damp.under(shadow.toward(sunlight, F64(light) / F64(light_steps - 1))).pixel())
+      }
     }
-    :lavender =>
-      hex(0xd6cbf2).toward(white, 0.8 * max(stripe(u + 0.1, 5.0, 0.06), stripe(v + 0.1, 5.0, 0.06)))
+  }
+
+  Texture {
+    threads: List.filled_by(side * side, index => thread_of(fabric, index % side, index / side)),
+    colors,
   }
 }
 
-fn daisy(u: F64, v: F64) -> Color {
+// All but the surface's depth have to be from 0 to 1.
+pub inline fn Texture.pixel(self, surface: Surface) -> Pixel {
+  thread = @threads[step(surface.v, side) * side + step(surface.u, side)]
+  wet = step(surface.wetness, wet_steps - most_thirst) + thread.thirst
+  light = step(surface.light, light_steps - most_shine) + thread.shine
+  @colors[(Int(thread.dye) * wet_steps + wet) * light_steps + light]
+}
+
+inline fn step(share: F64, steps: Int) -> Int { nearest(share * F64(steps - 1)) }
+
+// Water deepens the dye and darkens the cloth: at once at its tide line, and then gradually.
+fn dampened(dry: Color, wetness: F64) -> Color {
+  soaked = dry.toward(dry.under(dry), 0.55).under(soaked_tint)
+  dry.toward(soaked, 0.4 * ramp(wetness, 0.0, 0.08) + 0.6 * max(wetness, 0.0))
+}
+
+fn thread_of(fabric: Fabric, column: Int, row: Int) -> Thread {
+  (u, v) = (F64(column) / F64(side - 1), F64(row) / F64(side - 1))
+  thirst = 0.6 * streaks(26.0 * u + 1.5 * v) + 0.4 * streaks(70.0 * u - 2.0 * v + 99.0)
+  shine = 1.0 - 0.2 * scatter(column) - 0.2 * scatter(row + side) - 0.6 * stitching(u, v)
+  Thread {
+    dye: u8(step(print(fabric, u, v), dye_steps)),
+    thirst: u8(step(thirst, most_thirst + 1)),
+    shine: u8(step(shine, most_shine + 1)),
+  }
+}
+
+fn dyed(fabric: Fabric, dye: F64) -> Color {
+  match fabric {
+    :ticking => white.toward(hex(0x86b0de), dye)
+    :linen => white.toward(hex(0x8fb0cc), dye)
+    :gingham => white.toward(hex(0xee9385), dye)
+    :mint => white.toward(hex(0xbfe6d2), dye)
+    :dots => white.toward(hex(0xf9c3cb), dye)
+    :lavender => white.toward(hex(0xd9cff4), dye)
+    :daisies =>
+      hex(0xeea13c).toward(white, ramp(dye, 0.0, 0.5)).toward(hex(0xfbe08a), ramp(dye, 0.5, 1.0))
+  }
+}
+
+// How much dye there is at a place on the cloth, from 0 to 1.
+fn print(fabric: Fabric, u: F64, v: F64) -> F64 {
+  match fabric {
+    :ticking => stripe(u, 9.0, 0.3) + 0.6 * stripe(u + 0.5, 9.0, 0.06)
+    :linen => band((v - 0.895).abs(), 0.035, 0.008) + band(v, 0.895, 0.018) * stripe(u, 36.0, 0.5)
+    :gingham => (stripe(u, 13.0, 0.5) + stripe(v, 12.0, 0.5)) / 2.0
+    :mint => 1.0 - band((v - 0.5).abs(), 0.36, 0.06) - band((v - 0.5).abs(), 0.29, 0.02)
+    :lavender => 1.0 - 0.8 * max(stripe(u + 0.1, 5.0, 0.06), stripe(v + 0.1, 5.0, 0.06))
+    :dots => {
+      (x, y) = in_repeat(u, v, 9.0)
+      ramp(x.hypot(y), 0.14, 0.19)
+    }
+    :daisies => daisy(u, v)
+  }
+}
+
+fn daisy(u: F64, v: F64) -> F64 {
   (x, y) = in_repeat(u, v, 6.0)
   petal = 0.15 + 0.12 * (3.0 * y.atan2(x)).cos().abs()
-  flower = hex(0xfbe08a).toward(white, ramp(x.hypot(y), petal + 0.02, petal - 0.02))
-  flower.toward(hex(0xeea13c), ramp(x.hypot(y), 0.09, 0.06))
+  (ramp(x.hypot(y), 0.06, 0.09) + ramp(x.hypot(y), petal - 0.02, petal + 0.02)) / 2.0
 }
 
 // The offset from the middle of a motif that repeats like bricks.
@@ -89,7 +121,7 @@ fn band(position: F64, middle: F64, width: F64) -> F64 {
 // The hem is folded double, so it's a little darker.
 fn stitching(u: F64, v: F64) -> F64 {
   inward = min(min(u, 1.0 - u), min(v, 1.0 - v))
-  1.0 - 0.03 * ramp(inward, 0.022, 0.016) - 0.05 * band(inward, 0.02, 0.003)
+  max(0.6 * ramp(inward, 0.022, 0.016), band(inward, 0.02, 0.005))
 }
 
 fn streaks(position: F64) -> F64 {
@@ -106,5 +138,12 @@ fn fraction(number: F64) -> F64 { number - number.floor() }
 
 test "the ticking is blue on its stripes, and white between them" {
   ticking = Texture(:ticking)
-  expect ticking.at(4.0 / 9.0, 0.5).red < 160 and ticking.at(4.3 / 9.0, 0.5).red > 240
+  expect u8.wrap(ticking.pixel(Surface { u: 4.0 / 9.0, v: 0.5, light: 0.85 })) < 160
+  expect u8.wrap(ticking.pixel(Surface { u: 4.3 / 9.0, v: 0.5, light: 0.85 })) > 240
+}
+
+test "every thread has a color" {
+  expect Texture(Fabric.all[each(0..7)]).threads.all(
+    thread => thread.dye < dye_steps and thread.thirst <= most_thirst and thread.shine <= most_shine
+  )
 }
