@@ -23,7 +23,7 @@ pub data Scene {
   wind: Wind,
 }
 
-pub data SheetPicture { line: Int, sprite: Sprite, enlargement: F64 }
+pub data SheetPicture { line: Int, sprite: Sprite, enlargement: F64, outline: List<Vector> }
 
 export fn start(layout: Plan, seed: Int) -> Engine {
   Engine { yard: Yard(layout, seed), textures: layout.places.map(place => Texture(place.fabric)) }
@@ -40,7 +40,12 @@ export fn scene_of(engine: Engine, fitted: Viewport) -> Scene {
   var sheets = List<SheetPicture>()
   for index, sheet in engine.yard.sheets {
     sprite = shading.sprite_of(sheet.cloth, engine.textures[index], coarse)
-    sheets.push(SheetPicture { line: sheet.place.line, sprite, enlargement })
+    sheets.push(SheetPicture {
+      line: sheet.place.line,
+      sprite,
+      enlargement,
+      outline: sheet.cloth.outline(),
+    })
   }
 
   Scene {

@@ -3,16 +3,32 @@ import browser
 import ../engine { Scene }
 import ../picture/viewport { Viewport }
 import ../yard/plan { Plan }
+import ../yard/space { Vector }
+import ./garden
 import ./pen { Pen }
+import ./sky
 import ./washing
+import ./weather
 
 // A painter suits one plan, and one size of canvas.
-pub type Painter { pub readonly pen: Pen, spares: List<CanvasRenderingContext2D> }
+pub type Painter {
+  pub readonly pen: Pen,
+  layout: Plan,
+  backdrop: HTMLCanvasElement,
+  horizon: F64,
+  spares: List<CanvasRenderingContext2D>,
+}
 
 pub fn Painter.new(context: CanvasRenderingContext2D, layout: Plan) -> Painter {
   fitted = Viewport(layout, F64(context.canvas.width), F64(context.canvas.height))
+  fence_depth = layout.spans[layout.spans.size - 1].depth + 2.3
+  backdrop = spare_canvas(context.canvas.width, context.canvas.height)
+  garden.paint_garden(Pen { context: backdrop, viewport: fitted }, fence_depth)
   Painter {
     pen: Pen { context, viewport: fitted },
+    layout,
+    backdrop: backdrop.canvas,
+    horizon: fitted.pixel(Vector { z: fence_depth }).y,
     spares: layout.places.map(_ => spare_canvas(1, 1)),
   }
 }
@@ -25,14 +41,23 @@ fn spare_canvas(width: Int, height: Int) -> CanvasRenderingContext2D {
 }
 
 pub fn Painter.paint(self, scene: Scene) {
-  @pen.context.clear_rect(0, 0, @pen.viewport.width, @pen.viewport.height)
+  sky.paint_sky(@pen, @horizon, scene.wind)
+  @pen.context.draw_image(@backdrop, 0, 0)
+  for sheet in scene.sheets { weather.paint_shadow(@pen, sheet.outline) }
+  weather.paint_puddles(@pen, scene.rain)
   for line in reverse 0..scene.lines.size { @paint_row(scene, line) }
+  weather.paint_long_grass(@pen, scene.wind)
+  weather.paint_thistledown(@pen, scene.wind)
 }
 
 fn Painter.paint_row(self, scene: Scene, line: Int) {
   washing.paint_line(@pen, scene.lines[line])
   for index, sheet in scene.sheets {
     if sheet.line == line { washing.paint_sheet(@pen, @spares[index], sheet) }
+  }
+
+  for drip in scene.rain.drips {
+    if @layout.nearest_line(drip.at.z) == line { weather.paint_drip(@pen, drip) }
   }
 
   for spot in scene.pegs {

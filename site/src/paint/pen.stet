@@ -42,6 +42,11 @@ pub fn Pen.stroke(self, color: Str, width: F64, points: [(F64, F64)]) {
   @context.stroke()
 }
 
+pub fn Pen.box(self, color: Str, x: F64, y: F64, width: F64, height: F64) {
+  @context.fill_style = color
+  @context.fill_rect(x, y, width, height)
+}
+
 pub fn Pen.shape(self, color: Str, points: [(F64, F64)]) {
   @context.fill_style = color
   @trace(points)

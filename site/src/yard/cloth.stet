@@ -126,4 +126,12 @@ pub fn Cloth.update_normals(edit self) {
 
 pub fn Cloth.at(self, row: Int, column: Int) -> Vector { @knots[row * across + column].at }
 
+// The knots along all four hems, in order.
+pub fn Cloth.outline(self) -> List<Vector> {
+  List.filled_by(across, column => @at(0, column))
+    + List.filled_by(down, row => @at(row, across - 1))
+    + List.filled_by(across, column => @at(down - 1, across - 1 - column))
+    + List.filled_by(down, row => @at(down - 1 - row, 0))
+}
+
 fn Cloth.spacing(self) -> (F64, F64) { (@width / F64(across - 1), @length / F64(down - 1)) }

@@ -23,6 +23,11 @@ pub fn Place.middle(self) -> F64 { (@left + @right) / 2.0 }
 // Lines are listed from front to back, and the places on each from left to right.
 pub data Plan { eye: Eye, spans: List<Span>, places: List<Place> }
 
+pub fn Plan.nearest_line(self, depth: F64) -> Int {
+  List.filled_by(@spans.size, line => line).min_by(line => (@spans[line].depth - depth).abs())
+    else panic("a yard has lines")
+}
+
 pub const wide = Plan {
   eye: Eye { height: 8.2, distance: 10.0 },
   spans: [Span { depth: 0.0, reach: 3.9 }, Span { depth: 3.2, reach: 5.3 }],

@@ -54,6 +54,11 @@ pub fn Eye.unproject(self, point: Point, depth: F64) -> Vector {
   Vector { x: point.x / scale, y: @height + (point.y - @height) / scale, z: depth }
 }
 
+// The place on the grass that shows at a point below the horizon.
+pub fn Eye.ground_at(self, point: Point) -> Vector {
+  @unproject(point, @distance * point.y / (@height - point.y))
+}
+
 pub fn mix(from: F64, to: F64, share: F64) -> F64 { from + (to - from) * share }
 
 // Rises gently from 0 to 1 as the value goes from `from` to `to`.
@@ -70,4 +75,5 @@ test "what's as far behind the picture as the eye is before it looks half the si
   at = Vector { x: 3.0, y: 2.0, z: 10.0 }
   expect eye.project(at) == Point { x: 1.5, y: 5.0 }
   expect eye.unproject(Point { x: 1.5, y: 5.0 }, 10.0) == at
+  expect eye.ground_at(Point { x: 1.5, y: 4.0 }) == Vector { ..at, y: 0.0 }
 }

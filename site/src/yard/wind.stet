@@ -3,8 +3,14 @@ import ./space { Vector, ramp }
 
 const top_speed = 7.0
 
-// `strength` goes from 0 for still air to 1 for a gale, and `time` is in seconds.
-pub data Wind { strength: F64 = 0.0, time: F64 = 0.0 }
+// `strength` goes from 0 for still air to 1 for a gale, and `time` is in seconds. `traveled` adds
+// up the strength over time, for whatever drifts.
+pub data Wind { strength: F64 = 0.0, time: F64 = 0.0, traveled: F64 = 0.0 }
+
+pub fn Wind.blow(edit self, seconds: F64) {
+  @time += seconds
+  @traveled += @strength * seconds
+}
 
 // How hard it's blowing at this distance along the yard, from 0 to about 1.
 pub fn Wind.gust(self, x: F64) -> F64 {

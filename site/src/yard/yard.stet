@@ -42,7 +42,7 @@ fn Yard.hang_out(edit self) {
 }
 
 pub fn Yard.tick(edit self) {
-  @wind.time += tick_seconds
+  @wind.blow(tick_seconds)
   @bend_lines()
   @rain.tick()
   for edit sheet in @sheets {
