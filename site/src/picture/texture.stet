@@ -17,7 +17,7 @@ const most_shine = 8
 const white = hex(0xfffdf7)
 const shadow = Color { red: 0.5, green: 0.56, blue: 0.72 }
 const sunlight = Color { red: 1.1, green: 1.07, blue: 1.02 }
-const soaked_tint = Color { red: 0.82, green: 0.87, blue: 0.93 }
+const soaked_tint = Color { red: 0.74, green: 0.81, blue: 0.89 }
 
 // `thirst` varies from thread to thread, which gives a wet patch its ragged edge.
 data Thread { dye: u8, thirst: u8, shine: u8 }
@@ -55,7 +55,7 @@ inline fn step(share: F64, steps: Int) -> Int { nearest(share * F64(steps - 1)) 
 // Water deepens the dye and darkens the cloth: at once at its tide line, and then gradually.
 fn dampened(dry: Color, wetness: F64) -> Color {
   soaked = dry.toward(dry.under(dry), 0.55).under(soaked_tint)
-  dry.toward(soaked, 0.4 * ramp(wetness, 0.0, 0.08) + 0.6 * max(wetness, 0.0))
+  dry.toward(soaked, 0.5 * ramp(wetness, 0.03, 0.11) + 0.5 * max(wetness, 0.0))
 }
 
 fn thread_of(fabric: Fabric, column: Int, row: Int) -> Thread {

@@ -68,6 +68,9 @@ pub fn Cloth.tighten(edit self) {
       for knot in first + start..first + across - 1 by 2 { @pull(knot, knot + 1, weft, 1.0) }
     }
 
+    // A little stiffness rounds the folds.
+    for knot in first..first + across - 3 { @pull(knot, knot + 3, 3.0 * weft, 0.12) }
+
     if row == down - 1 { break }
     for knot in first..first + across { @pull(knot, knot + across, warp, 1.0) }
 

@@ -3,12 +3,12 @@ import ./cloth { tick_seconds }
 import ./plan { Span }
 import ./space { Vector, mix }
 
-pub const post_height = 2.38
+pub const post_height = 2.3
 
 const segments = 24
 
 // Weights and the tension are in kilograms.
-const tension = 62.0
+const tension = 50.0
 const weight_per_meter = 0.25
 
 // This is the inertia of one segment, and includes its share of the washing.
@@ -70,7 +70,7 @@ test "a line sags as a loaded string should" {
   }
 
   // Its own weight w adds w L² / 8T in the middle, and a weight W there adds W L / 4T.
-  sag = 0.25 * 64.0 / (8.0 * 62.0) + weight * 8.0 / (4.0 * 62.0)
+  sag = 0.25 * 64.0 / (8.0 * 50.0) + weight * 8.0 / (4.0 * 50.0)
   expect line.point_at(0.0).y.is_near(post_height - sag, 0.001)
   expect line.point_at(4.0).y == post_height
 }

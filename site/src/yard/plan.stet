@@ -30,15 +30,15 @@ pub fn Plan.nearest_line(self, depth: F64) -> Int {
 
 pub const wide = Plan {
   eye: Eye { height: 8.2, distance: 10.0 },
-  spans: [Span { depth: 0.0, reach: 3.9 }, Span { depth: 3.2, reach: 5.3 }],
+  spans: [Span { depth: 0.0, reach: 4.0 }, Span { depth: 3.4, reach: 5.7 }],
   places: [
-    Place { fabric: :ticking, line: 0, left: -3.35, right: -1.55, length: 1.72 },
-    Place { fabric: :linen, line: 0, left: -0.95, right: 0.95, length: 1.7 },
-    Place { fabric: :gingham, line: 0, left: 1.55, right: 3.25, length: 1.62 },
-    Place { fabric: :daisies, line: 1, left: -4.65, right: -2.9, length: 1.72 },
-    Place { fabric: :mint, line: 1, left: -2.2, right: -0.35, length: 1.62 },
-    Place { fabric: :dots, line: 1, left: 0.35, right: 2.2, length: 1.6 },
-    Place { fabric: :lavender, line: 1, left: 2.9, right: 4.65, length: 1.72 },
+    Place { fabric: :ticking, line: 0, left: -3.55, right: -1.55, length: 1.92 },
+    Place { fabric: :linen, line: 0, left: -1.05, right: 1.05, length: 1.82 },
+    Place { fabric: :gingham, line: 0, left: 1.55, right: 3.45, length: 1.88 },
+    Place { fabric: :daisies, line: 1, left: -4.9, right: -2.9, length: 1.88 },
+    Place { fabric: :mint, line: 1, left: -2.35, right: -0.28, length: 1.7 },
+    Place { fabric: :dots, line: 1, left: 0.28, right: 2.35, length: 1.68 },
+    Place { fabric: :lavender, line: 1, left: 2.9, right: 4.9, length: 1.86 },
   ],
 }
 
@@ -51,12 +51,12 @@ pub const narrow = Plan {
     Span { depth: 6.0, reach: 3.35 },
   ],
   places: [
-    Place { fabric: :ticking, line: 0, left: -2.1, right: -0.28, length: 1.82 },
-    Place { fabric: :linen, line: 0, left: 0.25, right: 2.1, length: 1.82 },
-    Place { fabric: :gingham, line: 1, left: -2.2, right: -0.35, length: 1.7 },
-    Place { fabric: :mint, line: 1, left: 0.35, right: 2.2, length: 1.8 },
-    Place { fabric: :daisies, line: 2, left: -3.0, right: -1.4, length: 1.78 },
-    Place { fabric: :lavender, line: 2, left: -0.8, right: 0.8, length: 1.7 },
-    Place { fabric: :dots, line: 2, left: 1.4, right: 3.0, length: 1.78 },
+    Place { fabric: :ticking, line: 0, left: -2.1, right: -0.28, length: 1.88 },
+    Place { fabric: :linen, line: 0, left: 0.25, right: 2.1, length: 1.88 },
+    Place { fabric: :gingham, line: 1, left: -2.2, right: -0.35, length: 1.76 },
+    Place { fabric: :mint, line: 1, left: 0.35, right: 2.2, length: 1.86 },
+    Place { fabric: :daisies, line: 2, left: -3.0, right: -1.4, length: 1.84 },
+    Place { fabric: :lavender, line: 2, left: -0.8, right: 0.8, length: 1.76 },
+    Place { fabric: :dots, line: 2, left: 1.4, right: 3.0, length: 1.84 },
   ],
 }

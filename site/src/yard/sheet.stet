@@ -10,7 +10,7 @@ import ./space { Vector }
 import ./wind { Wind }
 
 // A sheet is pegged a little short of its width, so that it hangs in folds.
-const fullness = 1.07
+const fullness = 1.1
 
 // Weights are in kilograms.
 const dry_weight = 0.8
