@@ -12,6 +12,9 @@ pub const tick_seconds = 1.0 / 60.0
 
 const gravity = 9.8
 
+// A peg that's put back snatches the cloth up in one tick, which would otherwise fling it.
+const top_speed = 4.0
+
 // Soaked cloth weighs this many times as much as dry.
 const soaked_weight = 9.0
 
@@ -47,7 +50,7 @@ pub fn Cloth.new(width: F64, length: F64, place: fn(F64, F64) -> Vector) -> Clot
 // Lets each knot coast for a tick. The air pushes all cloth alike, so it moves wet cloth less.
 pub fn Cloth.drift(edit self, wind: Wind) {
   for edit knot in @knots {
-    velocity = (knot.at - knot.was) / tick_seconds
+    velocity = ((knot.at - knot.was) / tick_seconds).tied_to(Vector {}, top_speed)
     air = wind.velocity(knot.at) - velocity
     head_on = air.dot(knot.normal)
     push = knot.normal * (head_on * min(2.5 + 1.2 * head_on.abs(), 20.0)) + air * 0.7
@@ -55,6 +58,13 @@ pub fn Cloth.drift(edit self, wind: Wind) {
     liveliness = mix(0.995, 0.975, knot.wetness)
     knot.was = knot.at
     knot.at += (velocity * liveliness + acceleration * tick_seconds) * tick_seconds
+  }
+}
+
+// Tips a loose cloth toward you, so that it lands spread out and not in a line.
+pub fn Cloth.topple(edit self) {
+  for edit knot in @knots {
+    if knot.at.y > 0.3 { knot.at.z -= 3.0 * knot.at.y * tick_seconds * tick_seconds }
   }
 }
 

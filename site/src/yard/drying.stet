@@ -47,6 +47,20 @@ pub fn seep(edit held: Water, fabric: Cloth, edit rng: Rng) -> List<Vector> {
   fallen
 }
 
+// Squeezes the cloth for a tick, and returns the places from which drops fell.
+pub fn wring(edit held: Water, fabric: Cloth, tightness: F64, edit rng: Rng) -> List<Vector> {
+  var fallen = List<Vector>()
+  for patch in 0..patch_count {
+    if happens(0.55 * tightness.powi(3) * F64(held.patches[patch] + 1), edit rng)
+        and held.squeeze(patch) {
+      // The water runs down the outside of the twist, and leaves near its end.
+      fallen.push(bottom_of(patch_count - 1 - rng.below(4 * columns), fabric, edit rng))
+    }
+  }
+
+  fallen
+}
+
 // A damp spot dries fastest at its edges, and in a wind.
 pub fn evaporate(edit held: Water, gust: F64, edit rng: Rng) {
   for patch in 0..patch_count {

@@ -4,8 +4,10 @@ import ../rules/pegs { Peg, Pegs, peg_count }
 import ../rules/water { Water }
 import ./cloth { Cloth, Pin }
 import ./drying
+import ./hand { Grasp }
 import ./line { Line }
 import ./plan { Place }
+import ./rain { Drip }
 import ./space { Vector }
 import ./wind { Wind }
 
@@ -55,19 +57,30 @@ pub fn Sheet.weigh_on(self, edit line: Line) {
   for pin in pins { line.load(pin.at.x, @weight() / F64(pins.size)) }
 }
 
-pub fn Sheet.sway(edit self, line: Line, wind: Wind) {
+// Moves the cloth on by a tick. `grasp` is your hand, if that's on this sheet.
+pub fn Sheet.sway(edit self, line: Line, wind: Wind, edit grasp: Grasp?) {
   pins = @pins(line)
   @cloth.drift(wind)
+  if not @is_up() { @cloth.topple() }
   for _ in 0..3 { @cloth.tighten() }
+  if edit grasp is some(held) { held.work(edit @cloth, pins) }
   @cloth.rest_on_grass()
   for pin in pins { @cloth.hang_from(pin) }
   @cloth.update_normals()
   for pin in pins { @cloth.knots[pin.knot].at = pin.at }
 }
 
-// Dries the sheet for a tick, and returns the places from which drops fell.
-pub fn Sheet.dry(edit self, wind: Wind, edit rng: Rng) -> List<Vector> {
+// Dries the sheet for a tick, and returns the drops that fell.
+pub fn Sheet.dry(edit self, wind: Wind, grasp: Grasp?, edit rng: Rng) -> List<Drip> {
   drying.evaporate(edit @water, if @is_up() { wind.gust(@place.middle()) } else { 0.0 }, edit rng)
   drying.dampen(edit @cloth, @water, 0.04)
-  drying.seep(edit @water, @cloth, edit rng)
+  var drips = drying.seep(edit @water, @cloth, edit rng).map(at => Drip { at })
+  if grasp is some(:wring(tightness)) {
+    for at in drying.wring(edit @water, @cloth, tightness, edit rng) {
+      spray = Vector { x: rng.normal(), y: rng.normal() - 2.0, z: rng.normal() - 0.5 }
+      drips.push(Drip { at, velocity: spray * 0.17 })
+    }
+  }
+
+  drips
 }

@@ -33,6 +33,13 @@ pub Point is vector
 
 pub fn Point.length(self) -> F64 { (@x * @x + @y * @y).sqrt() }
 
+pub fn Point.distance_to_segment(self, from: Point, to: Point) -> F64 {
+  (along, offset) = (to - from, self - from)
+  share =
+    (offset.x * along.x + offset.y * along.y) / (along.x * along.x + along.y * along.y + 1e-12)
+  (offset - along * share.clamp(0.0, 1.0)).length()
+}
+
 // Twice the area of a triangle, with a sign that says which way its corners go round.
 pub fn signed_area(a: Point, b: Point, c: Point) -> F64 {
   (b.x - a.x) * (c.y - a.y) - (b.y - a.y) * (c.x - a.x)

@@ -3,11 +3,12 @@ import random { Rng }
 import ../rules/pegs { Peg, peg_count }
 import ../rules/water { Tally }
 import ./cloth { tick_seconds }
+import ./hand { Grasp, Grip }
 import ./line { Line }
 import ./plan { Plan }
-import ./rain { Drip, Rain }
+import ./rain { Rain }
 import ./sheet { Sheet, peg_pin }
-import ./space { Vector }
+import ./space { Point, Vector }
 import ./wind { Wind }
 
 pub data Yard {
@@ -16,8 +17,13 @@ pub data Yard {
   sheets: List<Sheet>,
   wind: Wind = Wind {},
   rain: Rain = Rain {},
+  grip: Grip? = none,
+  sweep: Sweep? = none,
   rng: Rng,
 }
+
+// A drag that began on a peg.
+pub data Sweep { from: Point, puts_back: Bool }
 
 // A place on a line where a peg goes, whether or not it's there now.
 pub data PegSpot { sheet: Int, peg: Peg, at: Vector, holds: Bool }
@@ -45,10 +51,25 @@ pub fn Yard.tick(edit self) {
   @wind.blow(tick_seconds)
   @bend_lines()
   @rain.tick()
-  for edit sheet in @sheets {
-    sheet.sway(@lines[sheet.place.line], @wind)
-    for at in sheet.dry(@wind, edit @rng) { @rain.drips.push(Drip { at }) }
-  }
+  @tire_grip()
+  for index in 0..@sheets.size { @tick_sheet(index) }
+}
+
+fn Yard.tick_sheet(edit self, index: Int) {
+  edit sheet = @sheets[index]
+  var grasp: Grasp? = if @grip?.sheet == index { copy @grip?.grasp } else { none }
+  sheet.sway(@lines[sheet.place.line], @wind, edit grasp)
+  @rain.drips.extend(sheet.dry(@wind, grasp, edit @rng))
+  if edit @grip is some(grip) and grasp is some(moved) { grip.grasp = moved }
+}
+
+// A grip ends when its time is up, or when there's no peg left to wring against.
+fn Yard.tire_grip(edit self) {
+  grip = @grip else return
+  seconds_left = grip.seconds_left.map(seconds => seconds - tick_seconds)
+  is_slack = grip.grasp is :wring(_) and not @sheets[grip.sheet].is_up()
+  is_over = seconds_left is some(seconds) and seconds <= 0.0
+  @grip = if is_slack or is_over { none } else { Grip { ..grip, seconds_left } }
 }
 
 pub fn Yard.tally(self) -> Tally {
@@ -63,6 +84,12 @@ pub fn Yard.tally(self) -> Tally {
 
 fn Yard.bend_lines(edit self) {
   for sheet in @sheets { sheet.weigh_on(edit @lines[sheet.place.line]) }
+  if @grip is some(grip) and grip.grasp is :tug(held, goal) and @sheets[grip.sheet].is_up() {
+    // What the cloth can't give to a tug, the line does.
+    place = @sheets[grip.sheet].place
+    @lines[place.line].load(place.middle(), (8.0 * (held.at.y - goal.y)).clamp(-3.0, 5.0))
+  }
+
   for edit line in @lines { line.tick() }
 }
 

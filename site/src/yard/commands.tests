@@ -1,0 +1,58 @@
+import ./helpers { one_sheet, run }
+
+const middle = Point { x: 0.0, y: 1.0 }
+
+fn peg_point(world: Yard, peg: Int) -> Point { world.plan.eye.project(world.peg_spots()[peg].at) }
+
+fn holding(world: Yard) -> List<Bool> { world.peg_spots().map(spot => spot.holds) }
+
+test "a tugged sheet follows the pointer, and swings back when it's let go" {
+  var world = one_sheet()
+  aside = Point { x: 1.5, y: 1.2 }
+  expect target_at(world, aside) is none
+  obey(edit world, :press(Point { x: 1.0, y: 0.4 }, :tug))
+  obey(edit world, :drag(aside))
+  run(edit world, 2)
+  expect target_at(world, aside) is some(:cloth(0, _))
+  obey(edit world, :release)
+  run(edit world, 3)
+  expect target_at(world, aside) is none
+}
+
+test "no tug is hard enough to take a sheet off its pegs" {
+  var world = one_sheet()
+  obey(edit world, :press(middle, :tug))
+  obey(edit world, :drag(Point { x: each(-900.0, 900.0), y: each(-900.0, 900.0) }))
+  run(edit world, 1)
+  for peg, spot in world.peg_spots() {
+    expect spot.holds and world.sheets[0].cloth.at(0, 12 * peg) == spot.at
+  }
+}
+
+test "wringing sheds most of the water in three seconds, and then lets go" {
+  var world = one_sheet()
+  obey(edit world, :wring(0))
+  run(edit world, 4)
+  expect world.tally().fallen > 1700 / 2
+  expect world.grip is none
+}
+
+test "a sheet on the grass can't be wrung" {
+  var world = one_sheet()
+  obey(edit world, :wring(0))
+  for peg in 0..4 { obey(edit world, :toggle_peg(0, peg)) }
+  world.tick()
+  expect world.grip is none
+}
+
+test "one quick sweep pulls every peg that it passes, and going back doesn't undo it" {
+  var world = one_sheet()
+  obey(edit world, :press(peg_point(world, 0), each(Tool.tug, Tool.wring)))
+  obey(edit world, :drag(peg_point(world, 2)))
+  obey(edit world, :drag(peg_point(world, 0)))
+  obey(edit world, :release)
+  obey(edit world, :drag(peg_point(world, 3)))
+  expect holding(world) == [false, false, false, true]
+  obey(edit world, :press(peg_point(world, 1), :tug))
+  expect holding(world) == [false, true, false, true]
+}
