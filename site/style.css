@@ -2,12 +2,19 @@
 
 @palette { color: #35648f }
 
+:root {
+  --font-heading: "Iowan Old Style", Palatino, Georgia, serif;
+  --paper: #fbf7ec;
+  --ink: #1f3a52;
+}
+
 body { margin: 0; }
 
 main {
   display: grid;
   grid-template: minmax(14rem, 1fr) auto / minmax(0, 1fr);
   height: 100dvh;
+  color: var(--ink);
 }
 
 .yard {
@@ -21,4 +28,71 @@ canvas {
   width: 100%;
   height: 100%;
   touch-action: none;
+}
+
+.cursor-peg { cursor: pointer; }
+.cursor-cloth { cursor: grab; }
+.cursor-holding { cursor: grabbing; }
+
+/* The title and the ledger float over the sky, and let the pointer through to the yard. */
+.masthead {
+  position: absolute;
+  inset: 0 0 auto;
+  display: flex;
+  align-items: start;
+  justify-content: space-between;
+  gap: 0.5rem 1rem;
+  padding: 1rem 1.5rem;
+  pointer-events: none;
+  user-select: none;
+}
+
+.masthead h1 {
+  margin: 0;
+  font: italic 600 clamp(1.4rem, 2.8vw, 2.5rem) / 1.1 var(--font-heading);
+}
+
+.masthead hgroup p { margin: 0.25rem 0 0; color: inherit; }
+
+.ledger {
+  flex: none;
+  width: 17.5rem;
+  padding: 0.6rem 0.9rem;
+  border-radius: 12px;
+  background: rgb(255 252 244 / 0.85);
+}
+
+.ledger h2 { margin: 0; font: italic 0.95rem var(--font-heading); }
+.ledger dl { display: grid; grid-template-columns: 1fr 1fr auto; gap: 0; margin: 0; }
+.ledger dl div { display: flex; flex-direction: column-reverse; }
+.ledger dt { font-size: 0.8rem; color: var(--drop-color); }
+.ledger dd { margin: 0; font-size: 1.1rem; font-weight: 600; line-height: 1.1; font-variant-numeric: tabular-nums; }
+
+.shares { display: flex; height: 6px; margin: 0.4rem 0 0.5rem; border-radius: 3px; overflow: hidden; }
+.shares span { background: var(--drop-color); }
+
+.in-cloth { --drop-color: #2f6ba8; }
+.fallen { --drop-color: #3b7a48; }
+.evaporated { --drop-color: #9c6114; }
+
+.controls {
+  display: flex;
+  flex-wrap: wrap;
+  align-items: center;
+  justify-content: space-between;
+  gap: 0.5rem 1.5rem;
+  padding: 0.6rem 1.5rem;
+  background: var(--paper);
+}
+
+.wind { display: flex; align-items: center; gap: 0.5rem; }
+.wind input { width: 8rem; }
+.wind span { width: 4rem; }
+
+/* The words keep one height whatever they say, or the yard would be resized under your hand. */
+.words { flex: 1; display: grid; align-content: center; height: 2.75rem; text-align: center; }
+.words p { margin: 0; line-height: 1.25; }
+
+@media (width < 75rem) {
+  .words { flex-basis: 100%; order: -1; }
 }

@@ -1,15 +1,25 @@
-import test_tabs { css, open_tab, wait }
+import test_tabs { css, wait }
+import ./helpers { color_of, counts, is_grass, open_yard }
 
 with test_tabs
 
-test "the white linen hangs between a blue sky and a green lawn" {
-  tab = open_tab("/")
-  tab.resize(800, 600)
-  wait(200ms)
-  linen = tab.color_at(css("canvas"), 400.0, 420.0)
-  expect linen.r > 130 and linen.b > 170
-  sky = tab.color_at(css("canvas"), 400.0, 2.0)
+test "the linen hangs above the lawn, darker at its wet hem than at its dry corner" {
+  tab = open_yard()
+  wait(1s)
+  sky = tab.color_at(css("canvas"), 5.0, 2.0)
   expect sky.b > sky.g > sky.r
-  lawn = tab.color_at(css("canvas"), 400.0, 595.0)
-  expect lawn.g > lawn.r + 30 and lawn.g > lawn.b + 30
+  expect is_grass(color_of(tab, 0.0, -0.4))
+  expect color_of(tab, -0.93, 1.85).r > color_of(tab, 0.0, 0.7).r + 30 > 150
+}
+
+test "the ledger always adds up to ten thousand, and a gale evaporates more than still air" {
+  tab = open_yard()
+  expect tab.is_visible("10,000 drops of water")
+  expect tab.texts(css(".ledger dt")) == ["in cloth", "fallen", "evaporated"]
+  always(() => counts(tab).sum() == 10_000, () => wait(2s))
+  still = counts(tab)
+  expect still[0] > 9000 and still[1] > 0 and still[2] > 0 and tab.is_visible("Still")
+  tab.type("Wind", "100")
+  always(() => counts(tab).sum() == 10_000, () => wait(2s))
+  expect counts(tab)[2] > 4 * still[2] and tab.is_visible("A gale")
 }

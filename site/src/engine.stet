@@ -3,9 +3,11 @@ import ./picture/raster { Sprite }
 import ./picture/shading
 import ./picture/texture { Texture }
 import ./picture/viewport { Viewport }
+import ./report { Report, report_on }
+import ./yard/commands { Command, Target }
 import ./yard/plan { Plan }
 import ./yard/rain { Rain }
-import ./yard/space { Vector }
+import ./yard/space { Point, Vector }
 import ./yard/wind { Wind }
 import ./yard/yard { PegSpot, Yard }
 
@@ -29,9 +31,20 @@ export fn start(layout: Plan, seed: Int) -> Engine {
   Engine { yard: Yard(layout, seed), textures: layout.places.map(place => Texture(place.fabric)) }
 }
 
-export fn advance(edit engine: Engine, wind_strength: F64, ticks: Int) {
+export fn advance(
+  edit engine: Engine,
+  orders: List<Command>,
+  wind_strength: F64,
+  ticks: Int,
+) -> Report {
+  for order in orders { commands.obey(edit engine.yard, order) }
   engine.yard.wind.strength = wind_strength
   for _ in 0..ticks { engine.yard.tick() }
+  report_on(engine.yard)
+}
+
+export fn target_at(engine: Engine, point: Point) -> Target? {
+  commands.target_at(engine.yard, point)
 }
 
 export fn scene_of(engine: Engine, fitted: Viewport) -> Scene {

@@ -2,24 +2,51 @@
 import browser
 import ./engine
 import ./paint/painter { Painter }
+import ./play
+import ./pointer
 import ./yard/cloth { tick_seconds }
-import ./yard/plan
+import ./yard/commands { Target }
+import ./yard/plan { Plan }
 
 // A slow machine gets a slower yard, and not ever longer frames. A hidden tab gets no frames at
 // all.
 const most_ticks_a_frame = 4.0
 
+type Cursor = plain | peg | cloth | holding
+
+// What the mouse is over.
+var hovered: Target? = none
+
+table cursor_for(is_down: Bool, target: Target?) -> Cursor {
+  _     | some(:peg(_, _))   => :peg
+  true  | _                  => :holding
+  false | some(:cloth(_, _)) => :cloth
+  false | none               => :plain
+}
+
 pub view Stage() {
+  var layout = plan_for(Window.size())
+
   <canvas
     role="img"
     aria-label="A yard of sheets on washing lines"
-    on.mount={await animate(element)}
+    class="cursor-{cursor_for(pointer.is_down, @hovered).name}"
+    on.mount={await animate(element, @layout)}
+    on.pointerdown={pointer.press(event, @layout)}
+    on.pointermove={pointer.move(event, @layout)}
+    on.pointerup={pointer.lift(event)}
+    on.pointercancel={pointer.lift(event)}
+    on.pointerleave={pointer.leave()}
   ></canvas>
 }
 
-fn animate(canvas: HTMLCanvasElement) {
+fn plan_for(size: (Int, Int)) -> Plan {
+  (width, height) = size
+  if 5 * width < 4 * height { plan.narrow } else { plan.wide }
+}
+
+fn animate(canvas: HTMLCanvasElement, take layout: Plan) {
   context = canvas.get_context("2d") else return
-  layout = if canvas.client_width < canvas.client_height { plan.narrow } else { plan.wide }
   var world = engine.start(layout, Random.below(1_000_000))
   var artist = Painter(context, layout)
   var last_frame = await Window.next_frame()
@@ -32,10 +59,12 @@ fn animate(canvas: HTMLCanvasElement) {
     // Rounding keeps a 60 Hz screen at one tick a frame, though its frames come a little unevenly.
     ticks = ticks_due.round_half_ceiling()
     ticks_due -= ticks
-    engine.advance(edit world, 0.35, ticks.to_int_clamped())
+    wind = F64(play.wind_percent) / 100.0
+    play.publish(engine.advance(edit world, play.take_commands(), wind, ticks.to_int_clamped()))
+    @hovered = if pointer.hover is some(point) { engine.target_at(world, point) } else { none }
 
     if fit(canvas) { artist = Painter(context, layout) } else if ticks == 0.0 { continue }
-    artist.paint(engine.scene_of(world, artist.pen.viewport))
+    artist.paint(engine.scene_of(world, artist.pen.viewport), @hovered)
   }
 }
 

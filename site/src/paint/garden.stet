@@ -13,7 +13,7 @@ pub fn paint_garden(pen: Pen, fence_depth: F64) {
     hills(pen, reach, "#9cc39d", 1.32, 2.9)
     tree(pen, -1.5, 0.5, edit rng)
     tree(pen, 6.9, 1.05, edit rng)
-    tree(pen, -7.4, 0.75, edit rng)
+    tree(pen, -7.4, 0.55, edit rng)
     cottage(pen, 1.2)
     tree(pen, 2.45, 0.42, edit rng)
     hedge(pen, reach, edit rng)

@@ -2,6 +2,7 @@
 import browser
 import ../engine { Scene }
 import ../picture/viewport { Viewport }
+import ../yard/commands { Target }
 import ../yard/plan { Plan }
 import ../yard/space { Vector }
 import ./garden
@@ -40,17 +41,17 @@ fn spare_canvas(width: Int, height: Int) -> CanvasRenderingContext2D {
   canvas.get_context("2d") else panic("a new canvas has a 2D context")
 }
 
-pub fn Painter.paint(self, scene: Scene) {
+pub fn Painter.paint(self, scene: Scene, hovered: Target?) {
   sky.paint_sky(@pen, @horizon, scene.wind)
   @pen.context.draw_image(@backdrop, 0, 0)
   for sheet in scene.sheets { weather.paint_shadow(@pen, sheet.outline) }
   weather.paint_puddles(@pen, scene.rain)
-  for line in reverse 0..scene.lines.size { @paint_row(scene, line) }
+  for line in reverse 0..scene.lines.size { @paint_row(scene, line, hovered) }
   weather.paint_long_grass(@pen, scene.wind)
   weather.paint_thistledown(@pen, scene.wind)
 }
 
-fn Painter.paint_row(self, scene: Scene, line: Int) {
+fn Painter.paint_row(self, scene: Scene, line: Int, hovered: Target?) {
   washing.paint_line(@pen, scene.lines[line])
   for index, sheet in scene.sheets {
     if sheet.line == line { washing.paint_sheet(@pen, @spares[index], sheet) }
@@ -61,6 +62,8 @@ fn Painter.paint_row(self, scene: Scene, line: Int) {
   }
 
   for spot in scene.pegs {
-    if scene.sheets[spot.sheet].line == line { washing.paint_peg(@pen, spot) }
+    if scene.sheets[spot.sheet].line == line {
+      washing.paint_peg(@pen, spot, hovered == some(:peg(spot.sheet, spot.peg)))
+    }
   }
 }

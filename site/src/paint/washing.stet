@@ -43,12 +43,25 @@ pub fn paint_sheet(pen: Pen, spare: CanvasRenderingContext2D, sheet: SheetPictur
   pen.context.reset_transform()
 }
 
-pub fn paint_peg(pen: Pen, spot: PegSpot) {
+pub fn paint_peg(pen: Pen, spot: PegSpot, is_hovered: Bool) {
   pen.at(spot.at, () => {
-    pen.context.rotate(0.16 * (7.0 * spot.at.x).sin())
-    pen.stroke("#8a5f33", 0.044, [(0.0, -0.06), (0.0, 0.065)])
-    pen.stroke("#ecc184", 0.031, [(0.0, -0.06), (0.0, 0.065)])
-    pen.stroke("#8a5f33", 0.007, [(0.0, -0.07), (0.0, 0.075)])
-    pen.stroke("#77808a", 0.013, [(-0.018, 0.008), (0.018, 0.008)])
+    if is_hovered { pen.disc("rgb(255 250 215 / 0.55)", 0.0, 0.0, 0.13) }
+    if spot.holds { peg(pen, 0.16 * (7.0 * spot.at.x).sin()) } else { ring(pen) }
   })
+}
+
+fn peg(pen: Pen, tilt: F64) {
+  pen.context.rotate(tilt)
+  pen.stroke("#8a5f33", 0.044, [(0.0, -0.06), (0.0, 0.065)])
+  pen.stroke("#ecc184", 0.031, [(0.0, -0.06), (0.0, 0.065)])
+  pen.stroke("#8a5f33", 0.007, [(0.0, -0.07), (0.0, 0.075)])
+  pen.stroke("#77808a", 0.013, [(-0.018, 0.008), (0.018, 0.008)])
+}
+
+// A ring marks where a peg can be put back.
+fn ring(pen: Pen) {
+  pen.disc("rgb(31 58 82 / 0.35)", 0.0, 0.0, 0.05)
+  pen.context.stroke_style = "#fffbe8"
+  pen.context.line_width = 0.014
+  pen.context.stroke()
 }

@@ -1,0 +1,46 @@
+// The bar below the yard.
+import icons { Icon }
+import ./play
+import ./yard/hand { Tool }
+
+table advice(tool: Tool) -> Str {
+  :tug   => "Drag a sheet to lift it. Click a peg to pull it, or its ring to put it back."
+  :wring => "Press and hold a hanging sheet to wring it out."
+}
+
+table wind_name(percent: Int) -> Str {
+  0       => "Still"
+  1..=24  => "A breath"
+  25..=54 => "Breezy"
+  55..=84 => "Blustery"
+  else    => "A gale"
+}
+
+pub view Controls() {
+  <footer class="controls">
+    <div class="segmented" role="group" aria-label="Your hands">
+      <ToolButton tool={:tug}><Icon name={icons.hand}/>"Tug"</ToolButton>
+      <ToolButton tool={:wring}><Icon name={icons.droplets}/>"Wring"</ToolButton>
+    </div>
+    <div class="wind">
+      <Icon name={icons.wind}/>
+      <input
+        type="range"
+        min="0"
+        max="100"
+        step="5"
+        aria-label="Wind"
+        value={play.wind_percent}
+        on.input={play.set_wind(value)}
+      />
+      <span>{wind_name(play.wind_percent)}</span>
+    </div>
+    <div class="words">
+      <p class="muted">{advice(play.tool)}</p>
+    </div>
+  </footer>
+}
+
+view ToolButton(tool: Tool, children: view()) {
+  <button aria-pressed={play.tool == tool} on.click={play.choose_tool(tool)}>children()</button>
+}

@@ -1,0 +1,39 @@
+import test_tabs { BrowserTab, TestColor, css, open_blank_tab, wait }
+import ./picture/viewport { Viewport }
+import ./yard/plan
+import ./yard/space { Point, Vector }
+
+// Every frame has to be painted, so the window is small and the frames are few.
+pub fn open_yard(wind: Int = 0) -> BrowserTab {
+  tab = open_blank_tab()
+  tab.add_touch_screen()
+  tab.resize(800, 560)
+  tab.set_frame_rate(15)
+  tab.visit("/")
+  tab.type("Wind", "{wind}")
+  wait(200ms)
+  tab
+}
+
+pub fn pixel_of(tab: BrowserTab, at: Vector) -> Point {
+  box = tab.bounding_box(css("canvas"))
+  Viewport(plan.wide, box.width, box.height).pixel(at)
+}
+
+// x and y are in meters, at the front line.
+pub fn point_to(tab: BrowserTab, x: F64, y: F64) {
+  pixel = pixel_of(tab, Vector { x, y })
+  tab.point_at(css("canvas"), pixel.x, pixel.y)
+}
+
+pub fn color_of(tab: BrowserTab, x: F64, y: F64) -> TestColor {
+  pixel = pixel_of(tab, Vector { x, y })
+  tab.color_at(css("canvas"), pixel.x, pixel.y)
+}
+
+pub fn is_grass(color: TestColor) -> Bool { color.g > color.r + 15 and color.g > color.b + 30 }
+
+// The drops in cloth, fallen and evaporated, as the page shows them.
+pub fn counts(tab: BrowserTab) -> List<Int> {
+  tab.texts(css(".ledger dd")).map(text => text.replace(",", "").to_int() else panic("not a count"))
+}

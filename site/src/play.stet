@@ -1,0 +1,21 @@
+// What the controls and the canvas share. Commands wait here for the next frame, which carries them
+// out and leaves a new report.
+import ./report { Report }
+import ./yard/commands { Command }
+import ./yard/hand { Tool }
+
+pub var tool = Tool.tug
+pub var wind_percent = 40
+pub var latest = Report {}
+
+var waiting: List<Command> = []
+
+pub fn choose_tool(choice: Tool) { @tool = choice }
+
+pub fn set_wind(percent: Int) { @wind_percent = percent.clamp(0, 100) }
+
+pub fn send(command: Command) { @waiting.push(command) }
+
+pub fn take_commands() -> List<Command> { replace(edit @waiting, []) }
+
+pub fn publish(news: Report) { @latest = news }

@@ -1,0 +1,46 @@
+// Turns the pointer's events on the canvas into commands.
+import ./picture/viewport { Viewport }
+import ./play
+import ./yard/plan { Plan }
+import ./yard/space { Point }
+
+// Where the mouse is, while it's over the canvas.
+pub var hover: Point? = none
+
+// You have one hand in the yard, so other fingers are ignored while this pointer is down.
+var pressed: Int? = none
+
+pub live is_down = @pressed is not none
+
+pub fn press(event: PointerEvent, layout: Plan) {
+  if event.button != 0 or (@pressed is some(id) and id != event.id) { return }
+  @pressed = event.id
+  play.send(:press(point_of(event, layout), play.tool))
+}
+
+pub fn move(event: PointerEvent, layout: Plan) {
+  if not event.touch { @hover = point_of(event, layout) }
+  if @pressed == event.id { play.send(:drag(point_of(event, layout))) }
+}
+
+pub fn lift(event: PointerEvent) {
+  if @pressed == event.id { let_go() }
+}
+
+pub fn leave() { @hover = none }
+
+fn let_go() {
+  if @pressed.take() is not none { play.send(:release) }
+}
+
+// A button that's released in another window is never reported.
+task let_go_on_leaving {
+  loop {
+    await Window.wait_for(["blur"])
+    let_go()
+  }
+}
+
+fn point_of(event: PointerEvent, layout: Plan) -> Point {
+  Viewport(layout, event.width, event.height).point_at(Point { x: event.x, y: event.y })
+}
