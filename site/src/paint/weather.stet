@@ -46,7 +46,16 @@ fn ripple(pen: Pen, progress: F64) {
 }
 
 pub fn paint_drip(pen: Pen, drip: Drip) {
-  pen.at(drip.at, () => pen.oval("#e3f4ff", 0.0, 0.0, 0.01, 0.013 + 0.012 * drip.velocity.y.abs()))
+  pen.at(
+    drip.at,
+    () => pen.oval(
+      "rgb(218 240 255 / 0.85)",
+      0.0,
+      0.0,
+      0.009,
+      0.013 + 0.012 * drip.velocity.y.abs(),
+    ),
+  )
 }
 
 // The grass along the bottom of the picture bends as each gust goes by.

@@ -10,7 +10,7 @@ const peg_reach = 0.17
 const cloth_reach = 0.09
 
 // You hold a hanging sheet this far in front of its line.
-const arm_length = 0.3
+const arm_length = 0.42
 
 const button_grip_seconds = 3.0
 

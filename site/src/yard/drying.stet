@@ -53,8 +53,8 @@ pub fn wring(edit held: Water, fabric: Cloth, tightness: F64, edit rng: Rng) -> 
   for patch in 0..patch_count {
     if happens(0.55 * tightness.powi(3) * F64(held.patches[patch] + 1), edit rng)
         and held.squeeze(patch) {
-      // The water runs down the outside of the twist, and leaves near its end.
-      fallen.push(bottom_of(patch_count - 1 - rng.below(4 * columns), fabric, edit rng))
+      // The water runs down the outside of the twist, and leaves from its end.
+      fallen.push(bottom_of(patch_count - 1 - rng.below(columns), fabric, edit rng))
     }
   }
 

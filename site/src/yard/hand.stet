@@ -44,15 +44,15 @@ fn twist(edit fabric: Cloth, tightness: F64, pins: [Pin]) {
   top = first.at.toward(last.at, 0.5)
 
   // The further apart the pegs are, the more cloth it takes to reach them.
-  shoulder = 0.22 * (last.at.x - first.at.x)
+  shoulder = 0.16 * (last.at.x - first.at.x)
   for index, edit knot in fabric.knots {
     (u, v) = cloth.weave_position(index)
-    angle = tau * (u + 2.6 * tightness * (v - shoulder))
+    angle = tau * (u + 1.7 * tightness * (v - shoulder))
     flare = 1.2 * ramp(v, 0.85, 1.05) + 1.5 * ramp(v, shoulder + 0.2, shoulder - 0.1)
-    radius = (0.12 - 0.045 * tightness) * (1.0 + flare + 0.3 * (3.0 * tau * u).sin())
+    radius = (0.12 - 0.045 * tightness) * (1.0 + flare + 0.3 * (4.0 * tau * u).sin())
     in_rope = top + Vector {
       x: radius * angle.sin(),
-      y: -0.1 - 0.76 * v * fabric.length,
+      y: -0.1 - 0.8 * v * fabric.length,
       z: radius * angle.cos() - 0.1,
     }
 

@@ -63,9 +63,9 @@ pub fn Sheet.sway(edit self, line: Line, wind: Wind, edit grasp: Grasp?) {
   @cloth.drift(wind)
   if not @is_up() { @cloth.topple() }
   for _ in 0..3 { @cloth.tighten() }
-  if edit grasp is some(held) { held.work(edit @cloth, pins) }
   @cloth.rest_on_grass()
   for pin in pins { @cloth.hang_from(pin) }
+  if edit grasp is some(held) { held.work(edit @cloth, pins) }
   @cloth.update_normals()
   for pin in pins { @cloth.knots[pin.knot].at = pin.at }
 }
