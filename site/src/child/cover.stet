@@ -1,0 +1,75 @@
+// How much of the child a cloth hides, as it hangs right now and from where you look.
+import ../rules/hiding { Percent }
+import ../yard/cloth { Cloth, across, down }
+import ../yard/space { Eye, Point, Vector, signed_area }
+
+// She's measured standing up, at a hundred spots.
+const silhouette: [Str; 19] = [
+  "...###...",
+  "..#####..",
+  "..#####..",
+  "..#####..",
+  "...###...",
+  "...###...",
+  "..#####..",
+  ".#######.",
+  ".#######.",
+  "#########",
+  "#########",
+  ".#######.",
+  ".#######.",
+  "..#####..",
+  "..##.##..",
+  "..##.##..",
+  "..##.##..",
+  "..##.##..",
+  "..##.##..",
+]
+
+const columns = 9
+const rows = 19
+const spot_spacing = 0.065
+
+pub fn percent_hidden(fabric: Cloth, feet: Vector, eye: Eye) -> Percent {
+  points = fabric.knots.map(knot => on_grid(eye.seen_beside(feet, knot.at)))
+  var hidden = List.filled(columns * rows, false)
+  for row in 0..down - 1 {
+    for knot in row * across..(row + 1) * across - 1 {
+      for tip in [knot + 1, knot + across] {
+        mark(edit hidden, points[knot], points[tip], points[knot + across + 1])
+      }
+    }
+  }
+
+  hidden.count(is_hidden => is_hidden)
+}
+
+// Converts meters from her feet to a column and a row of the silhouette.
+fn on_grid(point: Point) -> Point {
+  Point {
+    x: F64(columns - 1) / 2.0 + point.x / spot_spacing,
+    y: F64(rows) - 0.5 - point.y / spot_spacing,
+  }
+}
+
+// Marks the spots of her that are behind a triangle.
+fn mark(edit hidden: [Bool], a: Point, b: Point, c: Point) {
+  (left, right) = extent(a.x, b.x, c.x, columns)
+  (top, bottom) = extent(a.y, b.y, c.y, rows)
+  for column in left..right {
+    for row in top..bottom {
+      is_inside = is_within(Point { x: F64(column), y: F64(row) }, a, b, c)
+      if is_inside and silhouette[row][column] == '#' { hidden[row * columns + column] = true }
+    }
+  }
+}
+
+fn extent(a: F64, b: F64, c: F64, count: Size) -> (Int, Int) {
+  (low, high) = (min(a, min(b, c)).ceil(), max(a, max(b, c)).floor() + 1.0)
+  (low.to_int_clamped(0, count), high.to_int_clamped(0, count))
+}
+
+fn is_within(point: Point, a: Point, b: Point, c: Point) -> Bool {
+  turns = [signed_area(a, b, point), signed_area(b, c, point), signed_area(c, a, point)]
+  turns.all(turn => turn >= 0.0) or turns.all(turn => turn <= 0.0)
+}

@@ -1,0 +1,85 @@
+// The child's paths. She runs along behind the lines, and crosses them only between sheets.
+import ../yard/plan { Plan }
+import ../yard/space { Vector }
+
+// She hides this far behind a line, and makes for a gap from this far in front of it.
+pub const behind_line = 0.35
+const before_line = 0.45
+
+// The corners of her path, which ends at `to`.
+pub fn route(layout: Plan, from: Vector, to: Vector) -> List<Vector> {
+  var crossed = List.filled_by(layout.spans.size, line => line).filter(line => {
+    (from.z < layout.spans[line].depth) != (to.z < layout.spans[line].depth)
+  })
+
+  if to.z < from.z { crossed.reverse() }
+
+  var corners = List<Vector>()
+  for line in crossed {
+    here = corners.last() else from
+    gap = best_gap(layout, line, here, to)
+    (front, back) = (gap - Vector { z: before_line }, gap + Vector { z: behind_line })
+    corners.extend(if to.z < from.z { [back, front] } else { [front, back] })
+  }
+
+  corners + [to]
+}
+
+pub fn length_of(from: Vector, corners: [Vector]) -> F64 {
+  var here = from, length = 0.0
+  for corner in corners {
+    length += (corner - here).length()
+    here = corner
+  }
+
+  length
+}
+
+// Of the gaps between a line's sheets and at its ends, finds the one that's least out of her way.
+fn best_gap(layout: Plan, line: Int, from: Vector, to: Vector) -> Vector {
+  span = layout.spans[line]
+  var edges: List<F64> = [-span.reach]
+  for place in layout.places {
+    if place.line == line { edges.extend([place.left, place.right]) }
+  }
+
+  edges.push(span.reach)
+  gaps = List.filled_by(edges.size / 2, gap => Vector {
+    x: (edges[2 * gap] + edges[2 * gap + 1]) / 2.0,
+    z: span.depth,
+  })
+
+  gaps.min_by(gap => length_of(from, [gap, to])) else panic("a line has a gap at each end")
+}
+
+test "she runs straight along a line" {
+  to = Vector { x: 2.5, z: 0.35 }
+  expect route(plan.wide, Vector { z: 0.35 }, to) == [to]
+}
+
+test "she goes round a sheet to get behind it, and the way back is as long" {
+  (linen, dots) = (Vector { z: 0.35 }, Vector { x: 1.3, z: 3.75 })
+  expect route(plan.wide, linen, dots).map(corner => corner.x) == [0.0, 0.0, 1.3]
+  expect length_of(linen, route(plan.wide, linen, dots)).is_near(3.4 + 1.3, 1e-9)
+  expect length_of(dots, route(plan.wide, dots, linen)).is_near(3.4 + 1.3, 1e-9)
+}
+
+test "no path between two sheets goes through a third" {
+  layout = each(plan.wide, plan.narrow)
+  spots = layout.places.map(place => Vector {
+    x: place.middle(),
+    z: layout.spans[place.line].depth + behind_line,
+  })
+
+  var here = spots[each(0..7)]
+  for corner in route(layout, here, spots[each(0..7)]) {
+    for place in layout.places {
+      depth = layout.spans[place.line].depth
+      if (here.z < depth) != (corner.z < depth) {
+        expect here.x == corner.x and not (place.left <= here.x <= place.right)
+      }
+    }
+
+    here = corner
+  }
+}
