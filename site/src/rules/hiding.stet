@@ -1,7 +1,7 @@
 // When the child leaves her hiding place, and where she goes.
 
 // She won't risk a longer run than this, in centimeters.
-pub const longest_dash = 600
+pub const longest_dash = 500
 
 // She feels safe while this percentage of her is hidden.
 pub const enough_cover = 75
@@ -23,7 +23,9 @@ pub data Refuge {
   last_visit: Int = 0,
 }
 
-pub type Move = stay | run(to: Int) | give_up
+pub type Doing = hiding(behind: Int) | running(to: Int) | found
+
+type Move = stay | run(to: Int) | give_up
 
 pub fn Refuge.is_reachable(self) -> Bool { @is_up and not @is_held and @distance <= longest_dash }
 
@@ -49,8 +51,33 @@ fn Refuge.beats(self, other: Refuge) -> Bool {
   @hides > other.hides or (@hides == other.hides and @last_visit < other.last_visit)
 }
 
+// Decides what she does next. Once she's running she keeps going, unless that sheet falls or you
+// take hold of it.
+pub fn reconsider(doing: Doing, refuges: [Refuge]) -> Doing {
+  // Every run is to the reachable sheet that hides the most of her.
+  claim if result is :running(to) and result != doing { is_best(refuges, to) }
+
+  // She's never found while there's a sheet that she could reach.
+  claim if result == :found {
+    every refuge in refuges { not refuge.is_reachable() }
+  }
+
+  // She can't get behind another sheet without running there.
+  claim if result is :hiding(_) { result == doing }
+
+  match doing {
+    :hiding(behind) => match next_move(refuges, behind) {
+      :stay => doing
+      :run(to) => :running(to)
+      :give_up => :found
+    }
+    :running(to) if refuges[to].is_up and not refuges[to].is_held => doing
+    :running(_) | :found => :running(best_refuge(refuges) else return :found)
+  }
+}
+
 // Decides what she does while she's behind the sheet numbered `behind`.
-pub fn next_move(refuges: [Refuge], behind: Int) -> Move {
+fn next_move(refuges: [Refuge], behind: Int) -> Move {
   require 0 <= behind < refuges.size
   spec own = refuges[behind]
   spec is_safe = own.is_up and own.hides >= enough_cover

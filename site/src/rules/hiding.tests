@@ -3,12 +3,12 @@ const lifted = Refuge { hides: 30, distance: 0, is_held: true }
 fn near(hides: Percent) -> Refuge { Refuge { hides, distance: 200 } }
 
 test "she passes a nearer sheet for one that hides more" {
-  expect next_move([lifted, near(80), Refuge { hides: 81, distance: 600 }], 0) == :run(2)
+  expect next_move([lifted, near(80), Refuge { hides: 81, distance: 500 }], 0) == :run(2)
 }
 
 test "better cover is no use if it's too far, down or in a hand" {
   better = each(
-    Refuge { hides: 100, distance: 601 },
+    Refuge { hides: 100, distance: 501 },
     Refuge { hides: 100, distance: 200, is_up: false },
     Refuge { hides: 100, distance: 200, is_held: true },
   )

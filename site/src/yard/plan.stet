@@ -51,12 +51,12 @@ pub const narrow = Plan {
     Span { depth: 6.0, reach: 3.35 },
   ],
   places: [
-    Place { fabric: :ticking, line: 0, left: -2.1, right: -0.28, length: 1.88 },
-    Place { fabric: :linen, line: 0, left: 0.25, right: 2.1, length: 1.88 },
-    Place { fabric: :gingham, line: 1, left: -2.2, right: -0.35, length: 1.76 },
-    Place { fabric: :mint, line: 1, left: 0.35, right: 2.2, length: 1.86 },
-    Place { fabric: :daisies, line: 2, left: -3.0, right: -1.4, length: 1.84 },
-    Place { fabric: :lavender, line: 2, left: -0.8, right: 0.8, length: 1.76 },
-    Place { fabric: :dots, line: 2, left: 1.4, right: 3.0, length: 1.84 },
+    Place { fabric: :ticking, line: 0, left: -2.1, right: -0.28, length: 2.04 },
+    Place { fabric: :linen, line: 0, left: 0.25, right: 2.1, length: 2.04 },
+    Place { fabric: :gingham, line: 1, left: -2.2, right: -0.35, length: 2.02 },
+    Place { fabric: :mint, line: 1, left: 0.35, right: 2.2, length: 2.0 },
+    Place { fabric: :daisies, line: 2, left: -3.0, right: -1.4, length: 2.02 },
+    Place { fabric: :lavender, line: 2, left: -0.8, right: 0.8, length: 1.92 },
+    Place { fabric: :dots, line: 2, left: 1.4, right: 3.0, length: 2.02 },
   ],
 }

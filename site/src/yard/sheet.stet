@@ -36,10 +36,20 @@ pub fn Sheet.is_up(self) -> Bool { @pegs.keep_sheet_up() }
 
 pub fn Sheet.weight(self) -> F64 { dry_weight + drop_weight * F64(@water.in_cloth()) }
 
+// A sheet hangs below the middle of the pegs that are left.
+pub fn Sheet.middle(self) -> F64 {
+  held = List.filled_by(peg_count, peg => peg).filter(peg => @pegs.holds(peg))
+  if held.is_empty() { return @place.middle() }
+  (peg_x(@place, held[0]) + peg_x(@place, held[held.size - 1])) / 2.0
+}
+
+fn peg_x(place: Place, peg: Peg) -> F64 {
+  space.mix(place.left, place.right, F64(peg) / F64(peg_count - 1))
+}
+
 // The knot that a peg grips, and where on the line it goes.
 pub fn peg_pin(place: Place, peg: Peg, line: Line) -> Pin {
-  x = space.mix(place.left, place.right, F64(peg) / F64(peg_count - 1))
-  Pin { knot: peg * ((cloth.across - 1) / (peg_count - 1)), at: line.point_at(x) }
+  Pin { knot: peg * ((cloth.across - 1) / (peg_count - 1)), at: line.point_at(peg_x(place, peg)) }
 }
 
 pub fn Sheet.pins(self, line: Line) -> List<Pin> {

@@ -57,7 +57,9 @@ pub fn Eye.project(self, at: Vector) -> Point {
 }
 
 // Where a place appears next to someone, in her own meters from her feet.
-pub fn Eye.seen_beside(self, feet: Vector, at: Vector) -> Point { (@project(at) - @project(feet)) / @scale(feet.z) }
+pub fn Eye.seen_beside(self, feet: Vector, at: Vector) -> Point {
+  (@project(at) - @project(feet)) / @scale(feet.z)
+}
 
 pub fn Eye.unproject(self, point: Point, depth: F64) -> Vector {
   scale = @scale(depth)

@@ -1,5 +1,7 @@
 // The whole yard, which moves on one tick at a time.
 import random { Rng }
+import ../child/child { Child }
+import ../rules/hiding { Refuge }
 import ../rules/pegs { Peg, peg_count }
 import ../rules/water { Tally }
 import ./cloth { tick_seconds }
@@ -11,10 +13,16 @@ import ./sheet { Sheet, peg_pin }
 import ./space { Point, Vector }
 import ./wind { Wind }
 
+const ticks_between_looks = 10
+
 pub data Yard {
   plan: Plan,
   lines: List<Line>,
   sheets: List<Sheet>,
+  child: Child,
+  // What she made of each sheet when she last looked.
+  refuges: List<Refuge>,
+  ticks: Int = 0,
   wind: Wind = Wind {},
   rain: Rain = Rain {},
   grip: Grip? = none,
@@ -29,30 +37,46 @@ pub data Sweep { from: Point, puts_back: Bool }
 pub data PegSpot { sheet: Int, peg: Peg, at: Vector, holds: Bool }
 
 pub fn Yard.new(plan: Plan, seed: Int) -> Yard {
-  var yard = Yard {
+  // The wash is hung once to find how the lines sag, and again so that it starts at rest on them.
+  var lines = plan.spans.map(span => Line(span))
+  trial = hang_out(plan, lines)
+  for _ in 0..300 { bend(edit lines, trial) }
+  sheets = hang_out(plan, lines)
+
+  // She starts where her shapes show best.
+  hider = Child(plan, sheets, plan.places.find_where(place => place.fabric == :linen) else 0)
+  Yard {
     plan,
-    lines: plan.spans.map(span => Line(span)),
-    sheets: [],
+    refuges: hider.survey(plan, sheets, none),
+    lines,
+    sheets,
+    child: hider,
     rng: random.new(seed),
   }
-
-  // The wash is hung once to find how the lines sag, and again so that it starts at rest on them.
-  yard.hang_out()
-  for _ in 0..300 { yard.bend_lines() }
-  yard.hang_out()
-  yard
 }
 
-fn Yard.hang_out(edit self) {
-  @sheets = @plan.places.map(place => Sheet(place, @lines[place.line]))
+fn hang_out(plan: Plan, lines: [Line]) -> List<Sheet> {
+  plan.places.map(place => Sheet(place, lines[place.line]))
+}
+
+fn bend(edit lines: [Line], sheets: [Sheet]) {
+  for sheet in sheets { sheet.weigh_on(edit lines[sheet.place.line]) }
+  for edit line in lines { line.tick() }
 }
 
 pub fn Yard.tick(edit self) {
   @wind.blow(tick_seconds)
-  @bend_lines()
+  @tug_line()
+  bend(edit @lines, @sheets)
   @rain.tick()
   @tire_grip()
   for index in 0..@sheets.size { @tick_sheet(index) }
+  @child.tick(@plan, @sheets)
+  @ticks += 1
+  if @ticks % ticks_between_looks == 0 {
+    @refuges = @child.survey(@plan, @sheets, @grip?.sheet)
+    @child.think(@refuges, @plan, @sheets)
+  }
 }
 
 fn Yard.tick_sheet(edit self, index: Int) {
@@ -82,15 +106,12 @@ pub fn Yard.tally(self) -> Tally {
   tally
 }
 
-fn Yard.bend_lines(edit self) {
-  for sheet in @sheets { sheet.weigh_on(edit @lines[sheet.place.line]) }
+// What the cloth can't give to a tug, the line does.
+fn Yard.tug_line(edit self) {
   if @grip is some(grip) and grip.grasp is :tug(held, goal) and @sheets[grip.sheet].is_up() {
-    // What the cloth can't give to a tug, the line does.
     place = @sheets[grip.sheet].place
     @lines[place.line].load(place.middle(), (8.0 * (held.at.y - goal.y)).clamp(-3.0, 5.0))
   }
-
-  for edit line in @lines { line.tick() }
 }
 
 pub fn Yard.peg_spots(self) -> List<PegSpot> {

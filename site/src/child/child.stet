@@ -1,0 +1,91 @@
+// The child looks over the sheets, asks rules/hiding.stet what to do, and does it.
+import ../rules/hiding { Doing, Refuge, reconsider }
+import ../yard/cloth { tick_seconds }
+import ../yard/plan { Plan }
+import ../yard/sheet { Sheet }
+import ../yard/space { Vector, ramp }
+import ./cover { percent_hidden }
+import ./route { behind_line, length_of }
+
+// Speeds are in meters a second.
+const running_speed = 3.0
+const shuffling_speed = 0.8
+
+// Once she's found, she enjoys it for this long before she looks for cover again.
+const found_seconds = 3.0
+
+pub data Child {
+  feet: Vector,
+  doing: Doing,
+  // How long she's been doing it.
+  seconds: F64 = 0.0,
+  path: List<Vector> = [],
+  runs: Int = 0,
+  // For each sheet, the number of the run on which she last went there.
+  last_visits: List<Int>,
+  times_found: Int = 0,
+}
+
+pub fn Child.new(layout: Plan, sheets: [Sheet], behind: Int) -> Child {
+  last_visits = List.filled_by(sheets.size, index => Int(index == behind))
+  Child { feet: spot_behind(sheets[behind], layout), doing: :hiding(behind), runs: 1, last_visits }
+}
+
+fn spot_behind(shelter: Sheet, layout: Plan) -> Vector {
+  Vector { x: shelter.middle(), z: layout.spans[shelter.place.line].depth + behind_line }
+}
+
+// Sizes up every sheet. `held` is the one that's in your hand.
+pub fn Child.survey(self, layout: Plan, sheets: [Sheet], held: Int?) -> List<Refuge> {
+  List.filled_by(sheets.size, index => {
+    spot = if @doing == :hiding(index) { @feet } else { spot_behind(sheets[index], layout) }
+    meters = length_of(@feet, route.route(layout, @feet, spot))
+    Refuge {
+      hides: percent_hidden(sheets[index].cloth, spot, layout.eye),
+      distance: (100.0 * meters).round().to_int_clamped(),
+      is_up: sheets[index].is_up(),
+      is_held: held == index,
+      last_visit: @last_visits[index],
+    }
+  })
+}
+
+pub fn Child.think(edit self, refuges: [Refuge], layout: Plan, sheets: [Sheet]) {
+  claim if @doing is :running(to) and @doing != old @doing { hiding.is_best(refuges, to) }
+
+  if @doing == :found and @seconds < found_seconds { return }
+  next = reconsider(@doing, refuges)
+  if next == @doing { return }
+  if next == :found { @times_found += 1 }
+  if next is :running(to) {
+    @runs += 1
+    @last_visits[to] = @runs
+    @path = route.route(layout, @feet, spot_behind(sheets[to], layout))
+  }
+
+  @begin(next)
+}
+
+pub fn Child.tick(edit self, layout: Plan, sheets: [Sheet]) {
+  @seconds += tick_seconds
+  match @doing {
+    // If her sheet loses a peg and swings aside, she shuffles after it.
+    :hiding(behind) =>
+      @feet = spot_behind(sheets[behind], layout).tied_to(@feet, shuffling_speed * tick_seconds)
+    :running(to) => @run(to)
+    :found => {}
+  }
+}
+
+fn Child.run(edit self, to: Int) {
+  corner = @path.first() else return @begin(:hiding(to))
+
+  // She's rooted to the spot for a moment, which gives you a look at her.
+  @feet = corner.tied_to(@feet, running_speed * ramp(@seconds, 0.25, 0.6) * tick_seconds)
+  if @feet == corner { _ = @path.remove(0) }
+}
+
+fn Child.begin(edit self, next: Doing) {
+  @doing = next
+  @seconds = 0.0
+}

@@ -1,0 +1,57 @@
+import ../yard/commands { obey }
+import ../yard/helpers { one_sheet, run }
+import ../yard/yard { Yard }
+
+const ticking = 0
+const linen = 1
+const gingham = 2
+
+fn front_line() -> Yard { Yard(Plan { ..plan.wide, places: plan.wide.places[..3] }, 1) }
+
+fn toggle_pegs(edit world: Yard, index: Int, count: Int) {
+  for peg in 0..count { obey(edit world, :toggle_peg(index, peg)) }
+}
+
+test "left alone in a breeze, she stays hidden behind the linen" {
+  var world = Yard(each(plan.wide, plan.narrow), 1)
+  world.wind.strength = 0.4
+  run(edit world, 3)
+  expect world.child.doing == :hiding(linen) and world.child.runs == 1
+  expect world.refuges[linen].hides == 100
+}
+
+test "from the linen she can reach its neighbors, but not the far corners" {
+  reachable = Yard(plan.wide, 1).refuges.map(refuge => refuge.is_reachable())
+  expect reachable == [true, true, true, false, true, true, false]
+}
+
+test "when her sheet is lifted, she passes over one that dangles for one that's spread out" {
+  (dangling, spread) = each((ticking, gingham), (gingham, ticking))
+  var world = front_line()
+  toggle_pegs(edit world, dangling, 3)
+  run(edit world, 4)
+  obey(edit world, :lift(linen))
+  run(edit world, 3)
+  expect world.child.doing == :hiding(spread)
+  expect world.child.feet.x.is_near(world.sheets[spread].place.middle(), 1e-9)
+}
+
+test "she turns back if the sheet that she's running to falls" {
+  var world = front_line()
+  obey(edit world, :lift(linen))
+  run(edit world, 1)
+  :running(first) = world.child.doing else panic("she should be running")
+  toggle_pegs(edit world, first, 4)
+  run(edit world, 3)
+  expect world.child.doing == :hiding(2 - first)
+}
+
+test "with nowhere to run she's found once, and hides again when there's cover" {
+  var world = one_sheet()
+  toggle_pegs(edit world, 0, 4)
+  run(edit world, 8)
+  expect (world.child.doing, world.child.times_found) == (:found, 1)
+  toggle_pegs(edit world, 0, 4)
+  run(edit world, 3)
+  expect (world.child.doing, world.child.times_found) == (:hiding(0), 1)
+}
