@@ -36,6 +36,7 @@ pub view Controls() {
       <span>{wind_name(play.wind_percent)}</span>
     </div>
     <div class="words">
+      <p role="status">{play.latest.story}</p>
       <p class="muted">{advice(play.tool)}</p>
     </div>
   </footer>

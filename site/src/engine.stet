@@ -1,4 +1,5 @@
 // The page's one way in to the yard. This module runs as Wasm, and the yard stays inside it.
+import ./child/pose { Pose }
 import ./picture/raster { Sprite }
 import ./picture/shading
 import ./picture/texture { Texture }
@@ -21,6 +22,8 @@ pub data Scene {
   lines: List<List<Vector>>,
   sheets: List<SheetPicture>,
   pegs: List<PegSpot>,
+  feet: Vector,
+  pose: Pose,
   rain: Rain,
   wind: Wind,
 }
@@ -65,6 +68,8 @@ export fn scene_of(engine: Engine, fitted: Viewport) -> Scene {
     lines: engine.yard.lines.map(line => line.points()),
     sheets,
     pegs: engine.yard.peg_spots(),
+    feet: engine.yard.child.feet,
+    pose: engine.yard.child.pose,
     rain: engine.yard.rain,
     wind: engine.yard.wind,
   }

@@ -1,7 +1,8 @@
 // The figures and words that the page shows beside the picture.
+import ./story { story_of }
 import ./yard/yard { Yard }
 
-pub data Report { in_cloth: Int = 0, fallen: Int = 0, evaporated: Int = 0, total: Int = 0 }
+pub data Report { in_cloth: Int = 0, fallen: Int = 0, evaporated: Int = 0, total: Int = 0, story: Text = "" }
 
 pub fn report_on(world: Yard) -> Report {
   claim result.in_cloth + result.fallen + result.evaporated == result.total
@@ -15,5 +16,6 @@ pub fn report_on(world: Yard) -> Report {
     fallen: tally.fallen,
     evaporated: tally.evaporated,
     total: tally.total,
+    story: story_of(world.child.doing, world.plan),
   }
 }

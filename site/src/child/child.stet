@@ -5,6 +5,7 @@ import ../yard/plan { Plan }
 import ../yard/sheet { Sheet }
 import ../yard/space { Vector, ramp }
 import ./cover { percent_hidden }
+import ./pose { Pose }
 import ./route { behind_line, length_of }
 
 // Speeds are in meters a second.
@@ -19,6 +20,7 @@ pub data Child {
   doing: Doing,
   // How long she's been doing it.
   seconds: F64 = 0.0,
+  pose: Pose = pose.standing,
   path: List<Vector> = [],
   runs: Int = 0,
   // For each sheet, the number of the run on which she last went there.
@@ -75,13 +77,23 @@ pub fn Child.tick(edit self, layout: Plan, sheets: [Sheet]) {
     :running(to) => @run(to)
     :found => {}
   }
+
+  @pose += (@wanted_pose() - @pose) * (if @doing is :hiding(_) { 0.1 } else { 0.3 })
+}
+
+fn Child.wanted_pose(self) -> Pose {
+  match @doing {
+    :hiding(_) => pose.standing
+    :running(_) => pose.running(@seconds, ((@path.first() else @feet) - @feet).direction().x)
+    :found => pose.cheering(@seconds)
+  }
 }
 
 fn Child.run(edit self, to: Int) {
   corner = @path.first() else return @begin(:hiding(to))
 
   // She's rooted to the spot for a moment, which gives you a look at her.
-  @feet = corner.tied_to(@feet, running_speed * ramp(@seconds, 0.25, 0.6) * tick_seconds)
+  @feet = corner.tied_to(@feet, running_speed * ramp(@seconds, 0.35, 0.7) * tick_seconds)
   if @feet == corner { _ = @path.remove(0) }
 }
 

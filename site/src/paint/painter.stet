@@ -6,6 +6,7 @@ import ../yard/commands { Target }
 import ../yard/plan { Plan }
 import ../yard/space { Vector }
 import ./garden
+import ./girl
 import ./pen { Pen }
 import ./sky
 import ./washing
@@ -46,7 +47,12 @@ pub fn Painter.paint(self, scene: Scene, hovered: Target?) {
   @pen.context.draw_image(@backdrop, 0, 0)
   for sheet in scene.sheets { weather.paint_shadow(@pen, sheet.outline) }
   weather.paint_puddles(@pen, scene.rain)
-  for line in reverse 0..scene.lines.size { @paint_row(scene, line, hovered) }
+  her_line = @layout.spans.find_last_where(span => span.depth <= scene.feet.z)
+  for line in reverse 0..scene.lines.size {
+    if her_line == line { @pen.at(scene.feet, () => girl.paint_girl(@pen, scene.pose)) }
+    @paint_row(scene, line, hovered)
+  }
+
   weather.paint_long_grass(@pen, scene.wind)
   weather.paint_thistledown(@pen, scene.wind)
 }
