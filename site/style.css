@@ -92,7 +92,7 @@ canvas {
 /* The words keep one height whatever they say, or the yard would be resized under your hand. */
 .words { flex: 1; display: grid; align-content: center; height: 2.75rem; text-align: center; }
 .words p { margin: 0; line-height: 1.25; }
-.words [role="status"] { font: italic 1.15rem / 1.25 var(--font-heading); }
+.story { font: italic 1.15rem / 1.25 var(--font-heading); }
 
 @media (width < 75rem) {
   .words { flex-basis: 100%; order: -1; }

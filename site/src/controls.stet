@@ -36,7 +36,8 @@ pub view Controls() {
       <span>{wind_name(play.wind_percent)}</span>
     </div>
     <div class="words">
-      <p role="status">{play.latest.story}</p>
+      // The guess changes too often for a screen reader to announce it.
+      <p class="story"><span role="status">{play.latest.story}</span>" {play.latest.guess}"</p>
       <p class="muted">{advice(play.tool)}</p>
     </div>
   </footer>

@@ -1,6 +1,7 @@
 // The page's one way in to the yard. This module runs as Wasm, and the yard stays inside it.
 import ./child/pose { Pose }
 import ./picture/raster { Sprite }
+import ./picture/relief { Relief }
 import ./picture/shading
 import ./picture/texture { Texture }
 import ./picture/viewport { Viewport }
@@ -8,6 +9,7 @@ import ./report { Report, report_on }
 import ./yard/commands { Command, Target }
 import ./yard/plan { Plan }
 import ./yard/rain { Rain }
+import ./yard/sheet { Sheet }
 import ./yard/space { Point, Vector }
 import ./yard/wind { Wind }
 import ./yard/yard { PegSpot, Yard }
@@ -55,7 +57,12 @@ export fn scene_of(engine: Engine, fitted: Viewport) -> Scene {
   coarse = fitted.scaled(1.0 / enlargement)
   var sheets = List<SheetPicture>()
   for index, sheet in engine.yard.sheets {
-    sprite = shading.sprite_of(sheet.cloth, engine.textures[index], coarse)
+    sprite = shading.sprite_of(
+      sheet.cloth,
+      engine.textures[index],
+      coarse,
+      behind: relief_in(sheet, engine.yard, coarse),
+    )
     sheets.push(SheetPicture {
       line: sheet.place.line,
       sprite,
@@ -73,4 +80,9 @@ export fn scene_of(engine: Engine, fitted: Viewport) -> Scene {
     rain: engine.yard.rain,
     wind: engine.yard.wind,
   }
+}
+
+fn relief_in(shelter: Sheet, world: Yard, fitted: Viewport) -> Relief? {
+  if not world.child.is_against(shelter, world.plan) { return none }
+  Relief(world.child.feet, world.child.pose, shelter.cloth.wetness(), fitted)
 }

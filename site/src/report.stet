@@ -1,8 +1,15 @@
 // The figures and words that the page shows beside the picture.
-import ./story { story_of }
+import ./story { guess_at, story_of }
 import ./yard/yard { Yard }
 
-pub data Report { in_cloth: Int = 0, fallen: Int = 0, evaporated: Int = 0, total: Int = 0, story: Text = "" }
+pub data Report {
+  in_cloth: Int = 0,
+  fallen: Int = 0,
+  evaporated: Int = 0,
+  total: Int = 0,
+  story: Text = "",
+  guess: Text = "",
+}
 
 pub fn report_on(world: Yard) -> Report {
   claim result.in_cloth + result.fallen + result.evaporated == result.total
@@ -16,6 +23,7 @@ pub fn report_on(world: Yard) -> Report {
     fallen: tally.fallen,
     evaporated: tally.evaporated,
     total: tally.total,
+    guess: guess_at(world.child),
     story: story_of(world.child.doing, world.plan),
   }
 }

@@ -7,6 +7,7 @@ import ../yard/space { Vector, ramp }
 import ./cover { percent_hidden }
 import ./pose { Pose }
 import ./route { behind_line, length_of }
+import ./shapes
 
 // Speeds are in meters a second.
 const running_speed = 3.0
@@ -35,6 +36,12 @@ pub fn Child.new(layout: Plan, sheets: [Sheet], behind: Int) -> Child {
 
 fn spot_behind(shelter: Sheet, layout: Plan) -> Vector {
   Vector { x: shelter.middle(), z: layout.spans[shelter.place.line].depth + behind_line }
+}
+
+// Whether she's close enough behind a sheet to show in it.
+pub fn Child.is_against(self, shelter: Sheet, layout: Plan) -> Bool {
+  is_beside = shelter.place.left - 1.0 < @feet.x < shelter.place.right + 1.0
+  shelter.is_up() and is_beside and (@feet.z - spot_behind(shelter, layout).z).abs() < 0.1
 }
 
 // Sizes up every sheet. `held` is the one that's in your hand.
@@ -83,7 +90,7 @@ pub fn Child.tick(edit self, layout: Plan, sheets: [Sheet]) {
 
 fn Child.wanted_pose(self) -> Pose {
   match @doing {
-    :hiding(_) => pose.standing
+    :hiding(_) => shapes.pose_at(@runs, @seconds)
     :running(_) => pose.running(@seconds, ((@path.first() else @feet) - @feet).direction().x)
     :found => pose.cheering(@seconds)
   }

@@ -1,4 +1,5 @@
-// How the child holds herself. She's a flat figure that faces you, measured in meters from her feet.
+// How the child holds herself. She's a flat figure that faces you, measured in meters from her
+// feet.
 import ../yard/space { Point }
 
 // The joint is an elbow or a knee, and the end is a hand or a foot.
@@ -7,7 +8,15 @@ pub Limb is vector
 
 // Limbs are listed from your left. `press` is how hard she leans into the cloth, from 0 to 1, and
 // `turn` goes from -1 when she looks to your left to 1 when she looks to your right.
-pub data Pose { head: Point, hips: Point, arms: [Limb; 2], legs: [Limb; 2], press: F64 = 0.0, turn: F64 = 0.0 }
+pub data Pose {
+  head: Point,
+  hips: Point,
+  arms: [Limb; 2],
+  legs: [Limb; 2],
+  press: F64 = 0.0,
+  turn: F64 = 0.0,
+}
+
 pub Pose is vector
 
 pub const head_radius = 0.15
@@ -44,13 +53,23 @@ pub fn running(seconds: F64, heading: F64) -> Pose {
 
 fn running_arm(side: Int, stride: F64, heading: F64) -> Limb {
   (out, swing) = (outward(side), -outward(side) * stride.sin())
-  limb(0.22 * out + 0.06 * heading, 0.74 + 0.07 * swing, 0.34 * out + 0.08 * heading, 0.72 + 0.22 * swing)
+  limb(
+    0.22 * out + 0.06 * heading,
+    0.74 + 0.07 * swing,
+    0.34 * out + 0.08 * heading,
+    0.72 + 0.22 * swing,
+  )
 }
 
 fn running_leg(side: Int, stride: F64, heading: F64) -> Limb {
   (swing, lift) = (outward(side) * stride.sin(), max(outward(side) * stride.cos(), 0.0))
   x = 0.07 * outward(side) * (1.0 - 0.6 * heading.abs())
-  limb(x + heading * (0.2 * swing + 0.1 * lift), 0.31 + 0.1 * lift, x + heading * (0.4 * swing - 0.08), 0.05 + 0.24 * lift + 0.06 * swing.abs())
+  limb(
+    x + heading * (0.2 * swing + 0.1 * lift),
+    0.31 + 0.1 * lift,
+    x + heading * (0.4 * swing - 0.08),
+    0.05 + 0.24 * lift + 0.06 * swing.abs(),
+  )
 }
 
 // She jumps up and down when she's found.
@@ -66,7 +85,11 @@ pub fn cheering(seconds: F64) -> Pose {
 
 pub fn at(x: F64, y: F64) -> Point { Point { x, y } }
 
-pub fn limb(joint_x: F64, joint_y: F64, end_x: F64, end_y: F64) -> Limb { Limb { joint: at(joint_x, joint_y), end: at(end_x, end_y) } }
+pub fn limb(joint_x: F64, joint_y: F64, end_x: F64, end_y: F64) -> Limb {
+  Limb { joint: at(joint_x, joint_y), end: at(end_x, end_y) }
+}
 
 // A limb on your right, and its mirror image.
-pub fn both(right: Limb) -> [Limb; 2] { [limb(-right.joint.x, right.joint.y, -right.end.x, right.end.y), right] }
+pub fn both(right: Limb) -> [Limb; 2] {
+  [limb(-right.joint.x, right.joint.y, -right.end.x, right.end.y), right]
+}

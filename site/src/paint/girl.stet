@@ -12,7 +12,10 @@ const boots = "#f6c531"
 
 pub fn paint_girl(pen: Pen, body: Pose) {
   pen.oval("rgb(25 70 60 / 0.25)", 0.06, 0.01, 0.24, 0.055)
-  for side, limb in body.legs { leg(pen, body.hip(side), limb, body.turn + 0.5 * outward(side)) }
+  for side, limb in body.legs {
+    leg(pen, body.hip(side), limb, body.turn + 0.5 * outward(side))
+  }
+
   frock(pen, body)
   for side, limb in body.arms { arm(pen, body.shoulder(side), limb) }
   pen.context.translate(body.head.x, body.head.y)
@@ -39,20 +42,34 @@ fn frock(pen: Pen, body: Pose) {
   (neck, hem) = (body.neck(), body.hips + Point { x: -0.06 * body.turn, y: -0.11 })
   pen.oval("#fff6e6", hem.x, hem.y - 0.018, 0.215, 0.05)
   pen.oval(dress, hem.x, hem.y, 0.22, 0.045)
-  pen.shape(dress, [(neck.x - 0.09, neck.y + 0.02), (neck.x + 0.09, neck.y + 0.02), (hem.x + 0.22, hem.y), (hem.x - 0.22, hem.y)])
+  pen.shape(dress, [
+    (neck.x - 0.09, neck.y + 0.02),
+    (neck.x + 0.09, neck.y + 0.02),
+    (hem.x + 0.22, hem.y),
+    (hem.x - 0.22, hem.y),
+  ])
   for down in [0.22, 0.38, 0.54] {
     button = neck + (hem - neck) * down
     pen.disc("#fff6e6", button.x + 0.05 * body.turn, button.y, 0.012)
   }
 
   line(pen, skin, 0.06, [neck, body.head])
-  for side in [-1.0, 1.0] { pen.oval("#fff6e6", neck.x + 0.045 * side, neck.y - 0.005, 0.055, 0.03, tilt: 0.4 * side) }
+  for side in [-1.0, 1.0] {
+    pen.oval("#fff6e6", neck.x + 0.045 * side, neck.y - 0.005, 0.055, 0.03, tilt: 0.4 * side)
+  }
 }
 
 // `flap` lifts her pigtails as she bounces.
 fn head(pen: Pen, turn: F64, flap: F64 = 0.0) {
   for side in [-1.0, 1.0] {
-    pen.oval(hair, 0.205 * side - 0.03 * turn, 0.07 * flap - 0.02, 0.09, 0.045, tilt: (2.0 * flap - 0.8) * side)
+    pen.oval(
+      hair,
+      0.205 * side - 0.03 * turn,
+      0.07 * flap - 0.02,
+      0.09,
+      0.045,
+      tilt: (2.0 * flap - 0.8) * side,
+    )
     pen.disc(boots, 0.155 * side - 0.02 * turn, 0.035, 0.028)
   }
 

@@ -1,19 +1,33 @@
 // Turns a cloth into a sprite, lit by the sun and darkened where it's wet.
 import ../yard/cloth { Cloth, Knot, across, down }
-import ../yard/space { Vector, signed_area }
+import ../yard/space { Point, Vector, signed_area }
 import ./color { Pixel }
 import ./raster { Corner, Raster, Sprite, Surface }
+import ./relief { Relief }
 import ./texture { Texture }
 import ./viewport { Viewport }
 
 // The sun is high on the left, so its light rakes across the folds.
 const toward_sun = Vector { x: -0.68, y: 0.5, z: -0.54 }
 
-pub fn sprite_of(fabric: Cloth, print: Texture, fitted: Viewport) -> Sprite {
+pub fn sprite_of(
+  fabric: Cloth,
+  print: Texture,
+  fitted: Viewport,
+  behind: Relief? = none,
+) -> Sprite {
   var corners =
     List.filled_by(cloth.knot_count, index => corner_of(index, fabric.knots[index], fitted))
   var canvas = Raster.around(edit corners)
-  weave(edit canvas, corners, (surface, _, _) => print.pixel(surface))
+  origin = Point { x: F64(canvas.sprite.left), y: F64(canvas.sprite.top) }
+  if behind is some(shape) {
+    weave(edit canvas, corners, (surface, x, y) => {
+      print.pixel(shape.emboss(surface, origin + Point { x: F64(x), y: F64(y) }))
+    })
+  } else {
+    weave(edit canvas, corners, (surface, _, _) => print.pixel(surface))
+  }
+
   canvas.sprite
 }
 

@@ -139,6 +139,8 @@ pub fn Cloth.update_normals(edit self) {
 
 pub fn Cloth.at(self, row: Int, column: Int) -> Vector { @knots[row * across + column].at }
 
+pub fn Cloth.wetness(self) -> F64 { @knots.sum(knot => knot.wetness) / F64(knot_count) }
+
 // The knots along all four hems, in order.
 pub fn Cloth.outline(self) -> List<Vector> {
   List.filled_by(across, column => @at(0, column))

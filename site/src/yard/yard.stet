@@ -1,5 +1,6 @@
 // The whole yard, which moves on one tick at a time.
 import random { Rng }
+import ../child/bulge
 import ../child/child { Child }
 import ../rules/hiding { Refuge }
 import ../rules/pegs { Peg, peg_count }
@@ -82,6 +83,10 @@ pub fn Yard.tick(edit self) {
 fn Yard.tick_sheet(edit self, index: Int) {
   edit sheet = @sheets[index]
   var grasp: Grasp? = if @grip?.sheet == index { copy @grip?.grasp } else { none }
+  if @child.is_against(sheet, @plan) {
+    bulge.press_into(edit sheet.cloth, @child.feet, @child.pose, @plan.eye)
+  }
+
   sheet.sway(@lines[sheet.place.line], @wind, edit grasp)
   @rain.drips.extend(sheet.dry(@wind, grasp, edit @rng))
   if edit @grip is some(grip) and grasp is some(moved) { grip.grasp = moved }
