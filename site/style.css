@@ -97,3 +97,31 @@ canvas {
 @media (width < 75rem) {
   .words { flex-basis: 100%; order: -1; }
 }
+
+.sheets {
+  display: grid;
+  grid-auto-flow: column;
+  grid-auto-columns: minmax(10.5rem, 1fr);
+  gap: 0.5rem;
+  margin: 0;
+  padding: 0 1.5rem 0.75rem;
+  overflow-x: auto;
+  list-style: none;
+  background: var(--paper);
+  font-size: 0.82rem;
+}
+
+.sheets li { margin: 0; padding: 0.4rem 0.7rem 0.6rem; border-top: 5px solid var(--dye); border-radius: 8px; background: white; }
+.sheets h2 { margin: 0; font: italic 600 1rem var(--font-heading); }
+.sheets h2::first-letter { text-transform: uppercase; }
+.sheets p { margin: 0; white-space: nowrap; font-variant-numeric: tabular-nums; }
+.pegs, .actions { display: flex; align-items: center; justify-content: space-between; gap: 0.4rem; margin-top: 0.35rem; }
+.actions button { flex: 1; }
+
+.fabric-ticking { --dye: #86b0de; }
+.fabric-linen { --dye: #dcdfe2; }
+.fabric-gingham { --dye: #ee9385; }
+.fabric-daisies { --dye: #fbe08a; }
+.fabric-mint { --dye: #a5d8bf; }
+.fabric-dots { --dye: #f9c3cb; }
+.fabric-lavender { --dye: #c7baec; }

@@ -3,11 +3,14 @@ import site
 import ./controls { Controls }
 import ./ledger { Ledger }
 import ./play
+import ./sheet_cards { SheetCards }
 import ./stage { Stage }
 
 const config = site.Config { base: "./", wasm: ["site/src/engine"] }
 
 view Page() {
+  var shows_sheets = false
+
   <main class="light">
     <div class="yard">
       <Stage/>
@@ -19,6 +22,7 @@ view Page() {
         <Ledger counts={play.latest}/>
       </header>
     </div>
-    <Controls/>
+    <Controls shows_sheets={edit @shows_sheets}/>
+    if @shows_sheets { <SheetCards sheets={play.latest.sheets}/> }
   </main>
 }

@@ -16,7 +16,7 @@ table wind_name(percent: Int) -> Str {
   else    => "A gale"
 }
 
-pub view Controls() {
+pub view Controls(edit shows_sheets: Bool) {
   <footer class="controls">
     <div class="segmented" role="group" aria-label="Your hands">
       <ToolButton tool={:tug}><Icon name={icons.hand}/>"Tug"</ToolButton>
@@ -39,6 +39,9 @@ pub view Controls() {
       // The guess changes too often for a screen reader to announce it.
       <p class="story"><span role="status">{play.latest.story}</span>" {play.latest.guess}"</p>
       <p class="muted">{advice(play.tool)}</p>
+    </div>
+    <div class="extras">
+      <button class="ghost" aria-expanded={@shows_sheets} on.click={@shows_sheets = not @shows_sheets}><Icon name={icons.list_checks}/><span>"Sheets"</span></button>
     </div>
   </footer>
 }

@@ -1,5 +1,7 @@
 // The figures and words that the page shows beside the picture.
-import ./story { guess_at, story_of }
+import ./rules/pegs { peg_count }
+import ./story { cover_of, guess_at, story_of }
+import ./yard/plan { Fabric }
 import ./yard/yard { Yard }
 
 pub data Report {
@@ -9,7 +11,10 @@ pub data Report {
   total: Int = 0,
   story: Text = "",
   guess: Text = "",
+  sheets: List<SheetReport> = [],
 }
+
+pub data SheetReport { fabric: Fabric, drops: Int, pegs: List<Bool>, is_up: Bool, cover: Text }
 
 pub fn report_on(world: Yard) -> Report {
   claim result.in_cloth + result.fallen + result.evaporated == result.total
@@ -23,7 +28,19 @@ pub fn report_on(world: Yard) -> Report {
     fallen: tally.fallen,
     evaporated: tally.evaporated,
     total: tally.total,
+    sheets: List.filled_by(world.sheets.size, index => sheet_report(world, index)),
     guess: guess_at(world.child),
     story: story_of(world.child.doing, world.plan),
+  }
+}
+
+fn sheet_report(world: Yard, index: Int) -> SheetReport {
+  sheet = world.sheets[index]
+  SheetReport {
+    fabric: sheet.place.fabric,
+    drops: sheet.water.in_cloth(),
+    pegs: List.filled_by(peg_count, peg => sheet.pegs.holds(peg)),
+    is_up: sheet.is_up(),
+    cover: cover_of(world.refuges[index], world.child.doing == :hiding(index)),
   }
 }

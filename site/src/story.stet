@@ -1,7 +1,7 @@
-// A line that says what the child is up to.
+// Words for what the child is up to.
 import ./child/child { Child }
 import ./child/shapes { shape_at }
-import ./rules/hiding { Doing }
+import ./rules/hiding { Doing, Refuge }
 import ./yard/plan { Plan }
 
 pub fn story_of(doing: Doing, layout: Plan) -> Text {
@@ -15,4 +15,12 @@ pub fn story_of(doing: Doing, layout: Plan) -> Text {
 // A guess at the shape that she's making, if she's making one.
 pub fn guess_at(hider: Child) -> Str {
   if hider.doing is :hiding(_) { shape_at(hider.runs, hider.seconds).guess } else { "" }
+}
+
+// What a sheet is worth to her.
+pub fn cover_of(refuge: Refuge, is_hers: Bool) -> Text {
+  if not refuge.is_up { return "Off the line" }
+  if is_hers { return "Hides {refuge.hides}% of her" }
+  if refuge.is_held { return "In your hand" }
+  if refuge.is_reachable() { "Would hide {refuge.hides}% of her" } else { "Too far for her" }
 }

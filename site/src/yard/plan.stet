@@ -32,13 +32,13 @@ pub const wide = Plan {
   eye: Eye { height: 8.2, distance: 10.0 },
   spans: [Span { depth: 0.0, reach: 4.0 }, Span { depth: 3.4, reach: 5.7 }],
   places: [
-    Place { fabric: :ticking, line: 0, left: -3.55, right: -1.55, length: 1.92 },
-    Place { fabric: :linen, line: 0, left: -1.05, right: 1.05, length: 1.82 },
-    Place { fabric: :gingham, line: 0, left: 1.55, right: 3.45, length: 1.88 },
-    Place { fabric: :daisies, line: 1, left: -4.9, right: -2.9, length: 1.88 },
-    Place { fabric: :mint, line: 1, left: -2.35, right: -0.28, length: 1.7 },
-    Place { fabric: :dots, line: 1, left: 0.28, right: 2.35, length: 1.68 },
-    Place { fabric: :lavender, line: 1, left: 2.9, right: 4.9, length: 1.86 },
+    Place { fabric: :ticking, line: 0, left: -3.55, right: -1.55, length: 1.94 },
+    Place { fabric: :linen, line: 0, left: -1.05, right: 1.05, length: 1.85 },
+    Place { fabric: :gingham, line: 0, left: 1.55, right: 3.45, length: 1.93 },
+    Place { fabric: :daisies, line: 1, left: -4.9, right: -2.9, length: 1.92 },
+    Place { fabric: :mint, line: 1, left: -2.35, right: -0.28, length: 1.83 },
+    Place { fabric: :dots, line: 1, left: 0.28, right: 2.35, length: 1.83 },
+    Place { fabric: :lavender, line: 1, left: 2.9, right: 4.9, length: 1.92 },
   ],
 }
 

@@ -1,0 +1,72 @@
+import test_tabs { BrowserTab, css, role, wait }
+import ./helpers { counts, open_yard }
+
+with test_tabs
+
+fn open_cards() -> BrowserTab {
+  tab = open_yard()
+  tab.click("Sheets")
+  tab
+}
+
+fn drops(tab: BrowserTab) -> List<Int> {
+  tab.texts(css(".drops"))
+    .map(text => text.cut(' ').0.replace(",", "").to_int() else panic("not a count"))
+}
+
+fn percent_in(cover: Str) -> Int {
+  cover.strip_prefix("Would hide ")?.strip_suffix("% of her")?.to_int() else panic("not in reach")
+}
+
+fn pull_pegs(tab: BrowserTab, title: Str, count: Int) {
+  for peg in 1..=count { tab.click("Peg {peg} of the {title}") }
+}
+
+test "the cards add up to the ledger, and wringing twice over empties only that sheet" {
+  tab = open_cards()
+  for index, soaked in [2100, 1700, 700, 500, 1900, 1100, 2000] {
+    expect soaked - 20 < drops(tab)[index] <= soaked
+  }
+
+  tab.double_click("Wring the mint bands")
+  wait(3s)
+  expect drops(tab)[4] < 900 and drops(tab)[6] > 1900
+  expect drops(tab).sum() == counts(tab)[0]
+}
+
+test "she runs to the sheet that the cards say hides most of her" {
+  tab = open_cards()
+  pull_pegs(tab, "blue stripes", 3)
+  pull_pegs(tab, "red gingham", 4)
+  pull_pegs(tab, "mint bands", 4)
+  wait(2s)
+  covers = tab.texts(css(".cover"))
+  expect covers[1..5] == ["Hides 100% of her", "Off the line", "Too far for her", "Off the line"]
+  expect covers[6] == "Too far for her"
+
+  expect percent_in(covers[0]) < percent_in(covers[5]) and percent_in(covers[5]) == 100
+  expect tab.is_disabled("Wring the red gingham") and tab.is_enabled("Wring the blue stripes")
+  expect tab.is_checked("Peg 4 of the blue stripes")
+    and not tab.is_checked("Peg 3 of the blue stripes")
+  tab.click("Lift the white linen")
+  wait(1s)
+  expect tab.texts(role(:status)) == ["She scampers off to the pink dots!"]
+}
+
+test "with every sheet in her reach down, she's found, until one is pegged up near enough" {
+  tab = open_cards()
+  for title in ["blue stripes", "red gingham", "mint bands", "pink dots", "white linen"] {
+    pull_pegs(tab, title, 4)
+  }
+
+  wait(3500ms)
+  expect tab.texts(role(:status)) == ["Found her! She had no sheet left in reach."]
+
+  // From the linen it's 5.06 m to the second peg, and 4.72 m to between that and the third.
+  tab.click("Peg 2 of the mint bands")
+  wait(500ms)
+  expect tab.has_text(role(:status), "Found her!")
+  tab.click("Peg 3 of the mint bands")
+  wait(500ms)
+  expect tab.texts(role(:status)) == ["She scampers off to the mint bands!"]
+}
