@@ -68,6 +68,10 @@ canvas {
 .ledger dt { font-size: 0.8rem; color: var(--drop-color); }
 .ledger dd { margin: 0; font-size: 1.1rem; font-weight: 600; line-height: 1.1; font-variant-numeric: tabular-nums; }
 
+.ending { pointer-events: auto; }
+.ending h2 { font-size: 1.25rem; font-weight: 600; }
+.ending p { margin: 0.2rem 0 0.5rem; font-size: 0.85rem; line-height: 1.3; }
+
 .shares { display: flex; height: 6px; margin: 0.4rem 0 0.5rem; border-radius: 3px; overflow: hidden; }
 .shares span { background: var(--drop-color); }
 
@@ -84,6 +88,8 @@ canvas {
   padding: 0.6rem 1.5rem;
   background: var(--paper);
 }
+
+.extras { display: flex; gap: 0.25rem; }
 
 .wind { display: flex; align-items: center; gap: 0.5rem; }
 .wind input { width: 8rem; }

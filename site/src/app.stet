@@ -1,6 +1,7 @@
 // Behind the Washing: a yard of wet sheets, with a child hiding among them.
 import site
 import ./controls { Controls }
+import ./ending { Ending }
 import ./ledger { Ledger }
 import ./play
 import ./sheet_cards { SheetCards }
@@ -17,9 +18,9 @@ view Page() {
       <header class="masthead">
         <hgroup>
           <h1>"Behind the Washing"</h1>
-          <p>"Seven wet sheets, and somebody hiding."</p>
+          <p>"Dry the sheets, and find who's hiding."</p>
         </hgroup>
-        <Ledger counts={play.latest}/>
+        if play.latest.is_dry() { <Ending counts={play.latest}/> } else { <Ledger counts={play.latest}/> }
       </header>
     </div>
     <Controls shows_sheets={edit @shows_sheets}/>

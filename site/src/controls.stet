@@ -41,6 +41,7 @@ pub view Controls(edit shows_sheets: Bool) {
       <p class="muted">{advice(play.tool)}</p>
     </div>
     <div class="extras">
+      <button class="ghost" on.click={play.hang_fresh_wash()}><Icon name={icons.rotate_ccw}/><span>"Fresh wash"</span></button>
       <button class="ghost" aria-expanded={@shows_sheets} on.click={@shows_sheets = not @shows_sheets}><Icon name={icons.list_checks}/><span>"Sheets"</span></button>
     </div>
   </footer>

@@ -28,6 +28,8 @@ pub data Scene {
   pose: Pose,
   rain: Rain,
   wind: Wind,
+  // The day wears on as the washing dries, from 0 to 1.
+  lateness: F64,
 }
 
 pub data SheetPicture { line: Int, sprite: Sprite, enlargement: F64, outline: List<Vector> }
@@ -79,6 +81,7 @@ export fn scene_of(engine: Engine, fitted: Viewport) -> Scene {
     pose: engine.yard.child.pose,
     rain: engine.yard.rain,
     wind: engine.yard.wind,
+    lateness: engine.yard.dryness().powi(4),
   }
 }
 

@@ -8,6 +8,9 @@ pub var tool = Tool.tug
 pub var wind_percent = 40
 pub var latest = Report {}
 
+// The yard starts over whenever this changes.
+pub var wash_number = 1
+
 var waiting: List<Command> = []
 
 pub fn choose_tool(choice: Tool) { @tool = choice }
@@ -19,3 +22,8 @@ pub fn send(command: Command) { @waiting.push(command) }
 pub fn take_commands() -> List<Command> { replace(edit @waiting, []) }
 
 pub fn publish(news: Report) { @latest = news }
+
+pub fn hang_fresh_wash() {
+  @wash_number += 1
+  @waiting.clear()
+}

@@ -9,10 +9,13 @@ pub data Report {
   fallen: Int = 0,
   evaporated: Int = 0,
   total: Int = 0,
+  times_found: Int = 0,
   story: Text = "",
   guess: Text = "",
   sheets: List<SheetReport> = [],
 }
+
+pub fn Report.is_dry(self) -> Bool { @total > 0 and @in_cloth == 0 }
 
 pub data SheetReport { fabric: Fabric, drops: Int, pegs: List<Bool>, is_up: Bool, cover: Text }
 
@@ -30,6 +33,7 @@ pub fn report_on(world: Yard) -> Report {
     total: tally.total,
     sheets: List.filled_by(world.sheets.size, index => sheet_report(world, index)),
     guess: guess_at(world.child),
+    times_found: world.child.times_found,
     story: story_of(world.child.doing, world.plan),
   }
 }

@@ -14,6 +14,8 @@ const most_ticks_a_frame = 4.0
 
 type Cursor = plain | peg | cloth | holding
 
+var layout = plan.wide
+
 // What the mouse is over.
 var hovered: Target? = none
 
@@ -25,13 +27,11 @@ table cursor_for(is_down: Bool, target: Target?) -> Cursor {
 }
 
 pub view Stage() {
-  var layout = plan_for(Window.size())
-
   <canvas
     role="img"
     aria-label="A yard of sheets on washing lines"
     class="cursor-{cursor_for(pointer.is_down, @hovered).name}"
-    on.mount={await animate(element, @layout)}
+    on.mount={await animate(element)}
     on.pointerdown={pointer.press(event, @layout)}
     on.pointermove={pointer.move(event, @layout)}
     on.pointerup={pointer.lift(event)}
@@ -45,13 +45,21 @@ fn plan_for(size: (Int, Int)) -> Plan {
   if 5 * width < 4 * height { plan.narrow } else { plan.wide }
 }
 
-fn animate(canvas: HTMLCanvasElement, take layout: Plan) {
+fn animate(canvas: HTMLCanvasElement) {
   context = canvas.get_context("2d") else return
-  var world = engine.start(layout, Random.below(1_000_000))
-  var artist = Painter(context, layout)
+  loop {
+    @layout = plan_for(Window.size())
+    await play_wash(context, play.wash_number)
+  }
+}
+
+fn play_wash(context: CanvasRenderingContext2D, wash_number: Int) {
+  var world = engine.start(@layout, Random.below(1_000_000))
+  _ = fit(context.canvas)
+  var artist = Painter(context, @layout)
   var last_frame = await Window.next_frame()
   var ticks_due = 0.0
-  loop {
+  while play.wash_number == wash_number {
     now = await Window.next_frame()
     ticks_due = min(ticks_due + (now - last_frame) / 1000.0 / tick_seconds, most_ticks_a_frame)
     last_frame = now
@@ -63,7 +71,7 @@ fn animate(canvas: HTMLCanvasElement, take layout: Plan) {
     play.publish(engine.advance(edit world, play.take_commands(), wind, ticks.to_int_clamped()))
     @hovered = if pointer.hover is some(point) { engine.target_at(world, point) } else { none }
 
-    if fit(canvas) { artist = Painter(context, layout) } else if ticks == 0.0 { continue }
+    if fit(context.canvas) { artist = Painter(context, @layout) } else if ticks == 0.0 { continue }
     artist.paint(engine.scene_of(world, artist.pen.viewport), @hovered)
   }
 }

@@ -43,7 +43,7 @@ fn spare_canvas(width: Int, height: Int) -> CanvasRenderingContext2D {
 }
 
 pub fn Painter.paint(self, scene: Scene, hovered: Target?) {
-  sky.paint_sky(@pen, @horizon, scene.wind)
+  sky.paint_sky(@pen, @horizon, scene.wind, scene.lateness)
   @pen.context.draw_image(@backdrop, 0, 0)
   for sheet in scene.sheets { weather.paint_shadow(@pen, sheet.outline) }
   weather.paint_puddles(@pen, scene.rain)
@@ -55,6 +55,7 @@ pub fn Painter.paint(self, scene: Scene, hovered: Target?) {
 
   weather.paint_long_grass(@pen, scene.wind)
   weather.paint_thistledown(@pen, scene.wind)
+  sky.paint_glow(@pen, scene.lateness)
 }
 
 fn Painter.paint_row(self, scene: Scene, line: Int, hovered: Target?) {

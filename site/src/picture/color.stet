@@ -20,6 +20,8 @@ pub fn Color.pixel(self) -> Pixel {
   u32(to_byte(@red)) | (u32(to_byte(@green)) << 8) | (u32(to_byte(@blue)) << 16) | 0xff00_0000
 }
 
+pub fn Color.css(self) -> Text { "rgb({to_byte(@red)} {to_byte(@green)} {to_byte(@blue)})" }
+
 pub fn to_byte(part: F64) -> u8 { u8((part * 255.0 + 0.5).to_int_clamped(0, 255)) }
 
 expect hex(0xff3300) == Color { red: 1.0, green: 0.2, blue: 0.0 }

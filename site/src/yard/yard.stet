@@ -111,6 +111,9 @@ pub fn Yard.tally(self) -> Tally {
   tally
 }
 
+// The share of the water that has gone, from 0 to 1.
+pub fn Yard.dryness(self) -> F64 { 1.0 - F64(@tally().in_cloth) / F64(@tally().total) }
+
 // What the cloth can't give to a tug, the line does.
 fn Yard.tug_line(edit self) {
   if @grip is some(grip) and grip.grasp is :tug(held, goal) and @sheets[grip.sheet].is_up() {

@@ -1,0 +1,40 @@
+import test_tabs { becomes_true, css, role, wait }
+import ./helpers { counts, open_yard, point_to }
+import ./yard/plan { Fabric }
+
+with test_tabs
+
+test "a whole wash can be wrung and blown dry, and then another hung out" {
+  set_time_limit(4m)
+  tab = open_yard(wind: 100)
+  tab.click("Sheets")
+  for turn in 0..14 {
+    tab.click("Wring the {Fabric.all[turn % 7].title}")
+    wait(3s)
+  }
+
+  expect becomes_true(60s, () => tab.is_visible("The washing is dry"))
+  expect tab.texts(css(".drops")) == List.filled(7, "Dry")
+  summary = tab.texts(css(".ending p"))[0].replace(",", "")
+  figures = summary.words().list().filter_map(word => word.to_int())
+  expect figures[0] == 10_000 and figures[1] + figures[2] == 10_000 and figures[1] > figures[2]
+
+  tab.click("Hang out another")
+  wait(300ms)
+  expect not tab.is_visible("The washing is dry")
+  expect counts(tab)[0] > 9900 and counts(tab).sum() == 10_000
+}
+
+test "a fresh wash in the middle of a tug starts with nothing held" {
+  tab = open_yard()
+  point_to(tab, 0.0, 0.4)
+  tab.pointer_down()
+  point_to(tab, 0.0, 2.6)
+  wait(1s)
+  expect tab.has_text(role(:status), "She scampers off")
+  tab.press_in("Fresh wash", "enter")
+  tab.press_in("Fresh wash", "enter")
+  point_to(tab, 0.1, 2.6)
+  wait(1s)
+  expect tab.texts(role(:status)) == ["Somebody's behind the white linen."]
+}
