@@ -20,7 +20,11 @@ view Page() {
           <h1>"Behind the Washing"</h1>
           <p>"Dry the sheets, and find who's hiding."</p>
         </hgroup>
-        if play.latest.is_dry() { <Ending counts={play.latest}/> } else { <Ledger counts={play.latest}/> }
+        if play.latest.is_dry() {
+          <Ending counts={play.latest}/>
+        } else {
+          <Ledger counts={play.latest}/>
+        }
       </header>
     </div>
     <Controls shows_sheets={edit @shows_sheets}/>

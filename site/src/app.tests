@@ -23,3 +23,16 @@ test "the ledger always adds up to ten thousand, and a gale evaporates more than
   always(() => counts(tab).sum() == 10_000, () => wait(2s))
   expect counts(tab)[2] > 4 * still[2] and tab.is_visible("A gale")
 }
+
+test "the sound is off until it's asked for, and the yard plays on with it" {
+  tab = open_yard(wind: 50)
+  expect tab.attribute("Sound", "aria-pressed") == "false"
+  tab.click("Sound")
+  tab.click("Sheets")
+  tab.click("Peg 1 of the white linen")
+  tab.click("Wring the white linen")
+  wait(2s)
+  expect tab.attribute("Sound", "aria-pressed") == "true" and counts(tab)[1] > 500
+  tab.click("Sound")
+  expect tab.attribute("Sound", "aria-pressed") == "false"
+}

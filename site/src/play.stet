@@ -1,6 +1,7 @@
 // What the controls and the canvas share. Commands wait here for the next frame, which carries them
 // out and leaves a new report.
 import ./report { Report }
+import ./sound
 import ./yard/commands { Command }
 import ./yard/hand { Tool }
 
@@ -21,7 +22,10 @@ pub fn send(command: Command) { @waiting.push(command) }
 
 pub fn take_commands() -> List<Command> { replace(edit @waiting, []) }
 
-pub fn publish(news: Report) { @latest = news }
+pub fn publish(news: Report) {
+  sound.follow(@latest, news)
+  @latest = news
+}
 
 pub fn hang_fresh_wash() {
   @wash_number += 1

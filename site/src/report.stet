@@ -9,6 +9,8 @@ pub data Report {
   fallen: Int = 0,
   evaporated: Int = 0,
   total: Int = 0,
+  gust: F64 = 0.0,
+  runs: Int = 0,
   times_found: Int = 0,
   story: Text = "",
   guess: Text = "",
@@ -33,6 +35,8 @@ pub fn report_on(world: Yard) -> Report {
     total: tally.total,
     sheets: List.filled_by(world.sheets.size, index => sheet_report(world, index)),
     guess: guess_at(world.child),
+    gust: world.wind.gust(0.0),
+    runs: world.child.runs,
     times_found: world.child.times_found,
     story: story_of(world.child.doing, world.plan),
   }
