@@ -68,7 +68,7 @@ canvas {
 .ledger dt { font-size: 0.8rem; color: var(--drop-color); }
 .ledger dd { margin: 0; font-size: 1.1rem; font-weight: 600; line-height: 1.1; font-variant-numeric: tabular-nums; }
 
-.ending { pointer-events: auto; }
+.ending button { pointer-events: auto; }
 .ending h2 { font-size: 1.25rem; font-weight: 600; }
 .ending p { margin: 0.2rem 0 0.5rem; font-size: 0.85rem; line-height: 1.3; }
 
@@ -98,11 +98,8 @@ canvas {
 /* The words keep one height whatever they say, or the yard would be resized under your hand. */
 .words { flex: 1; display: grid; align-content: center; height: 2.75rem; text-align: center; }
 .words p { margin: 0; line-height: 1.25; }
+.words .muted { font-size: 0.85rem; }
 .story { font: italic 1.15rem / 1.25 var(--font-heading); }
-
-@media (width < 75rem) {
-  .words { flex-basis: 100%; order: -1; }
-}
 
 .sheets {
   display: grid;
@@ -131,3 +128,39 @@ canvas {
 .fabric-mint { --dye: #a5d8bf; }
 .fabric-dots { --dye: #f9c3cb; }
 .fabric-lavender { --dye: #c7baec; }
+
+@media (width < 79rem) {
+  .words { flex-basis: 100%; order: -1; }
+}
+
+/* A phone, held either way. */
+@media (width < 46rem) or (height < 30rem) {
+  .masthead { padding: 0.5rem 0.75rem; }
+  .masthead hgroup p { display: none; }
+  .ledger { width: 12.5rem; padding: 0.35rem 0.6rem; }
+  .ledger h2, .ledger dd { font-size: 0.85rem; }
+  .ledger dt, .ending p { font-size: 0.72rem; }
+  .shares { margin: 0.2rem 0 0.3rem; }
+
+  .controls { gap: 0.25rem 0.5rem; padding: 0.4rem 0.75rem; }
+  .controls button { min-height: 2.25rem; padding-inline: 0.5rem; font-size: 0.85rem; }
+  .story { font-size: 1rem; }
+  .words .muted { font-size: 0.75rem; }
+  .wind { flex: 1; min-width: 4.5rem; max-width: 12rem; gap: 0.25rem; }
+  .wind input { flex: 1; width: 0; }
+  .sheets { padding-inline: 0.75rem; }
+
+  /* These words are left for screen readers. */
+  .extras span, .wind span { position: absolute; width: 1px; height: 1px; overflow: hidden; clip-path: inset(50%); }
+}
+
+@media (width < 32rem) {
+  .words { height: 4.4rem; }
+  .segmented svg { display: none; }
+  .extras { gap: 0; }
+}
+
+@media (height < 30rem) and (width >= 46rem) {
+  .words { flex-basis: 40%; order: 0; height: 3.2rem; }
+  .story { font-size: 0.85rem; }
+}

@@ -18,7 +18,7 @@ view Page() {
       <header class="masthead">
         <hgroup>
           <h1>"Behind the Washing"</h1>
-          <p>"Dry the sheets, and find who's hiding."</p>
+          <p>"Get the sheets dry. To find who's hiding, take away her cover."</p>
         </hgroup>
         if play.latest.is_dry() {
           <Ending counts={play.latest}/>

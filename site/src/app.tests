@@ -1,4 +1,4 @@
-import test_tabs { css, wait }
+import test_tabs { css, open_blank_tab, wait }
 import ./helpers { color_of, counts, is_grass, open_yard }
 
 with test_tabs
@@ -35,4 +35,24 @@ test "the sound is off until it's asked for, and the yard plays on with it" {
   expect tab.attribute("Sound", "aria-pressed") == "true" and counts(tab)[1] > 500
   tab.click("Sound")
   expect tab.attribute("Sound", "aria-pressed") == "false"
+}
+
+test "on a phone, the yard fills most of the screen and nothing spills off it" {
+  tab = open_yard()
+  (width, height) = each((360, 700), (844, 390))
+  tab.resize(width, height)
+  tab.click("Fresh wash")
+  wait(300ms)
+  expect tab.bounding_box(css("canvas")).height > 0.7 * F64(height)
+  expect not tab.bounding_box(css("h1")).overlaps(tab.bounding_box(css(".ledger")))
+  tab.click("Sheets")
+  expect not tab.overflows_horizontally(css("html"))
+}
+
+test "the air starts still for someone who asks for less motion" {
+  is_reduced = each(true, false)
+  tab = open_blank_tab()
+  tab.set_reduced_motion(is_reduced)
+  tab.visit("/")
+  expect tab.value("Wind") == if is_reduced { "0" } else { "40" }
 }

@@ -6,7 +6,7 @@ import ./yard/commands { Command }
 import ./yard/hand { Tool }
 
 pub var tool = Tool.tug
-pub var wind_percent = 40
+pub var wind_percent = if Window.matches_media("(prefers-reduced-motion: reduce)") { 0 } else { 40 }
 pub var latest = Report {}
 
 // The yard starts over whenever this changes.
