@@ -85,10 +85,11 @@ fn pull_to(edit world: Yard, point: Point) {
   grip = world.grip else return
   :tug(held, _) = grip.grasp else return
   span = world.plan.spans[world.sheets[grip.sheet].place.line]
-  aim = world.plan.eye.unproject(point, span.depth - arm_length)
 
-  // A sheet can't be pulled into the ground, or carried out of the yard.
-  goal = Vector { x: aim.x.clamp(-span.reach, span.reach), y: aim.y.clamp(0.1, 3.2), z: aim.z }
+  // A sheet can't be pulled into the ground, and a loose one has to land in sight if it's dropped.
+  (forward, reach) = if world.sheets[grip.sheet].is_up() { (arm_length, span.reach) } else { (0.05, span.reach - 0.8) }
+  aim = world.plan.eye.unproject(point, span.depth - forward)
+  goal = Vector { x: aim.x.clamp(-reach, reach), y: aim.y.clamp(0.1, 3.2), z: aim.z }
   world.grip = Grip { ..grip, grasp: :tug(held, goal) }
 }
 

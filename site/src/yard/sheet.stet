@@ -70,8 +70,14 @@ pub fn Sheet.weigh_on(self, edit line: Line) {
 // Moves the cloth on by a tick. `grasp` is your hand, if that's on this sheet.
 pub fn Sheet.sway(edit self, line: Line, wind: Wind, edit grasp: Grasp?) {
   pins = @pins(line)
-  @cloth.drift(wind)
-  if not @is_up() { @cloth.topple() }
+  if @is_up() {
+    @cloth.drift(wind)
+  } else {
+    // A loose sheet is spared most of the wind, which would carry it out of sight.
+    @cloth.drift(Wind { ..wind, strength: 0.2 * wind.strength })
+    @cloth.topple(line.point_at(0.0).z)
+  }
+
   for _ in 0..3 { @cloth.tighten() }
   @cloth.rest_on_grass()
   for pin in pins { @cloth.hang_from(pin) }

@@ -1,0 +1,57 @@
+import ../picture/shading
+import ../picture/texture { Texture }
+import ../picture/viewport { Viewport }
+import ./commands { Command, obey }
+import ./drying
+import ./hand { Tool }
+import ./helpers { one_sheet, run }
+
+fn any_command(edit rng: Rng, sheets: Int) -> Command {
+  point = Point { x: 9.0 * rng.float() - 4.5, y: 4.5 * rng.float() - 0.5 }
+  match rng.below(10) {
+    0 | 1 => :press(point, Tool.all[rng.below(2)])
+    2 | 3 => :drag(point * 2.0)
+    4 => :release
+    5 => :lift(rng.below(sheets))
+    6 => :wring(rng.below(sheets))
+    else => :toggle_peg(rng.below(sheets), rng.below(4))
+  }
+}
+
+fn is_in_yard(at: Vector) -> Bool { at.x.abs() < 9.0 and -0.2 < at.y < 5.0 and -3.0 < at.z < 9.0 }
+
+test "the rules hold through half a minute of rough play" {
+  set_time_limit(4m)
+  seed = each(0..4)
+  var rng = random.new(seed)
+  var world = Yard(if seed % 2 == 0 { plan.wide } else { plan.narrow }, seed)
+  (print, fitted) = (Texture(:linen), Viewport(world.plan, 300.0, 300.0))
+  for _ in 0..120 {
+    world.wind.strength = rng.float()
+    for _ in 0..3 { obey(edit world, any_command(edit rng, 7)) }
+    for _ in 0..15 { world.tick() }
+
+    tally = world.tally()
+    expect tally.in_cloth + tally.fallen + tally.evaporated == 10_000
+    for spot in world.peg_spots() {
+      if spot.holds {
+        expect world.sheets[spot.sheet].cloth.at(0, 12 * spot.peg) == spot.at
+      }
+    }
+
+    expect world.sheets.all(hung => hung.cloth.knots.all(knot => is_in_yard(knot.at)))
+    expect shading.sprite_of(world.sheets[rng.below(7)].cloth, print, fitted).width < 400
+  }
+}
+
+test "a dry sheet that's thrown to a gale lands where you can see it" {
+  var world = one_sheet()
+  world.sheets[0].water = drying.soak(0)
+  world.wind.strength = 1.0
+  run(edit world, each(2, 4, 6))
+  obey(edit world, :lift(0))
+  for peg in 0..4 { obey(edit world, :toggle_peg(0, peg)) }
+  obey(edit world, :drag(Point { x: 9.0, y: 9.0 }))
+  run(edit world, 10)
+  expect world.sheets[0].cloth.knots.count(knot => knot.at.x < 4.3 and knot.at.z > -0.7) > 200
+}
