@@ -14,9 +14,6 @@ import ./yard/space { Point, Vector }
 import ./yard/wind { Wind }
 import ./yard/yard { PegSpot, Yard }
 
-// Cloth is soft anyway, so on a large canvas it's drawn at this zoom and then enlarged.
-const finest_zoom = 170.0
-
 pub unique type Engine { yard: Yard, textures: List<Texture> }
 
 // All that's needed to paint one frame.
@@ -54,8 +51,9 @@ export fn target_at(engine: Engine, point: Point) -> Target? {
   commands.target_at(engine.yard, point)
 }
 
-export fn scene_of(engine: Engine, fitted: Viewport) -> Scene {
-  enlargement = max(fitted.zoom / finest_zoom, 1.0)
+// Cloth is drawn with at most `detail` pixels to the meter.
+export fn scene_of(engine: Engine, fitted: Viewport, detail: F64) -> Scene {
+  enlargement = max(fitted.zoom / detail, 1.0)
   coarse = fitted.scaled(1.0 / enlargement)
   var sheets = List<SheetPicture>()
   for index, sheet in engine.yard.sheets {

@@ -1,16 +1,12 @@
 // The canvas, and the loop that moves and paints the yard on it.
 import browser
 import ./engine
+import ./pace { Pace }
 import ./paint/painter { Painter }
 import ./play
 import ./pointer
-import ./yard/cloth { tick_seconds }
 import ./yard/commands { Target }
 import ./yard/plan { Plan }
-
-// A slow machine gets a slower yard, and not ever longer frames. A hidden tab gets no frames at
-// all.
-const most_ticks_a_frame = 4.0
 
 type Cursor = plain | peg | cloth | holding
 
@@ -57,22 +53,18 @@ fn play_wash(context: CanvasRenderingContext2D, wash_number: Int) {
   var world = engine.start(@layout, Random.below(1_000_000))
   _ = fit(context.canvas)
   var artist = Painter(context, @layout)
-  var last_frame = await Window.next_frame()
-  var ticks_due = 0.0
+  var timing = Pace(await Window.next_frame())
   while play.wash_number == wash_number {
     now = await Window.next_frame()
-    ticks_due = min(ticks_due + (now - last_frame) / 1000.0 / tick_seconds, most_ticks_a_frame)
-    last_frame = now
+    ticks = timing.ticks_until(now)
+    if fit(context.canvas) { artist = Painter(context, @layout) } else if ticks == 0 { continue }
 
-    // Rounding keeps a 60 Hz screen at one tick a frame, though its frames come a little unevenly.
-    ticks = ticks_due.round_half_ceiling()
-    ticks_due -= ticks
+    started = Clock.monotonic()
     wind = F64(play.wind_percent) / 100.0
-    play.publish(engine.advance(edit world, play.take_commands(), wind, ticks.to_int_clamped()))
+    play.publish(engine.advance(edit world, play.take_commands(), wind, ticks))
     @hovered = if pointer.hover is some(point) { engine.target_at(world, point) } else { none }
-
-    if fit(context.canvas) { artist = Painter(context, @layout) } else if ticks == 0.0 { continue }
-    artist.paint(engine.scene_of(world, artist.pen.viewport), @hovered)
+    artist.paint(engine.scene_of(world, artist.pen.viewport, timing.detail), @hovered)
+    timing.note_work(Clock.monotonic() - started)
   }
 }
 

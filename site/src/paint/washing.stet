@@ -38,7 +38,9 @@ pub fn paint_sheet(pen: Pen, spare: CanvasRenderingContext2D, sheet: SheetPictur
     0,
   )
   pen.context.scale(sheet.enlargement, sheet.enlargement)
-  (width, height) = (sprite.width, sprite.height)
+
+  // The last row and column are blank. Leaving them out keeps an older frame from bleeding in.
+  (width, height) = (sprite.width - 1, sprite.height - 1)
   pen.context.draw_image(spare.canvas, 0, 0, width, height, sprite.left, sprite.top, width, height)
   pen.context.reset_transform()
 }
