@@ -42,9 +42,24 @@ pub view Controls(edit shows_sheets: Bool) {
       <p class="muted">{advice(play.tool)}</p>
     </div>
     <div class="extras">
-      <button class="ghost icon" aria-label="Sound" aria-pressed={sound.is_on} on.click={sound.toggle()}><Icon name={if sound.is_on { icons.volume_2 } else { icons.volume_x }}/></button>
-      <button class="ghost" on.click={play.hang_fresh_wash()}><Icon name={icons.rotate_ccw}/><span>"Fresh wash"</span></button>
-      <button class="ghost" aria-expanded={@shows_sheets} on.click={@shows_sheets = not @shows_sheets}><Icon name={icons.list_checks}/><span>"Sheets"</span></button>
+      <button
+        class="ghost icon"
+        aria-label="Sound"
+        aria-pressed={sound.is_on}
+        on.click={sound.toggle()}
+      >
+        <Icon name={if sound.is_on { icons.volume_2 } else { icons.volume_x }}/>
+      </button>
+      <button class="ghost" on.click={play.hang_fresh_wash()}>
+        <Icon name={icons.rotate_ccw}/><span>"Fresh wash"</span>
+      </button>
+      <button
+        class="ghost"
+        aria-expanded={@shows_sheets}
+        on.click={@shows_sheets = not @shows_sheets}
+      >
+        <Icon name={icons.list_checks}/><span>"Sheets"</span>
+      </button>
     </div>
   </footer>
 }

@@ -130,6 +130,13 @@ spec fn one_if(condition: Bool) -> Int {
   if condition { 1 } else { 0 }
 }
 
+// Whether `later` has the same drops as `earlier`, with none gone back into the cloth.
+pub spec fn follows(later: Water, earlier: Water) -> Bool {
+  later.total == earlier.total
+    and later.fallen >= earlier.fallen
+    and later.evaporated >= earlier.evaporated
+}
+
 // The water of several cloths, added up.
 pub type Tally {
   pub readonly in_cloth: Int = 0,

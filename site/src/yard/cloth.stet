@@ -64,7 +64,9 @@ pub fn Cloth.drift(edit self, wind: Wind) {
 // Tips a loose cloth toward you, so that it lands spread out and not in a line.
 pub fn Cloth.topple(edit self, line_depth: F64) {
   for edit knot in @knots {
-    if knot.at.y > 0.3 and knot.at.z > line_depth - 0.3 { knot.at.z -= 1.8 * knot.at.y * tick_seconds * tick_seconds }
+    if knot.at.y > 0.3 and knot.at.z > line_depth - 0.3 {
+      knot.at.z -= 1.8 * knot.at.y * tick_seconds * tick_seconds
+    }
   }
 }
 

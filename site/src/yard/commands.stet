@@ -2,6 +2,7 @@
 import ../rules/pegs { Peg }
 import ./cloth { Pin }
 import ./hand { Grip, Tool }
+import ./sheet { Sheet }
 import ./space { Point, Vector }
 import ./yard { Sweep, Yard }
 
@@ -25,6 +26,9 @@ pub type Command =
 pub type Target = peg(sheet: Int, Peg) | cloth(sheet: Int, knot: Int)
 
 pub fn obey(edit world: Yard, command: Command) {
+  // Only the passing of time moves water or the child.
+  claim has_same_water(world.sheets, old world.sheets) and identical(world.child, old world.child)
+
   match command {
     :press(point, tool) => press(edit world, point, tool)
     :drag(point) => {
@@ -40,6 +44,11 @@ pub fn obey(edit world: Yard, command: Command) {
       seconds_left: button_grip_seconds,
     }
   }
+}
+
+spec fn has_same_water(later: [Sheet], earlier: [Sheet]) -> Bool {
+  later.size == earlier.size
+    and every index in 0..later.size { identical(later[index].water, earlier[index].water) }
 }
 
 // Finds what's under the pointer. Pegs come first, since they're small, and then the front sheets.
@@ -87,7 +96,12 @@ fn pull_to(edit world: Yard, point: Point) {
   span = world.plan.spans[world.sheets[grip.sheet].place.line]
 
   // A sheet can't be pulled into the ground, and a loose one has to land in sight if it's dropped.
-  (forward, reach) = if world.sheets[grip.sheet].is_up() { (arm_length, span.reach) } else { (0.05, span.reach - 0.8) }
+  (forward, reach) = if world.sheets[grip.sheet].is_up() {
+    (arm_length, span.reach)
+  } else {
+    (0.05, span.reach - 0.8)
+  }
+
   aim = world.plan.eye.unproject(point, span.depth - forward)
   goal = Vector { x: aim.x.clamp(-reach, reach), y: aim.y.clamp(0.1, 3.2), z: aim.z }
   world.grip = Grip { ..grip, grasp: :tug(held, goal) }

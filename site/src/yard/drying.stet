@@ -1,6 +1,6 @@
 // How quickly water moves. Where a drop may go is up to rules/water.stet.
 import random { Rng }
-import ../rules/water { Patch, Water, columns, patch_count, rows }
+import ../rules/water { Patch, Water, columns, follows, patch_count, rows }
 import ./cloth { Cloth, tick_seconds }
 import ./space { Vector, mix }
 
@@ -33,6 +33,8 @@ fn head_start(patch: Int) -> F64 {
 
 // Lets water run down for a tick, and returns the places from which drops fell.
 pub fn seep(edit held: Water, fabric: Cloth, edit rng: Rng) -> List<Vector> {
+  claim follows(held, old held)
+
   heights =
     List.filled_by(patch_count, patch => (1000.0 * middle_of(patch, fabric).y).to_int_clamped())
   var fallen = List<Vector>()
@@ -49,6 +51,8 @@ pub fn seep(edit held: Water, fabric: Cloth, edit rng: Rng) -> List<Vector> {
 
 // Squeezes the cloth for a tick, and returns the places from which drops fell.
 pub fn wring(edit held: Water, fabric: Cloth, tightness: F64, edit rng: Rng) -> List<Vector> {
+  claim follows(held, old held)
+
   var fallen = List<Vector>()
   for patch in 0..patch_count {
     if happens(0.55 * tightness.powi(3) * F64(held.patches[patch] + 1), edit rng)
@@ -63,6 +67,8 @@ pub fn wring(edit held: Water, fabric: Cloth, tightness: F64, edit rng: Rng) -> 
 
 // A damp spot dries fastest at its edges, and in a wind.
 pub fn evaporate(edit held: Water, gust: F64, edit rng: Rng) {
+  claim follows(held, old held)
+
   for patch in 0..patch_count {
     exposure = F64(1 + 3 * dry_sides(patch, held))
     if happens(0.006 * exposure * (1.0 + 8.0 * gust), edit rng) { held.evaporate(patch) }

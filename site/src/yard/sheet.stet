@@ -1,7 +1,7 @@
 // A sheet is a cloth, the water in it, and the pegs that hold it to its line.
 import random { Rng }
 import ../rules/pegs { Peg, Pegs, peg_count }
-import ../rules/water { Water }
+import ../rules/water { Water, follows }
 import ./cloth { Cloth, Pin }
 import ./drying
 import ./hand { Grasp }
@@ -69,6 +69,13 @@ pub fn Sheet.weigh_on(self, edit line: Line) {
 
 // Moves the cloth on by a tick. `grasp` is your hand, if that's on this sheet.
 pub fn Sheet.sway(edit self, line: Line, wind: Wind, edit grasp: Grasp?) {
+  // Whatever the wind and your hand do, the cloth is on the line at each peg that holds it.
+  claim every peg in 0..peg_count {
+    if @pegs.holds(peg) { is_pinned(@cloth, peg_pin(@place, peg, line)) }
+  }
+
+  claim identical(self, Sheet { ..old self, cloth: @cloth })
+
   pins = @pins(line)
   if @is_up() {
     @cloth.drift(wind)
@@ -83,11 +90,24 @@ pub fn Sheet.sway(edit self, line: Line, wind: Wind, edit grasp: Grasp?) {
   for pin in pins { @cloth.hang_from(pin) }
   if edit grasp is some(held) { held.work(edit @cloth, pins) }
   @cloth.update_normals()
-  for pin in pins { @cloth.knots[pin.knot].at = pin.at }
+  @fasten(line)
+}
+
+fn Sheet.fasten(edit self, line: Line) {
+  for peg in 0..peg_count {
+    pin = peg_pin(@place, peg, line)
+    if @pegs.holds(peg) { @cloth.knots[pin.knot].at = pin.at }
+  }
+}
+
+spec fn is_pinned(fabric: Cloth, pin: Pin) -> Bool {
+  pin.knot < fabric.knots.size and identical(fabric.knots[pin.knot].at, pin.at)
 }
 
 // Dries the sheet for a tick, and returns the drops that fell.
 pub fn Sheet.dry(edit self, wind: Wind, grasp: Grasp?, edit rng: Rng) -> List<Drip> {
+  claim follows(@water, old @water) and identical(@pegs, old @pegs)
+
   drying.evaporate(edit @water, if @is_up() { wind.gust(@place.middle()) } else { 0.0 }, edit rng)
   drying.dampen(edit @cloth, @water, 0.04)
   var drips = drying.seep(edit @water, @cloth, edit rng).map(at => Drip { at })

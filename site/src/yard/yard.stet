@@ -4,7 +4,7 @@ import ../child/bulge
 import ../child/child { Child }
 import ../rules/hiding { Refuge }
 import ../rules/pegs { Peg, peg_count }
-import ../rules/water { Tally }
+import ../rules/water { Tally, follows }
 import ./cloth { tick_seconds }
 import ./hand { Grasp, Grip }
 import ./line { Line }
@@ -66,6 +66,12 @@ fn bend(edit lines: [Line], sheets: [Sheet]) {
 }
 
 pub fn Yard.tick(edit self) {
+  // No drop is made or lost, and neither wind, weight nor tugging ever takes out a peg.
+  claim only_dried(@sheets, old @sheets)
+  claim if @child.doing is :running(to) and @child.doing != old @child.doing {
+    hiding.is_best(@refuges, to)
+  }
+
   @wind.blow(tick_seconds)
   @tug_line()
   bend(edit @lines, @sheets)
@@ -77,6 +83,13 @@ pub fn Yard.tick(edit self) {
   if @ticks % ticks_between_looks == 0 {
     @refuges = @child.survey(@plan, @sheets, @grip?.sheet)
     @child.think(@refuges, @plan, @sheets)
+  }
+}
+
+spec fn only_dried(later: [Sheet], earlier: [Sheet]) -> Bool {
+  later.size == earlier.size and every index in 0..later.size {
+    follows(later[index].water, earlier[index].water)
+      and identical(later[index].pegs, earlier[index].pegs)
   }
 }
 
