@@ -22,6 +22,11 @@ test "the ledger always adds up to ten thousand, and a gale evaporates more than
   tab.type("Wind", "100")
   always(() => counts(tab).sum() == 10_000, () => wait(2s))
   expect counts(tab)[2] > 4 * still[2] and tab.is_visible("A gale")
+
+  bar = tab.bounding_box(css(".shares"))
+  for index, part in tab.bounding_boxes(css(".shares span")) {
+    expect part.width.is_near(bar.width * F64(counts(tab)[index]) / 10_000.0, 0.1)
+  }
 }
 
 test "the sound is off until it's asked for, and the yard plays on with it" {

@@ -1,4 +1,4 @@
-import test_tabs { becomes_true, role, wait }
+import test_tabs { BrowserTab, becomes_true, role, wait }
 import ./helpers { color_of, open_yard, point_to }
 
 test "the story names the sheet that she's behind or running to" {
@@ -20,4 +20,21 @@ test "lifting her sheet shows her red dress, and she runs to another" with test_
   expect tab.has_text(role(:status), "She scampers off")
   wait(3s)
   expect tab.has_text(role(:status), "behind the") and not tab.has_text(role(:status), "linen")
+}
+
+// The sharpest change of shade across the linen, at the height of her head.
+fn sharpest_crease(tab: BrowserTab) -> Int {
+  shades = List.filled_by(21, step => color_of(tab, 0.025 * F64(step - 10), 1.27).r)
+  List.filled_by(20, step => (shades[step + 1] - shades[step]).abs()).max() else 0
+}
+
+test "her head shows in the linen for just as long as she's behind it" with test_tabs {
+  tab = open_yard()
+  wait(2s)
+  expect sharpest_crease(tab) > 25
+  tab.click("Sheets")
+  tab.click("Lift the white linen")
+  tab.click("Sheets")
+  wait(8s)
+  expect sharpest_crease(tab) < 20
 }
