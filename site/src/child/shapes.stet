@@ -5,7 +5,7 @@ const seconds_each = 6.0
 const seconds_between = 0.9
 
 pub table Shape | guess: Str {
-  hands         | "Two hands and a nose."
+  hands         | "Two hands and a grin."
   star          | "Is that a starfish?"
   rabbit        | "Are those rabbit ears?"
   wave          | "She's waving at you."

@@ -1,4 +1,4 @@
-// A cloth's knots are too far apart to show fingers or a nose. So the fine shape of the child is
+// A cloth's knots are too far apart to show fingers or a face. So the fine shape of the child is
 // worked out on a grid of its own, and changes the light on the cloth wherever that touches her.
 import ../child/bulge { Part, front_of, parts_of }
 import ../child/pose { Limb, Pose }
@@ -28,10 +28,12 @@ pub fn Relief.new(feet: Vector, body: Pose, wetness: F64, fitted: Viewport) -> R
 
   for part in features_of(body) { raise(edit heights, part, drape * (0.1 + 7.0 * part.radius)) }
   let_hang(edit heights, mix(0.975, 0.945, wetness))
+  var cells = lit(heights, body.press)
+  for part in hollows_of(body) { darken(edit cells, part, body.press) }
 
   pixels_per_cell = fitted.meter(feet.z) * cell_size
   Relief {
-    cells: lit(heights, body.press),
+    cells,
     corner: fitted.pixel(feet) + Point { x: -origin.x, y: origin.y } * pixels_per_cell,
     cells_per_pixel: 1.0 / pixels_per_cell,
     depth: front_of(feet, body),
@@ -62,9 +64,8 @@ pub inline fn Relief.emboss(self, surface: Surface, pixel: Point) -> Surface {
 
 fn blend(from: Cell, to: Cell, share: F64) -> Cell { from + (to - from) * share }
 
-// Her nose, her pigtails and her hands.
+// Her pigtails and her hands.
 fn features_of(body: Pose) -> List<Part> {
-  nose = body.head + Point { x: 0.04 * body.turn, y: -0.025 }
   pigtails = [-1.0, 1.0].map(out => Part {
     from: body.head + Point { x: 0.15 * out, y: 0.03 },
     to: body.head + Point { x: 0.22 * out, y: -0.03 },
@@ -72,9 +73,22 @@ fn features_of(body: Pose) -> List<Part> {
     prominence: 0.36,
   })
 
-  pigtails
-    + body.arms.flat_map(hand_of)
-    + [Part { from: nose, to: nose, radius: 0.04, prominence: 1.13 }]
+  pigtails + body.arms.flat_map(hand_of)
+}
+
+// Her eyes and her grin.
+fn hollows_of(body: Pose) -> List<Part> {
+  middle = body.head + Point { x: 0.035 * body.turn }
+  var hollows = List<Part>()
+  for out in [-1.0, 1.0] {
+    eye = middle + Point { x: 0.052 * out, y: 0.015 }
+    (cheek, lip) =
+      (middle + Point { x: 0.055 * out, y: -0.042 }, middle + Point { x: 0.012 * out, y: -0.062 })
+    hollows.push(Part { from: eye, to: eye, radius: 0.028, prominence: 0.75 })
+    hollows.push(Part { from: cheek, to: lip, radius: 0.018, prominence: 0.5 })
+  }
+
+  hollows
 }
 
 fn hand_of(arm: Limb) -> List<Part> {
@@ -100,6 +114,18 @@ fn raise(edit heights: [F64], part: Part, drape: F64) {
       if distance >= reach { continue }
       edit height = heights[Int(row) * side + column]
       height = max(height, part.prominence * profile(distance, part.radius, drape))
+    }
+  }
+}
+
+fn darken(edit cells: [Cell], part: Part, press: F64) {
+  (left, right) = cells_between(part.from.x, part.to.x, part.radius, origin.x)
+  (bottom, top) = cells_between(part.from.y, part.to.y, part.radius, origin.y)
+  for row in bottom..=top {
+    for column in left..=right {
+      distance = part.distance((Point { x: F64(column), y: F64(row) } - origin) * cell_size)
+      cells[Int(row) * side + column].light -= press * part.prominence
+        * ramp(distance, part.radius, 0.0)
     }
   }
 }

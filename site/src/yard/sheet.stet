@@ -93,6 +93,12 @@ pub fn Sheet.sway(edit self, line: Line, wind: Wind, edit grasp: Grasp?) {
   @fasten(line)
 }
 
+// Lets a newly hung sheet fall into its folds.
+pub fn Sheet.settle(edit self, line: Line) {
+  var no_hand: Grasp? = none
+  for _ in 0..50 { @sway(line, Wind {}, edit no_hand) }
+}
+
 fn Sheet.fasten(edit self, line: Line) {
   for peg in 0..peg_count {
     pin = peg_pin(@place, peg, line)

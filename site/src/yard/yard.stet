@@ -42,7 +42,8 @@ pub fn Yard.new(plan: Plan, seed: Int) -> Yard {
   var lines = plan.spans.map(span => Line(span))
   trial = hang_out(plan, lines)
   for _ in 0..300 { bend(edit lines, trial) }
-  sheets = hang_out(plan, lines)
+  var sheets = hang_out(plan, lines)
+  for edit sheet in sheets { sheet.settle(lines[sheet.place.line]) }
 
   // She starts where her shapes show best.
   hider = Child(plan, sheets, plan.places.find_where(place => place.fabric == :linen) else 0)
