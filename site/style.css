@@ -66,13 +66,25 @@ canvas {
 .ledger dl { display: grid; grid-template-columns: 1fr 1fr auto; gap: 0; margin: 0; }
 .ledger dl div { display: flex; flex-direction: column-reverse; }
 .ledger dt { font-size: 0.8rem; color: var(--drop-color); }
-.ledger dd { margin: 0; font-size: 1.1rem; font-weight: 600; line-height: 1.1; font-variant-numeric: tabular-nums; }
+.ledger dd {
+  margin: 0;
+  font-size: 1.1rem;
+  font-weight: 600;
+  line-height: 1.1;
+  font-variant-numeric: tabular-nums;
+}
 
 .ending button { pointer-events: auto; }
 .ending h2 { font-size: 1.25rem; font-weight: 600; }
 .ending p { margin: 0.2rem 0 0.5rem; font-size: 0.85rem; line-height: 1.3; }
 
-.shares { display: flex; height: 6px; margin: 0.4rem 0 0.5rem; border-radius: 3px; overflow: hidden; }
+.shares {
+  display: flex;
+  height: 6px;
+  margin: 0.4rem 0 0.5rem;
+  border-radius: 3px;
+  overflow: hidden;
+}
 .shares span { background: var(--drop-color); }
 
 .in-cloth { --drop-color: #2f6ba8; }
@@ -114,11 +126,23 @@ canvas {
   font-size: 0.82rem;
 }
 
-.sheets li { margin: 0; padding: 0.4rem 0.7rem 0.6rem; border-top: 5px solid var(--dye); border-radius: 8px; background: white; }
+.sheets li {
+  margin: 0;
+  padding: 0.4rem 0.7rem 0.6rem;
+  border-top: 5px solid var(--dye);
+  border-radius: 8px;
+  background: white;
+}
 .sheets h2 { margin: 0; font: italic 600 1rem var(--font-heading); }
 .sheets h2::first-letter { text-transform: uppercase; }
 .sheets p { margin: 0; white-space: nowrap; font-variant-numeric: tabular-nums; }
-.pegs, .actions { display: flex; align-items: center; justify-content: space-between; gap: 0.4rem; margin-top: 0.35rem; }
+.pegs, .actions {
+  display: flex;
+  align-items: center;
+  justify-content: space-between;
+  gap: 0.4rem;
+  margin-top: 0.35rem;
+}
 .actions button { flex: 1; }
 
 .fabric-ticking { --dye: #86b0de; }
@@ -151,7 +175,13 @@ canvas {
   .sheets { padding-inline: 0.75rem; }
 
   /* These words are left for screen readers. */
-  .extras span, .wind span { position: absolute; width: 1px; height: 1px; overflow: hidden; clip-path: inset(50%); }
+  .extras span, .wind span {
+    position: absolute;
+    width: 1px;
+    height: 1px;
+    overflow: hidden;
+    clip-path: inset(50%);
+  }
 }
 
 @media (width < 32rem) {
