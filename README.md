@@ -50,10 +50,10 @@ three seconds.
 **A sheet stays up as long as one peg holds it.**
 
 - Proved: a sheet counts as up just when a peg holds it. Each step of a sheet's motion ends with its
-  cloth on the line at every peg that holds. No tick takes out a peg, so wind, weight and tugging
-  can't.
-- Only tested: that the rest of the cloth hangs from those points, that it falls when the last peg
-  goes, and that a click pulls the right peg.
+  cloth pinned at the place of every peg that holds. No tick takes out a peg, so wind, weight and
+  tugging can't.
+- Only tested: that those places are on the line, that the rest of the cloth hangs from them, that
+  it falls when the last peg goes, and that a click pulls the right peg.
 
 The proofs are about calls that return, and don't rule out a panic. A test of rough, random play
 looks for those. Fluttering, clinging, sagging, the drawing of the cloth and the controls are only

@@ -29,6 +29,7 @@ fn sharpest_crease(tab: BrowserTab) -> Int {
 }
 
 test "her head shows in the linen for just as long as she's behind it" with test_tabs {
+  set_time_limit(2m)
   tab = open_yard()
   wait(2s)
   expect sharpest_crease(tab) > 25

@@ -46,6 +46,13 @@ test "she turns back if the sheet that she's running to falls" {
   expect world.child.doing == :hiding(2 - first)
 }
 
+test "the sheet in your hand is no refuge, even if it's the last one up" {
+  var world = one_sheet()
+  obey(edit world, :lift(0))
+  run(edit world, 2)
+  expect world.child.doing == :found
+}
+
 test "with nowhere to run she's found once, and hides again when there's cover" {
   var world = one_sheet()
   toggle_pegs(edit world, 0, 4)

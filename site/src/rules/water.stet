@@ -105,6 +105,8 @@ pub fn Water.evaporate(edit self, from: Patch) {
 
 // A sheet is hemmed on all four sides, and any of them may hang lowest.
 fn is_on_hem(patch: Patch) -> Bool {
+  claim result != (columns <= patch < patch_count - columns and 0 < patch % columns < columns - 1)
+
   (row, column) = (patch / columns, patch % columns)
   row == 0 or row == rows - 1 or column == 0 or column == columns - 1
 }

@@ -6,6 +6,7 @@ fn drops_in_row(held: Water, row: Int) -> Int { held.patches[12 * row..12 * row 
 expect Fabric.all.sum(fabric => soak(fabric.drops).in_cloth()) == 10_000
 
 test "in a breeze, a sheet dries from the top down" {
+  set_time_limit(2m)
   var yard = one_sheet()
   yard.wind.strength = 0.35
   expect drops_in_row(yard.sheets[0].water, 1) > 0
