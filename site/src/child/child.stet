@@ -61,6 +61,15 @@ pub fn Child.survey(self, layout: Plan, sheets: [Sheet], held: Int?) -> List<Ref
 
 pub fn Child.think(edit self, refuges: [Refuge], layout: Plan, sheets: [Sheet]) {
   claim if @doing is :running(to) and @doing != old @doing { hiding.is_best(refuges, to) }
+  claim if is_cheering(old @doing, old @seconds) {
+    identical(self, old self)
+  } else {
+    hiding.is_right_choice(@doing, old @doing, refuges)
+  }
+
+  // Each find is counted once, and starts her three seconds afresh.
+  claim @times_found == old @times_found + Int(@doing == :found and old @doing != :found)
+  claim if @doing == old @doing { identical(self, old self) } else { @seconds == 0.0 }
 
   if @doing == :found and @seconds < found_seconds { return }
   next = reconsider(@doing, refuges)
@@ -75,7 +84,12 @@ pub fn Child.think(edit self, refuges: [Refuge], layout: Plan, sheets: [Sheet]) 
   @begin(next)
 }
 
+pub spec fn is_cheering(doing: Doing, seconds: F64) -> Bool { doing == :found and seconds < 3.0 }
+
 pub fn Child.tick(edit self, layout: Plan, sheets: [Sheet]) {
+  claim @doing == carrying_on(old self) and @times_found == old @times_found
+  claim if @doing == old @doing { identical(@seconds, old @seconds + 1.0 / 60.0) }
+
   @seconds += tick_seconds
   match @doing {
     // If her sheet loses a peg and swings aside, she shuffles after it.
@@ -86,6 +100,11 @@ pub fn Child.tick(edit self, layout: Plan, sheets: [Sheet]) {
   }
 
   @pose += (@wanted_pose() - @pose) * (if @doing is :hiding(_) { 0.1 } else { 0.3 })
+}
+
+// What she'll be doing a tick later, if she makes no choice. A run ends when its path does.
+pub spec fn carrying_on(hider: Child) -> Doing {
+  if hider.doing is :running(to) and hider.path.is_empty() { :hiding(to) } else { hider.doing }
 }
 
 fn Child.wanted_pose(self) -> Pose {

@@ -1,4 +1,4 @@
-import ../yard/commands { obey }
+import ../yard/commands { Command, obey }
 import ../yard/helpers { one_sheet, run }
 import ../yard/yard { Yard }
 
@@ -44,6 +44,33 @@ test "she turns back if the sheet that she's running to falls" {
   toggle_pegs(edit world, first, 4)
   run(edit world, 3)
   expect world.child.doing == :hiding(2 - first)
+}
+
+test "she turns back if you take hold of the sheet that she's running to" {
+  var world = front_line()
+  obey(edit world, :lift(linen))
+  run(edit world, 1)
+  :running(first) = world.child.doing else panic("she should be running")
+  obey(edit world, each(Command.lift(first), Command.wring(first)))
+
+  // She looks six times a second.
+  for _ in 0..10 { world.tick() }
+  expect world.child.doing == :running(2 - first)
+}
+
+test "she cheers for three seconds, even with cover in reach" {
+  var world = one_sheet()
+  run(edit world, 4)
+  toggle_pegs(edit world, 0, 4)
+  for _ in 0..10 { world.tick() }
+  toggle_pegs(edit world, 0, 4)
+  for _ in 0..180 {
+    expect world.child.doing == :found
+    world.tick()
+  }
+
+  for _ in 0..10 { world.tick() }
+  expect world.child.doing != :found
 }
 
 test "the sheet in your hand is no refuge, even if it's the last one up" {

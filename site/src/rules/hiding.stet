@@ -27,7 +27,11 @@ pub type Doing = hiding(behind: Int) | running(to: Int) | found
 
 type Move = stay | run(to: Int) | give_up
 
-pub fn Refuge.is_reachable(self) -> Bool { @is_up and not @is_held and @distance <= longest_dash }
+pub fn Refuge.is_reachable(self) -> Bool {
+  claim result == (@is_up and not @is_held and @distance <= 500)
+
+  @is_up and not @is_held and @distance <= longest_dash
+}
 
 // Finds the reachable sheet that hides the most of her. Of equals, she takes the freshest.
 pub fn best_refuge(refuges: [Refuge]) -> Int? {
@@ -54,6 +58,8 @@ fn Refuge.beats(self, other: Refuge) -> Bool {
 // Decides what she does next. Once she's running she keeps going, unless that sheet falls or you
 // take hold of it.
 pub fn reconsider(doing: Doing, refuges: [Refuge]) -> Doing {
+  claim is_right_choice(result, doing, refuges)
+
   // Every run is to the reachable sheet that hides the most of her.
   claim if result is :running(to) and result != doing { is_best(refuges, to) }
 
@@ -64,6 +70,9 @@ pub fn reconsider(doing: Doing, refuges: [Refuge]) -> Doing {
 
   // She can't get behind another sheet without running there.
   claim if result is :hiding(_) { result == doing }
+
+  // She's never left running to a sheet that's on the grass or in your hand.
+  claim if result is :running(to) { refuges[to].is_up and not refuges[to].is_held }
 
   match doing {
     :hiding(behind) => match next_move(refuges, behind) {
@@ -108,6 +117,30 @@ fn next_move(refuges: [Refuge], behind: Int) -> Move {
   best = best_refuge(refuges) else return :give_up
   if here.is_reachable() and refuges[best].hides < here.hides + worthwhile_gain { return :stay }
   :run(best)
+}
+
+// Whether `next` is what the rule has her do: she carries on just when she may, and otherwise runs
+// to the best sheet, or is found if there's none.
+pub spec fn is_right_choice(next: Doing, doing: Doing, refuges: [Refuge]) -> Bool {
+  if may_carry_on(doing, refuges) { return next == doing }
+  match next {
+    :running(to) => next != doing and is_best(refuges, to)
+    :found => every refuge in refuges { not refuge.is_reachable() }
+    :hiding(_) => false
+  }
+}
+
+// The figures are written out as README.md gives them, so that a slip in a constant is refused.
+spec fn may_carry_on(doing: Doing, refuges: [Refuge]) -> Bool {
+  match doing {
+    :hiding(behind) => {
+      own = refuges.get(behind) else return false
+      is_outdone = any other in refuges { other.is_reachable() and other.hides >= own.hides + 20 }
+      (own.is_up and own.hides >= 75) or (own.is_reachable() and not is_outdone)
+    }
+    :running(to) => refuges.get(to) is some(goal) and goal.is_up and not goal.is_held
+    :found => false
+  }
 }
 
 pub spec fn is_best(refuges: [Refuge], chosen: Int) -> Bool {

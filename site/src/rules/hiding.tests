@@ -34,3 +34,10 @@ test "she leaves a sheet that the wind lifts, but only for a much better one" {
 }
 
 expect best_refuge([]) is none
+
+test "a run ends early only if its sheet falls or is grabbed" {
+  expect reconsider(:running(0), [Refuge { hides: 0, distance: 900 }, near(100)]) == :running(0)
+  lost = each(Refuge { ..near(100), is_held: true }, Refuge { ..near(100), is_up: false })
+  expect reconsider(:running(0), [lost, near(10), near(20)]) == :running(2)
+  expect reconsider(:running(0), [lost]) == :found
+}

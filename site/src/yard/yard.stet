@@ -1,7 +1,7 @@
 // The whole yard, which moves on one tick at a time.
 import random { Rng }
 import ../child/bulge
-import ../child/child { Child }
+import ../child/child { Child, carrying_on, is_cheering }
 import ../rules/hiding { Refuge }
 import ../rules/pegs { Peg, peg_count }
 import ../rules/water { Tally, follows }
@@ -71,6 +71,15 @@ pub fn Yard.tick(edit self) {
   claim only_dried(@sheets, old @sheets)
   claim if @child.doing is :running(to) and @child.doing != old @child.doing {
     hiding.is_best(@refuges, to)
+  }
+
+  // She has to choose on every tenth tick, unless she's still cheering, and never does in between.
+  spec doing = carrying_on(old @child)
+  claim @ticks == old @ticks + 1
+  claim if @ticks % 10 == 0 and not is_cheering(doing, old @child.seconds + 1.0 / 60.0) {
+    hiding.is_right_choice(@child.doing, doing, @refuges)
+  } else {
+    @child.doing == doing
   }
 
   @wind.blow(tick_seconds)
