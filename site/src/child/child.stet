@@ -16,18 +16,26 @@ const shuffling_speed = 0.8
 // Once she's found, she enjoys it for this long before she looks for cover again.
 const found_seconds = 3.0
 
-pub data Child {
-  feet: Vector,
-  doing: Doing,
+pub type Child {
+  pub readonly feet: Vector,
+  pub readonly doing: Doing,
   // How long she's been doing it.
-  seconds: F64 = 0.0,
-  pose: Pose = pose.standing,
+  pub readonly seconds: F64 = 0.0,
+  pub readonly pose: Pose = pose.standing,
   path: List<Vector> = [],
-  runs: Int = 0,
-  // For each sheet, the number of the run on which she last went there.
-  last_visits: List<Int>,
-  times_found: Int = 0,
+  pub readonly runs: Int = 0,
+  // For each sheet, the number of the run on which she last got there.
+  pub readonly last_visits: List<Int>,
+  pub readonly times_found: Int = 0,
 }
+  // The sheet that she's behind is always the one that she remembers being behind last.
+  claim if @doing is :hiding(behind) {
+    0 <= behind < @last_visits.size
+      and every other, visit in @last_visits { other == behind or visit < @last_visits[behind] }
+  }
+  claim every visit in @last_visits {
+    visit < @runs or (visit == @runs and @doing is not :running(_))
+  }
 
 pub fn Child.new(layout: Plan, sheets: [Sheet], behind: Int) -> Child {
   last_visits = List.filled_by(sheets.size, index => Int(index == behind))
@@ -70,6 +78,7 @@ pub fn Child.think(edit self, refuges: [Refuge], layout: Plan, sheets: [Sheet]) 
   // Each find is counted once, and starts her three seconds afresh.
   claim @times_found == old @times_found + Int(@doing == :found and old @doing != :found)
   claim if @doing == old @doing { identical(self, old self) } else { @seconds == 0.0 }
+  claim identical(@feet, old @feet) and @last_visits == old @last_visits
 
   if @doing == :found and @seconds < found_seconds { return }
   next = reconsider(@doing, refuges)
@@ -77,11 +86,11 @@ pub fn Child.think(edit self, refuges: [Refuge], layout: Plan, sheets: [Sheet]) 
   if next == :found { @times_found += 1 }
   if next is :running(to) {
     @runs += 1
-    @last_visits[to] = @runs
     @path = route.route(layout, @feet, spot_behind(sheets[to], layout))
   }
 
-  @begin(next)
+  @doing = next
+  @seconds = 0.0
 }
 
 pub spec fn is_cheering(doing: Doing, seconds: F64) -> Bool { doing == :found and seconds < 3.0 }
@@ -89,6 +98,11 @@ pub spec fn is_cheering(doing: Doing, seconds: F64) -> Bool { doing == :found an
 pub fn Child.tick(edit self, layout: Plan, sheets: [Sheet]) {
   claim @doing == carrying_on(old self) and @times_found == old @times_found
   claim if @doing == old @doing { identical(@seconds, old @seconds + 1.0 / 60.0) }
+
+  // She keeps her memory of every sheet but the one that she's behind.
+  claim every index, visit in old @last_visits {
+    @doing == :hiding(index) or @last_visits.get(index) == visit
+  }
 
   @seconds += tick_seconds
   match @doing {
@@ -116,14 +130,20 @@ fn Child.wanted_pose(self) -> Pose {
 }
 
 fn Child.run(edit self, to: Int) {
-  corner = @path.first() else return @begin(:hiding(to))
+  proved require @doing == :running(to)
+
+  corner = @path.first() else return @arrive(to)
 
   // She's rooted to the spot for a moment, which gives you a look at her.
   @feet = corner.tied_to(@feet, running_speed * ramp(@seconds, 0.35, 0.7) * tick_seconds)
   if @feet == corner { _ = @path.remove(0) }
 }
 
-fn Child.begin(edit self, next: Doing) {
-  @doing = next
+// A visit counts only once she's there, since she may be turned back on the way.
+fn Child.arrive(edit self, to: Int) {
+  proved require @doing == :running(to)
+
+  @last_visits[to] = @runs
+  @doing = :hiding(to)
   @seconds = 0.0
 }

@@ -89,3 +89,37 @@ test "with nowhere to run she's found once, and hides again when there's cover" 
   run(edit world, 3)
   expect (world.child.doing, world.child.times_found) == (:hiding(0), 1)
 }
+
+// Takes one sheet from her, when all the rest are near and hide all of her.
+fn deprive(edit world: Yard, taken: Int) {
+  refuges = world.child.survey(world.plan, world.sheets, taken).map(refuge => {
+    Refuge { ..refuge, hides: if refuge.is_held { 0 } else { 100 }, distance: 100 }
+  })
+
+  world.child.think(refuges, world.plan, world.sheets)
+}
+
+fn finish_run(edit world: Yard) {
+  for _ in 0..300 { world.child.tick(world.plan, world.sheets) }
+}
+
+test "of equal sheets, she goes to the one that she's been away from longest" {
+  var world = front_line(), here = linen
+  for next in [ticking, gingham, linen, ticking, gingham, linen] {
+    deprive(edit world, here)
+    finish_run(edit world)
+    expect world.child.doing == :hiding(next)
+    here = next
+  }
+}
+
+test "a sheet that she never got to doesn't count as one that she's been behind" {
+  var world = front_line()
+  deprive(edit world, linen)
+  expect world.child.doing == :running(ticking)
+  deprive(edit world, ticking)
+  finish_run(edit world)
+  expect world.child.doing == :hiding(gingham)
+  deprive(edit world, gingham)
+  expect world.child.doing == :running(ticking)
+}

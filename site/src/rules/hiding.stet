@@ -19,7 +19,7 @@ pub data Refuge {
   distance: Int,
   is_up: Bool = true,
   is_held: Bool = false,
-  // The number of the run on which she last went there, or 0 if she never has.
+  // The number of the run on which she last got there, or 0 if she never has.
   last_visit: Int = 0,
 }
 
