@@ -54,6 +54,8 @@ pub fn Child.is_against(self, shelter: Sheet, layout: Plan) -> Bool {
 
 // Sizes up every sheet. `held` is the one that's in your hand.
 pub fn Child.survey(self, layout: Plan, sheets: [Sheet], held: Int?) -> List<Refuge> {
+  claim is_survey(result, self, @doing, layout, sheets, held)
+
   List.filled_by(sheets.size, index => {
     spot = if @doing == :hiding(index) { @feet } else { spot_behind(sheets[index], layout) }
     meters = length_of(@feet, route.route(layout, @feet, spot))
@@ -65,6 +67,27 @@ pub fn Child.survey(self, layout: Plan, sheets: [Sheet], held: Int?) -> List<Ref
       last_visit: @last_visits[index],
     }
   })
+}
+
+// Whether `refuges` are the figures for these sheets, from your eye and from her feet. `doing` is
+// what she was doing when she looked.
+pub spec fn is_survey(
+  refuges: [Refuge],
+  hider: Child,
+  doing: Doing,
+  layout: Plan,
+  sheets: [Sheet],
+  held: Int?,
+) -> Bool {
+  refuges.size == sheets.size and every index, refuge in refuges {
+    spot = if doing == :hiding(index) { hider.feet } else { spot_behind(sheets[index], layout) }
+    meters = length_of(hider.feet, route.route(layout, hider.feet, spot))
+    refuge.hides == percent_hidden(sheets[index].cloth, spot, layout.eye)
+      and refuge.distance == (100.0 * meters).round().to_int_clamped()
+      and refuge.is_up == sheets[index].is_up()
+      and refuge.is_held == (held == index)
+      and hider.last_visits.get(index) == refuge.last_visit
+  }
 }
 
 pub fn Child.think(edit self, refuges: [Refuge], layout: Plan, sheets: [Sheet]) {

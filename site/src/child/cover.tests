@@ -1,3 +1,12 @@
+import ../picture/raster { Sprite }
+import ../picture/shading
+import ../picture/texture { Texture }
+import ../picture/viewport { Viewport }
+import ../yard/commands { obey }
+import ../yard/helpers { run }
+import ../yard/plan
+import ../yard/yard { Yard }
+
 const eye = Eye { height: 8.0, distance: 10.0 }
 
 fn flat(left: F64, bottom: F64) -> Cloth {
@@ -22,4 +31,49 @@ test "you see over a cloth that she stands far behind" {
 test "a cloth that's folded double hides no more than one layer does" {
   folded = Cloth(2.0, 2.0, (u, v) => Vector { x: 0.01 + (2.0 * u - 1.0).abs(), y: 2.0 - 2.0 * v })
   expect percent_hidden(folded, Vector {}, eye) == 43
+}
+
+fn is_painted(sprite: Sprite, pixel: Point) -> Bool {
+  (x, y) = (pixel.x.to_int_clamped() - sprite.left, pixel.y.to_int_clamped() - sprite.top)
+  0 <= x < sprite.width
+    and 0 <= y < sprite.height
+    and sprite.pixels[4 * (y * sprite.width + x) + 3] == 255
+}
+
+// Counts the spots of her that a sprite paints over. A spot within a pixel of a hem may be on
+// either side of it, so this gives the count without those and with them.
+fn spots_under(sprite: Sprite, feet: Vector, fitted: Viewport) -> (Int, Int) {
+  nudges = [-1.0, 0.0, 1.0].flat_map(x => [-1.0, 0.0, 1.0].map(y => Point { x, y }))
+  var fewest = 0, most = 0
+  for row, spots in silhouette {
+    for column, spot in spots.bytes {
+      if spot != '#' { continue }
+      at = feet + Vector { x: F64(column - 4), y: 18.5 - F64(row) } * 0.065
+      fewest += Int(nudges.all(nudge => is_painted(sprite, fitted.pixel(at) + nudge)))
+      most += Int(nudges.any(nudge => is_painted(sprite, fitted.pixel(at) + nudge)))
+    }
+  }
+
+  (fewest, most)
+}
+
+test "what she thinks each sheet hides is what the picture shows, on either layout" {
+  layout = each(plan.wide, plan.narrow)
+  (print, fitted) = (Texture(:linen), Viewport(layout, 2000.0, 2000.0))
+  var world = Yard(layout, 1), partly_hidden = 0
+  world.wind.strength = 1.0
+  for peg in 0..3 { obey(edit world, :toggle_peg(2, peg)) }
+  obey(edit world, :wring(5))
+  for _ in 0..4 {
+    run(edit world, 1)
+    for index, sheet in world.sheets {
+      behind = Vector { x: sheet.middle(), z: layout.spans[sheet.place.line].depth + 0.35 }
+      feet = if world.child.doing == :hiding(index) { world.child.feet } else { behind }
+      (fewest, most) = spots_under(shading.sprite_of(sheet.cloth, print, fitted), feet, fitted)
+      expect fewest <= world.refuges[index].hides <= most
+      if fewest > 10 and most < 90 { partly_hidden += 1 }
+    }
+  }
+
+  expect partly_hidden >= 4
 }

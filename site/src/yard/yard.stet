@@ -1,7 +1,7 @@
 // The whole yard, which moves on one tick at a time.
 import random { Rng }
 import ../child/bulge
-import ../child/child { Child, carrying_on, is_cheering }
+import ../child/child { Child, carrying_on, is_cheering, is_survey }
 import ../rules/hiding { Refuge }
 import ../rules/pegs { Peg, peg_count }
 import ../rules/water { Tally, follows }
@@ -80,6 +80,12 @@ pub fn Yard.tick(edit self) {
     hiding.is_right_choice(@child.doing, doing, @refuges)
   } else {
     @child.doing == doing
+  }
+
+  // She chooses by this yard as it is now, and as you see it.
+  claim identical(@plan, old @plan)
+  claim if @ticks % 10 == 0 {
+    is_survey(@refuges, @child, doing, @plan, @sheets, @grip?.sheet)
   }
 
   @wind.blow(tick_seconds)
