@@ -123,3 +123,37 @@ test "a sheet that she never got to doesn't count as one that she's been behind"
   deprive(edit world, gingham)
   expect world.child.doing == :running(ticking)
 }
+
+test "she gets from any sheet to any other on foot, and not through the washing" {
+  layout = each(plan.wide, plan.narrow)
+  sheets = Yard(layout, 1).sheets
+  for trip in 0..7 * 7 {
+    (from, to) = (trip / 7, trip % 7)
+    var hider = Child(layout, sheets, from)
+    refuges = List.filled_by(7, index => Refuge { hides: 100, distance: 0, is_up: index == to })
+    hider.think(refuges, layout, sheets)
+    for _ in 0..300 {
+      if hider.doing != :running(to) { break }
+      before = hider.feet
+      hider.tick(layout, sheets)
+      expect (hider.feet - before).length() < 0.0501
+      for place in layout.places {
+        depth = layout.spans[place.line].depth
+        if (before.z < depth) != (hider.feet.z < depth) {
+          expect not (place.left <= hider.feet.x <= place.right)
+        }
+      }
+    }
+
+    place = layout.places[to]
+    spot = Vector { x: place.middle(), z: layout.spans[place.line].depth + 0.35 }
+    expect hider.doing == :hiding(to) and (hider.feet - spot).length() < 1e-9
+  }
+}
+
+test "she shuffles along to the middle of the pegs that are left" {
+  var world = one_sheet()
+  toggle_pegs(edit world, 0, 2)
+  run(edit world, 2)
+  expect world.child.doing == :hiding(0) and world.child.feet.x.is_near(0.7, 1e-9)
+}

@@ -17,9 +17,7 @@ pub fn route(layout: Plan, from: Vector, to: Vector) -> List<Vector> {
   var corners = List<Vector>()
   for line in crossed {
     here = corners.last() else from
-    gap = best_gap(layout, line, here, to)
-    (front, back) = (gap - Vector { z: before_line }, gap + Vector { z: behind_line })
-    corners.extend(if to.z < from.z { [back, front] } else { [front, back] })
+    corners.extend(crossing(best_gap(layout, line, here, to), to))
   }
 
   corners + [to]
@@ -49,7 +47,14 @@ fn best_gap(layout: Plan, line: Int, from: Vector, to: Vector) -> Vector {
     z: span.depth,
   })
 
-  gaps.min_by(gap => length_of(from, [gap, to])) else panic("a line has a gap at each end")
+  gaps.min_by(gap => length_of(from, crossing(gap, to) + [to]))
+    else panic("a line has a gap at each end")
+}
+
+// The two corners that take her straight through a gap, to the side that `to` is on.
+fn crossing(gap: Vector, to: Vector) -> List<Vector> {
+  (front, back) = (gap - Vector { z: before_line }, gap + Vector { z: behind_line })
+  if to.z < gap.z { [back, front] } else { [front, back] }
 }
 
 test "she runs straight along a line" {

@@ -1,0 +1,45 @@
+// The middles of the gaps on each line, worked out by hand.
+const wide_gaps: List<List<F64>> = [[-3.775, -1.3, 1.3, 3.725], [-5.3, -2.625, 0.0, 2.625, 5.3]]
+
+const narrow_gaps: List<List<F64>> = [
+  [-2.25, -0.015, 2.25],
+  [-2.5, 0.0, 2.5],
+  [-3.175, -1.1, 1.1, 3.175],
+]
+
+// A slow model, which tries every way through the gaps.
+fn shortest(layout: Plan, gaps: [List<F64>], from: Vector, to: Vector) -> F64 {
+  depths = layout.spans.map(span => span.depth)
+  crossed = List
+    .filled_by(depths.size, line => line)
+    .filter(line => min(from.z, to.z) < depths[line] < max(from.z, to.z))
+  line = crossed.min_by(line => (depths[line] - from.z).abs()) else return (to - from).length()
+  (front, back) = (depths[line] - 0.45, depths[line] + 0.35)
+  (near, far) = if from.z < to.z { (front, back) } else { (back, front) }
+  lengths = gaps[line].map(x => {
+    (Vector { x, z: near } - from).length() + 0.8 + shortest(layout, gaps, Vector { x, z: far }, to)
+  })
+
+  lengths.min() else panic("a line has gaps")
+}
+
+// She can be turned back anywhere on a run, so she may start from any part of the lawn.
+test "wherever she stands, her path to a sheet within 5 m is the shortest that there is" {
+  (layout, gaps) = each((plan.wide, wide_gaps), (plan.narrow, narrow_gaps))
+  for place in layout.places {
+    for x in [place.left, place.middle(), place.right] {
+      to = Vector { x, z: layout.spans[place.line].depth + 0.35 }
+      for step in 0..30 * 30 {
+        from = Vector { x: 0.3 * F64(step % 30) - 4.4, z: 0.35 + 0.2 * F64(step / 30) }
+        least = shortest(layout, gaps, from, to)
+        meters = length_of(from, route(layout, from, to))
+        expect if least <= 5.0 { meters.is_near(least, 1e-9) } else { meters > 5.0 }
+      }
+    }
+  }
+}
+
+test "a sheet that's in reach only by the better of two gaps is in reach" {
+  (from, to) = (Vector { x: 0.6, z: 3.32 }, Vector { x: -3.567, z: 3.75 })
+  expect length_of(from, route(plan.wide, from, to)) < 5.0
+}
