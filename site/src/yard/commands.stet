@@ -1,8 +1,8 @@
 // What you can do in the yard, with the pointer or with buttons.
-import ../rules/pegs { Peg }
+import ../rules/pegs { Peg, peg_count }
 import ./cloth { Pin }
-import ./hand { Grip, Tool }
-import ./sheet { Sheet }
+import ./hand { Grasp, Grip, Tool }
+import ./sheet { Sheet, peg_pin }
 import ./space { Point, Vector }
 import ./yard { Sweep, Yard }
 
@@ -28,22 +28,82 @@ pub type Target = peg(sheet: Int, Peg) | cloth(sheet: Int, knot: Int)
 pub fn obey(edit world: Yard, command: Command) {
   // Only the passing of time moves water or the child.
   claim has_same_water(world.sheets, old world.sheets) and identical(world.child, old world.child)
+  claim identical(world.plan, old world.plan) and world.ticks == old world.ticks
+
+  // A peg goes in or out just when the command is aimed at it.
+  claim every index, sheet in world.sheets {
+    every peg in 0..peg_count {
+      has_moved = sheet.pegs.holds(peg) != (old world).sheets[index].pegs.holds(peg)
+      has_moved == is_aimed_at(command, old world, index, peg)
+    }
+  }
+
+  claim identical(world.sweep, sweep_after(command, old world))
+  claim world.grip?.sheet == held_after(command, old world)
+
+  // While a sheet is in your hand, only a peg's own checkbox can move a peg.
+  claim if world.grip is not none and command is not :toggle_peg(_, _) {
+    every index, sheet in world.sheets { identical(sheet.pegs, (old world).sheets[index].pegs) }
+  }
 
   match command {
     :press(point, tool) => press(edit world, point, tool)
-    :drag(point) => {
-      pull_to(edit world, point)
+    :drag(point) => if world.grip is none {
       sweep_to(edit world, point)
+    } else {
+      pull_to(edit world, point)
     }
     :release => release(edit world)
     :toggle_peg(sheet, peg) => world.sheets[sheet].pegs.toggle(peg)
     :lift(sheet) => lift(edit world, sheet)
-    :wring(sheet) => world.grip = Grip {
-      sheet,
-      grasp: :wring(0.0),
-      seconds_left: button_grip_seconds,
-    }
+    :wring(sheet) => grip_by_button(edit world, sheet, :wring(0.0))
   }
+}
+
+spec fn is_aimed_at(command: Command, world: Yard, sheet: Int, peg: Peg) -> Bool {
+  match command {
+    :toggle_peg(its_sheet, its_peg) => its_sheet == sheet and its_peg == peg
+    :press(point, _) => target_at(world, point) == some(:peg(sheet, peg))
+    :drag(point) => world.grip is none and is_swept(world, point, sheet, peg)
+    :release | :lift(_) | :wring(_) => false
+  }
+}
+
+// Whether a sweep passes a peg on its way to `point`, and finds it not yet as the first one is.
+spec fn is_swept(world: Yard, point: Point, sheet: Int, peg: Peg) -> Bool {
+  world.sweep is some(sweep)
+    and seen_at(world, sheet, peg) is some(seen)
+    and seen.distance_to_segment(sweep.from, point) < 0.17
+    and world.sheets[sheet].pegs.holds(peg) != sweep.puts_back
+}
+
+// Only a press on a peg begins a sweep.
+spec fn sweep_after(command: Command, world: Yard) -> Sweep? {
+  match command {
+    :press(point, _) => {
+      some(:peg(sheet, peg)) = target_at(world, point) else return none
+      Sweep { from: point, puts_back: not world.sheets[sheet].pegs.holds(peg) }
+    }
+    :drag(point) if world.grip is none => Sweep { ..try world.sweep, from: point }
+    :drag(_) | :toggle_peg(_, _) => world.sweep
+    :release | :lift(_) | :wring(_) => none
+  }
+}
+
+// The sheet that a command leaves in your hand.
+spec fn held_after(command: Command, world: Yard) -> Int? {
+  match command {
+    :press(point, _) => if target_at(world, point) is some(:cloth(sheet, _)) { sheet } else { none }
+    :drag(_) | :toggle_peg(_, _) => world.grip?.sheet
+    :lift(sheet) | :wring(sheet) => sheet
+    :release => none
+  }
+}
+
+// Where a peg is in the picture.
+spec fn seen_at(world: Yard, sheet: Int, peg: Peg) -> Point? {
+  place = try world.sheets.get(sheet)?.place
+  world.plan.eye.project(peg_pin(place, peg, try world.lines.get(place.line)).at)
 }
 
 spec fn has_same_water(later: [Sheet], earlier: [Sheet]) -> Bool {
@@ -53,6 +113,10 @@ spec fn has_same_water(later: [Sheet], earlier: [Sheet]) -> Bool {
 
 // Finds what's under the pointer. Pegs come first, since they're small, and then the front sheets.
 pub fn target_at(world: Yard, point: Point) -> Target? {
+  claim if result is some(:peg(sheet, peg)) {
+    seen_at(world, sheet, peg) is some(seen) and (seen - point).length() < 0.17
+  }
+
   eye = world.plan.eye
   for spot in world.peg_spots() {
     if (eye.project(spot.at) - point).length() < peg_reach { return :peg(spot.sheet, spot.peg) }
@@ -110,7 +174,16 @@ fn pull_to(edit world: Yard, point: Point) {
 // Does to each peg that the pointer has passed what was done to the first.
 fn sweep_to(edit world: Yard, point: Point) {
   sweep = world.sweep else return
-  for spot in world.peg_spots() {
+  spec before = world
+  for done, spot in world.peg_spots() {
+    invariant has_same_water(world.sheets, before.sheets)
+    invariant every index, sheet in world.sheets {
+      every peg in 0..peg_count {
+        has_moved = sheet.pegs.holds(peg) != before.sheets[index].pegs.holds(peg)
+        has_moved == (peg_count * index + peg < done and is_swept(before, point, index, peg))
+      }
+    }
+
     is_passed = world.plan.eye.project(spot.at).distance_to_segment(sweep.from, point) < peg_reach
     if is_passed and spot.holds != sweep.puts_back {
       world.sheets[spot.sheet].pegs.toggle(spot.peg)
@@ -126,5 +199,11 @@ fn lift(edit world: Yard, sheet: Int) {
   knot = cloth.knot_count - 1 - cloth.across / 2
   held = Pin { knot, at: world.sheets[sheet].cloth.knots[knot].at }
   goal = Vector { x: place.middle(), y: 2.5, z: world.plan.spans[place.line].depth - arm_length }
-  world.grip = Grip { sheet, grasp: :tug(held, goal), seconds_left: button_grip_seconds }
+  grip_by_button(edit world, sheet, :tug(held, goal))
+}
+
+// You have one hand in the yard, so this ends whatever the pointer had begun.
+fn grip_by_button(edit world: Yard, sheet: Int, grasp: Grasp) {
+  release(edit world)
+  world.grip = Grip { sheet, grasp, seconds_left: button_grip_seconds }
 }

@@ -1,4 +1,5 @@
 import ./helpers { one_sheet, run }
+import ./plan
 
 const middle = Point { x: 0.0, y: 1.0 }
 
@@ -55,4 +56,46 @@ test "one quick sweep pulls every peg that it passes, and going back doesn't und
   expect holding(world) == [false, false, false, true]
   obey(edit world, :press(peg_point(world, 1), :tug))
   expect holding(world) == [false, true, false, true]
+}
+
+test "a sheet that hangs by one peg keeps it, whatever you do to its cloth" {
+  last = each(0..4)
+  var world = one_sheet()
+  for peg in 0..4 {
+    if peg != last { obey(edit world, :toggle_peg(0, peg)) }
+  }
+
+  obey(
+    edit world,
+    each(
+      Command.press(middle, :tug),
+      Command.press(middle, :wring),
+      Command.lift(0),
+      Command.wring(0),
+    ),
+  )
+  for peg in 0..4 { obey(edit world, :drag(peg_point(world, peg))) }
+  run(edit world, 1)
+  expect world.grip?.sheet == 0
+  obey(edit world, :release)
+  expect holding(world) == List.filled_by(4, peg => peg == last)
+}
+
+test "taking a sheet by its button ends a sweep, so the tug pulls no pegs" {
+  var world = one_sheet()
+  obey(edit world, :press(peg_point(world, 0), :tug))
+  obey(edit world, each(Command.lift(0), Command.wring(0)))
+  run(edit world, each(0, 4))
+  obey(edit world, :drag(peg_point(world, 3)))
+  expect holding(world) == [false, true, true, true]
+}
+
+test "a click on any peg of either layout pulls just that one, and another puts it back" {
+  var world = Yard(each(plan.wide, plan.narrow), 1)
+  for peg in 0..28 {
+    obey(edit world, :press(peg_point(world, peg), :tug))
+    expect holding(world) == List.filled_by(28, other => other != peg)
+    expect not world.sheets[peg / 4].pegs.holds(peg % 4)
+    obey(edit world, :press(peg_point(world, peg), :tug))
+  }
 }

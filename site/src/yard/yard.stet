@@ -152,6 +152,9 @@ fn Yard.tug_line(edit self) {
 }
 
 pub fn Yard.peg_spots(self) -> List<PegSpot> {
+  claim result.size == peg_count * @sheets.size
+  claim every index, spot in result { is_spot(spot, self, index) }
+
   var spots = List<PegSpot>()
   for index, sheet in @sheets {
     for peg in 0..peg_count {
@@ -161,4 +164,13 @@ pub fn Yard.peg_spots(self) -> List<PegSpot> {
   }
 
   spots
+}
+
+// Whether `spot` is the one with this number, counting along each sheet in turn.
+spec fn is_spot(spot: PegSpot, world: Yard, number: Int) -> Bool {
+  sheet = world.sheets.get(spot.sheet) else return false
+  line = world.lines.get(sheet.place.line) else return false
+  number == peg_count * spot.sheet + spot.peg
+    and spot.holds == sheet.pegs.holds(spot.peg)
+    and identical(spot.at, peg_pin(sheet.place, spot.peg, line).at)
 }
