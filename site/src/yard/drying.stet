@@ -34,6 +34,12 @@ fn head_start(patch: Int) -> F64 {
 // Lets water run down for a tick, and returns the places from which drops fell.
 pub fn seep(edit held: Water, fabric: Cloth, edit rng: Rng) -> List<Vector> {
   claim follows(held, old held)
+  claim held.fallen == old held.fallen + result.size and held.evaporated == old held.evaporated
+
+  // "Lower" always means lower in the cloth as it hangs now.
+  claim before Water.seep(_, _, given) {
+    every patch, height in given { height == millimeters_up(patch, fabric) }
+  }
 
   heights =
     List.filled_by(patch_count, patch => (1000.0 * middle_of(patch, fabric).y).to_int_clamped())
@@ -49,9 +55,18 @@ pub fn seep(edit held: Water, fabric: Cloth, edit rng: Rng) -> List<Vector> {
   fallen
 }
 
+// The height of a patch's middle. A patch is three threads wide and two deep.
+spec fn millimeters_up(patch: Int, fabric: Cloth) -> Int? {
+  corner = 2 * (patch / 12) * cloth.across + 3 * (patch % 12)
+  top = try fabric.knots.get(corner)
+  bottom = try fabric.knots.get(corner + 2 * cloth.across + 3)
+  (1000.0 * (top.at.y + (bottom.at.y - top.at.y) * 0.5)).to_int_clamped()
+}
+
 // Squeezes the cloth for a tick, and returns the places from which drops fell.
 pub fn wring(edit held: Water, fabric: Cloth, tightness: F64, edit rng: Rng) -> List<Vector> {
   claim follows(held, old held)
+  claim held.fallen == old held.fallen + result.size and held.evaporated == old held.evaporated
 
   var fallen = List<Vector>()
   for patch in 0..patch_count {
@@ -67,7 +82,7 @@ pub fn wring(edit held: Water, fabric: Cloth, tightness: F64, edit rng: Rng) -> 
 
 // A damp spot dries fastest at its edges, and in a wind.
 pub fn evaporate(edit held: Water, gust: F64, edit rng: Rng) {
-  claim follows(held, old held)
+  claim follows(held, old held) and held.fallen == old held.fallen
 
   for patch in 0..patch_count {
     exposure = F64(1 + 3 * dry_sides(patch, held))

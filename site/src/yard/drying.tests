@@ -1,3 +1,4 @@
+import ./commands { obey }
 import ./helpers { one_sheet, run }
 import ./plan { Fabric }
 
@@ -44,4 +45,45 @@ test "the line rises as its sheet lightens" {
   before = yard.lines[0].point_at(0.0).y
   run(edit yard, 60)
   expect yard.lines[0].point_at(0.0).y > before + 0.02
+}
+
+test "water runs to whichever hem is lowest and drips there, however slight the slope" {
+  (low, rise) = (each(0..4), each(2.0, 0.05))
+  fabric =
+    Cloth(2.0, 2.0, (u, v) => Vector { x: u, y: 1.0 + rise * [v, 1.0 - v, u, 1.0 - u][low], z: v })
+  var held = Water(patch => if patch == 65 { 200 } else { 0 }), rng = random.new(1)
+  for _ in 0..1200 {
+    expect seep(edit held, fabric, edit rng).all(at => at.y < 1.0 + rise / 11.0)
+  }
+
+  step = [-12, 12, -1, 1][low]
+  trail = List.filled_by([6, 7, 6, 7][low], steps => 65 + step * steps)
+  expect List.filled_by(144, patch => patch).filter(patch => held.patches[patch] > 0)
+    == trail.sorted()
+  expect held.fallen > 0
+}
+
+test "in a lifted or dangling sheet, water runs toward the grass and not toward the bottom hem" {
+  var yard = one_sheet()
+  is_lifted = each(true, false)
+  if is_lifted {
+    obey(edit yard, :lift(0))
+  } else {
+    for peg in 0..3 { obey(edit yard, :toggle_peg(0, peg)) }
+  }
+
+  run(edit yard, 2)
+  fabric = yard.sheets[0].cloth
+  var rng = random.new(1), turned_aside = 0
+  for source in 0..144 {
+    var held = Water(patch => if patch == source { 200 } else { 0 })
+    _ = seep(edit held, fabric, edit rng)
+    for patch, drops in held.patches {
+      if patch == source or drops == 0 { continue }
+      expect middle_of(patch, fabric).y < middle_of(source, fabric).y
+      if patch != source + 12 { turned_aside += 1 }
+    }
+  }
+
+  expect turned_aside > 40
 }
