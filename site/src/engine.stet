@@ -6,6 +6,7 @@ import ./picture/shading
 import ./picture/texture { Texture }
 import ./picture/viewport { Viewport }
 import ./report { Report, report_on }
+import ./rules/water { follows }
 import ./yard/commands { Command, Target }
 import ./yard/plan { Plan }
 import ./yard/rain { Rain }
@@ -41,6 +42,19 @@ export fn advance(
   wind_strength: F64,
   ticks: Int,
 ) -> Report {
+  // A whole frame keeps every drop, and reports where they are at its end.
+  spec before = old engine.yard.sheets
+  claim engine.yard.sheets.size == before.size
+  claim every index, sheet in engine.yard.sheets { follows(sheet.water, before[index].water) }
+  claim result.in_cloth == engine.yard.sheets.sum(sheet => sheet.water.patches.sum())
+  claim result.fallen == engine.yard.sheets.sum(sheet => sheet.water.fallen)
+  claim result.evaporated == engine.yard.sheets.sum(sheet => sheet.water.evaporated)
+
+  // However hard the wind blows, no peg moves unless you did something.
+  claim if orders.is_empty() {
+    every index, sheet in engine.yard.sheets { identical(sheet.pegs, before[index].pegs) }
+  }
+
   for order in orders { commands.obey(edit engine.yard, order) }
   engine.yard.wind.strength = wind_strength
   for _ in 0..ticks { engine.yard.tick() }

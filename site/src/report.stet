@@ -2,6 +2,7 @@
 import ./rules/pegs { peg_count }
 import ./story { cover_of, guess_at, story_of }
 import ./yard/plan { Fabric }
+import ./yard/sheet { Sheet }
 import ./yard/yard { Yard }
 
 pub data Report {
@@ -27,6 +28,10 @@ pub fn report_on(world: Yard) -> Report {
   claim result.fallen == world.sheets.sum(sheet => sheet.water.fallen)
   claim result.evaporated == world.sheets.sum(sheet => sheet.water.evaporated)
 
+  // Each card is about its own sheet.
+  claim result.sheets.size == world.sheets.size
+  claim every index, card in result.sheets { describes(card, world.sheets[index]) }
+
   tally = world.tally()
   Report {
     in_cloth: tally.in_cloth,
@@ -40,6 +45,14 @@ pub fn report_on(world: Yard) -> Report {
     times_found: world.child.times_found,
     story: story_of(world.child.doing, world.plan),
   }
+}
+
+spec fn describes(card: SheetReport, sheet: Sheet) -> Bool {
+  card.fabric == sheet.place.fabric
+    and card.drops == sheet.water.patches.sum()
+    and card.is_up == sheet.is_up()
+    and card.pegs.size == peg_count
+    and every peg in 0..peg_count { card.pegs[peg] == sheet.pegs.holds(peg) }
 }
 
 fn sheet_report(world: Yard, index: Int) -> SheetReport {

@@ -104,6 +104,9 @@ fn happens(times_a_second: F64, edit rng: Rng) -> Bool {
 
 // Moves each knot's wetness a share of the way toward that of the patches around it.
 pub fn dampen(edit fabric: Cloth, held: Water, share: F64) {
+  claim fabric.knots.size == old fabric.knots.size
+  claim every index, knot in fabric.knots { identical(knot.at, (old fabric).knots[index].at) }
+
   for index, edit knot in fabric.knots {
     (u, v) = cloth.weave_position(index)
     knot.wetness = mix(knot.wetness, min(drops_around(u, v, held) / soaked_drops, 1.0), share)

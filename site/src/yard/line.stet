@@ -15,6 +15,7 @@ const weight_per_meter = 0.25
 const inertia = 0.2
 
 pub type Line { span: Span, nodes: List<Node> }
+  claim @nodes.size == segments + 1
 
 data Node { sag: F64 = 0.0, speed: F64 = 0.0, load: F64 = 0.0 }
 

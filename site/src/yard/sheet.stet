@@ -32,7 +32,11 @@ pub fn Sheet.new(place: Place, line: Line) -> Sheet {
   Sheet { place, cloth: fabric, water: soaked }
 }
 
-pub fn Sheet.is_up(self) -> Bool { @pegs.keep_sheet_up() }
+pub fn Sheet.is_up(self) -> Bool {
+  claim result == any peg in 0..peg_count { @pegs.holds(peg) }
+
+  @pegs.keep_sheet_up()
+}
 
 pub fn Sheet.weight(self) -> F64 { dry_weight + drop_weight * F64(@water.in_cloth()) }
 
@@ -49,6 +53,9 @@ fn peg_x(place: Place, peg: Peg) -> F64 {
 
 // The knot that a peg grips, and where on the line it goes.
 pub fn peg_pin(place: Place, peg: Peg, line: Line) -> Pin {
+  claim never panics
+  claim result.knot == 12 * peg and identical(result.at, line.point_at(result.at.x))
+
   Pin { knot: peg * ((cloth.across - 1) / (peg_count - 1)), at: line.point_at(peg_x(place, peg)) }
 }
 
@@ -70,10 +77,7 @@ pub fn Sheet.weigh_on(self, edit line: Line) {
 // Moves the cloth on by a tick. `grasp` is your hand, if that's on this sheet.
 pub fn Sheet.sway(edit self, line: Line, wind: Wind, edit grasp: Grasp?) {
   // Whatever the wind and your hand do, the cloth is on the line at each peg that holds it.
-  claim every peg in 0..peg_count {
-    if @pegs.holds(peg) { is_pinned(@cloth, peg_pin(@place, peg, line)) }
-  }
-
+  claim hangs_on(self, line)
   claim identical(self, Sheet { ..old self, cloth: @cloth })
 
   pins = @pins(line)
@@ -106,6 +110,12 @@ fn Sheet.fasten(edit self, line: Line) {
   }
 }
 
+pub spec fn hangs_on(sheet: Sheet, line: Line) -> Bool {
+  every peg in 0..peg_count {
+    if sheet.pegs.holds(peg) { is_pinned(sheet.cloth, peg_pin(sheet.place, peg, line)) }
+  }
+}
+
 spec fn is_pinned(fabric: Cloth, pin: Pin) -> Bool {
   pin.knot < fabric.knots.size and identical(fabric.knots[pin.knot].at, pin.at)
 }
@@ -113,6 +123,10 @@ spec fn is_pinned(fabric: Cloth, pin: Pin) -> Bool {
 // Dries the sheet for a tick, and returns the drops that fell.
 pub fn Sheet.dry(edit self, wind: Wind, grasp: Grasp?, edit rng: Rng) -> List<Drip> {
   claim follows(@water, old @water) and identical(@pegs, old @pegs)
+  claim identical(@place, old @place) and @cloth.knots.size == old @cloth.knots.size
+  claim every index, knot in @cloth.knots { identical(knot.at, (old @cloth).knots[index].at) }
+  claim result.size == @water.fallen - old @water.fallen
+  claim if grasp is not some(:wring(_)) { Water.squeeze never called }
 
   drying.evaporate(edit @water, if @is_up() { wind.gust(@place.middle()) } else { 0.0 }, edit rng)
   drying.dampen(edit @cloth, @water, 0.04)

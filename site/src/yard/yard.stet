@@ -10,7 +10,7 @@ import ./hand { Grasp, Grip }
 import ./line { Line }
 import ./plan { Plan }
 import ./rain { Rain }
-import ./sheet { Sheet, peg_pin }
+import ./sheet { Sheet, hangs_on, peg_pin }
 import ./space { Point, Vector }
 import ./wind { Wind }
 
@@ -69,6 +69,8 @@ fn bend(edit lines: [Line], sheets: [Sheet]) {
 pub fn Yard.tick(edit self) {
   // No drop is made or lost, and neither wind, weight nor tugging ever takes out a peg.
   claim only_dried(@sheets, old @sheets)
+  claim every sheet in @sheets { is_hung(sheet, @lines) }
+
   claim if @child.doing is :running(to) and @child.doing != old @child.doing {
     hiding.is_best(@refuges, to)
   }
@@ -93,7 +95,12 @@ pub fn Yard.tick(edit self) {
   bend(edit @lines, @sheets)
   @rain.tick()
   @tire_grip()
-  for index in 0..@sheets.size { @tick_sheet(index) }
+  for index in 0..@sheets.size {
+    invariant every done in 0..index { is_hung(@sheets[done], @lines) }
+
+    @tick_sheet(index)
+  }
+
   @child.tick(@plan, @sheets)
   @ticks += 1
   if @ticks % ticks_between_looks == 0 {
@@ -109,7 +116,17 @@ spec fn only_dried(later: [Sheet], earlier: [Sheet]) -> Bool {
   }
 }
 
+spec fn is_hung(sheet: Sheet, lines: [Line]) -> Bool {
+  lines.get(sheet.place.line) is some(line) and hangs_on(sheet, line)
+}
+
 fn Yard.tick_sheet(edit self, index: Int) {
+  claim identical(self, Yard { ..old self, sheets: @sheets, rain: @rain, grip: @grip, rng: @rng })
+  claim only_dried(@sheets, old @sheets)
+  claim every other, hung in @sheets {
+    if other == index { is_hung(hung, @lines) } else { identical(hung, (old @sheets)[other]) }
+  }
+
   edit sheet = @sheets[index]
   var grasp: Grasp? = if @grip?.sheet == index { copy @grip?.grasp } else { none }
   if @child.is_against(sheet, @plan) {
