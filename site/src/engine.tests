@@ -1,0 +1,79 @@
+import ./child/child { Child }
+import ./yard/plan
+
+// How much two sprites of one cloth differ in shade, at most, within 15 cm of a place.
+fn difference_near(at: Vector, a: Sprite, b: Sprite, fitted: Viewport) -> Int {
+  differences = List.filled_by(15 * 15, step => {
+    pixel = fitted.pixel(at + Vector { x: F64(step % 15 - 7), y: F64(step / 15 - 7) } * 0.02)
+    byte = 4 * ((pixel.y.to_int_clamped() - a.top) * a.width + pixel.x.to_int_clamped() - a.left)
+    (Int(a.pixels[byte]) - b.pixels[byte]).abs()
+  })
+
+  differences.max() else panic("some pixels were compared")
+}
+
+test "her head and hands show in whichever sheet she's behind, and in no other" {
+  layout = each(plan.wide, plan.narrow)
+  fitted = Viewport(layout, 600.0, 600.0)
+  var engine = start(layout, 1)
+  for behind in 0..7 {
+    engine.yard.child = Child(layout, engine.yard.sheets, behind)
+    _ = advance(edit engine, [], 0.0, 40)
+    scene = scene_of(engine, fitted.scaled(2.0), fitted.zoom)
+    for index, picture in scene.sheets {
+      plain = shading.sprite_of(engine.yard.sheets[index].cloth, engine.textures[index], fitted)
+      expect (picture.sprite != plain) == (index == behind)
+      if index != behind { continue }
+
+      // Her first shape has a hand on each side of her head.
+      for x in [-0.38, 0.0, 0.38] {
+        expect difference_near(scene.feet + Vector { x, y: 1.05 }, plain, picture.sprite, fitted)
+          > 20
+      }
+    }
+  }
+}
+
+test "she pushes out the cloth of whichever sheet she's behind" {
+  layout = each(plan.wide, plan.narrow)
+  for place in layout.places {
+    var world = Yard(Plan { ..layout, places: [place] }, 1)
+    for _ in 0..90 { world.tick() }
+    head = layout.eye.project(world.child.feet + Vector { y: 1.05 })
+    touching =
+      world.sheets[0].cloth.knots.min_by(knot => (layout.eye.project(knot.at) - head).length())
+
+    // Leaning as hard as she can, her front is 0.11 before the line.
+    expect touching is some(knot) and knot.at.z.is_near(layout.spans[place.line].depth - 0.11, 0.03)
+  }
+}
+
+test "each sheet is drawn from four evenly spaced pegs, which are on its own line" {
+  layout = each(plan.wide, plan.narrow)
+  var engine = start(layout, 1)
+  _ = advance(edit engine, [:lift(5)], 1.0, 30)
+  scene = scene_of(engine, Viewport(layout, 200.0, 200.0), 100.0)
+  expect scene.pegs.size == 28
+  for spot in scene.pegs {
+    place = layout.places[spot.sheet]
+    expect spot.at.x.is_near(place.left + F64(spot.peg) * (place.right - place.left) / 3.0, 1e-9)
+    expect scene.sheets[spot.sheet].line == place.line
+    expect scene.sheets[spot.sheet].outline[12 * spot.peg] == spot.at
+
+    rope = scene.lines[place.line]
+    next = rope.partition_point(at => at.x <= spot.at.x)
+    (left, right) = (rope[next - 1], rope[next])
+    on_rope = left.toward(right, (spot.at.x - left.x) / (right.x - left.x))
+    expect (on_rope - spot.at).length() < 1e-9 and spot.at.y > 1.8
+    expect spot.at.z == layout.spans[place.line].depth
+  }
+}
+
+test "a frame carries out each of its commands once, in order, before its ticks" {
+  var engine = start(plan.wide, 1)
+  news = advance(edit engine, [:lift(0), :toggle_peg(4, 1), :toggle_peg(4, 3), :lift(2)], 0.0, 10)
+  expect engine.yard.ticks == 10
+  expect news.sheets[4].pegs == [true, false, true, false]
+  expect news.sheets[..3].map(card => card.cover)
+    == ["Would hide 100% of her", "Hides 100% of her", "In your hand"]
+}
