@@ -1,6 +1,6 @@
 import test_tabs { BrowserTab, TestColor, css, open_blank_tab, wait }
 import ./picture/viewport { Viewport }
-import ./yard/plan
+import ./yard/plan { Plan }
 import ./yard/space { Point, Vector }
 
 // Every frame has to be painted, so the window is small and the frames are few.
@@ -15,9 +15,9 @@ pub fn open_yard(wind: Int = 0) -> BrowserTab {
   tab
 }
 
-pub fn pixel_of(tab: BrowserTab, at: Vector) -> Point {
+pub fn pixel_of(tab: BrowserTab, at: Vector, layout: Plan = plan.wide) -> Point {
   box = tab.bounding_box(css("canvas"))
-  Viewport(plan.wide, box.width, box.height).pixel(at)
+  Viewport(layout, box.width, box.height).pixel(at)
 }
 
 // x and y are in meters, at the front line.

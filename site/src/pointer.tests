@@ -1,5 +1,6 @@
-import test_tabs { css, wait }
+import test_tabs { BrowserTab, css, role, wait }
 import ./helpers { color_of, counts, is_grass, open_yard, pixel_of, point_to }
+import ./yard/plan
 import ./yard/space { Vector }
 
 with test_tabs
@@ -46,4 +47,45 @@ test "the linen hangs by its last peg, and falls when that's pulled" {
   tab.pointer_up()
   wait(2s)
   expect is_grass(color_of(tab, 1.0, 1.2))
+}
+
+fn pegs_of(tab: BrowserTab, title: Str) -> List<Bool> {
+  List.filled_by(4, peg => tab.is_checked("Peg {peg + 1} of the {title}"))
+}
+
+test "on a tall screen, the picture and your finger agree about the three lines" {
+  tab = open_yard()
+  tab.resize(390, 760)
+  tab.click("Fresh wash")
+  wait(300ms)
+  peg = pixel_of(tab, Vector { x: 2.2, y: 2.25, z: 3.0 }, layout: plan.narrow)
+  hem = pixel_of(tab, Vector { x: 1.6, y: 0.35 }, layout: plan.narrow)
+  above = pixel_of(tab, Vector { x: 1.2, y: 2.6 }, layout: plan.narrow)
+  tab.finger_down(css("canvas"), peg.x, peg.y)
+  tab.finger_up()
+
+  expect not is_grass(tab.color_at(css("canvas"), hem.x, hem.y))
+  tab.finger_down(css("canvas"), hem.x, hem.y)
+  tab.finger_move(css("canvas"), above.x, above.y)
+  wait(1s)
+  expect is_grass(tab.color_at(css("canvas"), hem.x, hem.y))
+  expect tab.has_text(role(:status), "She scampers off")
+  tab.finger_up()
+
+  tab.click("Sheets")
+  expect pegs_of(tab, "mint bands") == [true, true, true, false]
+  expect pegs_of(tab, "white linen") == [true, true, true, true]
+}
+
+test "a lift by keyboard in the middle of a sweep pulls no more pegs" {
+  tab = open_yard()
+  tab.click("Sheets")
+  wait(200ms)
+  point_to(tab, -1.05, 2.05)
+  tab.pointer_down()
+  tab.press_in("Lift the white linen", "enter")
+  point_to(tab, 1.05, 2.05)
+  tab.pointer_up()
+  wait(200ms)
+  expect pegs_of(tab, "white linen") == [false, true, true, true]
 }
