@@ -34,6 +34,20 @@ test "her head and hands show in whichever sheet she's behind, and in no other" 
   }
 }
 
+test "she shows differently in wet cloth and dry, and not at all in a sheet that's down" {
+  fitted = Viewport(plan.wide, 600.0, 600.0)
+  var world = Yard(plan.wide, 1)
+
+  // She takes a moment to lean in.
+  for _ in 0..30 { world.tick() }
+  var linen = copy world.sheets[1]
+  for edit knot in linen.cloth.knots { knot.wetness = 0.0 }
+  expect relief_in(linen, world, fitted) is not none
+  expect relief_in(linen, world, fitted) != relief_in(world.sheets[1], world, fitted)
+  for peg in 0..4 { linen.pegs.toggle(peg) }
+  expect relief_in(linen, world, fitted) is none
+}
+
 test "she pushes out the cloth of whichever sheet she's behind" {
   layout = each(plan.wide, plan.narrow)
   for place in layout.places {

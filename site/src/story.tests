@@ -1,5 +1,8 @@
-import test_tabs { BrowserTab, becomes_true, role, wait }
-import ./helpers { color_of, open_yard, point_to }
+import test_tabs { BrowserTab, becomes_true, css, role, wait }
+import ./helpers { color_of, open_yard, pixel_of, point_to }
+import ./yard/space { Vector }
+
+const dress_red = test_tabs.TestColor { r: 217, g: 72, b: 59, a: 255 }
 
 test "the story names the sheet that she's behind or running to" {
   expect story_of(:running(3), plan.wide) == "She scampers off to the yellow daisies!"
@@ -13,13 +16,25 @@ test "lifting her sheet shows her red dress, and she runs to another" with test_
   point_to(tab, 0.0, 0.4)
   tab.pointer_down()
   point_to(tab, 0.0, 2.6)
-  expect becomes_true(
-    2s,
-    () => color_of(tab, 0.1, 0.75) == test_tabs.TestColor { r: 217, g: 72, b: 59, a: 255 },
-  )
+  expect becomes_true(2s, () => color_of(tab, 0.1, 0.75) == dress_red)
   expect tab.has_text(role(:status), "She scampers off")
   wait(3s)
   expect tab.has_text(role(:status), "behind the") and not tab.has_text(role(:status), "linen")
+}
+
+test "a sheet on the back line hides her dress too, until it's lifted" with test_tabs {
+  set_time_limit(2m)
+  tab = open_yard()
+  tab.click("Sheets")
+  for title in ["blue stripes", "red gingham", "mint bands", "white linen"] {
+    for peg in 1..=4 { tab.click("Peg {peg} of the {title}") }
+  }
+
+  expect becomes_true(5s, () => tab.has_text(role(:status), "behind the pink dots"))
+  dress = pixel_of(tab, Vector { x: 1.35, y: 0.6, z: 3.75 })
+  expect tab.color_at(css("canvas"), dress.x, dress.y).b > 90
+  tab.click("Lift the pink dots")
+  expect becomes_true(2s, () => tab.color_at(css("canvas"), dress.x, dress.y) == dress_red)
 }
 
 // The sharpest change of shade across the linen, at the height of her head.

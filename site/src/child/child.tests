@@ -157,3 +157,21 @@ test "she shuffles along to the middle of the pegs that are left" {
   run(edit world, 2)
   expect world.child.doing == :hiding(0) and world.child.feet.x.is_near(0.7, 1e-9)
 }
+
+test "she makes each shape in turn, and starts on another after a run" {
+  var world = front_line(), runs = 1
+  if each(false, true) {
+    deprive(edit world, linen)
+    finish_run(edit world)
+    runs = 2
+  }
+
+  for turn in 0..7 {
+    while world.child.seconds < 6.0 * F64(turn) + 4.5 { world.child.tick(world.plan, world.sheets) }
+
+    // Her hands trail a little behind a shape that moves.
+    for side, arm in shapes.pose_at(runs, world.child.seconds).arms {
+      expect (world.child.pose.arms[side].end - arm.end).length() < 0.11
+    }
+  }
+}

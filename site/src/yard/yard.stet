@@ -38,6 +38,9 @@ pub data Sweep { from: Point, puts_back: Bool }
 pub data PegSpot { sheet: Int, peg: Peg, at: Vector, holds: Bool }
 
 pub fn Yard.new(plan: Plan, seed: Int) -> Yard {
+  claim identical(result.plan, plan)
+  claim is_survey(result.refuges, result.child, result.child.doing, plan, result.sheets, none)
+
   // The wash is hung once to find how the lines sag, and again so that it starts at rest on them.
   var lines = plan.spans.map(span => Line(span))
   trial = hang_out(plan, lines)
@@ -126,6 +129,9 @@ fn Yard.tick_sheet(edit self, index: Int) {
   claim every other, hung in @sheets {
     if other == index { is_hung(hung, @lines) } else { identical(hung, (old @sheets)[other]) }
   }
+
+  // Her bulge lines up with her from where you look.
+  claim before bulge.press_into(_, _, _, eye) { identical(eye, old @plan.eye) }
 
   edit sheet = @sheets[index]
   var grasp: Grasp? = if @grip?.sheet == index { copy @grip?.grasp } else { none }
