@@ -99,3 +99,36 @@ test "a click on any peg of either layout pulls just that one, and another puts 
     obey(edit world, :press(peg_point(world, peg), :tug))
   }
 }
+
+test "your hand moves only the sheet that it holds" {
+  var alone = Yard(plan.wide, 1)
+  var world = copy alone
+  run(edit alone, 1)
+  held = each(1, 4)
+  obey(edit world, each(Command.lift(held), Command.wring(held)))
+  run(edit world, 1)
+  for index, sheet in world.sheets {
+    shifts = [0, 18].map(
+      column => (sheet.cloth.at(24, column) - alone.sheets[index].cloth.at(24, column)).length()
+    )
+    expect shifts.any(shift => shift > 0.5) == (index == held)
+  }
+}
+
+test "where two sheets overlap, a press takes the one in front" {
+  var world = Yard(plan.wide, 1)
+  behind = world.plan.eye.project(world.sheets[5].cloth.at(20, 18))
+  expect target_at(world, behind) is some(:cloth(5, _))
+  world.sheets[1].cloth.knots[900].at = world.plan.eye.unproject(behind, -0.4)
+  expect target_at(world, behind) == some(:cloth(1, 900))
+}
+
+test "a sheet can be picked up off the grass, and held for as long as you like" {
+  var world = one_sheet()
+  for peg in 0..4 { obey(edit world, :toggle_peg(0, peg)) }
+  run(edit world, 3)
+  obey(edit world, :press(world.plan.eye.project(world.sheets[0].cloth.at(12, 18)), :tug))
+  obey(edit world, :drag(Point { y: 2.0 }))
+  run(edit world, 10)
+  expect world.sheets[0].cloth.at(12, 18).y.is_near(2.0, 0.05) and not world.sheets[0].is_up()
+}

@@ -87,3 +87,20 @@ test "in a lifted or dangling sheet, water runs toward the grass and not toward 
 
   expect turned_aside > 40
 }
+
+test "cloth is wet just where its water is" {
+  var fabric = Cloth(2.0, 2.0, (u, v) => Vector { x: u, y: -v })
+  dampen(edit fabric, Water(patch => if patch / 12 >= 6 and patch % 12 < 6 { 13 } else { 0 }), 1.0)
+  corners = [0, 36, 24 * 37, 24 * 37 + 36]
+  expect corners.map(knot => fabric.knots[knot].wetness) == [0.0, 0.0, 1.0, 0.0]
+}
+
+test "a sheet that's left on the grass still loses its last drop" {
+  var yard = one_sheet()
+  for peg in 0..4 { obey(edit yard, :toggle_peg(0, peg)) }
+  run(edit yard, 3)
+  edit sheet = yard.sheets[0]
+  sheet.water = soak(20)
+  for _ in 0..60 * 180 { _ = sheet.dry(yard.wind, none, edit yard.rng) }
+  expect sheet.water.in_cloth() == 0
+}

@@ -55,3 +55,16 @@ test "a dry sheet that's thrown to a gale lands where you can see it" {
   run(edit world, 10)
   expect world.sheets[0].cloth.knots.count(knot => knot.at.x < 4.3 and knot.at.z > -0.7) > 200
 }
+
+test "a sheet weighs on its own line, and on no other" {
+  var laden = Yard(plan.narrow, 1)
+  var lightened = copy laden
+  dropped = each(0, 2, 5)
+  for peg in 0..4 { obey(edit lightened, :toggle_peg(dropped, peg)) }
+  run(edit laden, 1)
+  run(edit lightened, 1)
+  for line in 0..3 {
+    rise = lightened.lines[line].point_at(0.0).y - laden.lines[line].point_at(0.0).y
+    expect if line == plan.narrow.places[dropped].line { rise > 0.01 } else { rise.abs() < 0.002 }
+  }
+}
