@@ -72,6 +72,8 @@ fn bend(edit lines: [Line], sheets: [Sheet]) {
 pub fn Yard.tick(edit self) {
   // No drop is made or lost, and neither wind, weight nor tugging ever takes out a peg.
   claim only_dried(@sheets, old @sheets)
+
+  // Every cloth ends the tick on its own line, at each peg that holds it.
   claim every sheet in @sheets { is_hung(sheet, @lines) }
 
   claim if @child.doing is :running(to) and @child.doing != old @child.doing {
@@ -91,6 +93,19 @@ pub fn Yard.tick(edit self) {
   claim identical(@plan, old @plan)
   claim if @ticks % 10 == 0 {
     is_survey(@refuges, @child, doing, @plan, @sheets, @grip?.sheet)
+  }
+
+  // She forgets no sheet, and her cheering is timed by the yard's ticks.
+  claim every index, visit in old @child.last_visits {
+    doing == :hiding(index) or @child.last_visits.get(index) == visit
+  }
+
+  claim if @child.doing == :found {
+    if doing == :found {
+      identical(@child.seconds, old @child.seconds + 1.0 / 60.0)
+    } else {
+      @child.seconds == 0.0
+    }
   }
 
   @wind.blow(tick_seconds)
