@@ -40,7 +40,10 @@ pub fn best_refuge(refuges: [Refuge]) -> Int? {
 
   var best: Int? = none
   for index, refuge in refuges {
+    // There's a leader as soon as any sheet so far is in reach.
     invariant (best is none) == every earlier in refuges[..index] { not earlier.is_reachable() }
+
+    // It's the best of those.
     invariant if best is some(leader) { is_best(refuges[..index], leader) }
 
     if not refuge.is_reachable() { continue }

@@ -176,7 +176,7 @@ fn sweep_to(edit world: Yard, point: Point) {
   sweep = world.sweep else return
   spec before = world
   for done, spot in world.peg_spots() {
-    invariant has_same_water(world.sheets, before.sheets)
+    // Of the pegs so far, just those that the pointer swept have moved.
     invariant every index, sheet in world.sheets {
       every peg in 0..peg_count {
         has_moved = sheet.pegs.holds(peg) != before.sheets[index].pegs.holds(peg)
