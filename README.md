@@ -24,41 +24,62 @@ three lines, and that's chosen again for each fresh wash.
 **Water is counted in whole drops, each in a cloth, fallen or evaporated.** A drop counts as fallen
 from the moment that it leaves the cloth.
 
-- Proved: no tick of the yard and no command makes or loses a drop, or puts one back in a cloth. No
-  count is negative. The three totals that are handed to the page are the sums over the sheets, and
-  add up to the whole.
+- Proved: no tick of the yard, no command and no frame makes or loses a drop, or puts one back in a
+  cloth. No count is negative. The three totals that are handed to the page are the sums over the
+  sheets, and add up to the whole. Each card is handed its own sheet's count.
 - Proved: a drop that seeps goes to a lower patch that touches its own. It drips just when it's at an
-  edge of the cloth and has nowhere lower to go. Wringing takes drops from anywhere.
-- Only tested: that a wash has 10,000 drops, that the patches' heights follow the cloth, how fast
-  water moves, and that the page prints the totals in the right places.
+  edge of the cloth and has nowhere lower to go. A patch's height is that of its middle, in whole
+  millimeters, in the cloth as it hangs. Only wringing squeezes drops out, and from anywhere.
+- Only tested: that a wash has 10,000 drops, that water moves at all and how fast, where a drip is
+  seen to fall from, that cloth looks wet where its water is, and that the page prints the figures
+  in the right places.
 
 **The child always runs to the reachable sheet that hides the most of her.** A sheet is reachable
-if it's up, isn't in your hand, and is within 5 m by a path through the gaps between sheets. What it
-hides is counted at 100 spots on her standing figure, as you'd see her, with the cloth as it hangs
-when she sets off. Of equals, she takes the one that she's been away from longest.
+if it's up, isn't in your hand, and is within 5 m by the shortest path that goes straight through
+the middles of the gaps between sheets. What it hides is counted at 100 spots on her standing
+figure, as you'd see her, with the cloth as it hangs when she sets off. Of equals, she takes the one
+that she's been away from longest. A run that she's turned back from isn't a visit.
 
+She looks round on every tenth tick, which is six times a second, so she can miss a briefer grab.
 She stays put while her sheet is up and hides 75% of her. Below that she leaves if you're holding
 it, or if another would hide 20 points more. Once she's running, she chooses again only if that
-sheet falls or you take hold of it. If nothing is in reach she's found, and cheers for at least
-three seconds.
+sheet falls or you take hold of it. If she has to leave and nothing is in reach she's found, and
+cheers for at least three seconds.
 
-- Proved: every run that she starts is to the best reachable sheet, by the figures that she has for
-  cover and distance. The rule flushes her out when her sheet is lifted off her or falls, and has
-  her give up only when nothing is in reach.
-- Only tested: measuring that cover and distance, and her getting there.
+- Proved: at each look she stays, runs or is found just as those paragraphs say, by the figures that
+  she has for cover and distance. So she has to leave, or turn back, whenever they say so. Between
+  looks she can only arrive where she was going. Once found, she stays so for three seconds of ticks.
+- Proved: those figures are taken afresh at each look, from where she stands, with this layout's eye
+  and the sheets, pegs and hand as they are then. She remembers the sheet that she's behind as her
+  latest, and keeps her memory of the rest.
+- Only tested: the measuring itself, which the claims share with the code. Cover is compared with
+  the drawn cloth, and distance with a search of every gap, on both layouts. Where she stands behind
+  a sheet, and her getting there, are only tested too.
 
 **A sheet stays up as long as one peg holds it.**
 
-- Proved: a sheet counts as up just when a peg holds it. Each step of a sheet's motion ends with its
-  cloth pinned at the place of every peg that holds. No tick takes out a peg, so wind, weight and
-  tugging can't.
-- Only tested: that those places are on the line, that the rest of the cloth hangs from them, that
-  it falls when the last peg goes, and that a click pulls the right peg.
+- Proved: a sheet counts as up just when a peg holds it, and its card is handed the same. Each tick
+  ends with every cloth pinned to its own line at every peg that holds. No tick moves a peg, so wind
+  and weight can't.
+- Proved: a command moves a peg just when it's that peg's checkbox, a press that picks that peg, or
+  a drag that began on a peg, passes within 17 cm of this one, and finds it unlike the first. A press
+  can only pick a peg within 17 cm, measured at the front line. While a sheet is in your hand only a
+  checkbox moves a peg, so tugging, lifting and wringing can't.
+- Only tested: that a press on a peg does pick it, which cloth a press picks, turning a pixel into a
+  place in the yard, that the pegs are evenly spaced on the line that's drawn, that the rest of the
+  cloth hangs from them, and that it falls when the last one goes.
 
-The proofs are about calls that return, and don't rule out a panic. A test of rough, random play
-looks for those. Fluttering, clinging, sagging, the drawing of the cloth and the controls are only
-tested. The scenery was checked by eye. Tests run the sounds, but nobody has listened to them.
-Cloth doesn't collide with itself, with other sheets or with the posts.
+**She shows only as a bulge in the cloth.**
+
+- Only tested: that she pushes out and shows in each of the seven sheets on both layouts, and shows
+  in none but her own. Also that she goes through her shapes, and that on the two-line layout a
+  sheet on either line is painted over her.
+
+The proofs stop at what engine.stet is given and hands back. They're about calls that return, and
+don't rule out a panic: indexes, overflow and `require` lines are checked at run time, and a test of
+rough, random play looks for failures. Fluttering, clinging, sagging, the drawing of the cloth and
+the controls are only tested. The scenery was checked by eye. Tests run the sounds, but nobody has
+listened to them. Cloth doesn't collide with itself, with other sheets or with the posts.
 
 ## The code
 
