@@ -5,6 +5,10 @@ import ../yard/yard { Yard }
 const ticking = 0
 const linen = 1
 const gingham = 2
+const daisies = 3
+const mint = 4
+const dots = 5
+const lavender = 6
 
 fn front_line() -> Yard { Yard(Plan { ..plan.wide, places: plan.wide.places[..3] }, 1) }
 
@@ -56,6 +60,20 @@ test "she turns back if you take hold of the sheet that she's running to" {
   // She looks six times a second.
   for _ in 0..10 { world.tick() }
   expect world.child.doing == :running(2 - first)
+}
+
+test "turned back in a gap, she runs on through it to a sheet that's in reach that way" {
+  var world = Yard(plan.wide, 1)
+  obey(edit world, :toggle_peg(daisies, 3))
+  for sheet in [ticking, linen, gingham, dots, lavender] { toggle_pegs(edit world, sheet, 4) }
+  for _ in 0..99 { world.tick() }
+  expect world.child.doing == :running(mint)
+  obey(edit world, :lift(mint))
+  world.tick()
+
+  // It's under 0.75 m to the back of the gap, and 4.23 m from there to the daisies.
+  expect world.child.feet.x == 0.0 and 3.0 < world.child.feet.z < 3.4
+  expect world.child.doing == :running(daisies)
 }
 
 test "she cheers for three seconds, even with cover in reach" {
