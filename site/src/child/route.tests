@@ -43,3 +43,49 @@ test "a sheet that's in reach only by the better of two gaps is in reach" {
   (from, to) = (Vector { x: 0.6, z: 3.32 }, Vector { x: -3.567, z: 3.75 })
   expect length_of(from, route(plan.wide, from, to)) < 5.0
 }
+
+// The places that she passes on a path, about 10 cm apart, each with the meters left to run.
+fn places_along(from: Vector, corners: [Vector]) -> List<(Vector, F64)> {
+  var places = List<(Vector, F64)>(), here = from
+  for index, corner in corners {
+    while here != corner {
+      here = corner.tied_to(here, 0.097)
+      places.push((here, length_of(here, corners[index..])))
+    }
+  }
+
+  places
+}
+
+fn hiding_spots(layout: Plan) -> List<Vector> {
+  layout.places.map(place => Vector { x: place.middle(), z: layout.spans[place.line].depth + 0.35 })
+}
+
+test "every step of a run brings her that much nearer to its sheet" {
+  layout = each(plan.wide, plan.narrow)
+  (from, to) = (hiding_spots(layout)[each(0..7)], hiding_spots(layout)[each(0..7)])
+  for (here, left) in places_along(from, route(layout, from, to)) {
+    if left <= 5.0 {
+      expect length_of(here, route(layout, here, to)).is_near(left, 1e-9)
+    }
+  }
+}
+
+test "wherever she's turned back, she never runs sideways where the washing hangs" {
+  layout = each(plan.wide, plan.narrow)
+  spots = hiding_spots(layout)
+  from = spots[each(0..7)]
+  for (turned_at, _) in places_along(from, route(layout, from, spots[each(0..7)])) {
+    for to in spots {
+      var here = turned_at
+      for corner in route(layout, turned_at, to) {
+        (near, far) = (min(here.z, corner.z), max(here.z, corner.z))
+        if layout.spans.any(span => near < span.depth + 0.3 and far > span.depth - 0.3) {
+          expect corner.x == here.x
+        }
+
+        here = corner
+      }
+    }
+  }
+}
