@@ -8,13 +8,16 @@ const before_line = 0.45
 
 // The corners of her path, which ends at `to`.
 pub fn route(layout: Plan, from: Vector, to: Vector) -> List<Vector> {
+  // If she's turned back in a gap, she steps straight out of it first.
+  var corners = List<Vector>()
+  if gap_around(layout, from) is some(gap) { corners.push(crossing(gap, to)[1]) }
+  start = corners.last() else from
+
   var crossed = List.filled_by(layout.spans.size, line => line).filter(line => {
-    (from.z < layout.spans[line].depth) != (to.z < layout.spans[line].depth)
+    (start.z < layout.spans[line].depth) != (to.z < layout.spans[line].depth)
   })
 
-  if to.z < from.z { crossed.reverse() }
-
-  var corners = List<Vector>()
+  if to.z < start.z { crossed.reverse() }
   for line in crossed {
     here = corners.last() else from
     corners.extend(crossing(best_gap(layout, line, here, to), to))
@@ -33,8 +36,21 @@ pub fn length_of(from: Vector, corners: [Vector]) -> F64 {
   length
 }
 
-// Of the gaps between a line's sheets and at its ends, finds the one that's least out of her way.
+// Finds the gap in a line that's least out of her way.
 fn best_gap(layout: Plan, line: Int, from: Vector, to: Vector) -> Vector {
+  gaps_in(layout, line).min_by(gap => length_of(from, crossing(gap, to) + [to]))
+    else panic("a line has a gap at each end")
+}
+
+// The gap that she's partway through, if there is one.
+fn gap_around(layout: Plan, feet: Vector) -> Vector? {
+  gaps_in(layout, layout.nearest_line(feet.z)).first_where(
+    gap => gap.x.is_near(feet.x, 1e-9) and gap.z - before_line < feet.z < gap.z + behind_line
+  )
+}
+
+// The middles of the gaps between a line's sheets, and at its ends.
+fn gaps_in(layout: Plan, line: Int) -> List<Vector> {
   span = layout.spans[line]
   var edges: List<F64> = [-span.reach]
   for place in layout.places {
@@ -42,13 +58,10 @@ fn best_gap(layout: Plan, line: Int, from: Vector, to: Vector) -> Vector {
   }
 
   edges.push(span.reach)
-  gaps = List.filled_by(edges.size / 2, gap => Vector {
+  List.filled_by(edges.size / 2, gap => Vector {
     x: (edges[2 * gap] + edges[2 * gap + 1]) / 2.0,
     z: span.depth,
   })
-
-  gaps.min_by(gap => length_of(from, crossing(gap, to) + [to]))
-    else panic("a line has a gap at each end")
 }
 
 // The two corners that take her straight through a gap, to the side that `to` is on.

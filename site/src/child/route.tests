@@ -10,6 +10,15 @@ const narrow_gaps: List<List<F64>> = [
 // A slow model, which tries every way through the gaps.
 fn shortest(layout: Plan, gaps: [List<F64>], from: Vector, to: Vector) -> F64 {
   depths = layout.spans.map(span => span.depth)
+  for row, depth in depths {
+    if gaps[row].any(x => x.is_near(from.x, 1e-6)) and depth - 0.45 < from.z < depth + 0.35 {
+      ways_out = [depth - 0.45, depth + 0.35].map(
+        z => (z - from.z).abs() + shortest(layout, gaps, Vector { ..from, z }, to)
+      )
+      return min(ways_out[0], ways_out[1])
+    }
+  }
+
   crossed = List
     .filled_by(depths.size, line => line)
     .filter(line => min(from.z, to.z) < depths[line] < max(from.z, to.z))
