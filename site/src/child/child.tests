@@ -76,6 +76,17 @@ test "turned back in a gap, she runs on through it to a sheet that's in reach th
   expect world.child.doing == :running(daisies)
 }
 
+test "if the sheet that she's running to swings aside, she still ends up behind it" {
+  var world = front_line()
+  obey(edit world, :lift(linen))
+  while world.child.doing == :hiding(linen) { world.tick() }
+  expect world.child.doing == :running(ticking)
+  for peg in 1..4 { obey(edit world, :toggle_peg(ticking, peg)) }
+  while world.child.doing == :running(ticking) { world.tick() }
+  expect world.child.doing == :hiding(ticking)
+  expect percent_hidden(world.sheets[ticking].cloth, world.child.feet, world.plan.eye) >= 75
+}
+
 test "she cheers for three seconds, even with cover in reach" {
   var world = one_sheet()
   run(edit world, 4)
