@@ -122,6 +122,11 @@ pub fn Child.tick(edit self, layout: Plan, sheets: [Sheet]) {
   claim @doing == carrying_on(old self) and @times_found == old @times_found
   claim if @doing == old @doing { identical(@seconds, old @seconds + 1.0 / 60.0) }
 
+  // A run ends only behind its sheet, as that's pegged now.
+  claim if @doing is :hiding(behind) and @doing != old @doing {
+    @feet == spot_behind(sheets[behind], layout)
+  }
+
   // She keeps her memory of every sheet but the one that she's behind.
   claim every index, visit in old @last_visits {
     @doing == :hiding(index) or @last_visits.get(index) == visit
