@@ -6,7 +6,7 @@ import ../yard/sheet { Sheet }
 import ../yard/space { Vector, ramp }
 import ./cover { percent_hidden }
 import ./pose { Pose }
-import ./route { behind_line, length_of }
+import ./route { behind_line, length_of, next_corner }
 import ./shapes
 
 // Speeds are in meters a second.
@@ -22,7 +22,6 @@ pub type Child {
   // How long she's been doing it.
   pub readonly seconds: F64 = 0.0,
   pub readonly pose: Pose = pose.standing,
-  path: List<Vector> = [],
   pub readonly runs: Int = 0,
   // For each sheet, the number of the run on which she last got there.
   pub readonly last_visits: List<Int>,
@@ -90,7 +89,7 @@ pub spec fn is_survey(
   }
 }
 
-pub fn Child.think(edit self, refuges: [Refuge], layout: Plan, sheets: [Sheet]) {
+pub fn Child.think(edit self, refuges: [Refuge]) {
   claim if @doing is :running(to) and @doing != old @doing { hiding.is_best(refuges, to) }
   claim if is_cheering(old @doing, old @seconds) {
     identical(self, old self)
@@ -107,11 +106,7 @@ pub fn Child.think(edit self, refuges: [Refuge], layout: Plan, sheets: [Sheet]) 
   next = reconsider(@doing, refuges)
   if next == @doing { return }
   if next == :found { @times_found += 1 }
-  if next is :running(to) {
-    @runs += 1
-    @path = route.route(layout, @feet, spot_behind(sheets[to], layout))
-  }
-
+  if next is :running(_) { @runs += 1 }
   @doing = next
   @seconds = 0.0
 }
@@ -119,7 +114,7 @@ pub fn Child.think(edit self, refuges: [Refuge], layout: Plan, sheets: [Sheet]) 
 pub spec fn is_cheering(doing: Doing, seconds: F64) -> Bool { doing == :found and seconds < 3.0 }
 
 pub fn Child.tick(edit self, layout: Plan, sheets: [Sheet]) {
-  claim @doing == carrying_on(old self) and @times_found == old @times_found
+  claim @doing == carrying_on(old self, layout, sheets) and @times_found == old @times_found
   claim if @doing == old @doing { identical(@seconds, old @seconds + 1.0 / 60.0) }
 
   // A run ends only behind its sheet, as that's pegged now.
@@ -137,34 +132,40 @@ pub fn Child.tick(edit self, layout: Plan, sheets: [Sheet]) {
     // If her sheet loses a peg and swings aside, she shuffles after it.
     :hiding(behind) =>
       @feet = spot_behind(sheets[behind], layout).tied_to(@feet, shuffling_speed * tick_seconds)
-    :running(to) => @run(to)
+    :running(to) => @run(to, spot_behind(sheets[to], layout), layout)
     :found => {}
   }
 
-  @pose += (@wanted_pose() - @pose) * (if @doing is :hiding(_) { 0.1 } else { 0.3 })
+  @pose += (@wanted_pose(layout, sheets) - @pose) * (if @doing is :hiding(_) { 0.1 } else { 0.3 })
 }
 
-// What she'll be doing a tick later, if she makes no choice. A run ends when its path does.
-pub spec fn carrying_on(hider: Child) -> Doing {
-  if hider.doing is :running(to) and hider.path.is_empty() { :hiding(to) } else { hider.doing }
+// What she'll be doing a tick later, if she makes no choice. A run ends when she's there.
+pub spec fn carrying_on(hider: Child, layout: Plan, sheets: [Sheet]) -> Doing {
+  :running(to) = hider.doing else return hider.doing
+  is_there = sheets.get(to) is some(shelter) and hider.feet == spot_behind(shelter, layout)
+  if is_there { :hiding(to) } else { hider.doing }
 }
 
-fn Child.wanted_pose(self) -> Pose {
+fn Child.wanted_pose(self, layout: Plan, sheets: [Sheet]) -> Pose {
   match @doing {
     :hiding(_) => shapes.pose_at(@runs, @seconds)
-    :running(_) => pose.running(@seconds, ((@path.first() else @feet) - @feet).direction().x)
+    :running(to) => {
+      corner = next_corner(layout, @feet, spot_behind(sheets[to], layout))
+      pose.running(@seconds, (corner - @feet).direction().x)
+    }
     :found => pose.cheering(@seconds)
   }
 }
 
-fn Child.run(edit self, to: Int) {
+// She finds her way afresh at each step, since her sheet swings aside if it loses a peg.
+fn Child.run(edit self, to: Int, spot: Vector, layout: Plan) {
   proved require @doing == :running(to)
 
-  corner = @path.first() else return @arrive(to)
+  if @feet == spot { return @arrive(to) }
+  corner = next_corner(layout, @feet, spot)
 
   // She's rooted to the spot for a moment, which gives you a look at her.
   @feet = corner.tied_to(@feet, running_speed * ramp(@seconds, 0.35, 0.7) * tick_seconds)
-  if @feet == corner { _ = @path.remove(0) }
 }
 
 // A visit counts only once she's there, since she may be turned back on the way.

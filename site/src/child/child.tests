@@ -125,7 +125,7 @@ fn deprive(edit world: Yard, taken: Int) {
     Refuge { ..refuge, hides: if refuge.is_held { 0 } else { 100 }, distance: 100 }
   })
 
-  world.child.think(refuges, world.plan, world.sheets)
+  world.child.think(refuges)
 }
 
 fn finish_run(edit world: Yard) {
@@ -160,7 +160,7 @@ test "she gets from any sheet to any other on foot, and not through the washing"
     (from, to) = (trip / 7, trip % 7)
     var hider = Child(layout, sheets, from)
     refuges = List.filled_by(7, index => Refuge { hides: 100, distance: 0, is_up: index == to })
-    hider.think(refuges, layout, sheets)
+    hider.think(refuges)
     for _ in 0..300 {
       if hider.doing != :running(to) { break }
       before = hider.feet

@@ -26,6 +26,10 @@ pub fn route(layout: Plan, from: Vector, to: Vector) -> List<Vector> {
   corners + [to]
 }
 
+pub fn next_corner(layout: Plan, from: Vector, to: Vector) -> Vector {
+  route(layout, from, to).first_where(corner => corner != from) else to
+}
+
 pub fn length_of(from: Vector, corners: [Vector]) -> F64 {
   var here = from, length = 0.0
   for corner in corners {

@@ -81,7 +81,7 @@ pub fn Yard.tick(edit self) {
   }
 
   // She has to choose on every tenth tick, unless she's still cheering, and never does in between.
-  spec doing = carrying_on(old @child)
+  spec doing = carrying_on(old @child, old @plan, old @sheets)
   claim @ticks == old @ticks + 1
   claim if @ticks % 10 == 0 and not is_cheering(doing, old @child.seconds + 1.0 / 60.0) {
     hiding.is_right_choice(@child.doing, doing, @refuges)
@@ -108,6 +108,7 @@ pub fn Yard.tick(edit self) {
     }
   }
 
+  @child.tick(@plan, @sheets)
   @wind.blow(tick_seconds)
   @tug_line()
   bend(edit @lines, @sheets)
@@ -119,11 +120,10 @@ pub fn Yard.tick(edit self) {
     @tick_sheet(index)
   }
 
-  @child.tick(@plan, @sheets)
   @ticks += 1
   if @ticks % ticks_between_looks == 0 {
     @refuges = @child.survey(@plan, @sheets, @grip?.sheet)
-    @child.think(@refuges, @plan, @sheets)
+    @child.think(@refuges)
   }
 }
 
