@@ -21,6 +21,8 @@ pub unique type Engine { yard: Yard, textures: List<Texture> }
 pub data Scene {
   lines: List<List<Vector>>,
   sheets: List<SheetPicture>,
+  // The sheets' numbers, in the order that they're painted.
+  back_to_front: List<Int>,
   pegs: List<PegSpot>,
   feet: Vector,
   pose: Pose,
@@ -88,6 +90,7 @@ export fn scene_of(engine: Engine, fitted: Viewport, detail: F64) -> Scene {
   Scene {
     lines: engine.yard.lines.map(line => line.points()),
     sheets,
+    back_to_front: engine.yard.back_to_front(),
     pegs: engine.yard.peg_spots(),
     feet: engine.yard.child.feet,
     pose: engine.yard.child.pose,

@@ -1,4 +1,5 @@
 import ./child/child { Child }
+import ./picture/probes { is_painted }
 import ./yard/plan
 
 // How much two sprites of one cloth differ in shade, at most, within 15 cm of a place.
@@ -90,4 +91,55 @@ test "a frame carries out each of its commands once, in order, before its ticks"
   expect news.sheets[4].pegs == [true, false, true, false]
   expect news.sheets[..3].map(card => card.cover)
     == ["Would hide 100% of her", "Hides 100% of her", "In your hand"]
+}
+
+fn sheet_seen_at(pixel: Point, scene: Scene) -> Int? {
+  scene.back_to_front.last_where(index => is_painted(scene.sheets[index].sprite, pixel))
+}
+
+// Presses on a sample of one sheet's knots, and returns how many had another sheet at their pixel.
+fn check_presses(engine: Engine, sheet: Int, fitted: Viewport) -> Int {
+  scene = scene_of(engine, fitted, fitted.zoom)
+  var overlaps = 0
+  for knot in 0..925 by 12 {
+    pixel = fitted.pixel(engine.yard.sheets[sheet].cloth.knots[knot].at)
+    seen = sheet_seen_at(pixel, scene) else continue
+    target = target_at(engine, fitted.point_at(pixel)) else panic("a press on cloth took nothing")
+    :cloth(taken, _) = target else continue
+
+    // A press that just misses the edge of a nearer sheet takes that one.
+    expect scene.back_to_front.last_where(index => index == seen or index == taken) == taken
+    overlaps += Int(scene.sheets.count(picture => is_painted(picture.sprite, pixel)) > 1)
+  }
+
+  overlaps
+}
+
+test "however a sheet is pulled, you see the part in your hand, and no press takes a hidden sheet" {
+  layout = each(plan.wide, plan.narrow)
+  side = each(0, 1)
+  fitted = Viewport(layout, 600.0, 600.0)
+  var engine = start(layout, 1), overlaps = 0
+  for sheet in 0..7 {
+    knot = 20 * 37 + 1 + 34 * side
+    grabbed = layout.eye.project(engine.yard.sheets[sheet].cloth.knots[knot].at)
+    aside = grabbed + Point { x: F64(4 * side - 2), y: 0.8 }
+    _ = advance(edit engine, [:press(grabbed, :tug), :drag(aside)], 0.0, 40)
+    expect engine.yard.grip?.sheet == sheet
+    overlaps += check_presses(engine, sheet, fitted)
+
+    scene = scene_of(engine, fitted, fitted.zoom)
+    for near in [knot - 37, knot + 2 - 4 * side] {
+      pixel = fitted.pixel(engine.yard.sheets[sheet].cloth.knots[near].at)
+      if is_painted(scene.sheets[sheet].sprite, pixel) {
+        expect sheet_seen_at(pixel, scene) == sheet
+      }
+    }
+
+    _ = advance(edit engine, [:release], 0.0, 1)
+    overlaps += check_presses(engine, sheet, fitted)
+    _ = advance(edit engine, [], 0.0, 40)
+  }
+
+  expect overlaps > 20
 }

@@ -1,3 +1,4 @@
+import ../picture/probes { is_painted }
 import ../picture/raster { Sprite }
 import ../picture/shading
 import ../picture/texture { Texture }
@@ -31,13 +32,6 @@ test "you see over a cloth that she stands far behind" {
 test "a cloth that's folded double hides no more than one layer does" {
   folded = Cloth(2.0, 2.0, (u, v) => Vector { x: 0.01 + (2.0 * u - 1.0).abs(), y: 2.0 - 2.0 * v })
   expect percent_hidden(folded, Vector {}, eye) == 43
-}
-
-fn is_painted(sprite: Sprite, pixel: Point) -> Bool {
-  (x, y) = (pixel.x.to_int_clamped() - sprite.left, pixel.y.to_int_clamped() - sprite.top)
-  0 <= x < sprite.width
-    and 0 <= y < sprite.height
-    and sprite.pixels[4 * (y * sprite.width + x) + 3] == 255
 }
 
 // Counts the spots of her that a sprite paints over. A spot within a pixel of a hem may be on

@@ -60,7 +60,8 @@ pub fn Painter.paint(self, scene: Scene, hovered: Target?) {
 
 fn Painter.paint_row(self, scene: Scene, line: Int, hovered: Target?) {
   washing.paint_line(@pen, scene.lines[line])
-  for index, sheet in scene.sheets {
+  for index in scene.back_to_front {
+    sheet = scene.sheets[index]
     if sheet.line == line { washing.paint_sheet(@pen, @spares[index], sheet) }
   }
 

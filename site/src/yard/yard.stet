@@ -189,6 +189,11 @@ fn Yard.tug_line(edit self) {
   }
 }
 
+// The sheets' numbers, in the order that they overlap in the picture.
+pub fn Yard.back_to_front(self) -> List<Int> {
+  List.filled_by(@sheets.size, index => index).sorted_by(index => -@sheets[index].place.line)
+}
+
 pub fn Yard.peg_spots(self) -> List<PegSpot> {
   claim result.size == peg_count * @sheets.size
   claim every index, spot in result { is_spot(spot, self, index) }
