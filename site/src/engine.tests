@@ -1,5 +1,7 @@
 import ./child/child { Child }
 import ./picture/probes { is_painted }
+import ./yard/cloth { Pin }
+import ./yard/hand { Grip }
 import ./yard/plan
 
 // How much two sprites of one cloth differ in shade, at most, within 15 cm of a place.
@@ -101,7 +103,7 @@ fn sheet_seen_at(pixel: Point, scene: Scene) -> Int? {
 fn check_presses(engine: Engine, sheet: Int, fitted: Viewport) -> Int {
   scene = scene_of(engine, fitted, fitted.zoom)
   var overlaps = 0
-  for knot in 0..925 by 12 {
+  for knot in 0..925 by 7 {
     pixel = fitted.pixel(engine.yard.sheets[sheet].cloth.knots[knot].at)
     seen = sheet_seen_at(pixel, scene) else continue
     target = target_at(engine, fitted.point_at(pixel)) else panic("a press on cloth took nothing")
@@ -116,20 +118,22 @@ fn check_presses(engine: Engine, sheet: Int, fitted: Viewport) -> Int {
 }
 
 test "however a sheet is pulled, you see the part in your hand, and no press takes a hidden sheet" {
+  set_time_limit(2m)
   layout = each(plan.wide, plan.narrow)
   side = each(0, 1)
   fitted = Viewport(layout, 600.0, 600.0)
   var engine = start(layout, 1), overlaps = 0
   for sheet in 0..7 {
-    knot = 20 * 37 + 1 + 34 * side
-    grabbed = layout.eye.project(engine.yard.sheets[sheet].cloth.knots[knot].at)
-    aside = grabbed + Point { x: F64(4 * side - 2), y: 0.8 }
-    _ = advance(edit engine, [:press(grabbed, :tug), :drag(aside)], 0.0, 40)
-    expect engine.yard.grip?.sheet == sheet
+    // A corner reaches furthest. It's put in your hand, since a nearer line's peg may cover it.
+    knot = 24 * 37 + 36 * side
+    at = engine.yard.sheets[sheet].cloth.knots[knot].at
+    engine.yard.grip = Grip { sheet, grasp: :tug(Pin { knot, at }, at) }
+    aside = layout.eye.project(at) + Point { x: F64(4 * side - 2), y: 1.0 }
+    _ = advance(edit engine, [:drag(aside)], 0.0, 40)
     overlaps += check_presses(engine, sheet, fitted)
 
     scene = scene_of(engine, fitted, fitted.zoom)
-    for near in [knot - 37, knot + 2 - 4 * side] {
+    for near in [1, 2, 3].map(steps => knot + steps * (1 - 2 * side - 37)) {
       pixel = fitted.pixel(engine.yard.sheets[sheet].cloth.knots[near].at)
       if is_painted(scene.sheets[sheet].sprite, pixel) {
         expect sheet_seen_at(pixel, scene) == sheet

@@ -122,8 +122,8 @@ pub fn target_at(world: Yard, point: Point) -> Target? {
     if (eye.project(spot.at) - point).length() < peg_reach { return :peg(spot.sheet, spot.peg) }
   }
 
-  for index, sheet in world.sheets {
-    misses = sheet.cloth.knots.map(knot => (eye.project(knot.at) - point).length())
+  for index in reverse world.back_to_front() {
+    misses = world.sheets[index].cloth.knots.map(knot => (eye.project(knot.at) - point).length())
     least = try misses.min()
     if least < cloth_reach { return :cloth(index, try misses.find(least)) }
   }
@@ -137,8 +137,10 @@ fn release(edit world: Yard) {
 }
 
 fn press(edit world: Yard, point: Point, tool: Tool) {
+  // Letting go can change which sheet is on top, so this looks first.
+  target = target_at(world, point)
   release(edit world)
-  match target_at(world, point) else return {
+  match target else return {
     :peg(sheet, peg) => {
       world.sheets[sheet].pegs.toggle(peg)
       world.sweep = Sweep { from: point, puts_back: world.sheets[sheet].pegs.holds(peg) }

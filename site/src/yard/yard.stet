@@ -189,9 +189,12 @@ fn Yard.tug_line(edit self) {
   }
 }
 
-// The sheets' numbers, in the order that they overlap in the picture.
+// The sheets' numbers, in the order that they overlap in the picture. You hold a sheet in front of
+// the others on its line.
 pub fn Yard.back_to_front(self) -> List<Int> {
-  List.filled_by(@sheets.size, index => index).sorted_by(index => -@sheets[index].place.line)
+  List
+    .filled_by(@sheets.size, index => index)
+    .sorted_by(index => (-@sheets[index].place.line, @grip?.sheet == index))
 }
 
 pub fn Yard.peg_spots(self) -> List<PegSpot> {
