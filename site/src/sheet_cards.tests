@@ -34,6 +34,17 @@ test "the cards add up to the ledger, and wringing twice over empties only that 
   expect drops(tab).sum() == counts(tab)[0]
 }
 
+test "pressing Wring over and over wrings the sheet" {
+  set_time_limit(2m)
+  tab = open_cards()
+  for _ in 0..10 {
+    tab.press_in("Wring the mint bands", "enter")
+    wait(300ms)
+  }
+
+  expect drops(tab)[4] < 900
+}
+
 test "she runs to the sheet that the cards say hides most of her" {
   tab = open_cards()
   pull_pegs(tab, "blue stripes", 3)
