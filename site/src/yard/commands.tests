@@ -38,6 +38,31 @@ test "wringing sheds most of the water in three seconds, and then lets go" {
   expect world.grip is none
 }
 
+test "pressing a button again, however soon, only makes its grip last longer" {
+  (button, pause) = (each(Command.lift(0), Command.wring(0)), each(1, 7, 40, 100))
+  var once = one_sheet()
+  obey(edit once, button)
+  var again = copy once
+  for tick in 1..=120 {
+    once.tick()
+    again.tick()
+    if tick % pause == 0 { obey(edit again, button) }
+  }
+
+  expect again.tally() == once.tally() and again.sheets == once.sheets
+  run(edit once, 2)
+  run(edit again, 2)
+  expect once.grip is none and again.grip is not none
+}
+
+test "a wring starts from slack on each new sheet" {
+  var world = Yard(plan.wide, 1)
+  obey(edit world, :wring(0))
+  run(edit world, 1)
+  obey(edit world, :wring(1))
+  expect world.grip?.grasp == some(:wring(0.0))
+}
+
 test "a sheet on the grass can't be wrung" {
   var world = one_sheet()
   obey(edit world, :wring(0))
