@@ -56,7 +56,7 @@ pub fn obey(edit world: Yard, command: Command) {
     :release => release(edit world)
     :toggle_peg(sheet, peg) => world.sheets[sheet].pegs.toggle(peg)
     :lift(sheet) => lift(edit world, sheet)
-    :wring(sheet) => grip_by_button(edit world, sheet, :wring(0.0))
+    :wring(sheet) => wring(edit world, sheet)
   }
 }
 
@@ -202,6 +202,16 @@ fn lift(edit world: Yard, sheet: Int) {
   held = Pin { knot, at: world.sheets[sheet].cloth.knots[knot].at }
   goal = Vector { x: place.middle(), y: 2.5, z: world.plan.spans[place.line].depth - arm_length }
   grip_by_button(edit world, sheet, :tug(held, goal))
+}
+
+// A sheet that you're wringing already keeps its twist.
+fn wring(edit world: Yard, sheet: Int) {
+  tightness = match world.grip?.grasp {
+    some(:wring(so_far)) if world.grip?.sheet == sheet => so_far
+    else => 0.0
+  }
+
+  grip_by_button(edit world, sheet, :wring(tightness))
 }
 
 // You have one hand in the yard, so this ends whatever the pointer had begun.
