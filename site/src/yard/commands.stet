@@ -1,7 +1,7 @@
 // What you can do in the yard, with the pointer or with buttons.
 import ../rules/pegs { Peg, peg_count }
 import ./cloth { Pin }
-import ./hand { Grasp, Grip, Tool }
+import ./hand { Grasp, Grip, Tool, wrung_by }
 import ./sheet { Sheet, peg_pin }
 import ./space { Point, Vector }
 import ./yard { Sweep, Yard }
@@ -40,6 +40,11 @@ pub fn obey(edit world: Yard, command: Command) {
 
   claim identical(world.sweep, sweep_after(command, old world))
   claim world.grip?.sheet == held_after(command, old world)
+
+  // A wring begins only when you ask for one.
+  claim if wrung_by(world.grip) is some(wrung) and wrung_by(old world.grip) != wrung {
+    command is :wring(_) | :press(_, :wring)
+  }
 
   // While a sheet is in your hand, only a peg's own checkbox can move a peg.
   claim if world.grip is not none and command is not :toggle_peg(_, _) {

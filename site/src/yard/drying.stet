@@ -56,7 +56,7 @@ pub fn seep(edit held: Water, fabric: Cloth, edit rng: Rng) -> List<Vector> {
 }
 
 // The height of a patch's middle. A patch is three threads wide and two deep.
-spec fn millimeters_up(patch: Int, fabric: Cloth) -> Int? {
+pub spec fn millimeters_up(patch: Int, fabric: Cloth) -> Int? {
   corner = 2 * (patch / 12) * cloth.across + 3 * (patch % 12)
   top = try fabric.knots.get(corner)
   bottom = try fabric.knots.get(corner + 2 * cloth.across + 3)

@@ -10,6 +10,11 @@ pub type Grasp = tug(Pin, goal: Vector) | wring(tightness: F64)
 // A grip that was taken by a button, and not by the pointer, lets go by itself.
 pub data Grip { sheet: Int, grasp: Grasp, seconds_left: F64? = none }
 
+// The sheet that's being wrung, if any is.
+pub spec fn wrung_by(grip: Grip?) -> Int? {
+  if grip?.grasp is some(:wring(_)) { grip?.sheet } else { none }
+}
+
 const wringing_seconds = 1.1
 
 // Works the cloth for a tick. `pins` are the pegs that hold it.

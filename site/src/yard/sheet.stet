@@ -128,6 +128,11 @@ pub fn Sheet.dry(edit self, wind: Wind, grasp: Grasp?, edit rng: Rng) -> List<Dr
   claim result.size == @water.fallen - old @water.fallen
   claim if grasp is not some(:wring(_)) { Water.squeeze never called }
 
+  // Its water runs by the heights of its own cloth.
+  claim before Water.seep(_, _, given) {
+    every patch, height in given { height == drying.millimeters_up(patch, old @cloth) }
+  }
+
   drying.evaporate(edit @water, if @is_up() { wind.gust(@place.middle()) } else { 0.0 }, edit rng)
   drying.dampen(edit @cloth, @water, 0.04)
   var drips = drying.seep(edit @water, @cloth, edit rng).map(at => Drip { at })

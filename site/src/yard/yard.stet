@@ -4,9 +4,9 @@ import ../child/bulge
 import ../child/child { Child, carrying_on, is_cheering, is_survey }
 import ../rules/hiding { Refuge }
 import ../rules/pegs { Peg, peg_count }
-import ../rules/water { Tally, follows }
+import ../rules/water { Tally, Water, follows }
 import ./cloth { tick_seconds }
-import ./hand { Grasp, Grip }
+import ./hand { Grasp, Grip, wrung_by }
 import ./line { Line }
 import ./plan { Plan }
 import ./rain { Rain }
@@ -73,6 +73,13 @@ pub fn Yard.tick(edit self) {
   // No drop is made or lost, and neither wind, weight nor tugging ever takes out a peg.
   claim only_dried(@sheets, old @sheets)
 
+  // Your hand may let go, but never changes sheets or starts to wring by itself.
+  claim if @grip is not none {
+    @grip?.sheet == (old @grip)?.sheet and wrung_by(@grip) == wrung_by(old @grip)
+  }
+
+  claim before Water.squeeze(_, _) { wrung_by(old @grip) is not none }
+
   // Every cloth ends the tick on its own line, at each peg that holds it.
   claim every sheet in @sheets { is_hung(sheet, @lines) }
 
@@ -115,6 +122,7 @@ pub fn Yard.tick(edit self) {
   @rain.tick()
   @tire_grip()
   for index in 0..@sheets.size {
+    invariant @grip is none or wrung_by(@grip) == wrung_by(old @grip)
     invariant every done in 0..index { is_hung(@sheets[done], @lines) }
 
     @tick_sheet(index)
@@ -144,6 +152,10 @@ fn Yard.tick_sheet(edit self, index: Int) {
   claim every other, hung in @sheets {
     if other == index { is_hung(hung, @lines) } else { identical(hung, (old @sheets)[other]) }
   }
+
+  // Only the sheet that you're wringing is squeezed.
+  claim before Water.squeeze(_, _) { wrung_by(old @grip) == index }
+  claim @grip?.sheet == (old @grip)?.sheet and wrung_by(@grip) == wrung_by(old @grip)
 
   // Her bulge lines up with her from where you look.
   claim before bulge.press_into(_, _, _, eye) { identical(eye, old @plan.eye) }
