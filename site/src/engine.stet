@@ -1,4 +1,5 @@
 // The page's one way in to the yard. This module runs as Wasm, and the yard stays inside it.
+import ./child/child { Child }
 import ./child/pose { Pose }
 import ./picture/raster { Sprite }
 import ./picture/relief { Relief }
@@ -6,6 +7,7 @@ import ./picture/shading
 import ./picture/texture { Texture }
 import ./picture/viewport { Viewport }
 import ./report { Report, report_on }
+import ./rules/pegs { Pegs }
 import ./rules/water { follows }
 import ./yard/commands { Command, Target }
 import ./yard/plan { Plan }
@@ -56,6 +58,12 @@ export fn advance(
   claim if orders.is_empty() {
     every index, sheet in engine.yard.sheets { identical(sheet.pegs, before[index].pegs) }
   }
+
+  // Nor does a frame move a peg, or the child, except by a command or a tick.
+  claim never uses Pegs.toggle except [commands.obey]
+  claim never uses Child.new
+  claim never uses Child.tick except [Yard.tick]
+  claim never uses Child.think except [Yard.tick]
 
   for order in orders { commands.obey(edit engine.yard, order) }
   engine.yard.wind.strength = wind_strength

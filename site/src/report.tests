@@ -1,3 +1,5 @@
+import ./child/child { Child }
+import ./rules/hiding { Refuge }
 import ./yard/commands { obey }
 import ./yard/helpers { one_sheet, run }
 
@@ -14,4 +16,19 @@ test "the report counts each time that she's found, and not each run" {
 
   expect report_on(world).times_found == 2
   expect report_on(world).story == "Somebody's behind the white linen."
+}
+
+test "the story and each card speak of the right sheet, on either layout" {
+  layout = each(plan.wide, plan.narrow)
+  var world = Yard(layout, 1)
+  world.refuges = List.filled_by(7, index => Refuge { hides: 80 + index, distance: 0 })
+  for behind, place in layout.places {
+    world.child = Child(layout, world.sheets, behind)
+    news = report_on(world)
+    expect news.story == "Somebody's behind the {place.fabric.title}."
+    for index, card in news.sheets {
+      verb = if index == behind { "Hides" } else { "Would hide" }
+      expect card.cover == "{verb} {80 + index}% of her"
+    }
+  }
 }
