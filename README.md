@@ -7,6 +7,29 @@ so the corners dry first and start to flutter, and the lines rise as their load 
 It's a web page written in Stet, and drawn on a 2D canvas. Stet's pages are experimental, and this
 one has been tried only in Chromium.
 
+## Questions for the owner
+
+The spec leaves these open. Settle the first before a release, since the proved rule allows it.
+
+1. **Should being found depend on whether you can see her?** It depends only on what's in reach. So
+   if her last sheet is dry and streams from one peg in a gale, she stands in plain view nearly all
+   the time, while the page says that somebody's behind it. And if you touch her last sheet just
+   before she gets there, she's found while it hides nine tenths of her. The alternative is a least
+   cover that a sheet has to give, and then wind alone could find her.
+2. **Should a quick tap turn her back?** She misses a tap of a tenth of a second four times in ten.
+   If she looked at every press, she'd never miss one.
+3. **Should she choose again in mid-run if her sheet loses pegs or blows aside?** She keeps going,
+   though another may now hide more. Choosing again would have her dither in a wind.
+4. **Should the gaps follow the cloth?** They're those of the fully pegged wash. So she goes round a
+   sheet that's down, and through one that dangles in a gap. From the linen, the mint on its second
+   peg is 3.8 m off, but out of reach at 5.06 m. With real gaps she'd be harder to corner.
+5. **May the ledger cover the back pegs on a small screen?** It covers 7 at 375 by 553, and 3 at
+   1024 by 600. They can still be pressed. Clearing them means a smaller yard, with smaller pegs.
+6. **Does the keyboard need a sideways tug?** It can unpeg, lift, wring and find her, but only the
+   pointer can pull a sheet aside or carry a fallen one off.
+7. **Should cloth collide?** It passes through itself, other sheets and the posts, and where two
+   sheets overlap, one is painted wholly over the other. Collisions would slow every frame.
+
 ## Playing
 
 - **Tug** a sheet by dragging it. Lift hers, and she scampers to another.
@@ -16,8 +39,9 @@ one has been tried only in Chromium.
 - **Find her** by leaving her no sheet in reach. The day ends when the last drop has left the cloth.
 
 **Sheets** shows each sheet's water and how much of her it would hide, and has buttons for playing
-by keyboard. Sound is off until you turn it on. Nothing is saved. On a tall screen the wash goes on
-three lines, and that's chosen again for each fresh wash.
+by keyboard. A button holds its sheet until three seconds after its last press. Sound is off until
+you turn it on. Nothing is saved. On a tall screen the wash goes on three lines, and that's chosen
+again for each fresh wash.
 
 ## The rules
 
@@ -29,7 +53,9 @@ from the moment that it leaves the cloth.
   sheets, and add up to the whole. Each card is handed its own sheet's count.
 - Proved: a drop that seeps goes to a lower patch that touches its own. It drips just when it's at an
   edge of the cloth and has nowhere lower to go. A patch's height is that of its middle, in whole
-  millimeters, in the cloth as it hangs. Only wringing squeezes drops out, and from anywhere.
+  millimeters, in the cloth as it hangs.
+- Proved: only the sheet that's being wrung has drops squeezed out, which may be from anywhere in
+  it. Only the Wring tool or a Wring button begins that.
 - Only tested: that a wash has 10,000 drops, that water moves at all and how fast, where a drip is
   seen to fall from, that cloth looks wet where its water is, and that the page prints the figures
   in the right places.
@@ -48,13 +74,15 @@ cheers for at least three seconds.
 
 - Proved: at each look she stays, runs or is found just as those paragraphs say, by the figures that
   she has for cover and distance. So she has to leave, or turn back, whenever they say so. Between
-  looks she can only arrive where she was going. Once found, she stays so for three seconds of ticks.
+  looks she can only arrive where she was going, and only with her feet at her place behind that
+  sheet, as it's pegged then. Once found, she stays so for three seconds of ticks.
 - Proved: those figures are taken afresh at each look, from where she stands, with this layout's eye
   and the sheets, pegs and hand as they are then. She remembers the sheet that she's behind as her
   latest, and keeps her memory of the rest.
 - Only tested: the measuring itself, which the claims share with the code. Cover is compared with
-  the drawn cloth, and distance with a search of every gap, on both layouts. Where she stands behind
-  a sheet, and her getting there, are only tested too.
+  the drawn cloth, and distance with a search of every gap, on both layouts. That her place is
+  below the middle of the pegs, her getting there on foot, and the words that the page has for her
+  and her cover are only tested too.
 
 **A sheet stays up as long as one peg holds it.**
 
@@ -65,21 +93,26 @@ cheers for at least three seconds.
   a drag that began on a peg, passes within 17 cm of this one, and finds it unlike the first. A press
   can only pick a peg within 17 cm, measured at the front line. While a sheet is in your hand only a
   checkbox moves a peg, so tugging, lifting and wringing can't.
-- Only tested: that a press on a peg does pick it, which cloth a press picks, turning a pixel into a
-  place in the yard, that the pegs are evenly spaced on the line that's drawn, that the rest of the
-  cloth hangs from them, and that it falls when the last one goes.
+- Only tested: that a press on a peg does pick it, that a press never takes a sheet that's hidden
+  behind another, turning a pixel into a place in the yard, that the pegs are evenly spaced on the
+  line that's drawn, that the rest of the cloth hangs from them, and that it falls when the last one
+  goes.
 
 **She shows only as a bulge in the cloth.**
 
-- Only tested: that she pushes out and shows in each of the seven sheets on both layouts, and shows
-  in none but her own. Also that she goes through her shapes, and that on the two-line layout a
-  sheet on either line is painted over her.
+- Only tested: that she pushes out and shows in each of the seven sheets on both layouts, and from
+  the middle of one shows in no other. Also that she goes through her shapes, and that on the
+  two-line layout a sheet on either line is painted over her.
 
-The proofs stop at what engine.stet is given and hands back. They're about calls that return, and
-don't rule out a panic: indexes, overflow and `require` lines are checked at run time, and a test of
-rough, random play looks for failures. Fluttering, clinging, sagging, the drawing of the cloth and
-the controls are only tested. The scenery was checked by eye. Tests run the sounds, but nobody has
-listened to them. Cloth doesn't collide with itself, with other sheets or with the posts.
+The count of drops is proved as far as what engine.stet hands to the page. The other rules are
+proved of each tick and command. The compiler checks that a frame calls nothing else that pulls a
+peg or moves her, but it's only tested that a frame carries out just the commands and ticks that
+it's given.
+
+The proofs are about calls that return, and don't rule out a panic: indexes, overflow and `require`
+lines are checked at run time, and a test of rough, random play looks for failures. Fluttering,
+clinging, sagging, the drawing of the cloth and the controls are only tested. The scenery was
+checked by eye. Tests run the sounds, but nobody has listened to them.
 
 ## The code
 

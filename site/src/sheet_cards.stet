@@ -1,4 +1,4 @@
-// A card for each sheet, with its figures, and buttons for all that the pointer can do to it.
+// A card for each sheet, with its figures, and buttons to unpeg, lift and wring it.
 import ./play
 import ./report { SheetReport }
 

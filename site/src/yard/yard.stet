@@ -122,6 +122,7 @@ pub fn Yard.tick(edit self) {
   @rain.tick()
   @tire_grip()
   for index in 0..@sheets.size {
+    // No sheet's turn starts a wring that would squeeze a later one.
     invariant @grip is none or wrung_by(@grip) == wrung_by(old @grip)
     invariant every done in 0..index { is_hung(@sheets[done], @lines) }
 
