@@ -7,29 +7,6 @@ so the corners dry first and start to flutter, and the lines rise as their load 
 It's a web page written in Stet, and drawn on a 2D canvas. Stet's pages are experimental, and this
 one has been tried only in Chromium.
 
-## Questions for the owner
-
-The spec leaves these open. Settle the first before a release, since the proved rule allows it.
-
-1. **Should being found depend on whether you can see her?** It depends only on what's in reach. So
-   if her last sheet is dry and streams from one peg in a gale, she stands in plain view nearly all
-   the time, while the page says that somebody's behind it. And if you touch her last sheet just
-   before she gets there, she's found while it hides nine tenths of her. The alternative is a least
-   cover that a sheet has to give, and then wind alone could find her.
-2. **Should a quick tap turn her back?** She misses a tap of a tenth of a second four times in ten.
-   If she looked at every press, she'd never miss one.
-3. **Should she choose again in mid-run if her sheet loses pegs or blows aside?** She keeps going,
-   though another may now hide more. Choosing again would have her dither in a wind.
-4. **Should the gaps follow the cloth?** They're those of the fully pegged wash. So she goes round a
-   sheet that's down, and through one that dangles in a gap. From the linen, the mint on its second
-   peg is 3.8 m off, but out of reach at 5.06 m. With real gaps she'd be harder to corner.
-5. **May the ledger cover the back pegs on a small screen?** It covers 7 at 375 by 553, and 3 at
-   1024 by 600. They can still be pressed. Clearing them means a smaller yard, with smaller pegs.
-6. **Does the keyboard need a sideways tug?** It can unpeg, lift, wring and find her, but only the
-   pointer can pull a sheet aside or carry a fallen one off.
-7. **Should cloth collide?** It passes through itself, other sheets and the posts, and where two
-   sheets overlap, one is painted wholly over the other. Collisions would slow every frame.
-
 ## Playing
 
 - **Tug** a sheet by dragging it. Lift hers, and she scampers to another.
@@ -113,6 +90,16 @@ The proofs are about calls that return, and don't rule out a panic: indexes, ove
 lines are checked at run time, and a test of rough, random play looks for failures. Fluttering,
 clinging, sagging, the drawing of the cloth and the controls are only tested. The scenery was
 checked by eye. Tests run the sounds, but nobody has listened to them.
+
+## Limits
+
+- She looks round six times a second, so she may miss a brief tap.
+- She doesn't choose again in mid-run just because her sheet gets worse.
+- The gaps are those of the fully pegged wash. So she goes round a sheet that's down, and through
+  one that dangles in a gap.
+- The keyboard has no sideways tug. Only the pointer can pull a sheet aside or carry one off.
+- Cloth doesn't collide. It passes through itself, other sheets and the posts, and where two sheets
+  overlap, one is painted wholly over the other.
 
 ## The code
 
