@@ -204,3 +204,11 @@ test "she makes each shape in turn, and starts on another after a run" {
     }
   }
 }
+
+test "wind alone finds her, once her last sheet dries and streams from one peg" {
+  var world = one_sheet()
+  toggle_pegs(edit world, 0, 3)
+  world.wind.strength = 1.0
+  while world.child.doing != :found and world.ticks < 180 * 60 { world.tick() }
+  expect world.child.doing == :found and world.refuges[0].hides < 50
+}
