@@ -21,12 +21,17 @@ pub type Child {
   pub readonly doing: Doing,
   // How long she's been doing it.
   pub readonly seconds: F64 = 0.0,
+  // At how many looks running the sheet that she's behind has hidden under half of her.
+  pub readonly exposed_looks: Int = 0,
   pub readonly pose: Pose = pose.standing,
   pub readonly runs: Int = 0,
   // For each sheet, the number of the run on which she last got there.
   pub readonly last_visits: List<Int>,
   pub readonly times_found: Int = 0,
 }
+  // She's never still hiding after six such looks, and the count starts afresh at each sheet.
+  claim if @doing is :hiding(_) { 0 <= @exposed_looks < 6 } else { @exposed_looks == 0 }
+
   // The sheet that she's behind is always the one that she remembers being behind last.
   claim if @doing is :hiding(behind) {
     0 <= behind < @last_visits.size
@@ -97,13 +102,22 @@ pub fn Child.think(edit self, refuges: [Refuge]) {
     hiding.is_right_choice(@doing, old @doing, refuges)
   }
 
+  claim @exposed_looks == exposed_after(old @exposed_looks, @doing, refuges)
+
   // Each find is counted once, and starts her three seconds afresh.
   claim @times_found == old @times_found + Int(@doing == :found and old @doing != :found)
-  claim if @doing == old @doing { identical(self, old self) } else { @seconds == 0.0 }
+  claim if @doing == old @doing {
+    identical(self, Child { ..old self, exposed_looks: @exposed_looks })
+  } else {
+    @seconds == 0.0
+  }
+
   claim identical(@feet, old @feet) and @last_visits == old @last_visits
 
   if @doing == :found and @seconds < found_seconds { return }
   next = reconsider(@doing, refuges)
+  is_exposed = next is :hiding(behind) and refuges[behind].hides < hiding.least_cover
+  @exposed_looks = if is_exposed { @exposed_looks + 1 } else { 0 }
   if next == @doing { return }
   if next == :found { @times_found += 1 }
   if next is :running(_) { @runs += 1 }
@@ -111,11 +125,18 @@ pub fn Child.think(edit self, refuges: [Refuge]) {
   @seconds = 0.0
 }
 
+// Her count of looks in plain view, after one more that leaves her `doing` this.
+pub spec fn exposed_after(looks: Int, doing: Doing, refuges: [Refuge]) -> Int {
+  :hiding(behind) = doing else return 0
+  if refuges.get(behind) is some(own) and own.hides < 50 { looks + 1 } else { 0 }
+}
+
 pub spec fn is_cheering(doing: Doing, seconds: F64) -> Bool { doing == :found and seconds < 3.0 }
 
 pub fn Child.tick(edit self, layout: Plan, sheets: [Sheet]) {
   claim @doing == carrying_on(old self, layout, sheets) and @times_found == old @times_found
   claim if @doing == old @doing { identical(@seconds, old @seconds + 1.0 / 60.0) }
+  claim @exposed_looks == old @exposed_looks
 
   // A run ends only behind its sheet, as that's pegged now.
   claim if @doing is :hiding(behind) and @doing != old @doing {

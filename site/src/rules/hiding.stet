@@ -3,6 +3,9 @@
 // She won't risk a longer run than this, in centimeters.
 pub const longest_dash = 500
 
+// A sheet that hides less than this percentage of her is no cover.
+pub const least_cover = 50
+
 // She feels safe while this percentage of her is hidden.
 pub const enough_cover = 75
 

@@ -1,7 +1,7 @@
 // The whole yard, which moves on one tick at a time.
 import random { Rng }
 import ../child/bulge
-import ../child/child { Child, carrying_on, is_cheering, is_survey }
+import ../child/child { Child, carrying_on, exposed_after, is_cheering, is_survey }
 import ../rules/hiding { Refuge }
 import ../rules/pegs { Peg, peg_count }
 import ../rules/water { Tally, Water, follows }
@@ -84,8 +84,16 @@ pub fn Yard.tick(edit self) {
   claim every sheet in @sheets { is_hung(sheet, @lines) }
 
   claim if @child.doing is :running(to) and @child.doing != old @child.doing {
-    hiding.is_best(@refuges, to)
+    hiding.is_best(@refuges, to) and @refuges[to].hides >= 50
   }
+
+  // Every look that leaves her in plain view is counted, and nothing else is.
+  claim @child.exposed_looks
+    == if @ticks % 10 == 0 {
+      exposed_after(old @child.exposed_looks, @child.doing, @refuges)
+    } else {
+      old @child.exposed_looks
+    }
 
   // She has to choose on every tenth tick, unless she's still cheering, and never does in between.
   spec doing = carrying_on(old @child, old @plan, old @sheets)
