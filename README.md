@@ -13,7 +13,7 @@ one has been tried only in Chromium.
 - **Wring** a sheet by choosing Wring, and then pressing and holding it.
 - **Pull a peg** by clicking it, or drag on from it to pull a row. Click its ring to put it back.
 - **Add wind** with the slider, to dry the sheets faster and blow her cover about.
-- **Find her** by leaving her no sheet in reach. The day ends when the last drop has left the cloth.
+- **Find her** by leaving her no cover. The day ends when the last drop has left the cloth.
 
 **Sheets** shows each sheet's water and how much of her it would hide, and has buttons for playing
 by keyboard. A button holds its sheet until three seconds after its last press. Sound is off until
@@ -43,12 +43,19 @@ the middles of the gaps between sheets. What it hides is counted at 100 spots on
 figure, as you'd see her, with the cloth as it hangs when she sets off. Of equals, she takes the one
 that she's been away from longest. A run that she's turned back from isn't a visit.
 
-She looks round on every tenth tick, which is six times a second, so she can miss a briefer grab.
-She stays put while her sheet is up and hides 75% of her. Below that she leaves if you're holding
-it, or if another would hide 20 points more. Once she's running, she chooses again only if that
-sheet falls or you take hold of it. If she has to leave and nothing is in reach she's found, and
-cheers for at least three seconds.
+**A sheet is cover only if it's reachable and would hide at least 50% of her.** She never sets off
+for any other. She looks round on every tenth tick, which is six times a second, and stays put while
+her sheet is up and hides 75% of her. Below that she leaves if you're holding it, if some cover
+would hide 20 points more, or if it has hidden under 50% at six looks running. A look at 50% or more
+starts that count again, and so does arriving at a sheet. Her own sheet is measured where she
+stands, even while she's shuffling after it. Once she's running, she chooses again only if that
+sheet falls or you take hold of it.
 
+**She's found when she has to leave or choose again, and there's no cover.** She cheers for at least
+three seconds, and then until there's cover, which may be her old sheet. That counts as one find.
+
+- Proved: she's never still hiding after six looks running with under half of her hidden, never
+  becomes found while there's cover, and sets off only for a sheet that would hide at least half.
 - Proved: at each look she stays, runs or is found just as those paragraphs say, by the figures that
   she has for cover and distance. So she has to leave, or turn back, whenever they say so. Between
   looks she can only arrive where she was going, and only with her feet at her place behind that

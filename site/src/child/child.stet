@@ -99,7 +99,7 @@ pub fn Child.think(edit self, refuges: [Refuge]) {
   claim if is_cheering(old @doing, old @seconds) {
     identical(self, old self)
   } else {
-    hiding.is_right_choice(@doing, old @doing, refuges)
+    hiding.is_right_choice(@doing, old @doing, refuges, old @exposed_looks)
   }
 
   claim @exposed_looks == exposed_after(old @exposed_looks, @doing, refuges)
@@ -115,7 +115,7 @@ pub fn Child.think(edit self, refuges: [Refuge]) {
   claim identical(@feet, old @feet) and @last_visits == old @last_visits
 
   if @doing == :found and @seconds < found_seconds { return }
-  next = reconsider(@doing, refuges)
+  next = reconsider(@doing, refuges, exposed_looks: @exposed_looks)
   is_exposed = next is :hiding(behind) and refuges[behind].hides < hiding.least_cover
   @exposed_looks = if is_exposed { @exposed_looks + 1 } else { 0 }
   if next == @doing { return }

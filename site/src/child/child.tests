@@ -1,3 +1,4 @@
+import ../rules/hiding { Percent }
 import ../yard/commands { Command, obey }
 import ../yard/helpers { one_sheet, run }
 import ../yard/yard { Yard }
@@ -130,6 +131,67 @@ fn deprive(edit world: Yard, taken: Int) {
 
 fn finish_run(edit world: Yard) {
   for _ in 0..300 { world.child.tick(world.plan, world.sheets) }
+}
+
+// Has her look round `count` times on the front line, where the linen and the stripes hide this
+// much of her. A sheet with no figure is down.
+fn look(edit world: Yard, count: Int, by_linen: Percent?, by_stripes: Percent? = none) -> Doing {
+  refuges = [by_stripes, by_linen, none].map(hides => Refuge {
+    hides: hides else 0,
+    distance: 100,
+    is_up: hides is not none,
+  })
+
+  for _ in 0..count {
+    for _ in 0..10 { world.child.tick(world.plan, world.sheets) }
+    world.child.think(refuges)
+  }
+
+  world.child.doing
+}
+
+test "under half hidden, she runs at the sixth look, or at once for 20 points more" {
+  var world = front_line()
+  var tempted = copy world
+  expect look(edit world, 5, 45, by_stripes: 60) == :hiding(linen)
+  expect look(edit world, 1, 45, by_stripes: 60) == :running(ticking)
+  expect look(edit tempted, 1, 45, by_stripes: 65) == :running(ticking)
+}
+
+test "a sheet that would hide 49% neither tempts her nor saves her, and one of 50% does" {
+  var world = front_line()
+  var tempted = copy world, dropped = copy world
+  expect look(edit world, 5, 10, by_stripes: 49) == :hiding(linen)
+  expect look(edit world, 1, 10, by_stripes: 49) == :found
+  expect look(edit tempted, 1, 10, by_stripes: 50) == :running(ticking)
+  expect look(edit dropped, 1, none, by_stripes: 49) == :found
+}
+
+test "one look with half of her hidden starts the count again" {
+  var world = front_line()
+  expect look(edit world, 5, 49) == :hiding(linen)
+  expect look(edit world, 1, 50) == :hiding(linen)
+  expect look(edit world, 5, 49) == :hiding(linen)
+  expect look(edit world, 1, 49) == :found
+}
+
+test "arriving at a sheet starts the count again, however it looked on the way" {
+  var world = front_line()
+  expect look(edit world, 4, 10) == :hiding(linen)
+  expect look(edit world, 1, 10, by_stripes: 50) == :running(ticking)
+  expect look(edit world, 6, 100, by_stripes: 10) == :running(ticking)
+  finish_run(edit world)
+  expect look(edit world, 5, 10, by_stripes: 10) == :hiding(ticking)
+  expect look(edit world, 1, 10, by_stripes: 10) == :found
+}
+
+test "she stays found until there's cover, which may be her old sheet, and that's one find" {
+  var world = front_line()
+  expect look(edit world, 6, 30) == :found
+  for _ in 0..60 { expect look(edit world, 1, 30) == :found }
+  expect look(edit world, 1, 50) == :running(linen)
+  finish_run(edit world)
+  expect (world.child.doing, world.child.times_found) == (:hiding(linen), 1)
 }
 
 test "of equal sheets, she goes to the one that she's been away from longest" {

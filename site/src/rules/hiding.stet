@@ -6,6 +6,9 @@ pub const longest_dash = 500
 // A sheet that hides less than this percentage of her is no cover.
 pub const least_cover = 50
 
+// She leaves her own sheet once it has hidden less than that at this many looks running.
+const looks_to_leave = 6
+
 // She feels safe while this percentage of her is hidden.
 pub const enough_cover = 75
 
@@ -36,20 +39,26 @@ pub fn Refuge.is_reachable(self) -> Bool {
   @is_up and not @is_held and @distance <= longest_dash
 }
 
-// Finds the reachable sheet that hides the most of her. Of equals, she takes the freshest.
+pub fn Refuge.is_cover(self) -> Bool {
+  claim result == (@is_reachable() and @hides >= 50)
+
+  @is_reachable() and @hides >= least_cover
+}
+
+// Finds the cover that hides the most of her. Of equals, she takes the freshest.
 pub fn best_refuge(refuges: [Refuge]) -> Int? {
-  claim (result is none) == every refuge in refuges { not refuge.is_reachable() }
+  claim (result is none) == every refuge in refuges { not refuge.is_cover() }
   claim if result is some(best) { is_best(refuges, best) }
 
   var best: Int? = none
   for index, refuge in refuges {
-    // There's a leader as soon as any sheet so far is in reach.
-    invariant (best is none) == every earlier in refuges[..index] { not earlier.is_reachable() }
+    // There's a leader as soon as any sheet so far is cover.
+    invariant (best is none) == every earlier in refuges[..index] { not earlier.is_cover() }
 
     // It's the best of those.
     invariant if best is some(leader) { is_best(refuges[..index], leader) }
 
-    if not refuge.is_reachable() { continue }
+    if not refuge.is_cover() { continue }
     if best is some(leader) and not refuge.beats(refuges[leader]) { continue }
     best = index
   }
@@ -62,16 +71,19 @@ fn Refuge.beats(self, other: Refuge) -> Bool {
 }
 
 // Decides what she does next. Once she's running she keeps going, unless that sheet falls or you
-// take hold of it.
-pub fn reconsider(doing: Doing, refuges: [Refuge]) -> Doing {
-  claim is_right_choice(result, doing, refuges)
+// take hold of it. `exposed_looks` counts the looks just before this one at which her own sheet hid
+// under half of her.
+pub fn reconsider(doing: Doing, refuges: [Refuge], exposed_looks: Int = 0) -> Doing {
+  claim is_right_choice(result, doing, refuges, exposed_looks)
 
-  // Every run is to the reachable sheet that hides the most of her.
-  claim if result is :running(to) and result != doing { is_best(refuges, to) }
+  // Every run is to the reachable sheet that hides the most of her, and that's at least half.
+  claim if result is :running(to) and result != doing {
+    is_best(refuges, to) and refuges[to].hides >= 50
+  }
 
-  // She's never found while there's a sheet that she could reach.
+  // She's never found while she could reach a sheet that would hide half of her.
   claim if result == :found {
-    every refuge in refuges { not refuge.is_reachable() }
+    every refuge in refuges { not refuge.is_reachable() or refuge.hides < 50 }
   }
 
   // She can't get behind another sheet without running there.
@@ -81,7 +93,7 @@ pub fn reconsider(doing: Doing, refuges: [Refuge]) -> Doing {
   claim if result is :running(to) { refuges[to].is_up and not refuges[to].is_held }
 
   match doing {
-    :hiding(behind) => match next_move(refuges, behind) {
+    :hiding(behind) => match next_move(refuges, behind, exposed_looks: exposed_looks) {
       :stay => doing
       :run(to) => :running(to)
       :give_up => :found
@@ -92,24 +104,25 @@ pub fn reconsider(doing: Doing, refuges: [Refuge]) -> Doing {
 }
 
 // Decides what she does while she's behind the sheet numbered `behind`.
-fn next_move(refuges: [Refuge], behind: Int) -> Move {
+fn next_move(refuges: [Refuge], behind: Int, exposed_looks: Int = 0) -> Move {
   require 0 <= behind < refuges.size
   spec own = refuges[behind]
   spec is_safe = own.is_up and own.hides >= enough_cover
+  spec is_given_away = own.hides < 50 and exposed_looks + 1 >= 6
   claim if is_safe { result == :stay }
   claim if result is :run(to) { to != behind and is_best(refuges, to) }
 
   // Lifting her sheet off her, or dropping it, always flushes her out.
   claim if not is_safe and (own.is_held or not own.is_up) { result != :stay }
 
-  // She gives up just when she's exposed and has nowhere to go.
-  claim (result == :give_up)
-    == (not is_safe and every refuge in refuges { not refuge.is_reachable() })
+  // She gives up just when she has to leave and has nowhere to go.
+  spec has_to_leave = is_given_away or (not is_safe and not own.is_reachable())
+  claim (result == :give_up) == (has_to_leave and every refuge in refuges { not refuge.is_cover() })
 
   // She never stays exposed with much better cover in reach.
   claim if not is_safe and result == :stay {
     every other in refuges {
-      if other.is_reachable() { other.hides < own.hides + worthwhile_gain }
+      if other.is_cover() { other.hides < own.hides + worthwhile_gain }
     }
   }
 
@@ -120,29 +133,37 @@ fn next_move(refuges: [Refuge], behind: Int) -> Move {
 
   here = refuges[behind]
   if here.is_up and here.hides >= enough_cover { return :stay }
-  best = best_refuge(refuges) else return :give_up
-  if here.is_reachable() and refuges[best].hides < here.hides + worthwhile_gain { return :stay }
+  may_stay = here.is_cover() or (here.is_reachable() and exposed_looks < looks_to_leave - 1)
+  best = best_refuge(refuges) else return if may_stay { :stay } else { :give_up }
+  if may_stay and refuges[best].hides < here.hides + worthwhile_gain { return :stay }
   :run(best)
 }
 
 // Whether `next` is what the rule has her do: she carries on just when she may, and otherwise runs
-// to the best sheet, or is found if there's none.
-pub spec fn is_right_choice(next: Doing, doing: Doing, refuges: [Refuge]) -> Bool {
-  if may_carry_on(doing, refuges) { return next == doing }
+// to the best cover, or is found if there's none.
+pub spec fn is_right_choice(
+  next: Doing,
+  doing: Doing,
+  refuges: [Refuge],
+  exposed_looks: Int,
+) -> Bool {
+  if may_carry_on(doing, refuges, exposed_looks) { return next == doing }
   match next {
     :running(to) => next != doing and is_best(refuges, to)
-    :found => every refuge in refuges { not refuge.is_reachable() }
+    :found => every refuge in refuges { not refuge.is_cover() }
     :hiding(_) => false
   }
 }
 
 // The figures are written out as README.md gives them, so that a slip in a constant is refused.
-spec fn may_carry_on(doing: Doing, refuges: [Refuge]) -> Bool {
+spec fn may_carry_on(doing: Doing, refuges: [Refuge], exposed_looks: Int) -> Bool {
   match doing {
     :hiding(behind) => {
       own = refuges.get(behind) else return false
-      is_outdone = any other in refuges { other.is_reachable() and other.hides >= own.hides + 20 }
-      (own.is_up and own.hides >= 75) or (own.is_reachable() and not is_outdone)
+      is_outdone = any other in refuges { other.is_cover() and other.hides >= own.hides + 20 }
+      is_given_away = own.hides < 50 and exposed_looks + 1 >= 6
+      (own.is_up and own.hides >= 75)
+        or (own.is_reachable() and not is_outdone and not is_given_away)
     }
     :running(to) => refuges.get(to) is some(goal) and goal.is_up and not goal.is_held
     :found => false
@@ -150,7 +171,7 @@ spec fn may_carry_on(doing: Doing, refuges: [Refuge]) -> Bool {
 }
 
 pub spec fn is_best(refuges: [Refuge], chosen: Int) -> Bool {
-  0 <= chosen < refuges.size and refuges[chosen].is_reachable() and every other in refuges {
+  0 <= chosen < refuges.size and refuges[chosen].is_cover() and every other in refuges {
     if other.is_reachable() {
       other.hides <= refuges[chosen].hides
         and (other.hides < refuges[chosen].hides or other.last_visit >= refuges[chosen].last_visit)

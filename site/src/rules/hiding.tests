@@ -12,7 +12,7 @@ test "better cover is no use if it's too far, down or in a hand" {
     Refuge { hides: 100, distance: 200, is_up: false },
     Refuge { hides: 100, distance: 200, is_held: true },
   )
-  expect next_move([better, lifted, near(40)], 1) == :run(2)
+  expect next_move([better, lifted, near(50)], 1) == :run(2)
   expect next_move([better, lifted], 1) == :give_up
 }
 
@@ -24,7 +24,7 @@ test "of two equal sheets, she takes the one that she's been away from longer" {
 
 test "a tug that leaves her hidden doesn't move her" {
   expect next_move([Refuge { ..lifted, hides: 75 }, near(100)], 0) == :stay
-  expect next_move([Refuge { ..lifted, hides: 74 }, near(10)], 0) == :run(1)
+  expect next_move([Refuge { ..lifted, hides: 74 }, near(50)], 0) == :run(1)
 }
 
 test "she leaves a sheet that the wind lifts, but only for a much better one" {
@@ -38,6 +38,7 @@ expect best_refuge([]) is none
 test "a run ends early only if its sheet falls or is grabbed" {
   expect reconsider(:running(0), [Refuge { hides: 0, distance: 900 }, near(100)]) == :running(0)
   lost = each(Refuge { ..near(100), is_held: true }, Refuge { ..near(100), is_up: false })
-  expect reconsider(:running(0), [lost, near(10), near(20)]) == :running(2)
+  expect reconsider(:running(0), [lost, near(50), near(60)]) == :running(2)
+  expect reconsider(:running(0), [lost, near(10), near(49)]) == :found
   expect reconsider(:running(0), [lost]) == :found
 }

@@ -99,7 +99,7 @@ pub fn Yard.tick(edit self) {
   spec doing = carrying_on(old @child, old @plan, old @sheets)
   claim @ticks == old @ticks + 1
   claim if @ticks % 10 == 0 and not is_cheering(doing, old @child.seconds + 1.0 / 60.0) {
-    hiding.is_right_choice(@child.doing, doing, @refuges)
+    hiding.is_right_choice(@child.doing, doing, @refuges, old @child.exposed_looks)
   } else {
     @child.doing == doing
   }
