@@ -15,10 +15,10 @@ one has been tried only in Chromium.
 - **Add wind** with the slider, to dry the sheets faster and blow her cover about.
 - **Find her** by leaving her no cover. The day ends when the last drop has left the cloth.
 
-**Sheets** shows each sheet's water and how much of her it would hide, and has buttons for playing
-by keyboard. A button holds its sheet until three seconds after its last press. Sound is off until
-you turn it on. Nothing is saved. On a tall screen the wash goes on three lines, and that's chosen
-again for each fresh wash.
+**Sheets** shows each sheet's water and how much of her it would hide, or "Too little cover" if
+that's under half, and has buttons for playing by keyboard. A button holds its sheet until three
+seconds after its last press. Sound is off until you turn it on. Nothing is saved. On a tall screen
+the wash goes on three lines, and that's chosen again for each fresh wash.
 
 ## The rules
 

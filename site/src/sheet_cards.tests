@@ -1,5 +1,6 @@
-import test_tabs { BrowserTab, css, role, wait }
+import test_tabs { BrowserTab, becomes_true, css, role, wait }
 import ./helpers { counts, open_yard }
+import ./yard/plan { Fabric }
 
 with test_tabs
 
@@ -71,7 +72,7 @@ test "with every sheet in her reach down, she's found, until one is pegged up ne
   }
 
   wait(3500ms)
-  expect tab.texts(role(:status)) == ["Found her! She had no sheet left in reach."]
+  expect tab.texts(role(:status)) == ["Found her! She had no cover left in reach."]
 
   // From the linen it's 5.06 m to the second peg, and 4.72 m to between that and the third.
   tab.click("Peg 2 of the mint bands")
@@ -80,4 +81,19 @@ test "with every sheet in her reach down, she's found, until one is pegged up ne
   tab.click("Peg 3 of the mint bands")
   wait(500ms)
   expect tab.texts(role(:status)) == ["She scampers off to the mint bands!"]
+}
+
+test "a gale finds her behind the linen on one peg, and its card says why" {
+  set_time_limit(6m)
+  tab = open_cards()
+  for fabric in Fabric.all {
+    if fabric != :linen { pull_pegs(tab, fabric.title, 4) }
+  }
+
+  pull_pegs(tab, "white linen", 3)
+  wait(3s)
+  expect tab.texts(role(:status)) == ["Somebody's behind the white linen."]
+  tab.type("Wind", "100")
+  expect becomes_true(3m, () => tab.has_text(role(:status), "Found her!"))
+  expect tab.texts(css(".cover"))[1] == "Too little cover"
 }

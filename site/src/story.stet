@@ -8,7 +8,7 @@ pub fn story_of(doing: Doing, layout: Plan) -> Text {
   match doing {
     :hiding(behind) => "Somebody's behind the {layout.places[behind].fabric.title}."
     :running(to) => "She scampers off to the {layout.places[to].fabric.title}!"
-    :found => "Found her! She had no sheet left in reach."
+    :found => "Found her! She had no cover left in reach."
   }
 }
 
@@ -22,5 +22,6 @@ pub fn cover_of(refuge: Refuge, is_hers: Bool) -> Text {
   if not refuge.is_up { return "Off the line" }
   if is_hers { return "Hides {refuge.hides}% of her" }
   if refuge.is_held { return "In your hand" }
-  if refuge.is_reachable() { "Would hide {refuge.hides}% of her" } else { "Too far for her" }
+  if not refuge.is_reachable() { return "Too far for her" }
+  if refuge.is_cover() { "Would hide {refuge.hides}% of her" } else { "Too little cover" }
 }

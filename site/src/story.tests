@@ -9,6 +9,15 @@ test "the story names the sheet that she's behind or running to" {
   expect story_of(:running(3), plan.narrow) == "She scampers off to the mint bands!"
 }
 
+test cover_of {
+  Refuge { hides: 49, distance: 500 }, false                => "Too little cover"
+  Refuge { hides: 50, distance: 500 }, false                => "Would hide 50% of her"
+  Refuge { hides: 49, distance: 0 }, true                   => "Hides 49% of her"
+  Refuge { hides: 49, distance: 501 }, false                => "Too far for her"
+  Refuge { hides: 49, distance: 500, is_held: true }, false => "In your hand"
+  Refuge { hides: 49, distance: 500, is_up: false }, false  => "Off the line"
+}
+
 test "lifting her sheet shows her red dress, and she runs to another" with test_tabs {
   tab = open_yard()
   expect tab.has_text(role(:status), "behind the white linen")
