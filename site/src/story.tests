@@ -3,6 +3,8 @@ import ./helpers { color_of, open_yard, pixel_of, point_to }
 import ./yard/space { Vector }
 
 const dress_red = test_tabs.TestColor { r: 217, g: 72, b: 59, a: 255 }
+const skin = test_tabs.TestColor { r: 234, g: 184, b: 147, a: 255 }
+const hair = test_tabs.TestColor { r: 91, g: 53, b: 34, a: 255 }
 
 test "the story names the sheet that she's behind or running to" {
   expect story_of(:running(3), plan.wide) == "She scampers off to the yellow daisies!"
@@ -44,6 +46,32 @@ test "a sheet on the back line hides her dress too, until it's lifted" with test
   expect tab.color_at(css("canvas"), dress.x, dress.y).b > 90
   tab.click("Lift the pink dots")
   expect becomes_true(2s, () => tab.color_at(css("canvas"), dress.x, dress.y) == dress_red)
+}
+
+// Whether there's hair above skin, anywhere down the middle of the blue stripes.
+fn shows_face(tab: BrowserTab) -> Bool {
+  [-2.5, -2.35].any(x => {
+    colors = List.filled_by(20, step => color_of(tab, x, 1.5 - 0.05 * F64(step)))
+    colors.find(hair) is some(fringe) and colors[fringe..].has(skin)
+  })
+}
+
+test "found behind a sheet that you only hold, she shows her face" with test_tabs {
+  set_time_limit(2m)
+  tab = open_yard()
+  tab.click("Sheets")
+  for place in reverse plan.wide.places[1..] {
+    for peg in 1..=4 { tab.click("Peg {peg} of the {place.fabric.title}") }
+  }
+
+  expect becomes_true(1s, () => tab.has_text(role(:status), "off to the blue stripes"))
+  wait(1200ms)
+  expect not shows_face(tab)
+  point_to(tab, -3.0, 1.0)
+  tab.pointer_down()
+  expect becomes_true(300ms, () => tab.has_text(role(:status), "Found her!"))
+  wait(1s)
+  expect shows_face(tab)
 }
 
 // The sharpest change of shade across the linen, at the height of her head.
