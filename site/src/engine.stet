@@ -27,6 +27,8 @@ pub data Scene {
   back_to_front: List<Int>,
   pegs: List<PegSpot>,
   feet: Vector,
+  // She's painted behind this line's sheets and those of nearer lines, and over all the rest.
+  her_line: Int?,
   pose: Pose,
   rain: Rain,
   wind: Wind,
@@ -95,12 +97,14 @@ export fn scene_of(engine: Engine, fitted: Viewport, detail: F64) -> Scene {
     })
   }
 
+  feet = engine.yard.child.feet
   Scene {
     lines: engine.yard.lines.map(line => line.points()),
     sheets,
     back_to_front: engine.yard.back_to_front(),
     pegs: engine.yard.peg_spots(),
-    feet: engine.yard.child.feet,
+    feet,
+    her_line: engine.yard.plan.spans.find_last_where(span => span.depth <= feet.z),
     pose: engine.yard.child.pose,
     rain: engine.yard.rain,
     wind: engine.yard.wind,

@@ -1,5 +1,6 @@
 import ./child/child { Child }
 import ./picture/probes { is_painted }
+import ./rules/hiding { Refuge }
 import ./yard/cloth { Pin }
 import ./yard/hand { Grip }
 import ./yard/plan
@@ -146,4 +147,57 @@ test "however a sheet is pulled, you see the part in your hand, and no press tak
   }
 
   expect overlaps > 20
+}
+
+// Whether a sheet is painted over a part of her, which is measured from her feet.
+fn is_covered(part: Point, scene: Scene, fitted: Viewport) -> Bool {
+  line = scene.her_line else return false
+  pixel = fitted.pixel(scene.feet + Vector { x: part.x, y: part.y })
+  scene.sheets.any(picture => picture.line <= line and is_painted(picture.sprite, pixel))
+}
+
+// Whether you can see both of her eyes and her chin.
+fn shows_face(engine: Engine) -> Bool {
+  fitted = Viewport(engine.yard.plan, 200.0, 200.0)
+  scene = scene_of(engine, fitted, fitted.zoom)
+  [Point { x: -0.06 }, Point { x: 0.06 }, Point { y: -0.12 }].all(
+    feature => not is_covered(scene.pose.head + feature, scene, fitted)
+  )
+}
+
+fn only_cover(sheet: Int?) -> List<Refuge> {
+  List.filled_by(7, index => Refuge { hides: 100, distance: 0, is_up: sheet == index })
+}
+
+test "wherever on a run she's found, her face is in the picture a second later" {
+  set_time_limit(2m)
+  layout = each(plan.wide, plan.narrow)
+  var engine = start(layout, 1), hidden = 0
+  for from in 0..7 {
+    var runner = Child(layout, engine.yard.sheets, from)
+    runner.think(only_cover((from + 3) % 7))
+    while runner.doing is :running(_) {
+      engine.yard.child = runner
+      engine.yard.child.think(only_cover(none))
+      hidden += Int(not shows_face(engine))
+      for _ in 0..60 { engine.yard.child.tick(layout, engine.yard.sheets) }
+      expect engine.yard.child.doing == :found and shows_face(engine)
+      for _ in 0..15 { runner.tick(layout, engine.yard.sheets) }
+    }
+  }
+
+  expect hidden > 20
+}
+
+test "if you hold up a sheet from a nearer line to hide her face, she shows it again" {
+  (layout, behind, nearer) = each((plan.wide, 5, 1), (plan.narrow, 3, 1), (plan.narrow, 5, 2))
+  var engine = start(layout, 1)
+  engine.yard.child = Child(layout, engine.yard.sheets, behind)
+  engine.yard.child.think(only_cover(none))
+  for _ in 0..60 { engine.yard.child.tick(layout, engine.yard.sheets) }
+  shift = Vector { x: layout.places[behind].middle() - layout.places[nearer].middle(), y: 1.1 }
+  for edit knot in engine.yard.sheets[nearer].cloth.knots { knot.at += shift }
+  expect not shows_face(engine)
+  for _ in 0..60 { engine.yard.child.tick(layout, engine.yard.sheets) }
+  expect shows_face(engine)
 }

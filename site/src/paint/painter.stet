@@ -47,9 +47,8 @@ pub fn Painter.paint(self, scene: Scene, hovered: Target?) {
   @pen.context.draw_image(@backdrop, 0, 0)
   for sheet in scene.sheets { weather.paint_shadow(@pen, sheet.outline) }
   weather.paint_puddles(@pen, scene.rain)
-  her_line = @layout.spans.find_last_where(span => span.depth <= scene.feet.z)
   for line in reverse 0..scene.lines.size {
-    if her_line == line { @pen.at(scene.feet, () => girl.paint_girl(@pen, scene.pose)) }
+    if scene.her_line == line { @pen.at(scene.feet, () => girl.paint_girl(@pen, scene.pose)) }
     @paint_row(scene, line, hovered)
   }
 
