@@ -53,6 +53,8 @@ sheet falls or you take hold of it.
 
 **She's found when she has to leave or choose again, and there's no cover.** She cheers for at least
 three seconds, and then until there's cover, which may be her old sheet. That counts as one find.
+If a sheet is in the way of her face, she ducks under its line and cheers in front of it. She ducks
+back before she runs, so her reach is still counted from where she was found.
 
 - Proved: she's never still hiding after six looks running with under half of her hidden, never
   becomes found while there's cover, and sets off only for a sheet that would hide at least half.
@@ -66,7 +68,7 @@ three seconds, and then until there's cover, which may be her old sheet. That co
 - Only tested: the measuring itself, which the claims share with the code. Cover is compared with
   the drawn cloth, and distance with a search of every gap, on both layouts. That her place is
   below the middle of the pegs, her getting there on foot, and the words that the page has for her
-  and her cover are only tested too.
+  and her cover are only tested too. So is her face showing within a second of her being found.
 
 **A sheet stays up as long as one peg holds it.**
 

@@ -28,6 +28,7 @@ pub data Scene {
   pegs: List<PegSpot>,
   feet: Vector,
   // She's painted behind this line's sheets and those of nearer lines, and over all the rest.
+  // It's none if she has come out in front of them all.
   her_line: Int?,
   pose: Pose,
   rain: Rain,
@@ -97,7 +98,7 @@ export fn scene_of(engine: Engine, fitted: Viewport, detail: F64) -> Scene {
     })
   }
 
-  feet = engine.yard.child.feet
+  feet = engine.yard.child.seen_at(engine.yard.plan.eye)
   Scene {
     lines: engine.yard.lines.map(line => line.points()),
     sheets,

@@ -149,11 +149,13 @@ test "however a sheet is pulled, you see the part in your hand, and no press tak
   expect overlaps > 20
 }
 
-// Whether a sheet is painted over a part of her, which is measured from her feet.
-fn is_covered(part: Point, scene: Scene, fitted: Viewport) -> Bool {
-  line = scene.her_line else return false
+// Whether a part of her is on the canvas, with no sheet painted over it. It's measured from her
+// feet.
+fn is_in_view(part: Point, scene: Scene, fitted: Viewport) -> Bool {
   pixel = fitted.pixel(scene.feet + Vector { x: part.x, y: part.y })
-  scene.sheets.any(picture => picture.line <= line and is_painted(picture.sprite, pixel))
+  is_covered = scene.her_line is some(line)
+    and scene.sheets.any(picture => picture.line <= line and is_painted(picture.sprite, pixel))
+  0.0 < pixel.x < fitted.width and 0.0 < pixel.y < fitted.height and not is_covered
 }
 
 // Whether you can see both of her eyes and her chin.
@@ -161,7 +163,7 @@ fn shows_face(engine: Engine) -> Bool {
   fitted = Viewport(engine.yard.plan, 200.0, 200.0)
   scene = scene_of(engine, fitted, fitted.zoom)
   [Point { x: -0.06 }, Point { x: 0.06 }, Point { y: -0.12 }].all(
-    feature => not is_covered(scene.pose.head + feature, scene, fitted)
+    feature => is_in_view(scene.pose.head + feature, scene, fitted)
   )
 }
 
@@ -190,14 +192,33 @@ test "wherever on a run she's found, her face is in the picture a second later" 
 }
 
 test "if you hold up a sheet from a nearer line to hide her face, she shows it again" {
-  (layout, behind, nearer) = each((plan.wide, 5, 1), (plan.narrow, 3, 1), (plan.narrow, 5, 2))
+  (layout, behind, nearer) = each((plan.wide, 6, 2), (plan.narrow, 3, 1), (plan.narrow, 5, 2))
   var engine = start(layout, 1)
+
+  // By the last peg, she's as near to the side of the picture as she gets.
+  for peg in 0..3 { engine.yard.sheets[behind].pegs.toggle(peg) }
   engine.yard.child = Child(layout, engine.yard.sheets, behind)
   engine.yard.child.think(only_cover(none))
   for _ in 0..60 { engine.yard.child.tick(layout, engine.yard.sheets) }
-  shift = Vector { x: layout.places[behind].middle() - layout.places[nearer].middle(), y: 1.1 }
+  aim = layout.eye.unproject(
+    layout.eye.project(engine.yard.child.feet),
+    layout.spans[layout.places[nearer].line].depth,
+  )
+  shift = Vector { x: aim.x - layout.places[nearer].middle(), y: 1.1 }
   for edit knot in engine.yard.sheets[nearer].cloth.knots { knot.at += shift }
   expect not shows_face(engine)
   for _ in 0..60 { engine.yard.child.tick(layout, engine.yard.sheets) }
   expect shows_face(engine)
+}
+
+test "she ducks back behind her sheet before she's said to be hiding again" {
+  var engine = start(plan.wide, 1)
+  engine.yard.child.think(only_cover(none))
+  _ = advance(edit engine, [], 0.0, 179)
+  for _ in 0..5 { engine.yard.child.tick(plan.wide, engine.yard.sheets) }
+  engine.yard.child.think(only_cover(1))
+  expect engine.yard.child.doing == :running(1) and shows_face(engine)
+  while engine.yard.child.doing == :running(1) { engine.yard.tick() }
+  expect engine.yard.child.doing == :hiding(1) and not shows_face(engine)
+  expect engine.yard.ticks < 179 + 30
 }

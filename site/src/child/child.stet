@@ -3,11 +3,12 @@ import ../rules/hiding { Doing, Refuge, reconsider }
 import ../yard/cloth { tick_seconds }
 import ../yard/plan { Plan }
 import ../yard/sheet { Sheet }
-import ../yard/space { Vector, ramp }
+import ../yard/space { Eye, Vector, ramp }
 import ./cover { percent_hidden }
 import ./pose { Pose }
 import ./route { behind_line, length_of, next_corner }
 import ./shapes
+import ./showing { Showing, step_out, toward_you }
 
 // Speeds are in meters a second.
 const running_speed = 3.0
@@ -24,6 +25,8 @@ pub type Child {
   // At how many looks running the sheet that she's behind has hidden under half of her.
   pub readonly exposed_looks: Int = 0,
   pub readonly pose: Pose = pose.standing,
+  // How far she's come from `feet` to show herself, if she's had to.
+  pub readonly out: Showing? = none,
   pub readonly runs: Int = 0,
   // For each sheet, the number of the run on which she last got there.
   pub readonly last_visits: List<Int>,
@@ -31,6 +34,9 @@ pub type Child {
 }
   // She's never still hiding after six such looks, and the count starts afresh at each sheet.
   claim if @doing is :hiding(_) { 0 <= @exposed_looks < 6 } else { @exposed_looks == 0 }
+
+  // She's never hiding while she's out in front.
+  claim if @doing is :hiding(_) { @out is none }
 
   // The sheet that she's behind is always the one that she remembers being behind last.
   claim if @doing is :hiding(behind) {
@@ -50,10 +56,14 @@ fn spot_behind(shelter: Sheet, layout: Plan) -> Vector {
   Vector { x: shelter.middle(), z: layout.spans[shelter.place.line].depth + behind_line }
 }
 
+// Where her feet are in the picture.
+pub fn Child.seen_at(self, eye: Eye) -> Vector { toward_you(@feet, @out?.so_far else 0.0, eye) }
+
 // Whether she's close enough behind a sheet to show in it.
 pub fn Child.is_against(self, shelter: Sheet, layout: Plan) -> Bool {
   is_beside = shelter.place.left - 1.0 < @feet.x < shelter.place.right + 1.0
-  shelter.is_up() and is_beside and (@feet.z - spot_behind(shelter, layout).z).abs() < 0.1
+  is_behind = @out is none and (@feet.z - spot_behind(shelter, layout).z).abs() < 0.1
+  shelter.is_up() and is_beside and is_behind
 }
 
 // Sizes up every sheet. `held` is the one that's in your hand.
@@ -138,6 +148,9 @@ pub fn Child.tick(edit self, layout: Plan, sheets: [Sheet]) {
   claim if @doing == old @doing { identical(@seconds, old @seconds + 1.0 / 60.0) }
   claim @exposed_looks == old @exposed_looks
 
+  // Showing herself leaves her reach as it was.
+  claim if @doing == :found { identical(@feet, old @feet) }
+
   // A run ends only behind its sheet, as that's pegged now.
   claim if @doing is :hiding(behind) and @doing != old @doing {
     @feet == spot_behind(sheets[behind], layout)
@@ -154,7 +167,7 @@ pub fn Child.tick(edit self, layout: Plan, sheets: [Sheet]) {
     :hiding(behind) =>
       @feet = spot_behind(sheets[behind], layout).tied_to(@feet, shuffling_speed * tick_seconds)
     :running(to) => @run(to, spot_behind(sheets[to], layout), layout)
-    :found => {}
+    :found => @out = step_out(@out, @feet, layout, sheets)
   }
 
   @pose += (@wanted_pose(layout, sheets) - @pose) * (if @doing is :hiding(_) { 0.1 } else { 0.3 })
@@ -164,10 +177,11 @@ pub fn Child.tick(edit self, layout: Plan, sheets: [Sheet]) {
 pub spec fn carrying_on(hider: Child, layout: Plan, sheets: [Sheet]) -> Doing {
   :running(to) = hider.doing else return hider.doing
   is_there = sheets.get(to) is some(shelter) and hider.feet == spot_behind(shelter, layout)
-  if is_there { :hiding(to) } else { hider.doing }
+  if is_there and hider.out is none { :hiding(to) } else { hider.doing }
 }
 
 fn Child.wanted_pose(self, layout: Plan, sheets: [Sheet]) -> Pose {
+  if @out is some(out) and out.is_ducking() { return pose.ducking }
   match @doing {
     :hiding(_) => shapes.pose_at(@runs, @seconds)
     :running(to) => {
@@ -182,6 +196,11 @@ fn Child.wanted_pose(self, layout: Plan, sheets: [Sheet]) -> Pose {
 fn Child.run(edit self, to: Int, spot: Vector, layout: Plan) {
   proved require @doing == :running(to)
 
+  if @out is some(out) {
+    @out = out.step_back()
+    return
+  }
+
   if @feet == spot { return @arrive(to) }
   corner = next_corner(layout, @feet, spot)
 
@@ -191,7 +210,7 @@ fn Child.run(edit self, to: Int, spot: Vector, layout: Plan) {
 
 // A visit counts only once she's there, since she may be turned back on the way.
 fn Child.arrive(edit self, to: Int) {
-  proved require @doing == :running(to)
+  proved require @doing == :running(to) and @out is none
 
   @last_visits[to] = @runs
   @doing = :hiding(to)

@@ -37,6 +37,13 @@ pub const standing = Pose {
   legs: both(limb(0.075, 0.29, 0.08, 0.04)),
 }
 
+pub const ducking = Pose {
+  head: at(0.0, 0.42),
+  hips: at(0.0, 0.22),
+  arms: both(limb(0.21, 0.22, 0.24, 0.06)),
+  legs: both(limb(0.18, 0.2, 0.1, 0.04)),
+}
+
 // `heading` is how much of her motion is to your right, from -1 to 1.
 pub fn running(seconds: F64, heading: F64) -> Pose {
   stride = 15.0 * seconds

@@ -4,7 +4,7 @@ import ../yard/space { Vector }
 
 // She hides this far behind a line, and makes for a gap from this far in front of it.
 pub const behind_line = 0.35
-const before_line = 0.45
+pub const before_line = 0.45
 
 // The corners of her path, which ends at `to`.
 pub fn route(layout: Plan, from: Vector, to: Vector) -> List<Vector> {

@@ -48,13 +48,18 @@ pub fn Painter.paint(self, scene: Scene, hovered: Target?) {
   for sheet in scene.sheets { weather.paint_shadow(@pen, sheet.outline) }
   weather.paint_puddles(@pen, scene.rain)
   for line in reverse 0..scene.lines.size {
-    if scene.her_line == line { @pen.at(scene.feet, () => girl.paint_girl(@pen, scene.pose)) }
+    if scene.her_line == line { @paint_her(scene) }
     @paint_row(scene, line, hovered)
   }
 
+  if scene.her_line is none { @paint_her(scene) }
   weather.paint_long_grass(@pen, scene.wind)
   weather.paint_thistledown(@pen, scene.wind)
   sky.paint_glow(@pen, scene.lateness)
+}
+
+fn Painter.paint_her(self, scene: Scene) {
+  @pen.at(scene.feet, () => girl.paint_girl(@pen, scene.pose))
 }
 
 fn Painter.paint_row(self, scene: Scene, line: Int, hovered: Target?) {
