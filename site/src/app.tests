@@ -1,5 +1,6 @@
 import test_tabs { css, open_blank_tab, wait }
-import ./helpers { color_of, counts, is_grass, open_yard }
+import ./helpers { color_of, counts, is_grass, is_washing_clear, open_yard }
+import ./yard/plan
 
 with test_tabs
 
@@ -52,6 +53,15 @@ test "on a phone, the yard fills most of the screen and nothing spills off it" {
   expect not tab.bounding_box(css("h1")).overlaps(tab.bounding_box(css(".ledger")))
   tab.click("Sheets")
   expect not tab.overflows_horizontally(css("html"))
+}
+
+test "on a small phone, the ledger and the title cover no washing" {
+  tab = open_yard()
+  tab.resize(375, 553)
+  tab.click("Fresh wash")
+  expect is_washing_clear(tab, plan.narrow)
+  tab.click("Sheets")
+  expect is_washing_clear(tab, plan.narrow)
 }
 
 test "the air starts still for someone who asks for less motion" {

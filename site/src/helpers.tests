@@ -1,5 +1,6 @@
-import test_tabs { BrowserTab, TestColor, css, open_blank_tab, wait }
+import test_tabs { BoundingBox, BrowserTab, TestColor, css, open_blank_tab, wait }
 import ./picture/viewport { Viewport }
+import ./yard/line { post_height }
 import ./yard/plan { Plan }
 import ./yard/space { Point, Vector }
 
@@ -36,4 +37,19 @@ pub fn is_grass(color: TestColor) -> Bool { color.g > color.r + 15 and color.g >
 // The drops in cloth, fallen and evaporated, as the page shows them.
 pub fn counts(tab: BrowserTab) -> List<Int> {
   tab.texts(css(".ledger dd")).map(text => text.replace(",", "").to_int() else panic("not a count"))
+}
+
+// Whether the title, the goal and the ledger or the ending leave every sheet clear, from the tops
+// of its pegs down to the grass.
+pub fn is_washing_clear(tab: BrowserTab, layout: Plan) -> Bool {
+  canvas = tab.bounding_box(css("canvas"))
+  fitted = Viewport(layout, canvas.width, canvas.height)
+  words = tab.bounding_boxes(css("h1, hgroup p, .ledger"))
+  layout.places.all(place => {
+    z = layout.spans[place.line].depth
+    from = fitted.pixel(Vector { x: place.left - 0.2, y: post_height + 0.07, z })
+    size = fitted.pixel(Vector { x: place.right + 0.2, z }) - from
+    sheet = BoundingBox { x: canvas.x + from.x, y: canvas.y + from.y, width: size.x, height: size.y }
+    not words.any(box => box.overlaps(sheet))
+  })
 }
