@@ -1,5 +1,5 @@
 import test_tabs { css, open_blank_tab, wait }
-import ./helpers { color_of, counts, is_grass, is_washing_clear, open_yard }
+import ./helpers { color_of, counts, is_grass, is_on_screen, is_washing_clear, open_yard, screens }
 import ./yard/plan
 
 with test_tabs
@@ -62,6 +62,23 @@ test "on a small phone, the ledger and the title cover no washing" {
   expect is_washing_clear(tab, plan.narrow)
   tab.click("Sheets")
   expect is_washing_clear(tab, plan.narrow)
+}
+
+test "on any screen the washing is clear and the three counts show, with Sheets open or shut" {
+  set_time_limit(2m)
+  tab = open_yard()
+  if each(false, true) { tab.click("Sheets") }
+  for (width, height) in screens() {
+    tab.resize(width, height)
+
+    // A phone that's turned keeps its layout until the next wash, so either can be on any screen.
+    expect is_washing_clear(tab, plan.wide) and is_washing_clear(tab, plan.narrow)
+    expect tab.bounding_boxes(css(".ledger dd")).count(box => is_on_screen(box, width, height)) == 3
+    expect not tab.overflows_horizontally(css(".ledger"))
+
+    // If the page had to be scrolled, the counts would go with it.
+    expect tab.bounding_boxes(css("main > *")).all(box => is_on_screen(box, width, height))
+  }
 }
 
 test "the air starts still for someone who asks for less motion" {

@@ -1,5 +1,5 @@
 import test_tabs { becomes_true, css, role, wait }
-import ./helpers { counts, open_yard, point_to }
+import ./helpers { counts, is_on_screen, is_washing_clear, open_yard, point_to, screens }
 import ./yard/plan { Fabric }
 
 with test_tabs
@@ -18,6 +18,18 @@ test "a whole wash can be wrung and blown dry, and then another hung out" {
   summary = tab.texts(css(".ending p"))[0].replace(",", "")
   figures = summary.words().list().filter_map(word => word.to_int())
   expect figures[0] == 10_000 and figures[1] + figures[2] == 10_000 and figures[1] > figures[2]
+
+  // The ending takes the ledger's place, so it has to keep off the washing too.
+  for _ in 0..2 {
+    for (width, height) in screens() {
+      tab.resize(width, height)
+      expect is_washing_clear(tab, plan.wide) and is_washing_clear(tab, plan.narrow)
+      expect is_on_screen(tab.bounding_box("Hang out another"), width, height)
+    }
+
+    tab.resize(800, 560)
+    tab.click("Sheets")
+  }
 
   tab.click("Hang out another")
   wait(300ms)

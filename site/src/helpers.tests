@@ -53,3 +53,17 @@ pub fn is_washing_clear(tab: BrowserTab, layout: Plan) -> Bool {
     not words.any(box => box.overlaps(sheet))
   })
 }
+
+// Screens from 360 by 550 upright and 740 by 360 sideways, with sizes on both sides of each place
+// where style.css changes the layout.
+pub fn screens() -> List<(Int, Int)> {
+  widths = [360, 375, 511, 512, 735, 740, 915, 1024, 1056, 1263, 1280, 1920]
+  heights = [360, 479, 480, 543, 550, 553, 600, 700, 800, 860, 1024]
+  widths
+    .flat_map(width => heights.map(height => (width, height)))
+    .filter(((width, height)) => width >= 740 or height >= 550)
+}
+
+pub fn is_on_screen(box: BoundingBox, width: Int, height: Int) -> Bool {
+  box.x >= 0.0 and box.y >= 0.0 and box.x + box.width <= F64(width) and box.y + box.height <= F64(height)
+}
