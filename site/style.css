@@ -18,6 +18,7 @@ main {
 }
 
 .yard {
+  container-type: size;
   position: relative;
   background: #86b45e;
 }
@@ -34,62 +35,87 @@ canvas {
 .cursor-cloth { cursor: grab; }
 .cursor-holding { cursor: grabbing; }
 
-/* The title and the ledger float over the sky, and let the pointer through to the yard. */
+/* The title and the ledger float over the sky, and let the pointer through to the yard. There's no
+   washing in the top 15% of the canvas (see `headroom` in viewport.stet), so they're sized to that. */
 .masthead {
   position: absolute;
   inset: 0 0 auto;
-  display: flex;
-  align-items: start;
-  justify-content: space-between;
-  gap: 0.5rem 1rem;
-  padding: 1rem 1.5rem;
+  display: grid;
+  grid-template: "title ledger" auto "goal ledger" 1fr / 1fr auto;
+  place-items: start;
+  gap: 0.15em 0.5em;
+  padding: 0.25em 0.65em 0;
+  font-size: clamp(0.75rem, min(4cqh, 1.6cqw), 1rem);
+  line-height: 1.15;
   pointer-events: none;
   user-select: none;
 }
 
-.masthead h1 {
-  margin: 0;
-  font: italic 600 clamp(1.4rem, 2.8vw, 2.5rem) / 1.1 var(--font-heading);
-}
-
-.masthead hgroup p { margin: 0.25rem 0 0; color: inherit; }
+.masthead hgroup { display: contents; }
+.masthead h1 { grid-area: title; margin: 0; font: italic 600 1.5em / 1.05 var(--font-heading); }
+.masthead hgroup p { grid-area: goal; margin: 0; font-size: 1em; color: inherit; }
 
 .ledger {
-  flex: none;
-  width: 17.5rem;
-  padding: 0.6rem 0.9rem;
-  border-radius: 12px;
+  grid-area: ledger;
+  display: grid;
+  grid-template-columns: auto 1fr;
+  align-items: center;
+  gap: 0 0.6em;
+  width: 21em;
+  padding: 0.25em 0.5em;
+  border-radius: 0.6em;
   background: rgb(255 252 244 / 0.85);
 }
 
-.ledger h2 { margin: 0; font: italic 0.95rem var(--font-heading); }
-.ledger dl { display: grid; grid-template-columns: 1fr 1fr auto; gap: 0; margin: 0; }
-.ledger dl div { display: flex; flex-direction: column-reverse; }
-.ledger dt { font-size: 0.8rem; color: var(--drop-color); }
-.ledger dd {
-  margin: 0;
-  font-size: 1.1rem;
-  font-weight: 600;
-  line-height: 1.1;
-  font-variant-numeric: tabular-nums;
-}
+.ledger h2 { margin: 0; font: italic 1em / 1.15 var(--font-heading); }
+.ledger dl { grid-column: 1 / -1; display: flex; justify-content: space-between; gap: 0; margin: 0; }
+.ledger dl div { display: flex; flex-direction: row-reverse; align-items: baseline; gap: 0 0.2em; }
+.ledger dt { font-size: 0.9em; white-space: nowrap; color: var(--drop-color); }
+.ledger dd { margin: 0; font-weight: 600; white-space: nowrap; font-variant-numeric: tabular-nums; }
 
-.ending button { pointer-events: auto; }
-.ending h2 { font-size: 1.25rem; font-weight: 600; }
-.ending p { margin: 0.2rem 0 0.5rem; font-size: 0.85rem; line-height: 1.3; }
+.ending { grid-template-columns: 1fr auto; width: 28.5em; padding-block: 0.05em; }
+.ending div { font-size: 0.88em; line-height: 1.1; }
+.ending h2, .ending p { display: inline; margin: 0; }
+.ending h2 { margin-right: 0.4em; font-size: 1.15em; font-weight: 600; line-height: 0.9; }
+.ending button { min-height: 2.6em; padding: 0 0.5em; font-size: 1em; pointer-events: auto; }
 
-.shares {
-  display: flex;
-  height: 6px;
-  margin: 0.4rem 0 0.5rem;
-  border-radius: 3px;
-  overflow: hidden;
-}
+.shares { display: flex; height: 6px; border-radius: 3px; overflow: hidden; }
 .shares span { background: var(--drop-color); }
 
 .in-cloth { --drop-color: #2f6ba8; }
 .fallen { --drop-color: #3b7a48; }
 .evaporated { --drop-color: #9c6114; }
+
+/* A narrow yard has no room for the title beside the ending, or the goal beside the ledger. */
+@container (width < 46rem) {
+  .masthead { grid-template: "title ledger" "goal goal" / 1fr auto; }
+  .masthead h1 { align-self: center; font-size: 1.2em; }
+  .masthead:has(.ending) h1 {
+    position: absolute;
+    width: 1px;
+    height: 1px;
+    overflow: hidden;
+    clip-path: inset(50%);
+  }
+}
+
+@container (width < 46rem) and (height < 24rem) {
+  main:has(.sheets) hgroup p { display: none; }
+}
+
+/* A large yard has sky to spare. */
+@container ((width >= 56rem) and (height >= 46rem)) or ((width >= 70rem) and (height >= 36rem)) {
+  .masthead { gap: 0.25rem 1rem; padding: 0.9rem 1.5rem 0; font-size: 1rem; }
+  .masthead h1 { font-size: min(2.8cqw, 2.5rem); }
+  .ledger { padding: 0.6rem 0.9rem; }
+  .ledger:not(.ending) { display: block; width: 17.5rem; }
+  .ledger dl { display: grid; grid-template-columns: 1fr 1fr auto; }
+  .ledger dl div { flex-direction: column-reverse; }
+  .ledger dt { font-size: 0.8rem; }
+  .ledger dd { font-size: 1.1rem; }
+  .shares { margin: 0.4rem 0 0.5rem; }
+  .ending h2 { display: block; margin-bottom: 0.3rem; font-size: 1.25rem; }
+}
 
 .controls {
   display: flex;
@@ -159,12 +185,7 @@ canvas {
 
 /* A phone, held either way. */
 @media (width < 46rem) or (height < 30rem) {
-  .masthead { padding: 0.5rem 0.75rem; }
   .masthead hgroup p { display: none; }
-  .ledger { width: 12.5rem; padding: 0.35rem 0.6rem; }
-  .ledger h2, .ledger dd { font-size: 0.85rem; }
-  .ledger dt, .ending p { font-size: 0.72rem; }
-  .shares { margin: 0.2rem 0 0.3rem; }
 
   .controls { gap: 0.25rem 0.5rem; padding: 0.4rem 0.75rem; }
   .controls button { min-height: 2.25rem; padding-inline: 0.5rem; font-size: 0.85rem; }
@@ -193,4 +214,10 @@ canvas {
 @media (height < 30rem) and (width >= 46rem) {
   .words { flex-basis: 40%; order: 0; height: 3.2rem; }
   .story { font-size: 0.85rem; }
+}
+
+/* On a low screen the cards go beside the yard, where there's only grass to lose. */
+@media ((height < 30rem) and (orientation: landscape)) or ((height < 37rem) and (width >= 46rem)) {
+  .controls { grid-area: 2 / 1 / auto / span 2; }
+  .sheets { grid-area: 1 / 2; grid-auto-flow: row; width: 12.5rem; padding: 0.5rem; }
 }

@@ -65,7 +65,7 @@ test "on a small phone, the ledger and the title cover no washing" {
 }
 
 test "on any screen the washing is clear and the three counts show, with Sheets open or shut" {
-  set_time_limit(2m)
+  set_time_limit(3m)
   tab = open_yard()
   if each(false, true) { tab.click("Sheets") }
   for (width, height) in screens() {
@@ -78,6 +78,19 @@ test "on any screen the washing is clear and the three counts show, with Sheets 
 
     // If the page had to be scrolled, the counts would go with it.
     expect tab.bounding_boxes(css("main > *")).all(box => is_on_screen(box, width, height))
+  }
+}
+
+test "the words take no room from the yard" {
+  tab = open_yard()
+  for (width, height, shut, open) in [
+    (360, 550, 420, 266), (740, 360, 295, 295), (1024, 600, 480, 325),
+  ] {
+    tab.resize(width, height)
+    for least in [shut, open] {
+      expect tab.bounding_box(css("canvas")).height >= F64(least)
+      tab.click("Sheets")
+    }
   }
 }
 

@@ -4,11 +4,13 @@ import ./report { Report }
 
 pub view Ending(counts: Report) {
   <section class="ledger ending" role="alert">
-    <h2>"The washing is dry"</h2>
-    <p>
-      "Of {counts.total.with_commas()} drops, {counts.fallen.with_commas()} fell "
-      "and {counts.evaporated.with_commas()} evaporated. {finds(counts.times_found)}"
-    </p>
+    <div>
+      <h2>"The washing is dry"</h2>
+      <p>
+        "Of {counts.total.with_commas()} drops, {counts.fallen.with_commas()} fell "
+        "and {counts.evaporated.with_commas()} evaporated. {finds(counts.times_found)}"
+      </p>
+    </div>
     <button class="primary small" on.click={play.hang_fresh_wash()}>"Hang out another"</button>
   </section>
 }

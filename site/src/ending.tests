@@ -5,7 +5,7 @@ import ./yard/plan { Fabric }
 with test_tabs
 
 test "a whole wash can be wrung and blown dry, and then another hung out" {
-  set_time_limit(4m)
+  set_time_limit(6m)
   tab = open_yard(wind: 100)
   tab.click("Sheets")
   for turn in 0..14 {

@@ -49,7 +49,13 @@ pub fn is_washing_clear(tab: BrowserTab, layout: Plan) -> Bool {
     z = layout.spans[place.line].depth
     from = fitted.pixel(Vector { x: place.left - 0.2, y: post_height + 0.07, z })
     size = fitted.pixel(Vector { x: place.right + 0.2, z }) - from
-    sheet = BoundingBox { x: canvas.x + from.x, y: canvas.y + from.y, width: size.x, height: size.y }
+    sheet = BoundingBox {
+      x: canvas.x + from.x,
+      y: canvas.y + from.y,
+      width: size.x,
+      height: size.y,
+    }
+
     not words.any(box => box.overlaps(sheet))
   })
 }
@@ -58,12 +64,15 @@ pub fn is_washing_clear(tab: BrowserTab, layout: Plan) -> Bool {
 // where style.css changes the layout.
 pub fn screens() -> List<(Int, Int)> {
   widths = [360, 375, 511, 512, 735, 740, 915, 1024, 1056, 1263, 1280, 1920]
-  heights = [360, 479, 480, 543, 550, 553, 600, 700, 800, 860, 1024]
+  heights = [360, 479, 480, 550, 553, 592, 600, 700, 800, 860, 1024]
   widths
     .flat_map(width => heights.map(height => (width, height)))
     .filter(((width, height)) => width >= 740 or height >= 550)
 }
 
 pub fn is_on_screen(box: BoundingBox, width: Int, height: Int) -> Bool {
-  box.x >= 0.0 and box.y >= 0.0 and box.x + box.width <= F64(width) and box.y + box.height <= F64(height)
+  box.x >= 0.0
+    and box.y >= 0.0
+    and box.x + box.width <= F64(width)
+    and box.y + box.height <= F64(height)
 }

@@ -41,7 +41,9 @@ pub fn toward_you(feet: Vector, meters: F64, eye: Eye) -> Vector {
 }
 
 fn is_over_face(sheet: Sheet, feet: Vector, layout: Plan) -> Bool {
-  sheet.cloth.knots.any(knot => (layout.eye.seen_beside(feet, knot.at) - face).length() < room_for_face)
+  sheet.cloth.knots.any(
+    knot => (layout.eye.seen_beside(feet, knot.at) - face).length() < room_for_face
+  )
 }
 
 // The further she goes the faster, so that even the whole yard takes under a second.

@@ -3,7 +3,8 @@ import ../yard/line { post_height }
 import ../yard/plan { Plan }
 import ../yard/space { Eye, Point, Vector }
 
-// At least this much grass and sky always shows, in meters.
+// At least this much grass and sky always shows, in meters. style.css fits the title and the
+// ledger into the headroom.
 const foreground = 0.6
 const headroom = 1.15
 const beside_posts = 0.16
