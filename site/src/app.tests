@@ -81,6 +81,18 @@ test "on any screen the washing is clear and the three counts show, with Sheets 
   }
 }
 
+test "the goal can be read on any screen, with Sheets shut" {
+  set_time_limit(3m)
+  tab = open_yard()
+  for (width, height) in screens() {
+    tab.resize(width, height)
+    expect tab.is_visible("Get the sheets dry. To find who's hiding, take away her cover.")
+    goal = tab.bounding_box(css("hgroup p"))
+    expect is_on_screen(goal, width, height) and goal.width > 300.0
+    expect not tab.bounding_boxes(css("h1, .ledger")).any(box => box.overlaps(goal))
+  }
+}
+
 test "the words take no room from the yard" {
   tab = open_yard()
   for (width, height, shut, open) in [
