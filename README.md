@@ -93,9 +93,11 @@ back before she runs, so her reach is still counted from where she was found.
 **The words keep off the washing.** From 360 by 550 upright and 740 by 360 sideways, the title, the
 ledger and the ending cover no peg and no sheet at rest, with Sheets open or shut. They shrink to
 fit the sky, and on a narrow screen the ending takes the title's place. On a low screen the cards go
-beside the yard, so that the three counts never scroll away.
+beside the yard, so that the three counts never scroll away. The goal shows on every screen, though
+on a small one it gives way while Sheets is open.
 
-- Only tested: all of that, on over a hundred sizes of screen, with either layout on each.
+- Only tested: all of that, on over a hundred sizes of screen, with either layout on each. That the
+  goal stands out from the trees was checked by eye.
 
 The count of drops is proved as far as what engine.stet hands to the page. The other rules are
 proved of each tick and command. The compiler checks that a frame calls nothing else that pulls a

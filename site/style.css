@@ -5,6 +5,7 @@
 :root {
   --font-heading: "Iowan Old Style", Palatino, Georgia, serif;
   --paper: #fbf7ec;
+  --label: rgb(255 252 244 / 0.85);
   --ink: #1f3a52;
 }
 
@@ -53,7 +54,16 @@ canvas {
 
 .masthead hgroup { display: contents; }
 .masthead h1 { grid-area: title; margin: 0; font: italic 600 1.5em / 1.05 var(--font-heading); }
-.masthead hgroup p { grid-area: goal; margin: 0; font-size: 1em; color: inherit; }
+.masthead hgroup p {
+  grid-area: goal;
+  margin: 0;
+  padding: 0.1em 0.4em;
+  border-radius: 0.5em;
+  background: var(--label);
+  font-size: 1em;
+  white-space: nowrap;
+  color: inherit;
+}
 
 .ledger {
   grid-area: ledger;
@@ -64,7 +74,7 @@ canvas {
   width: 21em;
   padding: 0.25em 0.5em;
   border-radius: 0.6em;
-  background: rgb(255 252 244 / 0.85);
+  background: var(--label);
 }
 
 .ledger h2 { margin: 0; font: italic 1em / 1.15 var(--font-heading); }
@@ -104,7 +114,7 @@ canvas {
 }
 
 /* A large yard has sky to spare. */
-@container ((width >= 56rem) and (height >= 46rem)) or ((width >= 70rem) and (height >= 36rem)) {
+@container ((width >= 62rem) and (height >= 46rem)) or ((width >= 70rem) and (height >= 36rem)) {
   .masthead { gap: 0.25rem 1rem; padding: 0.9rem 1.5rem 0; font-size: 1rem; }
   .masthead h1 { font-size: min(2.8cqw, 2.5rem); }
   .ledger { padding: 0.6rem 0.9rem; }
@@ -185,8 +195,6 @@ canvas {
 
 /* A phone, held either way. */
 @media (width < 46rem) or (height < 30rem) {
-  .masthead hgroup p { display: none; }
-
   .controls { gap: 0.25rem 0.5rem; padding: 0.4rem 0.75rem; }
   .controls button { min-height: 2.25rem; padding-inline: 0.5rem; font-size: 0.85rem; }
   .story { font-size: 1rem; }

@@ -63,7 +63,7 @@ pub fn is_washing_clear(tab: BrowserTab, layout: Plan) -> Bool {
 // Screens from 360 by 550 upright and 740 by 360 sideways, with sizes on both sides of each place
 // where style.css changes the layout.
 pub fn screens() -> List<(Int, Int)> {
-  widths = [360, 375, 511, 512, 735, 740, 915, 1024, 1056, 1263, 1280, 1920]
+  widths = [360, 375, 511, 512, 735, 740, 992, 1024, 1120, 1263, 1280, 1920]
   heights = [360, 479, 480, 550, 553, 592, 600, 700, 800, 860, 1024]
   widths
     .flat_map(width => heights.map(height => (width, height)))
