@@ -1,4 +1,6 @@
+import ../child/shapes
 import ../yard/plan
+import ./texture { Texture }
 
 const fitted = Viewport(plan.wide, 1400.0, 800.0)
 
@@ -16,4 +18,35 @@ test "her head is lit on the sun's side and shaded on the other" {
 test "she doesn't show in cloth that's beside her, or held away from her" {
   expect light_at(0.7, 1.05, -0.46) == 0.7
   expect light_at(0.14, 1.05, -0.8) == 0.7
+}
+
+// The shades of a flat cloth within 10 cm of a part of her.
+fn shades_near(part: Point, body: Pose, print: Texture, wetness: F64) -> List<F64> {
+  shape = Relief(Vector {}, body, wetness, fitted)
+  List.filled_by(15 * 15, step => {
+    at = part + Point { x: F64(step % 15 - 7), y: F64(step / 15 - 7) } * 0.014
+    flat = Surface { depth: -0.46, u: 0.5 + at.x / 2.2, v: 0.9 - at.y / 1.9, light: 0.7, wetness }
+    pixel = print.pixel(shape.emboss(flat, fitted.pixel(Vector { x: at.x, y: at.y })))
+    F64((pixel & 255) + ((pixel >> 8) & 255) + ((pixel >> 16) & 255))
+  })
+}
+
+fn covariance(a: [F64], b: [F64]) -> F64 {
+  count = F64(a.size)
+  List.filled_by(a.size, index => a[index] * b[index]).sum() / count
+    - a.sum() * b.sum() / count / count
+}
+
+// Whether her head and hands make the light and shade that they do in the linen, and as strongly.
+fn reads_in(print: Texture, linen: Texture, body: Pose, wetness: F64) -> Bool {
+  [body.head, body.arms[0].end, body.arms[1].end].all(part => {
+    (seen, plain) =
+      (shades_near(part, body, print, wetness), shades_near(part, body, linen, wetness))
+    (contrast, plain_contrast) = (covariance(seen, seen).sqrt(), covariance(plain, plain).sqrt())
+    covariance(seen, plain) > 0.9 * contrast * plain_contrast and contrast > 0.9 * plain_contrast
+  })
+}
+
+test "her wave reads in the blue stripes" {
+  expect reads_in(Texture(:ticking), Texture(:linen), shapes.pose_at(1, 20.0), 1.0)
 }
