@@ -84,11 +84,13 @@ back before she runs, so her reach is still counted from where she was found.
   line that's drawn, that the rest of the cloth hangs from them, and that it falls when the last one
   goes.
 
-**She shows only as a bulge in the cloth.**
+**She shows only as a bulge in the cloth,** while she hides. A print fades where she stretches it, so
+that her head and hands read in every fabric.
 
 - Only tested: that she pushes out and shows in each of the seven sheets on both layouts, and from
-  the middle of one shows in no other. Also that she goes through her shapes, and that on the
-  two-line layout a sheet on either line is painted over her.
+  the middle of one shows in no other, and that her head and hands are shaded in each fabric much as
+  in the linen. Also that she goes through her shapes, and that on the two-line layout a sheet on
+  either line is painted over her.
 
 **The words keep off the washing.** From 360 by 550 upright and 740 by 360 sideways, the title, the
 ledger and the ending cover no peg and no sheet at rest, with Sheets open or shut. They shrink to

@@ -1,7 +1,7 @@
 // A cloth's knots are too far apart to show fingers or a face. So the fine shape of the child is
 // worked out on a grid of its own, and changes the light on the cloth wherever that touches her.
 import ../child/bulge { Part, front_of, parts_of }
-import ../child/pose { Limb, Pose }
+import ../child/pose { Limb, Pose, head_radius }
 import ../yard/space { Point, Vector, mix, ramp }
 import ./raster { Surface, nearest }
 import ./viewport { Viewport }
@@ -15,7 +15,7 @@ const origin = Point { x: 80.0, y: 14.0 }
 // `corner` is the pixel of the grid's bottom left cell.
 pub type Relief { cells: List<Cell>, corner: Point, cells_per_pixel: F64, depth: F64 }
 
-data Cell { height: F64 = 0.0, light: F64 = 0.0 }
+data Cell { height: F64 = 0.0, light: F64 = 0.0, stretch: F64 = 0.0 }
 Cell is vector
 
 // The wetter the cloth, the more closely it follows her.
@@ -30,6 +30,7 @@ pub fn Relief.new(feet: Vector, body: Pose, wetness: F64, fitted: Viewport) -> R
   let_hang(edit heights, mix(0.975, 0.945, wetness))
   var cells = lit(heights, body.press)
   for part in hollows_of(body) { darken(edit cells, part, body.press) }
+  for part in leading_parts(body) { stretch(edit cells, part, body.press) }
 
   pixels_per_cell = fitted.meter(feet.z) * cell_size
   Relief {
@@ -46,7 +47,7 @@ pub inline fn Relief.emboss(self, surface: Surface, pixel: Point) -> Surface {
   if not (1.0 < place.x < F64(side - 2) and 1.0 < place.y < F64(side - 2)) { return surface }
   (column, row) = (nearest(place.x - 0.5), nearest(place.y - 0.5))
   first = Int(row) * side + column
-  if @cells[first].height == 0.0 { return surface }
+  if @cells[first].height + @cells[first].stretch == 0.0 { return surface }
 
   lower = blend(@cells[first], @cells[first + 1], place.x - F64(column))
   upper = blend(@cells[first + side], @cells[first + side + 1], place.x - F64(column))
@@ -59,6 +60,7 @@ pub inline fn Relief.emboss(self, surface: Surface, pixel: Point) -> Surface {
     u: min(surface.u + 0.012 * cell.height, 1.0),
     v: max(surface.v - 0.02 * cell.height, 0.0),
     light: light.clamp(0.0, 1.0),
+    stretch: cell.stretch,
   }
 }
 
@@ -74,6 +76,23 @@ fn features_of(body: Pose) -> List<Part> {
   })
 
   pigtails + body.arms.flat_map(hand_of)
+}
+
+// Her head and hands stretch the cloth most, and her arms and chest join them up.
+fn leading_parts(body: Pose) -> List<Part> {
+  var parts: List<Part> = [
+    Part { from: body.head, to: body.head, radius: head_radius, prominence: 1.0 },
+    Part { from: body.neck(), to: body.hips, radius: 0.1, prominence: 0.6 },
+  ]
+  for index, arm in body.arms {
+    parts.extend([
+      Part { from: body.shoulder(index), to: arm.joint, radius: 0.03, prominence: 0.8 },
+      Part { from: arm.joint, to: arm.end, radius: 0.03, prominence: 0.9 },
+      Part { from: arm.end, to: arm.end, radius: 0.1, prominence: 1.0 },
+    ])
+  }
+
+  parts
 }
 
 // Her eyes and her grin.
@@ -103,31 +122,37 @@ fn hand_of(arm: Limb) -> List<Part> {
   fingers + [Part { from: arm.end, to: arm.end, radius: 0.055, prominence: 0.46 }]
 }
 
-// Raises a mound over a part, and a skirt around it that's `drape` wide.
-fn raise(edit heights: [F64], part: Part, drape: F64) {
-  reach = part.radius + drape
+// Visits each cell within `reach` of a part's middle, with its number and its distance.
+fn around(part: Part, reach: F64, visit: fn(Int, F64)) {
   (left, right) = cells_between(part.from.x, part.to.x, reach, origin.x)
   (bottom, top) = cells_between(part.from.y, part.to.y, reach, origin.y)
   for row in bottom..=top {
     for column in left..=right {
       distance = part.distance((Point { x: F64(column), y: F64(row) } - origin) * cell_size)
-      if distance >= reach { continue }
-      edit height = heights[Int(row) * side + column]
-      height = max(height, part.prominence * profile(distance, part.radius, drape))
+      if distance < reach { visit(Int(row) * side + column, distance) }
     }
   }
 }
 
+// Raises a mound over a part, and a skirt around it that's `drape` wide.
+fn raise(edit heights: [F64], part: Part, drape: F64) {
+  around(part, part.radius + drape, (index, distance) => {
+    heights[index] = max(heights[index], part.prominence * profile(distance, part.radius, drape))
+  })
+}
+
 fn darken(edit cells: [Cell], part: Part, press: F64) {
-  (left, right) = cells_between(part.from.x, part.to.x, part.radius, origin.x)
-  (bottom, top) = cells_between(part.from.y, part.to.y, part.radius, origin.y)
-  for row in bottom..=top {
-    for column in left..=right {
-      distance = part.distance((Point { x: F64(column), y: F64(row) } - origin) * cell_size)
-      cells[Int(row) * side + column].light -= press * part.prominence
-        * ramp(distance, part.radius, 0.0)
-    }
-  }
+  around(part, part.radius, (index, distance) => {
+    cells[index].light -= press * part.prominence * ramp(distance, part.radius, 0.0)
+  })
+}
+
+fn stretch(edit cells: [Cell], part: Part, press: F64) {
+  reach = part.radius + 0.13
+  around(part, reach, (index, distance) => {
+    share = press * part.prominence * ramp(distance, reach, part.radius)
+    cells[index].stretch = max(cells[index].stretch, share)
+  })
 }
 
 // Cloth doesn't tuck in under her, but falls from her in folds. Each row keeps `stiffness` of the

@@ -22,7 +22,7 @@ const soaked_tint = Color { red: 0.74, green: 0.81, blue: 0.89 }
 // `thirst` varies from thread to thread, which gives a wet patch its ragged edge.
 data Thread { dye: u8, thirst: u8, shine: u8 }
 
-pub type Texture { threads: List<Thread>, colors: List<Pixel> }
+pub type Texture { threads: List<Thread>, colors: List<Pixel>, stretched_dyes: List<F64> }
 
 pub fn Texture.new(fabric: Fabric) -> Texture {
   var colors = List<Pixel>()
@@ -39,6 +39,9 @@ pub fn Texture.new(fabric: Fabric) -> Texture {
   Texture {
     threads: List.filled_by(side * side, index => thread_of(fabric, index % side, index / side)),
     colors,
+    stretched_dyes: List.filled_by(light_steps, light => {
+      stretched_dye(fabric, F64(light) / F64(light_steps - 1)) * F64(dye_steps - 1)
+    }),
   }
 }
 
@@ -47,7 +50,9 @@ pub inline fn Texture.pixel(self, surface: Surface) -> Pixel {
   thread = @threads[step(surface.v, side) * side + step(surface.u, side)]
   wet = step(surface.wetness, wet_steps - most_thirst) + thread.thirst
   light = step(surface.light, light_steps - most_shine) + thread.shine
-  @colors[(Int(thread.dye) * wet_steps + wet) * light_steps + light]
+  var dye = Int(thread.dye)
+  if surface.stretch > 0.0 { dye = nearest(space.mix(F64(dye), @stretched_dyes[light], surface.stretch)) }
+  @colors[(dye * wet_steps + wet) * light_steps + light]
 }
 
 inline fn step(share: F64, steps: Int) -> Int { nearest(share * F64(steps - 1)) }
@@ -80,6 +85,19 @@ fn dyed(fabric: Fabric, dye: F64) -> Color {
     :daisies =>
       hex(0xeea13c).toward(white, ramp(dye, 0.0, 0.5)).toward(hex(0xfbe08a), ramp(dye, 0.5, 1.0))
   }
+}
+
+// Stretched cloth is plain. It's pale in the light, and keeps its dye in the shade, which draws her
+// outline. The linen is plain already.
+fn stretched_dye(fabric: Fabric, light: F64) -> F64 {
+  palest = match fabric {
+    :linen => return 0.0
+    :ticking | :gingham => 0.0
+    :mint | :dots | :lavender => 0.45
+    :daisies => 0.72
+  }
+
+  space.mix(1.0, palest, ramp(light, 0.1, 0.85))
 }
 
 // How much dye there is at a place on the cloth, from 0 to 1.
