@@ -40,7 +40,7 @@ from the moment that it leaves the cloth.
 **The child always runs to the reachable sheet that hides the most of her.** A sheet is reachable
 if it's up, isn't in your hand, and is within 5 m by the shortest path that goes straight through
 the middles of the gaps between sheets. What it hides is counted at 100 spots on her standing
-figure, as you'd see her, with the cloth as it hangs when she sets off. Of equals, she takes the one
+figure, as you'd see her, with the cloth as it's drawn when she sets off. Of equals, she takes the one
 that she's been away from longest. A run that she's turned back from isn't a visit.
 
 **A sheet is cover only if it's reachable and would hide at least 50% of her.** She never sets off

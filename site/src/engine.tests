@@ -103,9 +103,10 @@ fn sheet_seen_at(pixel: Point, scene: Scene) -> Int? {
 // Presses on a sample of one sheet's knots, and returns how many had another sheet at their pixel.
 fn check_presses(engine: Engine, sheet: Int, fitted: Viewport) -> Int {
   scene = scene_of(engine, fitted, fitted.zoom)
+  drawn = engine.yard.sheets[sheet].cloth.smoothed()
   var overlaps = 0
   for knot in 0..925 by 7 {
-    pixel = fitted.pixel(engine.yard.sheets[sheet].cloth.knots[knot].at)
+    pixel = fitted.pixel(drawn.knots[knot].at)
     seen = sheet_seen_at(pixel, scene) else continue
     target = target_at(engine, fitted.point_at(pixel)) else panic("a press on cloth took nothing")
     :cloth(taken, _) = target else continue

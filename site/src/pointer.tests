@@ -108,7 +108,7 @@ test "a sheet that you pull across its neighbor stays in sight" {
 // Whether there's any blue down the left side of the linen.
 fn shows_stripes(tab: BrowserTab) -> Bool {
   List
-    .filled_by(20, step => color_of(tab, -0.9, 1.1 + 0.03 * F64(step)))
+    .filled_by(60, step => color_of(tab, -0.9, 1.1 + 0.01 * F64(step)))
     .any(color => Int(color.b) - color.r > 60)
 }
 

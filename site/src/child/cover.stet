@@ -31,12 +31,13 @@ const rows = 19
 const spot_spacing = 0.065
 
 pub fn percent_hidden(fabric: Cloth, feet: Vector, eye: Eye) -> Percent {
-  points = fabric.knots.map(knot => on_grid(eye.seen_beside(feet, knot.at)))
+  smooth = fabric.smoothed()
+  points = smooth.knots.map(knot => on_grid(eye.seen_beside(feet, knot.at)))
   var hidden = List.filled(columns * rows, false)
   for row in 0..down - 1 {
     for knot in row * across..(row + 1) * across - 1 {
-      for tip in [knot + 1, knot + across] {
-        mark(edit hidden, points[knot], points[tip], points[knot + across + 1])
+      for (a, b, c) in cloth.halves(knot, smooth.creases_from(knot)) {
+        mark(edit hidden, points[a], points[b], points[c])
       }
     }
   }

@@ -16,53 +16,60 @@ pub fn sprite_of(
   fitted: Viewport,
   behind: Relief? = none,
 ) -> Sprite {
+  smooth = fabric.smoothed()
   var corners =
-    List.filled_by(cloth.knot_count, index => corner_of(index, fabric.knots[index], fitted))
+    List.filled_by(cloth.knot_count, index => corner_of(index, smooth.knots[index], fitted))
   var canvas = Raster.around(edit corners)
   origin = Point { x: F64(canvas.sprite.left), y: F64(canvas.sprite.top) }
   if behind is some(shape) {
-    weave(edit canvas, corners, (surface, x, y) => {
+    weave(edit canvas, corners, smooth, (surface, x, y) => {
       print.pixel(shape.emboss(surface, origin + Point { x: F64(x), y: F64(y) }))
     })
   } else {
-    weave(edit canvas, corners, (surface, _, _) => print.pixel(surface))
+    weave(edit canvas, corners, smooth, (surface, _, _) => print.pixel(surface))
   }
 
   canvas.sprite
 }
 
-fn weave(edit canvas: Raster, corners: [Corner], shade: fn(Surface, u16, u16) -> Pixel) {
+fn weave(
+  edit canvas: Raster,
+  corners: [Corner],
+  smooth: Cloth,
+  shade: fn(Surface, u16, u16) -> Pixel,
+) {
+  // These add up the sides shown on each side of the threads that run right and down from a knot.
+  var weft = [0; cloth.knot_count], warp = [0; cloth.knot_count]
   for knot, corner in corners {
     (row, column) = (knot / across, knot % across)
     if row < down - 1 and column < across - 1 {
-      for tip in [knot + 1, knot + across] {
-        canvas.fill(corner, corners[tip], corners[knot + across + 1], shade)
-      }
+      creases_here = smooth.creases_from(knot)
+      [upper, lower] = cloth.halves(knot, creases_here)
+      for (a, b, c) in [upper, lower] { canvas.fill(corners[a], corners[b], corners[c], shade) }
+
+      (upper_side, lower_side) = (side_shown(corners, upper), side_shown(corners, lower))
+      weft[knot] += upper_side
+      weft[knot + across] += lower_side
+      warp[knot + Int(creases_here)] += upper_side
+      warp[knot + Int(not creases_here)] += lower_side
+      if upper_side != lower_side { canvas.soften(corners[lower.0], corners[upper.2], shade) }
     }
 
     // The outline runs along the hems, and wherever the cloth turns its other side to you.
-    side = side_shown(corners, row, column)
-    if column < across - 1 and side != side_shown(corners, row - 1, column) {
+    if column < across - 1 and weft[knot].abs() < 2 {
       canvas.soften(corner, corners[knot + 1], shade)
     }
 
-    if row < down - 1 and side != side_shown(corners, row, column - 1) {
+    if row < down - 1 and warp[knot].abs() < 2 {
       canvas.soften(corner, corners[knot + across], shade)
     }
   }
 }
 
-type Side = front | back
-
-// The side that shows of the square below and to the right of a knot, if the cloth has one there.
-fn side_shown(corners: [Corner], row: Int, column: Int) -> Side? {
-  if not (0 <= row < down - 1 and 0 <= column < across - 1) { return none }
-  knot = row * across + column
-  if signed_area(corners[knot].at, corners[knot + 1].at, corners[knot + across].at) > 0.0 {
-    :front
-  } else {
-    :back
-  }
+// This is 1 if a triangle shows you its front, and -1 if its back.
+fn side_shown(corners: [Corner], triangle: (Int, Int, Int)) -> Int {
+  (a, b, c) = triangle
+  if signed_area(corners[a].at, corners[b].at, corners[c].at) > 0.0 { 1 } else { -1 }
 }
 
 // This is 1 where the front of the cloth faces you, -1 where its back does, and 0 edge on.
@@ -75,7 +82,10 @@ fn corner_of(index: Int, knot: Knot, fitted: Viewport) -> Corner {
 
   // The side that you see changes gradually, or a fold's edge would flicker.
   normal = knot.normal * (5.0 * facing(knot, fitted)).clamp(-1.0, 1.0)
-  surface = Surface { depth: knot.at.z, u, v, light: light_on(normal), wetness: knot.wetness }
+
+  // Layers that lie together would show through each other in rags, so one is always put in front.
+  depth = knot.at.z + 0.1 * (0.5 - v) + 0.05 * (u - 0.5)
+  surface = Surface { depth, u, v, light: light_on(normal), wetness: knot.wetness }
   Corner { at: fitted.pixel(knot.at), surface }
 }
 

@@ -40,6 +40,9 @@ test "the linen on its fourth peg has no saw teeth" {
 
 test "no sheet has saw teeth, whichever peg it hangs from" {
   var world = on_one_peg(each(plan.wide, plan.narrow), each(0..7), each(0..4))
-  for _ in 0..7 { world.sheets[0].settle(world.lines[world.sheets[0].place.line]) }
+  for _ in 0..7 {
+    world.sheets[0].settle(world.lines[world.sheets[0].place.line])
+  }
+
   expect notches(world) <= 3
 }

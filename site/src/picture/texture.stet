@@ -51,7 +51,10 @@ pub inline fn Texture.pixel(self, surface: Surface) -> Pixel {
   wet = step(surface.wetness, wet_steps - most_thirst) + thread.thirst
   light = step(surface.light, light_steps - most_shine) + thread.shine
   var dye = Int(thread.dye)
-  if surface.stretch > 0.0 { dye = nearest(space.mix(F64(dye), @stretched_dyes[light], surface.stretch)) }
+  if surface.stretch > 0.0 {
+    dye = nearest(space.mix(F64(dye), @stretched_dyes[light], surface.stretch))
+  }
+
   @colors[(dye * wet_steps + wet) * light_steps + light]
 }
 

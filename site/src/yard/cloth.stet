@@ -1,5 +1,6 @@
 // A cloth is a grid of knots joined by threads, and moves by Verlet integration: each knot coasts,
 // and is then pulled back to where its threads and pins allow.
+import ../rules/pegs { peg_count }
 import ./space { Vector, mix }
 import ./wind { Wind }
 
@@ -136,6 +137,52 @@ pub fn Cloth.update_normals(edit self) {
       downward = @at(min(row + 1, down - 1), column) - @at(max(row - 1, 0), column)
       @knots[row * across + column].normal = along.cross(downward).direction()
     }
+  }
+}
+
+// The cloth as you see it. A tight fold zigzags from knot to knot, so each is moved toward its
+// neighbors. The knots that pegs grip stay where they are.
+pub fn Cloth.smoothed(self) -> Cloth {
+  between_pegs = (across - 1) / (peg_count - 1)
+  var smooth = copy self
+  for _ in 0..2 {
+    for peg in 0..peg_count - 1 {
+      smooth.even_out(peg * between_pegs, 1, between_pegs + 1)
+    }
+
+    for row in 1..down { smooth.even_out(row * across, 1, across) }
+    for column in 0..across { smooth.even_out(column, across, down) }
+  }
+
+  smooth.update_normals()
+  smooth
+}
+
+// Smooths a thread of `count` knots, whose numbers are `step` apart. Its ends stay where they are.
+fn Cloth.even_out(edit self, first: Int, step: Int, count: Int) {
+  var before = @knots[first].at
+  for along in 1..count - 1 {
+    knot = first + along * step
+    here = @knots[knot].at
+    @knots[knot].at = here.toward((before + @knots[knot + step].at) * 0.5, 0.5)
+    before = here
+  }
+}
+
+// Whether the square below and to the right of a knot bends along the diagonal from that knot, or
+// along its other one. A fold would have teeth if its squares were cut across it.
+pub fn Cloth.creases_from(self, knot: Int) -> Bool {
+  @knots[knot].normal.dot(@knots[knot + across + 1].normal)
+    >= @knots[knot + 1].normal.dot(@knots[knot + across].normal)
+}
+
+// The knots of that square's upper and lower triangles, clockwise.
+pub fn halves(knot: Int, creases_from_it: Bool) -> [(Int, Int, Int); 2] {
+  (right, below, opposite) = (knot + 1, knot + across, knot + across + 1)
+  if creases_from_it {
+    [(knot, right, opposite), (knot, opposite, below)]
+  } else {
+    [(knot, right, below), (right, opposite, below)]
   }
 }
 
