@@ -1,0 +1,43 @@
+import ../picture/probes { is_painted }
+import ../picture/shading
+import ../picture/texture { Texture }
+import ../picture/viewport { Viewport }
+import ../report { report_on }
+import ../yard/helpers { on_one_peg, run }
+import ../yard/plan
+import ../yard/space { Vector }
+import ../yard/yard { Yard }
+
+// Whether the edge of an elbow or a hand shows beside a yard's one sheet.
+fn shows_an_arm(world: Yard, print: Texture) -> Bool {
+  fitted = Viewport(world.plan, 900.0, 900.0)
+  sprite = shading.sprite_of(world.sheets[0].cloth, print, fitted)
+  world.child.pose.arms
+    .flat_map(arm => [arm.joint, arm.end])
+    .any(part => [-0.042, 0.042].any(edge => {
+      not is_painted(
+        sprite,
+        fitted.pixel(world.child.feet + Vector { x: part.x + edge, y: part.y }),
+      )
+    }))
+}
+
+test "behind the linen on one peg her arms stay in, and with its pegs back all her shapes return" {
+  print = Texture(:linen)
+  var world = on_one_peg(plan.wide, 1, 3), cramped = Set<Text>(), roomy = Set<Text>()
+  run(edit world, 4)
+  for _ in 0..42 {
+    run(edit world, 1)
+    expect not shows_an_arm(world, print)
+    _ = cramped.add(report_on(world).guess)
+  }
+
+  for peg in 0..3 { world.sheets[0].pegs.toggle(peg) }
+  for _ in 0..42 {
+    run(edit world, 1)
+    expect not cramped.has(report_on(world).guess)
+    _ = roomy.add(report_on(world).guess)
+  }
+
+  expect cramped.size > 1 and roomy.size == 7 and roomy.has("Is that a starfish?")
+}
