@@ -41,3 +41,20 @@ test "behind the linen on one peg her arms stay in, and with its pegs back all h
 
   expect cramped.size > 1 and roomy.size == 7 and roomy.has("Is that a starfish?")
 }
+
+test "whenever a sheet on one peg is said to hide all of her, no arm shows" {
+  set_time_limit(2m)
+  (layout, last, print) = (each(plan.wide, plan.narrow), each(0..4), Texture(:linen))
+  var looks = 0
+  for sheet in 0..7 {
+    var world = on_one_peg(layout, sheet, last)
+    for _ in 0..26 {
+      run(edit world, 1)
+      if report_on(world).sheets[0].cover != "Hides 100% of her" { continue }
+      expect not shows_an_arm(world, print)
+      looks += 1
+    }
+  }
+
+  expect looks > 20
+}
