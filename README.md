@@ -85,12 +85,14 @@ back before she runs, so her reach is still counted from where she was found.
   goes.
 
 **She shows only as a bulge in the cloth,** while she hides. A print fades where she stretches it, so
-that her head and hands read in every fabric.
+that her head and hands read in every fabric. Behind a sheet on one peg she makes four shapes that
+keep her arms in, each with its own caption, in place of her usual seven.
 
 - Only tested: that she pushes out and shows in each of the seven sheets on both layouts, and from
   the middle of one shows in no other, and that her head and hands are shaded in each fabric much as
   in the linen. Also that she goes through her shapes, and that on the two-line layout a sheet on
-  either line is painted over her.
+  either line is painted over her. In still air, no arm shows beside a sheet on one peg while its
+  card says that it hides all of her.
 
 **The words keep off the washing.** From 360 by 550 upright and 740 by 360 sideways, the title, the
 ledger and the ending cover no peg and no sheet at rest, with Sheets open or shut. They shrink to
@@ -117,6 +119,8 @@ checked by eye. Tests run the sounds, but nobody has listened to them.
 - She doesn't choose again in mid-run just because her sheet gets worse.
 - The gaps are those of the fully pegged wash. So she goes round a sheet that's down, and through
   one that dangles in a gap.
+- Cover is measured on her standing figure, without pigtails or outstretched arms. So a hand can show
+  beside a sheet on two neighboring pegs while its card says 100%.
 - The keyboard has no sideways tug. Only the pointer can pull a sheet aside or carry one off.
 - Cloth doesn't collide. It passes through itself, other sheets and the posts, and where two sheets
   overlap, one is painted wholly over the other.

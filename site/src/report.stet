@@ -39,7 +39,7 @@ pub fn report_on(world: Yard) -> Report {
     evaporated: tally.evaporated,
     total: tally.total,
     sheets: List.filled_by(world.sheets.size, index => sheet_report(world, index)),
-    guess: guess_at(world.child),
+    guess: guess_at(world.child, world.sheets),
     gust: world.wind.gust(0.0),
     runs: world.child.runs,
     times_found: world.child.times_found,

@@ -3,6 +3,7 @@ import ./child/child { Child }
 import ./child/shapes { shape_at }
 import ./rules/hiding { Doing, Refuge }
 import ./yard/plan { Plan }
+import ./yard/sheet { Sheet }
 
 pub fn story_of(doing: Doing, layout: Plan) -> Text {
   match doing {
@@ -13,8 +14,9 @@ pub fn story_of(doing: Doing, layout: Plan) -> Text {
 }
 
 // A guess at the shape that she's making, if she's making one.
-pub fn guess_at(hider: Child) -> Str {
-  if hider.doing is :hiding(_) { shape_at(hider.runs, hider.seconds).guess } else { "" }
+pub fn guess_at(hider: Child, sheets: [Sheet]) -> Str {
+  :hiding(behind) = hider.doing else return ""
+  shape_at(hider.runs, hider.seconds, sheets[behind].pegs.is_one_left()).guess
 }
 
 // What a sheet is worth to her.

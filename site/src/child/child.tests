@@ -261,7 +261,7 @@ test "she makes each shape in turn, and starts on another after a run" {
     while world.child.seconds < 6.0 * F64(turn) + 4.5 { world.child.tick(world.plan, world.sheets) }
 
     // Her hands trail a little behind a shape that moves.
-    for side, arm in shapes.pose_at(runs, world.child.seconds).arms {
+    for side, arm in shapes.pose_at(runs, world.child.seconds, false).arms {
       expect (world.child.pose.arms[side].end - arm.end).length() < 0.11
     }
   }

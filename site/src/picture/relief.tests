@@ -48,13 +48,13 @@ fn reads_in(print: Texture, linen: Texture, body: Pose, wetness: F64) -> Bool {
 }
 
 test "her wave reads in the blue stripes" {
-  expect reads_in(Texture(:ticking), Texture(:linen), shapes.pose_at(1, 20.0), 1.0)
+  expect reads_in(Texture(:ticking), Texture(:linen), shapes.pose_at(1, 20.0, false), 1.0)
 }
 
 test "her head and hands read in every fabric and every shape, wet or dry" {
   (print, linen) = (Texture(plan.Fabric.all[each(0..7)]), Texture(:linen))
-  for turn in 0..7 {
-    body = shapes.pose_at(1, 6.0 * F64(turn) + 2.0)
+  for turn in 0..7 + 4 {
+    body = shapes.pose_at(1, 6.0 * F64(turn) + 2.0, turn >= 7)
     expect reads_in(print, linen, body, 0.0) and reads_in(print, linen, body, 1.0)
   }
 }

@@ -22,6 +22,8 @@ pub fn Pegs.keep_sheet_up(self) -> Bool {
   @holding.has(true)
 }
 
+pub fn Pegs.is_one_left(self) -> Bool { @holding.count(holds => holds) == 1 }
+
 // Pulls a peg out, or puts it back.
 pub fn Pegs.toggle(edit self, peg: Peg) {
   claim every other in 0..peg_count { (@holds(other) != old @holds(other)) == (other == peg) }
