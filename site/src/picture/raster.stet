@@ -10,8 +10,6 @@ pub data Surface {
   v: F64 = 0.0,
   light: F64 = 0.0,
   wetness: F64 = 0.0,
-  // Cloth that's stretched over the child loses its print, which would hide her shape.
-  stretch: F64 = 0.0,
 }
 
 pub Surface is vector

@@ -41,13 +41,13 @@ pub fn Relief.new(feet: Vector, body: Pose, wetness: F64, fitted: Viewport) -> R
   }
 }
 
-// How the cloth at a pixel looks with her behind it.
-pub inline fn Relief.emboss(self, surface: Surface, pixel: Point) -> Surface {
+// How the cloth at a pixel looks with her behind it, and how much she stretches it.
+pub inline fn Relief.emboss(self, surface: Surface, pixel: Point) -> (Surface, F64) {
   place = Point { x: pixel.x - @corner.x, y: @corner.y - pixel.y } * @cells_per_pixel
-  if not (1.0 < place.x < F64(side - 2) and 1.0 < place.y < F64(side - 2)) { return surface }
+  if not (1.0 < place.x < F64(side - 2) and 1.0 < place.y < F64(side - 2)) { return (surface, 0.0) }
   (column, row) = (nearest(place.x - 0.5), nearest(place.y - 0.5))
   first = Int(row) * side + column
-  if @cells[first].height + @cells[first].stretch == 0.0 { return surface }
+  if @cells[first].height + @cells[first].stretch == 0.0 { return (surface, 0.0) }
 
   lower = blend(@cells[first], @cells[first + 1], place.x - F64(column))
   upper = blend(@cells[first + side], @cells[first + side + 1], place.x - F64(column))
@@ -55,13 +55,14 @@ pub inline fn Relief.emboss(self, surface: Surface, pixel: Point) -> Surface {
 
   // She smooths the cloth's own folds away, and bends its print around her.
   light = mix(surface.light, 0.7, min(1.5 * cell.height, 0.8)) + cell.light
-  Surface {
+  bent = Surface {
     ..surface,
     u: min(surface.u + 0.012 * cell.height, 1.0),
     v: max(surface.v - 0.02 * cell.height, 0.0),
     light: light.clamp(0.0, 1.0),
-    stretch: cell.stretch,
   }
+
+  (bent, cell.stretch)
 }
 
 fn blend(from: Cell, to: Cell, share: F64) -> Cell { from + (to - from) * share }

@@ -7,7 +7,7 @@ const fitted = Viewport(plan.wide, 1400.0, 800.0)
 // The light on cloth at this depth, at a place that's measured from her feet.
 fn light_at(x: F64, y: F64, depth: F64) -> F64 {
   shape = Relief(Vector {}, Pose { ..pose.standing, press: 1.0 }, 1.0, fitted)
-  shape.emboss(Surface { depth, light: 0.7 }, fitted.pixel(Vector { x, y })).light
+  shape.emboss(Surface { depth, light: 0.7 }, fitted.pixel(Vector { x, y })).0.light
 }
 
 test "her head is lit on the sun's side and shaded on the other" {
@@ -26,7 +26,8 @@ fn shades_near(part: Point, body: Pose, print: Texture, wetness: F64) -> List<F6
   List.filled_by(15 * 15, step => {
     at = part + Point { x: F64(step % 15 - 7), y: F64(step / 15 - 7) } * 0.014
     flat = Surface { depth: -0.46, u: 0.5 + at.x / 2.2, v: 0.9 - at.y / 1.9, light: 0.7, wetness }
-    pixel = print.pixel(shape.emboss(flat, fitted.pixel(Vector { x: at.x, y: at.y })))
+    (bent, stretched) = shape.emboss(flat, fitted.pixel(Vector { x: at.x, y: at.y }))
+    pixel = print.pixel(bent, stretch: stretched)
     F64((pixel & 255) + ((pixel >> 8) & 255) + ((pixel >> 16) & 255))
   })
 }

@@ -23,7 +23,8 @@ pub fn sprite_of(
   origin = Point { x: F64(canvas.sprite.left), y: F64(canvas.sprite.top) }
   if behind is some(shape) {
     weave(edit canvas, corners, smooth, (surface, x, y) => {
-      print.pixel(shape.emboss(surface, origin + Point { x: F64(x), y: F64(y) }))
+      (bent, stretch) = shape.emboss(surface, origin + Point { x: F64(x), y: F64(y) })
+      print.pixel(bent, stretch: stretch)
     })
   } else {
     weave(edit canvas, corners, smooth, (surface, _, _) => print.pixel(surface))

@@ -45,14 +45,15 @@ pub fn Texture.new(fabric: Fabric) -> Texture {
   }
 }
 
-// All but the surface's depth have to be from 0 to 1.
-pub inline fn Texture.pixel(self, surface: Surface) -> Pixel {
+// All but the surface's depth have to be from 0 to 1. Cloth that's stretched over the child loses its
+// print, which would hide her shape.
+pub inline fn Texture.pixel(self, surface: Surface, stretch: F64 = 0.0) -> Pixel {
   thread = @threads[step(surface.v, side) * side + step(surface.u, side)]
   wet = step(surface.wetness, wet_steps - most_thirst) + thread.thirst
   light = step(surface.light, light_steps - most_shine) + thread.shine
   var dye = Int(thread.dye)
-  if surface.stretch > 0.0 {
-    dye = nearest(space.mix(F64(dye), @stretched_dyes[light], surface.stretch))
+  if stretch > 0.0 {
+    dye = nearest(space.mix(F64(dye), @stretched_dyes[light], stretch))
   }
 
   @colors[(dye * wet_steps + wet) * light_steps + light]
