@@ -37,7 +37,7 @@ canvas {
 .cursor-holding { cursor: grabbing; }
 
 /* The title and the ledger float over the sky, and let the pointer through to the yard. There's no
-   washing in the top 15% of the canvas (see `headroom` in viewport.stet), so they're sized to that. */
+   washing in the top 15% of the canvas (see `headroom` in viewport.stet), so they fit that. */
 .masthead {
   position: absolute;
   inset: 0 0 auto;
@@ -78,7 +78,13 @@ canvas {
 }
 
 .ledger h2 { margin: 0; font: italic 1em / 1.15 var(--font-heading); }
-.ledger dl { grid-column: 1 / -1; display: flex; justify-content: space-between; gap: 0; margin: 0; }
+.ledger dl {
+  grid-column: 1 / -1;
+  display: flex;
+  justify-content: space-between;
+  gap: 0;
+  margin: 0;
+}
 .ledger dl div { display: flex; flex-direction: row-reverse; align-items: baseline; gap: 0 0.2em; }
 .ledger dt { font-size: 0.9em; white-space: nowrap; color: var(--drop-color); }
 .ledger dd { margin: 0; font-weight: 600; white-space: nowrap; font-variant-numeric: tabular-nums; }
@@ -109,6 +115,7 @@ canvas {
   }
 }
 
+/* Once the cards have taken their share of a phone, the sky has room for only one row. */
 @container (width < 46rem) and (height < 24rem) {
   main:has(.sheets) hgroup p { display: none; }
 }

@@ -45,8 +45,8 @@ pub fn Texture.new(fabric: Fabric) -> Texture {
   }
 }
 
-// All but the surface's depth have to be from 0 to 1. Cloth that's stretched over the child loses its
-// print, which would hide her shape.
+// All but the surface's depth have to be from 0 to 1. Cloth that's stretched over the child loses
+// its print, which would hide her shape.
 pub inline fn Texture.pixel(self, surface: Surface, stretch: F64 = 0.0) -> Pixel {
   thread = @threads[step(surface.v, side) * side + step(surface.u, side)]
   wet = step(surface.wetness, wet_steps - most_thirst) + thread.thirst

@@ -146,9 +146,7 @@ pub fn Cloth.smoothed(self) -> Cloth {
   between_pegs = (across - 1) / (peg_count - 1)
   var smooth = copy self
   for _ in 0..2 {
-    for peg in 0..peg_count - 1 {
-      smooth.even_out(peg * between_pegs, 1, between_pegs + 1)
-    }
+    for peg in 0..peg_count - 1 { smooth.even_out(peg * between_pegs, 1, between_pegs + 1) }
 
     for row in 1..down { smooth.even_out(row * across, 1, across) }
     for column in 0..across { smooth.even_out(column, across, down) }
