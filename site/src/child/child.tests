@@ -1,6 +1,6 @@
 import ../rules/hiding { Percent }
 import ../yard/commands { Command, obey }
-import ../yard/helpers { one_sheet, run }
+import ../yard/helpers { on_one_peg, one_sheet, run }
 import ../yard/yard { Yard }
 
 const ticking = 0
@@ -247,6 +247,15 @@ test "she shuffles along to the middle of the pegs that are left" {
   toggle_pegs(edit world, 0, 2)
   run(edit world, 2)
   expect world.child.doing == :hiding(0) and world.child.feet.x.is_near(0.7, 1e-9)
+}
+
+test "she isn't found on her way to her own sheet, when that's moved from any peg to any other" {
+  (from, to) = (each(0..4), each(0..4))
+  var world = on_one_peg(each(plan.wide, plan.narrow), linen, from)
+  run(edit world, 5)
+  for peg in [to, from] { obey(edit world, :toggle_peg(0, peg)) }
+  run(edit world, 5)
+  expect (world.child.doing, world.child.times_found) == (:hiding(0), 0)
 }
 
 test "she makes each shape in turn, and starts on another after a run" {
