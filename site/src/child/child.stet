@@ -1,5 +1,5 @@
 // The child looks over the sheets, asks rules/hiding.stet what to do, and does it.
-import ../rules/hiding { Doing, Refuge, reconsider }
+import ../rules/hiding { Doing, Percent, Refuge, reconsider }
 import ../yard/cloth { tick_seconds }
 import ../yard/plan { Plan }
 import ../yard/sheet { Sheet }
@@ -54,6 +54,11 @@ pub fn Child.new(layout: Plan, sheets: [Sheet], behind: Int) -> Child {
 
 fn spot_behind(shelter: Sheet, layout: Plan) -> Vector {
   Vector { x: shelter.middle(), z: layout.spans[shelter.place.line].depth + behind_line }
+}
+
+// How much of her a sheet would hide, from her place behind it.
+pub fn would_hide(shelter: Sheet, layout: Plan) -> Percent {
+  percent_hidden(shelter.cloth, spot_behind(shelter, layout), layout.eye)
 }
 
 // Where her feet are in the picture.

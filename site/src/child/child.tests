@@ -1,4 +1,3 @@
-import ../rules/hiding { Percent }
 import ../yard/commands { Command, obey }
 import ../yard/helpers { on_one_peg, one_sheet, run }
 import ../yard/yard { Yard }

@@ -1,7 +1,7 @@
 // The whole yard, which moves on one tick at a time.
 import random { Rng }
 import ../child/bulge
-import ../child/child { Child, carrying_on, exposed_after, is_cheering, is_survey }
+import ../child/child { Child, carrying_on, exposed_after, is_cheering, is_survey, would_hide }
 import ../rules/hiding { Refuge }
 import ../rules/pegs { Peg, peg_count }
 import ../rules/water { Tally, Water, follows }
@@ -108,6 +108,13 @@ pub fn Yard.tick(edit self) {
   claim identical(@plan, old @plan)
   claim if @ticks % 10 == 0 {
     is_survey(@refuges, @child, doing, @plan, @sheets, @grip?.sheet)
+  }
+
+  // She isn't found if any sheet in reach, even her own, would hide half of her once she got there.
+  claim if @child.doing == :found and doing != :found {
+    every index, refuge in @refuges {
+      not refuge.is_reachable() or would_hide(@sheets[index], @plan) < 50
+    }
   }
 
   // She forgets no sheet, and her cheering is timed by the yard's ticks.
