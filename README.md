@@ -15,10 +15,11 @@ one has been tried only in Chromium.
 - **Add wind** with the slider, to dry the sheets faster and blow her cover about.
 - **Find her** by leaving her no cover. The day ends when the last drop has left the cloth.
 
-**Sheets** shows each sheet's water and how much of her it would hide, or "Too little cover" if
-that's under half, and has buttons for playing by keyboard. A button holds its sheet until three
-seconds after its last press. Sound is off until you turn it on. Nothing is saved. On a tall screen
-the wash goes on three lines, and that's chosen again for each fresh wash.
+**Sheets** shows each sheet's water and how much of her it would hide, and has buttons for playing
+by keyboard. A sheet in reach that isn't hers, and would hide under half, says "Too little cover". A
+button holds its sheet until three seconds after its last press. Sound is off until you turn it on.
+Nothing is saved. On a tall screen the wash goes on three lines, and that's chosen again for each
+fresh wash.
 
 ## The rules
 
@@ -40,16 +41,16 @@ from the moment that it leaves the cloth.
 **The child always runs to the reachable sheet that hides the most of her.** A sheet is reachable
 if it's up, isn't in your hand, and is within 5 m by the shortest path that goes straight through
 the middles of the gaps between sheets. What it hides is counted at 100 spots on her standing
-figure, as you'd see her, with the cloth as it's drawn when she sets off. Of equals, she takes the one
-that she's been away from longest. A run that she's turned back from isn't a visit.
+figure, as you'd see her, with the cloth as it's drawn when she sets off. Of equals, she takes the
+one that she's been away from longest. A run that she's turned back from isn't a visit.
 
 **A sheet is cover only if it's reachable and would hide at least 50% of her.** She never sets off
 for any other. She looks round on every tenth tick, which is six times a second, and stays put while
 her sheet is up and hides 75% of her. Below that she leaves if you're holding it, if some cover
 would hide 20 points more, or if it has hidden under 50% at six looks running. A look at 50% or more
-starts that count again, and so does arriving at a sheet. Her own sheet is measured where she
-stands, even while she's shuffling after it. Once she's running, she chooses again only if that
-sheet falls or you take hold of it.
+starts that count again, and so does arriving at a sheet. Whether she stays goes by what her sheet
+hides where she stands. If it has swung aside, it may still be the best cover, and then she runs to
+it. Once she's running, she chooses again only if that sheet falls or you take hold of it.
 
 **She's found when she has to leave or choose again, and there's no cover.** She cheers for at least
 three seconds, and then until there's cover, which may be her old sheet. That counts as one find.
@@ -84,9 +85,9 @@ back before she runs, so her reach is still counted from where she was found.
   line that's drawn, that the rest of the cloth hangs from them, and that it falls when the last one
   goes.
 
-**She shows only as a bulge in the cloth,** while she hides. A print fades where she stretches it, so
-that her head and hands read in every fabric. Behind a sheet on one peg she makes four shapes that
-keep her arms in, each with its own caption, in place of her usual seven.
+**She shows only as a bulge in the cloth,** while she hides. A print fades where she stretches it,
+so that her head and hands read in every fabric. Behind a sheet on one peg she makes four shapes
+that keep her arms in, each with its own caption, in place of her usual seven.
 
 - Only tested: that she pushes out and shows in each of the seven sheets on both layouts, and from
   the middle of one shows in no other, and that her head and hands are shaded in each fabric much as
@@ -119,8 +120,8 @@ checked by eye. Tests run the sounds, but nobody has listened to them.
 - She doesn't choose again in mid-run just because her sheet gets worse.
 - The gaps are those of the fully pegged wash. So she goes round a sheet that's down, and through
   one that dangles in a gap.
-- Cover is measured on her standing figure, without pigtails or outstretched arms. So a hand can show
-  beside a sheet on two neighboring pegs while its card says 100%.
+- Cover is measured on her standing figure, without pigtails or outstretched arms. So a hand can
+  show beside a sheet on two neighboring pegs while its card says 100%.
 - The keyboard has no sideways tug. Only the pointer can pull a sheet aside or carry one off.
 - Cloth doesn't collide. It passes through itself, other sheets and the posts, and where two sheets
   overlap, one is painted wholly over the other.
@@ -136,7 +137,7 @@ checked by eye. Tests run the sounds, but nobody has listened to them.
 |-|-|
 | rules/ | The three rules, in whole numbers |
 | yard/ | Cloth, lines, wind, drying and your hand |
-| child/ | Her cover, paths, poses and bulge |
+| child/ | Her cover, paths, poses and bulge, and how she shows herself |
 | picture/ | Turning cloth into pixels |
 | paint/ | Painting the canvas |
 | engine.stet | The way in to the first four, which run as Wasm |

@@ -22,7 +22,7 @@ pub fn guess_at(hider: Child, sheets: [Sheet]) -> Str {
 // What a sheet is worth to her.
 pub fn cover_of(refuge: Refuge, is_hers: Bool) -> Text {
   if not refuge.is_up { return "Off the line" }
-  if is_hers { return "Hides {refuge.hides}% of her" }
+  if is_hers { return "Hides {refuge.hides_now()}% of her" }
   if refuge.is_held { return "In your hand" }
   if not refuge.is_reachable() { return "Too far for her" }
   if refuge.is_cover() { "Would hide {refuge.hides}% of her" } else { "Too little cover" }

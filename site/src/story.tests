@@ -15,6 +15,7 @@ test cover_of {
   Refuge { hides: 49, distance: 500 }, false                => "Too little cover"
   Refuge { hides: 50, distance: 500 }, false                => "Would hide 50% of her"
   Refuge { hides: 49, distance: 0 }, true                   => "Hides 49% of her"
+  Refuge { hides: 98, hides_here: 3, distance: 0 }, true    => "Hides 3% of her"
   Refuge { hides: 49, distance: 501 }, false                => "Too far for her"
   Refuge { hides: 49, distance: 500, is_held: true }, false => "In your hand"
   Refuge { hides: 49, distance: 500, is_up: false }, false  => "Off the line"

@@ -76,10 +76,16 @@ pub fn Child.survey(self, layout: Plan, sheets: [Sheet], held: Int?) -> List<Ref
   claim is_survey(result, self, @doing, layout, sheets, held)
 
   List.filled_by(sheets.size, index => {
-    spot = if @doing == :hiding(index) { @feet } else { spot_behind(sheets[index], layout) }
+    is_hers = @doing == :hiding(index)
+    spot = if is_hers { @feet } else { spot_behind(sheets[index], layout) }
     meters = length_of(@feet, route.route(layout, @feet, spot))
     Refuge {
-      hides: percent_hidden(sheets[index].cloth, spot, layout.eye),
+      hides: would_hide(sheets[index], layout),
+      hides_here: if is_hers {
+        percent_hidden(sheets[index].cloth, @feet, layout.eye)
+      } else {
+        none
+      },
       distance: (100.0 * meters).round().to_int_clamped(),
       is_up: sheets[index].is_up(),
       is_held: held == index,
@@ -101,7 +107,8 @@ pub spec fn is_survey(
   refuges.size == sheets.size and every index, refuge in refuges {
     spot = if doing == :hiding(index) { hider.feet } else { spot_behind(sheets[index], layout) }
     meters = length_of(hider.feet, route.route(layout, hider.feet, spot))
-    refuge.hides == percent_hidden(sheets[index].cloth, spot, layout.eye)
+    refuge.hides == would_hide(sheets[index], layout)
+      and refuge.hides_now() == percent_hidden(sheets[index].cloth, spot, layout.eye)
       and refuge.distance == (100.0 * meters).round().to_int_clamped()
       and refuge.is_up == sheets[index].is_up()
       and refuge.is_held == (held == index)
@@ -131,7 +138,7 @@ pub fn Child.think(edit self, refuges: [Refuge]) {
 
   if @doing == :found and @seconds < found_seconds { return }
   next = reconsider(@doing, refuges, exposed_looks: @exposed_looks)
-  is_exposed = next is :hiding(behind) and refuges[behind].hides < hiding.least_cover
+  is_exposed = next is :hiding(behind) and refuges[behind].hides_now() < hiding.least_cover
   @exposed_looks = if is_exposed { @exposed_looks + 1 } else { 0 }
   if next == @doing { return }
   if next == :found { @times_found += 1 }
@@ -143,7 +150,7 @@ pub fn Child.think(edit self, refuges: [Refuge]) {
 // Her count of looks in plain view, after one more that leaves her `doing` this.
 pub spec fn exposed_after(looks: Int, doing: Doing, refuges: [Refuge]) -> Int {
   :hiding(behind) = doing else return 0
-  if refuges.get(behind) is some(own) and own.hides < 50 { looks + 1 } else { 0 }
+  if refuges.get(behind) is some(own) and own.hides_now() < 50 { looks + 1 } else { 0 }
 }
 
 pub spec fn is_cheering(doing: Doing, seconds: F64) -> Bool { doing == :found and seconds < 3.0 }

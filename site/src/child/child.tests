@@ -122,7 +122,12 @@ test "with nowhere to run she's found once, and hides again when there's cover" 
 // Takes one sheet from her, when all the rest are near and hide all of her.
 fn deprive(edit world: Yard, taken: Int) {
   refuges = world.child.survey(world.plan, world.sheets, taken).map(refuge => {
-    Refuge { ..refuge, hides: if refuge.is_held { 0 } else { 100 }, distance: 100 }
+    Refuge {
+      ..refuge,
+      hides: if refuge.is_held { 0 } else { 100 },
+      hides_here: none,
+      distance: 100,
+    }
   })
 
   world.child.think(refuges)

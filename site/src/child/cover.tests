@@ -64,7 +64,7 @@ test "what she thinks each sheet hides is what the picture shows, on either layo
       behind = Vector { x: sheet.middle(), z: layout.spans[sheet.place.line].depth + 0.35 }
       feet = if world.child.doing == :hiding(index) { world.child.feet } else { behind }
       (fewest, most) = spots_under(shading.sprite_of(sheet.cloth, print, fitted), feet, fitted)
-      expect fewest <= world.refuges[index].hides <= most
+      expect fewest <= world.refuges[index].hides_now() <= most
       if fewest > 10 and most < 90 { partly_hidden += 1 }
     }
   }

@@ -20,7 +20,10 @@ pub type Percent = Int where 0 <= it <= 100
 
 // One sheet, as she sees it from where she stands.
 pub data Refuge {
+  // How much of her it would hide, from her place behind it.
   hides: Percent,
+  // Her own sheet is also measured where she stands, since she may still be shuffling after it.
+  hides_here: Percent? = none,
   // The length of the path round the other sheets, in centimeters.
   distance: Int,
   is_up: Bool = true,
@@ -38,6 +41,8 @@ pub fn Refuge.is_reachable(self) -> Bool {
 
   @is_up and not @is_held and @distance <= longest_dash
 }
+
+pub fn Refuge.hides_now(self) -> Percent { @hides_here else @hides }
 
 pub fn Refuge.is_cover(self) -> Bool {
   claim result == (@is_reachable() and @hides >= 50)
@@ -107,10 +112,13 @@ pub fn reconsider(doing: Doing, refuges: [Refuge], exposed_looks: Int = 0) -> Do
 fn next_move(refuges: [Refuge], behind: Int, exposed_looks: Int = 0) -> Move {
   require 0 <= behind < refuges.size
   spec own = refuges[behind]
-  spec is_safe = own.is_up and own.hides >= enough_cover
-  spec is_given_away = own.hides < 50 and exposed_looks + 1 >= 6
+  spec is_safe = own.is_up and own.hides_now() >= enough_cover
+  spec is_given_away = own.hides_now() < 50 and exposed_looks + 1 >= 6
   claim if is_safe { result == :stay }
-  claim if result is :run(to) { to != behind and is_best(refuges, to) }
+  claim if result is :run(to) { is_best(refuges, to) }
+
+  // She runs to her own sheet only if it would hide more of her than it does where she stands.
+  claim if result == :run(behind) { own.hides > own.hides_now() }
 
   // Lifting her sheet off her, or dropping it, always flushes her out.
   claim if not is_safe and (own.is_held or not own.is_up) { result != :stay }
@@ -121,8 +129,8 @@ fn next_move(refuges: [Refuge], behind: Int, exposed_looks: Int = 0) -> Move {
 
   // She never stays exposed with much better cover in reach.
   claim if not is_safe and result == :stay {
-    every other in refuges {
-      if other.is_cover() { other.hides < own.hides + worthwhile_gain }
+    every index, other in refuges {
+      if index != behind and other.is_cover() { other.hides < own.hides_now() + worthwhile_gain }
     }
   }
 
@@ -132,11 +140,16 @@ fn next_move(refuges: [Refuge], behind: Int, exposed_looks: Int = 0) -> Move {
   }
 
   here = refuges[behind]
-  if here.is_up and here.hides >= enough_cover { return :stay }
-  may_stay = here.is_cover() or (here.is_reachable() and exposed_looks < looks_to_leave - 1)
-  best = best_refuge(refuges) else return if may_stay { :stay } else { :give_up }
-  if may_stay and refuges[best].hides < here.hides + worthwhile_gain { return :stay }
-  :run(best)
+  hidden = here.hides_now()
+  if here.is_up and hidden >= enough_cover { return :stay }
+  is_seen = hidden < least_cover and exposed_looks >= looks_to_leave - 1
+  is_tempted = tempts(refuges[..behind], hidden) or tempts(refuges[behind + 1..], hidden)
+  if here.is_reachable() and not is_seen and not is_tempted { return :stay }
+  :run(best_refuge(refuges) else return :give_up)
+}
+
+fn tempts(others: [Refuge], hidden: Percent) -> Bool {
+  others.any(other => other.is_cover() and other.hides >= hidden + worthwhile_gain)
 }
 
 // Whether `next` is what the rule has her do: she carries on just when she may, and otherwise runs
@@ -160,9 +173,12 @@ spec fn may_carry_on(doing: Doing, refuges: [Refuge], exposed_looks: Int) -> Boo
   match doing {
     :hiding(behind) => {
       own = refuges.get(behind) else return false
-      is_outdone = any other in refuges { other.is_cover() and other.hides >= own.hides + 20 }
-      is_given_away = own.hides < 50 and exposed_looks + 1 >= 6
-      (own.is_up and own.hides >= 75)
+      is_outdone = any index, other in refuges {
+        index != behind and other.is_cover() and other.hides >= own.hides_now() + 20
+      }
+
+      is_given_away = own.hides_now() < 50 and exposed_looks + 1 >= 6
+      (own.is_up and own.hides_now() >= 75)
         or (own.is_reachable() and not is_outdone and not is_given_away)
     }
     :running(to) => refuges.get(to) is some(goal) and goal.is_up and not goal.is_held

@@ -33,6 +33,14 @@ test "she leaves a sheet that the wind lifts, but only for a much better one" {
   expect next_move([blown, near(70)], 0) == :run(1)
 }
 
+test "left behind by her own sheet, she runs to it only when she has to leave and it's the best" {
+  swung = Refuge { hides: 98, hides_here: 3, distance: 0 }
+  expect next_move([swung, near(49)], 0, exposed_looks: 4) == :stay
+  expect next_move([swung, near(49)], 0, exposed_looks: 5) == :run(0)
+  expect next_move([swung, near(97)], 0) == :run(0)
+  expect next_move([swung, near(99)], 0) == :run(1)
+}
+
 expect best_refuge([]) is none
 
 test "a run ends early only if its sheet falls or is grabbed" {
