@@ -13,7 +13,10 @@ one has been tried only in Chromium.
 - **Wring** a sheet by choosing Wring, and then pressing and holding it.
 - **Pull a peg** by clicking it, or drag on from it to pull a row. Click its ring to put it back.
 - **Add wind** with the slider, to dry the sheets faster and blow her cover about.
-- **Find her** by leaving her no cover. The day ends when the last drop has left the cloth.
+- **Fold** a dry sheet, which has a green check, by choosing Fold and pressing it. Or unpeg it, and
+  carry it to the basket.
+- **Hang out** the basket's top sheet by pressing the basket, with any tool.
+- **Find her** by leaving her no cover. The day ends when all seven sheets are in the basket.
 
 **Sheets** shows each sheet's water and how much of her it would hide, and has buttons for playing
 by keyboard. A sheet in reach that isn't hers, and would hide under half, says "Too little cover". A
@@ -85,9 +88,31 @@ back before she runs, so her reach is still counted from where she was found.
   line that's drawn, that the rest of the cloth hangs from them, and that it falls when the last one
   goes.
 
+**Every sheet is in just one place: on its line, loose, or in the basket.** Only a sheet with no
+drops can be folded. It loses its pegs and its rings, and counts as in the basket at once, on top of
+the pile. Nothing can peg, lift, tug or wring it there, and she treats it as one that has fallen.
+Hanging it out puts it back in its own place on four pegs, and leaves the rest of the pile in order.
+Either one lets go of whatever you held, changes no count of water, and moves no other sheet's pegs.
+A press picks a peg first, then the basket, then a sheet.
+
+**A wet sheet is refused,** and for three seconds the caption says how many drops it had. It drops
+if you were carrying it, which means holding it loose with the pointer. Nothing else changes, so a
+sheet that a button holds stays held, as it does if you press an empty basket. A carry that's
+interrupted, as by leaving the window, folds nothing.
+
+**The day ends when all seven are in the basket.** The ending waits until she's found, which is by
+her next look, so that it counts that find. It gives the time played until the last fold, rounded
+down to a second. That's the yard's own time, which stops while the tab is hidden. Hanging a sheet
+out takes the ending away until all are in again, and a fresh wash starts the time afresh.
+
+**The basket is always in view,** at least 40 pixels wide, and clear of the words, the pegs and the
+sheets at rest on their lines. It stands beside the front line's left post, or in front of that
+where the screen has no room. It's never cover, and never hides her face.
+
 **She shows only as a bulge in the cloth,** while she hides. A print fades where she stretches it,
-so that her head and hands read in every fabric. Behind a sheet on one peg she makes four shapes
-that keep her arms in, each with its own caption, in place of her usual seven.
+so that her head and hands read in every fabric. Behind a sheet on one peg, or on two neighboring
+pegs, she makes four shapes that keep her arms in, each with its own caption, in place of her usual
+seven.
 
 - Only tested: that she pushes out and shows in each of the seven sheets on both layouts, and from
   the middle of one shows in no other, and that her head and hands are shaded in each fabric much as
