@@ -16,7 +16,7 @@ pub fn story_of(doing: Doing, layout: Plan) -> Text {
 // A guess at the shape that she's making, if she's making one.
 pub fn guess_at(hider: Child, sheets: [Sheet]) -> Str {
   :hiding(behind) = hider.doing else return ""
-  shape_at(hider.runs, hider.seconds, sheets[behind].pegs.is_one_left()).guess
+  shape_at(hider.runs, hider.seconds, sheets[behind].pegs.bunch_sheet()).guess
 }
 
 // What a sheet is worth to her.

@@ -195,7 +195,7 @@ pub spec fn carrying_on(hider: Child, layout: Plan, sheets: [Sheet]) -> Doing {
 fn Child.wanted_pose(self, layout: Plan, sheets: [Sheet]) -> Pose {
   if @out is some(out) and out.is_ducking() { return pose.ducking }
   match @doing {
-    :hiding(behind) => shapes.pose_at(@runs, @seconds, sheets[behind].pegs.is_one_left())
+    :hiding(behind) => shapes.pose_at(@runs, @seconds, sheets[behind].pegs.bunch_sheet())
     :running(to) => {
       corner = next_corner(layout, @feet, spot_behind(sheets[to], layout))
       pose.running(@seconds, (corner - @feet).direction().x)

@@ -6,7 +6,7 @@ const seconds_between = 0.9
 
 const arms_in = both(limb(0.11, 0.68, 0.09, 0.53))
 
-// A sheet on one peg hangs too narrow for any but the tucked shapes, which keep her arms in.
+// A bunched sheet hangs too narrow for any but the tucked shapes, which keep her arms in.
 pub table Shape | is_tucked: Bool | guess: Str {
   hands         | false           | "Two hands and a grin."
   star          | false           | "Is that a starfish?"

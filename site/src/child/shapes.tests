@@ -58,3 +58,36 @@ test "whenever a sheet on one peg is said to hide all of her, no arm shows" {
 
   expect looks > 20
 }
+
+test "behind the linen without its first two pegs, she makes only her four arms-in shapes" {
+  print = Texture(:linen)
+  var world = on_one_peg(plan.wide, 1, 3), guesses = Set<Text>()
+  world.sheets[0].pegs.toggle(2)
+  run(edit world, 4)
+  for _ in 0..42 {
+    run(edit world, 1)
+    expect not shows_an_arm(world, print)
+    _ = guesses.add(report_on(world).guess)
+  }
+
+  expect guesses.size == 4 and Shape.all.all(shape => guesses.has(shape.guess) == shape.is_tucked)
+}
+
+test "whenever a sheet on two neighboring pegs is said to hide 96% of her or more, no arm shows" {
+  set_time_limit(2m)
+  (layout, left, print) = (each(plan.wide, plan.narrow), each(0..3), Texture(:linen))
+  var looks = 0
+  for sheet in 0..7 {
+    var world = on_one_peg(layout, sheet, left)
+    world.sheets[0].pegs.toggle(left + 1)
+    run(edit world, 2)
+    for _ in 0..24 {
+      run(edit world, 1)
+      if world.refuges[0].hides_now() < 96 { continue }
+      expect not shows_an_arm(world, print)
+      looks += 1
+    }
+  }
+
+  expect looks > 100
+}

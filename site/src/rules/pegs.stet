@@ -22,7 +22,15 @@ pub fn Pegs.keep_sheet_up(self) -> Bool {
   @holding.has(true)
 }
 
-pub fn Pegs.is_one_left(self) -> Bool { @holding.count(holds => holds) == 1 }
+// A sheet hangs in a narrow bunch from one peg, or from two neighbors.
+pub fn Pegs.bunch_sheet(self) -> Bool {
+  claim result == any left in 0..peg_count {
+    @holds(left) and every peg in 0..peg_count { not @holds(peg) or left <= peg <= left + 1 }
+  }
+
+  first = @holding.find(true) else return false
+  not @holding[min(first + 2, peg_count)..].has(true)
+}
 
 // Pulls a peg out, or puts it back.
 pub fn Pegs.toggle(edit self, peg: Peg) {
