@@ -103,7 +103,7 @@ export fn scene_of(engine: Engine, fitted: Viewport, detail: F64) -> Scene {
     lines: engine.yard.lines.map(line => line.points()),
     sheets,
     back_to_front: engine.yard.back_to_front(),
-    pegs: engine.yard.peg_spots(),
+    pegs: engine.yard.peg_spots().filter(spot => not engine.yard.sheets[spot.sheet].is_folded()),
     feet,
     her_line: engine.yard.plan.spans.find_last_where(span => span.depth <= feet.z),
     pose: engine.yard.child.pose,

@@ -18,6 +18,7 @@ pub fn step_out(out: Showing?, feet: Vector, layout: Plan, sheets: [Sheet]) -> S
   so_far = out?.so_far else 0.0
   var goal = out?.goal else 0.0
   for sheet in sheets {
+    if sheet.is_folded() { continue }
     past_line = feet.z - layout.spans[sheet.place.line].depth
     if past_line >= goal and is_over_face(sheet, toward_you(feet, goal, layout.eye), layout) {
       goal = past_line + before_line

@@ -45,7 +45,7 @@ fn spare_canvas(width: Int, height: Int) -> CanvasRenderingContext2D {
 pub fn Painter.paint(self, scene: Scene, hovered: Target?) {
   sky.paint_sky(@pen, @horizon, scene.wind, scene.lateness)
   @pen.context.draw_image(@backdrop, 0, 0)
-  for sheet in scene.sheets { weather.paint_shadow(@pen, sheet.outline) }
+  for index in scene.back_to_front { weather.paint_shadow(@pen, scene.sheets[index].outline) }
   weather.paint_puddles(@pen, scene.rain)
   for line in reverse 0..scene.lines.size {
     if scene.her_line == line { @paint_her(scene) }

@@ -13,6 +13,12 @@ pub fn Pegs.new() -> Pegs {
   Pegs { holding: List.filled(peg_count, true) }
 }
 
+pub fn Pegs.all_out() -> Pegs {
+  claim every peg in 0..peg_count { not result.holds(peg) }
+
+  Pegs { holding: List.filled(peg_count, false) }
+}
+
 pub fn Pegs.holds(self, peg: Peg) -> Bool { @holding[peg] }
 
 // Being up isn't stored anywhere, so it can't come to disagree with the pegs.

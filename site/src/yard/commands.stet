@@ -2,9 +2,9 @@
 import ../rules/pegs { Peg, peg_count }
 import ./cloth { Pin }
 import ./hand { Grasp, Grip, Tool, wrung_by }
-import ./sheet { Sheet, peg_pin }
+import ./sheet { Folded, Sheet, peg_pin }
 import ./space { Point, Vector }
-import ./yard { Sweep, Yard }
+import ./yard { Refusal, Sweep, Yard }
 
 // How near the pointer has to be, in meters of the picture.
 const peg_reach = 0.17
@@ -22,6 +22,8 @@ pub type Command =
   | toggle_peg(sheet: Int, Peg)
   | lift(sheet: Int)
   | wring(sheet: Int)
+  | fold(sheet: Int)
+  | hang_out(sheet: Int)
 
 pub type Target = peg(sheet: Int, Peg) | cloth(sheet: Int, knot: Int)
 
@@ -59,9 +61,13 @@ pub fn obey(edit world: Yard, command: Command) {
       pull_to(edit world, point)
     }
     :release => release(edit world)
+    :toggle_peg(sheet, _) | :lift(sheet) | :wring(sheet) | :fold(sheet)
+      if world.sheets[sheet].is_folded() => return
     :toggle_peg(sheet, peg) => world.sheets[sheet].pegs.toggle(peg)
     :lift(sheet) => lift(edit world, sheet)
     :wring(sheet) => wring(edit world, sheet)
+    :fold(sheet) => fold(edit world, sheet)
+    :hang_out(sheet) => if world.sheets[sheet].is_folded() { hang_out(edit world, sheet) }
   }
 }
 
@@ -70,7 +76,7 @@ spec fn is_aimed_at(command: Command, world: Yard, sheet: Int, peg: Peg) -> Bool
     :toggle_peg(its_sheet, its_peg) => its_sheet == sheet and its_peg == peg
     :press(point, _) => target_at(world, point) == some(:peg(sheet, peg))
     :drag(point) => world.grip is none and is_swept(world, point, sheet, peg)
-    :release | :lift(_) | :wring(_) => false
+    :release | :lift(_) | :wring(_) | :fold(_) | :hang_out(_) => false
   }
 }
 
@@ -91,7 +97,7 @@ spec fn sweep_after(command: Command, world: Yard) -> Sweep? {
     }
     :drag(point) if world.grip is none => Sweep { ..try world.sweep, from: point }
     :drag(_) | :toggle_peg(_, _) => world.sweep
-    :release | :lift(_) | :wring(_) => none
+    :release | :lift(_) | :wring(_) | :fold(_) | :hang_out(_) => none
   }
 }
 
@@ -101,12 +107,13 @@ spec fn held_after(command: Command, world: Yard) -> Int? {
     :press(point, _) => if target_at(world, point) is some(:cloth(sheet, _)) { sheet } else { none }
     :drag(_) | :toggle_peg(_, _) => world.grip?.sheet
     :lift(sheet) | :wring(sheet) => sheet
-    :release => none
+    :release | :fold(_) | :hang_out(_) => none
   }
 }
 
-// Where a peg is in the picture.
+// Where a peg or its ring is in the picture. A folded sheet has neither.
 spec fn seen_at(world: Yard, sheet: Int, peg: Peg) -> Point? {
+  if world.sheets.get(sheet)?.folded is not none { return none }
   place = try world.sheets.get(sheet)?.place
   world.plan.eye.project(peg_pin(place, peg, try world.lines.get(place.line)).at)
 }
@@ -124,6 +131,7 @@ pub fn target_at(world: Yard, point: Point) -> Target? {
 
   eye = world.plan.eye
   for spot in world.peg_spots() {
+    if world.sheets[spot.sheet].is_folded() { continue }
     if (eye.project(spot.at) - point).length() < peg_reach { return :peg(spot.sheet, spot.peg) }
   }
 
@@ -191,6 +199,7 @@ fn sweep_to(edit world: Yard, point: Point) {
       }
     }
 
+    if world.sheets[spot.sheet].is_folded() { continue }
     is_passed = world.plan.eye.project(spot.at).distance_to_segment(sweep.from, point) < peg_reach
     if is_passed and spot.holds != sweep.puts_back {
       world.sheets[spot.sheet].pegs.toggle(spot.peg)
@@ -223,4 +232,30 @@ fn wring(edit world: Yard, sheet: Int) {
 fn grip_by_button(edit world: Yard, sheet: Int, grasp: Grasp) {
   release(edit world)
   world.grip = Grip { sheet, grasp, seconds_left: button_grip_seconds }
+}
+
+// Puts a dry sheet on top of the pile, and refuses a wet one.
+fn fold(edit world: Yard, sheet: Int) {
+  drops = world.sheets[sheet].water.in_cloth()
+  if drops > 0 {
+    world.refusal = Refusal { sheet, drops, tick: world.ticks }
+    if carried(world) == sheet { release(edit world) }
+    return
+  }
+
+  release(edit world)
+  layer = 1 + (world.sheets.map(other => other.folded?.layer else 0).max() else 0)
+  world.sheets[sheet].fold(Folded { layer, tick: world.ticks })
+}
+
+fn hang_out(edit world: Yard, sheet: Int) {
+  release(edit world)
+  world.sheets[sheet].hang_out(world.lines[world.sheets[sheet].place.line])
+}
+
+// The loose sheet that you hold with the pointer, if there is one.
+fn carried(world: Yard) -> Int? {
+  grip = try world.grip
+  is_loose = not world.sheets[grip.sheet].is_up()
+  if grip.grasp is :tug(_, _) and grip.seconds_left is none and is_loose { grip.sheet } else { none }
 }

@@ -17,3 +17,40 @@ pub fn on_one_peg(layout: Plan, sheet: Int, last: Int) -> Yard {
 
   world
 }
+
+// The sheets' numbers on the two-line layout.
+pub const stripes = 0
+pub const linen = 1
+pub const gingham = 2
+pub const daisies = 3
+pub const mint = 4
+pub const dots = 5
+pub const lavender = 6
+
+// Lets all but `drops` of a sheet's water evaporate.
+pub fn dry_to(edit world: Yard, sheet: Int, drops: Int) {
+  edit held = world.sheets[sheet].water
+  for patch in 0..held.patches.size {
+    while held.patches[patch] > 0 and held.in_cloth() > drops { held.evaporate(patch) }
+  }
+}
+
+pub fn dry_yard(layout: Plan = plan.wide) -> Yard {
+  var world = Yard(layout, 1)
+  for sheet in 0..7 { dry_to(edit world, sheet, 0) }
+  world
+}
+
+pub fn pegs_of(world: Yard, sheet: Int) -> Int {
+  [0, 1, 2, 3].count(peg => world.sheets[sheet].pegs.holds(peg))
+}
+
+pub fn unpeg(edit world: Yard, sheet: Int, count: Int = 4) {
+  for peg in 0..count { world.sheets[sheet].pegs.toggle(peg) }
+}
+
+// Runs on until she has looked round.
+pub fn next_look(edit world: Yard) {
+  world.tick()
+  while world.ticks % 10 != 0 { world.tick() }
+}

@@ -18,18 +18,44 @@ const fullness = 1.1
 const dry_weight = 0.8
 const drop_weight = 0.0012
 
-pub data Sheet { place: Place, cloth: Cloth, water: Water, pegs: Pegs = Pegs() }
+// The pile isn't stored anywhere else, so no sheet can be in it twice, or in it and out of it.
+// A sheet lies above those with a lower `layer`, and `tick` is when it was folded.
+pub data Folded { layer: Int, tick: Int }
+
+// A folded sheet's cloth stays as it was when it was taken in.
+pub data Sheet {
+  place: Place,
+  cloth: Cloth,
+  water: Water,
+  pegs: Pegs = Pegs(),
+  folded: Folded? = none,
+}
 
 pub fn Sheet.new(place: Place, line: Line) -> Sheet {
-  width = (place.right - place.left) * fullness
-  var fabric = Cloth(width, place.length, (u, v) => {
-    fold = 0.07 * (19.0 * u + 5.0 * place.left).sin() + 0.03 * (31.0 * u + place.left).sin()
-    line.point_at(space.mix(place.left, place.right, u)) + Vector { y: -v * place.length, z: fold }
-  })
-
+  var fabric = spread_along(place, line)
   soaked = drying.soak(place.fabric.drops)
   drying.dampen(edit fabric, soaked, 1.0)
   Sheet { place, cloth: fabric, water: soaked }
+}
+
+fn spread_along(place: Place, line: Line) -> Cloth {
+  Cloth((place.right - place.left) * fullness, place.length, (u, v) => {
+    fold = 0.07 * (19.0 * u + 5.0 * place.left).sin() + 0.03 * (31.0 * u + place.left).sin()
+    line.point_at(space.mix(place.left, place.right, u)) + Vector { y: -v * place.length, z: fold }
+  })
+}
+
+pub fn Sheet.is_folded(self) -> Bool { @folded is not none }
+
+pub fn Sheet.fold(edit self, folded: Folded) {
+  @pegs = Pegs.all_out()
+  @folded = folded
+}
+
+pub fn Sheet.hang_out(edit self, line: Line) {
+  @folded = none
+  @pegs = Pegs()
+  @cloth = spread_along(@place, line)
 }
 
 pub fn Sheet.is_up(self) -> Bool {

@@ -28,11 +28,15 @@ pub data Yard {
   rain: Rain = Rain {},
   grip: Grip? = none,
   sweep: Sweep? = none,
+  refusal: Refusal? = none,
   rng: Rng,
 }
 
 // A drag that began on a peg.
 pub data Sweep { from: Point, puts_back: Bool }
+
+// The last sheet that was too wet to fold, and how wet it was then.
+pub data Refusal { sheet: Int, drops: Int, tick: Int }
 
 // A place on a line where a peg goes, whether or not it's there now.
 pub data PegSpot { sheet: Int, peg: Peg, at: Vector, holds: Bool }
@@ -177,6 +181,7 @@ fn Yard.tick_sheet(edit self, index: Int) {
   claim before bulge.press_into(_, _, _, eye) { identical(eye, old @plan.eye) }
 
   edit sheet = @sheets[index]
+  if sheet.is_folded() { return }
   var grasp: Grasp? = if @grip?.sheet == index { copy @grip?.grasp } else { none }
   if @child.is_against(sheet, @plan) {
     bulge.press_into(edit sheet.cloth, @child.feet, @child.pose, @plan.eye)
@@ -217,11 +222,20 @@ fn Yard.tug_line(edit self) {
   }
 }
 
-// The sheets' numbers, in the order that they overlap in the picture. You hold a sheet in front of
-// the others on its line.
+// The numbers of the sheets in the basket, from the bottom up.
+pub fn Yard.pile(self) -> List<Int> {
+  List
+    .filled_by(@sheets.size, index => index)
+    .filter(index => @sheets[index].is_folded())
+    .sorted_by(index => @sheets[index].folded?.layer else 0)
+}
+
+// The other sheets' numbers, in the order that they overlap in the picture. You hold a sheet in
+// front of the others on its line.
 pub fn Yard.back_to_front(self) -> List<Int> {
   List
     .filled_by(@sheets.size, index => index)
+    .filter(index => not @sheets[index].is_folded())
     .sorted_by(index => (-@sheets[index].place.line, @grip?.sheet == index))
 }
 

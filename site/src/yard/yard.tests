@@ -4,16 +4,18 @@ import ../picture/viewport { Viewport }
 import ./commands { Command, obey }
 import ./drying
 import ./hand { Tool }
-import ./helpers { one_sheet, run }
+import ./helpers { dry_to, one_sheet, run }
 
 fn any_command(edit rng: Rng, sheets: Int) -> Command {
   point = Point { x: 9.0 * rng.float() - 4.5, y: 4.5 * rng.float() - 0.5 }
-  match rng.below(10) {
+  match rng.below(12) {
     0 | 1 => :press(point, Tool.all[rng.below(2)])
     2 | 3 => :drag(point * 2.0)
     4 => :release
     5 => :lift(rng.below(sheets))
     6 => :wring(rng.below(sheets))
+    7 => :fold(rng.below(sheets))
+    8 => :hang_out(rng.below(sheets))
     else => :toggle_peg(rng.below(sheets), rng.below(4))
   }
 }
@@ -26,6 +28,7 @@ test "the rules hold through half a minute of rough play" {
   var rng = random.new(seed)
   var world = Yard(if seed % 2 == 0 { plan.wide } else { plan.narrow }, seed)
   (print, fitted) = (Texture(:linen), Viewport(world.plan, 300.0, 300.0))
+  for sheet in seed..7 by 2 { dry_to(edit world, sheet, 0) }
   for _ in 0..120 {
     world.wind.strength = rng.float()
     for _ in 0..3 { obey(edit world, any_command(edit rng, 7)) }
@@ -33,6 +36,12 @@ test "the rules hold through half a minute of rough play" {
 
     tally = world.tally()
     expect tally.in_cloth + tally.fallen + tally.evaporated == 10_000
+    expect (world.pile() + world.back_to_front()).sorted() == [0, 1, 2, 3, 4, 5, 6]
+    for sheet in world.pile() {
+      expect world.sheets[sheet].water.in_cloth() == 0 and not world.sheets[sheet].is_up()
+      expect world.grip?.sheet != sheet
+    }
+
     for spot in world.peg_spots() {
       if spot.holds {
         expect world.sheets[spot.sheet].cloth.at(0, 12 * spot.peg) == spot.at

@@ -1,0 +1,138 @@
+import ./commands { Command, obey, target_at }
+import ./helpers {
+  daisies, dots, dry_to, dry_yard, gingham, lavender, linen, mint, next_look, pegs_of, run, stripes,
+  unpeg,
+}
+import ./plan
+import ./space { Point }
+import ./yard { Refusal, Yard }
+
+fn peg_point(world: Yard, sheet: Int, peg: Int) -> Point {
+  world.plan.eye.project(world.peg_spots()[4 * sheet + peg].at)
+}
+
+fn middle_of(world: Yard, sheet: Int) -> Point {
+  world.plan.eye.project(world.sheets[sheet].cloth.at(12, 18))
+}
+
+fn is_unchanged(world: Yard, before: Yard) -> Bool {
+  world.sheets == before.sheets and world.grip == before.grip
+}
+
+test "one drop is enough to refuse a sheet, and only a fold that's done lets go of another" {
+  var world = Yard(plan.wide, 1)
+  dry_to(edit world, daisies, 1)
+  obey(edit world, :lift(mint))
+  before = copy world
+  obey(edit world, :fold(daisies))
+  expect is_unchanged(world, before)
+  expect world.refusal == Refusal { sheet: daisies, drops: 1, tick: 0 }
+
+  dry_to(edit world, daisies, 0)
+  tally = world.tally()
+  obey(edit world, :fold(daisies))
+  expect world.pile() == [daisies] and pegs_of(world, daisies) == 0 and world.grip is none
+  expect world.tally() == tally and tally.in_cloth + tally.fallen + tally.evaporated == 10_000
+}
+
+test "a sheet is hung out from anywhere in the pile, and goes back on top" {
+  var world = dry_yard()
+  for sheet in [dots, stripes, mint, linen] { obey(edit world, :fold(sheet)) }
+  obey(edit world, :lift(gingham))
+  obey(edit world, :hang_out(stripes))
+  expect world.pile() == [dots, mint, linen] and world.grip is none
+  obey(edit world, :fold(stripes))
+  expect world.pile() == [dots, mint, linen, stripes]
+}
+
+test "a sheet that was folded from the grass comes back to its own place, dry and on four pegs" {
+  var world = dry_yard()
+  unpeg(edit world, gingham)
+  run(edit world, 2)
+  obey(edit world, :fold(gingham))
+  obey(edit world, :hang_out(gingham))
+  next_look(edit world)
+  expect pegs_of(world, gingham) == 4 and world.sheets[gingham].cloth.wetness() == 0.0
+  expect world.sheets[gingham].cloth.at(0, 0).x == 1.55 and world.refuges[gingham].is_cover()
+}
+
+test "nothing pegs, lifts, tugs, wrings or refolds a folded sheet, or rehangs a loose one" {
+  var world = dry_yard()
+  for sheet in [linen, dots] { obey(edit world, :fold(sheet)) }
+  unpeg(edit world, gingham)
+  obey(edit world, :lift(mint))
+  before = copy world
+  buttons: List<Command> = [
+    :toggle_peg(linen, 2),
+    :lift(linen),
+    :wring(linen),
+    :fold(linen),
+    :hang_out(gingham),
+  ]
+  for button in buttons { obey(edit world, button) }
+  expect is_unchanged(world, before) and world.refusal is none
+  expect target_at(world, middle_of(world, linen)) is none
+  expect target_at(world, peg_point(world, dots, 1)) is none
+}
+
+test "a sweep along the line passes over a folded sheet's place" {
+  var world = dry_yard()
+  obey(edit world, :fold(daisies))
+  unpeg(edit world, mint, count: 1)
+  obey(edit world, :press(peg_point(world, mint, 0), :tug))
+  for peg in reverse 0..4 { obey(edit world, :drag(peg_point(world, daisies, peg))) }
+  obey(edit world, :drag(world.plan.eye.project(world.lines[1].point_at(-5.7))))
+  expect (pegs_of(world, mint), pegs_of(world, daisies)) == (4, 0) and world.pile() == [daisies]
+}
+
+test "folding the last sheet in her reach finds her, once, and she runs to one that's hung out" {
+  var world = dry_yard()
+  run(edit world, 3)
+  expect world.refuges[linen].hides_now() == 100
+
+  // The line rises as it's unloaded, and shows the tips of her boots.
+  for sheet in [stripes, gingham, mint, dots] {
+    obey(edit world, :fold(sheet))
+    next_look(edit world)
+    expect world.child.doing == :hiding(linen) and world.child.runs == 1
+  }
+
+  obey(edit world, :fold(linen))
+  next_look(edit world)
+  expect world.child.doing == :found
+  expect [daisies, lavender, stripes].map(sheet => world.refuges[sheet].distance) == [577, 577, 255]
+
+  obey(edit world, :hang_out(stripes))
+  while world.child.seconds < 2.9 {
+    // The linen has gone, so there's nothing for her to duck under.
+    expect world.child.doing == :found and world.child.out is none
+    next_look(edit world)
+  }
+
+  if world.child.doing == :found { next_look(edit world) }
+  expect world.child.doing == :running(stripes) and world.child.times_found == 1
+}
+
+test "if the sheet that she's running to is folded, she turns to another at her next look" {
+  var world = dry_yard()
+  for sheet in [daisies, mint, dots, lavender] { obey(edit world, :fold(sheet)) }
+  unpeg(edit world, gingham, count: 3)
+  run(edit world, 4)
+  unpeg(edit world, linen)
+  for _ in 0..4 { next_look(edit world) }
+  expect world.child.doing == :running(stripes) and -1.0 < world.child.feet.x < 0.0
+  obey(edit world, :fold(stripes))
+  next_look(edit world)
+  expect world.child.doing == :running(gingham) and world.child.times_found == 0
+  expect 50 <= world.refuges[gingham].hides < 100
+}
+
+test "she remembers being behind a sheet that has been in the basket since" {
+  var world = dry_yard()
+  for sheet in [daisies, mint, dots, lavender, linen] { obey(edit world, :fold(sheet)) }
+  run(edit world, 3)
+  expect world.child.doing == :hiding(stripes)
+  obey(edit world, :hang_out(linen))
+  next_look(edit world)
+  expect world.refuges[..3].map(refuge => refuge.last_visit) == [2, 1, 0]
+}
