@@ -186,7 +186,9 @@ canvas {
   gap: 0.4rem;
   margin-top: 0.35rem;
 }
-.actions button { flex: 1; }
+.pegs { min-height: 1lh; }
+.actions { gap: 0.25rem; }
+.actions button { flex: auto; padding-inline: 0.25rem; }
 
 .fabric-ticking { --dye: #86b0de; }
 .fabric-linen { --dye: #dcdfe2; }

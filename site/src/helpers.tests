@@ -1,7 +1,7 @@
 import test_tabs { BoundingBox, BrowserTab, TestColor, css, open_blank_tab, wait }
 import ./picture/viewport { Viewport }
 import ./yard/line { post_height }
-import ./yard/plan { Plan }
+import ./yard/plan { Fabric, Plan }
 import ./yard/space { Point, Vector }
 
 // Every frame has to be painted, so the window is small and the frames are few.
@@ -75,4 +75,12 @@ pub fn is_on_screen(box: BoundingBox, width: Int, height: Int) -> Bool {
     and box.y >= 0.0
     and box.x + box.width <= F64(width)
     and box.y + box.height <= F64(height)
+}
+
+// Sheets has to be open.
+pub fn wring_dry(tab: BrowserTab, fabric: Fabric) {
+  while tab.texts(css(".fabric-{fabric.name} .drops")) != ["Dry"] {
+    tab.click("Wring the {fabric.title}")
+    wait(1s)
+  }
 }

@@ -1,9 +1,11 @@
 // The figures and words that the page shows beside the picture.
 import ./rules/pegs { peg_count }
-import ./story { cover_of, guess_at, story_of }
+import ./story { cover_of, guess_at, not_yet, story_of }
 import ./yard/plan { Fabric }
 import ./yard/sheet { Sheet }
 import ./yard/yard { Yard }
+
+const refusal_ticks = 3 * 60
 
 pub data Report {
   in_cloth: Int = 0,
@@ -20,7 +22,14 @@ pub data Report {
 
 pub fn Report.is_dry(self) -> Bool { @total > 0 and @in_cloth == 0 }
 
-pub data SheetReport { fabric: Fabric, drops: Int, pegs: List<Bool>, is_up: Bool, cover: Text }
+pub data SheetReport {
+  fabric: Fabric,
+  drops: Int,
+  pegs: List<Bool>,
+  is_up: Bool,
+  is_folded: Bool,
+  cover: Text,
+}
 
 pub fn report_on(world: Yard) -> Report {
   claim result.in_cloth + result.fallen + result.evaporated == result.total
@@ -33,24 +42,35 @@ pub fn report_on(world: Yard) -> Report {
   claim every index, card in result.sheets { describes(card, world.sheets[index]) }
 
   tally = world.tally()
+  (story, guess) = caption_for(world)
   Report {
     in_cloth: tally.in_cloth,
     fallen: tally.fallen,
     evaporated: tally.evaporated,
     total: tally.total,
     sheets: List.filled_by(world.sheets.size, index => sheet_report(world, index)),
-    guess: guess_at(world.child, world.sheets),
+    guess,
     gust: world.wind.gust(0.0),
     runs: world.child.runs,
     times_found: world.child.times_found,
-    story: story_of(world.child.doing, world.plan),
+    story,
   }
+}
+
+// A refusal takes the place of her story for a while.
+fn caption_for(world: Yard) -> (Text, Text) {
+  if world.refusal is some(refusal) and world.ticks - refusal.tick < refusal_ticks {
+    return (not_yet(refusal.drops, world.sheets[refusal.sheet].place.fabric), "")
+  }
+
+  (story_of(world.child.doing, world.plan), guess_at(world.child, world.sheets))
 }
 
 spec fn describes(card: SheetReport, sheet: Sheet) -> Bool {
   card.fabric == sheet.place.fabric
     and card.drops == sheet.water.patches.sum()
     and card.is_up == sheet.is_up()
+    and card.is_folded == sheet.is_folded()
     and card.pegs.size == peg_count
     and every peg in 0..peg_count { card.pegs[peg] == sheet.pegs.holds(peg) }
 }
@@ -62,6 +82,11 @@ fn sheet_report(world: Yard, index: Int) -> SheetReport {
     drops: sheet.water.in_cloth(),
     pegs: List.filled_by(peg_count, peg => sheet.pegs.holds(peg)),
     is_up: sheet.is_up(),
-    cover: cover_of(world.refuges[index], world.child.doing == :hiding(index)),
+    is_folded: sheet.is_folded(),
+    cover: if sheet.is_folded() {
+      "In the basket"
+    } else {
+      cover_of(world.refuges[index], world.child.doing == :hiding(index))
+    },
   }
 }

@@ -1,7 +1,7 @@
 import ./child/child { Child }
 import ./rules/hiding { Refuge }
 import ./yard/commands { obey }
-import ./yard/helpers { one_sheet, run }
+import ./yard/helpers { daisies, dry_to, one_sheet, run }
 
 // The day ends with the last drop, and not before the first frame.
 expect Report { fallen: 10_000, total: 10_000 }.is_dry() and not Report {}.is_dry()
@@ -31,4 +31,20 @@ test "the story and each card speak of the right sheet, on either layout" {
       expect card.cover == "{verb} {80 + index}% of her"
     }
   }
+}
+
+test "for three seconds the caption gives the count at the refusal, though the sheet dries" {
+  (drops, words) = each((1, "1 drop"), (12, "12 drops"))
+  var world = Yard(plan.wide, 1)
+  run(edit world, 1)
+  dry_to(edit world, daisies, drops)
+  obey(edit world, :fold(daisies))
+  dry_to(edit world, daisies, 0)
+  for _ in 0..180 {
+    expect report_on(world).story == "Not yet: {words} left in the yellow daisies."
+    expect report_on(world).guess == ""
+    world.tick()
+  }
+
+  expect report_on(world).story == "Somebody's behind the white linen."
 }

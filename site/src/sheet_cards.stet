@@ -1,4 +1,4 @@
-// A card for each sheet, with its figures, and buttons to unpeg, lift and wring it.
+// A card for each sheet, with its figures, and buttons to unpeg, lift, wring and fold it.
 import ./play
 import ./report { SheetReport }
 
@@ -9,7 +9,8 @@ pub view SheetCards(sheets: [SheetReport]) {
 }
 
 view SheetCard(index: Int, sheet: SheetReport) {
-  <li class="fabric-{sheet.fabric.name}">
+  // The card takes the focus from any control that folding removes.
+  <li class="fabric-{sheet.fabric.name}" tabindex="-1">
     title = sheet.fabric.title
     <h2>{title}</h2>
     <p class="drops">
@@ -17,27 +18,41 @@ view SheetCard(index: Int, sheet: SheetReport) {
     </p>
     <p class="cover muted">{sheet.cover}</p>
     <div class="pegs">
-      "Pegs"
-      for peg, holds in sheet.pegs key peg {
-        <input
-          type="checkbox"
-          aria-label="Peg {peg + 1} of the {title}"
-          checked={holds}
-          on.change={play.send(:toggle_peg(index, peg))}
-        />
+      if not sheet.is_folded {
+        "Pegs"
+        for peg, holds in sheet.pegs key peg {
+          <input
+            type="checkbox"
+            aria-label="Peg {peg + 1} of the {title}"
+            checked={holds}
+            on.change={play.send(:toggle_peg(index, peg))}
+          />
+        }
       }
     </div>
     <div class="actions">
-      <button class="small" aria-label="Lift the {title}" on.click={play.send(:lift(index))}>
-        "Lift"
-      </button>
+      if not sheet.is_folded {
+        <button class="small" aria-label="Lift the {title}" on.click={play.send(:lift(index))}>
+          "Lift"
+        </button>
+        <button
+          class="small"
+          aria-label="Wring the {title}"
+          disabled={not sheet.is_up}
+          on.click={play.send(:wring(index))}
+        >
+          "Wring"
+        </button>
+      }
+
+      // One button does both jobs, so that it keeps the focus.
+      job = if sheet.is_folded { "Hang out" } else { "Fold" }
       <button
         class="small"
-        aria-label="Wring the {title}"
-        disabled={not sheet.is_up}
-        on.click={play.send(:wring(index))}
+        aria-label="{job} the {title}"
+        on.click={play.send(if sheet.is_folded { :hang_out(index) } else { :fold(index) })}
       >
-        "Wring"
+        {job}
       </button>
     </div>
   </li>

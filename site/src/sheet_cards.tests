@@ -1,5 +1,5 @@
 import test_tabs { BrowserTab, becomes_true, css, role, wait }
-import ./helpers { counts, open_yard }
+import ./helpers { counts, open_yard, wring_dry }
 import ./yard/plan { Fabric }
 
 with test_tabs
@@ -96,4 +96,38 @@ test "a gale finds her behind the linen on one peg, and its card says why" {
   tab.type("Wind", "100")
   expect becomes_true(3m, () => tab.has_text(role(:status), "Found her!"))
   expect tab.texts(css(".cover"))[1] == "Too little cover"
+}
+
+test "a card's Fold button refuses a wet sheet, folds a dry one, and keeps the focus" {
+  set_time_limit(3m)
+  tab = open_cards()
+  tab.click("Sound")
+  tab.click("Lift the mint bands")
+  wait(200ms)
+  left = drops(tab)[0].with_commas()
+  tab.click("Fold the blue stripes")
+  wait(200ms)
+  expect tab.texts(role(:status)) == ["Not yet: {left} drops left in the blue stripes."]
+  expect tab.texts(css(".cover"))[4] == "In your hand"
+  expect tab.is_checked("Peg 1 of the blue stripes")
+
+  wring_dry(tab, :daisies)
+  tab.click("Lift the mint bands")
+  tab.press_in("Fold the yellow daisies", "enter")
+  wait(300ms)
+  expect tab.texts(css(".cover"))[3] == "In the basket"
+  expect tab.texts(css(".cover"))[4] != "In your hand"
+  expect tab.texts(css(".fabric-daisies :is(button, input)")) == ["Hang out"]
+  expect tab.is_focused("Hang out the yellow daisies") and counts(tab).sum() == 10_000
+
+  tab.press("enter")
+  wait(300ms)
+  expect tab.is_focused("Fold the yellow daisies") and tab.texts(css(".drops"))[3] == "Dry"
+  expect [1, 2, 3, 4].all(peg => tab.is_checked("Peg {peg} of the yellow daisies"))
+
+  // The focus may have moved on by the next frame, which is when the sheet is folded.
+  tab.press("enter")
+  tab.focus("Lift the yellow daisies")
+  wait(200ms)
+  expect tab.is_focused(css(".fabric-daisies"))
 }

@@ -55,6 +55,7 @@ pub fn follow(before: Report, now: Report) {
     match cue {
       :drip => chirp(F64(700 + Random.below(900)), 1.7, 0.06, 0.025)
       :peg => chirp(1500.0, 0.25, 0.04, 0.2)
+      :fold => notes([330.0, 262.0, 196.0], 0.6, 0.16)
       :giggle => notes([990.0, 1110.0, 990.0, 880.0, 830.0], 0.85, 0.1)
       :fanfare => notes([523.0, 659.0, 784.0, 1047.0], 1.0, 0.5)
     }

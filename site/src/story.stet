@@ -2,7 +2,7 @@
 import ./child/child { Child }
 import ./child/shapes { shape_at }
 import ./rules/hiding { Doing, Refuge }
-import ./yard/plan { Plan }
+import ./yard/plan { Fabric, Plan }
 import ./yard/sheet { Sheet }
 
 pub fn story_of(doing: Doing, layout: Plan) -> Text {
@@ -11,6 +11,10 @@ pub fn story_of(doing: Doing, layout: Plan) -> Text {
     :running(to) => "She scampers off to the {layout.places[to].fabric.title}!"
     :found => "Found her! She had no cover left in reach."
   }
+}
+
+pub fn not_yet(drops: Int, fabric: Fabric) -> Text {
+  "Not yet: {drops.with_noun("drop", "drops")} left in the {fabric.title}."
 }
 
 // A guess at the shape that she's making, if she's making one.
