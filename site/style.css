@@ -36,6 +36,22 @@ canvas {
 .cursor-cloth { cursor: grab; }
 .cursor-holding { cursor: grabbing; }
 
+/* The count is a label on the front of the basket, which is painted on the canvas. */
+.basket {
+  position: absolute;
+  translate: -50% -100%;
+  margin: 0;
+  padding: 0 0.25em;
+  border-radius: 0.3em;
+  background: var(--paper);
+  font-size: clamp(0.7rem, min(2.6cqh, 1.6cqw), 1.1rem);
+  font-weight: 600;
+  line-height: 1.1;
+  white-space: nowrap;
+  pointer-events: none;
+  user-select: none;
+}
+
 /* The title and the ledger float over the sky, and let the pointer through to the yard. There's no
    washing in the top 15% of the canvas (see `headroom` in viewport.stet), so they fit that. */
 .masthead {

@@ -9,6 +9,8 @@ import ./picture/viewport { Viewport }
 import ./report { Report, report_on }
 import ./rules/pegs { Pegs }
 import ./rules/water { follows }
+import ./yard/basket { Stand, folding }
+import ./yard/cloth
 import ./yard/commands { Command, Target }
 import ./yard/plan { Plan }
 import ./yard/rain { Rain }
@@ -23,8 +25,10 @@ pub unique type Engine { yard: Yard, textures: List<Texture> }
 pub data Scene {
   lines: List<List<Vector>>,
   sheets: List<SheetPicture>,
-  // The sheets' numbers, in the order that they're painted.
+  // The sheets' numbers, in the order that they're painted. Those in the basket come last.
   back_to_front: List<Int>,
+  pile: List<Int>,
+  stand: Stand,
   pegs: List<PegSpot>,
   feet: Vector,
   // She's painted behind this line's sheets and those of nearer lines, and over all the rest.
@@ -37,11 +41,20 @@ pub data Scene {
   lateness: F64,
 }
 
-pub data SheetPicture { line: Int, sprite: Sprite, enlargement: F64, outline: List<Vector> }
+pub data SheetPicture {
+  line: Int,
+  sprite: Sprite,
+  enlargement: F64,
+  outline: List<Vector>,
+  // Where it's marked as ready to fold, if it is.
+  mark: Vector?,
+}
 
 export fn start(layout: Plan, seed: Int) -> Engine {
   Engine { yard: Yard(layout, seed), textures: layout.places.map(place => Texture(place.fabric)) }
 }
+
+export fn stand_basket(edit engine: Engine, stand: Stand) { engine.yard.stand = stand }
 
 export fn advance(
   edit engine: Engine,
@@ -82,19 +95,23 @@ export fn target_at(engine: Engine, point: Point) -> Target? {
 export fn scene_of(engine: Engine, fitted: Viewport, detail: F64) -> Scene {
   enlargement = max(fitted.zoom / detail, 1.0)
   coarse = fitted.scaled(1.0 / enlargement)
+  pile = engine.yard.pile()
   var sheets = List<SheetPicture>()
   for index, sheet in engine.yard.sheets {
-    sprite = shading.sprite_of(
-      sheet.cloth,
-      engine.textures[index],
-      coarse,
-      behind: relief_in(sheet, engine.yard, coarse),
-    )
+    print = engine.textures[index]
+    sprite = if sheet.folded is some(folded) and pile.find(index) is some(below) {
+      bundle = folding(sheet.cloth, engine.yard.ticks - folded.tick, below, engine.yard.stand)
+      shading.sprite_of(bundle, print, coarse)
+    } else {
+      shading.sprite_of(sheet.cloth, print, coarse, behind: relief_in(sheet, engine.yard, coarse))
+    }
+
     sheets.push(SheetPicture {
       line: sheet.place.line,
       sprite,
       enlargement,
       outline: sheet.cloth.outline(),
+      mark: mark_on(sheet),
     })
   }
 
@@ -103,6 +120,8 @@ export fn scene_of(engine: Engine, fitted: Viewport, detail: F64) -> Scene {
     lines: engine.yard.lines.map(line => line.points()),
     sheets,
     back_to_front: engine.yard.back_to_front(),
+    pile,
+    stand: engine.yard.stand,
     pegs: engine.yard.peg_spots().filter(spot => not engine.yard.sheets[spot.sheet].is_folded()),
     feet,
     her_line: engine.yard.plan.spans.find_last_where(span => span.depth <= feet.z),
@@ -111,6 +130,18 @@ export fn scene_of(engine: Engine, fitted: Viewport, detail: F64) -> Scene {
     wind: engine.yard.wind,
     lateness: engine.yard.dryness().powi(4),
   }
+}
+
+// The mark goes above her head on a hanging sheet. On the grass it goes just over the bottom hem,
+// where the sheets in front are least in the way.
+fn mark_on(sheet: Sheet) -> Vector? {
+  if sheet.is_folded() or sheet.water.in_cloth() > 0 { return none }
+  if not sheet.is_up() {
+    return sheet.cloth.at(cloth.down - 1, cloth.across / 2) + Vector { y: 0.2 }
+  }
+
+  along = (sheet.middle() - sheet.place.left) / (sheet.place.right - sheet.place.left)
+  sheet.cloth.at(4, (along * F64(cloth.across - 1)).round().to_int_clamped())
 }
 
 fn relief_in(shelter: Sheet, world: Yard, fitted: Viewport) -> Relief? {

@@ -3,6 +3,7 @@ import ./picture/probes { is_painted }
 import ./rules/hiding { Refuge }
 import ./yard/cloth { Pin }
 import ./yard/hand { Grip }
+import ./yard/helpers { daisies, dots, dry_to, dry_yard, on_one_peg, run, stripes }
 import ./yard/plan
 
 // How much two sprites of one cloth differ in shade, at most, within 15 cm of a place.
@@ -222,4 +223,59 @@ test "she ducks back behind her sheet before she's said to be hiding again" {
   while engine.yard.child.doing == :running(1) { engine.yard.tick() }
   expect engine.yard.child.doing == :hiding(1) and not shows_face(engine)
   expect engine.yard.ticks < 179 + 30
+}
+
+test "a sheet is marked just when it has no drops, hanging or loose, until it's folded" {
+  fitted = Viewport(plan.wide, 200.0, 200.0)
+  var engine = start(plan.wide, 1)
+  for (sheet, drops) in [(stripes, 1), (daisies, 0), (dots, 0)] {
+    dry_to(edit engine.yard, sheet, drops)
+  }
+
+  for peg in 0..4 { engine.yard.sheets[dots].pegs.toggle(peg) }
+  expect scene_of(engine, fitted, 100.0).sheets.map(picture => picture.mark is not none)
+    == [false, false, false, true, false, true, false]
+
+  _ = advance(edit engine, [:fold(daisies)], 0.0, 0)
+  scene = scene_of(engine, fitted, 100.0)
+  expect scene.sheets[daisies].mark is none and not scene.back_to_front.has(daisies)
+  expect scene.pegs.size == 24 and scene.pegs.all(spot => spot.sheet != daisies)
+}
+
+test "within a second each sheet has gone from its place to the pile, where every one shows" {
+  layout = each(plan.wide, plan.narrow)
+  fitted = Viewport(layout, each(360.0, 1280.0), 420.0)
+  stand = fitted.basket_stand(layout)
+  var engine = start(layout, 1)
+  engine.yard = dry_yard(layout: layout)
+  stand_basket(edit engine, stand)
+  order: List<Int> = [3, 0, 6, 1, 5, 2, 4]
+  _ = advance(edit engine, order.map(sheet => Command.fold(sheet)), 0.0, 1)
+  for index, picture in scene_of(engine, fitted, fitted.zoom).sheets {
+    expect is_painted(picture.sprite, fitted.pixel(engine.yard.sheets[index].cloth.at(12, 18)))
+  }
+
+  _ = advance(edit engine, [], 0.0, 59)
+  scene = scene_of(engine, fitted, fitted.zoom)
+  var seen = List<Int>()
+  for step in -100..200 {
+    pixel = fitted.pixel(stand.at(0.5, F64(step) / 100.0))
+    top = scene.pile.last_where(index => is_painted(scene.sheets[index].sprite, pixel))
+      else continue
+    expect 40 < step < 103
+    if seen.last() != top { seen.push(top) }
+  }
+
+  expect seen == order
+}
+
+test "the basket is clear of the nearest sheet when that has settled on any one peg" {
+  set_time_limit(2m)
+  (layout, last) = (each(plan.wide, plan.narrow), each(0..4))
+  var world = on_one_peg(layout, 0, last)
+  run(edit world, 8)
+  for (width, height) in [(360.0, 266.0), (360.0, 421.0), (540.0, 296.0), (1280.0, 592.0)] {
+    stand = Viewport(layout, width, height).basket_stand(layout)
+    expect not world.sheets[0].cloth.knots.any(knot => stand.has(layout.eye.project(knot.at)))
+  }
 }

@@ -39,12 +39,23 @@ pub fn counts(tab: BrowserTab) -> List<Int> {
   tab.texts(css(".ledger dd")).map(text => text.replace(",", "").to_int() else panic("not a count"))
 }
 
-// Whether the title, the goal and the ledger or the ending leave every sheet clear, from the tops
-// of its pegs down to the grass.
+// The room that the basket and a full pile take up on the screen.
+pub fn basket_box(tab: BrowserTab, layout: Plan = plan.wide) -> BoundingBox {
+  canvas = tab.bounding_box(css("canvas"))
+  fitted = Viewport(layout, canvas.width, canvas.height)
+  stand = fitted.basket_stand(layout)
+  from = fitted.pixel(stand.at(0.0, 1.0))
+  size = fitted.pixel(stand.at(1.0, 0.0)) - from
+  BoundingBox { x: canvas.x + from.x, y: canvas.y + from.y, width: size.x, height: size.y }
+}
+
+// Whether the title, the goal, the ledger or the ending, and the basket leave every sheet clear,
+// from the tops of its pegs down to the grass.
 pub fn is_washing_clear(tab: BrowserTab, layout: Plan) -> Bool {
   canvas = tab.bounding_box(css("canvas"))
   fitted = Viewport(layout, canvas.width, canvas.height)
   words = tab.bounding_boxes(css("h1, hgroup p, .ledger"))
+  basket = basket_box(tab, layout: layout)
   layout.places.all(place => {
     z = layout.spans[place.line].depth
     from = fitted.pixel(Vector { x: place.left - 0.2, y: post_height + 0.07, z })
@@ -56,7 +67,7 @@ pub fn is_washing_clear(tab: BrowserTab, layout: Plan) -> Bool {
       height: size.y,
     }
 
-    not words.any(box => box.overlaps(sheet))
+    not words.any(box => box.overlaps(sheet)) and not basket.overlaps(sheet)
   })
 }
 

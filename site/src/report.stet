@@ -22,6 +22,8 @@ pub data Report {
 
 pub fn Report.is_dry(self) -> Bool { @total > 0 and @in_cloth == 0 }
 
+pub fn Report.in_basket(self) -> Int { @sheets.count(sheet => sheet.is_folded) }
+
 pub data SheetReport {
   fabric: Fabric,
   drops: Int,

@@ -1,16 +1,21 @@
 // The canvas, and the loop that moves and paints the yard on it.
 import browser
-import ./engine
+import ./engine { Engine }
 import ./pace { Pace }
 import ./paint/painter { Painter }
+import ./picture/viewport { Viewport }
 import ./play
 import ./pointer
 import ./yard/commands { Target }
 import ./yard/plan { Plan }
+import ./yard/space { Point }
 
 type Cursor = plain | peg | cloth | holding
 
 var layout = plan.wide
+
+// The middle of the basket's foot, in the page's pixels.
+var basket_foot = Point {}
 
 // What the mouse is over.
 var hovered: Target? = none
@@ -34,6 +39,12 @@ pub view Stage() {
     on.pointercancel={pointer.lift(event)}
     on.pointerleave={pointer.leave()}
   ></canvas>
+  if not play.latest.sheets.is_empty() {
+    <p class="basket" style.left="{@basket_foot.x}px" style.top="{@basket_foot.y}px">
+      <span>"{play.latest.in_basket()} of {play.latest.sheets.size}"</span>
+      <span class="sr-only">" sheets in the basket"</span>
+    </p>
+  }
 }
 
 fn plan_for(size: (Int, Int)) -> Plan {
@@ -52,12 +63,16 @@ fn animate(canvas: HTMLCanvasElement) {
 fn play_wash(context: CanvasRenderingContext2D, wash_number: Int) {
   var world = engine.start(@layout, Random.below(1_000_000))
   _ = fit(context.canvas)
-  var artist = Painter(context, @layout)
+  var artist = set_stage(context, edit world)
   var timing = Pace(await Window.next_frame())
   while play.wash_number == wash_number {
     now = await Window.next_frame()
     ticks = timing.ticks_until(now)
-    if fit(context.canvas) { artist = Painter(context, @layout) } else if ticks == 0 { continue }
+    if fit(context.canvas) {
+      artist = set_stage(context, edit world)
+    } else if ticks == 0 {
+      continue
+    }
 
     started = Clock.monotonic()
     wind = F64(play.wind_percent) / 100.0
@@ -66,6 +81,16 @@ fn play_wash(context: CanvasRenderingContext2D, wash_number: Int) {
     artist.paint(engine.scene_of(world, artist.pen.viewport, timing.detail), @hovered)
     timing.note_work(Clock.monotonic() - started)
   }
+}
+
+// Places the basket for this size of canvas, and returns a painter to suit.
+fn set_stage(context: CanvasRenderingContext2D, edit world: Engine) -> Painter {
+  (width, height) = (max(context.canvas.client_width, 1), max(context.canvas.client_height, 1))
+  fitted = Viewport(@layout, F64(width), F64(height))
+  stand = fitted.basket_stand(@layout)
+  engine.stand_basket(edit world, stand)
+  @basket_foot = fitted.pixel(stand.at(0.5, 0.05))
+  Painter(context, @layout)
 }
 
 // Gives the canvas a pixel for each one that it covers on the screen. Returns true if it changed.

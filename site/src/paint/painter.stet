@@ -11,6 +11,7 @@ import ./pen { Pen }
 import ./sky
 import ./washing
 import ./weather
+import ./wicker
 
 // A painter suits one plan, and one size of canvas.
 pub type Painter {
@@ -52,14 +53,25 @@ pub fn Painter.paint(self, scene: Scene, hovered: Target?) {
     @paint_row(scene, line, hovered)
   }
 
+  // Once she's out in front, she goes over the basket too, so that it can't hide her face.
+  @paint_basket(scene)
   if scene.her_line is none { @paint_her(scene) }
-  weather.paint_long_grass(@pen, scene.wind)
+  weather.paint_long_grass(@pen, scene.wind, scene.stand)
   weather.paint_thistledown(@pen, scene.wind)
   sky.paint_glow(@pen, scene.lateness)
 }
 
 fn Painter.paint_her(self, scene: Scene) {
   @pen.at(scene.feet, () => girl.paint_girl(@pen, scene.pose))
+}
+
+fn Painter.paint_basket(self, scene: Scene) {
+  wicker.paint_back(@pen, scene.stand)
+  for index in scene.pile {
+    washing.paint_sheet(@pen, @spares[index], scene.sheets[index])
+  }
+
+  wicker.paint_front(@pen, scene.stand)
 }
 
 fn Painter.paint_row(self, scene: Scene, line: Int, hovered: Target?) {

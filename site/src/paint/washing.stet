@@ -43,6 +43,13 @@ pub fn paint_sheet(pen: Pen, spare: CanvasRenderingContext2D, sheet: SheetPictur
   (width, height) = (sprite.width - 1, sprite.height - 1)
   pen.context.draw_image(spare.canvas, 0, 0, width, height, sprite.left, sprite.top, width, height)
   pen.context.reset_transform()
+  if sheet.mark is some(at) { pen.at(at, () => check_mark(pen)) }
+}
+
+fn check_mark(pen: Pen) {
+  pen.disc("#fffbe8", 0.0, 0.0, 0.17)
+  pen.disc("#2f7d46", 0.0, 0.0, 0.145)
+  pen.stroke("#fffbe8", 0.04, [(-0.07, 0.0), (-0.02, -0.055), (0.07, 0.055)])
 }
 
 pub fn paint_peg(pen: Pen, spot: PegSpot, is_hovered: Bool) {

@@ -1,8 +1,9 @@
 // What shows the sun, the water and the wind: shadows, drops, puddles, long grass and thistledown.
 import browser
 import math { tau }
+import ../yard/basket { Stand }
 import ../yard/rain { Drip, Rain, splash_seconds }
-import ../yard/space { Vector }
+import ../yard/space { Vector, mix, ramp }
 import ../yard/wind { Wind }
 import ./pen { Pen }
 
@@ -58,8 +59,9 @@ pub fn paint_drip(pen: Pen, drip: Drip) {
   )
 }
 
-// The grass along the bottom of the picture bends as each gust goes by.
-pub fn paint_long_grass(pen: Pen, wind: Wind) {
+// The grass along the bottom of the picture bends as each gust goes by. It's trodden down by the
+// basket.
+pub fn paint_long_grass(pen: Pen, wind: Wind, stand: Stand) {
   (meter, ground) = (pen.viewport.zoom, pen.viewport.height)
   blades = (pen.viewport.width / meter / 0.06).to_int_clamped(1, 300)
   for (color, tallest) in [("#56924a", 0.3), ("#3f7a43", 0.21)] {
@@ -68,9 +70,10 @@ pub fn paint_long_grass(pen: Pen, wind: Wind) {
     for blade in -2..blades {
       variety = (F64(blade * blade) * tallest * 7.1).sin()
       x = (F64(blade) + variety) / F64(blades) * pen.viewport.width
-      height = tallest * meter * (0.7 + 0.3 * (F64(blade) * 2.4 + 3.0 * variety).sin())
-      sway = wind.gust((x - pen.viewport.origin.x) / meter)
-        * (1.0 + 0.25 * (7.0 * wind.time + 5.0 * variety).sin())
+      along = (x - pen.viewport.origin.x) / meter
+      grown = mix(0.3, 1.0, ramp((along - stand.at(0.5, 0.0).x).abs() / stand.width, 0.5, 0.9))
+      height = grown * tallest * meter * (0.7 + 0.3 * (F64(blade) * 2.4 + 3.0 * variety).sin())
+      sway = wind.gust(along) * (1.0 + 0.25 * (7.0 * wind.time + 5.0 * variety).sin())
       (tip_x, tip_y) = (x + height * (sway + 0.3 * variety).sin(), ground - height * sway.cos())
       pen.context.move_to(x - 0.014 * meter, ground)
       pen.context.quadratic_curve_to(x - 0.01 * meter, ground - 0.6 * height, tip_x, tip_y)

@@ -1,4 +1,5 @@
 // Fits the picture of the yard to a canvas.
+import ../yard/basket { Stand }
 import ../yard/line { post_height }
 import ../yard/plan { Plan }
 import ../yard/space { Eye, Point, Vector }
@@ -8,6 +9,8 @@ import ../yard/space { Eye, Point, Vector }
 const foreground = 0.6
 const headroom = 1.15
 const beside_posts = 0.16
+
+const least_basket_pixels = 46.0
 
 // `zoom` is in pixels to the meter, and `origin` is the pixel at the foot of the front line's
 // middle.
@@ -34,6 +37,21 @@ pub fn Viewport.point_at(self, pixel: Point) -> Point {
 
 // The number of pixels in a meter at this depth.
 pub fn Viewport.meter(self, depth: F64) -> F64 { @zoom * @eye.scale(depth) }
+
+// The basket stands to the left of the front line, which is upwind. Where the washing leaves no
+// room there, it goes in the corner, and keeps below the foot of the post.
+pub fn Viewport.basket_stand(self, plan: Plan) -> Stand {
+  corner = @point_at(Point { x: 3.0, y: @height - 2.0 })
+  width = max(1.0, least_basket_pixels / @zoom)
+  left = max(corner.x, -plan.spans[0].reach - 0.3 - width)
+  height = 0.85 * width
+  if left + width < plan.places[0].left - 0.5 {
+    return Stand { left, bottom: -0.45, width, height }
+  }
+
+  bottom = max(corner.y, -0.15 - height)
+  Stand { left, bottom, width, height: min(height, -0.01 - bottom) }
+}
 
 pub fn Viewport.scaled(self, factor: F64) -> Viewport {
   Viewport {

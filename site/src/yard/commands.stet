@@ -257,5 +257,9 @@ fn hang_out(edit world: Yard, sheet: Int) {
 fn carried(world: Yard) -> Int? {
   grip = try world.grip
   is_loose = not world.sheets[grip.sheet].is_up()
-  if grip.grasp is :tug(_, _) and grip.seconds_left is none and is_loose { grip.sheet } else { none }
+  if grip.grasp is :tug(_, _) and grip.seconds_left is none and is_loose {
+    grip.sheet
+  } else {
+    none
+  }
 }

@@ -5,6 +5,7 @@ import ../child/child { Child, carrying_on, exposed_after, is_cheering, is_surve
 import ../rules/hiding { Refuge }
 import ../rules/pegs { Peg, peg_count }
 import ../rules/water { Tally, Water, follows }
+import ./basket { Stand }
 import ./cloth { tick_seconds }
 import ./hand { Grasp, Grip, wrung_by }
 import ./line { Line }
@@ -29,6 +30,8 @@ pub data Yard {
   grip: Grip? = none,
   sweep: Sweep? = none,
   refusal: Refusal? = none,
+  // The page says where the basket is, once it knows the size of the screen.
+  stand: Stand = Stand {},
   rng: Rng,
 }
 
