@@ -32,7 +32,7 @@ canvas {
   touch-action: none;
 }
 
-.cursor-peg { cursor: pointer; }
+.cursor-peg, .cursor-basket { cursor: pointer; }
 .cursor-cloth { cursor: grab; }
 .cursor-holding { cursor: grabbing; }
 

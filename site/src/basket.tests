@@ -1,6 +1,9 @@
-import test_tabs { BoundingBox, BrowserTab, TestColor, css, wait }
-import ./helpers { basket_box, is_on_screen, open_yard, screens, wring_dry }
+import test_tabs { BoundingBox, BrowserTab, TestColor, css, role, wait }
+import ./helpers {
+  basket_box, color_of, is_on_screen, open_yard, pixel_of, point_to, screens, wring_dry,
+}
 import ./yard/plan { Plan }
+import ./yard/space { Vector }
 
 with test_tabs
 
@@ -36,7 +39,7 @@ test "on any screen the basket is in view, over 40 pixels wide, and clear of the
   }
 }
 
-test "the basket is painted in its place, with a count that can be read" {
+test "the basket is painted in its place, its count can be read, and each tool can be pressed" {
   set_time_limit(3m)
   (width, height, layout) = each(
     (360, 550, plan.narrow),
@@ -57,6 +60,12 @@ test "the basket is painted in its place, with a count that can be read" {
       expect is_wicker(color_in_basket(tab, across, 0.43, layout: layout))
     }
 
+    for tool in ["Fold", "Wring", "Tug"] {
+      tab.click(role(:button, tool))
+      expect tab.attribute(role(:button, tool), "aria-pressed") == "true"
+      expect is_on_screen(tab.bounding_box(role(:button, tool)), width, height)
+    }
+
     tab.click("Sheets")
   }
 }
@@ -74,4 +83,44 @@ test "a folded sheet is counted at once, and shows in the basket a second later"
   tab.click("Fresh wash")
   wait(300ms)
   expect count_of(tab) == "0 of 7" and color_in_basket(tab, 0.5, 0.52).r < 150
+}
+
+test "the pointer folds a dry sheet by the Fold tool or by carrying it, and hangs it out again" {
+  set_time_limit(4m)
+  tab = open_yard()
+  tab.click("Sheets")
+  wring_dry(tab, :gingham)
+  wait(4s)
+  expect List
+    .filled_by(20, step => color_of(tab, 2.45 + 0.1 * F64(step % 2), 1.6 + 0.02 * F64(step)))
+    .any(color => color.g > color.r + 50)
+
+  tab.click(role(:button, "Fold"))
+  for (x, count) in [(0.0, "0 of 7"), (2.5, "1 of 7")] {
+    point_to(tab, x, 1.0)
+    tab.pointer_down()
+    tab.pointer_up()
+    wait(200ms)
+    expect count_of(tab) == count and tab.has_text(role(:status), "left in the white linen.")
+  }
+
+  box = basket_box(tab)
+  (x, y) = (box.x + box.width / 2.0, box.y + 0.8 * box.height)
+  tab.finger_down(css("canvas"), x, y)
+  tab.finger_up()
+  wait(200ms)
+  expect count_of(tab) == "0 of 7"
+
+  tab.click(role(:button, "Tug"))
+  sheet = pixel_of(tab, Vector { x: 2.5, y: 1.0 })
+  tab.finger_down(css("canvas"), sheet.x, sheet.y)
+  wait(200ms)
+  for peg in 1..=4 { tab.press_in("Peg {peg} of the red gingham", "space") }
+  tab.finger_move(css("canvas"), x, y)
+  wait(500ms)
+  is_interrupted = each(false, true)
+  if is_interrupted { tab.cancel_touch() } else { tab.finger_up() }
+  wait(200ms)
+  expect tab.texts(css(".cover"))[2]
+    == if is_interrupted { "Off the line" } else { "In the basket" }
 }

@@ -7,6 +7,7 @@ import ./yard/hand { Tool }
 table advice(tool: Tool) -> Str {
   :tug   => "Drag a sheet to lift it. Click a peg to pull it, or its ring to put it back."
   :wring => "Press and hold a hanging sheet to wring it out."
+  :fold => "Press a sheet with a green check to fold it, or the basket to hang one out."
 }
 
 table wind_name(percent: Int) -> Str {
@@ -22,6 +23,7 @@ pub view Controls(edit shows_sheets: Bool) {
     <div class="segmented" role="group" aria-label="Your hands">
       <ToolButton tool={:tug}><Icon name={icons.hand}/>"Tug"</ToolButton>
       <ToolButton tool={:wring}><Icon name={icons.droplets}/>"Wring"</ToolButton>
+      <ToolButton tool={:fold}><Icon name={icons.layers}/>"Fold"</ToolButton>
     </div>
     <div class="wind">
       <Icon name={icons.wind}/>

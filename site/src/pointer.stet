@@ -1,6 +1,7 @@
 // Turns the pointer's events on the canvas into commands.
 import ./picture/viewport { Viewport }
 import ./play
+import ./yard/commands { Command }
 import ./yard/plan { Plan }
 import ./yard/space { Point }
 
@@ -23,21 +24,26 @@ pub fn move(event: PointerEvent, layout: Plan) {
   if @pressed == event.id { play.send(:drag(point_of(event, layout))) }
 }
 
-pub fn lift(event: PointerEvent) {
-  if @pressed == event.id { let_go() }
+pub fn lift(event: PointerEvent, layout: Plan) {
+  if @pressed == event.id { let_go(:release_at(point_of(event, layout))) }
+}
+
+// You didn't choose where to let go, so nothing goes in the basket.
+pub fn cancel(event: PointerEvent) {
+  if @pressed == event.id { let_go(:release) }
 }
 
 pub fn leave() { @hover = none }
 
-fn let_go() {
-  if @pressed.take() is not none { play.send(:release) }
+fn let_go(how: Command) {
+  if @pressed.take() is not none { play.send(how) }
 }
 
 // A button that's released in another window is never reported.
 task let_go_on_leaving {
   loop {
     await Window.wait_for(["blur"])
-    let_go()
+    let_go(:release)
   }
 }
 

@@ -10,7 +10,7 @@ import ./yard/commands { Target }
 import ./yard/plan { Plan }
 import ./yard/space { Point }
 
-type Cursor = plain | peg | cloth | holding
+type Cursor = plain | peg | basket | cloth | holding
 
 var layout = plan.wide
 
@@ -23,6 +23,7 @@ var hovered: Target? = none
 table cursor_for(is_down: Bool, target: Target?) -> Cursor {
   _     | some(:peg(_, _))   => :peg
   true  | _                  => :holding
+  false | some(:basket) => :basket
   false | some(:cloth(_, _)) => :cloth
   false | none               => :plain
 }
@@ -35,8 +36,8 @@ pub view Stage() {
     on.mount={await animate(element)}
     on.pointerdown={pointer.press(event, @layout)}
     on.pointermove={pointer.move(event, @layout)}
-    on.pointerup={pointer.lift(event)}
-    on.pointercancel={pointer.lift(event)}
+    on.pointerup={pointer.lift(event, @layout)}
+    on.pointercancel={pointer.cancel(event)}
     on.pointerleave={pointer.leave()}
   ></canvas>
   if not play.latest.sheets.is_empty() {

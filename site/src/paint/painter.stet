@@ -54,7 +54,7 @@ pub fn Painter.paint(self, scene: Scene, hovered: Target?) {
   }
 
   // Once she's out in front, she goes over the basket too, so that it can't hide her face.
-  @paint_basket(scene)
+  @paint_basket(scene, hovered == some(:basket))
   if scene.her_line is none { @paint_her(scene) }
   weather.paint_long_grass(@pen, scene.wind, scene.stand)
   weather.paint_thistledown(@pen, scene.wind)
@@ -65,8 +65,8 @@ fn Painter.paint_her(self, scene: Scene) {
   @pen.at(scene.feet, () => girl.paint_girl(@pen, scene.pose))
 }
 
-fn Painter.paint_basket(self, scene: Scene) {
-  wicker.paint_back(@pen, scene.stand)
+fn Painter.paint_basket(self, scene: Scene, is_hovered: Bool) {
+  wicker.paint_back(@pen, scene.stand, is_hovered)
   for index in scene.pile {
     washing.paint_sheet(@pen, @spares[index], scene.sheets[index])
   }

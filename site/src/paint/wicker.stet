@@ -11,8 +11,9 @@ const pale = "#e6bf7d"
 
 const rim = 0.47
 
-pub fn paint_back(pen: Pen, stand: Stand) {
+pub fn paint_back(pen: Pen, stand: Stand, is_hovered: Bool) {
   within(pen, stand, () => {
+    if is_hovered { pen.disc("rgb(255 250 215 / 0.55)", 0.5, 0.45, 0.62) }
     pen.oval("rgb(25 70 60 / 0.3)", 0.54, 0.08, 0.46, 0.08)
     pen.oval(straw, 0.5, rim, 0.49, 0.13)
     pen.oval("#5e3d1d", 0.5, rim - 0.01, 0.45, 0.105)

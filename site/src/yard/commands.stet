@@ -19,13 +19,14 @@ pub type Command =
   | press(Point, Tool)
   | drag(Point)
   | release
+  | release_at(Point)
   | toggle_peg(sheet: Int, Peg)
   | lift(sheet: Int)
   | wring(sheet: Int)
   | fold(sheet: Int)
   | hang_out(sheet: Int)
 
-pub type Target = peg(sheet: Int, Peg) | cloth(sheet: Int, knot: Int)
+pub type Target = peg(sheet: Int, Peg) | basket | cloth(sheet: Int, knot: Int)
 
 pub fn obey(edit world: Yard, command: Command) {
   // Only the passing of time moves water or the child.
@@ -55,12 +56,16 @@ pub fn obey(edit world: Yard, command: Command) {
 
   match command {
     :press(point, tool) => press(edit world, point, tool)
+    :drag(_) if world.is_press_idle => return
+    :release | :release_at(_) if world.is_press_idle => world.is_press_idle = false
     :drag(point) => if world.grip is none {
       sweep_to(edit world, point)
     } else {
       pull_to(edit world, point)
     }
-    :release => release(edit world)
+    :release_at(point) if world.stand.has(point) and carried(world) is some(sheet) =>
+      fold(edit world, sheet)
+    :release | :release_at(_) => release(edit world)
     :toggle_peg(sheet, _) | :lift(sheet) | :wring(sheet) | :fold(sheet)
       if world.sheets[sheet].is_folded() => return
     :toggle_peg(sheet, peg) => world.sheets[sheet].pegs.toggle(peg)
@@ -76,7 +81,7 @@ spec fn is_aimed_at(command: Command, world: Yard, sheet: Int, peg: Peg) -> Bool
     :toggle_peg(its_sheet, its_peg) => its_sheet == sheet and its_peg == peg
     :press(point, _) => target_at(world, point) == some(:peg(sheet, peg))
     :drag(point) => world.grip is none and is_swept(world, point, sheet, peg)
-    :release | :lift(_) | :wring(_) | :fold(_) | :hang_out(_) => false
+    :release | :release_at(_) | :lift(_) | :wring(_) | :fold(_) | :hang_out(_) => false
   }
 }
 
@@ -97,7 +102,7 @@ spec fn sweep_after(command: Command, world: Yard) -> Sweep? {
     }
     :drag(point) if world.grip is none => Sweep { ..try world.sweep, from: point }
     :drag(_) | :toggle_peg(_, _) => world.sweep
-    :release | :lift(_) | :wring(_) | :fold(_) | :hang_out(_) => none
+    :release | :release_at(_) | :lift(_) | :wring(_) | :fold(_) | :hang_out(_) => none
   }
 }
 
@@ -107,7 +112,7 @@ spec fn held_after(command: Command, world: Yard) -> Int? {
     :press(point, _) => if target_at(world, point) is some(:cloth(sheet, _)) { sheet } else { none }
     :drag(_) | :toggle_peg(_, _) => world.grip?.sheet
     :lift(sheet) | :wring(sheet) => sheet
-    :release | :fold(_) | :hang_out(_) => none
+    :release | :release_at(_) | :fold(_) | :hang_out(_) => none
   }
 }
 
@@ -123,7 +128,8 @@ spec fn has_same_water(later: [Sheet], earlier: [Sheet]) -> Bool {
     and every index in 0..later.size { identical(later[index].water, earlier[index].water) }
 }
 
-// Finds what's under the pointer. Pegs come first, since they're small, and then the front sheets.
+// Finds what's under the pointer. Pegs come first, since they're small, then the basket, and then
+// the front sheets.
 pub fn target_at(world: Yard, point: Point) -> Target? {
   claim if result is some(:peg(sheet, peg)) {
     seen_at(world, sheet, peg) is some(seen) and (seen - point).length() < 0.17
@@ -135,6 +141,7 @@ pub fn target_at(world: Yard, point: Point) -> Target? {
     if (eye.project(spot.at) - point).length() < peg_reach { return :peg(spot.sheet, spot.peg) }
   }
 
+  if world.stand.has(point) { return :basket }
   for index in reverse world.back_to_front() {
     misses = world.sheets[index].cloth.knots.map(knot => (eye.project(knot.at) - point).length())
     least = try misses.min()
@@ -147,13 +154,23 @@ pub fn target_at(world: Yard, point: Point) -> Target? {
 fn release(edit world: Yard) {
   world.grip = none
   world.sweep = none
+  world.is_press_idle = false
 }
 
 fn press(edit world: Yard, point: Point, tool: Tool) {
   // Letting go can change which sheet is on top, so this looks first.
   target = target_at(world, point)
-  release(edit world)
+  if target == :basket or (tool == :fold and target is :cloth(_, _)) {
+    // Folding or hanging out lets go, and until then the press has done nothing.
+    world.sweep = none
+    world.is_press_idle = true
+  } else {
+    release(edit world)
+  }
+
   match target else return {
+    :basket => if world.pile().last() is some(top) { hang_out(edit world, top) }
+    :cloth(sheet, _) if tool == :fold => fold(edit world, sheet)
     :peg(sheet, peg) => {
       world.sheets[sheet].pegs.toggle(peg)
       world.sweep = Sweep { from: point, puts_back: world.sheets[sheet].pegs.holds(peg) }

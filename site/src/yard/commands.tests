@@ -73,7 +73,7 @@ test "a sheet on the grass can't be wrung" {
 
 test "one quick sweep pulls every peg that it passes, and going back doesn't undo it" {
   var world = one_sheet()
-  obey(edit world, :press(peg_point(world, 0), each(Tool.tug, Tool.wring)))
+  obey(edit world, :press(peg_point(world, 0), each(Tool.tug, Tool.wring, Tool.fold)))
   obey(edit world, :drag(peg_point(world, 2)))
   obey(edit world, :drag(peg_point(world, 0)))
   obey(edit world, :release)

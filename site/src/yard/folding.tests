@@ -1,4 +1,7 @@
+import ./basket { Stand }
 import ./commands { Command, obey, target_at }
+import ./drying
+import ./hand { Tool }
 import ./helpers {
   daisies, dots, dry_to, dry_yard, gingham, lavender, linen, mint, next_look, pegs_of, run, stripes,
   unpeg,
@@ -135,4 +138,96 @@ test "she remembers being behind a sheet that has been in the basket since" {
   obey(edit world, :hang_out(linen))
   next_look(edit world)
   expect world.refuges[..3].map(refuge => refuge.last_visit) == [2, 1, 0]
+}
+
+fn over_basket(world: Yard) -> Point { world.plan.eye.project(world.stand.at(0.5, 0.5)) }
+
+fn click(edit world: Yard, point: Point, tool: Tool) {
+  for command in [Command.press(point, tool), :drag(point), :release_at(point)] {
+    obey(edit world, command)
+  }
+}
+
+fn drag_to_basket(edit world: Yard, sheet: Int) {
+  obey(edit world, :press(middle_of(world, sheet), :tug))
+  obey(edit world, :drag(over_basket(world)))
+  run(edit world, 1)
+  expect world.grip?.sheet == sheet
+}
+
+test "the Fold tool takes sheets however they are, and any tool hangs out the top one" {
+  var world = dry_yard()
+  unpeg(edit world, daisies, count: 2)
+  unpeg(edit world, gingham)
+  run(edit world, 3)
+  for sheet in [daisies, gingham, dots] { click(edit world, middle_of(world, sheet), :fold) }
+  expect world.pile() == [daisies, gingham, dots]
+  obey(edit world, :hang_out(gingham))
+  expect world.pile() == [daisies, dots]
+
+  tool = Tool.all[each(0..3)]
+  click(edit world, over_basket(world), tool)
+  expect world.pile() == [daisies]
+  click(edit world, over_basket(world), tool)
+  expect world.pile() == [] and world.peg_spots().all(spot => spot.holds)
+  before = copy world
+  click(edit world, over_basket(world), tool)
+  expect is_unchanged(world, before)
+}
+
+test "a refused press, or one on an empty basket, leaves a lifted sheet in your hand" {
+  var world = dry_yard()
+  world.sheets[linen].water = drying.soak(5)
+  obey(edit world, :lift(mint))
+  before = copy world
+  click(edit world, each(middle_of(world, linen), over_basket(world)), :fold)
+  expect is_unchanged(world, before)
+  click(edit world, middle_of(world, stripes), :fold)
+  expect world.grip is none and world.pile() == [stripes]
+  obey(edit world, :lift(mint))
+  click(edit world, over_basket(world), :tug)
+  expect world.grip is none and world.pile() == []
+}
+
+test "a dry sheet that's carried to the basket is folded, but not if it's let go any other way" {
+  var world = dry_yard()
+  unpeg(edit world, linen)
+  run(edit world, 2)
+  drag_to_basket(edit world, linen)
+  aside = over_basket(world) + Point { x: 0.6 }
+  (how, is_folded) = each(
+    (Command.release_at(over_basket(world)), true),
+    (Command.release_at(aside), false),
+    (Command.release, false),
+  )
+  obey(edit world, how)
+  expect world.sheets[linen].is_folded() == is_folded and world.grip is none
+}
+
+test "a wet sheet that's carried to the basket is refused, and drops to the grass" {
+  var world = dry_yard()
+  unpeg(edit world, linen)
+  drag_to_basket(edit world, linen)
+  world.sheets[linen].water = drying.soak(5)
+  obey(edit world, :release_at(over_basket(world)))
+  expect world.refusal == Refusal { sheet: linen, drops: 5, tick: 60 }
+  run(edit world, 3)
+  expect world.pile() == [] and world.sheets[linen].cloth.knots.all(knot => knot.at.y < 0.3)
+}
+
+test "a sheet on one peg that's tugged to the basket stays up on that peg" {
+  var world = dry_yard()
+  unpeg(edit world, linen, count: 3)
+  drag_to_basket(edit world, linen)
+  obey(edit world, :release_at(over_basket(world)))
+  expect pegs_of(world, linen) == 1 and world.pile() == []
+  expect world.grip is none and world.refusal is none
+}
+
+test "a press picks a peg, then the basket, then a sheet" {
+  var world = dry_yard()
+  world.stand = Stand { left: -2.0, bottom: 0.0, width: 4.0, height: 3.0 }
+  expect target_at(world, peg_point(world, linen, 1)) == some(:peg(linen, 1))
+  expect target_at(world, middle_of(world, linen)) == some(:basket)
+  expect target_at(world, middle_of(world, gingham)) is some(:cloth(2, _))
 }

@@ -3,7 +3,7 @@ import math { tau }
 import ./cloth { Cloth, Pin, cloth_between, tick_seconds }
 import ./space { Vector, ramp }
 
-pub type Tool = tug | wring
+pub type Tool = tug | wring | fold
 
 pub type Grasp = tug(Pin, goal: Vector) | wring(tightness: F64)
 

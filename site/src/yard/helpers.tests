@@ -1,3 +1,4 @@
+import ../picture/viewport { Viewport }
 import ./plan { Plan }
 import ./yard { Yard }
 
@@ -37,6 +38,7 @@ pub fn dry_to(edit world: Yard, sheet: Int, drops: Int) {
 
 pub fn dry_yard(layout: Plan = plan.wide) -> Yard {
   var world = Yard(layout, 1)
+  world.stand = Viewport(layout, 1280.0, 600.0).basket_stand(layout)
   for sheet in 0..7 { dry_to(edit world, sheet, 0) }
   world
 }

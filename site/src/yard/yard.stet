@@ -29,6 +29,8 @@ pub data Yard {
   rain: Rain = Rain {},
   grip: Grip? = none,
   sweep: Sweep? = none,
+  // A press that was refused, or that found the basket empty, leaves your hand alone until it ends.
+  is_press_idle: Bool = false,
   refusal: Refusal? = none,
   // The page says where the basket is, once it knows the size of the screen.
   stand: Stand = Stand {},

@@ -9,9 +9,9 @@ import ./helpers { dry_to, one_sheet, run }
 fn any_command(edit rng: Rng, sheets: Int) -> Command {
   point = Point { x: 9.0 * rng.float() - 4.5, y: 4.5 * rng.float() - 0.5 }
   match rng.below(12) {
-    0 | 1 => :press(point, Tool.all[rng.below(2)])
+    0 | 1 => :press(point, Tool.all[rng.below(3)])
     2 | 3 => :drag(point * 2.0)
-    4 => :release
+    4 => if rng.chance(0.5) { :release } else { :release_at(point) }
     5 => :lift(rng.below(sheets))
     6 => :wring(rng.below(sheets))
     7 => :fold(rng.below(sheets))
@@ -28,6 +28,7 @@ test "the rules hold through half a minute of rough play" {
   var rng = random.new(seed)
   var world = Yard(if seed % 2 == 0 { plan.wide } else { plan.narrow }, seed)
   (print, fitted) = (Texture(:linen), Viewport(world.plan, 300.0, 300.0))
+  world.stand = Stand { left: -4.5, bottom: -0.5, width: 3.0, height: 1.0 }
   for sheet in seed..7 by 2 { dry_to(edit world, sheet, 0) }
   for _ in 0..120 {
     world.wind.strength = rng.float()
