@@ -147,6 +147,7 @@ canvas {
   .ledger dt { font-size: 0.8rem; }
   .ledger dd { font-size: 1.1rem; }
   .shares { margin: 0.4rem 0 0.5rem; }
+  .ending { width: 32em; }
   .ending h2 { display: block; margin-bottom: 0.3rem; font-size: 1.25rem; }
 }
 
@@ -213,6 +214,16 @@ canvas {
 .fabric-mint { --dye: #a5d8bf; }
 .fabric-dots { --dye: #f9c3cb; }
 .fabric-lavender { --dye: #c7baec; }
+
+/* The three tools leave less room for the rest of the bar. */
+@media (width < 84rem) {
+  .controls { column-gap: 1rem; }
+  .wind input { width: 5.5rem; }
+}
+
+@media (46rem <= width < 54rem) {
+  .segmented svg { display: none; }
+}
 
 @media (width < 79rem) {
   .words { flex-basis: 100%; order: -1; }

@@ -18,10 +18,16 @@ view Page() {
       <header class="masthead">
         <hgroup>
           <h1>"Behind the Washing"</h1>
-          <p>"Get the sheets dry. To find who's hiding, take away her cover."</p>
+          <p>
+            if play.latest.is_dry() {
+              "All dry. Fold them into the basket."
+            } else {
+              "Dry and fold the sheets. To find who's hiding, take her cover."
+            }
+          </p>
         </hgroup>
-        if play.latest.is_dry() {
-          <Ending counts={play.latest}/>
+        if play.latest.day_seconds is some(seconds) {
+          <Ending counts={play.latest} seconds={seconds}/>
         } else {
           <Ledger counts={play.latest}/>
         }

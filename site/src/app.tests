@@ -86,7 +86,7 @@ test "the goal can be read on any screen, with Sheets shut" {
   tab = open_yard()
   for (width, height) in screens() {
     tab.resize(width, height)
-    expect tab.is_visible("Get the sheets dry. To find who's hiding, take away her cover.")
+    expect tab.is_visible("Dry and fold the sheets. To find who's hiding, take her cover.")
     goal = tab.bounding_box(css("hgroup p"))
     expect is_on_screen(goal, width, height) and goal.width > 300.0
     expect not tab.bounding_boxes(css("h1, .ledger")).any(box => box.overlaps(goal))
@@ -96,7 +96,7 @@ test "the goal can be read on any screen, with Sheets shut" {
 test "the words take no room from the yard" {
   tab = open_yard()
   for (width, height, shut, open) in [
-    (360, 550, 420, 266), (740, 360, 295, 295), (1024, 600, 480, 325),
+    (360, 550, 420, 266), (740, 360, 295, 295), (800, 550, 434, 434), (1024, 600, 480, 325),
   ] {
     tab.resize(width, height)
     for least in [shut, open] {

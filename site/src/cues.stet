@@ -10,10 +10,8 @@ pub fn between(before: Report, now: Report) -> List<Cue> {
   if pegs_in(now) != pegs_in(before) { heard.push(:peg) }
   if folded(now).any(fabric => not folded(before).has(fabric)) { heard.push(:fold) }
   if now.runs > before.runs { heard.push(:giggle) }
-  if now.times_found > before.times_found or (now.is_dry() and not before.is_dry()) {
-    heard.push(:fanfare)
-  }
-
+  has_ended = now.day_seconds is not none and before.day_seconds is none
+  if now.times_found > before.times_found or has_ended { heard.push(:fanfare) }
   heard
 }
 
@@ -26,7 +24,9 @@ fn folded(news: Report) -> List<Fabric> {
 test "each thing is heard once, when it happens" {
   damp = Report { in_cloth: 1, total: 1 }
   dry = Report { fallen: 1, total: 1 }
-  expect between(damp, dry) == [:drip, :fanfare]
+  ended = Report { ..dry, day_seconds: 95 }
+  expect between(damp, dry) == [:drip]
+  expect between(dry, ended) == [:fanfare] and between(ended, ended) == []
   expect between(dry, dry) == [] and between(dry, damp) == []
   expect between(damp, Report { ..damp, runs: 1 }) == [:giggle]
 }

@@ -1,11 +1,18 @@
-import test_tabs { becomes_true, css, role, wait }
+import test_tabs { BrowserTab, becomes_true, css, role, wait }
 import ./helpers { counts, is_on_screen, is_washing_clear, open_yard, point_to, screens }
 import ./yard/plan { Fabric }
 
 with test_tabs
 
-test "a whole wash can be wrung and blown dry, and then another hung out" {
-  set_time_limit(6m)
+fn seconds_shown(tab: BrowserTab) -> Int {
+  time = tab.texts(css(".ending p"))[0].cut_text("It took ").1 else panic("no time")
+  parts = time.replace(".", "").split(':').list().filter_map(part => part.to_int())
+  60 * parts[0] + parts[1]
+}
+
+test "a whole wash can be wrung and blown dry, folded, and then another hung out" {
+  set_time_limit(8m)
+  started = Clock.monotonic()
   tab = open_yard(wind: 100)
   tab.click("Sheets")
   for turn in 0..14 {
@@ -13,8 +20,29 @@ test "a whole wash can be wrung and blown dry, and then another hung out" {
     wait(3s)
   }
 
-  expect becomes_true(60s, () => tab.is_visible("The washing is dry"))
+  expect becomes_true(60s, () => tab.is_visible("All dry. Fold them into the basket."))
   expect tab.texts(css(".drops")) == List.filled(7, "Dry")
+  for fabric in Fabric.all {
+    wait(200ms)
+    expect not tab.is_visible("The washing is in")
+    tab.click("Fold the {fabric.title}")
+  }
+
+  played = Clock.monotonic() - started
+  wait(300ms)
+  expect tab.is_visible("The washing is in") and tab.is_visible("7 of 7")
+  expect tab.has_text(css(".ending p"), "You found her")
+  took = seconds_shown(tab)
+  expect took <= played.ms() / 1000 <= took + 1
+  wait(2s)
+  expect seconds_shown(tab) == took
+
+  tab.click("Hang out the white linen")
+  wait(1s)
+  expect not tab.is_visible("The washing is in") and counts(tab)[0] == 0
+  tab.click("Fold the white linen")
+  wait(300ms)
+  expect took + 3 <= seconds_shown(tab) <= took + 4
   summary = tab.texts(css(".ending p"))[0].replace(",", "")
   figures = summary.words().list().filter_map(word => word.to_int())
   expect figures[0] == 10_000 and figures[1] + figures[2] == 10_000 and figures[1] > figures[2]
@@ -33,7 +61,7 @@ test "a whole wash can be wrung and blown dry, and then another hung out" {
 
   tab.click("Hang out another")
   wait(300ms)
-  expect not tab.is_visible("The washing is dry")
+  expect not tab.is_visible("The washing is in") and tab.is_visible("0 of 7")
   expect counts(tab)[0] > 9900 and counts(tab).sum() == 10_000
 }
 

@@ -5,7 +5,8 @@ import ./yard/plan { Fabric }
 import ./yard/sheet { Sheet }
 import ./yard/yard { Yard }
 
-const refusal_ticks = 3 * 60
+const ticks_a_second = 60
+const refusal_ticks = 3 * ticks_a_second
 
 pub data Report {
   in_cloth: Int = 0,
@@ -15,6 +16,8 @@ pub data Report {
   gust: F64 = 0.0,
   runs: Int = 0,
   times_found: Int = 0,
+  // The whole seconds that the day took, once it's over.
+  day_seconds: Int? = none,
   story: Text = "",
   guess: Text = "",
   sheets: List<SheetReport> = [],
@@ -55,8 +58,17 @@ pub fn report_on(world: Yard) -> Report {
     gust: world.wind.gust(0.0),
     runs: world.child.runs,
     times_found: world.child.times_found,
+    day_seconds: day_seconds(world),
     story,
   }
+}
+
+// With all the washing in, she's found at her next look. The ending waits for that, so that a
+// screen reader doesn't announce one find too few.
+fn day_seconds(world: Yard) -> Int? {
+  if world.child.doing != :found or not world.sheets.all(sheet => sheet.is_folded()) { return none }
+  last_fold = try world.sheets.map(sheet => sheet.folded?.tick else 0).max()
+  last_fold / ticks_a_second
 }
 
 // A refusal takes the place of her story for a while.

@@ -1,9 +1,9 @@
 import ./child/child { Child }
 import ./rules/hiding { Refuge }
 import ./yard/commands { obey }
-import ./yard/helpers { daisies, dry_to, one_sheet, run }
+import ./yard/helpers { daisies, dry_to, dry_yard, linen, next_look, one_sheet, run }
 
-// The day ends with the last drop, and not before the first frame.
+// The washing is dry with the last drop, and not before the first frame.
 expect Report { fallen: 10_000, total: 10_000 }.is_dry() and not Report {}.is_dry()
 expect not Report { in_cloth: 1, fallen: 9999, total: 10_000 }.is_dry()
 
@@ -47,4 +47,30 @@ test "for three seconds the caption gives the count at the refusal, though the s
   }
 
   expect report_on(world).story == "Somebody's behind the white linen."
+}
+
+test "the day ends with the seventh fold, whose time and find it keeps, until a sheet is hung out" {
+  var world = dry_yard()
+  world.ticks = 80 * 60
+  for sheet in 0..7 {
+    if sheet != linen { obey(edit world, :fold(sheet)) }
+  }
+
+  while world.ticks < 95 * 60 + 30 { world.tick() }
+  expect report_on(world).is_dry() and report_on(world).day_seconds is none
+  obey(edit world, :fold(linen))
+  expect report_on(world).times_found == 0 and report_on(world).day_seconds is none
+  next_look(edit world)
+  for _ in 0..2 {
+    expect report_on(world).times_found == 1 and report_on(world).day_seconds == 95
+    run(edit world, 10)
+  }
+
+  obey(edit world, :hang_out(daisies))
+  expect report_on(world).day_seconds is none
+  extra = each(30, 59)
+  while world.ticks < 130 * 60 + extra { world.tick() }
+  obey(edit world, :fold(daisies))
+  next_look(edit world)
+  expect report_on(world).day_seconds == 130
 }
