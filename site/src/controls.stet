@@ -7,7 +7,7 @@ import ./yard/hand { Tool }
 table advice(tool: Tool) -> Str {
   :tug   => "Drag a sheet to lift it. Click a peg to pull it, or its ring to put it back."
   :wring => "Press and hold a hanging sheet to wring it out."
-  :fold => "Press a sheet with a green check to fold it, or the basket to hang one out."
+  :fold  => "Press a sheet with a green check to fold it, or the basket to hang one out."
 }
 
 table wind_name(percent: Int) -> Str {

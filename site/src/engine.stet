@@ -17,9 +17,10 @@ import ./yard/rain { Rain }
 import ./yard/sheet { Sheet }
 import ./yard/space { Point, Vector }
 import ./yard/wind { Wind }
-import ./yard/yard { PegSpot, Yard }
+import ./yard/yard { PegSpot, Yard, is_tidy }
 
 pub unique type Engine { yard: Yard, textures: List<Texture> }
+  claim is_tidy(@yard)
 
 // All that's needed to paint one frame.
 pub data Scene {
@@ -70,6 +71,11 @@ export fn advance(
   claim result.fallen == engine.yard.sheets.sum(sheet => sheet.water.fallen)
   claim result.evaporated == engine.yard.sheets.sum(sheet => sheet.water.evaporated)
 
+  // A card that says "In the basket" has no drop and no peg.
+  claim every card in result.sheets {
+    if card.is_folded { card.drops == 0 and not card.is_up }
+  }
+
   // However hard the wind blows, no peg moves unless you did something.
   claim if orders.is_empty() {
     every index, sheet in engine.yard.sheets { identical(sheet.pegs, before[index].pegs) }
@@ -77,6 +83,8 @@ export fn advance(
 
   // Nor does a frame move a peg, or the child, except by a command or a tick.
   claim never uses Pegs.toggle except [commands.obey]
+  claim never uses Sheet.fold except [commands.obey]
+  claim never uses Sheet.hang_out except [commands.obey]
   claim never uses Child.new
   claim never uses Child.tick except [Yard.tick]
   claim never uses Child.think except [Yard.tick]

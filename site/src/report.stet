@@ -46,6 +46,16 @@ pub fn report_on(world: Yard) -> Report {
   claim result.sheets.size == world.sheets.size
   claim every index, card in result.sheets { describes(card, world.sheets[index]) }
 
+  // The day is over just when all are in and she's been found, and is timed to the last fold.
+  spec is_all_in = world.sheets.size > 0 and every sheet in world.sheets { sheet.is_folded() }
+  claim (result.day_seconds is not none) == (is_all_in and world.child.doing == :found)
+  claim if result.day_seconds is some(seconds) {
+    (any sheet in world.sheets { sheet.folded is some(folded) and folded.tick / 60 == seconds })
+      and every sheet in world.sheets {
+        sheet.folded is some(folded) and folded.tick / 60 <= seconds
+      }
+  }
+
   tally = world.tally()
   (story, guess) = caption_for(world)
   Report {

@@ -23,7 +23,7 @@ var hovered: Target? = none
 table cursor_for(is_down: Bool, target: Target?) -> Cursor {
   _     | some(:peg(_, _))   => :peg
   true  | _                  => :holding
-  false | some(:basket) => :basket
+  false | some(:basket)      => :basket
   false | some(:cloth(_, _)) => :cloth
   false | none               => :plain
 }

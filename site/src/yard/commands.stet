@@ -4,7 +4,7 @@ import ./cloth { Pin }
 import ./hand { Grasp, Grip, Tool, wrung_by }
 import ./sheet { Folded, Sheet, peg_pin }
 import ./space { Point, Vector }
-import ./yard { Refusal, Sweep, Yard }
+import ./yard { Refusal, Sweep, Yard, is_tidy }
 
 // How near the pointer has to be, in meters of the picture.
 const peg_reach = 0.17
@@ -33,12 +33,43 @@ pub fn obey(edit world: Yard, command: Command) {
   claim has_same_water(world.sheets, old world.sheets) and identical(world.child, old world.child)
   claim identical(world.plan, old world.plan) and world.ticks == old world.ticks
 
-  // A peg goes in or out just when the command is aimed at it.
+  // A sheet goes into the basket or comes out just when it's asked to, and the rest keep their
+  // order.
+  spec going_in = taken_in(command, old world)
+  spec coming_out = brought_out(command, old world)
+  claim every index, sheet in world.sheets {
+    if going_in == index {
+      sheet.folded?.tick == world.ticks and is_on_top(world.sheets, index)
+    } else if coming_out == index {
+      not sheet.is_folded()
+    } else {
+      sheet.folded == (old world).sheets[index].folded
+    }
+  }
+
+  claim if is_tidy(old world) { is_tidy(world) }
+
+  // That sheet loses all its pegs or gets all four. Any other peg goes in or out just when the
+  // command is aimed at it.
   claim every index, sheet in world.sheets {
     every peg in 0..peg_count {
       has_moved = sheet.pegs.holds(peg) != (old world).sheets[index].pegs.holds(peg)
-      has_moved == is_aimed_at(command, old world, index, peg)
+      if going_in == index or coming_out == index {
+        sheet.pegs.holds(peg) == (coming_out == index)
+      } else {
+        has_moved == is_aimed_at(command, old world, index, peg)
+      }
     }
+  }
+
+  // A wet sheet is refused with its count as it is now, and that changes no sheet.
+  claim if offered(command, old world) is some(wet) and going_in is none {
+    drops = world.sheets[wet].water.patches.sum()
+    identical(world.sheets, old world.sheets)
+      and world.refusal is some(refusal)
+      and (refusal.sheet, refusal.drops, refusal.tick) == (wet, drops, world.ticks)
+  } else {
+    world.refusal == old world.refusal
   }
 
   claim identical(world.sweep, sweep_after(command, old world))
@@ -76,14 +107,50 @@ pub fn obey(edit world: Yard, command: Command) {
   }
 }
 
+// The sheet that a command asks to fold, whether or not it's dry.
+spec fn offered(command: Command, world: Yard) -> Int? {
+  match command {
+    :fold(sheet) if not is_in_basket(world, sheet) => sheet
+    :press(point, :fold) if target_at(world, point) is some(:cloth(sheet, _)) => sheet
+    :release_at(point) if world.stand.has(point) and not world.is_press_idle => carried(world)
+    else => none
+  }
+}
+
+spec fn taken_in(command: Command, world: Yard) -> Int? {
+  sheet = try offered(command, world)
+  if (try world.sheets.get(sheet)).water.patches.sum() == 0 { sheet } else { none }
+}
+
+spec fn brought_out(command: Command, world: Yard) -> Int? {
+  match command {
+    :hang_out(sheet) if is_in_basket(world, sheet) => sheet
+    :press(point, _) if target_at(world, point) == some(:basket) => world.pile().last()
+    else => none
+  }
+}
+
+spec fn is_in_basket(world: Yard, sheet: Int) -> Bool {
+  world.sheets.get(sheet)?.folded is not none
+}
+
+spec fn is_on_top(sheets: [Sheet], top: Int) -> Bool {
+  sheets.get(top)?.folded is some(highest) and every index, other in sheets {
+    if index != top and other.folded is some(lower) { lower.layer < highest.layer }
+  }
+}
+
 spec fn is_aimed_at(command: Command, world: Yard, sheet: Int, peg: Peg) -> Bool {
   match command {
-    :toggle_peg(its_sheet, its_peg) => its_sheet == sheet and its_peg == peg
+    :toggle_peg(its_sheet, its_peg) =>
+      its_sheet == sheet and its_peg == peg and not is_in_basket(world, sheet)
     :press(point, _) => target_at(world, point) == some(:peg(sheet, peg))
-    :drag(point) => world.grip is none and is_swept(world, point, sheet, peg)
+    :drag(point) => is_sweeping(world) and is_swept(world, point, sheet, peg)
     :release | :release_at(_) | :lift(_) | :wring(_) | :fold(_) | :hang_out(_) => false
   }
 }
+
+spec fn is_sweeping(world: Yard) -> Bool { world.grip is none and not world.is_press_idle }
 
 // Whether a sweep passes a peg on its way to `point`, and finds it not yet as the first one is.
 spec fn is_swept(world: Yard, point: Point, sheet: Int, peg: Peg) -> Bool {
@@ -100,19 +167,33 @@ spec fn sweep_after(command: Command, world: Yard) -> Sweep? {
       some(:peg(sheet, peg)) = target_at(world, point) else return none
       Sweep { from: point, puts_back: not world.sheets[sheet].pegs.holds(peg) }
     }
-    :drag(point) if world.grip is none => Sweep { ..try world.sweep, from: point }
-    :drag(_) | :toggle_peg(_, _) => world.sweep
-    :release | :release_at(_) | :lift(_) | :wring(_) | :fold(_) | :hang_out(_) => none
+    :drag(point) if is_sweeping(world) => Sweep { ..try world.sweep, from: point }
+    else => if lets_go(command, world) { none } else { world.sweep }
   }
 }
 
 // The sheet that a command leaves in your hand.
 spec fn held_after(command: Command, world: Yard) -> Int? {
+  if not lets_go(command, world) { return world.grip?.sheet }
   match command {
-    :press(point, _) => if target_at(world, point) is some(:cloth(sheet, _)) { sheet } else { none }
-    :drag(_) | :toggle_peg(_, _) => world.grip?.sheet
+    :press(point, :tug | :wring) if target_at(world, point) is some(:cloth(sheet, _)) => sheet
     :lift(sheet) | :wring(sheet) => sheet
-    :release | :release_at(_) | :fold(_) | :hang_out(_) => none
+    else => none
+  }
+}
+
+// Whether a command ends what your hand was doing. A refusal does so only for a carried sheet.
+spec fn lets_go(command: Command, world: Yard) -> Bool {
+  if offered(command, world) is some(sheet) {
+    return taken_in(command, world) == sheet or carried(world) == sheet
+  }
+
+  match command {
+    :press(point, _) => target_at(world, point) != some(:basket) or not world.pile().is_empty()
+    :release | :release_at(_) => not world.is_press_idle
+    :lift(sheet) | :wring(sheet) => not is_in_basket(world, sheet)
+    :hang_out(sheet) => is_in_basket(world, sheet)
+    :drag(_) | :toggle_peg(_, _) | :fold(_) => false
   }
 }
 
@@ -134,6 +215,11 @@ pub fn target_at(world: Yard, point: Point) -> Target? {
   claim if result is some(:peg(sheet, peg)) {
     seen_at(world, sheet, peg) is some(seen) and (seen - point).length() < 0.17
   }
+
+  claim if result is some(:cloth(sheet, _)) { not is_in_basket(world, sheet) }
+
+  // The basket comes before any sheet, and takes no press that's outside it.
+  claim if result is not some(:peg(_, _)) { (result == some(:basket)) == world.stand.has(point) }
 
   eye = world.plan.eye
   for spot in world.peg_spots() {
@@ -272,6 +358,10 @@ fn hang_out(edit world: Yard, sheet: Int) {
 
 // The loose sheet that you hold with the pointer, if there is one.
 fn carried(world: Yard) -> Int? {
+  claim if result is some(sheet) {
+    world.grip?.sheet == sheet and not world.sheets[sheet].is_up()
+  }
+
   grip = try world.grip
   is_loose = not world.sheets[grip.sheet].is_up()
   if grip.grasp is :tug(_, _) and grip.seconds_left is none and is_loose {

@@ -149,6 +149,7 @@ spec fn is_pinned(fabric: Cloth, pin: Pin) -> Bool {
 // Dries the sheet for a tick, and returns the drops that fell.
 pub fn Sheet.dry(edit self, wind: Wind, grasp: Grasp?, edit rng: Rng) -> List<Drip> {
   claim follows(@water, old @water) and identical(@pegs, old @pegs)
+  claim @folded == old @folded
   claim identical(@place, old @place) and @cloth.knots.size == old @cloth.knots.size
   claim every index, knot in @cloth.knots { identical(knot.at, (old @cloth).knots[index].at) }
   claim result.size == @water.fallen - old @water.fallen

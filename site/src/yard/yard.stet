@@ -46,7 +46,19 @@ pub data Refusal { sheet: Int, drops: Int, tick: Int }
 // A place on a line where a peg goes, whether or not it's there now.
 pub data PegSpot { sheet: Int, peg: Peg, at: Vector, holds: Bool }
 
+// Whether each sheet in the basket has no drop and no peg, and is out of your hand.
+pub spec fn is_tidy(world: Yard) -> Bool {
+  every index, sheet in world.sheets {
+    if sheet.is_folded() {
+      sheet.water.patches.sum() == 0
+        and world.grip?.sheet != index
+        and every peg in 0..peg_count { not sheet.pegs.holds(peg) }
+    }
+  }
+}
+
 pub fn Yard.new(plan: Plan, seed: Int) -> Yard {
+  claim result.ticks == 0 and every sheet in result.sheets { not sheet.is_folded() }
   claim identical(result.plan, plan)
   claim is_survey(result.refuges, result.child, result.child.doing, plan, result.sheets, none)
 
@@ -81,6 +93,15 @@ fn bend(edit lines: [Line], sheets: [Sheet]) {
 pub fn Yard.tick(edit self) {
   // No drop is made or lost, and neither wind, weight nor tugging ever takes out a peg.
   claim only_dried(@sheets, old @sheets)
+
+  claim if is_tidy(old self) { is_tidy(self) }
+
+  // She never sets off for a folded sheet, and no look leaves her behind one or on her way to one.
+  claim if is_tidy(old self)
+      and @ticks % 10 == 0
+      and @child.doing is :running(goal) | :hiding(goal) {
+    not @sheets[goal].is_folded()
+  }
 
   // Your hand may let go, but never changes sheets or starts to wring by itself.
   claim if @grip is not none {
@@ -164,11 +185,14 @@ spec fn only_dried(later: [Sheet], earlier: [Sheet]) -> Bool {
   later.size == earlier.size and every index in 0..later.size {
     follows(later[index].water, earlier[index].water)
       and identical(later[index].pegs, earlier[index].pegs)
+      and later[index].folded == earlier[index].folded
+      and if earlier[index].is_folded() { identical(later[index].water, earlier[index].water) }
   }
 }
 
+// A folded sheet has no peg to hang by (see `is_tidy`).
 spec fn is_hung(sheet: Sheet, lines: [Line]) -> Bool {
-  lines.get(sheet.place.line) is some(line) and hangs_on(sheet, line)
+  sheet.is_folded() or (lines.get(sheet.place.line) is some(line) and hangs_on(sheet, line))
 }
 
 fn Yard.tick_sheet(edit self, index: Int) {
@@ -229,6 +253,13 @@ fn Yard.tug_line(edit self) {
 
 // The numbers of the sheets in the basket, from the bottom up.
 pub fn Yard.pile(self) -> List<Int> {
+  claim every index, sheet in @sheets { result.has(index) == sheet.is_folded() }
+  claim every upper in 0..result.size {
+    every lower in 0..upper {
+      (@sheets[result[lower]].folded?.layer else 0) <= (@sheets[result[upper]].folded?.layer else 0)
+    }
+  }
+
   List
     .filled_by(@sheets.size, index => index)
     .filter(index => @sheets[index].is_folded())
