@@ -19,10 +19,10 @@ one has been tried only in Chromium.
 - **Find her** by leaving her no cover. The day ends when all seven sheets are in the basket.
 
 **Sheets** shows each sheet's water and how much of her it would hide, and has buttons for playing
-by keyboard. A sheet in reach that isn't hers, and would hide under half, says "Too little cover". A
-button holds its sheet until three seconds after its last press. Sound is off until you turn it on.
-Nothing is saved. On a tall screen the wash goes on three lines, and that's chosen again for each
-fresh wash.
+by keyboard. A folded sheet's card offers only "Hang out". A sheet in reach that isn't hers, and
+would hide under half, says "Too little cover". Lift and Wring hold their sheet until three seconds
+after their last press. Sound is off until you turn it on. Nothing is saved. On a tall screen the
+wash goes on three lines, and that's chosen again for each fresh wash.
 
 ## The rules
 
@@ -79,10 +79,11 @@ back before she runs, so her reach is still counted from where she was found.
 - Proved: a sheet counts as up just when a peg holds it, and its card is handed the same. Each tick
   ends with every cloth pinned to its own line at every peg that holds. No tick moves a peg, so wind
   and weight can't.
-- Proved: a command moves a peg just when it's that peg's checkbox, a press that picks that peg, or
-  a drag that began on a peg, passes within 17 cm of this one, and finds it unlike the first. A press
-  can only pick a peg within 17 cm, measured at the front line. While a sheet is in your hand only a
-  checkbox moves a peg, so tugging, lifting and wringing can't.
+- Proved: apart from folding or hanging out its sheet, a command moves a peg just when it's that
+  peg's checkbox, a press that picks that peg, or a drag that began on a peg, passes within 17 cm of
+  this one, and finds it unlike the first. A press can only pick a peg within 17 cm, measured at the
+  front line. Of the commands that leave a sheet in your hand only a checkbox moves a peg, so
+  tugging, lifting and wringing can't.
 - Only tested: that a press on a peg does pick it, that a press never takes a sheet that's hidden
   behind another, turning a pixel into a place in the yard, that the pegs are evenly spaced on the
   line that's drawn, that the rest of the cloth hangs from them, and that it falls when the last one
@@ -100,14 +101,34 @@ if you were carrying it, which means holding it loose with the pointer. Nothing 
 sheet that a button holds stays held, as it does if you press an empty basket. A carry that's
 interrupted, as by leaving the window, folds nothing.
 
+- Proved: after every frame, a sheet in the basket has no drop and no peg, and isn't in your hand.
+  She never sets off for one, and no look leaves her behind one or running to one.
+- Proved: a sheet goes in just when it's dry and you ask by its button, by a press of the Fold tool
+  that picks it, or by letting go of it over the basket. It comes out just when you ask by its
+  button, or press the basket while it's on top. The other sheets keep their order and their pegs.
+  Both let go of what you held, and no command changes the water or her memory.
+- Proved: a refusal changes no sheet, records the count as it was, and lets go of that sheet alone,
+  and only if you were carrying it. A press in the basket's box picks it, unless it picks a peg.
+- Only tested: which holds count as carrying, the caption and its three seconds, the green check,
+  the rings going, the keyboard's focus, that a sheet hung out is spread in its own place, and that
+  a folded one flies to the basket within a second and shows there in its order.
+
 **The day ends when all seven are in the basket.** The ending waits until she's found, which is by
 her next look, so that it counts that find. It gives the time played until the last fold, rounded
 down to a second. That's the yard's own time, which stops while the tab is hidden. Hanging a sheet
 out takes the ending away until all are in again, and a fresh wash starts the time afresh.
 
+- Proved: the page is handed an ending just when all are in and she's found, with the whole seconds
+  of ticks until the last fold.
+- Only tested: the words, the goal, and that the ending comes by her next look.
+
 **The basket is always in view,** at least 40 pixels wide, and clear of the words, the pegs and the
 sheets at rest on their lines. It stands beside the front line's left post, or in front of that
 where the screen has no room. It's never cover, and never hides her face.
+
+- Only tested: its place and size, on the same screens as the words below, and that it's clear of her
+  face while she's behind a line. In front of them she's painted over it. The wicker, and the
+  fabrics in the pile, were checked by eye.
 
 **She shows only as a bulge in the cloth,** while she hides. A print fades where she stretches it,
 so that her head and hands read in every fabric. Behind a sheet on one peg, or on two neighboring
@@ -118,7 +139,7 @@ seven.
   the middle of one shows in no other, and that her head and hands are shaded in each fabric much as
   in the linen. Also that she goes through her shapes, and that on the two-line layout a sheet on
   either line is painted over her. In still air, no arm shows beside a sheet on one peg while its
-  card says that it hides all of her.
+  card says that it hides all of her, or on two neighboring pegs while it says 96% or more.
 
 **The words keep off the washing.** From 360 by 550 upright and 740 by 360 sideways, the title, the
 ledger and the ending cover no peg and no sheet at rest, with Sheets open or shut. They shrink to
@@ -129,10 +150,10 @@ on a small one it gives way while Sheets is open.
 - Only tested: all of that, on over a hundred sizes of screen, with either layout on each. That the
   goal stands out from the trees was checked by eye.
 
-The count of drops is proved as far as what engine.stet hands to the page. The other rules are
-proved of each tick and command. The compiler checks that a frame calls nothing else that pulls a
-peg or moves her, but it's only tested that a frame carries out just the commands and ticks that
-it's given.
+The count of drops, and that a folded sheet has no drop or peg, are proved as far as what
+engine.stet hands to the page. The other rules are proved of each tick and command. The compiler
+checks that a frame calls nothing else that pulls a peg, folds or hangs out a sheet, or moves her,
+but it's only tested that a frame carries out just the commands and ticks that it's given.
 
 The proofs are about calls that return, and don't rule out a panic: indexes, overflow and `require`
 lines are checked at run time, and a test of rough, random play looks for failures. Fluttering,
@@ -146,7 +167,10 @@ checked by eye. Tests run the sounds, but nobody has listened to them.
 - The gaps are those of the fully pegged wash. So she goes round a sheet that's down, and through
   one that dangles in a gap.
 - Cover is measured on her standing figure, without pigtails or outstretched arms. So a hand can
-  show beside a sheet on two neighboring pegs while its card says 100%.
+  show beside a sheet that's blown or pulled aside while its card says 100%.
+- A loose sheet can land behind the basket, mostly on a phone, where that's in front of the line.
+- A carried sheet stays at its own line's depth and between its posts, so it may stop short of the
+  basket. It's the pointer that has to be over the basket, which lights up for a mouse.
 - The keyboard has no sideways tug. Only the pointer can pull a sheet aside or carry one off.
 - Cloth doesn't collide. It passes through itself, other sheets and the posts, and where two sheets
   overlap, one is painted wholly over the other.
@@ -161,7 +185,7 @@ checked by eye. Tests run the sounds, but nobody has listened to them.
 | In site/src | What's there |
 |-|-|
 | rules/ | The three rules, in whole numbers |
-| yard/ | Cloth, lines, wind, drying and your hand |
+| yard/ | Cloth, lines, wind, drying, the basket and your hand |
 | child/ | Her cover, paths, poses and bulge, and how she shows herself |
 | picture/ | Turning cloth into pixels |
 | paint/ | Painting the canvas |

@@ -279,3 +279,24 @@ test "the basket is clear of the nearest sheet when that has settled on any one 
     expect not world.sheets[0].cloth.knots.any(knot => stand.has(layout.eye.project(knot.at)))
   }
 }
+
+test "wherever she runs behind the lines, even ducking, her face is clear of the basket" {
+  layout = each(plan.wide, plan.narrow)
+  stands = [(360.0, 266.0), (360.0, 421.0), (540.0, 296.0), (1280.0, 592.0)].map(
+    ((width, height)) => Viewport(layout, width, height).basket_stand(layout)
+  )
+  var sheets = Yard(layout, 1).sheets
+
+  // Behind the first peg of the first sheet, she's as near to the basket as she gets.
+  for peg in 1..4 { sheets[0].pegs.toggle(peg) }
+  for trip in 0..7 * 7 {
+    var runner = Child(layout, sheets, trip / 7)
+    runner.think(only_cover(trip % 7))
+    while runner.doing is :running(_) {
+      runner.tick(layout, sheets)
+      for chin in [Vector { x: -0.15, y: 0.27 }, Vector { x: -0.15, y: 0.9 }] {
+        expect not stands.any(stand => stand.has(layout.eye.project(runner.feet + chin)))
+      }
+    }
+  }
+}
