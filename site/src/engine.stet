@@ -145,7 +145,7 @@ export fn scene_of(engine: Engine, fitted: Viewport, detail: F64) -> Scene {
 fn mark_on(sheet: Sheet) -> Vector? {
   if sheet.is_folded() or sheet.water.in_cloth() > 0 { return none }
   if not sheet.is_up() {
-    return sheet.cloth.at(cloth.down - 1, cloth.across / 2) + Vector { y: 0.2 }
+    return sheet.cloth.at(cloth.down - 1, cloth.across / 2) + Vector { y: 0.06 }
   }
 
   along = (sheet.middle() - sheet.place.left) / (sheet.place.right - sheet.place.left)
