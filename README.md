@@ -22,7 +22,7 @@ one has been tried only in Chromium.
 by keyboard. A folded sheet's card offers only "Hang out". A sheet in reach that isn't hers, and
 would hide under half, says "Too little cover". Lift and Wring hold their sheet until three seconds
 after their last press. Sound is off until you turn it on. Nothing is saved. On a tall screen the
-wash goes on three lines, and that's chosen again for each fresh wash.
+wash goes on three lines, and it moves over when you turn the screen.
 
 ## The rules
 
@@ -116,7 +116,8 @@ interrupted, as by leaving the window, folds nothing.
 **The day ends when all seven are in the basket.** The ending waits until she's found, which is by
 her next look, so that it counts that find. It gives the time played until the last fold, rounded
 down to a second. That's the yard's own time, which stops while the tab is hidden. Hanging a sheet
-out takes the ending away until all are in again, and a fresh wash starts the time afresh.
+out takes the ending away until all are in again, and a fresh wash starts the time afresh. While the
+ending shows, the goal says "That's the washing done.", and "Another wash" starts over.
 
 - Proved: the page is handed an ending just when all are in and she's found, with the whole seconds
   of ticks until the last fold.
@@ -124,11 +125,25 @@ out takes the ending away until all are in again, and a fresh wash starts the ti
 
 **The basket is always in view,** at least 40 pixels wide, and clear of the words, the pegs and the
 sheets at rest on their lines. It stands beside the front line's left post, or in front of that
-where the screen has no room. It's never cover, and never hides her face.
+where the screen has no room. It's never cover, and never hides her face. Its count is on the grass
+to its right, clear of the wicker, the pile and those sheets.
 
 - Only tested: its place and size, on the same screens as the words below, and that it's clear of her
   face while she's behind a line. In front of them she's painted over it. The wicker, and the
   fabrics in the pile, were checked by eye.
+
+**Half a second after the window last changed, the layout is the one that fits it.** That's three
+lines when the window's width is under four fifths of its height, and otherwise two. Opening or
+shutting Sheets never changes it, and a new size that calls for the same layout only rescales the
+yard.
+
+**A turn of the screen carries on the same day,** with the same time, wind, tool and sound. Each
+fabric jumps to its place in the other layout, with its water, its pegs and its puddles, and the
+cards take that layout's order. A loose sheet lies below its new place, wherever you'd left it, and
+the pile keeps its order. If she's behind a sheet she goes with it, and if she's running to one she
+lands behind it. If she's been found, she cheers on at the sheet that she was nearest to. The move
+lets go of whatever you held, and a pointer that's still down does nothing until you press again.
+After it, a press picks what's drawn under it.
 
 **She shows only as a bulge in the cloth,** while she hides. A print fades where she stretches it,
 so that her head and hands read in every fabric. Behind a sheet on one peg, or on two neighboring
