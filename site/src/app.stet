@@ -19,7 +19,9 @@ view Page() {
         <hgroup>
           <h1>"Behind the Washing"</h1>
           <p>
-            if play.latest.is_dry() {
+            if play.latest.day_seconds is not none {
+              "That's the washing done."
+            } else if play.latest.is_dry() {
               "All dry. Fold them into the basket."
             } else {
               "Dry and fold the sheets. To find who's hiding, take her cover."

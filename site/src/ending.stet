@@ -12,7 +12,7 @@ pub view Ending(counts: Report, seconds: Int) {
         "It took {clock(seconds)}."
       </p>
     </div>
-    <button class="primary small" on.click={play.hang_fresh_wash()}>"Hang out another"</button>
+    <button class="primary small" on.click={play.hang_fresh_wash()}>"Another wash"</button>
   </section>
 }
 

@@ -10,6 +10,8 @@ fn seconds_shown(tab: BrowserTab) -> Int {
   60 * parts[0] + parts[1]
 }
 
+fn goal(tab: BrowserTab) -> Text { tab.texts(css("hgroup p"))[0] }
+
 test "a whole wash can be wrung and blown dry, folded, and then another hung out" {
   set_time_limit(8m)
   started = Clock.monotonic()
@@ -25,6 +27,7 @@ test "a whole wash can be wrung and blown dry, folded, and then another hung out
   for fabric in Fabric.all {
     wait(200ms)
     expect not tab.is_visible("The washing is in")
+    expect goal(tab) == "All dry. Fold them into the basket."
     tab.click("Fold the {fabric.title}")
   }
 
@@ -32,6 +35,7 @@ test "a whole wash can be wrung and blown dry, folded, and then another hung out
   wait(300ms)
   expect tab.is_visible("The washing is in") and tab.is_visible("7 of 7")
   expect tab.has_text(css(".ending p"), "You found her")
+  expect goal(tab) == "That's the washing done."
   took = seconds_shown(tab)
   expect took <= played.ms() / 1000 <= took + 1
   wait(2s)
@@ -40,6 +44,7 @@ test "a whole wash can be wrung and blown dry, folded, and then another hung out
   tab.click("Hang out the white linen")
   wait(1s)
   expect not tab.is_visible("The washing is in") and counts(tab)[0] == 0
+  expect goal(tab) == "All dry. Fold them into the basket."
   tab.click("Fold the white linen")
   wait(300ms)
   expect took + 3 <= seconds_shown(tab) <= took + 4
@@ -48,20 +53,22 @@ test "a whole wash can be wrung and blown dry, folded, and then another hung out
   expect figures[0] == 10_000 and figures[1] + figures[2] == 10_000 and figures[1] > figures[2]
 
   // The ending takes the ledger's place, so it has to keep off the washing too.
-  for _ in 0..2 {
+  for is_open in [true, false] {
     for (width, height) in screens() {
       tab.resize(width, height)
       expect is_washing_clear(tab, plan.wide) and is_washing_clear(tab, plan.narrow)
-      expect is_on_screen(tab.bounding_box("Hang out another"), width, height)
+      expect is_on_screen(tab.bounding_box("Another wash"), width, height)
+      expect is_open or tab.is_visible("That's the washing done.")
     }
 
     tab.resize(800, 560)
     tab.click("Sheets")
   }
 
-  tab.click("Hang out another")
+  tab.click("Another wash")
   wait(300ms)
   expect not tab.is_visible("The washing is in") and tab.is_visible("0 of 7")
+  expect goal(tab) == "Dry and fold the sheets. To find who's hiding, take her cover."
   expect counts(tab)[0] > 9900 and counts(tab).sum() == 10_000
 }
 
