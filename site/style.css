@@ -36,10 +36,10 @@ canvas {
 .cursor-cloth { cursor: grab; }
 .cursor-holding { cursor: grabbing; }
 
-/* The count is a label on the front of the basket, which is painted on the canvas. */
+/* The count is a label beside the basket, which is painted on the canvas. */
 .basket {
   position: absolute;
-  translate: -50% -100%;
+  translate: 0 -100%;
   margin: 0;
   padding: 0 0.25em;
   border-radius: 0.3em;

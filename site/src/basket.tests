@@ -1,6 +1,7 @@
 import test_tabs { BoundingBox, BrowserTab, TestColor, css, role, wait }
 import ./helpers {
-  basket_box, color_of, is_on_screen, open_yard, pixel_of, point_to, screens, wring_dry,
+  basket_box, color_of, is_on_screen, open_yard, pixel_of, point_to, screens, sheet_boxes,
+  wring_dry,
 }
 import ./yard/plan { Plan }
 import ./yard/space { Vector }
@@ -21,6 +22,15 @@ fn color_in_basket(tab: BrowserTab, across: F64, up: F64, layout: Plan = plan.wi
 fn is_wicker(color: TestColor) -> Bool { color.r > color.g + 15 and color.g > color.b + 15 }
 
 fn count_of(tab: BrowserTab) -> Text { tab.texts(css(".basket span"))[0] }
+
+// Whether the count is in the yard, within 5 pixels of the basket, and covers neither that, a full
+// pile nor any sheet on its line.
+fn is_count_beside_basket(tab: BrowserTab, layout: Plan) -> Bool {
+  (count, basket) = (tab.bounding_box(css(".basket")), basket_box(tab, layout: layout))
+  is_inside(count, tab.bounding_box(css("canvas")))
+    and count.overlaps(BoundingBox { ..basket, width: basket.width + 5.0 })
+    and not (sheet_boxes(tab, layout) + [basket]).any(box => box.overlaps(count))
+}
 
 test "on any screen the basket is in view, over 40 pixels wide, and clear of the words" {
   set_time_limit(3m)
@@ -55,7 +65,7 @@ test "the basket is painted in its place, its count can be read, and each tool c
     wait(200ms)
     count = tab.bounding_box(css(".basket"))
     expect count_of(tab) == "0 of 7" and count.height >= 12.0
-    expect is_inside(count, basket_box(tab, layout: layout)) and is_on_screen(count, width, height)
+    expect is_count_beside_basket(tab, layout) and is_on_screen(count, width, height)
     for across in [0.06, 0.94] {
       expect is_wicker(color_in_basket(tab, across, 0.43, layout: layout))
     }

@@ -269,14 +269,19 @@ test "within a second each sheet has gone from its place to the pile, where ever
   expect seen == order
 }
 
-test "the basket is clear of the nearest sheet when that has settled on any one peg" {
+test "the basket and its count are clear of the nearest sheet when that has settled on one peg" {
   set_time_limit(2m)
   (layout, last) = (each(plan.wide, plan.narrow), each(0..4))
   var world = on_one_peg(layout, 0, last)
   run(edit world, 8)
   for (width, height) in [(360.0, 266.0), (360.0, 421.0), (540.0, 296.0), (1280.0, 592.0)] {
-    stand = Viewport(layout, width, height).basket_stand(layout)
+    fitted = Viewport(layout, width, height)
+    stand = fitted.basket_stand(layout)
     expect not world.sheets[0].cloth.knots.any(knot => stand.has(layout.eye.project(knot.at)))
+
+    // style.css makes the count this tall.
+    top = fitted.count_corner(stand).y - 1.1 * max(11.2, 0.026 * height)
+    expect world.sheets[0].cloth.knots.all(knot => fitted.pixel(knot.at).y < top)
   }
 }
 

@@ -52,22 +52,18 @@ pub fn basket_box(tab: BrowserTab, layout: Plan = plan.wide) -> BoundingBox {
 // Whether the title, the goal, the ledger or the ending, and the basket leave every sheet clear,
 // from the tops of its pegs down to the grass.
 pub fn is_washing_clear(tab: BrowserTab, layout: Plan) -> Bool {
+  boxes = tab.bounding_boxes(css("h1, hgroup p, .ledger")) + [basket_box(tab, layout: layout)]
+  not sheet_boxes(tab, layout).any(sheet => boxes.any(box => box.overlaps(sheet)))
+}
+
+pub fn sheet_boxes(tab: BrowserTab, layout: Plan) -> List<BoundingBox> {
   canvas = tab.bounding_box(css("canvas"))
   fitted = Viewport(layout, canvas.width, canvas.height)
-  words = tab.bounding_boxes(css("h1, hgroup p, .ledger"))
-  basket = basket_box(tab, layout: layout)
-  layout.places.all(place => {
+  layout.places.map(place => {
     z = layout.spans[place.line].depth
     from = fitted.pixel(Vector { x: place.left - 0.2, y: post_height + 0.07, z })
     size = fitted.pixel(Vector { x: place.right + 0.2, z }) - from
-    sheet = BoundingBox {
-      x: canvas.x + from.x,
-      y: canvas.y + from.y,
-      width: size.x,
-      height: size.y,
-    }
-
-    not words.any(box => box.overlaps(sheet)) and not basket.overlaps(sheet)
+    BoundingBox { x: canvas.x + from.x, y: canvas.y + from.y, width: size.x, height: size.y }
   })
 }
 

@@ -14,8 +14,8 @@ type Cursor = plain | peg | basket | cloth | holding
 
 var layout = plan.wide
 
-// The middle of the basket's foot, in the page's pixels.
-var basket_foot = Point {}
+// The bottom left corner of the basket's count, in the page's pixels.
+var count_corner = Point {}
 
 // What the mouse is over.
 var hovered: Target? = none
@@ -41,7 +41,7 @@ pub view Stage() {
     on.pointerleave={pointer.leave()}
   ></canvas>
   if not play.latest.sheets.is_empty() {
-    <p class="basket" style.left="{@basket_foot.x}px" style.top="{@basket_foot.y}px">
+    <p class="basket" style.left="{@count_corner.x}px" style.top="{@count_corner.y}px">
       <span>"{play.latest.in_basket()} of {play.latest.sheets.size}"</span>
       <span class="sr-only">" sheets in the basket"</span>
     </p>
@@ -90,7 +90,7 @@ fn set_stage(context: CanvasRenderingContext2D, edit world: Engine) -> Painter {
   fitted = Viewport(@layout, F64(width), F64(height))
   stand = fitted.basket_stand(@layout)
   engine.stand_basket(edit world, stand)
-  @basket_foot = fitted.pixel(stand.at(0.5, 0.05))
+  @count_corner = fitted.count_corner(stand)
   Painter(context, @layout)
 }
 

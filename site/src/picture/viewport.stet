@@ -53,6 +53,13 @@ pub fn Viewport.basket_stand(self, plan: Plan) -> Stand {
   Stand { left, bottom, width, height: min(height, -0.01 - bottom) }
 }
 
+// The pixel at the bottom left of the basket's count. That lies to the right of the basket, and a
+// little lower where there's room, since a sheet on one peg trails on the grass.
+pub fn Viewport.count_corner(self, stand: Stand) -> Point {
+  foot = @pixel(stand.at(1.0, 0.0))
+  Point { x: foot.x + 3.0, y: min(foot.y + 4.0, @height - 2.0) }
+}
+
 pub fn Viewport.scaled(self, factor: F64) -> Viewport {
   Viewport {
     eye: @eye,
