@@ -56,6 +56,24 @@ fn spot_behind(shelter: Sheet, layout: Plan) -> Vector {
   Vector { x: shelter.middle(), z: layout.spans[shelter.place.line].depth + behind_line }
 }
 
+// Takes her to another layout, where `sources` has the number that each sheet had before. She lands
+// behind the sheet that she's behind or running to, or behind `nearest` if she's been found.
+pub fn Child.move_to(edit self, layout: Plan, sheets: [Sheet], sources: [Int], nearest: Int) {
+  shelter = match @doing {
+    :hiding(former) | :running(former) => sources.find(former) else panic("every sheet has moved")
+    :found => nearest
+  }
+
+  @feet = spot_behind(sheets[shelter], layout)
+  @last_visits = sources.map(former => @last_visits[former])
+  @out = none
+  match @doing {
+    :hiding(_) => @doing = :hiding(shelter)
+    :running(_) => @doing = :running(shelter)
+    :found => @out = step_out(none, @feet, layout, sheets).map(out => out.finished())
+  }
+}
+
 // How much of her a sheet would hide, from her place behind it.
 pub fn would_hide(shelter: Sheet, layout: Plan) -> Percent {
   percent_hidden(shelter.cloth, spot_behind(shelter, layout), layout.eye)

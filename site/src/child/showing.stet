@@ -33,6 +33,8 @@ pub fn Showing.step_back(self) -> Showing? {
   if so_far > 0.0 { Showing { ..self, so_far } } else { none }
 }
 
+pub fn Showing.finished(self) -> Showing { Showing { ..self, so_far: @goal } }
+
 pub fn Showing.is_ducking(self) -> Bool { @so_far < @goal }
 
 // She comes straight down the picture, so she can't leave it by a side.

@@ -1,5 +1,5 @@
 // What's in the wash, and where it hangs.
-import ./space { Eye }
+import ./space { Eye, Vector }
 
 // The sheets went out one after another, so some start much wetter than others.
 pub table Fabric | title: Str       | drops: Int {
@@ -26,6 +26,26 @@ pub data Plan { eye: Eye, spans: List<Span>, places: List<Place> }
 pub fn Plan.nearest_line(self, depth: F64) -> Int {
   List.filled_by(@spans.size, line => line).min_by(line => (@spans[line].depth - depth).abs())
     else panic("a yard has lines")
+}
+
+// Sheets are numbered by their places, so a fabric's number depends on the layout.
+pub fn Plan.number_of(self, fabric: Fabric) -> Int {
+  @places.find_where(place => place.fabric == fabric) else panic("every fabric has a place")
+}
+
+// The spot on the grass below the middle of a place.
+pub fn Plan.foot_of(self, place: Place) -> Vector {
+  Vector { x: place.middle(), z: @spans[place.line].depth }
+}
+
+pub fn Plan.nearest_place(self, at: Vector) -> Place {
+  @places.min_by(place => (@foot_of(place) - at).length()) else panic("a yard has places")
+}
+
+// Where something goes in another layout, if it keeps with the fabric that it's nearest to.
+pub fn Plan.carry_to(self, other: Plan, at: Vector) -> Vector {
+  place = @nearest_place(at)
+  at - @foot_of(place) + other.foot_of(other.places[other.number_of(place.fabric)])
 }
 
 pub const wide = Plan {

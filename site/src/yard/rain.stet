@@ -1,6 +1,7 @@
 // The drops that have left a cloth, on their way to the grass and in the puddles that they make.
 // They've already been counted as fallen, so this is only for show.
 import ./cloth { tick_seconds }
+import ./plan { Plan }
 import ./space { Vector }
 
 pub const splash_seconds = 0.4
@@ -29,6 +30,13 @@ pub fn Rain.tick(edit self) {
   @drips.retain(drip => drip.at.y > 0.0)
   @splashes.retain(splash => splash.age < splash_seconds)
   @puddles.retain(puddle => puddle.drops > 0.5)
+}
+
+// The water goes with the sheets that it fell from.
+pub fn Rain.move(edit self, from: Plan, to: Plan) {
+  for edit drip in @drips { drip.at = from.carry_to(to, drip.at) }
+  for edit splash in @splashes { splash.at = from.carry_to(to, splash.at) }
+  for edit puddle in @puddles { puddle.at = from.carry_to(to, puddle.at) }
 }
 
 fn Rain.land(edit self, at: Vector) {

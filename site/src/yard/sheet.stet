@@ -58,6 +58,34 @@ pub fn Sheet.hang_out(edit self, line: Line) {
   @cloth = spread_along(@place, line)
 }
 
+// The same sheet at another place, whose line is `further` from you. On four pegs it's spread as in
+// a fresh wash. Otherwise it keeps its shape, so that it doesn't have to swing or fall again.
+pub fn Sheet.moved_to(self, place: Place, line: Line, further: F64) -> Sheet {
+  require place.fabric == @place.fabric
+
+  // A loose sheet may have been carried to where the other layout has no yard.
+  middle = if @is_up() {
+    @place.middle()
+  } else {
+    @cloth.knots.sum(knot => knot.at.x) / F64(cloth.knot_count)
+  }
+
+  widening = (place.right - place.left) / (@place.right - @place.left)
+  keeps_shape = @pegs != Pegs()
+  var fabric = spread_along(place, line)
+  for index, edit knot in fabric.knots {
+    former = @cloth.knots[index]
+    knot.wetness = former.wetness
+    if keeps_shape {
+      x = place.middle() + (former.at.x - middle) * widening
+      knot.at = Vector { x, y: former.at.y, z: former.at.z + further }
+      knot.was = knot.at
+    }
+  }
+
+  Sheet { ..self, place, cloth: fabric }
+}
+
 pub fn Sheet.is_up(self) -> Bool {
   claim result == any peg in 0..peg_count { @pegs.holds(peg) }
 

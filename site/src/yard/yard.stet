@@ -81,6 +81,46 @@ pub fn Yard.new(plan: Plan, seed: Int) -> Yard {
   }
 }
 
+// Carries the same day on in another layout of the same fabrics, and lets go of whatever you held.
+pub fn Yard.move_to(edit self, plan: Plan) {
+  require plan.places.size == @sheets.size
+
+  // For each place, the number that its sheet has had until now.
+  sources = List
+    .filled_by(@sheets.size, index => index)
+    .sorted_by(index => plan.number_of(@sheets[index].place.fabric))
+
+  // Like a fresh wash, it's hung once to find how the lines sag.
+  var lines = plan.spans.map(span => Line(span))
+  trial = @moved_sheets(plan, lines, sources)
+  for _ in 0..300 { bend(edit lines, trial) }
+  var sheets = @moved_sheets(plan, lines, sources)
+  for edit sheet in sheets {
+    if not sheet.is_folded() { sheet.settle(lines[sheet.place.line]) }
+  }
+
+  @child.move_to(plan, sheets, sources, plan.number_of(@plan.nearest_place(@child.feet).fabric))
+  @refuges = @child.survey(plan, sheets, none)
+  if edit @refusal is some(refusal) {
+    refusal.sheet = plan.number_of(@sheets[refusal.sheet].place.fabric)
+  }
+
+  @rain.move(@plan, plan)
+  @plan = plan
+  @lines = lines
+  @sheets = sheets
+  @grip = none
+  @sweep = none
+  @is_press_idle = false
+}
+
+fn Yard.moved_sheets(self, plan: Plan, lines: [Line], sources: [Int]) -> List<Sheet> {
+  List.filled_by(sources.size, index => {
+    (sheet, place) = (@sheets[sources[index]], plan.places[index])
+    sheet.moved_to(place, lines[place.line], plan.foot_of(place).z - @plan.foot_of(sheet.place).z)
+  })
+}
+
 fn hang_out(plan: Plan, lines: [Line]) -> List<Sheet> {
   plan.places.map(place => Sheet(place, lines[place.line]))
 }
