@@ -71,7 +71,7 @@ test "on any screen the washing is clear and the three counts show, with Sheets 
   for (width, height) in screens() {
     tab.resize(width, height)
 
-    // A phone that's turned keeps its layout until the next wash, so either can be on any screen.
+    // The words leave room for either layout, whichever this screen calls for.
     expect is_washing_clear(tab, plan.wide) and is_washing_clear(tab, plan.narrow)
     expect tab.bounding_boxes(css(".ledger dd")).count(box => is_on_screen(box, width, height)) == 3
     expect not tab.overflows_horizontally(css(".ledger"))

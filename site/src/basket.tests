@@ -32,12 +32,13 @@ fn is_count_beside_basket(tab: BrowserTab, layout: Plan) -> Bool {
     and not (sheet_boxes(tab, layout) + [basket]).any(box => box.overlaps(count))
 }
 
-test "on any screen the basket is in view, over 40 pixels wide, and clear of the words" {
+test "on any screen the basket is in view, over 40 pixels wide, clear of the words, by its count" {
   set_time_limit(3m)
   tab = open_yard()
   if each(false, true) { tab.click("Sheets") }
   for (width, height) in screens() {
     tab.resize(width, height)
+    expect is_count_beside_basket(tab, if 5 * width < 4 * height { plan.narrow } else { plan.wide })
     for layout in [plan.wide, plan.narrow] {
       basket = basket_box(tab, layout: layout)
 

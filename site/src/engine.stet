@@ -12,13 +12,14 @@ import ./rules/water { follows }
 import ./yard/basket { Stand, folding }
 import ./yard/cloth
 import ./yard/commands { Command, Target }
-import ./yard/plan { Plan }
+import ./yard/plan { Fabric, Plan }
 import ./yard/rain { Rain }
 import ./yard/sheet { Sheet }
 import ./yard/space { Point, Vector }
 import ./yard/wind { Wind }
 import ./yard/yard { PegSpot, Yard, is_tidy }
 
+// There's a texture for each fabric, in the order of `Fabric.all`.
 pub unique type Engine { yard: Yard, textures: List<Texture> }
   claim is_tidy(@yard)
 
@@ -52,8 +53,10 @@ pub data SheetPicture {
 }
 
 export fn start(layout: Plan, seed: Int) -> Engine {
-  Engine { yard: Yard(layout, seed), textures: layout.places.map(place => Texture(place.fabric)) }
+  Engine { yard: Yard(layout, seed), textures: Fabric.all.map(fabric => Texture(fabric)) }
 }
+
+export fn move_to(edit engine: Engine, layout: Plan) { engine.yard.move_to(layout) }
 
 export fn stand_basket(edit engine: Engine, stand: Stand) { engine.yard.stand = stand }
 
@@ -106,7 +109,7 @@ export fn scene_of(engine: Engine, fitted: Viewport, detail: F64) -> Scene {
   pile = engine.yard.pile()
   var sheets = List<SheetPicture>()
   for index, sheet in engine.yard.sheets {
-    print = engine.textures[index]
+    print = engine.textures[Int(sheet.place.fabric)]
     sprite = if sheet.folded is some(folded) and pile.find(index) is some(below) {
       bundle = folding(sheet.cloth, engine.yard.ticks - folded.tick, below, engine.yard.stand)
       shading.sprite_of(bundle, print, coarse)

@@ -26,7 +26,8 @@ test "her head and hands show in whichever sheet she's behind, and in no other" 
     _ = advance(edit engine, [], 0.0, 40)
     scene = scene_of(engine, fitted.scaled(2.0), fitted.zoom)
     for index, picture in scene.sheets {
-      plain = shading.sprite_of(engine.yard.sheets[index].cloth, engine.textures[index], fitted)
+      print = engine.textures[Int(layout.places[index].fabric)]
+      plain = shading.sprite_of(engine.yard.sheets[index].cloth, print, fitted)
       expect (picture.sprite != plain) == (index == behind)
       if index != behind { continue }
 
@@ -211,6 +212,20 @@ test "if you hold up a sheet from a nearer line to hide her face, she shows it a
   expect not shows_face(engine)
   for _ in 0..60 { engine.yard.child.tick(layout, engine.yard.sheets) }
   expect shows_face(engine)
+}
+
+test "a move never hides her face once she's been found" {
+  (from, to) = each((plan.wide, plan.narrow), (plan.narrow, plan.wide))
+  var engine = start(from, 1)
+  for behind in 0..7 {
+    engine.yard.child = Child(from, engine.yard.sheets, behind)
+    engine.yard.child.think(only_cover(none))
+    for _ in 0..60 { engine.yard.child.tick(from, engine.yard.sheets) }
+    for layout in [to, from] {
+      move_to(edit engine, layout)
+      expect engine.yard.child.doing == :found and shows_face(engine)
+    }
+  }
 }
 
 test "she ducks back behind her sheet before she's said to be hiding again" {

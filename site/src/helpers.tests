@@ -5,10 +5,10 @@ import ./yard/plan { Fabric, Plan }
 import ./yard/space { Point, Vector }
 
 // Every frame has to be painted, so the window is small and the frames are few.
-pub fn open_yard(wind: Int = 0) -> BrowserTab {
+pub fn open_yard(wind: Int = 0, width: Int = 800, height: Int = 560) -> BrowserTab {
   tab = open_blank_tab()
   tab.add_touch_screen()
-  tab.resize(800, 560)
+  tab.resize(width, height)
   tab.set_frame_rate(15)
   tab.visit("/")
   tab.type("Wind", "{wind}")

@@ -15,17 +15,20 @@ pub live is_down = @pressed is not none
 
 pub fn press(event: PointerEvent, layout: Plan) {
   if event.button != 0 or (@pressed is some(id) and id != event.id) { return }
+  point = point_of(event, layout) else return
   @pressed = event.id
-  play.send(:press(point_of(event, layout), play.tool))
+  play.send(:press(point, play.tool))
 }
 
 pub fn move(event: PointerEvent, layout: Plan) {
-  if not event.touch { @hover = point_of(event, layout) }
-  if @pressed == event.id { play.send(:drag(point_of(event, layout))) }
+  point = point_of(event, layout) else return
+  if not event.touch { @hover = point }
+  if @pressed == event.id { play.send(:drag(point)) }
 }
 
 pub fn lift(event: PointerEvent, layout: Plan) {
-  if @pressed == event.id { let_go(:release_at(point_of(event, layout))) }
+  point = point_of(event, layout) else return cancel(event)
+  if @pressed == event.id { let_go(:release_at(point)) }
 }
 
 // You didn't choose where to let go, so nothing goes in the basket.
@@ -34,6 +37,12 @@ pub fn cancel(event: PointerEvent) {
 }
 
 pub fn leave() { @hover = none }
+
+// Once the washing has moved, a pointer that's still down does nothing until it's pressed again.
+pub fn forget() {
+  @pressed = none
+  @hover = none
+}
 
 fn let_go(how: Command) {
   if @pressed.take() is not none { play.send(how) }
@@ -47,6 +56,8 @@ task let_go_on_leaving {
   }
 }
 
-fn point_of(event: PointerEvent, layout: Plan) -> Point {
+// Between a turn of the screen and the next frame, a pixel means no place in either layout.
+fn point_of(event: PointerEvent, layout: Plan) -> Point? {
+  if plan.fitting(Window.size()) != layout { return none }
   Viewport(layout, event.width, event.height).point_at(Point { x: event.x, y: event.y })
 }

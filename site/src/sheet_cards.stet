@@ -4,7 +4,7 @@ import ./report { SheetReport }
 
 pub view SheetCards(sheets: [SheetReport]) {
   <ul class="sheets" aria-label="The sheets">
-    for index, sheet in sheets key index { <SheetCard index={index} sheet={sheet}/> }
+    for index, sheet in sheets key sheet.fabric { <SheetCard index={index} sheet={sheet}/> }
   </ul>
 }
 

@@ -7,7 +7,7 @@ import ./picture/viewport { Viewport }
 import ./play
 import ./pointer
 import ./yard/commands { Target }
-import ./yard/plan { Plan }
+import ./yard/plan
 import ./yard/space { Point }
 
 type Cursor = plain | peg | basket | cloth | holding
@@ -48,15 +48,10 @@ pub view Stage() {
   }
 }
 
-fn plan_for(size: (Int, Int)) -> Plan {
-  (width, height) = size
-  if 5 * width < 4 * height { plan.narrow } else { plan.wide }
-}
-
 fn animate(canvas: HTMLCanvasElement) {
   context = canvas.get_context("2d") else return
   loop {
-    @layout = plan_for(Window.size())
+    @layout = plan.fitting(Window.size())
     await play_wash(context, play.wash_number)
   }
 }
@@ -69,7 +64,8 @@ fn play_wash(context: CanvasRenderingContext2D, wash_number: Int) {
   while play.wash_number == wash_number {
     now = await Window.next_frame()
     ticks = timing.ticks_until(now)
-    if fit(context.canvas) {
+    has_turned = follow_window(edit world)
+    if fit(context.canvas) or has_turned {
       artist = set_stage(context, edit world)
     } else if ticks == 0 {
       continue
@@ -82,6 +78,19 @@ fn play_wash(context: CanvasRenderingContext2D, wash_number: Int) {
     artist.paint(engine.scene_of(world, artist.pen.viewport, timing.detail), @hovered)
     timing.note_work(Clock.monotonic() - started)
   }
+}
+
+// Moves the washing if the window calls for the other layout. Returns true if it did.
+fn follow_window(edit world: Engine) -> Bool {
+  wanted = plan.fitting(Window.size())
+  if wanted == @layout { return false }
+
+  // The commands that are waiting mean the sheets and places of the old layout.
+  _ = engine.advance(edit world, play.take_commands(), 0.0, 0)
+  engine.move_to(edit world, wanted)
+  @layout = wanted
+  pointer.forget()
+  true
 }
 
 // Places the basket for this size of canvas, and returns a painter to suit.

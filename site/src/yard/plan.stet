@@ -80,3 +80,11 @@ pub const narrow = Plan {
     Place { fabric: :dots, line: 2, left: 1.4, right: 3.0, length: 2.02 },
   ],
 }
+
+// The layout for a window of this width and height.
+pub fn fitting(size: (Int, Int)) -> Plan {
+  (width, height) = size
+  if 5 * width < 4 * height { narrow } else { wide }
+}
+
+expect fitting((639, 800)) == narrow and fitting((640, 800)) == wide

@@ -22,17 +22,21 @@ fn any_command(edit rng: Rng, sheets: Int) -> Command {
 
 fn is_in_yard(at: Vector) -> Bool { at.x.abs() < 9.0 and -0.2 < at.y < 5.0 and -3.0 < at.z < 9.0 }
 
-test "the rules hold through half a minute of rough play" {
+test "the rules hold through half a minute of rough play, and four turns of the screen" {
   set_time_limit(4m)
   seed = each(0..4)
   var rng = random.new(seed)
   var world = Yard(if seed % 2 == 0 { plan.wide } else { plan.narrow }, seed)
-  (print, fitted) = (Texture(:linen), Viewport(world.plan, 300.0, 300.0))
+  print = Texture(:linen)
   world.stand = Stand { left: -4.5, bottom: -0.5, width: 3.0, height: 1.0 }
   for sheet in seed..7 by 2 { dry_to(edit world, sheet, 0) }
-  for _ in 0..120 {
+  for round in 1..=120 {
     world.wind.strength = rng.float()
     for _ in 0..3 { obey(edit world, any_command(edit rng, 7)) }
+    if round % 25 == 0 {
+      world.move_to(if world.plan == plan.wide { plan.narrow } else { plan.wide })
+    }
+
     for _ in 0..15 { world.tick() }
 
     tally = world.tally()
@@ -50,6 +54,7 @@ test "the rules hold through half a minute of rough play" {
     }
 
     expect world.sheets.all(hung => hung.cloth.knots.all(knot => is_in_yard(knot.at)))
+    fitted = Viewport(world.plan, 300.0, 300.0)
     expect shading.sprite_of(world.sheets[rng.below(7)].cloth, print, fitted).width < 400
   }
 }
