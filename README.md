@@ -128,9 +128,9 @@ sheets at rest on their lines. It stands beside the front line's left post, or i
 where the screen has no room. It's never cover, and never hides her face. Its count is on the grass
 to its right, clear of the wicker, the pile and those sheets.
 
-- Only tested: its place and size, on the same screens as the words below, and that it's clear of her
-  face while she's behind a line. In front of them she's painted over it. The wicker, and the
-  fabrics in the pile, were checked by eye.
+- Only tested: its place and size, and its count's place, on the same screens as the words below,
+  and that it's clear of her face while she's behind a line. In front of them she's painted over it.
+  The wicker, and the fabrics in the pile, were checked by eye.
 
 **Half a second after the window last changed, the layout is the one that fits it.** That's three
 lines when the window's width is under four fifths of its height, and otherwise two. Opening or
@@ -144,6 +144,20 @@ the pile keeps its order. If she's behind a sheet she goes with it, and if she's
 lands behind it. If she's been found, she cheers on at the sheet that she was nearest to. The move
 lets go of whatever you held, and a pointer that's still down does nothing until you press again.
 After it, a press picks what's drawn under it.
+
+- Proved: the layout that's chosen for a size has three lines just when the rule says so.
+- Proved: a move puts each fabric in its own place in the layout that it's given, pinned to that
+  line, with the same water in each patch, the same pegs and the same layer of the pile. The three
+  counts and the yard's time are unchanged, and your hand holds no sheet and sweeps no pegs.
+- Proved: she's hiding, running or found as she was, and if she has a sheet, it's the same fabric
+  and she's at her place behind it. She keeps her memory of each fabric, her count of finds and of
+  looks in plain view, and the time that she's cheered for.
+- Only tested: that the page follows the window within half a second, that a press then picks what's
+  drawn, the pointer that's still down, the controls, and the cards' order and focus. So are the
+  cloth's shape after a move, the puddles, a refusal's caption, and where she cheers. The half
+  second is on the tests' own clock, and hasn't been timed on a phone.
+- Not tested: that the pointer is ignored between a turn and the next frame, which the test browser
+  leaves no room for.
 
 **She shows only as a bulge in the cloth,** while she hides. A print fades where she stretches it,
 so that her head and hands read in every fabric. Behind a sheet on one peg, or on two neighboring
@@ -168,7 +182,8 @@ on a small one it gives way while Sheets is open.
 The count of drops, and that a folded sheet has no drop or peg, are proved as far as what
 engine.stet hands to the page. The other rules are proved of each tick and command. The compiler
 checks that a frame calls nothing else that pulls a peg, folds or hangs out a sheet, or moves her,
-but it's only tested that a frame carries out just the commands and ticks that it's given.
+but it's only tested that a frame carries out just the commands and ticks that it's given. A move to
+the other layout comes between frames, and is the one other thing that moves her.
 
 The proofs are about calls that return, and don't rule out a panic: indexes, overflow and `require`
 lines are checked at run time, and a test of rough, random play looks for failures. Fluttering,
@@ -183,7 +198,9 @@ checked by eye. Tests run the sounds, but nobody has listened to them.
   one that dangles in a gap.
 - Cover is measured on her standing figure, without pigtails or outstretched arms. So a hand can
   show beside a sheet that's blown or pulled aside while its card says 100%.
-- A loose sheet can land behind the basket, mostly on a phone, where that's in front of the line.
+- A loose sheet can land behind the basket or its count, mostly on a phone, where they're in front
+  of the line. A front sheet can hide the check on one that's on the grass behind.
+- The layouts have different distances, so a turn can change which sheets she can reach.
 - A carried sheet stays at its own line's depth and between its posts, so it may stop short of the
   basket. It's the pointer that has to be over the basket, which lights up for a mouse.
 - The keyboard has no sideways tug. Only the pointer can pull a sheet aside or carry one off.

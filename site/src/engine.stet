@@ -17,7 +17,7 @@ import ./yard/rain { Rain }
 import ./yard/sheet { Sheet }
 import ./yard/space { Point, Vector }
 import ./yard/wind { Wind }
-import ./yard/yard { PegSpot, Yard, is_tidy }
+import ./yard/yard { PegSpot, Yard, has_same_totals, is_tidy }
 
 // There's a texture for each fabric, in the order of `Fabric.all`.
 pub unique type Engine { yard: Yard, textures: List<Texture> }
@@ -56,7 +56,12 @@ export fn start(layout: Plan, seed: Int) -> Engine {
   Engine { yard: Yard(layout, seed), textures: Fabric.all.map(fabric => Texture(fabric)) }
 }
 
-export fn move_to(edit engine: Engine, layout: Plan) { engine.yard.move_to(layout) }
+export fn move_to(edit engine: Engine, layout: Plan) {
+  claim identical(engine.yard.plan, layout)
+  claim has_same_totals(engine.yard.sheets, old engine.yard.sheets)
+
+  engine.yard.move_to(layout)
+}
 
 export fn stand_basket(edit engine: Engine, stand: Stand) { engine.yard.stand = stand }
 

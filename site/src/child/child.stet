@@ -52,13 +52,18 @@ pub fn Child.new(layout: Plan, sheets: [Sheet], behind: Int) -> Child {
   Child { feet: spot_behind(sheets[behind], layout), doing: :hiding(behind), runs: 1, last_visits }
 }
 
-fn spot_behind(shelter: Sheet, layout: Plan) -> Vector {
+pub fn spot_behind(shelter: Sheet, layout: Plan) -> Vector {
   Vector { x: shelter.middle(), z: layout.spans[shelter.place.line].depth + behind_line }
 }
 
 // Takes her to another layout, where `sources` has the number that each sheet had before. She lands
 // behind the sheet that she's behind or running to, or behind `nearest` if she's been found.
 pub fn Child.move_to(edit self, layout: Plan, sheets: [Sheet], sources: [Int], nearest: Int) {
+  proved require sources.all_distinct(former => former)
+
+  // She remembers each sheet as she did.
+  claim every index, former in sources { @last_visits[index] == (old @last_visits)[former] }
+
   shelter = match @doing {
     :hiding(former) | :running(former) => sources.find(former) else panic("every sheet has moved")
     :found => nearest

@@ -83,6 +83,8 @@ pub const narrow = Plan {
 
 // The layout for a window of this width and height.
 pub fn fitting(size: (Int, Int)) -> Plan {
+  claim result.spans.size == if 5 * size.0 < 4 * size.1 { 3 } else { 2 }
+
   (width, height) = size
   if 5 * width < 4 * height { narrow } else { wide }
 }

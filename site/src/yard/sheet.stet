@@ -153,6 +153,9 @@ pub fn Sheet.sway(edit self, line: Line, wind: Wind, edit grasp: Grasp?) {
 
 // Lets a newly hung sheet fall into its folds.
 pub fn Sheet.settle(edit self, line: Line) {
+  claim hangs_on(self, line)
+  claim identical(self, Sheet { ..old self, cloth: @cloth })
+
   var no_hand: Grasp? = none
   for _ in 0..50 { @sway(line, Wind {}, edit no_hand) }
 }
