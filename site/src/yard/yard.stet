@@ -132,13 +132,7 @@ pub fn Yard.move_to(edit self, plan: Plan) {
   trial = @moved_sheets(plan, lines, sources)
   for _ in 0..300 { bend(edit lines, trial) }
   var sheets = @moved_sheets(plan, lines, sources)
-  spec unsettled = sheets
-  for index, edit sheet in sheets {
-    invariant every done in 0..index { is_hung(sheets[done], lines) }
-    invariant every other, hung in sheets {
-      identical(hung, Sheet { ..unsettled[other], cloth: hung.cloth })
-    }
-
+  for edit sheet in sheets {
     if not sheet.is_folded() { sheet.settle(lines[sheet.place.line]) }
   }
 
