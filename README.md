@@ -26,20 +26,27 @@ wash goes on three lines, and it moves over when you turn the screen.
 
 ## The rules
 
+The yard moves in *ticks*, sixty to the second. A *command* is one thing that you do, such as a
+press, a drag or a card's button. A *frame* carries out the waiting commands, runs the ticks that
+are due, and draws the result.
+
+A proof below is about one tick, one command or one turn of the screen, unless it names a frame.
+It's only tested that a frame does those things and nothing else, that each control sends the right
+command, and that the page shows the figures that were worked out for it.
+
 **Water is counted in whole drops, each in a cloth, fallen or evaporated.** A drop counts as fallen
 from the moment that it leaves the cloth.
 
-- Proved: no tick of the yard, no command and no frame makes or loses a drop, or puts one back in a
-  cloth. No count is negative. The three totals that are handed to the page are the sums over the
-  sheets, and add up to the whole. Each card is handed its own sheet's count.
-- Proved: a drop that seeps goes to a lower patch that touches its own. It drips just when it's at an
-  edge of the cloth and has nowhere lower to go. A patch's height is that of its middle, in whole
-  millimeters, in the cloth as it hangs.
+- Proved: no tick, command or frame makes or loses a drop, or puts one back in a cloth. No count is
+  negative. The three totals are the sums over the sheets, and add up to the whole. Each card's
+  count is its own sheet's.
+- Proved: a drop that seeps goes to a lower patch of the cloth, next to its own. It drips just when
+  it's at an edge and has nowhere lower to go. A patch's height is that of its middle as the cloth
+  hangs, in whole millimeters.
 - Proved: only the sheet that's being wrung has drops squeezed out, which may be from anywhere in
   it. Only the Wring tool or a Wring button begins that.
 - Only tested: that a wash has 10,000 drops, that water moves at all and how fast, where a drip is
-  seen to fall from, that cloth looks wet where its water is, and that the page prints the figures
-  in the right places.
+  seen to fall from, and that cloth looks wet where its water is.
 
 **The child always runs to the reachable sheet that hides the most of her.** A sheet is reachable
 if it's up, isn't in your hand, and is within 5 m by the shortest path that goes straight through
@@ -62,32 +69,30 @@ back before she runs, so her reach is still counted from where she was found.
 
 - Proved: she's never still hiding after six looks running with under half of her hidden, never
   becomes found while there's cover, and sets off only for a sheet that would hide at least half.
-- Proved: at each look she stays, runs or is found just as those paragraphs say, by the figures that
-  she has for cover and distance. So she has to leave, or turn back, whenever they say so. Between
-  looks she can only arrive where she was going, and only with her feet at her place behind that
-  sheet, as it's pegged then. Once found, she stays so for three seconds of ticks.
-- Proved: those figures are taken afresh at each look, from where she stands, with this layout's eye
-  and the sheets, pegs and hand as they are then. She remembers the sheet that she's behind as her
-  latest, and keeps her memory of the rest.
-- Only tested: the measuring itself, which the claims share with the code. Cover is compared with
+- Proved: at each look she stays, runs, turns back or is found just as these rules say, going by her
+  figures for cover and distance. Between looks she makes no choice. A run ends only when she's at
+  her place behind that sheet, as it's pegged then. Once found, she stays so for three seconds.
+- Proved: those figures are taken afresh at each look, from where she stands, and from the sheets,
+  the pegs and your hand as they are then. She remembers the sheet that she's behind as her latest,
+  and keeps her memory of the rest.
+- Only tested: that the figures are right, which the proofs take on trust. Cover is compared with
   the drawn cloth, and distance with a search of every gap, on both layouts. That her place is
   below the middle of the pegs, her getting there on foot, and the words that the page has for her
   and her cover are only tested too. So is her face showing within a second of her being found.
 
 **A sheet stays up as long as one peg holds it.**
 
-- Proved: a sheet counts as up just when a peg holds it, and its card is handed the same. Each tick
-  ends with every cloth pinned to its own line at every peg that holds. No tick moves a peg, so wind
-  and weight can't.
-- Proved: apart from folding or hanging out its sheet, a command moves a peg just when it's that
-  peg's checkbox, a press that picks that peg, or a drag that began on a peg, passes within 17 cm of
-  this one, and finds it unlike the first. A press can only pick a peg within 17 cm, measured at the
-  front line. Of the commands that leave a sheet in your hand only a checkbox moves a peg, so
-  tugging, lifting and wringing can't.
-- Only tested: that a press on a peg does pick it, that a press never takes a sheet that's hidden
-  behind another, turning a pixel into a place in the yard, that the pegs are evenly spaced on the
-  line that's drawn, that the rest of the cloth hangs from them, and that it falls when the last one
-  goes.
+- Proved: a sheet counts as up just when a peg holds it, on its card too. Each tick ends with every
+  cloth pinned to its own line at every peg that holds. No tick moves a peg, and nor does a frame in
+  which you do nothing, so wind and weight can't.
+- Proved: apart from folding or hanging out, a peg goes in or out just when you use its checkbox,
+  press it, or drag past it from another peg. A drag does to each peg what it did to the first. A
+  press or a drag has to come within 17 cm, at the front line's scale. Tugging, lifting and wringing
+  never move a peg.
+- Only tested: that a press on a peg does pick it, which sheet a press picks, and that it never
+  takes one that's hidden behind another. So are turning a pixel into a place in the yard, the pegs'
+  even spacing on the line that's drawn, that the rest of the cloth hangs from them, and that it
+  falls when the last one goes.
 
 **Every sheet is in just one place: on its line, loose, or in the basket.** Only a sheet with no
 drops can be folded. It loses its pegs and its rings, and counts as in the basket at once, on top of
@@ -103,25 +108,29 @@ interrupted, as by leaving the window, folds nothing.
 
 - Proved: after every frame, a sheet in the basket has no drop and no peg, and isn't in your hand.
   She never sets off for one, and no look leaves her behind one or running to one.
-- Proved: a sheet goes in just when it's dry and you ask by its button, by a press of the Fold tool
-  that picks it, or by letting go of it over the basket. It comes out just when you ask by its
-  button, or press the basket while it's on top. The other sheets keep their order and their pegs.
-  Both let go of what you held, and no command changes the water or her memory.
-- Proved: a refusal changes no sheet, records the count as it was, and lets go of that sheet alone,
-  and only if you were carrying it. A press in the basket's box picks it, unless it picks a peg.
+- Proved: a sheet goes in just when it's dry and you use its button, pick it with the Fold tool, or
+  carry it and let go over the basket. It comes out just when you use its button, or press the
+  basket while it's on top. The other sheets keep their order and their pegs. Both let go of what
+  you held, and no command changes the water or her memory.
+- Proved: a refusal changes no sheet, and records how many drops were left. It lets go only if you
+  were carrying that sheet.
+- Proved: a press anywhere in the space that the basket and a full pile take up picks the basket,
+  unless it picks a peg.
 - Only tested: which holds count as carrying, the caption and its three seconds, the green check,
   the rings going, the keyboard's focus, that a sheet hung out is spread in its own place, and that
   a folded one flies to the basket within a second and shows there in its order.
 
 **The day ends when all seven are in the basket.** The ending waits until she's found, which is by
 her next look, so that it counts that find. It gives the time played until the last fold, rounded
-down to a second. That's the yard's own time, which stops while the tab is hidden. Hanging a sheet
-out takes the ending away until all are in again, and a fresh wash starts the time afresh. While the
-ending shows, the goal says "That's the washing done.", and "Another wash" starts over.
+down to a second. That's the yard's own time, which stops while the tab is hidden, and runs slow
+under 15 frames a second. Hanging a sheet out takes the ending away until all are in again, and a
+fresh wash starts the time afresh. While the ending shows, the goal says "That's the washing done.",
+and "Another wash" starts over.
 
-- Proved: the page is handed an ending just when all are in and she's found, with the whole seconds
-  of ticks until the last fold.
-- Only tested: the words, the goal, and that the ending comes by her next look.
+- Proved: there's an ending just when all are in and she's found. Its time is the ticks until the
+  last fold, in whole seconds.
+- Only tested: that ticks keep pace with the clock, the number of finds that the ending gives, its
+  words, the goal, and that it comes by her next look.
 
 **The basket is always in view,** at least 40 pixels wide, and clear of the words, the pegs and the
 sheets at rest on their lines. It stands beside the front line's left post, or in front of that
@@ -143,19 +152,19 @@ cards take that layout's order. A loose sheet lies below its new place, wherever
 the pile keeps its order. If she's behind a sheet she goes with it, and if she's running to one she
 lands behind it. If she's been found, she cheers on at the sheet that she was nearest to. The move
 lets go of whatever you held, and a pointer that's still down does nothing until you press again.
-After it, a press picks what's drawn under it.
+After it, a press picks what's drawn under it. REVIEWS.md has an exception to each of those two.
 
 - Proved: the layout that's chosen for a size has three lines just when the rule says so.
-- Proved: a move puts each fabric in its own place in the layout that it's given, pinned to that
-  line, with the same water in each patch, the same pegs and the same layer of the pile. The three
-  counts and the yard's time are unchanged, and your hand holds no sheet and sweeps no pegs.
-- Proved: she's hiding, running or found as she was, and if she has a sheet, it's the same fabric
-  and she's at her place behind it. She keeps her memory of each fabric, her count of finds and of
-  looks in plain view, and the time that she's cheered for.
+- Proved: each fabric gets its own place in the new layout, and any pegs that it has pin it there.
+  It keeps the same water in each patch, the same pegs and the same layer of the pile. The three
+  counts and the yard's time are unchanged. Your hand is empty, and a drag along the pegs is over.
+- Proved: she's hiding, running or found as she was. If she has a sheet, it's the same fabric, and
+  she's at her place behind it. She keeps her memory of each fabric, her count of finds and of looks
+  in plain view, and the time that she's cheered for.
 - Only tested: that the page follows the window within half a second, that a press then picks what's
   drawn, the pointer that's still down, the controls, and the cards' order and focus. So are the
-  cloth's shape after a move, the puddles, a refusal's caption, and where she cheers. The half
-  second is on the tests' own clock, and hasn't been timed on a phone.
+  cloth's shape after a move, where a loose sheet lies, the puddles, a refusal's caption, and where
+  she cheers. The half second is on the tests' own clock, and a slow device can take longer.
 - Not tested: that the pointer is ignored between a turn and the next frame, which the test browser
   leaves no room for.
 
@@ -179,16 +188,10 @@ on a small one it gives way while Sheets is open.
 - Only tested: all of that, on over a hundred sizes of screen, with either layout on each. That the
   goal stands out from the trees was checked by eye.
 
-The count of drops, and that a folded sheet has no drop or peg, are proved as far as what
-engine.stet hands to the page. The other rules are proved of each tick and command. The compiler
-checks that a frame calls nothing else that pulls a peg, folds or hangs out a sheet, or moves her,
-but it's only tested that a frame carries out just the commands and ticks that it's given. A move to
-the other layout comes between frames, and is the one other thing that moves her.
-
-The proofs are about calls that return, and don't rule out a panic: indexes, overflow and `require`
-lines are checked at run time, and a test of rough, random play looks for failures. Fluttering,
-clinging, sagging, the drawing of the cloth and the controls are only tested. The scenery was
-checked by eye. Tests run the sounds, but nobody has listened to them.
+The proofs don't rule out a crash. Indexes, overflow and `require` lines are checked as the page
+runs, and a test of rough, random play looks for failures. Fluttering, clinging, sagging and the
+drawing of the cloth are only tested. The scenery was checked by eye. Tests run the sounds, but
+nobody has listened to them.
 
 ## Limits
 
