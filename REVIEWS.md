@@ -54,3 +54,80 @@ The built page was played in Chromium, by mouse and by emulated touch. No real p
    again. On "Hang out", it hangs the sheet out and starts to wring it.
 7. **Should the cards scroll to the focus after a turn?** The focus stays on its card, but between
    740 by 360 and 360 by 740, any card after the second is left out of view.
+
+## 2027-01-08, of 706a0fd
+
+This review looked where the one above didn't, and found three more bugs. None loses a drop or stops
+the page.
+
+### What was tried
+
+The released page was played in Chromium, from a subfolder, by mouse, keyboard and emulated touch.
+The long runs were of the yard alone, in tests that aren't committed. No real phone was used.
+
+- Lift, on every sheet of both layouts, wet and dry, with each of the 15 ways to leave it pegged. It
+  flushed her out all 420 times. Behind a dry sheet in still air, she was never found unprovoked.
+- Ten minutes untouched on each layout, in a breeze and in a gale, and an hour on the grass.
+- A whole day by keyboard, two fingers, two mouse buttons, and Fresh wash straight after a checkbox.
+- All 28 pegs at four pixel densities from 0.8 to 3, and 56 presses on the checks of hanging sheets
+  in a breeze. Each press took what it was aimed at.
+- The sound's level, which didn't clip in a gale while wringing, and fell to nothing when turned
+  off. It was measured, and still nobody has listened to it.
+- Hovering, unpegging in wind, a reset of the browser's graphics, large text and forced colors.
+
+### Bug 1: on a phone, an unpegged sheet can blow right out of the picture
+
+- **Input.** At 360 by 740, set the wind to 100, and wring the linen dry. With Sheets shut, tap its
+  four pegs from left to right, a second apart. The dots do the same.
+- **Right answer.** It lands where it can be seen and pressed. README.md says "unpeg it, and carry
+  it to the basket", and neither its limits nor the ticket lets a sheet leave the yard. A test says
+  that "a dry sheet that's thrown to a gale lands where you can see it".
+- **What happened.** It landed wholly beyond the right edge in 12 of 13 tries, with taps a second or
+  half a second apart, and stayed there when the wind dropped. Nothing is left to press or carry,
+  and nothing says where it went. At the starting wind of 40 some cloth stayed in view, but the
+  check was off the screen in three tries of six. Putting a peg back fetches the sheet. At 1280 by
+  800 the lavender and the gingham stayed mostly in view.
+
+### Bug 2: the basket lights up when the mouse is over any sheet or peg
+
+- **Input.** At 1280 by 800, move the mouse to the middle of the linen, at pixel 640, 520. Or wring
+  the stripes dry, unpeg them, carry them to 210, 640, and let go.
+- **Right answer.** The basket is lit only while the mouse is over it. README.md gives the light as
+  the sign that a carried sheet will go in: "It's the pointer that has to be over the basket, which
+  lights up for a mouse."
+- **What happened.** It lit up over the linen, a back sheet and a peg, just as it does over the
+  basket. It was dark over the sky and the grass. So it was lit all through the carry, and letting
+  go left the stripes on the grass and the count at "0 of 7". A screenshot from `stet eval` shows
+  the same light.
+
+### Bug 3: after the browser resets its graphics, the garden is gone and everything smears
+
+- **Input.** Play at 900 by 650 with the canvas drawn by the GPU, and have the browser lose the
+  canvas and restore it, as it does when a graphics driver restarts. Here the GPU was SwiftShader,
+  and the reset was DevTools' `Browser.crashGpuProcess`. Then lift the linen.
+- **Right answer.** The yard looks as it did, since the browser gave the canvas back and the day
+  goes on. Once she's hiding again, she "shows only as a bulge in the cloth".
+- **What happened.** The lawn, fence, trees and cottage vanished, and nothing below the sky was
+  wiped between frames. The shadows went solid, sheets and thistledown left trails, and copies of
+  the child stayed in the gap that she had run through. It was still so 14 seconds later. Opening
+  Sheets, which resizes the yard, put it right.
+
+### For the owner to decide
+
+1. **Should a wet sheet on the grass take an hour to dry?** Unpeg the fresh stripes in a gale. They
+   still had 915 drops after ten minutes, and 6 after an hour. Hanging, the whole wash was dry in
+   five minutes. A loose sheet can't be wrung, and nothing says to peg it up again.
+2. **Should the wind's finds count as yours?** Untouched for ten minutes in a gale, with every peg
+   in, she was found 19 times on three lines and twice on two. The ending's "You found her" counts
+   them all. At the starting wind she was never found.
+3. **Should the words keep off the washing when the browser's text is larger?** With its font size
+   at 20 in place of 16, at 360 by 640, the goal covers the back line's pegs, and the ledger runs
+   off the right edge. At 740 by 360 the tools are below the bottom edge. README.md's promise names
+   no size of text.
+4. **Should folding a sheet end its refusal?** Fold the daisies with one drop left, and again once
+   they're dry. For the rest of the three seconds, the caption says "Not yet: 1 drop left in the
+   yellow daisies." while their card says "In the basket".
+5. **May a hand show in still air?** On three lines, pull the last peg of the dry dots while she's
+   behind them. In her airplane shape, a hand shows beside the cloth while the card says "Hides 100%
+   of her". The daisies without their first peg do the same. README.md's limit names only a sheet
+   that's blown or pulled aside.
