@@ -10,7 +10,6 @@ import ./report { Report, report_on }
 import ./rules/pegs { Pegs }
 import ./rules/water { follows }
 import ./yard/basket { Stand, folding }
-import ./yard/cloth
 import ./yard/commands { Command, Target }
 import ./yard/plan { Fabric, Plan }
 import ./yard/rain { Rain }
@@ -127,7 +126,7 @@ export fn scene_of(engine: Engine, fitted: Viewport, detail: F64) -> Scene {
       sprite,
       enlargement,
       outline: sheet.cloth.outline(),
-      mark: mark_on(sheet),
+      mark: sheet.mark(),
     })
   }
 
@@ -146,18 +145,6 @@ export fn scene_of(engine: Engine, fitted: Viewport, detail: F64) -> Scene {
     wind: engine.yard.wind,
     lateness: engine.yard.dryness().powi(4),
   }
-}
-
-// The mark goes above her head on a hanging sheet. On the grass it goes just over the bottom hem,
-// where the sheets in front are least in the way.
-fn mark_on(sheet: Sheet) -> Vector? {
-  if sheet.is_folded() or sheet.water.in_cloth() > 0 { return none }
-  if not sheet.is_up() {
-    return sheet.cloth.at(cloth.down - 1, cloth.across / 2) + Vector { y: 0.06 }
-  }
-
-  along = (sheet.middle() - sheet.place.left) / (sheet.place.right - sheet.place.left)
-  sheet.cloth.at(4, (along * F64(cloth.across - 1)).round().to_int_clamped())
 }
 
 fn relief_in(shelter: Sheet, world: Yard, fitted: Viewport) -> Relief? {

@@ -326,6 +326,6 @@ test "a press on a sheet's mark takes that sheet, hanging or on the grass" {
   dry_to(edit engine.yard, stripes, 0)
   for peg in 0..each(0, 2, 4) { engine.yard.sheets[stripes].pegs.toggle(peg) }
   run(edit engine.yard, 3)
-  mark = mark_on(engine.yard.sheets[stripes]) else panic("a dry sheet is marked")
+  mark = engine.yard.sheets[stripes].mark() else panic("a dry sheet is marked")
   expect target_at(engine, plan.wide.eye.project(mark)) is some(:cloth(0, _))
 }

@@ -2,6 +2,7 @@
 import browser
 import ../engine { SheetPicture }
 import ../yard/line { post_height }
+import ../yard/sheet { mark_radius }
 import ../yard/space { Vector }
 import ../yard/yard { PegSpot }
 import ./pen { Pen }
@@ -47,7 +48,7 @@ pub fn paint_sheet(pen: Pen, spare: CanvasRenderingContext2D, sheet: SheetPictur
 }
 
 fn check_mark(pen: Pen) {
-  pen.disc("#fffbe8", 0.0, 0.0, 0.17)
+  pen.disc("#fffbe8", 0.0, 0.0, mark_radius)
   pen.disc("#2f7d46", 0.0, 0.0, 0.145)
   pen.stroke("#fffbe8", 0.04, [(-0.07, 0.0), (-0.02, -0.055), (0.07, 0.055)])
 }

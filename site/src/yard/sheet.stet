@@ -18,6 +18,9 @@ const fullness = 1.1
 const dry_weight = 0.8
 const drop_weight = 0.0012
 
+// A dry sheet is marked with a green check, on a disc of this size.
+pub const mark_radius = 0.17
+
 // The pile isn't stored anywhere else, so no sheet can be in it twice, or in it and out of it.
 // A sheet lies above those with a lower `layer`, and `tick` is when it was folded.
 pub data Folded { layer: Int, tick: Int }
@@ -99,6 +102,19 @@ pub fn Sheet.middle(self) -> F64 {
   held = List.filled_by(peg_count, peg => peg).filter(peg => @pegs.holds(peg))
   if held.is_empty() { return @place.middle() }
   (peg_x(@place, held[0]) + peg_x(@place, held[held.size - 1])) / 2.0
+}
+
+// Where it's marked as ready to fold, if it is.
+pub fn Sheet.mark(self) -> Vector? {
+  if @is_folded() or @water.in_cloth() > 0 { none } else { @place_for_mark() }
+}
+
+// The mark goes above her head on a hanging sheet. On the grass it goes just over the bottom hem,
+// where the sheets in front are least in the way.
+fn Sheet.place_for_mark(self) -> Vector {
+  if not @is_up() { return @cloth.at(cloth.down - 1, cloth.across / 2) + Vector { y: 0.06 } }
+  along = (@middle() - @place.left) / (@place.right - @place.left)
+  @cloth.at(4, (along * F64(cloth.across - 1)).round().to_int_clamped())
 }
 
 fn peg_x(place: Place, peg: Peg) -> F64 {
