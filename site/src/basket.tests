@@ -1,7 +1,7 @@
 import test_tabs { BoundingBox, BrowserTab, TestColor, css, role, wait }
 import ./helpers {
-  basket_box, color_of, is_on_screen, open_yard, pixel_of, point_to, screens, sheet_boxes,
-  wring_dry,
+  basket_box, click_at, color_of, find_check, is_on_screen, open_yard, pixel_of, point_to, screens,
+  sheet_boxes, wring_dry,
 }
 import ./yard/plan { Plan }
 import ./yard/space { Vector }
@@ -134,4 +134,23 @@ test "the pointer folds a dry sheet by the Fold tool or by carrying it, and hang
   wait(200ms)
   expect tab.texts(css(".cover"))[2]
     == if is_interrupted { "Off the line" } else { "In the basket" }
+}
+
+test "on a phone, the linen that's unpegged in a gale lands where its check can be pressed" {
+  set_time_limit(3m)
+  tab = open_yard(wind: 100, width: 360, height: 740)
+  tab.click("Sheets")
+  wring_dry(tab, :linen)
+  for peg in 1..=4 {
+    wait(1s)
+    tab.click("Peg {peg} of the white linen")
+  }
+
+  tab.click("Sheets")
+  tab.click(role(:button, "Fold"))
+  wait(5s)
+  corner = pixel_of(tab, Vector { y: 0.9 }, layout: plan.narrow)
+  lawn = BoundingBox { x: corner.x, y: corner.y, width: 180.0, height: 100.0 }
+  click_at(tab, find_check(tab, lawn, 6) else panic("no check is in the picture"))
+  expect count_of(tab) == "1 of 7"
 }

@@ -91,3 +91,26 @@ pub fn wring_dry(tab: BrowserTab, fabric: Fabric) {
     wait(1s)
   }
 }
+
+pub fn is_check_green(color: TestColor) -> Bool {
+  (color.r - 0x2f).abs() + (color.g - 0x7d).abs() + (color.b - 0x46).abs() < 12
+}
+
+// A pixel of the canvas within a box that shows a check's green. The box is searched from its top.
+pub fn find_check(tab: BrowserTab, within: BoundingBox, step: Int) -> Point? {
+  for down in 0..within.height.to_int_clamped() by step {
+    for across in 0..within.width.to_int_clamped() by step {
+      (x, y) = (within.x + F64(across), within.y + F64(down))
+      if is_check_green(tab.color_at(css("canvas"), x, y)) { return Point { x, y } }
+    }
+  }
+
+  none
+}
+
+pub fn click_at(tab: BrowserTab, pixel: Point) {
+  tab.point_at(css("canvas"), pixel.x, pixel.y)
+  tab.pointer_down()
+  tab.pointer_up()
+  wait(200ms)
+}
