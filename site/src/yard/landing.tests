@@ -1,8 +1,10 @@
+import random { Rng }
 import ../picture/viewport { Viewport }
+import ./commands { obey }
 import ./helpers { dry_to, run }
 import ./plan { Fabric, Plan }
 import ./sheet { Sheet, mark_radius }
-import ./space { Vector }
+import ./space { Point, Vector }
 import ./yard { Yard }
 
 fn with_only(fabric: Fabric, layout: Plan) -> Plan {
@@ -45,5 +47,67 @@ test "a dry sheet that's unpegged from left to right in a wind lands in the pict
   for _ in 0..=60 {
     expect world.sheets[0].mark() is not none and is_in_picture(world.sheets[0], layout)
     run(edit world, 1)
+  }
+}
+
+fn middle_of(world: Yard) -> Vector {
+  var sum = Vector {}
+  for knot in world.sheets[0].cloth.knots { sum += knot.at }
+  sum / F64(world.sheets[0].cloth.knots.size)
+}
+
+// Takes the sheet by any knot, and pulls it toward any side or corner of the screen.
+fn haul(edit world: Yard, edit rng: Rng) {
+  knots = world.sheets[0].cloth.knots
+  obey(edit world, :press(world.plan.eye.project(knots[rng.below(knots.size)].at), :tug))
+  obey(edit world, :drag(Point { x: 9.0 * F64(rng.below(3) - 1), y: 9.0 * rng.float() - 2.0 }))
+  for _ in 0..rng.below(90) { world.tick() }
+}
+
+// Pulls the pegs in any order, and may haul the sheet about before or after the last one goes.
+fn set_loose(edit world: Yard, edit rng: Rng) {
+  var order: List<Int> = [0, 1, 2, 3]
+  if rng.chance(0.5) { rng.shuffle(edit order) }
+  for peg in order {
+    if rng.chance(0.2) { haul(edit world, edit rng) }
+    for _ in 0..rng.below(70) { world.tick() }
+    if world.sheets[0].pegs.holds(peg) { obey(edit world, :toggle_peg(0, peg)) }
+  }
+
+  if rng.chance(0.4) { haul(edit world, edit rng) }
+  obey(edit world, :release)
+}
+
+test "however a sheet comes loose, it glides into the picture within five seconds, and stays" {
+  set_time_limit(4m)
+  (first, other) = each((plan.wide, plan.narrow), (plan.narrow, plan.wide))
+  fabric = each(Fabric.all)
+  for seed in 0..6 {
+    var rng = random.new(100 * Int(fabric) + seed)
+    var world = Yard(with_only(fabric, first), seed)
+    if seed > 0 { dry_to(edit world, 0, 0) }
+    world.wind.strength = min(1.5 * rng.float(), 1.0)
+    world.wind.time = 100.0 * rng.float()
+    set_loose(edit world, edit rng)
+    expect not world.sheets[0].is_up()
+    for _ in 0..5 * 60 {
+      before = middle_of(world)
+      world.tick()
+      expect (middle_of(world) - before).length() < 0.1
+    }
+
+    // A wet sheet gets its check where it lies. Neither a new wind nor a turn takes it out of
+    // sight.
+    dry_to(edit world, 0, 0)
+    for layout in [other, first] {
+      for _ in 0..60 {
+        expect is_in_picture(world.sheets[0], world.plan)
+        world.tick()
+      }
+
+      world.wind.strength = 1.0
+      world.move_to(with_only(fabric, layout))
+      expect is_in_picture(world.sheets[0], world.plan)
+    }
   }
 }
