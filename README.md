@@ -94,6 +94,15 @@ back before she runs, so her reach is still counted from where she was found.
   even spacing on the line that's drawn, that the rest of the cloth hangs from them, and that it
   falls when the last one goes.
 
+**No wind takes a loose sheet out of the picture for good.** Five seconds after it was last held or
+pegged, and from then on, all of its check and at least nine tenths of its cloth are in the picture.
+It glides back to the part of the yard that every screen shows, so opening Sheets or resizing the
+window can't lose it, and a turn of the screen puts it there at once. Other things may still stand
+in front of it.
+
+- Only tested: all of that, and that it gets there without a jump, for each sheet on both layouts,
+  in random winds, with its pegs pulled in any order, and after being hauled about.
+
 **Every sheet is in just one place: on its line, loose, or in the basket.** Only a sheet with no
 drops can be folded. It loses its pegs and its rings, and counts as in the basket at once, on top of
 the pile. Nothing can peg, lift, tug or wring it there, and she treats it as one that has fallen.

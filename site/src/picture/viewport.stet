@@ -1,14 +1,11 @@
 // Fits the picture of the yard to a canvas.
 import ../yard/basket { Stand }
 import ../yard/line { post_height }
-import ../yard/plan { Plan }
+import ../yard/plan { Plan, foreground }
 import ../yard/space { Eye, Point, Vector }
 
-// At least this much grass and sky always shows, in meters. style.css fits the title and the
-// ledger into the headroom.
-const foreground = 0.6
+// At least this much sky always shows, in meters. style.css fits the title and the ledger into it.
 const headroom = 1.15
-const beside_posts = 0.16
 
 const least_basket_pixels = 46.0
 
@@ -20,7 +17,7 @@ pub fn Viewport.new(plan: Plan, width: F64, height: F64) -> Viewport {
   back = plan.spans[plan.spans.size - 1]
   corner = plan.eye.project(Vector { x: back.reach, y: post_height, z: back.depth })
   needed_height = foreground + corner.y + headroom
-  zoom = min(width / (2.0 * (corner.x + beside_posts)), height / needed_height)
+  zoom = min(width / (2.0 * plan.half_width()), height / needed_height)
   spare = height - zoom * needed_height
   origin = Point { x: width / 2.0, y: height - zoom * foreground - 0.25 * spare }
   Viewport { eye: plan.eye, width, height, zoom, origin }

@@ -71,6 +71,14 @@ pub fn Cloth.topple(edit self, line_depth: F64) {
   }
 }
 
+// Moves the whole cloth, and leaves its shape and its speed as they are.
+pub fn Cloth.shift(edit self, offset: Vector) {
+  for edit knot in @knots {
+    knot.at += offset
+    knot.was += offset
+  }
+}
+
 // Brings each thread closer to its proper length.
 pub fn Cloth.tighten(edit self) {
   (weft, warp) = @spacing()

@@ -76,6 +76,11 @@ fn set_loose(edit world: Yard, edit rng: Rng) {
 
   if rng.chance(0.4) { haul(edit world, edit rng) }
   obey(edit world, :release)
+
+  // A haul that began on a ring has put its peg back.
+  for peg in order {
+    if world.sheets[0].pegs.holds(peg) { obey(edit world, :toggle_peg(0, peg)) }
+  }
 }
 
 test "however a sheet comes loose, it glides into the picture within five seconds, and stays" {
@@ -96,8 +101,7 @@ test "however a sheet comes loose, it glides into the picture within five second
       expect (middle_of(world) - before).length() < 0.1
     }
 
-    // A wet sheet gets its check where it lies. Neither a new wind nor a turn takes it out of
-    // sight.
+    // A wet sheet gets its check where it lies. No new wind or turn takes it out of sight.
     dry_to(edit world, 0, 0)
     for layout in [other, first] {
       for _ in 0..60 {

@@ -1,5 +1,10 @@
 // What's in the wash, and where it hangs.
-import ./space { Eye, Vector }
+import ./space { Eye, Point, Vector }
+
+// Every screen shows at least this much grass below the front line and beside the posts, in meters
+// of the picture.
+pub const foreground = 0.6
+const beside_posts = 0.16
 
 // The sheets went out one after another, so some start much wetter than others.
 pub table Fabric | title: Str       | drops: Int {
@@ -26,6 +31,19 @@ pub data Plan { eye: Eye, spans: List<Span>, places: List<Place> }
 pub fn Plan.nearest_line(self, depth: F64) -> Int {
   List.filled_by(@spans.size, line => line).min_by(line => (@spans[line].depth - depth).abs())
     else panic("a yard has lines")
+}
+
+// Every screen shows at least this far to each side of the picture's middle.
+pub fn Plan.half_width(self) -> F64 {
+  back = @spans[@spans.size - 1]
+  back.reach * @eye.scale(back.depth) + beside_posts
+}
+
+// How far something has to move along the grass, to land with `margin` to spare on every screen.
+pub fn Plan.way_into_sight(self, at: Vector, margin: F64) -> Vector {
+  z = max(at.z, @eye.ground_at(Point { y: margin - foreground }).z)
+  reach = @half_width() / @eye.scale(z) - margin
+  Vector { x: at.x.clamp(-reach, reach) - at.x, z: z - at.z }
 }
 
 // Sheets are numbered by their places, so a fabric's number depends on the layout.

@@ -2,11 +2,11 @@
 import random { Rng }
 import ../rules/pegs { Peg, Pegs, peg_count }
 import ../rules/water { Water, follows }
-import ./cloth { Cloth, Pin }
+import ./cloth { Cloth, Pin, tick_seconds }
 import ./drying
 import ./hand { Grasp }
 import ./line { Line }
-import ./plan { Place }
+import ./plan { Place, Plan }
 import ./rain { Drip }
 import ./space { Vector }
 import ./wind { Wind }
@@ -20,6 +20,10 @@ const drop_weight = 0.0012
 
 // A dry sheet is marked with a green check, on a disc of this size.
 pub const mark_radius = 0.17
+
+// A loose sheet is brought this far inside the picture, at no more than this many meters a second.
+const inside_edge = 0.02
+const gliding_speed = 1.5
 
 // The pile isn't stored anywhere else, so no sheet can be in it twice, or in it and out of it.
 // A sheet lies above those with a lower `layer`, and `tick` is when it was folded.
@@ -112,7 +116,10 @@ pub fn Sheet.mark(self) -> Vector? {
 // The mark goes above her head on a hanging sheet. On the grass it goes just over the bottom hem,
 // where the sheets in front are least in the way.
 fn Sheet.place_for_mark(self) -> Vector {
-  if not @is_up() { return @cloth.at(cloth.down - 1, cloth.across / 2) + Vector { y: 0.06 } }
+  if not @is_up() {
+    return @cloth.at(cloth.down - 1, cloth.across / 2) + Vector { y: 0.06 }
+  }
+
   along = (@middle() - @place.left) / (@place.right - @place.left)
   @cloth.at(4, (along * F64(cloth.across - 1)).round().to_int_clamped())
 }
@@ -165,6 +172,25 @@ pub fn Sheet.sway(edit self, line: Line, wind: Wind, edit grasp: Grasp?) {
   if edit grasp is some(held) { held.work(edit @cloth, pins) }
   @cloth.update_normals()
   @fasten(line)
+}
+
+// Eases a loose sheet toward the picture for a tick, if any of it would land outside.
+pub fn Sheet.glide_into_sight(edit self, layout: Plan) {
+  step = @way_into_sight(layout) * 0.1
+  @cloth.shift(step.tied_to(Vector {}, gliding_speed * tick_seconds))
+}
+
+// How far a loose sheet has to move for every screen to show it. This leaves room for its mark even
+// while it's wet, since it may dry where it lies.
+pub fn Sheet.way_into_sight(self, layout: Plan) -> Vector {
+  var way = layout.way_into_sight(@place_for_mark(), mark_radius + inside_edge)
+  for knot in @cloth.knots {
+    needed = layout.way_into_sight(knot.at, inside_edge)
+    if needed.x.abs() > way.x.abs() { way.x = needed.x }
+    way.z = max(way.z, needed.z)
+  }
+
+  way
 }
 
 // Lets a newly hung sheet fall into its folds.

@@ -133,7 +133,9 @@ pub fn Yard.move_to(edit self, plan: Plan) {
   for _ in 0..300 { bend(edit lines, trial) }
   var sheets = @moved_sheets(plan, lines, sources)
   for edit sheet in sheets {
-    if not sheet.is_folded() { sheet.settle(lines[sheet.place.line]) }
+    if sheet.is_folded() { continue }
+    sheet.settle(lines[sheet.place.line])
+    if not sheet.is_up() { sheet.cloth.shift(sheet.way_into_sight(plan)) }
   }
 
   proof reordering_keeps_belongings(sheets, @sheets, sources)
@@ -333,6 +335,7 @@ fn Yard.tick_sheet(edit self, index: Int) {
     bulge.press_into(edit sheet.cloth, @child.feet, @child.pose, @plan.eye)
   }
 
+  if not sheet.is_up() and grasp is none { sheet.glide_into_sight(@plan) }
   sheet.sway(@lines[sheet.place.line], @wind, edit grasp)
   @rain.drips.extend(sheet.dry(@wind, grasp, edit @rng))
   if edit @grip is some(grip) and grasp is some(moved) { grip.grasp = moved }
