@@ -1,0 +1,76 @@
+import test_tabs { BoundingBox, BrowserTab, css, role, wait }
+import ./helpers { click_at, find_check, is_check_green, open_yard, pixel_of, wring_dry }
+import ./yard/plan { Fabric }
+import ./yard/space { Point, Vector }
+
+with test_tabs
+
+// Wrings some sheets dry and lets some fall, at 1280 by 800. Sheets is left shut.
+fn yard_with(dry: [Fabric], loose: [Fabric]) -> BrowserTab {
+  tab = open_yard()
+  tab.click("Sheets")
+  for fabric in dry { wring_dry(tab, fabric) }
+  wait(5s)
+  for fabric in loose {
+    for peg in 1..=4 { tab.click("Peg {peg} of the {fabric.title}") }
+  }
+
+  tab.click("Sheets")
+  wait(3s)
+  tab.resize(1280, 800)
+  wait(200ms)
+  tab
+}
+
+// The number of pegs on each card, or none if it says "In the basket".
+fn pegs_in(tab: BrowserTab) -> List<Int?> {
+  tab.click("Sheets")
+  pegs = Fabric.all.map(fabric => {
+    card = ".fabric-{fabric.name}"
+    if tab.texts(css("{card} .cover")) == ["In the basket"] { return none }
+    some(tab.count(css("{card} input:checked")))
+  })
+
+  tab.click("Sheets")
+  wait(200ms)
+  pegs
+}
+
+test "a press on the lavender's check folds it, but not where the gingham covers that check" {
+  set_time_limit(5m)
+  tab = yard_with([:lavender, :gingham], [:lavender])
+  tab.click(role(:button, "Fold"))
+  is_covered = each(false, true)
+  pixel = Point { x: 1037.0, y: if is_covered { 382.0 } else { 364.0 } }
+  expect is_check_green(tab.color_at(css("canvas"), pixel.x, pixel.y)) == not is_covered
+  click_at(tab, pixel)
+  expect pegs_in(tab)
+    == if is_covered { [4, 4, none, 4, 4, 4, 0] } else { [4, 4, 4, 4, 4, 4, none] }
+}
+
+// The green that shows beside a peg of the front line.
+fn check_near(tab: BrowserTab, x: F64) -> Point {
+  near = pixel_of(tab, Vector { x, y: 2.1 })
+  find_check(tab, BoundingBox { x: near.x - 15.0, y: near.y - 15.0, width: 30.0, height: 30.0 }, 3)
+    else panic("no check shows there")
+}
+
+test "only with Fold chosen does a check come before the peg that's in front of it" {
+  set_time_limit(5m)
+  tab = yard_with([:daisies, :mint, :dots], [:daisies, :mint, :dots])
+  linens_last = pixel_of(tab, Vector { x: 1.05, y: 2.1 })
+  click_at(tab, linens_last)
+  expect pegs_in(tab) == [4, 3, 4, 0, 0, 0, 4]
+  click_at(tab, linens_last)
+  wait(1s)
+
+  tab.click(role(:button, "Fold"))
+  for x in [-2.88, -1.05, 1.05] {
+    click_at(tab, check_near(tab, x))
+    wait(1s)
+  }
+
+  expect tab.is_visible("3 of 7") and pegs_in(tab) == [4, 4, 4, none, none, none, 4]
+  click_at(tab, pixel_of(tab, Vector { x: -1.55, y: 2.1 }))
+  expect pegs_in(tab) == [3, 4, 4, none, none, none, 4]
+}
