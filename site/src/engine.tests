@@ -1,10 +1,12 @@
+import random { Rng }
 import ./child/child { Child }
 import ./picture/probes { is_painted }
 import ./rules/hiding { Refuge }
 import ./yard/cloth { Pin }
-import ./yard/hand { Grip }
-import ./yard/helpers { daisies, dots, dry_to, dry_yard, on_one_peg, run, stripes }
+import ./yard/hand { Grip, Tool }
+import ./yard/helpers { daisies, dots, dry_to, dry_yard, on_one_peg, run, stripes, unpeg }
 import ./yard/plan
+import ./yard/sheet { mark_radius }
 
 // How much two sprites of one cloth differ in shade, at most, within 15 cm of a place.
 fn difference_near(at: Vector, a: Sprite, b: Sprite, fitted: Viewport) -> Int {
@@ -328,4 +330,99 @@ test "a press on a sheet's mark takes that sheet, hanging or on the grass" {
   run(edit engine.yard, 3)
   mark = engine.yard.sheets[stripes].mark() else panic("a dry sheet is marked")
   expect target_at(engine, plan.wide.eye.project(mark)) is some(:cloth(0, _))
+}
+
+// What the washing shows at a pixel.
+type Showing = check(sheet: Int) | cloth(sheet: Int) | neither
+
+// This goes by the sprites and the marks, in the order that the painter lays them down.
+fn showing_at(pixel: Point, scene: Scene, fitted: Viewport) -> Showing {
+  var top = Showing.neither
+  for index in scene.back_to_front {
+    picture = scene.sheets[index]
+    if is_painted(picture.sprite, pixel) { top = :cloth(index) }
+    at = picture.mark else continue
+    if (fitted.pixel(at) - pixel).length() < mark_radius * fitted.meter(at.z) {
+      top = :check(index)
+    }
+  }
+
+  top
+}
+
+type Picked = peg | basket | sheet(Int) | nothing
+
+// Makes a press, and tells by what it did. The basket has to be empty.
+fn picked_by(point: Point, tool: Tool, before: Yard) -> Picked {
+  var world = copy before
+  commands.obey(edit world, :press(point, tool))
+  if world.sweep is not none { return :peg }
+  if (world.pile().last() else world.refusal?.sheet) is some(offered) { return :sheet(offered) }
+  if world.is_press_idle { return :basket }
+  world.grip.map(grip => Picked.sheet(grip.sheet)) else :nothing
+}
+
+// Some sheets are dry, some are down or half unpegged, and one is being hauled across the others.
+fn tangled(layout: Plan, edit rng: Rng) -> Engine {
+  var engine = start(layout, 1)
+  for sheet in 0..7 {
+    if rng.chance(0.7) { dry_to(edit engine.yard, sheet, 0) }
+    unpeg(edit engine.yard, sheet, count: [0, 0, 2, 3, 4, 4][rng.below(6)])
+  }
+
+  wind = rng.float()
+  _ = advance(edit engine, [], wind, 120)
+  aim = Point { x: 6.0 * rng.float() - 3.0, y: 4.0 * rng.float() }
+  _ = advance(edit engine, [:lift(rng.below(7)), :drag(aim)], wind, 40)
+  engine
+}
+
+test "in any tangle, a press picks the cloth or check that's drawn there, after pegs and basket" {
+  set_time_limit(3m)
+  layout = each(plan.wide, plan.narrow)
+  fitted = Viewport(layout, 1280.0, 1100.0)
+  var rng = random.new(layout.spans.size), checks_at_pegs = 0, on_washing = 0
+  for _ in 0..10 {
+    var engine = tangled(layout, edit rng)
+    stand_basket(edit engine, fitted.basket_stand(layout))
+    scene = scene_of(engine, fitted, fitted.zoom)
+
+    // Mistakes are likeliest round the hems and the checks.
+    marks = scene.sheets.filter_map(picture => picture.mark)
+    hems = scene.sheets.flat_map(picture => picture.outline)
+    for trial in 0..400 {
+      around = if trial % 2 == 0 {
+        marks[rng.below(marks.size)]
+      } else {
+        hems[rng.below(hems.size)]
+      }
+
+      pixel = fitted.pixel(around) + Point { x: rng.normal(), y: rng.normal() } * 15.0
+      showing = showing_at(pixel, scene, fitted)
+
+      // The very edge of a sheet is blended with what's behind it.
+      is_plain = List
+        .filled_by(9, step => pixel + Point { x: F64(step % 3 - 1), y: F64(step / 3 - 1) })
+        .all(beside => showing_at(beside, scene, fitted) == showing)
+      :check(sheet) | :cloth(sheet) = showing else continue
+      if not is_plain { continue }
+
+      (point, tool) = (fitted.point_at(pixel), Tool.all[rng.below(3)])
+      is_at_peg = scene.pegs.any(spot => (layout.eye.project(spot.at) - point).length() < 0.17)
+      is_check_first = tool == :fold and showing is :check(_)
+      expected: Picked = if is_at_peg and not is_check_first {
+        :peg
+      } else if scene.stand.has(point) {
+        :basket
+      } else {
+        :sheet(sheet)
+      }
+
+      expect picked_by(point, tool, engine.yard) == expected
+      checks_at_pegs += Int(is_at_peg and is_check_first)
+      on_washing += 1
+    }
+  }
+
+  expect on_washing > 1500 and checks_at_pegs > 20
 }
