@@ -89,10 +89,20 @@ back before she runs, so her reach is still counted from where she was found.
   press it, or drag past it from another peg. A drag does to each peg what it did to the first. A
   press or a drag has to come within 17 cm, at the front line's scale. Tugging, lifting and wringing
   never move a peg.
-- Only tested: that a press on a peg does pick it, which sheet a press picks, and that it never
-  takes one that's hidden behind another. So are turning a pixel into a place in the yard, the pegs'
-  even spacing on the line that's drawn, that the rest of the cloth hangs from them, and that it
-  falls when the last one goes.
+- Only tested: the pegs' even spacing on the line that's drawn, that the rest of the cloth hangs
+  from them, and that it falls when the last one goes.
+
+**A press picks what you see under it.** It picks a peg first, then the basket, and then the sheet
+whose cloth or check is in view there. With Fold chosen, a check in view comes before a peg. Only
+another sheet, its check or the basket hides a check, so a peg or a line across it doesn't. Where no
+sheet shows, a press that comes within 9 cm of one still takes it.
+
+- Proved: a press anywhere in the space that the basket and a full pile take up picks the basket,
+  unless it picks a peg. Elsewhere, a press on the sheet that's found to be in view picks that sheet
+  or a peg, and never a peg if it's on that sheet's check with Fold chosen.
+- Only tested: finding which sheet or check is in view, which is compared with the drawn pixels in
+  random tangles on both layouts. So are that a press on a peg does pick it, the near miss, and
+  turning a pixel into a place in the yard.
 
 **No wind takes a loose sheet out of the picture for good.** Five seconds after it was last held or
 pegged, and from then on, all of its check and at least nine tenths of its cloth are in the picture.
@@ -108,7 +118,6 @@ drops can be folded. It loses its pegs and its rings, and counts as in the baske
 the pile. Nothing can peg, lift, tug or wring it there, and she treats it as one that has fallen.
 Hanging it out puts it back in its own place on four pegs, and leaves the rest of the pile in order.
 Either one lets go of whatever you held, changes no count of water, and moves no other sheet's pegs.
-A press picks a peg first, then the basket, then a sheet.
 
 **A wet sheet is refused,** and for three seconds the caption says how many drops it had. It drops
 if you were carrying it, which means holding it loose with the pointer. Nothing else changes, so a
@@ -123,8 +132,6 @@ interrupted, as by leaving the window, folds nothing.
   you held, and no command changes the water or her memory.
 - Proved: a refusal changes no sheet, and records how many drops were left. It lets go only if you
   were carrying that sheet.
-- Proved: a press anywhere in the space that the basket and a full pile take up picks the basket,
-  unless it picks a peg.
 - Only tested: which holds count as carrying, the caption and its three seconds, the green check,
   the rings going, the keyboard's focus, that a sheet hung out is spread in its own place, and that
   a folded one flies to the basket within a second and shows there in its order.
@@ -161,7 +168,7 @@ cards take that layout's order. A loose sheet lies below its new place, wherever
 the pile keeps its order. If she's behind a sheet she goes with it, and if she's running to one she
 lands behind it. If she's been found, she cheers on at the sheet that she was nearest to. The move
 lets go of whatever you held, and a pointer that's still down does nothing until you press again.
-After it, a press picks what's drawn under it. REVIEWS.md has an exception to each of those two.
+After it, a press picks what's drawn under it.
 
 - Proved: the layout that's chosen for a size has three lines just when the rule says so.
 - Proved: each fabric gets its own place in the new layout, and any pegs that it has pin it there.

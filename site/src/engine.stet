@@ -11,6 +11,7 @@ import ./rules/pegs { Pegs }
 import ./rules/water { follows }
 import ./yard/basket { Stand, folding }
 import ./yard/commands { Command, Target }
+import ./yard/hand { Tool }
 import ./yard/plan { Fabric, Plan }
 import ./yard/rain { Rain }
 import ./yard/sheet { Sheet }
@@ -102,8 +103,8 @@ export fn advance(
   report_on(engine.yard)
 }
 
-export fn target_at(engine: Engine, point: Point) -> Target? {
-  commands.target_at(engine.yard, point)
+export fn target_at(engine: Engine, point: Point, tool: Tool) -> Target? {
+  commands.target_at(engine.yard, point, tool)
 }
 
 // Cloth is drawn with at most `detail` pixels to the meter.

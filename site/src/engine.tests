@@ -110,13 +110,14 @@ fn check_presses(engine: Engine, sheet: Int, fitted: Viewport) -> Int {
   drawn = engine.yard.sheets[sheet].cloth.smoothed()
   var overlaps = 0
   for knot in 0..925 by 7 {
-    pixel = fitted.pixel(drawn.knots[knot].at)
+    // A sprite shows what's at the middle of each pixel.
+    exact = fitted.pixel(drawn.knots[knot].at)
+    pixel = Point { x: exact.x.floor() + 0.5, y: exact.y.floor() + 0.5 }
     seen = sheet_seen_at(pixel, scene) else continue
-    target = target_at(engine, fitted.point_at(pixel)) else panic("a press on cloth took nothing")
+    target =
+      target_at(engine, fitted.point_at(pixel), :tug) else panic("a press on cloth took nothing")
     :cloth(taken, _) = target else continue
-
-    // A press that just misses the edge of a nearer sheet takes that one.
-    expect scene.back_to_front.last_where(index => index == seen or index == taken) == taken
+    expect taken == seen
     overlaps += Int(scene.sheets.count(picture => is_painted(picture.sprite, pixel)) > 1)
   }
 
@@ -329,7 +330,7 @@ test "a press on a sheet's mark takes that sheet, hanging or on the grass" {
   for peg in 0..each(0, 2, 4) { engine.yard.sheets[stripes].pegs.toggle(peg) }
   run(edit engine.yard, 3)
   mark = engine.yard.sheets[stripes].mark() else panic("a dry sheet is marked")
-  expect target_at(engine, plan.wide.eye.project(mark)) is some(:cloth(0, _))
+  expect target_at(engine, plan.wide.eye.project(mark), :tug) is some(:cloth(0, _))
 }
 
 // What the washing shows at a pixel.
@@ -407,19 +408,21 @@ test "in any tangle, a press picks the cloth or check that's drawn there, after 
       :check(sheet) | :cloth(sheet) = showing else continue
       if not is_plain { continue }
 
-      (point, tool) = (fitted.point_at(pixel), Tool.all[rng.below(3)])
+      point = fitted.point_at(pixel)
       is_at_peg = scene.pegs.any(spot => (layout.eye.project(spot.at) - point).length() < 0.17)
-      is_check_first = tool == :fold and showing is :check(_)
-      expected: Picked = if is_at_peg and not is_check_first {
-        :peg
-      } else if scene.stand.has(point) {
-        :basket
-      } else {
-        :sheet(sheet)
+      for tool in Tool.all {
+        expected: Picked = if is_at_peg and not (tool == :fold and showing is :check(_)) {
+          :peg
+        } else if scene.stand.has(point) {
+          :basket
+        } else {
+          :sheet(sheet)
+        }
+
+        expect picked_by(point, tool, engine.yard) == expected
       }
 
-      expect picked_by(point, tool, engine.yard) == expected
-      checks_at_pegs += Int(is_at_peg and is_check_first)
+      checks_at_pegs += Int(is_at_peg and showing is :check(_))
       on_washing += 1
     }
   }

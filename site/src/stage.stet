@@ -17,7 +17,7 @@ var layout = plan.wide
 // The bottom left corner of the basket's count, in the page's pixels.
 var count_corner = Point {}
 
-// What the mouse is over.
+// What a press would pick, where the mouse is.
 var hovered: Target? = none
 
 table cursor_for(is_down: Bool, target: Target?) -> Cursor {
@@ -74,7 +74,7 @@ fn play_wash(context: CanvasRenderingContext2D, wash_number: Int) {
     started = Clock.monotonic()
     wind = F64(play.wind_percent) / 100.0
     play.publish(engine.advance(edit world, play.take_commands(), wind, ticks))
-    @hovered = if pointer.hover is some(point) { engine.target_at(world, point) } else { none }
+    @hovered = if pointer.hover is some(point) { engine.target_at(world, point, play.tool) } else { none }
     artist.paint(engine.scene_of(world, artist.pen.viewport, timing.detail), @hovered)
     timing.note_work(Clock.monotonic() - started)
   }

@@ -1,7 +1,7 @@
 // How much of the child a cloth hides, as it hangs right now and from where you look.
 import ../rules/hiding { Percent }
 import ../yard/cloth { Cloth, across, down }
-import ../yard/space { Eye, Point, Vector, signed_area }
+import ../yard/space { Eye, Point, Vector }
 
 // She's measured standing up, at a hundred spots.
 const silhouette: [Str; 19] = [
@@ -59,7 +59,7 @@ fn mark(edit hidden: [Bool], a: Point, b: Point, c: Point) {
   (top, bottom) = extent(a.y, b.y, c.y, rows)
   for column in left..right {
     for row in top..bottom {
-      is_inside = is_within(Point { x: F64(column), y: F64(row) }, a, b, c)
+      is_inside = Point { x: F64(column), y: F64(row) }.is_within(a, b, c)
       if is_inside and silhouette[row][column] == '#' { hidden[row * columns + column] = true }
     }
   }
@@ -68,9 +68,4 @@ fn mark(edit hidden: [Bool], a: Point, b: Point, c: Point) {
 fn extent(a: F64, b: F64, c: F64, count: Size) -> (Int, Int) {
   (low, high) = (min(a, min(b, c)).ceil(), max(a, max(b, c)).floor() + 1.0)
   (low.to_int_clamped(0, count), high.to_int_clamped(0, count))
-}
-
-fn is_within(point: Point, a: Point, b: Point, c: Point) -> Bool {
-  turns = [signed_area(a, b, point), signed_area(b, c, point), signed_area(c, a, point)]
-  turns.all(turn => turn >= 0.0) or turns.all(turn => turn <= 0.0)
 }

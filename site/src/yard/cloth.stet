@@ -1,7 +1,7 @@
 // A cloth is a grid of knots joined by threads, and moves by Verlet integration: each knot coasts,
 // and is then pulled back to where its threads and pins allow.
 import ../rules/pegs { peg_count }
-import ./space { Vector, mix }
+import ./space { Eye, Point, Vector, mix }
 import ./wind { Wind }
 
 // Knots are numbered row by row, from the top left corner.
@@ -190,6 +190,30 @@ pub fn halves(knot: Int, creases_from_it: Bool) -> [(Int, Int, Int); 2] {
   } else {
     [(knot, right, below), (right, opposite, below)]
   }
+}
+
+// Whether the cloth is drawn over a point of the picture.
+pub fn Cloth.covers(self, point: Point, eye: Eye) -> Bool {
+  // Most cloths are wholly to one side of the point, and needn't be smoothed.
+  if @knots.all(knot => eye.project(knot.at).x < point.x) { return false }
+  if @knots.all(knot => eye.project(knot.at).x > point.x) { return false }
+
+  smooth = @smoothed()
+  corners = smooth.knots.map(knot => eye.project(knot.at))
+  for row in 0..down - 1 {
+    for knot in row * across..(row + 1) * across - 1 {
+      for (a, b, c) in halves(knot, smooth.creases_from(knot)) {
+        if point.is_within(corners[a], corners[b], corners[c]) { return true }
+      }
+    }
+  }
+
+  false
+}
+
+pub fn Cloth.knot_nearest(self, point: Point, eye: Eye) -> Int {
+  List.filled_by(knot_count, knot => knot).min_by(knot => (eye.project(@knots[knot].at) - point).length())
+    else panic("a cloth has knots")
 }
 
 pub fn Cloth.at(self, row: Int, column: Int) -> Vector { @knots[row * across + column].at }

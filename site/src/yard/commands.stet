@@ -111,7 +111,7 @@ pub fn obey(edit world: Yard, command: Command) {
 spec fn offered(command: Command, world: Yard) -> Int? {
   match command {
     :fold(sheet) if not is_in_basket(world, sheet) => sheet
-    :press(point, :fold) if target_at(world, point) is some(:cloth(sheet, _)) => sheet
+    :press(point, :fold) if target_at(world, point, :fold) is some(:cloth(sheet, _)) => sheet
     :release_at(point) if world.stand.has(point) and not world.is_press_idle => carried(world)
     else => none
   }
@@ -125,7 +125,7 @@ spec fn taken_in(command: Command, world: Yard) -> Int? {
 spec fn brought_out(command: Command, world: Yard) -> Int? {
   match command {
     :hang_out(sheet) if is_in_basket(world, sheet) => sheet
-    :press(point, _) if target_at(world, point) == some(:basket) => world.pile().last()
+    :press(point, tool) if target_at(world, point, tool) == some(:basket) => world.pile().last()
     else => none
   }
 }
@@ -144,7 +144,7 @@ spec fn is_aimed_at(command: Command, world: Yard, sheet: Int, peg: Peg) -> Bool
   match command {
     :toggle_peg(its_sheet, its_peg) =>
       its_sheet == sheet and its_peg == peg and not is_in_basket(world, sheet)
-    :press(point, _) => target_at(world, point) == some(:peg(sheet, peg))
+    :press(point, tool) => target_at(world, point, tool) == some(:peg(sheet, peg))
     :drag(point) => is_sweeping(world) and is_swept(world, point, sheet, peg)
     :release | :release_at(_) | :lift(_) | :wring(_) | :fold(_) | :hang_out(_) => false
   }
@@ -163,8 +163,8 @@ spec fn is_swept(world: Yard, point: Point, sheet: Int, peg: Peg) -> Bool {
 // Only a press on a peg begins a sweep.
 spec fn sweep_after(command: Command, world: Yard) -> Sweep? {
   match command {
-    :press(point, _) => {
-      some(:peg(sheet, peg)) = target_at(world, point) else return none
+    :press(point, tool) => {
+      some(:peg(sheet, peg)) = target_at(world, point, tool) else return none
       Sweep { from: point, puts_back: not world.sheets[sheet].pegs.holds(peg) }
     }
     :drag(point) if is_sweeping(world) => Sweep { ..try world.sweep, from: point }
@@ -176,7 +176,8 @@ spec fn sweep_after(command: Command, world: Yard) -> Sweep? {
 spec fn held_after(command: Command, world: Yard) -> Int? {
   if not lets_go(command, world) { return world.grip?.sheet }
   match command {
-    :press(point, :tug | :wring) if target_at(world, point) is some(:cloth(sheet, _)) => sheet
+    :press(point, tool)
+      if tool != :fold and target_at(world, point, tool) is some(:cloth(sheet, _)) => sheet
     :lift(sheet) | :wring(sheet) => sheet
     else => none
   }
@@ -189,7 +190,8 @@ spec fn lets_go(command: Command, world: Yard) -> Bool {
   }
 
   match command {
-    :press(point, _) => target_at(world, point) != some(:basket) or not world.pile().is_empty()
+    :press(point, tool) =>
+      target_at(world, point, tool) != some(:basket) or not world.pile().is_empty()
     :release | :release_at(_) => not world.is_press_idle
     :lift(sheet) | :wring(sheet) => not is_in_basket(world, sheet)
     :hang_out(sheet) => is_in_basket(world, sheet)
@@ -209,9 +211,9 @@ spec fn has_same_water(later: [Sheet], earlier: [Sheet]) -> Bool {
     and every index in 0..later.size { identical(later[index].water, earlier[index].water) }
 }
 
-// Finds what's under the pointer. Pegs come first, since they're small, then the basket, and then
-// the front sheets.
-pub fn target_at(world: Yard, point: Point) -> Target? {
+// Finds what a press with this tool would pick. Pegs come first, since they're small, then the
+// basket, and then the sheet that you see there. To fold, a mark in view comes even before a peg.
+pub fn target_at(world: Yard, point: Point, tool: Tool) -> Target? {
   claim if result is some(:peg(sheet, peg)) {
     seen_at(world, sheet, peg) is some(seen) and (seen - point).length() < 0.17
   }
@@ -221,20 +223,45 @@ pub fn target_at(world: Yard, point: Point) -> Target? {
   // The basket comes before any sheet, and takes no press that's outside it.
   claim if result is not some(:peg(_, _)) { (result == some(:basket)) == world.stand.has(point) }
 
+  // A sheet in view never loses a press to another, nor to a peg if you're folding it by its mark.
+  claim if sheet_in_view(world, point) is some(shown) and not world.stand.has(point) {
+    match result {
+      some(:cloth(sheet, _)) => sheet == shown
+      some(:peg(_, _)) =>
+        tool != :fold or not world.sheets[shown].is_marked_at(point, world.plan.eye)
+      else => false
+    }
+  }
+
   eye = world.plan.eye
-  for spot in world.peg_spots() {
-    if world.sheets[spot.sheet].is_folded() { continue }
-    if (eye.project(spot.at) - point).length() < peg_reach { return :peg(spot.sheet, spot.peg) }
+  in_view = if world.stand.has(point) { none } else { sheet_in_view(world, point) }
+  is_on_mark = in_view is some(shown) and world.sheets[shown].is_marked_at(point, eye)
+  if not (tool == :fold and is_on_mark) {
+    for spot in world.peg_spots() {
+      if world.sheets[spot.sheet].is_folded() { continue }
+      if (eye.project(spot.at) - point).length() < peg_reach { return :peg(spot.sheet, spot.peg) }
+    }
   }
 
   if world.stand.has(point) { return :basket }
-  for index in reverse world.back_to_front() {
-    misses = world.sheets[index].cloth.knots.map(knot => (eye.project(knot.at) - point).length())
-    least = try misses.min()
-    if least < cloth_reach { return :cloth(index, try misses.find(least)) }
-  }
+  sheet = in_view else try sheet_near(world, point)
+  :cloth(sheet, world.sheets[sheet].cloth.knot_nearest(point, eye))
+}
 
-  none
+// The sheet whose cloth or mark is painted last over a point.
+fn sheet_in_view(world: Yard, point: Point) -> Int? {
+  world.back_to_front().last_where(index => {
+    sheet = world.sheets[index]
+    sheet.is_marked_at(point, world.plan.eye) or sheet.cloth.covers(point, world.plan.eye)
+  })
+}
+
+// Where no sheet shows, a press that only just misses one still takes it.
+fn sheet_near(world: Yard, point: Point) -> Int? {
+  world.back_to_front().last_where(index => {
+    knots = world.sheets[index].cloth.knots
+    knots.any(knot => (world.plan.eye.project(knot.at) - point).length() < cloth_reach)
+  })
 }
 
 fn release(edit world: Yard) {
@@ -245,7 +272,7 @@ fn release(edit world: Yard) {
 
 fn press(edit world: Yard, point: Point, tool: Tool) {
   // Letting go can change which sheet is on top, so this looks first.
-  target = target_at(world, point)
+  target = target_at(world, point, tool)
   if target == :basket or (tool == :fold and target is :cloth(_, _)) {
     // Folding or hanging out lets go, and until then the press has done nothing.
     world.sweep = none

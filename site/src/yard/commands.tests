@@ -10,14 +10,14 @@ fn holding(world: Yard) -> List<Bool> { world.peg_spots().map(spot => spot.holds
 test "a tugged sheet follows the pointer, and swings back when it's let go" {
   var world = one_sheet()
   aside = Point { x: 1.5, y: 1.2 }
-  expect target_at(world, aside) is none
+  expect target_at(world, aside, :tug) is none
   obey(edit world, :press(Point { x: 1.0, y: 0.4 }, :tug))
   obey(edit world, :drag(aside))
   run(edit world, 2)
-  expect target_at(world, aside) is some(:cloth(0, _))
+  expect target_at(world, aside, :tug) is some(:cloth(0, _))
   obey(edit world, :release)
   run(edit world, 3)
-  expect target_at(world, aside) is none
+  expect target_at(world, aside, :tug) is none
 }
 
 test "no tug is hard enough to take a sheet off its pegs" {
@@ -143,9 +143,20 @@ test "your hand moves only the sheet that it holds" {
 test "where two sheets overlap, a press takes the one in front" {
   var world = Yard(plan.wide, 1)
   behind = world.plan.eye.project(world.sheets[5].cloth.at(20, 18))
-  expect target_at(world, behind) is some(:cloth(5, _))
-  world.sheets[1].cloth.knots[900].at = world.plan.eye.unproject(behind, -0.4)
-  expect target_at(world, behind) == some(:cloth(1, 900))
+  expect target_at(world, behind, :tug) is some(:cloth(5, _))
+  edit linen = world.sheets[1].cloth
+  linen.shift(world.plan.eye.unproject(behind, -0.4) - linen.knots[462].at)
+  expect target_at(world, behind, :tug) == some(:cloth(1, 462))
+}
+
+test "a press that just misses a sheet takes it, but only if no other sheet shows there" {
+  var world = Yard(plan.wide, 1)
+  beside = world.plan.eye.project(world.sheets[1].cloth.at(12, 36)) + Point { x: 0.06 }
+  expect not world.sheets[1].cloth.covers(beside, world.plan.eye)
+  expect target_at(world, beside, :tug) is some(:cloth(1, _))
+  edit dots = world.sheets[5].cloth
+  dots.shift(world.plan.eye.unproject(beside, 3.4) - dots.knots[462].at)
+  expect target_at(world, beside, :tug) == some(:cloth(5, 462))
 }
 
 test "a sheet can be picked up off the grass, and held for as long as you like" {

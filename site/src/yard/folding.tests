@@ -74,8 +74,8 @@ test "nothing pegs, lifts, tugs, wrings or refolds a folded sheet, or rehangs a 
   ]
   for button in buttons { obey(edit world, button) }
   expect is_unchanged(world, before) and world.refusal is none
-  expect target_at(world, middle_of(world, linen)) is none
-  expect target_at(world, peg_point(world, dots, 1)) is none
+  expect target_at(world, middle_of(world, linen), :tug) is none
+  expect target_at(world, peg_point(world, dots, 1), :tug) is none
 }
 
 test "a sweep along the line passes over a folded sheet's place" {
@@ -227,7 +227,7 @@ test "a sheet on one peg that's tugged to the basket stays up on that peg" {
 test "a press picks a peg, then the basket, then a sheet" {
   var world = dry_yard()
   world.stand = Stand { left: -2.0, bottom: 0.0, width: 4.0, height: 3.0 }
-  expect target_at(world, peg_point(world, linen, 1)) == some(:peg(linen, 1))
-  expect target_at(world, middle_of(world, linen)) == some(:basket)
-  expect target_at(world, middle_of(world, gingham)) is some(:cloth(2, _))
+  expect target_at(world, peg_point(world, linen, 1), :tug) == some(:peg(linen, 1))
+  expect target_at(world, middle_of(world, linen), :tug) == some(:basket)
+  expect target_at(world, middle_of(world, gingham), :tug) is some(:cloth(2, _))
 }

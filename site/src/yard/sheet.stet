@@ -8,7 +8,7 @@ import ./hand { Grasp }
 import ./line { Line }
 import ./plan { Place, Plan }
 import ./rain { Drip }
-import ./space { Vector }
+import ./space { Eye, Point, Vector }
 import ./wind { Wind }
 
 // A sheet is pegged a little short of its width, so that it hangs in folds.
@@ -111,6 +111,11 @@ pub fn Sheet.middle(self) -> F64 {
 // Where it's marked as ready to fold, if it is.
 pub fn Sheet.mark(self) -> Vector? {
   if @is_folded() or @water.in_cloth() > 0 { none } else { @place_for_mark() }
+}
+
+// Whether its mark is drawn over a point of the picture.
+pub fn Sheet.is_marked_at(self, point: Point, eye: Eye) -> Bool {
+  @mark() is some(at) and (eye.project(at) - point).length() < mark_radius * eye.scale(at.z)
 }
 
 // The mark goes above her head on a hanging sheet. On the grass it goes just over the bottom hem,

@@ -45,6 +45,12 @@ pub fn signed_area(a: Point, b: Point, c: Point) -> F64 {
   (b.x - a.x) * (c.y - a.y) - (b.y - a.y) * (c.x - a.x)
 }
 
+// Whether it's inside a triangle, or on its edge.
+pub fn Point.is_within(self, a: Point, b: Point, c: Point) -> Bool {
+  turns = [signed_area(a, b, self), signed_area(b, c, self), signed_area(c, a, self)]
+  turns.all(turn => turn >= 0.0) or turns.all(turn => turn <= 0.0)
+}
+
 // You see the yard as if from an upstairs window.
 pub data Eye { height: F64, distance: F64 }
 
