@@ -1,5 +1,7 @@
 import test_tabs { BoundingBox, BrowserTab, css, role, wait }
-import ./helpers { click_at, find_check, is_check_green, open_yard, pixel_of, wring_dry }
+import ./helpers {
+  basket_box, click_at, find_check, is_check_green, open_yard, pixel_of, point_to, wring_dry,
+}
 import ./yard/plan { Fabric }
 import ./yard/space { Point, Vector }
 
@@ -73,4 +75,44 @@ test "only with Fold chosen does a check come before the peg that's in front of 
   expect tab.is_visible("3 of 7") and pegs_in(tab) == [4, 4, 4, none, none, none, 4]
   click_at(tab, pixel_of(tab, Vector { x: -1.55, y: 2.1 }))
   expect pegs_in(tab) == [3, 4, 4, none, none, none, 4]
+}
+
+// The glow is a pale disc, which shows on the grass above the wicker.
+fn is_basket_lit(tab: BrowserTab) -> Bool {
+  wait(200ms)
+  box = basket_box(tab)
+  tab.color_at(css("canvas"), box.x + 0.5 * box.width, box.y + 0.02 * box.height).r > 170
+}
+
+fn point_at_basket(tab: BrowserTab) {
+  box = basket_box(tab)
+  tab.point_at(css("canvas"), box.x + box.width / 2.0, box.y + box.height / 2.0)
+}
+
+test "the basket is lit just while the mouse is over it, even in a carry" {
+  set_time_limit(5m)
+  tab = yard_with([:ticking], [:ticking])
+  for (x, y) in [(0.0, 1.0), (1.05, 2.1), (0.0, 4.3), (0.0, -0.4)] {
+    point_to(tab, x, y)
+    expect not is_basket_lit(tab)
+    point_at_basket(tab)
+    expect is_basket_lit(tab)
+  }
+
+  point_to(tab, -2.55, -0.1)
+  tab.pointer_down()
+  tab.point_at(css("canvas"), 210.0, 640.0)
+  wait(1s)
+  expect not is_basket_lit(tab)
+  tab.pointer_up()
+  wait(200ms)
+  expect tab.is_visible("0 of 7")
+
+  tab.pointer_down()
+  wait(200ms)
+  point_at_basket(tab)
+  expect is_basket_lit(tab)
+  tab.pointer_up()
+  wait(200ms)
+  expect tab.is_visible("1 of 7")
 }
