@@ -104,6 +104,12 @@ sheet shows, a press that comes within 9 cm of one still takes it.
   random tangles on both layouts. So are that a press on a peg does pick it, the near miss, and
   turning a pixel into a place in the yard.
 
+**Only what a press would pick lights up.** The basket is lit just while the mouse is over the space
+that it and a full pile take up, whether or not you're carrying a sheet. That holds when the yard
+moves under a mouse that's at rest, too. A finger lights nothing.
+
+- Only tested: the basket's light, the pegs' lights and the cursor, with each tool.
+
 **No wind takes a loose sheet out of the picture for good.** Five seconds after it was last held or
 pegged, and from then on, all of its check and at least nine tenths of its cloth are in the picture.
 It glides back to the part of the yard that every screen shows, so opening Sheets or resizing the

@@ -119,7 +119,7 @@ test "the basket is lit just while the mouse is over it, even in a carry" {
 
 // The colors just above some pegs, where their glow would be.
 fn above_pegs(tab: BrowserTab, spots: [Point]) -> List<TestColor> {
-  spots.map(spot => tab.color_at(css("canvas"), spot.x + 6.0, spot.y - 6.0))
+  spots.map(spot => tab.color_at(css("canvas"), spot.x - 7.0, spot.y - 9.0))
 }
 
 test "wherever the mouse is, and with any tool, only what a press would pick is lit" {
@@ -127,9 +127,6 @@ test "wherever the mouse is, and with any tool, only what a press would pick is 
   tab = yard_with([:dots], [:dots])
   box = basket_box(tab)
   pegs = [-1.55, 0.35, 1.05].map(x => pixel_of(tab, Vector { x, y: 2.12 }))
-  point_to(tab, 0.0, 4.3)
-  wait(200ms)
-  unlit = above_pegs(tab, pegs)
 
   // Each place has the number of its peg, if it has one, and its cursor. The dots' check is at the
   // last peg, and the last four places are just inside and outside the basket.
@@ -149,6 +146,11 @@ test "wherever the mouse is, and with any tool, only what a press would pick is 
   for tool in ["Tug", "Wring", "Fold"] {
     tab.click(role(:button, tool))
     for (pixel, peg, cursor) in places {
+      // The yard is never quite still, so its own colors are read afresh each time.
+      point_to(tab, 0.0, 4.3)
+      wait(200ms)
+      unlit = above_pegs(tab, pegs)
+
       is_on_check = tool == "Fold" and peg == 2
       tab.point_at(css("canvas"), pixel.x, pixel.y)
       expect is_basket_lit(tab) == (cursor == "basket")
@@ -174,6 +176,11 @@ test "the light follows the basket when the yard moves under a mouse that's at r
     wait(500ms)
     expect is_basket_lit(tab)
   }
+
+  // A finger isn't the mouse.
+  tab.finger_down(css("canvas"), 640.0, 200.0)
+  tab.finger_up()
+  expect is_basket_lit(tab)
 
   // The cards take the basket's place, and then give it back.
   for is_lit in [false, true] {

@@ -5,7 +5,7 @@ import ./yard/commands { Command }
 import ./yard/plan { Plan }
 import ./yard/space { Point }
 
-// Where the mouse is, while it's over the canvas.
+// The pixel that the mouse is at, while it's over the canvas. The yard may move under it.
 pub var hover: Point? = none
 
 // You have one hand in the yard, so other fingers are ignored while this pointer is down.
@@ -21,8 +21,8 @@ pub fn press(event: PointerEvent, layout: Plan) {
 }
 
 pub fn move(event: PointerEvent, layout: Plan) {
+  follow(event)
   point = point_of(event, layout) else return
-  if not event.touch { @hover = point }
   if @pressed == event.id { play.send(:drag(point)) }
 }
 
@@ -36,13 +36,16 @@ pub fn cancel(event: PointerEvent) {
   if @pressed == event.id { let_go(:release) }
 }
 
-pub fn leave() { @hover = none }
+pub fn follow(event: PointerEvent) {
+  if not event.touch { @hover = Point { x: event.x, y: event.y } }
+}
+
+pub fn leave(event: PointerEvent) {
+  if not event.touch { @hover = none }
+}
 
 // Once the washing has moved, a pointer that's still down does nothing until it's pressed again.
-pub fn forget() {
-  @pressed = none
-  @hover = none
-}
+pub fn forget() { @pressed = none }
 
 fn let_go(how: Command) {
   if @pressed.take() is not none { play.send(how) }

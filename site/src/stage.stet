@@ -38,7 +38,8 @@ pub view Stage() {
     on.pointermove={pointer.move(event, @layout)}
     on.pointerup={pointer.lift(event, @layout)}
     on.pointercancel={pointer.cancel(event)}
-    on.pointerleave={pointer.leave()}
+    on.pointerenter={pointer.follow(event)}
+    on.pointerleave={pointer.leave(event)}
   ></canvas>
   if not play.latest.sheets.is_empty() {
     <p class="basket" style.left="{@count_corner.x}px" style.top="{@count_corner.y}px">
@@ -74,10 +75,16 @@ fn play_wash(context: CanvasRenderingContext2D, wash_number: Int) {
     started = Clock.monotonic()
     wind = F64(play.wind_percent) / 100.0
     play.publish(engine.advance(edit world, play.take_commands(), wind, ticks))
-    @hovered = if pointer.hover is some(point) { engine.target_at(world, point, play.tool) } else { none }
+    @hovered = under_mouse(context.canvas, world)
     artist.paint(engine.scene_of(world, artist.pen.viewport, timing.detail), @hovered)
     timing.note_work(Clock.monotonic() - started)
   }
+}
+
+fn under_mouse(canvas: HTMLCanvasElement, world: Engine) -> Target? {
+  pixel = try pointer.hover
+  box = canvas.get_bounding_client_rect()
+  engine.target_at(world, Viewport(@layout, box.width, box.height).point_at(pixel), play.tool)
 }
 
 // Moves the washing if the window calls for the other layout. Returns true if it did.

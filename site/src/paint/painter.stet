@@ -53,8 +53,10 @@ pub fn Painter.paint(self, scene: Scene, hovered: Target?) {
     @paint_row(scene, line, hovered)
   }
 
+  // This needs `is`. With `==`, Stet 56's JavaScript takes any target for the basket.
+  @paint_basket(scene, hovered is some(:basket))
+
   // Once she's out in front, she goes over the basket too, so that it can't hide her face.
-  @paint_basket(scene, hovered == some(:basket))
   if scene.her_line is none { @paint_her(scene) }
   weather.paint_long_grass(@pen, scene.wind, scene.stand)
   weather.paint_thistledown(@pen, scene.wind)
