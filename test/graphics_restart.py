@@ -33,6 +33,20 @@ HTMLCanvasElement.prototype.getContext = function (...options) {
   return context;
 };
 
+// The canvases that the last frame drew on or from.
+const in_use = new Set(), drawImage = CanvasRenderingContext2D.prototype.drawImage;
+CanvasRenderingContext2D.prototype.drawImage = function (source, ...place) {
+  in_use.add(this.canvas).add(source);
+  drawImage.call(this, source, ...place);
+};
+
+// Does what the standard has a browser do when it loses some canvases and gives them back.
+function wipe(canvases) {
+  for (const canvas of canvases) canvas.dispatchEvent(new Event("contextlost"));
+  for (const canvas of canvases) canvas.getContext("2d").reset();
+  for (const canvas of canvases) canvas.dispatchEvent(new Event("contextrestored"));
+}
+
 const pause = () => new Promise(resume => setTimeout(resume));
 const yard = () => document.querySelector("canvas");
 const words = () => document.body.innerText;
@@ -47,6 +61,7 @@ async function press(label) {
 async function play(frames) {
   for (let frame = 0; frame < frames; frame++) {
     now += 100;
+    in_use.clear();
     for (const callback of waiting.splice(0)) callback(now);
     await pause();
   }
@@ -151,6 +166,20 @@ def through_a_crash(tab, has_mishap):
     return [restored, later]
 
 
+def through_each_loss(tab, has_mishap):
+    """Loses each canvas by itself, since they needn't come back together, and then all of them."""
+    tab.run("play(3)")
+    count = tab.run("in_use.size")
+    assert count > 1
+    looks = []
+    for start, end in [(index, index + 1) for index in range(count)] + [(0, count)]:
+        if has_mishap:
+            tab.run(f"wipe([...in_use].slice({start}, {end}))")
+        tab.run("play(2)")
+        looks.append(tab.look())
+    return looks
+
+
 def compare(browser, address, story):
     """Plays a story without its mishap and with it, and expects to see the same."""
     runs = []
@@ -178,7 +207,7 @@ threading.Thread(target=server.serve_forever, daemon=True).start()
 with tempfile.TemporaryDirectory(ignore_cleanup_errors=True) as folder:
     chromium = Browser(folder)
     try:
-        for story in [through_a_crash]:
+        for story in [through_each_loss, through_a_crash]:
             compare(chromium, f"http://127.0.0.1:{server.server_port}/", story)
     finally:
         chromium.process.terminate()
