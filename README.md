@@ -210,6 +210,12 @@ on a small one it gives way while Sheets is open.
 - Only tested: all of that, on over a hundred sizes of screen, with either layout on each. That the
   goal stands out from the trees was checked by eye.
 
+**A restart of the browser's graphics changes nothing.** Within a second of the browser giving the
+picture back, the yard looks as it would have, with the same day going on.
+
+- Only tested: a script crashes Chromium's GPU process, and also blanks each canvas in turn. It
+  compares the picture and the words with those of the same play, undisturbed.
+
 The proofs don't rule out a crash. Indexes, overflow and `require` lines are checked as the page
 runs, and a test of rough, random play looks for failures. Fluttering, clinging, sagging and the
 drawing of the cloth are only tested. The scenery was checked by eye. Tests run the sounds, but
@@ -236,7 +242,7 @@ nobody has listened to them.
 
     stet run --watch                  # serves the page, and needs Node 22.15 or later
     stet prove --thorough
-    stet test --thorough --scripts    # the page tests need Chromium
+    stet test --thorough --scripts    # the page tests need Chromium, and test/ needs Python too
     stet release                      # writes the site to site/dist
 
 | In site/src | What's there |

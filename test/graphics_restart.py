@@ -191,9 +191,9 @@ def compare(browser, address, story):
         where = f"{story.__name__}, at look {step}"
         assert seen[1:] == right[1:], f"{where}: it isn't the same day"
 
-        # After a crash the processor may draw in the GPU's place, and its edges differ a little.
+        # A canvas that has been painted afresh can differ by a little rounding.
         worst = max(abs(a - b) for a, b in zip(seen[0], right[0]))
-        assert worst <= 12, f"{where}: the picture is off by {worst} of 255"
+        assert worst <= 4, f"{where}: the picture is off by {worst} of 255"
 
 
 class QuietFiles(http.server.SimpleHTTPRequestHandler):

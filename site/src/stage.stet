@@ -2,7 +2,7 @@
 import browser
 import ./engine { Engine }
 import ./pace { Pace }
-import ./paint/painter { Painter }
+import ./paint/painter { Painter, spare_canvas }
 import ./picture/viewport { Viewport }
 import ./play
 import ./pointer
@@ -19,6 +19,10 @@ var count_corner = Point {}
 
 // What a press would pick, where the mouse is.
 var hovered: Target? = none
+
+// Whether the browser has given a canvas back blank since the stage was set, as it does when its
+// graphics restart.
+var is_wiped = false
 
 table cursor_for(is_down: Bool, target: Target?) -> Cursor {
   _     | some(:peg(_, _))   => :peg
@@ -51,23 +55,29 @@ pub view Stage() {
 
 fn animate(canvas: HTMLCanvasElement) {
   context = canvas.get_context("2d") else return
+  backdrop = spare_canvas()
+  for surface in [canvas, backdrop.canvas] { surface.on_contextrestored(_ => @is_wiped = true) }
   loop {
     @layout = plan.fitting(Window.size())
-    await play_wash(context, play.wash_number)
+    await play_wash(context, backdrop, play.wash_number)
   }
 }
 
-fn play_wash(context: CanvasRenderingContext2D, wash_number: Int) {
+fn play_wash(
+  context: CanvasRenderingContext2D,
+  backdrop: CanvasRenderingContext2D,
+  wash_number: Int,
+) {
   var world = engine.start(@layout, Random.below(1_000_000))
   _ = fit(context.canvas)
-  var artist = set_stage(context, edit world)
+  var artist = set_stage(context, backdrop, edit world)
   var timing = Pace(await Window.next_frame())
   while play.wash_number == wash_number {
     now = await Window.next_frame()
     ticks = timing.ticks_until(now)
     has_turned = follow_window(edit world)
-    if fit(context.canvas) or has_turned {
-      artist = set_stage(context, edit world)
+    if fit(context.canvas) or has_turned or @is_wiped {
+      artist = set_stage(context, backdrop, edit world)
     } else if ticks == 0 {
       continue
     }
@@ -101,13 +111,18 @@ fn follow_window(edit world: Engine) -> Bool {
 }
 
 // Places the basket for this size of canvas, and returns a painter to suit.
-fn set_stage(context: CanvasRenderingContext2D, edit world: Engine) -> Painter {
+fn set_stage(
+  context: CanvasRenderingContext2D,
+  backdrop: CanvasRenderingContext2D,
+  edit world: Engine,
+) -> Painter {
   (width, height) = (max(context.canvas.client_width, 1), max(context.canvas.client_height, 1))
   fitted = Viewport(@layout, F64(width), F64(height))
   stand = fitted.basket_stand(@layout)
   engine.stand_basket(edit world, stand)
   @count_corner = fitted.count_corner(stand)
-  Painter(context, @layout)
+  @is_wiped = false
+  Painter(context, backdrop, @layout)
 }
 
 // Gives the canvas a pixel for each one that it covers on the screen. Returns true if it changed.

@@ -22,24 +22,30 @@ pub type Painter {
   spares: List<CanvasRenderingContext2D>,
 }
 
-pub fn Painter.new(context: CanvasRenderingContext2D, layout: Plan) -> Painter {
+// This paints the garden on `backdrop`, which is the only canvas that's kept from frame to frame.
+pub fn Painter.new(
+  context: CanvasRenderingContext2D,
+  backdrop: CanvasRenderingContext2D,
+  layout: Plan,
+) -> Painter {
   fitted = Viewport(layout, F64(context.canvas.width), F64(context.canvas.height))
   fence_depth = layout.spans[layout.spans.size - 1].depth + 2.3
-  backdrop = spare_canvas(context.canvas.width, context.canvas.height)
+  backdrop.canvas.width = context.canvas.width
+  backdrop.canvas.height = context.canvas.height
   garden.paint_garden(Pen { context: backdrop, viewport: fitted }, fence_depth)
   Painter {
     pen: Pen { context, viewport: fitted },
     layout,
     backdrop: backdrop.canvas,
     horizon: fitted.pixel(Vector { z: fence_depth }).y,
-    spares: layout.places.map(_ => spare_canvas(1, 1)),
+    spares: layout.places.map(_ => spare_canvas()),
   }
 }
 
-fn spare_canvas(width: Int, height: Int) -> CanvasRenderingContext2D {
+pub fn spare_canvas() -> CanvasRenderingContext2D {
   canvas = document.create_element("canvas")
-  canvas.width = width
-  canvas.height = height
+  canvas.width = 1
+  canvas.height = 1
   canvas.get_context("2d") else panic("a new canvas has a 2D context")
 }
 

@@ -212,7 +212,9 @@ pub fn Cloth.covers(self, point: Point, eye: Eye) -> Bool {
 }
 
 pub fn Cloth.knot_nearest(self, point: Point, eye: Eye) -> Int {
-  List.filled_by(knot_count, knot => knot).min_by(knot => (eye.project(@knots[knot].at) - point).length())
+  List
+      .filled_by(knot_count, knot => knot)
+      .min_by(knot => (eye.project(@knots[knot].at) - point).length())
     else panic("a cloth has knots")
 }
 
