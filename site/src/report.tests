@@ -1,7 +1,9 @@
 import ./child/child { Child }
 import ./rules/hiding { Refuge }
-import ./yard/commands { obey }
-import ./yard/helpers { daisies, dry_to, dry_yard, linen, next_look, one_sheet, run }
+import ./yard/commands { Command, obey }
+import ./yard/helpers {
+  daisies, dry_to, dry_yard, gingham, linen, next_look, one_sheet, run, stripes,
+}
 
 // The washing is dry with the last drop, and not before the first frame.
 expect Report { fallen: 10_000, total: 10_000 }.is_dry() and not Report {}.is_dry()
@@ -73,4 +75,42 @@ test "the day ends with the seventh fold, whose time and find it keeps, until a 
   obey(edit world, :fold(daisies))
   next_look(edit world)
   expect report_on(world).day_seconds == 130
+}
+
+test "a refusal ends as soon as its sheet is wrung dry, and doesn't come back" {
+  var world = Yard(plan.wide, 1)
+  while world.sheets[daisies].water.in_cloth() > 3 {
+    obey(edit world, :wring(daisies))
+    world.tick()
+  }
+
+  obey(edit world, :fold(daisies))
+  refused_at = world.ticks
+  while report_on(world).sheets[daisies].drops > 0 {
+    expect report_on(world).story.starts_with("Not yet")
+    obey(edit world, :wring(daisies))
+    world.tick()
+  }
+
+  expect refused_at < world.ticks < refused_at + 170
+  for command in [Command.release, :fold(daisies), :hang_out(daisies)] {
+    obey(edit world, command)
+    expect report_on(world).story == "Somebody's behind the white linen."
+    expect report_on(world).guess != ""
+    world.tick()
+  }
+}
+
+test "folding another sheet leaves a refusal its three seconds, and its count" {
+  var world = Yard(plan.wide, 1)
+  dry_to(edit world, gingham, 0)
+  for sheet in [stripes, gingham] { obey(edit world, :fold(sheet)) }
+  for _ in 0..180 {
+    expect report_on(world).story == "Not yet: 2,100 drops left in the blue stripes."
+    world.tick()
+  }
+
+  news = report_on(world)
+  expect news.story == "Somebody's behind the white linen."
+  expect news.in_basket() == 1 and news.sheets[stripes].drops < 2100
 }
