@@ -56,6 +56,17 @@ pub fn report_on(world: Yard) -> Report {
       }
   }
 
+  // The caption is about her, except for three seconds after a refusal, while that sheet's own card
+  // still shows a drop.
+  claim if world.refusal is some(refusal)
+      and result.sheets.get(refusal.sheet) is some(card)
+      and card.drops > 0
+      and world.ticks - refusal.tick < 180 {
+    result.story == not_yet(refusal.drops, card.fabric)
+  } else {
+    result.story == story_of(world.child.doing, world.plan)
+  }
+
   tally = world.tally()
   (story, guess) = caption_for(world)
   Report {
