@@ -125,10 +125,10 @@ the pile. Nothing can peg, lift, tug or wring it there, and she treats it as one
 Hanging it out puts it back in its own place on four pegs, and leaves the rest of the pile in order.
 Either one lets go of whatever you held, changes no count of water, and moves no other sheet's pegs.
 
-**A wet sheet is refused,** and for three seconds the caption says how many drops it had. It drops
-if you were carrying it, which means holding it loose with the pointer. Nothing else changes, so a
-sheet that a button holds stays held, as it does if you press an empty basket. A carry that's
-interrupted, as by leaving the window, folds nothing.
+**A wet sheet is refused,** and the caption says how many drops it had, for three seconds or until
+it's dry. It drops if you were carrying it, which means holding it loose with the pointer. Nothing
+else changes, so a sheet that a button holds stays held, as it does if you press an empty basket. A
+carry that's interrupted, as by leaving the window, folds nothing.
 
 - Proved: after every frame, a sheet in the basket has no drop and no peg, and isn't in your hand.
   She never sets off for one, and no look leaves her behind one or running to one.
@@ -138,9 +138,11 @@ interrupted, as by leaving the window, folds nothing.
   you held, and no command changes the water or her memory.
 - Proved: a refusal changes no sheet, and records how many drops were left. It lets go only if you
   were carrying that sheet.
-- Only tested: which holds count as carrying, the caption and its three seconds, the green check,
-  the rings going, the keyboard's focus, that a sheet hung out is spread in its own place, and that
-  a folded one flies to the basket within a second and shows there in its order.
+- Proved: the caption gives the latest refusal just while that's under 180 ticks old and its sheet's
+  card shows a drop. Otherwise it's about her.
+- Only tested: which holds count as carrying, the caption's words, the green check, the rings going,
+  the keyboard's focus, that a sheet hung out is spread in its own place, and that a folded one
+  flies to the basket within a second and shows there in its order.
 
 **The day ends when all seven are in the basket.** The ending waits until she's found, which is by
 her next look, so that it counts that find. It gives the time played until the last fold, rounded

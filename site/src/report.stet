@@ -92,10 +92,11 @@ fn day_seconds(world: Yard) -> Int? {
   last_fold / ticks_a_second
 }
 
-// A refusal takes the place of her story for a while.
+// A refusal takes the place of her story for a while, or until its sheet is dry.
 fn caption_for(world: Yard) -> (Text, Text) {
   if world.refusal is some(refusal) and world.ticks - refusal.tick < refusal_ticks {
-    return (not_yet(refusal.drops, world.sheets[refusal.sheet].place.fabric), "")
+    sheet = world.sheets[refusal.sheet]
+    if sheet.water.in_cloth() > 0 { return (not_yet(refusal.drops, sheet.place.fabric), "") }
   }
 
   (story_of(world.child.doing, world.plan), guess_at(world.child, world.sheets))

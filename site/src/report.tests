@@ -35,17 +35,21 @@ test "the story and each card speak of the right sheet, on either layout" {
   }
 }
 
-test "for three seconds the caption gives the count at the refusal, though the sheet dries" {
+test "for three seconds the caption gives the count at the refusal, though the sheet gets drier" {
   (drops, words) = each((1, "1 drop"), (12, "12 drops"))
   var world = Yard(plan.wide, 1)
   run(edit world, 1)
   dry_to(edit world, daisies, drops)
   obey(edit world, :fold(daisies))
-  dry_to(edit world, daisies, 0)
+  dry_to(edit world, daisies, 1)
+  damp = copy world.sheets[daisies].water
   for _ in 0..180 {
     expect report_on(world).story == "Not yet: {words} left in the yellow daisies."
     expect report_on(world).guess == ""
     world.tick()
+
+    // The last drop is kept from dripping out.
+    world.sheets[daisies].water = damp
   }
 
   expect report_on(world).story == "Somebody's behind the white linen."
