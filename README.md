@@ -63,9 +63,10 @@ hides where she stands. If it has swung aside, it may still be the best cover, a
 it. Once she's running, she chooses again only if that sheet falls or you take hold of it.
 
 **She's found when she has to leave or choose again, and there's no cover.** She cheers for at least
-three seconds, and then until there's cover, which may be her old sheet. That counts as one find.
-If a sheet is in the way of her face, she ducks under its line and cheers in front of it. She ducks
-back before she runs, so her reach is still counted from where she was found.
+three seconds, and then until there's cover, which may be her old sheet. That counts as one find,
+even if it was the wind's doing. If a sheet is in the way of her face, she ducks under its line and
+cheers in front of it. She ducks back before she runs, so her reach is still counted from where she
+was found.
 
 - Proved: she's never still hiding after six looks running with under half of her hidden, never
   becomes found while there's cover, and sets off only for a sheet that would hide at least half.
@@ -175,8 +176,9 @@ fabric jumps to its place in the other layout, with its water, its pegs and its 
 cards take that layout's order. A loose sheet lies below its new place, wherever you'd left it, and
 the pile keeps its order. If she's behind a sheet she goes with it, and if she's running to one she
 lands behind it. If she's been found, she cheers on at the sheet that she was nearest to. The move
-lets go of whatever you held, and a pointer that's still down does nothing until you press again.
-After it, a press picks what's drawn under it.
+lets go of whatever you held in the yard, and a pointer that's still down does nothing there until
+you press again. After it, a press picks what's drawn under it. A held wind slider stays held, and
+the cards needn't scroll to the one that has the focus.
 
 - Proved: the layout that's chosen for a size has three lines just when the rule says so.
 - Proved: each fabric gets its own place in the new layout, and any pegs that it has pin it there.
@@ -203,11 +205,12 @@ seven.
   either line is painted over her. In still air, no arm shows beside a sheet on one peg while its
   card says that it hides all of her, or on two neighboring pegs while it says 96% or more.
 
-**The words keep off the washing.** From 360 by 550 upright and 740 by 360 sideways, the title, the
-ledger and the ending cover no peg and no sheet at rest, with Sheets open or shut. They shrink to
-fit the sky, and on a narrow screen the ending takes the title's place. On a low screen the cards go
-beside the yard, so that the three counts never scroll away. The goal shows on every screen, though
-on a small one it gives way while Sheets is open.
+**The words keep off the washing.** From 360 by 550 upright and 740 by 360 sideways, at the
+browser's usual text size, the title, the ledger and the ending cover no peg and no sheet at rest on
+its line, with Sheets open or shut. They shrink to fit the sky, and on a narrow screen the ending
+takes the title's place. On a low screen the cards go beside the yard, so that the three counts
+never scroll away. The goal shows on every screen, though on a small one it gives way while Sheets
+is open. Smaller screens and larger text aren't promised.
 
 - Only tested: all of that, on over a hundred sizes of screen, with either layout on each. That the
   goal stands out from the trees was checked by eye.
@@ -230,7 +233,13 @@ nobody has listened to them.
 - The gaps are those of the fully pegged wash. So she goes round a sheet that's down, and through
   one that dangles in a gap.
 - Cover is measured on her standing figure, without pigtails or outstretched arms. So a hand can
-  show beside a sheet that's blown or pulled aside while its card says 100%.
+  show while a card says 100%, beside a sheet that's blown or pulled aside, or on three pegs even in
+  still air.
+- A wet sheet on the grass dries very slowly, and can't be wrung, until it's pegged up again.
+- A slow device slows the yard and its clock, and so every time that's given above.
+- A double click is two presses. A sheet that's flying to the basket is already in it, so the second
+  press picks whatever was behind it.
+- A press goes through the child, the posts and the long grass, to whatever is behind them.
 - A loose sheet can land behind the basket or its count, mostly on a phone, where they're in front
   of the line. A front sheet can hide the check on one that's on the grass behind.
 - The layouts have different distances, so a turn can change which sheets she can reach.

@@ -1,5 +1,8 @@
 # Reviews
 
+The four bugs below have since been fixed, and the owner has answered every question. README.md has
+the rules as they stand.
+
 ## 2027-01-08, of 99207ea
 
 One bug was found, and it's a small one.
