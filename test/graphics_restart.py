@@ -130,7 +130,9 @@ class Tab:
         self.wait_for("typeof contexts == 'object' && contexts.size > 1 && waiting.length > 0")
 
     def run(self, code):
-        reply = self.call("Runtime.evaluate", expression=code, awaitPromise=True, returnByValue=True)
+        reply = self.call(
+            "Runtime.evaluate", expression=code, awaitPromise=True, returnByValue=True
+        )
         assert "exceptionDetails" not in reply, reply
         return reply["result"].get("value")
 

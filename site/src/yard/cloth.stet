@@ -212,10 +212,8 @@ pub fn Cloth.covers(self, point: Point, eye: Eye) -> Bool {
 }
 
 pub fn Cloth.knot_nearest(self, point: Point, eye: Eye) -> Int {
-  List
-      .filled_by(knot_count, knot => knot)
-      .min_by(knot => (eye.project(@knots[knot].at) - point).length())
-    else panic("a cloth has knots")
+  misses = @knots.map(knot => (eye.project(knot.at) - point).length())
+  List.filled_by(knot_count, knot => knot).min_by(knot => misses[knot]) else panic("it has knots")
 }
 
 pub fn Cloth.at(self, row: Int, column: Int) -> Vector { @knots[row * across + column].at }

@@ -187,7 +187,7 @@ pub fn Sheet.glide_into_sight(edit self, layout: Plan) {
 
 // How far a loose sheet has to move for every screen to show it. This leaves room for its mark even
 // while it's wet, since it may dry where it lies.
-pub fn Sheet.way_into_sight(self, layout: Plan) -> Vector {
+fn Sheet.way_into_sight(self, layout: Plan) -> Vector {
   var way = layout.way_into_sight(@place_for_mark(), mark_radius + inside_edge)
   for knot in @cloth.knots {
     needed = layout.way_into_sight(knot.at, inside_edge)
@@ -205,6 +205,15 @@ pub fn Sheet.settle(edit self, line: Line) {
 
   var no_hand: Grasp? = none
   for _ in 0..50 { @sway(line, Wind {}, edit no_hand) }
+}
+
+// After a move to another layout, a loose sheet is put in the picture at once.
+pub fn Sheet.settle_in_sight(edit self, layout: Plan, line: Line) {
+  claim hangs_on(self, line)
+  claim identical(self, Sheet { ..old self, cloth: @cloth })
+
+  @settle(line)
+  if not @is_up() { @cloth.shift(@way_into_sight(layout)) }
 }
 
 fn Sheet.fasten(edit self, line: Line) {

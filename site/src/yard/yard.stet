@@ -133,9 +133,7 @@ pub fn Yard.move_to(edit self, plan: Plan) {
   for _ in 0..300 { bend(edit lines, trial) }
   var sheets = @moved_sheets(plan, lines, sources)
   for edit sheet in sheets {
-    if sheet.is_folded() { continue }
-    sheet.settle(lines[sheet.place.line])
-    if not sheet.is_up() { sheet.cloth.shift(sheet.way_into_sight(plan)) }
+    if not sheet.is_folded() { sheet.settle_in_sight(plan, lines[sheet.place.line]) }
   }
 
   proof reordering_keeps_belongings(sheets, @sheets, sources)
