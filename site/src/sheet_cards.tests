@@ -131,3 +131,23 @@ test "a card's Fold button refuses a wet sheet, folds a dry one, and keeps the f
   wait(200ms)
   expect tab.is_focused(css(".fabric-daisies"))
 }
+
+test "the caption is about her again as soon as a refused sheet's card says Dry" {
+  set_time_limit(3m)
+  tab = open_cards()
+  while drops(tab)[3] > 2 {
+    tab.click("Wring the yellow daisies")
+    wait(200ms)
+  }
+
+  tab.click("Wring the yellow daisies")
+  tab.click("Fold the yellow daisies")
+  wait(140ms)
+  expect tab.has_text(role(:status), "left in the yellow daisies.")
+  expect becomes_true(2s, () => tab.texts(css(".fabric-daisies .drops")) == ["Dry"])
+  for button in ["Fold", "Hang out", "Fold"] {
+    expect tab.texts(role(:status)) == ["Somebody's behind the white linen."]
+    tab.click("{button} the yellow daisies")
+    wait(140ms)
+  }
+}
