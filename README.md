@@ -87,9 +87,9 @@ was found.
   cloth pinned to its own line at every peg that holds. No tick moves a peg, and nor does a frame in
   which you do nothing, so wind and weight can't.
 - Proved: apart from folding or hanging out, a peg goes in or out just when you use its checkbox,
-  press it, or drag past it from another peg. A drag does to each peg what it did to the first. A
-  press or a drag has to come within 17 cm, at the front line's scale. Tugging, lifting and wringing
-  never move a peg.
+  pick it with a press, or drag past it from another peg. A drag does to each peg what it did to the
+  first. A press or a drag has to come within 17 cm, at the front line's scale. Tugging, lifting and
+  wringing never move a peg.
 - Only tested: the pegs' even spacing on the line that's drawn, that the rest of the cloth hangs
   from them, and that it falls when the last one goes.
 
