@@ -30,6 +30,20 @@ test "the ledger always adds up to ten thousand, and a gale evaporates more than
   }
 }
 
+test "the washing doesn't dry while its tab is hidden, and goes on when it shows again" {
+  tab = open_yard(wind: 100)
+  wait(1s)
+  before = counts(tab)[0]
+  tab.hide()
+  wait(1m)
+  tab.show()
+  wait(100ms)
+  after = counts(tab)
+  expect before - after[0] < 50 and after.sum() == 10_000
+  wait(2s)
+  expect counts(tab)[0] < after[0] - 50
+}
+
 test "the sound is off until it's asked for, and the yard plays on with it" {
   tab = open_yard(wind: 50)
   expect tab.attribute("Sound", "aria-pressed") == "false"

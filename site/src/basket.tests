@@ -1,7 +1,7 @@
 import test_tabs { BoundingBox, BrowserTab, TestColor, css, role, wait }
 import ./helpers {
-  basket_box, click_at, color_of, find_check, is_on_screen, open_yard, pixel_of, point_to, screens,
-  sheet_boxes, wring_dry,
+  basket_box, basket_count, click_at, point_at_basket, color_of, find_check, is_grass, is_on_screen,
+  open_yard, pixel_of, point_to, screens, sheet_boxes, wring_dry, yard_with,
 }
 import ./yard/plan { Plan }
 import ./yard/space { Vector }
@@ -20,8 +20,6 @@ fn color_in_basket(tab: BrowserTab, across: F64, up: F64, layout: Plan = plan.wi
 }
 
 fn is_wicker(color: TestColor) -> Bool { color.r > color.g + 15 and color.g > color.b + 15 }
-
-fn count_of(tab: BrowserTab) -> Text { tab.texts(css(".basket span"))[0] }
 
 // Whether the count is in the yard, within 5 pixels of the basket, and covers neither that, a full
 // pile nor any sheet on its line.
@@ -65,7 +63,7 @@ test "the basket is painted in its place, its count can be read, and each tool c
   for _ in 0..2 {
     wait(200ms)
     count = tab.bounding_box(css(".basket"))
-    expect count_of(tab) == "0 of 7" and count.height >= 12.0
+    expect basket_count(tab) == "0 of 7" and count.height >= 12.0
     expect is_count_beside_basket(tab, layout) and is_on_screen(count, width, height)
     for across in [0.06, 0.94] {
       expect is_wicker(color_in_basket(tab, across, 0.43, layout: layout))
@@ -88,12 +86,12 @@ test "a folded sheet is counted at once, and shows in the basket a second later"
   wring_dry(tab, :daisies)
   tab.click("Fold the yellow daisies")
   wait(140ms)
-  expect count_of(tab) == "1 of 7" and color_in_basket(tab, 0.5, 0.52).r < 150
+  expect basket_count(tab) == "1 of 7" and color_in_basket(tab, 0.5, 0.52).r < 150
   wait(860ms)
   expect color_in_basket(tab, 0.5, 0.52).r > 200
   tab.click("Fresh wash")
   wait(300ms)
-  expect count_of(tab) == "0 of 7" and color_in_basket(tab, 0.5, 0.52).r < 150
+  expect basket_count(tab) == "0 of 7" and color_in_basket(tab, 0.5, 0.52).r < 150
 }
 
 test "the pointer folds a dry sheet by the Fold tool or by carrying it, and hangs it out again" {
@@ -112,7 +110,7 @@ test "the pointer folds a dry sheet by the Fold tool or by carrying it, and hang
     tab.pointer_down()
     tab.pointer_up()
     wait(200ms)
-    expect count_of(tab) == count and tab.has_text(role(:status), "left in the white linen.")
+    expect basket_count(tab) == count and tab.has_text(role(:status), "left in the white linen.")
   }
 
   box = basket_box(tab)
@@ -120,7 +118,7 @@ test "the pointer folds a dry sheet by the Fold tool or by carrying it, and hang
   tab.finger_down(css("canvas"), x, y)
   tab.finger_up()
   wait(200ms)
-  expect count_of(tab) == "0 of 7"
+  expect basket_count(tab) == "0 of 7"
 
   tab.click(role(:button, "Tug"))
   sheet = pixel_of(tab, Vector { x: 2.5, y: 1.0 })
@@ -134,6 +132,45 @@ test "the pointer folds a dry sheet by the Fold tool or by carrying it, and hang
   wait(200ms)
   expect tab.texts(css(".cover"))[2]
     == if is_interrupted { "Off the line" } else { "In the basket" }
+}
+
+// Presses on the gingham where it lies on the grass, and carries it until the mouse is over the
+// basket. The button is left down.
+fn carry_gingham(tab: BrowserTab) {
+  before = color_of(tab, 2.5, -0.1)
+  point_to(tab, 2.5, -0.1)
+  tab.pointer_down()
+  wait(200ms)
+  point_at_basket(tab)
+  wait(1s)
+
+  // Its red and white have given way to the green of its puddle.
+  after = color_of(tab, 2.5, -0.1)
+  expect before.r >= before.g and after.g > after.r + 15
+}
+
+test "with Wring chosen, a loose sheet is picked up and carried to the basket as Tug would" {
+  set_time_limit(5m)
+  tab = yard_with([:gingham], [:gingham])
+  tab.click(role(:button, "Wring"))
+  carry_gingham(tab)
+  expect basket_count(tab) == "0 of 7"
+  tab.pointer_up()
+  wait(200ms)
+  expect basket_count(tab) == "1 of 7"
+}
+
+test "a carry that's interrupted by a visit to another tab folds nothing" {
+  set_time_limit(5m)
+  tab = yard_with([:gingham], [:gingham])
+  carry_gingham(tab)
+  tab.hide()
+  tab.show()
+  tab.pointer_up()
+  wait(200ms)
+  expect basket_count(tab) == "0 of 7"
+  tab.click("Sheets")
+  expect tab.texts(css(".fabric-gingham .cover")) == ["Off the line"]
 }
 
 test "on a phone, the linen that's unpegged in a gale lands where its check can be pressed" {
@@ -152,5 +189,5 @@ test "on a phone, the linen that's unpegged in a gale lands where its check can 
   corner = pixel_of(tab, Vector { y: 0.9 }, layout: plan.narrow)
   lawn = BoundingBox { x: corner.x, y: corner.y, width: 180.0, height: 100.0 }
   click_at(tab, find_check(tab, lawn, 6) else panic("no check is in the picture"))
-  expect count_of(tab) == "1 of 7"
+  expect basket_count(tab) == "1 of 7"
 }

@@ -114,3 +114,27 @@ pub fn click_at(tab: BrowserTab, pixel: Point) {
   tab.pointer_up()
   wait(200ms)
 }
+
+pub fn point_at_basket(tab: BrowserTab) {
+  box = basket_box(tab)
+  tab.point_at(css("canvas"), box.x + box.width / 2.0, box.y + box.height / 2.0)
+}
+
+pub fn basket_count(tab: BrowserTab) -> Text { tab.texts(css(".basket span"))[0] }
+
+// Wrings some sheets dry and lets some fall, at 1280 by 800. Sheets is left shut.
+pub fn yard_with(dry: [Fabric], loose: [Fabric]) -> BrowserTab {
+  tab = open_yard()
+  tab.click("Sheets")
+  for fabric in dry { wring_dry(tab, fabric) }
+  wait(5s)
+  for fabric in loose {
+    for peg in 1..=4 { tab.click("Peg {peg} of the {fabric.title}") }
+  }
+
+  tab.click("Sheets")
+  wait(3s)
+  tab.resize(1280, 800)
+  wait(200ms)
+  tab
+}

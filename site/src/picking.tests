@@ -1,28 +1,12 @@
 import test_tabs { BoundingBox, BrowserTab, TestColor, css, role, wait }
 import ./helpers {
-  basket_box, click_at, find_check, is_check_green, open_yard, pixel_of, point_to, wring_dry,
+  basket_box, basket_count, click_at, find_check, is_check_green, is_grass, open_yard, pixel_of,
+  point_at_basket, point_to, yard_with,
 }
 import ./yard/plan { Fabric, Plan }
 import ./yard/space { Point, Vector }
 
 with test_tabs
-
-// Wrings some sheets dry and lets some fall, at 1280 by 800. Sheets is left shut.
-fn yard_with(dry: [Fabric], loose: [Fabric]) -> BrowserTab {
-  tab = open_yard()
-  tab.click("Sheets")
-  for fabric in dry { wring_dry(tab, fabric) }
-  wait(5s)
-  for fabric in loose {
-    for peg in 1..=4 { tab.click("Peg {peg} of the {fabric.title}") }
-  }
-
-  tab.click("Sheets")
-  wait(3s)
-  tab.resize(1280, 800)
-  wait(200ms)
-  tab
-}
 
 // The number of pegs on each card, or none if it says "In the basket".
 fn pegs_in(tab: BrowserTab) -> List<Int?> {
@@ -48,6 +32,17 @@ test "a press on the lavender's check folds it, but not where the gingham covers
   click_at(tab, pixel)
   expect pegs_in(tab)
     == if is_covered { [4, 4, none, 4, 4, 4, 0] } else { [4, 4, 4, 4, 4, 4, none] }
+}
+
+test "a press on the grass 5 cm from the gingham's hem takes it, and one 20 cm away doesn't" {
+  set_time_limit(5m)
+  tab = yard_with([:gingham], [])
+  tab.click(role(:button, "Fold"))
+  for (x, count) in [(1138.0, "0 of 7"), (1117.0, "1 of 7")] {
+    expect is_grass(tab.color_at(css("canvas"), x, 520.0))
+    click_at(tab, Point { x, y: 520.0 })
+    expect basket_count(tab) == count
+  }
 }
 
 // The green that shows beside a peg of the front line.
@@ -82,11 +77,6 @@ fn is_basket_lit(tab: BrowserTab, layout: Plan = plan.wide) -> Bool {
   wait(200ms)
   box = basket_box(tab, layout: layout)
   tab.color_at(css("canvas"), box.x + 0.5 * box.width, box.y + 0.02 * box.height).r > 170
-}
-
-fn point_at_basket(tab: BrowserTab) {
-  box = basket_box(tab)
-  tab.point_at(css("canvas"), box.x + box.width / 2.0, box.y + box.height / 2.0)
 }
 
 test "the basket is lit just while the mouse is over it, even in a carry" {

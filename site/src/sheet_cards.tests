@@ -151,3 +151,20 @@ test "the caption is about her again as soon as a refused sheet's card says Dry"
     wait(140ms)
   }
 }
+
+test "a second refusal takes the first one's place, and has three seconds of its own" {
+  set_time_limit(2m)
+  tab = open_cards()
+  tab.click("Fold the blue stripes")
+  wait(2s)
+  expect tab.has_text(role(:status), "left in the blue stripes.")
+  left = drops(tab)[4].with_commas()
+  tab.click("Fold the mint bands")
+  for pause in [200ms, 2s] {
+    wait(pause)
+    expect tab.texts(role(:status)) == ["Not yet: {left} drops left in the mint bands."]
+  }
+
+  wait(1300ms)
+  expect tab.texts(role(:status)) == ["Somebody's behind the white linen."]
+}
