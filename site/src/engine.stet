@@ -10,8 +10,9 @@ import ./report { Report, report_on }
 import ./rules/pegs { Pegs }
 import ./rules/water { follows }
 import ./yard/basket { Stand, folding }
-import ./yard/commands { Command, Target }
+import ./yard/commands { Command }
 import ./yard/hand { Tool }
+import ./yard/picking { Target }
 import ./yard/plan { Fabric, Plan }
 import ./yard/rain { Rain }
 import ./yard/sheet { Sheet }
@@ -104,7 +105,7 @@ export fn advance(
 }
 
 export fn target_at(engine: Engine, point: Point, tool: Tool) -> Target? {
-  commands.target_at(engine.yard, point, tool)
+  picking.target_at(engine.yard, point, tool)
 }
 
 // Cloth is drawn with at most `detail` pixels to the meter.

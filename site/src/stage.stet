@@ -6,7 +6,7 @@ import ./paint/painter { Painter, spare_canvas }
 import ./picture/viewport { Viewport }
 import ./play
 import ./pointer
-import ./yard/commands { Target }
+import ./yard/picking { Target }
 import ./yard/plan
 import ./yard/space { Point }
 

@@ -2,7 +2,7 @@
 import browser
 import ../engine { Scene }
 import ../picture/viewport { Viewport }
-import ../yard/commands { Target }
+import ../yard/picking { Target }
 import ../yard/plan { Plan }
 import ../yard/space { Vector }
 import ./garden

@@ -2,13 +2,10 @@
 import ../rules/pegs { Peg, peg_count }
 import ./cloth { Pin }
 import ./hand { Grasp, Grip, Tool, wrung_by }
+import ./picking { peg_reach, seen_at, target_at }
 import ./sheet { Folded, Sheet, peg_pin }
 import ./space { Point, Vector }
-import ./yard { Refusal, Sweep, Yard, is_tidy }
-
-// How near the pointer has to be, in meters of the picture.
-const peg_reach = 0.17
-const cloth_reach = 0.09
+import ./yard { Refusal, Sweep, Yard, is_in_basket, is_tidy }
 
 // You hold a hanging sheet this far in front of its line.
 const arm_length = 0.42
@@ -25,8 +22,6 @@ pub type Command =
   | wring(sheet: Int)
   | fold(sheet: Int)
   | hang_out(sheet: Int)
-
-pub type Target = peg(sheet: Int, Peg) | basket | cloth(sheet: Int, knot: Int)
 
 pub fn obey(edit world: Yard, command: Command) {
   // Only the passing of time moves water or the child.
@@ -130,10 +125,6 @@ spec fn brought_out(command: Command, world: Yard) -> Int? {
   }
 }
 
-spec fn is_in_basket(world: Yard, sheet: Int) -> Bool {
-  world.sheets.get(sheet)?.folded is not none
-}
-
 spec fn is_on_top(sheets: [Sheet], top: Int) -> Bool {
   sheets.get(top)?.folded is some(highest) and every index, other in sheets {
     if index != top and other.folded is some(lower) { lower.layer < highest.layer }
@@ -199,69 +190,9 @@ spec fn lets_go(command: Command, world: Yard) -> Bool {
   }
 }
 
-// Where a peg or its ring is in the picture. A folded sheet has neither.
-spec fn seen_at(world: Yard, sheet: Int, peg: Peg) -> Point? {
-  if world.sheets.get(sheet)?.folded is not none { return none }
-  place = try world.sheets.get(sheet)?.place
-  world.plan.eye.project(peg_pin(place, peg, try world.lines.get(place.line)).at)
-}
-
 spec fn has_same_water(later: [Sheet], earlier: [Sheet]) -> Bool {
   later.size == earlier.size
     and every index in 0..later.size { identical(later[index].water, earlier[index].water) }
-}
-
-// Finds what a press with this tool would pick. Pegs come first, since they're small, then the
-// basket, and then the sheet that you see there. To fold, a mark in view comes even before a peg.
-pub fn target_at(world: Yard, point: Point, tool: Tool) -> Target? {
-  claim if result is some(:peg(sheet, peg)) {
-    seen_at(world, sheet, peg) is some(seen) and (seen - point).length() < 0.17
-  }
-
-  claim if result is some(:cloth(sheet, _)) { not is_in_basket(world, sheet) }
-
-  // The basket comes before any sheet, and takes no press that's outside it.
-  claim if result is not some(:peg(_, _)) { (result == some(:basket)) == world.stand.has(point) }
-
-  // A sheet in view never loses a press to another, nor to a peg if you're folding it by its mark.
-  claim if sheet_in_view(world, point) is some(shown) and not world.stand.has(point) {
-    match result {
-      some(:cloth(sheet, _)) => sheet == shown
-      some(:peg(_, _)) =>
-        tool != :fold or not world.sheets[shown].is_marked_at(point, world.plan.eye)
-      else => false
-    }
-  }
-
-  eye = world.plan.eye
-  in_view = if world.stand.has(point) { none } else { sheet_in_view(world, point) }
-  is_on_mark = in_view is some(shown) and world.sheets[shown].is_marked_at(point, eye)
-  if not (tool == :fold and is_on_mark) {
-    for spot in world.peg_spots() {
-      if world.sheets[spot.sheet].is_folded() { continue }
-      if (eye.project(spot.at) - point).length() < peg_reach { return :peg(spot.sheet, spot.peg) }
-    }
-  }
-
-  if world.stand.has(point) { return :basket }
-  sheet = in_view else try sheet_near(world, point)
-  :cloth(sheet, world.sheets[sheet].cloth.knot_nearest(point, eye))
-}
-
-// The sheet whose cloth or mark is painted last over a point.
-fn sheet_in_view(world: Yard, point: Point) -> Int? {
-  world.back_to_front().last_where(index => {
-    sheet = world.sheets[index]
-    sheet.is_marked_at(point, world.plan.eye) or sheet.cloth.covers(point, world.plan.eye)
-  })
-}
-
-// Where no sheet shows, a press that only just misses one still takes it.
-fn sheet_near(world: Yard, point: Point) -> Int? {
-  world.back_to_front().last_where(index => {
-    knots = world.sheets[index].cloth.knots
-    knots.any(knot => (world.plan.eye.project(knot.at) - point).length() < cloth_reach)
-  })
 }
 
 fn release(edit world: Yard) {

@@ -1,11 +1,12 @@
 import ./basket { Stand }
-import ./commands { Command, obey, target_at }
+import ./commands { Command, obey }
 import ./drying
 import ./hand { Tool }
 import ./helpers {
   daisies, dots, dry_to, dry_yard, gingham, lavender, linen, mint, next_look, pegs_of, run, stripes,
   unpeg,
 }
+import ./picking { target_at }
 import ./plan
 import ./space { Point }
 import ./yard { Refusal, Yard }

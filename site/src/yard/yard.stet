@@ -59,6 +59,10 @@ pub spec fn is_tidy(world: Yard) -> Bool {
   }
 }
 
+pub spec fn is_in_basket(world: Yard, sheet: Int) -> Bool {
+  world.sheets.get(sheet)?.folded is not none
+}
+
 pub fn Yard.new(plan: Plan, seed: Int) -> Yard {
   claim result.ticks == 0 and every sheet in result.sheets { not sheet.is_folded() }
   claim identical(result.plan, plan)
