@@ -1,6 +1,10 @@
-// What you can do in the yard, with the pointer or with buttons.
+// Carries out what you do in the yard, with the pointer or with buttons.
 import ../rules/pegs { Peg, peg_count }
 import ./cloth { Pin }
+import ./commands_spec {
+  brought_out, has_same_water, held_after, is_aimed_at, is_on_top, is_swept, offered, sweep_after,
+  taken_in,
+}
 import ./hand { Grasp, Grip, Tool, wrung_by }
 import ./picking { peg_reach, seen_at, target_at }
 import ./sheet { Folded, Sheet, peg_pin }
@@ -100,99 +104,6 @@ pub fn obey(edit world: Yard, command: Command) {
     :fold(sheet) => fold(edit world, sheet)
     :hang_out(sheet) => if world.sheets[sheet].is_folded() { hang_out(edit world, sheet) }
   }
-}
-
-// The sheet that a command asks to fold, whether or not it's dry.
-spec fn offered(command: Command, world: Yard) -> Int? {
-  match command {
-    :fold(sheet) if not is_in_basket(world, sheet) => sheet
-    :press(point, :fold) if target_at(world, point, :fold) is some(:cloth(sheet, _)) => sheet
-    :release_at(point) if world.stand.has(point) and not world.is_press_idle => carried(world)
-    else => none
-  }
-}
-
-spec fn taken_in(command: Command, world: Yard) -> Int? {
-  sheet = try offered(command, world)
-  if (try world.sheets.get(sheet)).water.patches.sum() == 0 { sheet } else { none }
-}
-
-spec fn brought_out(command: Command, world: Yard) -> Int? {
-  match command {
-    :hang_out(sheet) if is_in_basket(world, sheet) => sheet
-    :press(point, tool) if target_at(world, point, tool) == some(:basket) => world.pile().last()
-    else => none
-  }
-}
-
-spec fn is_on_top(sheets: [Sheet], top: Int) -> Bool {
-  sheets.get(top)?.folded is some(highest) and every index, other in sheets {
-    if index != top and other.folded is some(lower) { lower.layer < highest.layer }
-  }
-}
-
-spec fn is_aimed_at(command: Command, world: Yard, sheet: Int, peg: Peg) -> Bool {
-  match command {
-    :toggle_peg(its_sheet, its_peg) =>
-      its_sheet == sheet and its_peg == peg and not is_in_basket(world, sheet)
-    :press(point, tool) => target_at(world, point, tool) == some(:peg(sheet, peg))
-    :drag(point) => is_sweeping(world) and is_swept(world, point, sheet, peg)
-    :release | :release_at(_) | :lift(_) | :wring(_) | :fold(_) | :hang_out(_) => false
-  }
-}
-
-spec fn is_sweeping(world: Yard) -> Bool { world.grip is none and not world.is_press_idle }
-
-// Whether a sweep passes a peg on its way to `point`, and finds it not yet as the first one is.
-spec fn is_swept(world: Yard, point: Point, sheet: Int, peg: Peg) -> Bool {
-  world.sweep is some(sweep)
-    and seen_at(world, sheet, peg) is some(seen)
-    and seen.distance_to_segment(sweep.from, point) < 0.17
-    and world.sheets[sheet].pegs.holds(peg) != sweep.puts_back
-}
-
-// Only a press on a peg begins a sweep.
-spec fn sweep_after(command: Command, world: Yard) -> Sweep? {
-  match command {
-    :press(point, tool) => {
-      some(:peg(sheet, peg)) = target_at(world, point, tool) else return none
-      Sweep { from: point, puts_back: not world.sheets[sheet].pegs.holds(peg) }
-    }
-    :drag(point) if is_sweeping(world) => Sweep { ..try world.sweep, from: point }
-    else => if lets_go(command, world) { none } else { world.sweep }
-  }
-}
-
-// The sheet that a command leaves in your hand.
-spec fn held_after(command: Command, world: Yard) -> Int? {
-  if not lets_go(command, world) { return world.grip?.sheet }
-  match command {
-    :press(point, tool)
-      if tool != :fold and target_at(world, point, tool) is some(:cloth(sheet, _)) => sheet
-    :lift(sheet) | :wring(sheet) => sheet
-    else => none
-  }
-}
-
-// Whether a command ends what your hand was doing. A refusal does so only for a carried sheet.
-spec fn lets_go(command: Command, world: Yard) -> Bool {
-  if offered(command, world) is some(sheet) {
-    return taken_in(command, world) == sheet or carried(world) == sheet
-  }
-
-  match command {
-    :press(point, tool) =>
-      target_at(world, point, tool) != some(:basket) or not world.pile().is_empty()
-    :release | :release_at(_) => not world.is_press_idle
-    :lift(sheet) | :wring(sheet) => not is_in_basket(world, sheet)
-    :hang_out(sheet) => is_in_basket(world, sheet)
-    :drag(_) | :toggle_peg(_, _) | :fold(_) => false
-  }
-}
-
-spec fn has_same_water(later: [Sheet], earlier: [Sheet]) -> Bool {
-  later.size == earlier.size
-    and every index in 0..later.size { identical(later[index].water, earlier[index].water) }
 }
 
 fn release(edit world: Yard) {
@@ -315,7 +226,7 @@ fn hang_out(edit world: Yard, sheet: Int) {
 }
 
 // The loose sheet that you hold with the pointer, if there is one.
-fn carried(world: Yard) -> Int? {
+pub fn carried(world: Yard) -> Int? {
   claim if result is some(sheet) {
     world.grip?.sheet == sheet and not world.sheets[sheet].is_up()
   }
