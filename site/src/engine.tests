@@ -134,7 +134,7 @@ test "however a sheet is pulled, you see the part in your hand, and no press tak
     // A corner reaches furthest. It's put in your hand, since a nearer line's peg may cover it.
     knot = 24 * 37 + 36 * side
     at = engine.yard.sheets[sheet].cloth.knots[knot].at
-    engine.yard.grip = Grip { sheet, grasp: :tug(Pin { knot, at }, at) }
+    engine.yard.hand = :holding(Grip { sheet, grasp: :tug(Pin { knot, at }, at) })
     aside = layout.eye.project(at) + Point { x: F64(4 * side - 2), y: 1.0 }
     _ = advance(edit engine, [:drag(aside)], 0.0, 40)
     overlaps += check_presses(engine, sheet, fitted)
@@ -353,14 +353,14 @@ fn showing_at(pixel: Point, scene: Scene, fitted: Viewport) -> Showing {
 
 type Picked = peg | basket | sheet(Int) | nothing
 
-// Makes a press, and tells by what it did. The basket has to be empty.
+// Makes a press, and tells by what it did. The basket has to be empty, and a sheet has to be held.
 fn picked_by(point: Point, tool: Tool, before: Yard) -> Picked {
   var world = copy before
   commands.obey(edit world, :press(point, tool))
-  if world.sweep is not none { return :peg }
+  if world.hand is :sweeping(_) { return :peg }
   if (world.pile().last() else world.refusal?.sheet) is some(offered) { return :sheet(offered) }
-  if world.is_press_idle { return :basket }
-  world.grip.map(grip => Picked.sheet(grip.sheet)) else :nothing
+  :holding(grip) = world.hand else return :nothing
+  if grip.ignores_press { :basket } else { :sheet(grip.sheet) }
 }
 
 // Some sheets are dry, some are down or half unpegged, and one is being hauled across the others.

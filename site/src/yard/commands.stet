@@ -3,13 +3,13 @@ import ../rules/pegs { Peg, peg_count }
 import ./cloth { Pin }
 import ./commands_spec {
   brought_out, has_same_water, held_after, is_aimed_at, is_on_top, is_swept, offered, sweep_after,
-  taken_in,
+  sweep_of, taken_in,
 }
-import ./hand { Grasp, Grip, Tool, wrung_by }
+import ./hand { Grasp, Grip, Sweep, Tool, wrung_by }
 import ./picking { peg_reach, seen_at, target_at }
 import ./sheet { Folded, Sheet, peg_pin }
 import ./space { Point, Vector }
-import ./yard { Refusal, Sweep, Yard, is_in_basket, is_tidy }
+import ./yard { Refusal, Yard, is_in_basket, is_tidy }
 
 // You hold a hanging sheet this far in front of its line.
 const arm_length = 0.42
@@ -71,31 +71,25 @@ pub fn obey(edit world: Yard, command: Command) {
     world.refusal == old world.refusal
   }
 
-  claim identical(world.sweep, sweep_after(command, old world))
-  claim world.grip?.sheet == held_after(command, old world)
+  claim identical(sweep_of(world.hand), sweep_after(command, old world))
+  claim world.hand.sheet() == held_after(command, old world)
 
   // A wring begins only when you ask for one.
-  claim if wrung_by(world.grip) is some(wrung) and wrung_by(old world.grip) != wrung {
+  claim if wrung_by(world.hand) is some(wrung) and wrung_by(old world.hand) != wrung {
     command is :wring(_) | :press(_, :wring)
   }
 
   // While a sheet is in your hand, only a peg's own checkbox can move a peg.
-  claim if world.grip is not none and command is not :toggle_peg(_, _) {
+  claim if world.hand is :holding(_) and command is not :toggle_peg(_, _) {
     every index, sheet in world.sheets { identical(sheet.pegs, (old world).sheets[index].pegs) }
   }
 
   match command {
     :press(point, tool) => press(edit world, point, tool)
-    :drag(_) if world.is_press_idle => return
-    :release | :release_at(_) if world.is_press_idle => world.is_press_idle = false
-    :drag(point) => if world.grip is none {
-      sweep_to(edit world, point)
-    } else {
-      pull_to(edit world, point)
-    }
-    :release_at(point) if world.stand.has(point) and carried(world) is some(sheet) =>
-      fold(edit world, sheet)
-    :release | :release_at(_) => release(edit world)
+    :drag(point) if world.hand is :sweeping(_) => sweep_to(edit world, point)
+    :drag(point) => pull_to(edit world, point)
+    :release => release(edit world, is_over_basket: false)
+    :release_at(point) => release(edit world, is_over_basket: world.stand.has(point))
     :toggle_peg(sheet, _) | :lift(sheet) | :wring(sheet) | :fold(sheet)
       if world.sheets[sheet].is_folded() => return
     :toggle_peg(sheet, peg) => world.sheets[sheet].pegs.toggle(peg)
@@ -106,43 +100,43 @@ pub fn obey(edit world: Yard, command: Command) {
   }
 }
 
-fn release(edit world: Yard) {
-  world.grip = none
-  world.sweep = none
-  world.is_press_idle = false
+fn press(edit world: Yard, point: Point, tool: Tool) {
+  match target_at(world, point, tool) {
+    none => world.hand = :empty
+    some(:peg(sheet, peg)) => {
+      world.sheets[sheet].pegs.toggle(peg)
+      world.hand = :sweeping(Sweep { from: point, puts_back: world.sheets[sheet].pegs.holds(peg) })
+    }
+    some(:basket) => match world.pile().last() {
+      some(top) => hang_out(edit world, top)
+      none => world.hand.ignore_press()
+    }
+    some(:cloth(sheet, _)) if tool == :fold => {
+      fold(edit world, sheet)
+      if not world.sheets[sheet].is_folded() { world.hand.ignore_press() }
+    }
+    some(:cloth(sheet, _)) if tool == :wring and world.sheets[sheet].is_up() =>
+      world.hand = :holding(Grip { sheet, grasp: :wring(0.0) })
+    some(:cloth(sheet, knot)) => {
+      at = world.sheets[sheet].cloth.knots[knot].at
+      world.hand = :holding(Grip { sheet, grasp: :tug(Pin { knot, at }, at) })
+    }
+  }
 }
 
-fn press(edit world: Yard, point: Point, tool: Tool) {
-  // Letting go can change which sheet is on top, so this looks first.
-  target = target_at(world, point, tool)
-  if target == :basket or (tool == :fold and target is :cloth(_, _)) {
-    // Folding or hanging out lets go, and until then the press has done nothing.
-    world.sweep = none
-    world.is_press_idle = true
+fn release(edit world: Yard, is_over_basket: Bool) {
+  if edit world.hand is :holding(grip) and grip.ignores_press {
+    grip.ignores_press = false
+  } else if is_over_basket and carried(world) is some(sheet) {
+    fold(edit world, sheet)
   } else {
-    release(edit world)
-  }
-
-  match target else return {
-    :basket => if world.pile().last() is some(top) { hang_out(edit world, top) }
-    :cloth(sheet, _) if tool == :fold => fold(edit world, sheet)
-    :peg(sheet, peg) => {
-      world.sheets[sheet].pegs.toggle(peg)
-      world.sweep = Sweep { from: point, puts_back: world.sheets[sheet].pegs.holds(peg) }
-    }
-    :cloth(sheet, _) if tool == :wring and world.sheets[sheet].is_up() => world.grip = Grip {
-      sheet,
-      grasp: :wring(0.0),
-    }
-    :cloth(sheet, knot) => {
-      at = world.sheets[sheet].cloth.knots[knot].at
-      world.grip = Grip { sheet, grasp: :tug(Pin { knot, at }, at) }
-    }
+    world.hand = :empty
   }
 }
 
 fn pull_to(edit world: Yard, point: Point) {
-  grip = world.grip else return
+  :holding(grip) = world.hand else return
+  if grip.ignores_press { return }
   :tug(held, _) = grip.grasp else return
   span = world.plan.spans[world.sheets[grip.sheet].place.line]
 
@@ -155,12 +149,12 @@ fn pull_to(edit world: Yard, point: Point) {
 
   aim = world.plan.eye.unproject(point, span.depth - forward)
   goal = Vector { x: aim.x.clamp(-reach, reach), y: aim.y.clamp(0.1, 3.2), z: aim.z }
-  world.grip = Grip { ..grip, grasp: :tug(held, goal) }
+  world.hand = :holding(Grip { ..grip, grasp: :tug(held, goal) })
 }
 
 // Does to each peg that the pointer has passed what was done to the first.
 fn sweep_to(edit world: Yard, point: Point) {
-  sweep = world.sweep else return
+  :sweeping(sweep) = world.hand else return
   spec before = world
   for done, spot in world.peg_spots() {
     // Of the pegs so far, just those that the pointer swept have moved.
@@ -178,7 +172,7 @@ fn sweep_to(edit world: Yard, point: Point) {
     }
   }
 
-  world.sweep = Sweep { ..sweep, from: point }
+  world.hand = :sweeping(Sweep { ..sweep, from: point })
 }
 
 // Raises a sheet by the middle of its bottom hem.
@@ -192,18 +186,17 @@ fn lift(edit world: Yard, sheet: Int) {
 
 // A sheet that you're wringing already keeps its twist.
 fn wring(edit world: Yard, sheet: Int) {
-  tightness = match world.grip?.grasp {
-    some(:wring(so_far)) if world.grip?.sheet == sheet => so_far
+  tightness = match world.hand.grip()?.grasp {
+    some(:wring(so_far)) if world.hand.sheet() == sheet => so_far
     else => 0.0
   }
 
   grip_by_button(edit world, sheet, :wring(tightness))
 }
 
-// You have one hand in the yard, so this ends whatever the pointer had begun.
+// This ends whatever the pointer had begun.
 fn grip_by_button(edit world: Yard, sheet: Int, grasp: Grasp) {
-  release(edit world)
-  world.grip = Grip { sheet, grasp, seconds_left: button_grip_seconds }
+  world.hand = :holding(Grip { sheet, grasp, seconds_left: button_grip_seconds })
 }
 
 // Puts a dry sheet on top of the pile, and refuses a wet one.
@@ -211,27 +204,27 @@ fn fold(edit world: Yard, sheet: Int) {
   drops = world.sheets[sheet].water.in_cloth()
   if drops > 0 {
     world.refusal = Refusal { sheet, drops, tick: world.ticks }
-    if carried(world) == sheet { release(edit world) }
+    if carried(world) == sheet { world.hand = :empty }
     return
   }
 
-  release(edit world)
+  world.hand = :empty
   layer = 1 + (world.sheets.map(other => other.folded?.layer else 0).max() else 0)
   world.sheets[sheet].fold(Folded { layer, tick: world.ticks })
 }
 
 fn hang_out(edit world: Yard, sheet: Int) {
-  release(edit world)
+  world.hand = :empty
   world.sheets[sheet].hang_out(world.lines[world.sheets[sheet].place.line])
 }
 
 // The loose sheet that you hold with the pointer, if there is one.
 pub fn carried(world: Yard) -> Int? {
   claim if result is some(sheet) {
-    world.grip?.sheet == sheet and not world.sheets[sheet].is_up()
+    world.hand.sheet() == sheet and not world.sheets[sheet].is_up()
   }
 
-  grip = try world.grip
+  :holding(grip) = world.hand else return none
   is_loose = not world.sheets[grip.sheet].is_up()
   if grip.grasp is :tug(_, _) and grip.seconds_left is none and is_loose {
     grip.sheet

@@ -35,7 +35,7 @@ test "wringing sheds most of the water in three seconds, and then lets go" {
   obey(edit world, :wring(0))
   run(edit world, 4)
   expect world.tally().fallen > 1700 / 2
-  expect world.grip is none
+  expect world.hand is :empty
 }
 
 test "pressing a button again, however soon, only makes its grip last longer" {
@@ -52,7 +52,7 @@ test "pressing a button again, however soon, only makes its grip last longer" {
   expect again.tally() == once.tally() and again.sheets == once.sheets
   run(edit once, 2)
   run(edit again, 2)
-  expect once.grip is none and again.grip is not none
+  expect once.hand is :empty and again.hand is :holding(_)
 }
 
 test "a wring starts from slack on each new sheet" {
@@ -60,7 +60,7 @@ test "a wring starts from slack on each new sheet" {
   obey(edit world, :wring(0))
   run(edit world, 1)
   obey(edit world, :wring(1))
-  expect world.grip?.grasp == some(:wring(0.0))
+  expect world.hand.grip()?.grasp == some(:wring(0.0))
 }
 
 test "a sheet on the grass can't be wrung" {
@@ -68,7 +68,7 @@ test "a sheet on the grass can't be wrung" {
   obey(edit world, :wring(0))
   for peg in 0..4 { obey(edit world, :toggle_peg(0, peg)) }
   world.tick()
-  expect world.grip is none
+  expect world.hand is :empty
 }
 
 test "one quick sweep pulls every peg that it passes, and going back doesn't undo it" {
@@ -101,7 +101,7 @@ test "a sheet that hangs by one peg keeps it, whatever you do to its cloth" {
   )
   for peg in 0..4 { obey(edit world, :drag(peg_point(world, peg))) }
   run(edit world, 1)
-  expect world.grip?.sheet == 0
+  expect world.hand.sheet() == 0
   obey(edit world, :release)
   expect holding(world) == List.filled_by(4, peg => peg == last)
 }

@@ -2,17 +2,18 @@
 // commands.stet does, on purpose, so that a slip in either one is refused.
 import ../rules/pegs { Peg }
 import ./commands { Command, carried }
+import ./hand { Hand, Sweep }
 import ./picking { seen_at, target_at }
 import ./sheet { Sheet }
 import ./space { Point }
-import ./yard { Sweep, Yard, is_in_basket }
+import ./yard { Yard, is_in_basket }
 
 // The sheet that a command asks to fold, whether or not it's dry.
 pub spec fn offered(command: Command, world: Yard) -> Int? {
   match command {
     :fold(sheet) if not is_in_basket(world, sheet) => sheet
     :press(point, :fold) if target_at(world, point, :fold) is some(:cloth(sheet, _)) => sheet
-    :release_at(point) if world.stand.has(point) and not world.is_press_idle => carried(world)
+    :release_at(point) if world.stand.has(point) and not ignores_press(world.hand) => carried(world)
     else => none
   }
 }
@@ -41,16 +42,14 @@ pub spec fn is_aimed_at(command: Command, world: Yard, sheet: Int, peg: Peg) -> 
     :toggle_peg(its_sheet, its_peg) =>
       its_sheet == sheet and its_peg == peg and not is_in_basket(world, sheet)
     :press(point, tool) => target_at(world, point, tool) == some(:peg(sheet, peg))
-    :drag(point) => is_sweeping(world) and is_swept(world, point, sheet, peg)
+    :drag(point) => is_swept(world, point, sheet, peg)
     :release | :release_at(_) | :lift(_) | :wring(_) | :fold(_) | :hang_out(_) => false
   }
 }
 
-spec fn is_sweeping(world: Yard) -> Bool { world.grip is none and not world.is_press_idle }
-
 // Whether a sweep passes a peg on its way to `point`, and finds it not yet as the first one is.
 pub spec fn is_swept(world: Yard, point: Point, sheet: Int, peg: Peg) -> Bool {
-  world.sweep is some(sweep)
+  world.hand is :sweeping(sweep)
     and seen_at(world, sheet, peg) is some(seen)
     and seen.distance_to_segment(sweep.from, point) < 0.17
     and world.sheets[sheet].pegs.holds(peg) != sweep.puts_back
@@ -63,14 +62,14 @@ pub spec fn sweep_after(command: Command, world: Yard) -> Sweep? {
       some(:peg(sheet, peg)) = target_at(world, point, tool) else return none
       Sweep { from: point, puts_back: not world.sheets[sheet].pegs.holds(peg) }
     }
-    :drag(point) if is_sweeping(world) => Sweep { ..try world.sweep, from: point }
-    else => if lets_go(command, world) { none } else { world.sweep }
+    :drag(point) => Sweep { ..try sweep_of(world.hand), from: point }
+    else => if lets_go(command, world) { none } else { sweep_of(world.hand) }
   }
 }
 
 // The sheet that a command leaves in your hand.
 pub spec fn held_after(command: Command, world: Yard) -> Int? {
-  if not lets_go(command, world) { return world.grip?.sheet }
+  if not lets_go(command, world) { return world.hand.sheet() }
   match command {
     :press(point, tool)
       if tool != :fold and target_at(world, point, tool) is some(:cloth(sheet, _)) => sheet
@@ -88,12 +87,18 @@ spec fn lets_go(command: Command, world: Yard) -> Bool {
   match command {
     :press(point, tool) =>
       target_at(world, point, tool) != some(:basket) or not world.pile().is_empty()
-    :release | :release_at(_) => not world.is_press_idle
+    :release | :release_at(_) => not ignores_press(world.hand)
     :lift(sheet) | :wring(sheet) => not is_in_basket(world, sheet)
     :hang_out(sheet) => is_in_basket(world, sheet)
     :drag(_) | :toggle_peg(_, _) | :fold(_) => false
   }
 }
+
+pub spec fn sweep_of(hand: Hand) -> Sweep? {
+  if hand is :sweeping(sweep) { sweep } else { none }
+}
+
+spec fn ignores_press(hand: Hand) -> Bool { hand is :holding(grip) and grip.ignores_press }
 
 pub spec fn has_same_water(later: [Sheet], earlier: [Sheet]) -> Bool {
   later.size == earlier.size

@@ -20,7 +20,7 @@ fn middle_of(world: Yard, sheet: Int) -> Point {
 }
 
 fn is_unchanged(world: Yard, before: Yard) -> Bool {
-  world.sheets == before.sheets and world.grip == before.grip
+  world.sheets == before.sheets and world.hand == before.hand
 }
 
 test "one drop is enough to refuse a sheet, and only a fold that's done lets go of another" {
@@ -35,7 +35,7 @@ test "one drop is enough to refuse a sheet, and only a fold that's done lets go 
   dry_to(edit world, daisies, 0)
   tally = world.tally()
   obey(edit world, :fold(daisies))
-  expect world.pile() == [daisies] and pegs_of(world, daisies) == 0 and world.grip is none
+  expect world.pile() == [daisies] and pegs_of(world, daisies) == 0 and world.hand is :empty
   expect world.tally() == tally and tally.in_cloth + tally.fallen + tally.evaporated == 10_000
 }
 
@@ -44,7 +44,7 @@ test "a sheet is hung out from anywhere in the pile, and goes back on top" {
   for sheet in [dots, stripes, mint, linen] { obey(edit world, :fold(sheet)) }
   obey(edit world, :lift(gingham))
   obey(edit world, :hang_out(stripes))
-  expect world.pile() == [dots, mint, linen] and world.grip is none
+  expect world.pile() == [dots, mint, linen] and world.hand is :empty
   obey(edit world, :fold(stripes))
   expect world.pile() == [dots, mint, linen, stripes]
 }
@@ -153,7 +153,7 @@ fn drag_to_basket(edit world: Yard, sheet: Int) {
   obey(edit world, :press(middle_of(world, sheet), :tug))
   obey(edit world, :drag(over_basket(world)))
   run(edit world, 1)
-  expect world.grip?.sheet == sheet
+  expect world.hand.sheet() == sheet
 }
 
 test "the Fold tool takes sheets however they are, and any tool hangs out the top one" {
@@ -184,10 +184,10 @@ test "a refused press, or one on an empty basket, leaves a lifted sheet in your 
   click(edit world, each(middle_of(world, linen), over_basket(world)), :fold)
   expect is_unchanged(world, before)
   click(edit world, middle_of(world, stripes), :fold)
-  expect world.grip is none and world.pile() == [stripes]
+  expect world.hand is :empty and world.pile() == [stripes]
   obey(edit world, :lift(mint))
   click(edit world, over_basket(world), :tug)
-  expect world.grip is none and world.pile() == []
+  expect world.hand is :empty and world.pile() == []
 }
 
 test "a dry sheet that's carried to the basket is folded, but not if it's let go any other way" {
@@ -202,7 +202,7 @@ test "a dry sheet that's carried to the basket is folded, but not if it's let go
     (Command.release, false),
   )
   obey(edit world, how)
-  expect world.sheets[linen].is_folded() == is_folded and world.grip is none
+  expect world.sheets[linen].is_folded() == is_folded and world.hand is :empty
 }
 
 test "a wet sheet that's carried to the basket is refused, and drops to the grass" {
@@ -222,7 +222,7 @@ test "a sheet on one peg that's tugged to the basket stays up on that peg" {
   drag_to_basket(edit world, linen)
   obey(edit world, :release_at(over_basket(world)))
   expect pegs_of(world, linen) == 1 and world.pile() == []
-  expect world.grip is none and world.refusal is none
+  expect world.hand is :empty and world.refusal is none
 }
 
 test "a press picks a peg, then the basket, then a sheet" {

@@ -1,21 +1,53 @@
-// What your hand does to the sheet that it holds.
+// What your hand is doing, and what that does to a sheet that it holds.
 import math { tau }
 import ./cloth { Cloth, Pin, cloth_between, tick_seconds }
-import ./space { Vector, ramp }
+import ./space { Point, Vector, ramp }
 
 pub type Tool = tug | wring | fold
 
-pub type Grasp = tug(Pin, goal: Vector) | wring(tightness: F64)
+// You have one hand in the yard, so it does one thing at a time.
+pub type Hand = empty | sweeping(Sweep) | holding(Grip)
 
-// A grip that was taken by a button, and not by the pointer, lets go by itself.
-pub data Grip { sheet: Int, grasp: Grasp, seconds_left: F64? = none }
+// A drag that began on a peg.
+pub data Sweep { from: Point, puts_back: Bool }
 
-// The sheet that's being wrung, if any is.
-pub spec fn wrung_by(grip: Grip?) -> Int? {
-  if grip?.grasp is some(:wring(_)) { grip?.sheet } else { none }
+pub data Grip {
+  sheet: Int,
+  grasp: Grasp,
+  // A grip that was taken by a button, and not by the pointer, lets go by itself.
+  seconds_left: F64? = none,
+  // Whether the pointer is down on a press that came to nothing. See `Hand.ignore_press`.
+  ignores_press: Bool = false,
 }
 
+pub type Grasp = tug(Pin, goal: Vector) | wring(tightness: F64)
+
 const wringing_seconds = 1.1
+
+pub fn Hand.grip(self) -> Grip? {
+  if self is :holding(grip) { grip } else { none }
+}
+
+// The sheet that it holds, if any.
+pub fn Hand.sheet(self) -> Int? {
+  claim if self is :holding(grip) { result == grip.sheet } else { result is none }
+
+  @grip()?.sheet
+}
+
+// A press comes to nothing if its fold is refused, or if it finds the basket empty. A sheet that
+// you hold stays held, and the rest of that press neither drags it nor lets go of it.
+pub fn Hand.ignore_press(edit self) {
+  self = match self {
+    :holding(grip) => :holding(Grip { ..grip, ignores_press: true })
+    :empty | :sweeping(_) => :empty
+  }
+}
+
+// The sheet that's being wrung, if any is.
+pub spec fn wrung_by(hand: Hand) -> Int? {
+  if hand is :holding(grip) and grip.grasp is :wring(_) { grip.sheet } else { none }
+}
 
 // Works the cloth for a tick. `pins` are the pegs that hold it.
 pub fn Grasp.work(edit self, edit fabric: Cloth, pins: [Pin]) {

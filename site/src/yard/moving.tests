@@ -39,7 +39,7 @@ test "each fabric takes its water, its pegs and its layer of the pile there and 
     world.move_to(layout)
     expect world.plan == layout and world.sheets.map(hung => hung.place) == layout.places
     expect world.pile() == pile and world.tally() == before.tally()
-    expect world.ticks == 60 and world.wind == before.wind and world.grip is none
+    expect world.ticks == 60 and world.wind == before.wind and world.hand is :empty
     for fabric in Fabric.all {
       (now, then) = (sheet_of(world, fabric), sheet_of(before, fabric))
       expect now.water == then.water and now.pegs == then.pegs and now.folded == then.folded

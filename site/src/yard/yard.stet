@@ -9,7 +9,7 @@ import ../rules/pegs { Peg, Pegs, peg_count }
 import ../rules/water { Tally, Water, follows }
 import ./basket { Stand }
 import ./cloth { tick_seconds }
-import ./hand { Grasp, Grip, wrung_by }
+import ./hand { Grasp, Grip, Hand, wrung_by }
 import ./line { Line }
 import ./plan { Fabric, Plan }
 import ./rain { Rain }
@@ -29,18 +29,12 @@ pub data Yard {
   ticks: Int = 0,
   wind: Wind = Wind {},
   rain: Rain = Rain {},
-  grip: Grip? = none,
-  sweep: Sweep? = none,
-  // A press that was refused, or that found the basket empty, leaves your hand alone until it ends.
-  is_press_idle: Bool = false,
+  hand: Hand = :empty,
   refusal: Refusal? = none,
   // The page says where the basket is, once it knows the size of the screen.
   stand: Stand = Stand {},
   rng: Rng,
 }
-
-// A drag that began on a peg.
-pub data Sweep { from: Point, puts_back: Bool }
 
 // The last sheet that was too wet to fold, and how wet it was then.
 pub data Refusal { sheet: Int, drops: Int, tick: Int }
@@ -53,7 +47,7 @@ pub spec fn is_tidy(world: Yard) -> Bool {
   every index, sheet in world.sheets {
     if sheet.is_folded() {
       sheet.water.patches.sum() == 0
-        and world.grip?.sheet != index
+        and world.hand.sheet() != index
         and every peg in 0..peg_count { not sheet.pegs.holds(peg) }
     }
   }
@@ -103,7 +97,7 @@ pub fn Yard.move_to(edit self, plan: Plan) {
 
   // It's the same day, and your hand is empty.
   claim @ticks == old @ticks and identical(@wind, old @wind)
-  claim @grip is none and @sweep is none
+  claim @hand is :empty
 
   // She keeps to the same fabric, and a move neither finds her nor ends her cheering.
   claim match (@child.doing, old @child.doing) {
@@ -151,9 +145,7 @@ pub fn Yard.move_to(edit self, plan: Plan) {
   @plan = plan
   @lines = lines
   @sheets = sheets
-  @grip = none
-  @sweep = none
-  @is_press_idle = false
+  @hand = :empty
 }
 
 // What a sheet has wherever it hangs.
@@ -225,11 +217,11 @@ pub fn Yard.tick(edit self) {
   }
 
   // Your hand may let go, but never changes sheets or starts to wring by itself.
-  claim if @grip is not none {
-    @grip?.sheet == (old @grip)?.sheet and wrung_by(@grip) == wrung_by(old @grip)
+  claim if @hand is :holding(_) {
+    @hand.sheet() == (old @hand).sheet() and wrung_by(@hand) == wrung_by(old @hand)
   }
 
-  claim before Water.squeeze(_, _) { wrung_by(old @grip) is not none }
+  claim before Water.squeeze(_, _) { wrung_by(old @hand) is not none }
 
   // Every cloth ends the tick on its own line, at each peg that holds it.
   claim every sheet in @sheets { is_hung(sheet, @lines) }
@@ -258,7 +250,7 @@ pub fn Yard.tick(edit self) {
   // She chooses by this yard as it is now, and as you see it.
   claim identical(@plan, old @plan)
   claim if @ticks % 10 == 0 {
-    is_survey(@refuges, @child, doing, @plan, @sheets, @grip?.sheet)
+    is_survey(@refuges, @child, doing, @plan, @sheets, @hand.sheet())
   }
 
   // She isn't found if any sheet in reach, even her own, would hide half of her once she got there.
@@ -289,7 +281,7 @@ pub fn Yard.tick(edit self) {
   @tire_grip()
   for index in 0..@sheets.size {
     // No sheet's turn starts a wring that would squeeze a later one.
-    invariant @grip is none or wrung_by(@grip) == wrung_by(old @grip)
+    invariant @hand is not :holding(_) or wrung_by(@hand) == wrung_by(old @hand)
     invariant every done in 0..index { is_hung(@sheets[done], @lines) }
 
     @tick_sheet(index)
@@ -297,7 +289,7 @@ pub fn Yard.tick(edit self) {
 
   @ticks += 1
   if @ticks % ticks_between_looks == 0 {
-    @refuges = @child.survey(@plan, @sheets, @grip?.sheet)
+    @refuges = @child.survey(@plan, @sheets, @hand.sheet())
     @child.think(@refuges)
   }
 }
@@ -317,22 +309,22 @@ spec fn is_hung(sheet: Sheet, lines: [Line]) -> Bool {
 }
 
 fn Yard.tick_sheet(edit self, index: Int) {
-  claim identical(self, Yard { ..old self, sheets: @sheets, rain: @rain, grip: @grip, rng: @rng })
+  claim identical(self, Yard { ..old self, sheets: @sheets, rain: @rain, hand: @hand, rng: @rng })
   claim only_dried(@sheets, old @sheets)
   claim every other, hung in @sheets {
     if other == index { is_hung(hung, @lines) } else { identical(hung, (old @sheets)[other]) }
   }
 
   // Only the sheet that you're wringing is squeezed.
-  claim before Water.squeeze(_, _) { wrung_by(old @grip) == index }
-  claim @grip?.sheet == (old @grip)?.sheet and wrung_by(@grip) == wrung_by(old @grip)
+  claim before Water.squeeze(_, _) { wrung_by(old @hand) == index }
+  claim @hand.sheet() == (old @hand).sheet() and wrung_by(@hand) == wrung_by(old @hand)
 
   // Her bulge lines up with her from where you look.
   claim before bulge.press_into(_, _, _, eye) { identical(eye, old @plan.eye) }
 
   edit sheet = @sheets[index]
   if sheet.is_folded() { return }
-  var grasp: Grasp? = if @grip?.sheet == index { copy @grip?.grasp } else { none }
+  var grasp: Grasp? = if @hand.sheet() == index { @hand.grip()?.grasp } else { none }
   if @child.is_against(sheet, @plan) {
     bulge.press_into(edit sheet.cloth, @child.feet, @child.pose, @plan.eye)
   }
@@ -340,16 +332,16 @@ fn Yard.tick_sheet(edit self, index: Int) {
   if not sheet.is_up() and grasp is none { sheet.glide_into_sight(@plan) }
   sheet.sway(@lines[sheet.place.line], @wind, edit grasp)
   @rain.drips.extend(sheet.dry(@wind, grasp, edit @rng))
-  if edit @grip is some(grip) and grasp is some(moved) { grip.grasp = moved }
+  if edit @hand is :holding(grip) and grasp is some(moved) { grip.grasp = moved }
 }
 
 // A grip ends when its time is up, or when there's no peg left to wring against.
 fn Yard.tire_grip(edit self) {
-  grip = @grip else return
+  :holding(grip) = @hand else return
   seconds_left = grip.seconds_left.map(seconds => seconds - tick_seconds)
   is_slack = grip.grasp is :wring(_) and not @sheets[grip.sheet].is_up()
   is_over = seconds_left is some(seconds) and seconds <= 0.0
-  @grip = if is_slack or is_over { none } else { Grip { ..grip, seconds_left } }
+  @hand = if is_slack or is_over { :empty } else { :holding(Grip { ..grip, seconds_left }) }
 }
 
 pub fn Yard.tally(self) -> Tally {
@@ -367,7 +359,7 @@ pub fn Yard.dryness(self) -> F64 { 1.0 - F64(@tally().in_cloth) / F64(@tally().t
 
 // What the cloth can't give to a tug, the line does.
 fn Yard.tug_line(edit self) {
-  if @grip is some(grip) and grip.grasp is :tug(held, goal) and @sheets[grip.sheet].is_up() {
+  if @hand is :holding(grip) and grip.grasp is :tug(held, goal) and @sheets[grip.sheet].is_up() {
     place = @sheets[grip.sheet].place
     @lines[place.line].load(place.middle(), (8.0 * (held.at.y - goal.y)).clamp(-3.0, 5.0))
   }
@@ -394,7 +386,7 @@ pub fn Yard.back_to_front(self) -> List<Int> {
   List
     .filled_by(@sheets.size, index => index)
     .filter(index => not @sheets[index].is_folded())
-    .sorted_by(index => (-@sheets[index].place.line, @grip?.sheet == index))
+    .sorted_by(index => (-@sheets[index].place.line, @hand.sheet() == index))
 }
 
 pub fn Yard.peg_spots(self) -> List<PegSpot> {

@@ -44,7 +44,7 @@ test "the rules hold through half a minute of rough play, and four turns of the 
     expect (world.pile() + world.back_to_front()).sorted() == [0, 1, 2, 3, 4, 5, 6]
     for sheet in world.pile() {
       expect world.sheets[sheet].water.in_cloth() == 0 and not world.sheets[sheet].is_up()
-      expect world.grip?.sheet != sheet
+      expect world.hand.sheet() != sheet
     }
 
     for spot in world.peg_spots() {
