@@ -4,7 +4,7 @@ import ./picture/probes { is_painted }
 import ./rules/hiding { Refuge }
 import ./yard/cloth { Pin }
 import ./yard/hand { Grip, Tool }
-import ./yard/helpers { daisies, dots, dry_to, dry_yard, on_one_peg, run, stripes, unpeg }
+import ./yard/helpers { daisies, dots, dry_to, dry_yard, one_sheet, run, stripes, unpeg }
 import ./yard/plan
 import ./yard/sheet { mark_radius }
 
@@ -59,7 +59,7 @@ test "she shows differently in wet cloth and dry, and not at all in a sheet that
 test "she pushes out the cloth of whichever sheet she's behind" {
   layout = each(plan.wide, plan.narrow)
   for place in layout.places {
-    var world = Yard(Plan { ..layout, places: [place] }, 1)
+    var world = one_sheet(fabric: place.fabric, layout: layout)
     for _ in 0..90 { world.tick() }
     head = layout.eye.project(world.child.feet + Vector { y: 1.05 })
     touching =
@@ -202,7 +202,7 @@ test "if you hold up a sheet from a nearer line to hide her face, she shows it a
   var engine = start(layout, 1)
 
   // By the last peg, she's as near to the side of the picture as she gets.
-  for peg in 0..3 { engine.yard.sheets[behind].pegs.toggle(peg) }
+  unpeg(edit engine.yard, behind, leaving: [3])
   engine.yard.child = Child(layout, engine.yard.sheets, behind)
   engine.yard.child.think(only_cover(none))
   for _ in 0..60 { engine.yard.child.tick(layout, engine.yard.sheets) }
@@ -250,7 +250,7 @@ test "a sheet is marked just when it has no drops, hanging or loose, until it's 
     dry_to(edit engine.yard, sheet, drops)
   }
 
-  for peg in 0..4 { engine.yard.sheets[dots].pegs.toggle(peg) }
+  unpeg(edit engine.yard, dots)
   expect scene_of(engine, fitted, 100.0).sheets.map(picture => picture.mark is not none)
     == [false, false, false, true, false, true, false]
 
@@ -290,7 +290,8 @@ test "within a second each sheet has gone from its place to the pile, where ever
 test "the basket and its count are clear of the nearest sheet when that has settled on one peg" {
   set_time_limit(2m)
   (layout, last) = (each(plan.wide, plan.narrow), each(0..4))
-  var world = on_one_peg(layout, 0, last)
+  var world = one_sheet(fabric: :ticking, layout: layout)
+  unpeg(edit world, 0, leaving: [last])
   run(edit world, 8)
   for (width, height) in [(360.0, 266.0), (360.0, 421.0), (540.0, 296.0), (1280.0, 592.0)] {
     fitted = Viewport(layout, width, height)
@@ -327,7 +328,7 @@ test "wherever she runs behind the lines, even ducking, her face is clear of the
 test "a press on a sheet's mark takes that sheet, hanging or on the grass" {
   var engine = start(plan.wide, 1)
   dry_to(edit engine.yard, stripes, 0)
-  for peg in 0..each(0, 2, 4) { engine.yard.sheets[stripes].pegs.toggle(peg) }
+  unpeg(edit engine.yard, stripes, leaving: [0, 1, 2, 3][each(0, 2, 4)..])
   run(edit engine.yard, 3)
   mark = engine.yard.sheets[stripes].mark() else panic("a dry sheet is marked")
   expect target_at(engine, plan.wide.eye.project(mark), :tug) is some(:cloth(0, _))
@@ -368,7 +369,8 @@ fn tangled(layout: Plan, edit rng: Rng) -> Engine {
   var engine = start(layout, 1)
   for sheet in 0..7 {
     if rng.chance(0.7) { dry_to(edit engine.yard, sheet, 0) }
-    unpeg(edit engine.yard, sheet, count: [0, 0, 2, 3, 4, 4][rng.below(6)])
+    pulled = [0, 0, 2, 3, 4, 4][rng.below(6)]
+    unpeg(edit engine.yard, sheet, leaving: [0, 1, 2, 3][pulled..])
   }
 
   wind = rng.float()

@@ -1,20 +1,10 @@
 import ../yard/commands { Command, obey }
-import ../yard/helpers { on_one_peg, one_sheet, run }
+import ../yard/helpers {
+  daisies, dots, gingham, lavender, linen, mint, one_sheet, peg_up, run, stripes, unpeg,
+}
 import ../yard/yard { Yard }
 
-const ticking = 0
-const linen = 1
-const gingham = 2
-const daisies = 3
-const mint = 4
-const dots = 5
-const lavender = 6
-
 fn front_line() -> Yard { Yard(Plan { ..plan.wide, places: plan.wide.places[..3] }, 1) }
-
-fn toggle_pegs(edit world: Yard, index: Int, count: Int) {
-  for peg in 0..count { obey(edit world, :toggle_peg(index, peg)) }
-}
 
 test "left alone in a breeze, she stays hidden behind the linen" {
   var world = Yard(each(plan.wide, plan.narrow), 1)
@@ -30,9 +20,9 @@ test "from the linen she can reach its neighbors, but not the far corners" {
 }
 
 test "when her sheet is lifted, she passes over one that dangles for one that's spread out" {
-  (dangling, spread) = each((ticking, gingham), (gingham, ticking))
+  (dangling, spread) = each((stripes, gingham), (gingham, stripes))
   var world = front_line()
-  toggle_pegs(edit world, dangling, 3)
+  unpeg(edit world, dangling, leaving: [3])
   run(edit world, 4)
   obey(edit world, :lift(linen))
   run(edit world, 3)
@@ -45,7 +35,7 @@ test "she turns back if the sheet that she's running to falls" {
   obey(edit world, :lift(linen))
   run(edit world, 1)
   :running(first) = world.child.doing else panic("she should be running")
-  toggle_pegs(edit world, first, 4)
+  unpeg(edit world, first)
   run(edit world, 3)
   expect world.child.doing == :hiding(2 - first)
 }
@@ -65,7 +55,7 @@ test "she turns back if you take hold of the sheet that she's running to" {
 test "turned back in a gap, she runs on through it to a sheet that's in reach that way" {
   var world = Yard(plan.wide, 1)
   obey(edit world, :toggle_peg(daisies, 3))
-  for sheet in [ticking, linen, gingham, dots, lavender] { toggle_pegs(edit world, sheet, 4) }
+  for sheet in [stripes, linen, gingham, dots, lavender] { unpeg(edit world, sheet) }
   for _ in 0..99 { world.tick() }
   expect world.child.doing == :running(mint)
   obey(edit world, :lift(mint))
@@ -80,19 +70,19 @@ test "if the sheet that she's running to swings aside, she still ends up behind 
   var world = front_line()
   obey(edit world, :lift(linen))
   while world.child.doing == :hiding(linen) { world.tick() }
-  expect world.child.doing == :running(ticking)
-  for peg in 1..4 { obey(edit world, :toggle_peg(ticking, peg)) }
-  while world.child.doing == :running(ticking) { world.tick() }
-  expect world.child.doing == :hiding(ticking)
-  expect percent_hidden(world.sheets[ticking].cloth, world.child.feet, world.plan.eye) >= 75
+  expect world.child.doing == :running(stripes)
+  unpeg(edit world, stripes, leaving: [0])
+  while world.child.doing == :running(stripes) { world.tick() }
+  expect world.child.doing == :hiding(stripes)
+  expect percent_hidden(world.sheets[stripes].cloth, world.child.feet, world.plan.eye) >= 75
 }
 
 test "she cheers for three seconds, even with cover in reach" {
   var world = one_sheet()
   run(edit world, 4)
-  toggle_pegs(edit world, 0, 4)
+  unpeg(edit world, 0)
   for _ in 0..10 { world.tick() }
-  toggle_pegs(edit world, 0, 4)
+  peg_up(edit world, 0)
   for _ in 0..180 {
     expect world.child.doing == :found
     world.tick()
@@ -111,10 +101,10 @@ test "the sheet in your hand is no refuge, even if it's the last one up" {
 
 test "with nowhere to run she's found once, and hides again when there's cover" {
   var world = one_sheet()
-  toggle_pegs(edit world, 0, 4)
+  unpeg(edit world, 0)
   run(edit world, 8)
   expect (world.child.doing, world.child.times_found) == (:found, 1)
-  toggle_pegs(edit world, 0, 4)
+  peg_up(edit world, 0)
   run(edit world, 3)
   expect (world.child.doing, world.child.times_found) == (:hiding(0), 1)
 }
@@ -158,8 +148,8 @@ test "under half hidden, she runs at the sixth look, or at once for 20 points mo
   var world = front_line()
   var tempted = copy world
   expect look(edit world, 5, 45, by_stripes: 60) == :hiding(linen)
-  expect look(edit world, 1, 45, by_stripes: 60) == :running(ticking)
-  expect look(edit tempted, 1, 45, by_stripes: 65) == :running(ticking)
+  expect look(edit world, 1, 45, by_stripes: 60) == :running(stripes)
+  expect look(edit tempted, 1, 45, by_stripes: 65) == :running(stripes)
 }
 
 test "a sheet that would hide 49% neither tempts her nor saves her, and one of 50% does" {
@@ -167,7 +157,7 @@ test "a sheet that would hide 49% neither tempts her nor saves her, and one of 5
   var tempted = copy world, dropped = copy world
   expect look(edit world, 5, 10, by_stripes: 49) == :hiding(linen)
   expect look(edit world, 1, 10, by_stripes: 49) == :found
-  expect look(edit tempted, 1, 10, by_stripes: 50) == :running(ticking)
+  expect look(edit tempted, 1, 10, by_stripes: 50) == :running(stripes)
   expect look(edit dropped, 1, none, by_stripes: 49) == :found
 }
 
@@ -182,10 +172,10 @@ test "one look with half of her hidden starts the count again" {
 test "arriving at a sheet starts the count again, however it looked on the way" {
   var world = front_line()
   expect look(edit world, 4, 10) == :hiding(linen)
-  expect look(edit world, 1, 10, by_stripes: 50) == :running(ticking)
-  expect look(edit world, 6, 100, by_stripes: 10) == :running(ticking)
+  expect look(edit world, 1, 10, by_stripes: 50) == :running(stripes)
+  expect look(edit world, 6, 100, by_stripes: 10) == :running(stripes)
   finish_run(edit world)
-  expect look(edit world, 5, 10, by_stripes: 10) == :hiding(ticking)
+  expect look(edit world, 5, 10, by_stripes: 10) == :hiding(stripes)
   expect look(edit world, 1, 10, by_stripes: 10) == :found
 }
 
@@ -200,7 +190,7 @@ test "she stays found until there's cover, which may be her old sheet, and that'
 
 test "of equal sheets, she goes to the one that she's been away from longest" {
   var world = front_line(), here = linen
-  for next in [ticking, gingham, linen, ticking, gingham, linen] {
+  for next in [stripes, gingham, linen, stripes, gingham, linen] {
     deprive(edit world, here)
     finish_run(edit world)
     expect world.child.doing == :hiding(next)
@@ -211,12 +201,12 @@ test "of equal sheets, she goes to the one that she's been away from longest" {
 test "a sheet that she never got to doesn't count as one that she's been behind" {
   var world = front_line()
   deprive(edit world, linen)
-  expect world.child.doing == :running(ticking)
-  deprive(edit world, ticking)
+  expect world.child.doing == :running(stripes)
+  deprive(edit world, stripes)
   finish_run(edit world)
   expect world.child.doing == :hiding(gingham)
   deprive(edit world, gingham)
-  expect world.child.doing == :running(ticking)
+  expect world.child.doing == :running(stripes)
 }
 
 test "she gets from any sheet to any other on foot, and not through the washing" {
@@ -248,14 +238,15 @@ test "she gets from any sheet to any other on foot, and not through the washing"
 
 test "she shuffles along to the middle of the pegs that are left" {
   var world = one_sheet()
-  toggle_pegs(edit world, 0, 2)
+  unpeg(edit world, 0, leaving: [2, 3])
   run(edit world, 2)
   expect world.child.doing == :hiding(0) and world.child.feet.x.is_near(0.7, 1e-9)
 }
 
 test "she isn't found on her way to her own sheet, when that's moved from any peg to any other" {
   (from, to) = (each(0..4), each(0..4))
-  var world = on_one_peg(each(plan.wide, plan.narrow), linen, from)
+  var world = one_sheet(layout: each(plan.wide, plan.narrow))
+  unpeg(edit world, 0, leaving: [from])
   run(edit world, 5)
   for peg in [to, from] { obey(edit world, :toggle_peg(0, peg)) }
   run(edit world, 5)
@@ -282,7 +273,7 @@ test "she makes each shape in turn, and starts on another after a run" {
 
 test "wind alone finds her, once her last sheet dries and streams from one peg" {
   var world = one_sheet()
-  toggle_pegs(edit world, 0, 3)
+  unpeg(edit world, 0, leaving: [3])
   world.wind.strength = 1.0
   while world.child.doing != :found and world.ticks < 180 * 60 { world.tick() }
   expect world.child.doing == :found and world.refuges[0].hides < 50

@@ -4,7 +4,7 @@ import ../picture/shading
 import ../picture/texture { Texture }
 import ../picture/viewport { Viewport }
 import ../yard/commands { obey }
-import ../yard/helpers { run }
+import ../yard/helpers { run, unpeg }
 import ../yard/plan
 import ../yard/yard { Yard }
 
@@ -56,7 +56,7 @@ test "what she thinks each sheet hides is what the picture shows, on either layo
   (print, fitted) = (Texture(:linen), Viewport(layout, 2000.0, 2000.0))
   var world = Yard(layout, 1), partly_hidden = 0
   world.wind.strength = 1.0
-  for peg in 0..3 { obey(edit world, :toggle_peg(2, peg)) }
+  unpeg(edit world, 2, leaving: [3])
   obey(edit world, :wring(5))
   for _ in 0..4 {
     run(edit world, 1)

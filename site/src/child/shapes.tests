@@ -3,8 +3,8 @@ import ../picture/shading
 import ../picture/texture { Texture }
 import ../picture/viewport { Viewport }
 import ../report { report_on }
-import ../yard/helpers { on_one_peg, run }
-import ../yard/plan
+import ../yard/helpers { one_sheet, peg_up, run, unpeg }
+import ../yard/plan { Fabric }
 import ../yard/space { Vector }
 import ../yard/yard { Yard }
 
@@ -24,7 +24,8 @@ fn shows_an_arm(world: Yard, print: Texture) -> Bool {
 
 test "behind the linen on one peg her arms stay in, and with its pegs back all her shapes return" {
   print = Texture(:linen)
-  var world = on_one_peg(plan.wide, 1, 3), cramped = Set<Text>(), roomy = Set<Text>()
+  var world = one_sheet(), cramped = Set<Text>(), roomy = Set<Text>()
+  unpeg(edit world, 0, leaving: [3])
   run(edit world, 4)
   for _ in 0..42 {
     run(edit world, 1)
@@ -32,7 +33,7 @@ test "behind the linen on one peg her arms stay in, and with its pegs back all h
     _ = cramped.add(report_on(world).guess)
   }
 
-  for peg in 0..3 { world.sheets[0].pegs.toggle(peg) }
+  peg_up(edit world, 0)
   for _ in 0..42 {
     run(edit world, 1)
     expect not cramped.has(report_on(world).guess)
@@ -46,8 +47,9 @@ test "whenever a sheet on one peg is said to hide all of her, no arm shows" {
   set_time_limit(2m)
   (layout, last, print) = (each(plan.wide, plan.narrow), each(0..4), Texture(:linen))
   var looks = 0
-  for sheet in 0..7 {
-    var world = on_one_peg(layout, sheet, last)
+  for fabric in Fabric.all {
+    var world = one_sheet(fabric: fabric, layout: layout)
+    unpeg(edit world, 0, leaving: [last])
     for _ in 0..26 {
       run(edit world, 1)
       if report_on(world).sheets[0].cover != "Hides 100% of her" { continue }
@@ -61,8 +63,8 @@ test "whenever a sheet on one peg is said to hide all of her, no arm shows" {
 
 test "behind the linen without its first two pegs, she makes only her four arms-in shapes" {
   print = Texture(:linen)
-  var world = on_one_peg(plan.wide, 1, 3), guesses = Set<Text>()
-  world.sheets[0].pegs.toggle(2)
+  var world = one_sheet(), guesses = Set<Text>()
+  unpeg(edit world, 0, leaving: [2, 3])
   run(edit world, 4)
   for _ in 0..42 {
     run(edit world, 1)
@@ -77,9 +79,9 @@ test "whenever a sheet on two neighboring pegs is said to hide 96% of her or mor
   set_time_limit(2m)
   (layout, left, print) = (each(plan.wide, plan.narrow), each(0..3), Texture(:linen))
   var looks = 0
-  for sheet in 0..7 {
-    var world = on_one_peg(layout, sheet, left)
-    world.sheets[0].pegs.toggle(left + 1)
+  for fabric in Fabric.all {
+    var world = one_sheet(fabric: fabric, layout: layout)
+    unpeg(edit world, 0, leaving: [left, left + 1])
     run(edit world, 2)
     for _ in 0..24 {
       run(edit world, 1)

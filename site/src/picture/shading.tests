@@ -1,5 +1,5 @@
-import ../yard/helpers { on_one_peg, run }
-import ../yard/plan
+import ../yard/helpers { one_sheet, run, unpeg }
+import ../yard/plan { Fabric }
 import ../yard/yard { Yard }
 import ./probes { is_painted }
 
@@ -33,13 +33,15 @@ fn notches(world: Yard) -> Int {
 }
 
 test "the linen on its fourth peg has no saw teeth" {
-  var world = on_one_peg(plan.wide, 1, 3)
+  var world = one_sheet()
+  unpeg(edit world, 0, leaving: [3])
   run(edit world, 6)
   expect notches(world) <= 3
 }
 
 test "no sheet has saw teeth, whichever peg it hangs from" {
-  var world = on_one_peg(each(plan.wide, plan.narrow), each(0..7), each(0..4))
+  var world = one_sheet(fabric: each(Fabric.all), layout: each(plan.wide, plan.narrow))
+  unpeg(edit world, 0, leaving: [each(0..4)])
   for _ in 0..7 {
     world.sheets[0].settle(world.lines[world.sheets[0].place.line])
   }

@@ -1,9 +1,7 @@
-import ./helpers { one_sheet, run }
+import ./helpers { cloth_point, one_sheet, peg_point, run, unpeg }
 import ./plan
 
 const middle = Point { x: 0.0, y: 1.0 }
-
-fn peg_point(world: Yard, peg: Int) -> Point { world.plan.eye.project(world.peg_spots()[peg].at) }
 
 fn holding(world: Yard) -> List<Bool> { world.peg_spots().map(spot => spot.holds) }
 
@@ -66,30 +64,27 @@ test "a wring starts from slack on each new sheet" {
 test "a sheet on the grass can't be wrung" {
   var world = one_sheet()
   obey(edit world, :wring(0))
-  for peg in 0..4 { obey(edit world, :toggle_peg(0, peg)) }
+  unpeg(edit world, 0)
   world.tick()
   expect world.hand is :empty
 }
 
 test "one quick sweep pulls every peg that it passes, and going back doesn't undo it" {
   var world = one_sheet()
-  obey(edit world, :press(peg_point(world, 0), each(Tool.tug, Tool.wring, Tool.fold)))
-  obey(edit world, :drag(peg_point(world, 2)))
-  obey(edit world, :drag(peg_point(world, 0)))
+  obey(edit world, :press(peg_point(world, 0, 0), each(Tool.tug, Tool.wring, Tool.fold)))
+  obey(edit world, :drag(peg_point(world, 0, 2)))
+  obey(edit world, :drag(peg_point(world, 0, 0)))
   obey(edit world, :release)
-  obey(edit world, :drag(peg_point(world, 3)))
+  obey(edit world, :drag(peg_point(world, 0, 3)))
   expect holding(world) == [false, false, false, true]
-  obey(edit world, :press(peg_point(world, 1), :tug))
+  obey(edit world, :press(peg_point(world, 0, 1), :tug))
   expect holding(world) == [false, true, false, true]
 }
 
 test "a sheet that hangs by one peg keeps it, whatever you do to its cloth" {
   last = each(0..4)
   var world = one_sheet()
-  for peg in 0..4 {
-    if peg != last { obey(edit world, :toggle_peg(0, peg)) }
-  }
-
+  unpeg(edit world, 0, leaving: [last])
   obey(
     edit world,
     each(
@@ -99,7 +94,7 @@ test "a sheet that hangs by one peg keeps it, whatever you do to its cloth" {
       Command.wring(0),
     ),
   )
-  for peg in 0..4 { obey(edit world, :drag(peg_point(world, peg))) }
+  for peg in 0..4 { obey(edit world, :drag(peg_point(world, 0, peg))) }
   run(edit world, 1)
   expect world.hand.sheet() == 0
   obey(edit world, :release)
@@ -108,20 +103,20 @@ test "a sheet that hangs by one peg keeps it, whatever you do to its cloth" {
 
 test "taking a sheet by its button ends a sweep, so the tug pulls no pegs" {
   var world = one_sheet()
-  obey(edit world, :press(peg_point(world, 0), :tug))
+  obey(edit world, :press(peg_point(world, 0, 0), :tug))
   obey(edit world, each(Command.lift(0), Command.wring(0)))
   run(edit world, each(0, 4))
-  obey(edit world, :drag(peg_point(world, 3)))
+  obey(edit world, :drag(peg_point(world, 0, 3)))
   expect holding(world) == [false, true, true, true]
 }
 
 test "a click on any peg of either layout pulls just that one, and another puts it back" {
   var world = Yard(each(plan.wide, plan.narrow), 1)
   for peg in 0..28 {
-    obey(edit world, :press(peg_point(world, peg), :tug))
+    obey(edit world, :press(peg_point(world, peg / 4, peg % 4), :tug))
     expect holding(world) == List.filled_by(28, other => other != peg)
     expect not world.sheets[peg / 4].pegs.holds(peg % 4)
-    obey(edit world, :press(peg_point(world, peg), :tug))
+    obey(edit world, :press(peg_point(world, peg / 4, peg % 4), :tug))
   }
 }
 
@@ -161,9 +156,9 @@ test "a press that just misses a sheet takes it, but only if no other sheet show
 
 test "a sheet can be picked up off the grass, and held for as long as you like" {
   var world = one_sheet()
-  for peg in 0..4 { obey(edit world, :toggle_peg(0, peg)) }
+  unpeg(edit world, 0)
   run(edit world, 3)
-  obey(edit world, :press(world.plan.eye.project(world.sheets[0].cloth.at(12, 18)), :tug))
+  obey(edit world, :press(cloth_point(world, 0), :tug))
   obey(edit world, :drag(Point { y: 2.0 }))
   run(edit world, 10)
   expect world.sheets[0].cloth.at(12, 18).y.is_near(2.0, 0.05) and not world.sheets[0].is_up()

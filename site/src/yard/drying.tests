@@ -1,5 +1,5 @@
 import ./commands { obey }
-import ./helpers { one_sheet, run }
+import ./helpers { one_sheet, run, unpeg }
 import ./plan { Fabric }
 
 fn drops_in_row(held: Water, row: Int) -> Int { held.patches[12 * row..12 * row + 12].sum() }
@@ -66,11 +66,7 @@ test "water runs to whichever hem is lowest and drips there, however slight the 
 test "in a lifted or dangling sheet, water runs toward the grass and not toward the bottom hem" {
   var yard = one_sheet()
   is_lifted = each(true, false)
-  if is_lifted {
-    obey(edit yard, :lift(0))
-  } else {
-    for peg in 0..3 { obey(edit yard, :toggle_peg(0, peg)) }
-  }
+  if is_lifted { obey(edit yard, :lift(0)) } else { unpeg(edit yard, 0, leaving: [3]) }
 
   run(edit yard, 2)
   fabric = yard.sheets[0].cloth
@@ -97,7 +93,7 @@ test "cloth is wet just where its water is" {
 
 test "a sheet that's left on the grass still loses its last drop" {
   var yard = one_sheet()
-  for peg in 0..4 { obey(edit yard, :toggle_peg(0, peg)) }
+  unpeg(edit yard, 0)
   run(edit yard, 3)
   edit sheet = yard.sheets[0]
   sheet.water = soak(20)

@@ -3,21 +3,13 @@ import ./commands { Command, obey }
 import ./drying
 import ./hand { Tool }
 import ./helpers {
-  daisies, dots, dry_to, dry_yard, gingham, lavender, linen, mint, next_look, pegs_of, run, stripes,
-  unpeg,
+  cloth_point, daisies, dots, dry_to, dry_yard, gingham, lavender, linen, mint, next_look,
+  peg_point, pegs_of, run, stripes, unpeg,
 }
 import ./picking { target_at }
 import ./plan
 import ./space { Point }
 import ./yard { Refusal, Yard }
-
-fn peg_point(world: Yard, sheet: Int, peg: Int) -> Point {
-  world.plan.eye.project(world.peg_spots()[4 * sheet + peg].at)
-}
-
-fn middle_of(world: Yard, sheet: Int) -> Point {
-  world.plan.eye.project(world.sheets[sheet].cloth.at(12, 18))
-}
 
 fn is_unchanged(world: Yard, before: Yard) -> Bool {
   world.sheets == before.sheets and world.hand == before.hand
@@ -75,14 +67,14 @@ test "nothing pegs, lifts, tugs, wrings or refolds a folded sheet, or rehangs a 
   ]
   for button in buttons { obey(edit world, button) }
   expect is_unchanged(world, before) and world.refusal is none
-  expect target_at(world, middle_of(world, linen), :tug) is none
+  expect target_at(world, cloth_point(world, linen), :tug) is none
   expect target_at(world, peg_point(world, dots, 1), :tug) is none
 }
 
 test "a sweep along the line passes over a folded sheet's place" {
   var world = dry_yard()
   obey(edit world, :fold(daisies))
-  unpeg(edit world, mint, count: 1)
+  unpeg(edit world, mint, leaving: [1, 2, 3])
   obey(edit world, :press(peg_point(world, mint, 0), :tug))
   for peg in reverse 0..4 { obey(edit world, :drag(peg_point(world, daisies, peg))) }
   obey(edit world, :drag(world.plan.eye.project(world.lines[1].point_at(-5.7))))
@@ -120,7 +112,7 @@ test "folding the last sheet in her reach finds her, once, and she runs to one t
 test "if the sheet that she's running to is folded, she turns to another at her next look" {
   var world = dry_yard()
   for sheet in [daisies, mint, dots, lavender] { obey(edit world, :fold(sheet)) }
-  unpeg(edit world, gingham, count: 3)
+  unpeg(edit world, gingham, leaving: [3])
   run(edit world, 4)
   unpeg(edit world, linen)
   for _ in 0..4 { next_look(edit world) }
@@ -150,7 +142,7 @@ fn click(edit world: Yard, point: Point, tool: Tool) {
 }
 
 fn drag_to_basket(edit world: Yard, sheet: Int) {
-  obey(edit world, :press(middle_of(world, sheet), :tug))
+  obey(edit world, :press(cloth_point(world, sheet), :tug))
   obey(edit world, :drag(over_basket(world)))
   run(edit world, 1)
   expect world.hand.sheet() == sheet
@@ -158,10 +150,10 @@ fn drag_to_basket(edit world: Yard, sheet: Int) {
 
 test "the Fold tool takes sheets however they are, and any tool hangs out the top one" {
   var world = dry_yard()
-  unpeg(edit world, daisies, count: 2)
+  unpeg(edit world, daisies, leaving: [2, 3])
   unpeg(edit world, gingham)
   run(edit world, 3)
-  for sheet in [daisies, gingham, dots] { click(edit world, middle_of(world, sheet), :fold) }
+  for sheet in [daisies, gingham, dots] { click(edit world, cloth_point(world, sheet), :fold) }
   expect world.pile() == [daisies, gingham, dots]
   obey(edit world, :hang_out(gingham))
   expect world.pile() == [daisies, dots]
@@ -181,9 +173,9 @@ test "a refused press, or one on an empty basket, leaves a lifted sheet in your 
   world.sheets[linen].water = drying.soak(5)
   obey(edit world, :lift(mint))
   before = copy world
-  click(edit world, each(middle_of(world, linen), over_basket(world)), :fold)
+  click(edit world, each(cloth_point(world, linen), over_basket(world)), :fold)
   expect is_unchanged(world, before)
-  click(edit world, middle_of(world, stripes), :fold)
+  click(edit world, cloth_point(world, stripes), :fold)
   expect world.hand is :empty and world.pile() == [stripes]
   obey(edit world, :lift(mint))
   click(edit world, over_basket(world), :tug)
@@ -218,7 +210,7 @@ test "a wet sheet that's carried to the basket is refused, and drops to the gras
 
 test "a sheet on one peg that's tugged to the basket stays up on that peg" {
   var world = dry_yard()
-  unpeg(edit world, linen, count: 3)
+  unpeg(edit world, linen, leaving: [3])
   drag_to_basket(edit world, linen)
   obey(edit world, :release_at(over_basket(world)))
   expect pegs_of(world, linen) == 1 and world.pile() == []
@@ -229,6 +221,6 @@ test "a press picks a peg, then the basket, then a sheet" {
   var world = dry_yard()
   world.stand = Stand { left: -2.0, bottom: 0.0, width: 4.0, height: 3.0 }
   expect target_at(world, peg_point(world, linen, 1), :tug) == some(:peg(linen, 1))
-  expect target_at(world, middle_of(world, linen), :tug) == some(:basket)
-  expect target_at(world, middle_of(world, gingham), :tug) is some(:cloth(2, _))
+  expect target_at(world, cloth_point(world, linen), :tug) == some(:basket)
+  expect target_at(world, cloth_point(world, gingham), :tug) is some(:cloth(2, _))
 }

@@ -1,22 +1,23 @@
+// Helpers for the tests that run a yard with no page. ../helpers.tests has those for the page.
 import ../picture/viewport { Viewport }
-import ./plan { Plan }
+import ./commands { obey }
+import ./plan { Fabric, Plan }
+import ./sheet { Sheet }
+import ./space { Point, Vector }
 import ./yard { Yard }
 
-// A yard with only the white linen in it is quick to run.
-pub fn one_sheet() -> Yard { Yard(Plan { ..plan.wide, places: [plan.wide.places[1]] }, 1) }
+// A layout with just one of its places.
+pub fn only(fabric: Fabric, layout: Plan) -> Plan {
+  Plan { ..layout, places: [layout.places[layout.number_of(fabric)]] }
+}
+
+// A yard with one sheet in it is quick to run. That sheet's number is 0.
+pub fn one_sheet(fabric: Fabric = :linen, layout: Plan = plan.wide, seed: Int = 1) -> Yard {
+  Yard(only(fabric, layout), seed)
+}
 
 pub fn run(edit yard: Yard, seconds: Int) {
   for _ in 0..60 * seconds { yard.tick() }
-}
-
-// A yard with just one of a layout's sheets, which has that moment lost all its pegs but one.
-pub fn on_one_peg(layout: Plan, sheet: Int, last: Int) -> Yard {
-  var world = Yard(Plan { ..layout, places: [layout.places[sheet]] }, 1)
-  for peg in 0..4 {
-    if peg != last { world.sheets[0].pegs.toggle(peg) }
-  }
-
-  world
 }
 
 // The sheets' numbers on the two-line layout.
@@ -47,8 +48,37 @@ pub fn pegs_of(world: Yard, sheet: Int) -> Int {
   [0, 1, 2, 3].count(peg => world.sheets[sheet].pegs.holds(peg))
 }
 
-pub fn unpeg(edit world: Yard, sheet: Int, count: Int = 4) {
-  for peg in 0..count { world.sheets[sheet].pegs.toggle(peg) }
+// Pulls out each of a sheet's pegs that's in, apart from those in `leaving`.
+pub fn unpeg(edit world: Yard, sheet: Int, leaving: [Int] = []) {
+  for peg in 0..4 {
+    if world.sheets[sheet].pegs.holds(peg) and not leaving.has(peg) {
+      obey(edit world, :toggle_peg(sheet, peg))
+    }
+  }
+}
+
+// Puts back each of a sheet's pegs that's out.
+pub fn peg_up(edit world: Yard, sheet: Int) {
+  for peg in 0..4 {
+    if not world.sheets[sheet].pegs.holds(peg) { obey(edit world, :toggle_peg(sheet, peg)) }
+  }
+}
+
+// Where to press for a peg or its ring.
+pub fn peg_point(world: Yard, sheet: Int, peg: Int) -> Point {
+  world.plan.eye.project(world.peg_spots()[4 * sheet + peg].at)
+}
+
+// Where to press for the knot in the middle of a sheet.
+pub fn cloth_point(world: Yard, sheet: Int) -> Point {
+  world.plan.eye.project(world.sheets[sheet].cloth.at(12, 18))
+}
+
+// Where a sheet is in the yard, as the average of its knots.
+pub fn center_of(hung: Sheet) -> Vector {
+  var sum = Vector {}
+  for knot in hung.cloth.knots { sum += knot.at }
+  sum / F64(hung.cloth.knots.size)
 }
 
 // Runs on until she has looked round.

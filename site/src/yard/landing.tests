@@ -1,15 +1,11 @@
 import random { Rng }
 import ../picture/viewport { Viewport }
 import ./commands { obey }
-import ./helpers { dry_to, run }
+import ./helpers { center_of, dry_to, one_sheet, only, run, unpeg }
 import ./plan { Fabric, Plan }
 import ./sheet { Sheet, mark_radius }
 import ./space { Point, Vector }
 import ./yard { Yard }
-
-fn with_only(fabric: Fabric, layout: Plan) -> Plan {
-  Plan { ..layout, places: [layout.places[layout.number_of(fabric)]] }
-}
 
 fn is_on_canvas(at: Vector, radius: F64, fitted: Viewport) -> Bool {
   (pixel, margin) = (fitted.pixel(at), radius * fitted.meter(at.z))
@@ -35,7 +31,7 @@ test "a dry sheet that's unpegged from left to right in a wind lands in the pict
     (plan.wide, Fabric.gingham),
     (plan.wide, Fabric.lavender),
   )
-  var world = Yard(with_only(fabric, layout), 1)
+  var world = one_sheet(fabric: fabric, layout: layout)
   dry_to(edit world, 0, 0)
   world.wind.strength = each(0.4, 1.0)
   for peg in 0..4 {
@@ -48,12 +44,6 @@ test "a dry sheet that's unpegged from left to right in a wind lands in the pict
     expect world.sheets[0].mark() is not none and is_in_picture(world.sheets[0], layout)
     run(edit world, 1)
   }
-}
-
-fn middle_of(world: Yard) -> Vector {
-  var sum = Vector {}
-  for knot in world.sheets[0].cloth.knots { sum += knot.at }
-  sum / F64(world.sheets[0].cloth.knots.size)
 }
 
 // Takes the sheet by any knot, and pulls it toward any side or corner of the screen.
@@ -78,9 +68,7 @@ fn set_loose(edit world: Yard, edit rng: Rng) {
   obey(edit world, :release)
 
   // A haul that began on a ring has put its peg back.
-  for peg in order {
-    if world.sheets[0].pegs.holds(peg) { obey(edit world, :toggle_peg(0, peg)) }
-  }
+  unpeg(edit world, 0)
 }
 
 test "however a sheet comes loose, it glides into the picture within five seconds, and stays" {
@@ -89,16 +77,16 @@ test "however a sheet comes loose, it glides into the picture within five second
   fabric = each(Fabric.all)
   for seed in 0..6 {
     var rng = random.new(100 * Int(fabric) + seed)
-    var world = Yard(with_only(fabric, first), seed)
+    var world = one_sheet(fabric: fabric, layout: first, seed: seed)
     if seed > 0 { dry_to(edit world, 0, 0) }
     world.wind.strength = min(1.5 * rng.float(), 1.0)
     world.wind.time = 100.0 * rng.float()
     set_loose(edit world, edit rng)
     expect not world.sheets[0].is_up()
     for _ in 0..5 * 60 {
-      before = middle_of(world)
+      before = center_of(world.sheets[0])
       world.tick()
-      expect (middle_of(world) - before).length() < 0.1
+      expect (center_of(world.sheets[0]) - before).length() < 0.1
     }
 
     // A wet sheet gets its check where it lies. No new wind or turn takes it out of sight.
@@ -110,7 +98,7 @@ test "however a sheet comes loose, it glides into the picture within five second
       }
 
       world.wind.strength = 1.0
-      world.move_to(with_only(fabric, layout))
+      world.move_to(only(fabric, layout))
       expect is_in_picture(world.sheets[0], world.plan)
     }
   }

@@ -3,7 +3,8 @@ import ../picture/viewport { Viewport }
 import ../report { report_on }
 import ./commands { obey }
 import ./helpers {
-  daisies, dots, dry_to, dry_yard, gingham, lavender, linen, mint, next_look, run, stripes, unpeg,
+  center_of, daisies, dots, dry_to, dry_yard, gingham, lavender, linen, mint, next_look, one_sheet,
+  only, peg_point, run, stripes, unpeg,
 }
 import ./plan { Fabric, Plan }
 import ./sheet { Sheet }
@@ -11,16 +12,6 @@ import ./space { Point, Vector }
 import ./yard { Yard }
 
 fn sheet_of(world: Yard, fabric: Fabric) -> Sheet { world.sheets[world.plan.number_of(fabric)] }
-
-fn middle_of(hung: Sheet) -> Vector {
-  var sum = Vector {}
-  for knot in hung.cloth.knots { sum += knot.at }
-  sum / F64(hung.cloth.knots.size)
-}
-
-fn peg_point(world: Yard, sheet: Int, peg: Int) -> Point {
-  world.plan.eye.project(world.peg_spots()[4 * sheet + peg].at)
-}
 
 test "each fabric takes its water, its pegs and its layer of the pile there and back" {
   var world = Yard(plan.wide, 1)
@@ -30,7 +21,7 @@ test "each fabric takes its water, its pegs and its layer of the pile there and 
     obey(edit world, :fold(sheet))
   }
 
-  unpeg(edit world, mint, count: 2)
+  unpeg(edit world, mint, leaving: [2, 3])
   unpeg(edit world, gingham)
   obey(edit world, :wring(stripes))
   run(edit world, 1)
@@ -66,17 +57,14 @@ test "a move doesn't give her away, whichever sheet she's behind and whichever p
   (from, to) = each((plan.wide, plan.narrow), (plan.narrow, plan.wide))
   fabric = each(Fabric.all)
   for holding in 1..16 {
-    var world = Yard(Plan { ..from, places: [from.places[from.number_of(fabric)]] }, 1)
-    for peg in 0..4 {
-      if (holding >> peg) % 2 == 0 { world.sheets[0].pegs.toggle(peg) }
-    }
-
+    var world = one_sheet(fabric: fabric, layout: from)
+    unpeg(edit world, 0, leaving: [0, 1, 2, 3].filter(peg => (holding >> peg) % 2 == 1))
     for _ in 0..4 {
       world.sheets[0].settle(world.lines[world.sheets[0].place.line])
     }
 
     world.child = Child(world.plan, world.sheets, 0)
-    world.move_to(Plan { ..to, places: [to.places[to.number_of(fabric)]] })
+    world.move_to(only(fabric, to))
     for _ in 0..7 {
       next_look(edit world)
       expect world.child.doing == :hiding(0) and world.child.exposed_looks == 0
@@ -95,9 +83,9 @@ test "a sheet that you've carried off lies in view below its new place" {
   world.move_to(plan.narrow)
   run(edit world, 1)
   loose = sheet_of(world, fabric)
-  expect (middle_of(loose) - plan.narrow.foot_of(loose.place)).length() < 0.7
-  expect middle_of(loose).y < 0.15 and not loose.is_up()
-  pixel = Viewport(plan.narrow, 360.0, 420.0).pixel(middle_of(loose))
+  expect (center_of(loose) - plan.narrow.foot_of(loose.place)).length() < 0.7
+  expect center_of(loose).y < 0.15 and not loose.is_up()
+  pixel = Viewport(plan.narrow, 360.0, 420.0).pixel(center_of(loose))
   expect 0.0 < pixel.x < 360.0 and pixel.y < 420.0
 }
 

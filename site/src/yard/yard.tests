@@ -4,7 +4,7 @@ import ../picture/viewport { Viewport }
 import ./commands { Command, obey }
 import ./drying
 import ./hand { Tool }
-import ./helpers { dry_to, one_sheet, run }
+import ./helpers { dry_to, one_sheet, run, unpeg }
 
 fn any_command(edit rng: Rng, sheets: Int) -> Command {
   point = Point { x: 9.0 * rng.float() - 4.5, y: 4.5 * rng.float() - 0.5 }
@@ -65,7 +65,7 @@ test "a dry sheet that's thrown to a gale lands where you can see it" {
   world.wind.strength = 1.0
   run(edit world, each(2, 4, 6))
   obey(edit world, :lift(0))
-  for peg in 0..4 { obey(edit world, :toggle_peg(0, peg)) }
+  unpeg(edit world, 0)
   obey(edit world, :drag(Point { x: 9.0, y: 9.0 }))
   run(edit world, 10)
   expect world.sheets[0].cloth.knots.count(knot => knot.at.x < 4.3 and knot.at.z > -0.7) > 200
@@ -75,7 +75,7 @@ test "a sheet weighs on its own line, and on no other" {
   var laden = Yard(plan.narrow, 1)
   var lightened = copy laden
   dropped = each(0, 2, 5)
-  for peg in 0..4 { obey(edit lightened, :toggle_peg(dropped, peg)) }
+  unpeg(edit lightened, dropped)
   run(edit laden, 1)
   run(edit lightened, 1)
   for line in 0..3 {
