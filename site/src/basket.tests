@@ -1,7 +1,8 @@
 import test_tabs { BoundingBox, BrowserTab, TestColor, css, role, wait }
 import ./helpers {
-  basket_box, basket_count, click_at, point_at_basket, color_of, find_check, is_grass, is_on_screen,
-  open_yard, pixel_of, point_to, screens, sheet_boxes, wring_dry, yard_with,
+  basket_box, basket_count, click_at, color_in_basket, color_of, find_check, is_on_screen,
+  is_wicker, open_yard, pixel_of, point_at_basket, point_to, pull_pegs, screens, sheet_boxes,
+  wring_dry, yard_with,
 }
 import ./yard/plan { Plan }
 import ./yard/space { Vector }
@@ -12,14 +13,6 @@ fn is_inside(box: BoundingBox, outer: BoundingBox) -> Bool {
   outer.x <= box.x <= box.x + box.width <= outer.x + outer.width
     and outer.y <= box.y <= box.y + box.height <= outer.y + outer.height
 }
-
-// `across` and `up` go from 0 to 1.
-fn color_in_basket(tab: BrowserTab, across: F64, up: F64, layout: Plan = plan.wide) -> TestColor {
-  box = basket_box(tab, layout: layout)
-  tab.color_at(css("canvas"), box.x + across * box.width, box.y + (1.0 - up) * box.height)
-}
-
-fn is_wicker(color: TestColor) -> Bool { color.r > color.g + 15 and color.g > color.b + 15 }
 
 // Whether the count is in the yard, within 5 pixels of the basket, and covers neither that, a full
 // pile nor any sheet on its line.
@@ -178,11 +171,7 @@ test "on a phone, the linen that's unpegged in a gale lands where its check can 
   tab = open_yard(wind: 100, width: 360, height: 740)
   tab.click("Sheets")
   wring_dry(tab, :linen)
-  for peg in 1..=4 {
-    wait(1s)
-    tab.click("Peg {peg} of the white linen")
-  }
-
+  pull_pegs(tab, :linen, pause: 1s)
   tab.click("Sheets")
   tab.click(role(:button, "Fold"))
   wait(5s)

@@ -1,5 +1,5 @@
 import test_tabs { css, role, wait }
-import ./helpers { basket_count, open_yard, wring_dry }
+import ./helpers { basket_count, open_yard, pegs_shown, wring_dry }
 
 with test_tabs
 
@@ -25,12 +25,13 @@ test "a fresh wash starts the yard over, and keeps the wind, the tool, the sound
   for button in ["Wring", "Sound", "Fold the blue stripes"] { tab.click(role(:button, button)) }
   wait(200ms)
   expect tab.has_text(role(:status), "Not yet") and basket_count(tab) == "1 of 7"
-  expect tab.count(css(".pegs input:checked")) == 23
+  expect pegs_shown(tab) == "1234 1234 basket 1234 1234 -234 1234"
 
   tab.click("Fresh wash")
   wait(300ms)
   expect tab.texts(role(:status)) == ["Somebody's behind the white linen."]
-  expect basket_count(tab) == "0 of 7" and tab.count(css(".pegs input:checked")) == 28
+  expect basket_count(tab) == "0 of 7"
+  expect pegs_shown(tab) == "1234 1234 1234 1234 1234 1234 1234"
   expect tab.value("Wind") == "70" and tab.attribute("Sheets", "aria-expanded") == "true"
   for button in ["Wring", "Sound"] {
     expect tab.attribute(role(:button, button), "aria-pressed") == "true"

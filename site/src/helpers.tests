@@ -1,3 +1,4 @@
+// Helpers for the tests that open the page. yard/helpers.tests has those for the yard alone.
 import test_tabs { BoundingBox, BrowserTab, TestColor, css, open_blank_tab, wait }
 import ./picture/viewport { Viewport }
 import ./yard/line { post_height }
@@ -27,12 +28,15 @@ pub fn point_to(tab: BrowserTab, x: F64, y: F64) {
   tab.point_at(css("canvas"), pixel.x, pixel.y)
 }
 
-pub fn color_of(tab: BrowserTab, x: F64, y: F64) -> TestColor {
-  pixel = pixel_of(tab, Vector { x, y })
+// The color that's drawn at a place in the yard, in meters.
+pub fn color_of(tab: BrowserTab, x: F64, y: F64, z: F64 = 0.0, layout: Plan = plan.wide) -> TestColor {
+  pixel = pixel_of(tab, Vector { x, y, z }, layout: layout)
   tab.color_at(css("canvas"), pixel.x, pixel.y)
 }
 
 pub fn is_grass(color: TestColor) -> Bool { color.g > color.r + 15 and color.g > color.b + 30 }
+
+pub fn is_wicker(color: TestColor) -> Bool { color.r > color.g + 15 and color.g > color.b + 15 }
 
 // The drops in cloth, fallen and evaporated, as the page shows them.
 pub fn counts(tab: BrowserTab) -> List<Int> {
@@ -48,6 +52,19 @@ pub fn basket_box(tab: BrowserTab, layout: Plan = plan.wide) -> BoundingBox {
   size = fitted.pixel(stand.at(1.0, 0.0)) - from
   BoundingBox { x: canvas.x + from.x, y: canvas.y + from.y, width: size.x, height: size.y }
 }
+
+// `across` and `up` go from 0 to 1.
+pub fn color_in_basket(tab: BrowserTab, across: F64, up: F64, layout: Plan = plan.wide) -> TestColor {
+  box = basket_box(tab, layout: layout)
+  tab.color_at(css("canvas"), box.x + across * box.width, box.y + (1.0 - up) * box.height)
+}
+
+pub fn point_at_basket(tab: BrowserTab) {
+  box = basket_box(tab)
+  tab.point_at(css("canvas"), box.x + box.width / 2.0, box.y + box.height / 2.0)
+}
+
+pub fn basket_count(tab: BrowserTab) -> Text { tab.texts(css(".basket span"))[0] }
 
 // Whether the title, the goal, the ledger or the ending, and the basket leave every sheet clear,
 // from the tops of its pegs down to the grass.
@@ -92,6 +109,49 @@ pub fn wring_dry(tab: BrowserTab, fabric: Fabric) {
   }
 }
 
+// Pulls a sheet's pegs from the left, with a `pause` before each. Sheets has to be open.
+pub fn pull_pegs(tab: BrowserTab, fabric: Fabric, count: Int = 4, pause: Duration = 0s) {
+  for peg in 1..=count {
+    if pause > 0s { wait(pause) }
+    tab.click("Peg {peg} of the {fabric.title}")
+  }
+}
+
+// What each card says of its pegs, in the order of `Fabric.all`. "12-4" means that only the third
+// is out. If Sheets is shut, this opens it for a moment.
+pub fn pegs_shown(tab: BrowserTab) -> Text {
+  is_shut = tab.attribute("Sheets", "aria-expanded") == "false"
+  if is_shut { tab.click("Sheets") }
+  cards = Fabric.all.map(fabric => pegs_on_card(tab, fabric))
+  if is_shut {
+    tab.click("Sheets")
+    wait(200ms)
+  }
+
+  cards.join(" ")
+}
+
+fn pegs_on_card(tab: BrowserTab, fabric: Fabric) -> Text {
+  if tab.texts(css(".fabric-{fabric.name} .cover")) == ["In the basket"] { return "basket" }
+  [1, 2, 3, 4]
+    .map(peg => if tab.is_checked("Peg {peg} of the {fabric.title}") { "{peg}" } else { "-" })
+    .join("")
+}
+
+// Wrings some sheets dry and lets some fall, at 1280 by 800. Sheets is left shut.
+pub fn yard_with(dry: [Fabric], loose: [Fabric]) -> BrowserTab {
+  tab = open_yard()
+  tab.click("Sheets")
+  for fabric in dry { wring_dry(tab, fabric) }
+  wait(5s)
+  for fabric in loose { pull_pegs(tab, fabric) }
+  tab.click("Sheets")
+  wait(3s)
+  tab.resize(1280, 800)
+  wait(200ms)
+  tab
+}
+
 pub fn is_check_green(color: TestColor) -> Bool {
   (color.r - 0x2f).abs() + (color.g - 0x7d).abs() + (color.b - 0x46).abs() < 12
 }
@@ -113,28 +173,4 @@ pub fn click_at(tab: BrowserTab, pixel: Point) {
   tab.pointer_down()
   tab.pointer_up()
   wait(200ms)
-}
-
-pub fn point_at_basket(tab: BrowserTab) {
-  box = basket_box(tab)
-  tab.point_at(css("canvas"), box.x + box.width / 2.0, box.y + box.height / 2.0)
-}
-
-pub fn basket_count(tab: BrowserTab) -> Text { tab.texts(css(".basket span"))[0] }
-
-// Wrings some sheets dry and lets some fall, at 1280 by 800. Sheets is left shut.
-pub fn yard_with(dry: [Fabric], loose: [Fabric]) -> BrowserTab {
-  tab = open_yard()
-  tab.click("Sheets")
-  for fabric in dry { wring_dry(tab, fabric) }
-  wait(5s)
-  for fabric in loose {
-    for peg in 1..=4 { tab.click("Peg {peg} of the {fabric.title}") }
-  }
-
-  tab.click("Sheets")
-  wait(3s)
-  tab.resize(1280, 800)
-  wait(200ms)
-  tab
 }

@@ -1,26 +1,12 @@
 import test_tabs { BoundingBox, BrowserTab, TestColor, css, role, wait }
 import ./helpers {
-  basket_box, basket_count, click_at, find_check, is_check_green, is_grass, open_yard, pixel_of,
-  point_at_basket, point_to, yard_with,
+  basket_box, basket_count, click_at, color_in_basket, find_check, is_check_green, is_grass,
+  open_yard, pegs_shown, pixel_of, point_at_basket, point_to, yard_with,
 }
 import ./yard/plan { Fabric, Plan }
 import ./yard/space { Point, Vector }
 
 with test_tabs
-
-// The number of pegs on each card, or none if it says "In the basket".
-fn pegs_in(tab: BrowserTab) -> List<Int?> {
-  tab.click("Sheets")
-  pegs = Fabric.all.map(fabric => {
-    card = ".fabric-{fabric.name}"
-    if tab.texts(css("{card} .cover")) == ["In the basket"] { return none }
-    some(tab.count(css("{card} input:checked")))
-  })
-
-  tab.click("Sheets")
-  wait(200ms)
-  pegs
-}
 
 test "a press on the lavender's check folds it, but not where the gingham covers that check" {
   set_time_limit(5m)
@@ -30,8 +16,12 @@ test "a press on the lavender's check folds it, but not where the gingham covers
   pixel = Point { x: 1037.0, y: if is_covered { 382.0 } else { 364.0 } }
   expect is_check_green(tab.color_at(css("canvas"), pixel.x, pixel.y)) == not is_covered
   click_at(tab, pixel)
-  expect pegs_in(tab)
-    == if is_covered { [4, 4, none, 4, 4, 4, 0] } else { [4, 4, 4, 4, 4, 4, none] }
+  expect pegs_shown(tab)
+    == if is_covered {
+      "1234 1234 basket 1234 1234 1234 ----"
+    } else {
+      "1234 1234 1234 1234 1234 1234 basket"
+    }
 }
 
 test "a press on the grass 5 cm from the gingham's hem takes it, and one 20 cm away doesn't" {
@@ -57,7 +47,7 @@ test "only with Fold chosen does a check come before the peg that's in front of 
   tab = yard_with([:daisies, :mint, :dots], [:daisies, :mint, :dots])
   linens_last = pixel_of(tab, Vector { x: 1.05, y: 2.1 })
   click_at(tab, linens_last)
-  expect pegs_in(tab) == [4, 3, 4, 0, 0, 0, 4]
+  expect pegs_shown(tab) == "1234 123- 1234 ---- ---- ---- 1234"
   click_at(tab, linens_last)
   wait(1s)
 
@@ -67,16 +57,16 @@ test "only with Fold chosen does a check come before the peg that's in front of 
     wait(1s)
   }
 
-  expect tab.is_visible("3 of 7") and pegs_in(tab) == [4, 4, 4, none, none, none, 4]
+  expect tab.is_visible("3 of 7")
+  expect pegs_shown(tab) == "1234 1234 1234 basket basket basket 1234"
   click_at(tab, pixel_of(tab, Vector { x: -1.55, y: 2.1 }))
-  expect pegs_in(tab) == [3, 4, 4, none, none, none, 4]
+  expect pegs_shown(tab) == "123- 1234 1234 basket basket basket 1234"
 }
 
 // The glow is a pale disc, which shows on the grass above the wicker.
 fn is_basket_lit(tab: BrowserTab, layout: Plan = plan.wide) -> Bool {
   wait(200ms)
-  box = basket_box(tab, layout: layout)
-  tab.color_at(css("canvas"), box.x + 0.5 * box.width, box.y + 0.02 * box.height).r > 170
+  color_in_basket(tab, 0.5, 0.98, layout: layout).r > 170
 }
 
 test "the basket is lit just while the mouse is over it, even in a carry" {

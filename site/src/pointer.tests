@@ -1,5 +1,5 @@
 import test_tabs { BrowserTab, css, role, wait }
-import ./helpers { color_of, counts, is_grass, open_yard, pixel_of, point_to }
+import ./helpers { color_of, counts, is_grass, open_yard, pegs_shown, pixel_of, point_to }
 import ./yard/plan
 import ./yard/space { Vector }
 
@@ -49,10 +49,6 @@ test "the linen hangs by its last peg, and falls when that's pulled" {
   expect is_grass(color_of(tab, 1.0, 1.2))
 }
 
-fn pegs_of(tab: BrowserTab, title: Str) -> List<Bool> {
-  List.filled_by(4, peg => tab.is_checked("Peg {peg + 1} of the {title}"))
-}
-
 test "on a tall screen, the picture and your finger agree about the three lines" {
   tab = open_yard()
   tab.resize(390, 760)
@@ -72,9 +68,7 @@ test "on a tall screen, the picture and your finger agree about the three lines"
   expect tab.has_text(role(:status), "She scampers off")
   tab.finger_up()
 
-  tab.click("Sheets")
-  expect pegs_of(tab, "mint bands") == [true, true, true, false]
-  expect pegs_of(tab, "white linen") == [true, true, true, true]
+  expect pegs_shown(tab) == "1234 1234 1234 1234 123- 1234 1234"
 }
 
 test "a lift by keyboard in the middle of a sweep pulls no more pegs" {
@@ -87,7 +81,7 @@ test "a lift by keyboard in the middle of a sweep pulls no more pegs" {
   point_to(tab, 1.05, 2.05)
   tab.pointer_up()
   wait(200ms)
-  expect pegs_of(tab, "white linen") == [false, true, true, true]
+  expect pegs_shown(tab) == "1234 -234 1234 1234 1234 1234 1234"
 }
 
 // Pulls the corner of the blue stripes across the front of the linen.

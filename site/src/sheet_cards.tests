@@ -1,5 +1,5 @@
 import test_tabs { BrowserTab, becomes_true, css, role, wait }
-import ./helpers { counts, open_yard, wring_dry }
+import ./helpers { counts, open_yard, pegs_shown, pull_pegs, wring_dry }
 import ./yard/plan { Fabric }
 
 with test_tabs
@@ -17,10 +17,6 @@ fn drops(tab: BrowserTab) -> List<Int> {
 
 fn percent_in(cover: Str) -> Int {
   cover.strip_prefix("Would hide ")?.strip_suffix("% of her")?.to_int() else panic("not in reach")
-}
-
-fn pull_pegs(tab: BrowserTab, title: Str, count: Int) {
-  for peg in 1..=count { tab.click("Peg {peg} of the {title}") }
 }
 
 test "the cards add up to the ledger, and wringing twice over empties only that sheet" {
@@ -48,9 +44,9 @@ test "pressing Wring over and over wrings the sheet" {
 
 test "she runs to the sheet that the cards say hides most of her" {
   tab = open_cards()
-  pull_pegs(tab, "blue stripes", 3)
-  pull_pegs(tab, "red gingham", 4)
-  pull_pegs(tab, "mint bands", 4)
+  pull_pegs(tab, :ticking, count: 3)
+  pull_pegs(tab, :gingham)
+  pull_pegs(tab, :mint)
   wait(2s)
   covers = tab.texts(css(".cover"))
   expect covers[1..5] == ["Hides 100% of her", "Off the line", "Too far for her", "Off the line"]
@@ -58,8 +54,7 @@ test "she runs to the sheet that the cards say hides most of her" {
 
   expect percent_in(covers[0]) < percent_in(covers[5]) and percent_in(covers[5]) == 100
   expect tab.is_disabled("Wring the red gingham") and tab.is_enabled("Wring the blue stripes")
-  expect tab.is_checked("Peg 4 of the blue stripes")
-    and not tab.is_checked("Peg 3 of the blue stripes")
+  expect pegs_shown(tab) == "---4 1234 ---- 1234 ---- 1234 1234"
   tab.click("Lift the white linen")
   wait(1s)
   expect tab.texts(role(:status)) == ["She scampers off to the pink dots!"]
@@ -67,10 +62,7 @@ test "she runs to the sheet that the cards say hides most of her" {
 
 test "with every sheet in her reach down, she's found, until one is pegged up near enough" {
   tab = open_cards()
-  for title in ["blue stripes", "red gingham", "mint bands", "pink dots", "white linen"] {
-    pull_pegs(tab, title, 4)
-  }
-
+  for fabric in [Fabric.ticking, :gingham, :mint, :dots, :linen] { pull_pegs(tab, fabric) }
   wait(3500ms)
   expect tab.texts(role(:status)) == ["Found her! She had no cover left in reach."]
 
@@ -87,10 +79,10 @@ test "a gale finds her behind the linen on one peg, and its card says why" {
   set_time_limit(6m)
   tab = open_cards()
   for fabric in Fabric.all {
-    if fabric != :linen { pull_pegs(tab, fabric.title, 4) }
+    if fabric != :linen { pull_pegs(tab, fabric) }
   }
 
-  pull_pegs(tab, "white linen", 3)
+  pull_pegs(tab, :linen, count: 3)
   wait(3s)
   expect tab.texts(role(:status)) == ["Somebody's behind the white linen."]
   tab.type("Wind", "100")
@@ -109,7 +101,7 @@ test "a card's Fold button refuses a wet sheet, folds a dry one, and keeps the f
   wait(200ms)
   expect tab.texts(role(:status)) == ["Not yet: {left} drops left in the blue stripes."]
   expect tab.texts(css(".cover"))[4] == "In your hand"
-  expect tab.is_checked("Peg 1 of the blue stripes")
+  expect pegs_shown(tab) == "1234 1234 1234 1234 1234 1234 1234"
 
   wring_dry(tab, :daisies)
   tab.click("Lift the mint bands")
@@ -123,7 +115,7 @@ test "a card's Fold button refuses a wet sheet, folds a dry one, and keeps the f
   tab.press("enter")
   wait(300ms)
   expect tab.is_focused("Fold the yellow daisies") and tab.texts(css(".drops"))[3] == "Dry"
-  expect [1, 2, 3, 4].all(peg => tab.is_checked("Peg {peg} of the yellow daisies"))
+  expect pegs_shown(tab) == "1234 1234 1234 1234 1234 1234 1234"
 
   // The focus may have moved on by the next frame, which is when the sheet is folded.
   tab.press("enter")

@@ -1,5 +1,5 @@
 import test_tabs { BrowserTab, becomes_true, css, role, wait }
-import ./helpers { color_of, open_yard, pixel_of, point_to }
+import ./helpers { color_of, open_yard, point_to, pull_pegs }
 import ./yard/space { Vector }
 
 const dress_red = test_tabs.TestColor { r: 217, g: 72, b: 59, a: 255 }
@@ -38,15 +38,11 @@ test "a sheet on the back line hides her dress too, until it's lifted" with test
   set_time_limit(2m)
   tab = open_yard()
   tab.click("Sheets")
-  for title in ["blue stripes", "red gingham", "mint bands", "white linen"] {
-    for peg in 1..=4 { tab.click("Peg {peg} of the {title}") }
-  }
-
+  for fabric in [Fabric.ticking, :gingham, :mint, :linen] { pull_pegs(tab, fabric) }
   expect becomes_true(5s, () => tab.has_text(role(:status), "behind the pink dots"))
-  dress = pixel_of(tab, Vector { x: 1.35, y: 0.6, z: 3.75 })
-  expect tab.color_at(css("canvas"), dress.x, dress.y).b > 90
+  expect color_of(tab, 1.35, 0.6, z: 3.75).b > 90
   tab.click("Lift the pink dots")
-  expect becomes_true(2s, () => tab.color_at(css("canvas"), dress.x, dress.y) == dress_red)
+  expect becomes_true(2s, () => color_of(tab, 1.35, 0.6, z: 3.75) == dress_red)
 }
 
 // Whether there's hair above skin, anywhere down the middle of the blue stripes.
@@ -61,10 +57,7 @@ test "found behind a sheet that you only hold, she shows her face" with test_tab
   set_time_limit(2m)
   tab = open_yard()
   tab.click("Sheets")
-  for place in reverse plan.wide.places[1..] {
-    for peg in 1..=4 { tab.click("Peg {peg} of the {place.fabric.title}") }
-  }
-
+  for place in reverse plan.wide.places[1..] { pull_pegs(tab, place.fabric) }
   expect becomes_true(1s, () => tab.has_text(role(:status), "off to the blue stripes"))
   wait(1200ms)
   expect not shows_face(tab)

@@ -1,5 +1,8 @@
 import test_tabs { BrowserTab, TestColor, css, role, wait }
-import ./helpers { basket_box, counts, open_yard, pixel_of, wring_dry }
+import ./helpers {
+  basket_box, color_in_basket, color_of, counts, is_wicker, open_yard, pegs_shown, pixel_of,
+  wring_dry,
+}
 import ./yard/plan { Fabric, Plan }
 import ./yard/space { Vector }
 
@@ -28,20 +31,13 @@ fn card_order(tab: BrowserTab) -> Text {
     .join(" ")
 }
 
-fn pegs_out(tab: BrowserTab) -> Int { tab.count(css(".pegs input:not(:checked)")) }
-
-fn color_at(tab: BrowserTab, at: Vector, layout: Plan) -> TestColor {
-  pixel = pixel_of(tab, at, layout: layout)
-  tab.color_at(css("canvas"), pixel.x, pixel.y)
-}
-
 // The average red, green and blue across the upper half of each of a layout's places.
 fn dyes(tab: BrowserTab, layout: Plan) -> List<Vector> {
   layout.places.map(place => {
     var sum = Vector {}
     for step in -4..=4 {
       at = layout.foot_of(place) + Vector { x: 0.13 * F64(step), y: 1.4 + 0.05 * F64(step) }
-      color = color_at(tab, at, layout)
+      color = color_of(tab, at.x, at.y, z: at.z, layout: layout)
       sum += Vector { x: F64(color.r), y: F64(color.g), z: F64(color.b) }
     }
 
@@ -70,10 +66,7 @@ test "half a second after a turn, the washing, the basket and the words are a fr
   expect tab.texts(role(:status)) == ["Somebody's behind the white linen."]
   words = css("canvas, h1, hgroup p, .ledger, .basket")
   (turned, boxes) = (dyes(tab, layout), tab.bounding_boxes(words))
-  basket = basket_box(tab, layout: layout)
-  wicker =
-    tab.color_at(css("canvas"), basket.x + basket.width / 2.0, basket.y + 0.8 * basket.height)
-  expect wicker.r > wicker.g + 15 and wicker.g > wicker.b + 15
+  expect is_wicker(color_in_basket(tab, 0.5, 0.2, layout: layout))
   tab.click("Sheets")
   expect card_order(tab) == order
 
@@ -132,10 +125,10 @@ test "a turn keeps the wind, the tool, the sound, Sheets and the focus, and a pe
   touch(tab, Vector { x: -2.1, y: 2.27 }, plan.narrow)
   tab.finger_up()
   wait(200ms)
-  expect pegs_out(tab) == 1 and not tab.is_checked("Peg 1 of the blue stripes")
+  expect pegs_shown(tab) == "-234 1234 1234 1234 1234 1234 1234"
   tab.click("Peg 2 of the yellow daisies")
   wait(200ms)
-  expect pegs_out(tab) == 2 and not tab.is_checked("Peg 2 of the yellow daisies")
+  expect pegs_shown(tab) == "-234 1234 1234 1-34 1234 1234 1234"
 }
 
 test "a finger that's down through a turn does nothing, until it presses again" {
@@ -162,7 +155,7 @@ test "a finger that's down through a turn does nothing, until it presses again" 
   tab.finger_move(css("canvas"), basket.x + basket.width / 2.0, basket.y + basket.height / 2.0)
   tab.finger_up()
   wait(200ms)
-  expect pegs_out(tab) == 0 and tab.is_visible("1 of 7")
+  expect pegs_shown(tab) == "1234 1234 1234 basket 1234 1234 1234" and tab.is_visible("1 of 7")
   expect tab.texts(css(".fabric-mint .cover")) == ["In your hand"]
 
   touch(tab, Vector { x: -1.2, y: 1.0 }, plan.narrow)
@@ -176,7 +169,7 @@ test "a card that's pressed just before a turn means its own sheet" {
   wait(200ms)
   tab.click("Peg 3 of the yellow daisies")
   turn(tab, 360, 740)
-  expect pegs_out(tab) == 1 and not tab.is_checked("Peg 3 of the yellow daisies")
+  expect pegs_shown(tab) == "1234 1234 1234 12-4 1234 1234 1234"
 }
 
 test "a window that turned while its tab was hidden is followed once it shows" {
