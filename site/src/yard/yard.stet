@@ -19,6 +19,9 @@ import ./wind { Wind }
 
 const ticks_between_looks = 10
 
+// A line that has just been loaded stops bouncing within this many ticks.
+const sagging_ticks = 300
+
 pub data Yard {
   plan: Plan,
   lines: List<Line>,
@@ -62,12 +65,7 @@ pub fn Yard.new(plan: Plan, seed: Int) -> Yard {
   claim identical(result.plan, plan)
   claim is_survey(result.refuges, result.child, result.child.doing, plan, result.sheets, none)
 
-  // The wash is hung once to find how the lines sag, and again so that it starts at rest on them.
-  var lines = plan.spans.map(span => Line(span))
-  trial = hang_out(plan, lines)
-  for _ in 0..300 { bend(edit lines, trial) }
-  var sheets = hang_out(plan, lines)
-  for edit sheet in sheets { sheet.settle(lines[sheet.place.line]) }
+  (lines, sheets) = hang_at_rest(plan, on => fresh_wash(plan, on))
 
   // She starts where her shapes show best.
   hider = Child(plan, sheets, plan.places.find_where(place => place.fabric == :linen) else 0)
@@ -79,6 +77,29 @@ pub fn Yard.new(plan: Plan, seed: Int) -> Yard {
     child: hider,
     rng: random.new(seed),
   }
+}
+
+fn fresh_wash(plan: Plan, lines: [Line]) -> List<Sheet> {
+  plan.places.map(place => Sheet(place, lines[place.line]))
+}
+
+// Puts up a layout's lines, with the sheets that `hang_on` makes for them. The wash is hung once to
+// find how the lines sag, and again so that it starts at rest on them.
+fn hang_at_rest(plan: Plan, hang_on: fn([Line]) -> List<Sheet>) -> (List<Line>, List<Sheet>) {
+  var lines = plan.spans.map(span => Line(span))
+  trial = hang_on(lines)
+  for _ in 0..sagging_ticks { bend(edit lines, trial) }
+  var sheets = hang_on(lines)
+  for edit sheet in sheets {
+    if not sheet.is_folded() { sheet.settle_in_sight(plan, lines[sheet.place.line]) }
+  }
+
+  (lines, sheets)
+}
+
+fn bend(edit lines: [Line], sheets: [Sheet]) {
+  for sheet in sheets { sheet.weigh_on(edit lines[sheet.place.line]) }
+  for edit line in lines { line.tick() }
 }
 
 // Carries the same day on in another layout of the same fabrics, and lets go of whatever you held.
@@ -125,15 +146,7 @@ pub fn Yard.move_to(edit self, plan: Plan) {
     .filled_by(@sheets.size, index => index)
     .sorted_by(index => plan.number_of(@sheets[index].place.fabric))
 
-  // Like a fresh wash, it's hung once to find how the lines sag.
-  var lines = plan.spans.map(span => Line(span))
-  trial = @moved_sheets(plan, lines, sources)
-  for _ in 0..300 { bend(edit lines, trial) }
-  var sheets = @moved_sheets(plan, lines, sources)
-  for edit sheet in sheets {
-    if not sheet.is_folded() { sheet.settle_in_sight(plan, lines[sheet.place.line]) }
-  }
-
+  (lines, sheets) = hang_at_rest(plan, on => @moved_sheets(plan, on, sources))
   proof reordering_keeps_belongings(sheets, @sheets, sources)
   @child.move_to(plan, sheets, sources, plan.number_of(@plan.nearest_place(@child.feet).fabric))
   @refuges = @child.survey(plan, sheets, none)
@@ -192,15 +205,6 @@ fn Yard.moved_sheets(self, plan: Plan, lines: [Line], sources: [Int]) -> List<Sh
     (sheet, place) = (@sheets[sources[index]], plan.places[index])
     sheet.moved_to(place, lines[place.line], plan.foot_of(place).z - @plan.foot_of(sheet.place).z)
   })
-}
-
-fn hang_out(plan: Plan, lines: [Line]) -> List<Sheet> {
-  plan.places.map(place => Sheet(place, lines[place.line]))
-}
-
-fn bend(edit lines: [Line], sheets: [Sheet]) {
-  for sheet in sheets { sheet.weigh_on(edit lines[sheet.place.line]) }
-  for edit line in lines { line.tick() }
 }
 
 pub fn Yard.tick(edit self) {
