@@ -29,7 +29,13 @@ pub fn point_to(tab: BrowserTab, x: F64, y: F64) {
 }
 
 // The color that's drawn at a place in the yard, in meters.
-pub fn color_of(tab: BrowserTab, x: F64, y: F64, z: F64 = 0.0, layout: Plan = plan.wide) -> TestColor {
+pub fn color_of(
+  tab: BrowserTab,
+  x: F64,
+  y: F64,
+  z: F64 = 0.0,
+  layout: Plan = plan.wide,
+) -> TestColor {
   pixel = pixel_of(tab, Vector { x, y, z }, layout: layout)
   tab.color_at(css("canvas"), pixel.x, pixel.y)
 }
@@ -54,7 +60,12 @@ pub fn basket_box(tab: BrowserTab, layout: Plan = plan.wide) -> BoundingBox {
 }
 
 // `across` and `up` go from 0 to 1.
-pub fn color_in_basket(tab: BrowserTab, across: F64, up: F64, layout: Plan = plan.wide) -> TestColor {
+pub fn color_in_basket(
+  tab: BrowserTab,
+  across: F64,
+  up: F64,
+  layout: Plan = plan.wide,
+) -> TestColor {
   box = basket_box(tab, layout: layout)
   tab.color_at(css("canvas"), box.x + across * box.width, box.y + (1.0 - up) * box.height)
 }

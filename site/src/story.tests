@@ -1,6 +1,5 @@
 import test_tabs { BrowserTab, becomes_true, css, role, wait }
 import ./helpers { color_of, open_yard, point_to, pull_pegs }
-import ./yard/space { Vector }
 
 const dress_red = test_tabs.TestColor { r: 217, g: 72, b: 59, a: 255 }
 const skin = test_tabs.TestColor { r: 234, g: 184, b: 147, a: 255 }
