@@ -115,6 +115,8 @@ fn next_move(refuges: [Refuge], behind: Int, exposed_looks: Int = 0) -> Move {
   spec is_safe = own.is_up and own.hides_now() >= enough_cover
   spec is_given_away = own.hides_now() < 50 and exposed_looks + 1 >= 6
   claim if is_safe { result == :stay }
+
+  // She runs only to the best cover, so never to a sheet that's down, in your hand or too far away.
   claim if result is :run(to) { is_best(refuges, to) }
 
   // She runs to her own sheet only if it would hide more of her than it does where she stands.
@@ -132,11 +134,6 @@ fn next_move(refuges: [Refuge], behind: Int, exposed_looks: Int = 0) -> Move {
     every index, other in refuges {
       if index != behind and other.is_cover() { other.hides < own.hides_now() + worthwhile_gain }
     }
-  }
-
-  // She never runs to a sheet that's on the grass, in your hand or too far away.
-  claim if result is :run(to) {
-    refuges[to].is_up and not refuges[to].is_held and refuges[to].distance <= longest_dash
   }
 
   here = refuges[behind]

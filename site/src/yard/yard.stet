@@ -104,18 +104,17 @@ fn bend(edit lines: [Line], sheets: [Sheet]) {
   for edit line in lines { line.tick() }
 }
 
+// The claims take the clock first, then the sheets, then your hand, and last the child.
 pub fn Yard.tick(edit self) {
-  // No drop is made or lost, and neither wind, weight nor tugging ever takes out a peg.
+  // The clock moves on by one, in the same layout.
+  claim @ticks == old @ticks + 1
+  claim identical(@plan, old @plan)
+
+  // The sheets only dry. No drop is made or lost, and neither wind, weight nor tugging ever takes
+  // out a peg. Every cloth ends the tick on its own line, at each peg that holds it.
   claim only_dried(@sheets, old @sheets)
-
+  claim every sheet in @sheets { is_hung(sheet, @lines) }
   claim if is_tidy(old self) { is_tidy(self) }
-
-  // She never sets off for a folded sheet, and no look leaves her behind one or on her way to one.
-  claim if is_tidy(old self)
-      and @ticks % 10 == 0
-      and @child.doing is :running(goal) | :hiding(goal) {
-    not @sheets[goal].is_folded()
-  }
 
   // Your hand may let go, but never changes sheets or starts to wring by itself.
   claim if @hand is :holding(_) {
@@ -124,34 +123,23 @@ pub fn Yard.tick(edit self) {
 
   claim before Water.squeeze(_, _) { wrung_by(old @hand) is not none }
 
-  // Every cloth ends the tick on its own line, at each peg that holds it.
-  claim every sheet in @sheets { is_hung(sheet, @lines) }
-
-  claim if @child.doing is :running(to) and @child.doing != old @child.doing {
-    hiding.is_best(@refuges, to) and @refuges[to].hides >= 50
+  // The child looks round on every tenth tick, at this yard as it is now, and as you see it.
+  spec is_look = (old @ticks + 1) % 10 == 0
+  spec doing = carrying_on(old @child, old @plan, old @sheets)
+  claim if is_look {
+    is_survey(@refuges, @child, doing, @plan, @sheets, @hand.sheet())
   }
 
-  // Every look that leaves her in plain view is counted, and nothing else is.
-  claim @child.exposed_looks
-    == if @ticks % 10 == 0 {
-      exposed_after(old @child.exposed_looks, @child.doing, @refuges)
-    } else {
-      old @child.exposed_looks
-    }
-
-  // She has to choose on every tenth tick, unless she's still cheering, and never does in between.
-  spec doing = carrying_on(old @child, old @plan, old @sheets)
-  claim @ticks == old @ticks + 1
-  claim if @ticks % 10 == 0 and not is_cheering(doing, old @child.seconds + 1.0 / 60.0) {
+  // She has to choose at each look, unless she's still cheering, and never does in between.
+  claim if is_look and not is_cheering(doing, old @child.seconds + 1.0 / 60.0) {
     hiding.is_right_choice(@child.doing, doing, @refuges, old @child.exposed_looks)
   } else {
     @child.doing == doing
   }
 
-  // She chooses by this yard as it is now, and as you see it.
-  claim identical(@plan, old @plan)
-  claim if @ticks % 10 == 0 {
-    is_survey(@refuges, @child, doing, @plan, @sheets, @hand.sheet())
+  // She never sets off for a folded sheet, and no look leaves her behind one or on her way to one.
+  claim if is_tidy(old self) and is_look and @child.doing is :running(goal) | :hiding(goal) {
+    not @sheets[goal].is_folded()
   }
 
   // She isn't found if any sheet in reach, even her own, would hide half of her once she got there.
@@ -160,6 +148,14 @@ pub fn Yard.tick(edit self) {
       not refuge.is_reachable() or would_hide(@sheets[index], @plan) < 50
     }
   }
+
+  // Every look that leaves her in plain view is counted, and nothing else is.
+  claim @child.exposed_looks
+    == if is_look {
+      exposed_after(old @child.exposed_looks, @child.doing, @refuges)
+    } else {
+      old @child.exposed_looks
+    }
 
   // She forgets no sheet, and her cheering is timed by the yard's ticks.
   claim every index, visit in old @child.last_visits {
@@ -236,6 +232,14 @@ fn Yard.tick_sheet(edit self, index: Int) {
   if edit @hand is :holding(grip) and grasp is some(moved) { grip.grasp = moved }
 }
 
+// What the cloth can't give to a tug, the line does.
+fn Yard.tug_line(edit self) {
+  if @hand is :holding(grip) and grip.grasp is :tug(held, goal) and @sheets[grip.sheet].is_up() {
+    place = @sheets[grip.sheet].place
+    @lines[place.line].load(place.middle(), (8.0 * (held.at.y - goal.y)).clamp(-3.0, 5.0))
+  }
+}
+
 // A grip ends when its time is up, or when there's no peg left to wring against.
 fn Yard.tire_grip(edit self) {
   :holding(grip) = @hand else return
@@ -257,14 +261,6 @@ pub fn Yard.tally(self) -> Tally {
 
 // The share of the water that has gone, from 0 to 1.
 pub fn Yard.dryness(self) -> F64 { 1.0 - F64(@tally().in_cloth) / F64(@tally().total) }
-
-// What the cloth can't give to a tug, the line does.
-fn Yard.tug_line(edit self) {
-  if @hand is :holding(grip) and grip.grasp is :tug(held, goal) and @sheets[grip.sheet].is_up() {
-    place = @sheets[grip.sheet].place
-    @lines[place.line].load(place.middle(), (8.0 * (held.at.y - goal.y)).clamp(-3.0, 5.0))
-  }
-}
 
 // The numbers of the sheets in the basket, from the bottom up.
 pub fn Yard.pile(self) -> List<Int> {
