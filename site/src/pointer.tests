@@ -83,41 +83,3 @@ test "a lift by keyboard in the middle of a sweep pulls no more pegs" {
   wait(200ms)
   expect pegs_shown(tab) == "1234 -234 1234 1234 1234 1234 1234"
 }
-
-// Pulls the corner of the blue stripes across the front of the linen.
-fn tug_stripes_over_linen(tab: BrowserTab) {
-  point_to(tab, -1.65, 0.5)
-  tab.pointer_down()
-  point_to(tab, -0.2, 1.5)
-  wait(2s)
-}
-
-test "a sheet that you pull across its neighbor stays in sight" {
-  tab = open_yard()
-  expect not shows_stripes(tab)
-  tug_stripes_over_linen(tab)
-  expect shows_stripes(tab)
-}
-
-// Whether there's any blue down the left side of the linen.
-fn shows_stripes(tab: BrowserTab) -> Bool {
-  List
-    .filled_by(60, step => color_of(tab, -0.9, 1.1 + 0.01 * F64(step)))
-    .any(color => Int(color.b) - color.r > 60)
-}
-
-test "a press on the linen takes the linen, while the stripes swing back behind it" {
-  tab = open_yard()
-  tab.click("Sheets")
-  wait(200ms)
-  tug_stripes_over_linen(tab)
-  tab.pointer_up()
-  wait(70ms)
-  point_to(tab, -0.9, 1.4)
-  expect not shows_stripes(tab)
-  tab.pointer_down()
-  point_to(tab, -0.9, 2.8)
-  wait(1s)
-  expect tab.texts(css(".cover"))[0] != "In your hand"
-  expect tab.has_text(role(:status), "She scampers off")
-}

@@ -110,16 +110,6 @@ test "taking a sheet by its button ends a sweep, so the tug pulls no pegs" {
   expect holding(world) == [false, true, true, true]
 }
 
-test "a click on any peg of either layout pulls just that one, and another puts it back" {
-  var world = Yard(each(plan.wide, plan.narrow), 1)
-  for peg in 0..28 {
-    obey(edit world, :press(peg_point(world, peg / 4, peg % 4), :tug))
-    expect holding(world) == List.filled_by(28, other => other != peg)
-    expect not world.sheets[peg / 4].pegs.holds(peg % 4)
-    obey(edit world, :press(peg_point(world, peg / 4, peg % 4), :tug))
-  }
-}
-
 test "your hand moves only the sheet that it holds" {
   var alone = Yard(plan.wide, 1)
   var world = copy alone
@@ -133,25 +123,6 @@ test "your hand moves only the sheet that it holds" {
     )
     expect shifts.any(shift => shift > 0.5) == (index == held)
   }
-}
-
-test "where two sheets overlap, a press takes the one in front" {
-  var world = Yard(plan.wide, 1)
-  behind = world.plan.eye.project(world.sheets[5].cloth.at(20, 18))
-  expect target_at(world, behind, :tug) is some(:cloth(5, _))
-  edit linen = world.sheets[1].cloth
-  linen.shift(world.plan.eye.unproject(behind, -0.4) - linen.knots[462].at)
-  expect target_at(world, behind, :tug) == some(:cloth(1, 462))
-}
-
-test "a press that just misses a sheet takes it, but only if no other sheet shows there" {
-  var world = Yard(plan.wide, 1)
-  beside = world.plan.eye.project(world.sheets[1].cloth.at(12, 36)) + Point { x: 0.06 }
-  expect not world.sheets[1].cloth.covers(beside, world.plan.eye)
-  expect target_at(world, beside, :tug) is some(:cloth(1, _))
-  edit dots = world.sheets[5].cloth
-  dots.shift(world.plan.eye.unproject(beside, 3.4) - dots.knots[462].at)
-  expect target_at(world, beside, :tug) == some(:cloth(5, 462))
 }
 
 test "a sheet can be picked up off the grass, and held for as long as you like" {

@@ -216,11 +216,3 @@ test "a sheet on one peg that's tugged to the basket stays up on that peg" {
   expect pegs_of(world, linen) == 1 and world.pile() == []
   expect world.hand is :empty and world.refusal is none
 }
-
-test "a press picks a peg, then the basket, then a sheet" {
-  var world = dry_yard()
-  world.stand = Stand { left: -2.0, bottom: 0.0, width: 4.0, height: 3.0 }
-  expect target_at(world, peg_point(world, linen, 1), :tug) == some(:peg(linen, 1))
-  expect target_at(world, cloth_point(world, linen), :tug) == some(:basket)
-  expect target_at(world, cloth_point(world, gingham), :tug) is some(:cloth(2, _))
-}

@@ -1,6 +1,7 @@
 import random { Rng }
 import ../picture/viewport { Viewport }
 import ./commands { obey }
+import ./drying
 import ./helpers { center_of, dry_to, one_sheet, only, run, unpeg }
 import ./plan { Fabric, Plan }
 import ./sheet { Sheet, mark_radius }
@@ -44,6 +45,18 @@ test "a dry sheet that's unpegged from left to right in a wind lands in the pict
     expect world.sheets[0].mark() is not none and is_in_picture(world.sheets[0], layout)
     run(edit world, 1)
   }
+}
+
+test "a dry sheet that's thrown to a gale lands in the picture" {
+  var world = one_sheet()
+  world.sheets[0].water = drying.soak(0)
+  world.wind.strength = 1.0
+  run(edit world, each(2, 4, 6))
+  obey(edit world, :lift(0))
+  unpeg(edit world, 0)
+  obey(edit world, :drag(Point { x: 9.0, y: 9.0 }))
+  run(edit world, 10)
+  expect is_in_picture(world.sheets[0], world.plan)
 }
 
 // Takes the sheet by any knot, and pulls it toward any side or corner of the screen.

@@ -2,9 +2,8 @@ import ../picture/shading
 import ../picture/texture { Texture }
 import ../picture/viewport { Viewport }
 import ./commands { Command, obey }
-import ./drying
 import ./hand { Tool }
-import ./helpers { dry_to, one_sheet, run, unpeg }
+import ./helpers { dry_to, run, unpeg }
 
 fn any_command(edit rng: Rng, sheets: Int) -> Command {
   point = Point { x: 9.0 * rng.float() - 4.5, y: 4.5 * rng.float() - 0.5 }
@@ -57,18 +56,6 @@ test "the rules hold through half a minute of rough play, and four turns of the 
     fitted = Viewport(world.plan, 300.0, 300.0)
     expect shading.sprite_of(world.sheets[rng.below(7)].cloth, print, fitted).width < 400
   }
-}
-
-test "a dry sheet that's thrown to a gale lands where you can see it" {
-  var world = one_sheet()
-  world.sheets[0].water = drying.soak(0)
-  world.wind.strength = 1.0
-  run(edit world, each(2, 4, 6))
-  obey(edit world, :lift(0))
-  unpeg(edit world, 0)
-  obey(edit world, :drag(Point { x: 9.0, y: 9.0 }))
-  run(edit world, 10)
-  expect world.sheets[0].cloth.knots.count(knot => knot.at.x < 4.3 and knot.at.z > -0.7) > 200
 }
 
 test "a sheet weighs on its own line, and on no other" {
