@@ -6,13 +6,15 @@ import ./commands_spec {
   sweep_of, taken_in,
 }
 import ./hand { Grasp, Grip, Sweep, Tool, wrung_by }
+import ./landing
 import ./picking { peg_reach, seen_at, target_at }
 import ./sheet { Folded, Sheet, peg_pin }
 import ./space { Point, Vector }
 import ./yard { Refusal, Yard, is_in_basket, is_tidy }
 
-// You hold a hanging sheet this far in front of its line.
+// You hold a hanging sheet this far in front of its line, and a loose one this far.
 const arm_length = 0.42
+const carrying_length = 0.05
 
 const button_grip_seconds = 3.0
 
@@ -140,13 +142,13 @@ fn pull_to(edit world: Yard, point: Point) {
   :tug(held, _) = grip.grasp else return
   span = world.plan.spans[world.sheets[grip.sheet].place.line]
 
-  // A sheet can't be pulled into the ground, and a loose one has to land in sight if it's dropped.
   (forward, reach) = if world.sheets[grip.sheet].is_up() {
     (arm_length, span.reach)
   } else {
-    (0.05, span.reach - 0.8)
+    (carrying_length, landing.carrying_reach(span))
   }
 
+  // A sheet can't be pulled into the ground.
   aim = world.plan.eye.unproject(point, span.depth - forward)
   goal = Vector { x: aim.x.clamp(-reach, reach), y: aim.y.clamp(0.1, 3.2), z: aim.z }
   world.hand = :holding(Grip { ..grip, grasp: :tug(held, goal) })

@@ -39,13 +39,6 @@ pub fn Plan.half_width(self) -> F64 {
   back.reach * @eye.scale(back.depth) + beside_posts
 }
 
-// How far something has to move along the grass, to land with `margin` to spare on every screen.
-pub fn Plan.way_into_sight(self, at: Vector, margin: F64) -> Vector {
-  z = max(at.z, @eye.ground_at(Point { y: margin - foreground }).z)
-  reach = @half_width() / @eye.scale(z) - margin
-  Vector { x: at.x.clamp(-reach, reach) - at.x, z: z - at.z }
-}
-
 // Sheets are numbered by their places, so a fabric's number depends on the layout.
 pub fn Plan.number_of(self, fabric: Fabric) -> Int {
   @places.find_where(place => place.fabric == fabric) else panic("every fabric has a place")

@@ -5,8 +5,9 @@ import ../rules/water { Water, follows }
 import ./cloth { Cloth, Pin, tick_seconds }
 import ./drying
 import ./hand { Grasp }
+import ./landing
 import ./line { Line }
-import ./plan { Place, Plan }
+import ./plan { Place }
 import ./rain { Drip }
 import ./space { Eye, Point, Vector }
 import ./wind { Wind }
@@ -20,10 +21,6 @@ const drop_weight = 0.0012
 
 // A dry sheet is marked with a green check, on a disc of this size.
 pub const mark_radius = 0.17
-
-// A loose sheet is brought this far inside the picture, at no more than this many meters a second.
-const inside_edge = 0.02
-const gliding_speed = 1.5
 
 // The pile isn't stored anywhere else, so no sheet can be in it twice, or in it and out of it.
 // A sheet lies above those with a lower `layer`, and `tick` is when it was folded.
@@ -120,7 +117,7 @@ pub fn Sheet.is_marked_at(self, point: Point, eye: Eye) -> Bool {
 
 // The mark goes above her head on a hanging sheet. On the grass it goes just over the bottom hem,
 // where the sheets in front are least in the way.
-fn Sheet.place_for_mark(self) -> Vector {
+pub fn Sheet.place_for_mark(self) -> Vector {
   if not @is_up() {
     return @cloth.at(cloth.down - 1, cloth.across / 2) + Vector { y: 0.06 }
   }
@@ -166,8 +163,7 @@ pub fn Sheet.sway(edit self, line: Line, wind: Wind, edit grasp: Grasp?) {
   if @is_up() {
     @cloth.drift(wind)
   } else {
-    // A loose sheet is spared most of the wind, which would carry it out of sight.
-    @cloth.drift(Wind { ..wind, strength: 0.2 * wind.strength })
+    @cloth.drift(landing.eased(wind))
     @cloth.topple(line.point_at(0.0).z)
   }
 
@@ -179,25 +175,6 @@ pub fn Sheet.sway(edit self, line: Line, wind: Wind, edit grasp: Grasp?) {
   @fasten(line)
 }
 
-// Eases a loose sheet toward the picture for a tick, if any of it would land outside.
-pub fn Sheet.glide_into_sight(edit self, layout: Plan) {
-  step = @way_into_sight(layout) * 0.1
-  @cloth.shift(step.tied_to(Vector {}, gliding_speed * tick_seconds))
-}
-
-// How far a loose sheet has to move for every screen to show it. This leaves room for its mark even
-// while it's wet, since it may dry where it lies.
-fn Sheet.way_into_sight(self, layout: Plan) -> Vector {
-  var way = layout.way_into_sight(@place_for_mark(), mark_radius + inside_edge)
-  for knot in @cloth.knots {
-    needed = layout.way_into_sight(knot.at, inside_edge)
-    if needed.x.abs() > way.x.abs() { way.x = needed.x }
-    way.z = max(way.z, needed.z)
-  }
-
-  way
-}
-
 // Lets a newly hung sheet fall into its folds.
 pub fn Sheet.settle(edit self, line: Line) {
   claim hangs_on(self, line)
@@ -205,15 +182,6 @@ pub fn Sheet.settle(edit self, line: Line) {
 
   var no_hand: Grasp? = none
   for _ in 0..50 { @sway(line, Wind {}, edit no_hand) }
-}
-
-// After a move to another layout, a loose sheet is put in the picture at once.
-pub fn Sheet.settle_in_sight(edit self, layout: Plan, line: Line) {
-  claim hangs_on(self, line)
-  claim identical(self, Sheet { ..old self, cloth: @cloth })
-
-  @settle(line)
-  if not @is_up() { @cloth.shift(@way_into_sight(layout)) }
 }
 
 fn Sheet.fasten(edit self, line: Line) {

@@ -10,6 +10,7 @@ import ../rules/water { Tally, Water, follows }
 import ./basket { Stand }
 import ./cloth { tick_seconds }
 import ./hand { Grasp, Grip, Hand, wrung_by }
+import ./landing
 import ./line { Line }
 import ./plan { Fabric, Plan }
 import ./rain { Rain }
@@ -93,7 +94,9 @@ fn hang_at_rest(plan: Plan, hang_on: fn([Line]) -> List<Sheet>) -> (List<Line>, 
   for _ in 0..sagging_ticks { bend(edit lines, trial) }
   var sheets = hang_on(lines)
   for edit sheet in sheets {
-    if not sheet.is_folded() { sheet.settle_in_sight(plan, lines[sheet.place.line]) }
+    if not sheet.is_folded() {
+      landing.settle_in_sight(edit sheet, plan, lines[sheet.place.line])
+    }
   }
 
   (lines, sheets)
@@ -226,7 +229,7 @@ fn Yard.tick_sheet(edit self, index: Int) {
     bulge.press_into(edit sheet.cloth, @child.feet, @child.pose, @plan.eye)
   }
 
-  if not sheet.is_up() and grasp is none { sheet.glide_into_sight(@plan) }
+  if not sheet.is_up() and grasp is none { landing.glide_into_sight(edit sheet, @plan) }
   sheet.sway(@lines[sheet.place.line], @wind, edit grasp)
   @rain.drips.extend(sheet.dry(@wind, grasp, edit @rng))
   if edit @hand is :holding(grip) and grasp is some(moved) { grip.grasp = moved }
