@@ -49,8 +49,8 @@ pub data SheetPicture {
   sprite: Sprite,
   enlargement: F64,
   outline: List<Vector>,
-  // Where it's marked as ready to fold, if it is.
-  mark: Vector?,
+  // Where its check is, if it's ready to fold.
+  check: Vector?,
 }
 
 export fn start(layout: Plan, seed: Int) -> Engine {
@@ -128,7 +128,7 @@ export fn scene_of(engine: Engine, fitted: Viewport, detail: F64) -> Scene {
       sprite,
       enlargement,
       outline: sheet.cloth.outline(),
-      mark: sheet.mark(),
+      check: sheet.check(),
     })
   }
 

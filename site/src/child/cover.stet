@@ -37,7 +37,7 @@ pub fn percent_hidden(fabric: Cloth, feet: Vector, eye: Eye) -> Percent {
   for row in 0..down - 1 {
     for knot in row * across..(row + 1) * across - 1 {
       for (a, b, c) in cloth.halves(knot, smooth.creases_from(knot)) {
-        mark(edit hidden, points[a], points[b], points[c])
+        hide_spots(edit hidden, points[a], points[b], points[c])
       }
     }
   }
@@ -53,8 +53,8 @@ fn on_grid(point: Point) -> Point {
   }
 }
 
-// Marks the spots of her that are behind a triangle.
-fn mark(edit hidden: [Bool], a: Point, b: Point, c: Point) {
+// Notes which spots of her are behind a triangle.
+fn hide_spots(edit hidden: [Bool], a: Point, b: Point, c: Point) {
   (left, right) = extent(a.x, b.x, c.x, columns)
   (top, bottom) = extent(a.y, b.y, c.y, rows)
   for column in left..right {

@@ -2,7 +2,7 @@
 import browser
 import ../engine { SheetPicture }
 import ../yard/line { post_height }
-import ../yard/sheet { mark_radius }
+import ../yard/sheet { check_radius }
 import ../yard/space { Vector }
 import ../yard/yard { PegSpot }
 import ./pen { Pen }
@@ -44,11 +44,11 @@ pub fn paint_sheet(pen: Pen, spare: CanvasRenderingContext2D, sheet: SheetPictur
   (width, height) = (sprite.width - 1, sprite.height - 1)
   pen.context.draw_image(spare.canvas, 0, 0, width, height, sprite.left, sprite.top, width, height)
   pen.context.reset_transform()
-  if sheet.mark is some(at) { pen.at(at, () => check_mark(pen)) }
+  if sheet.check is some(at) { pen.at(at, () => green_check(pen)) }
 }
 
-fn check_mark(pen: Pen) {
-  pen.disc("#fffbe8", 0.0, 0.0, mark_radius)
+fn green_check(pen: Pen) {
+  pen.disc("#fffbe8", 0.0, 0.0, check_radius)
   pen.disc("#2f7d46", 0.0, 0.0, 0.145)
   pen.stroke("#fffbe8", 0.04, [(-0.07, 0.0), (-0.02, -0.055), (0.07, 0.055)])
 }
@@ -68,7 +68,7 @@ fn peg(pen: Pen, tilt: F64) {
   pen.stroke("#77808a", 0.013, [(-0.018, 0.008), (0.018, 0.008)])
 }
 
-// A ring marks where a peg can be put back.
+// A ring checks where a peg can be put back.
 fn ring(pen: Pen) {
   pen.disc("rgb(31 58 82 / 0.35)", 0.0, 0.0, 0.05)
   pen.context.stroke_style = "#fffbe8"

@@ -10,7 +10,7 @@
 import ./cloth { tick_seconds }
 import ./line { Line }
 import ./plan { Plan, Span, foreground }
-import ./sheet { Sheet, hangs_on, mark_radius }
+import ./sheet { Sheet, hangs_on, check_radius }
 import ./space { Point, Vector }
 import ./wind { Wind }
 
@@ -48,10 +48,10 @@ pub fn eased(wind: Wind) -> Wind { Wind { ..wind, strength: wind_share * wind.st
 // How far to each side of a line's middle you can carry one of its sheets.
 pub fn carrying_reach(span: Span) -> F64 { span.reach - post_clearance }
 
-// How far a loose sheet has to move for every screen to show it. This leaves room for its mark even
-// while it's wet, since it may dry where it lies.
+// How far a loose sheet has to move for every screen to show it. This leaves room for its check
+// even while it's wet, since it may dry where it lies.
 fn way_into_sight(loose: Sheet, layout: Plan) -> Vector {
-  var way = step_inside(loose.place_for_mark(), mark_radius + inside_edge, layout)
+  var way = step_inside(loose.place_for_check(), check_radius + inside_edge, layout)
   for knot in loose.cloth.knots {
     needed = step_inside(knot.at, inside_edge, layout)
     if needed.x.abs() > way.x.abs() { way.x = needed.x }

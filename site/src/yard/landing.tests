@@ -4,7 +4,7 @@ import ./commands { obey }
 import ./drying
 import ./helpers { center_of, dry_to, one_sheet, only, run, unpeg }
 import ./plan { Fabric, Plan }
-import ./sheet { Sheet, mark_radius }
+import ./sheet { Sheet, check_radius }
 import ./space { Point, Vector }
 import ./yard { Yard }
 
@@ -19,7 +19,7 @@ fn is_in_picture(loose: Sheet, layout: Plan) -> Bool {
   [Viewport(layout, 360.0, 4000.0), Viewport(layout, 4000.0, 266.0)].all(fitted => {
     inside = loose.cloth.knots.count(knot => is_on_canvas(knot.at, 0.0, fitted))
     10 * inside >= 9 * loose.cloth.knots.size
-      and (loose.mark().map(at => is_on_canvas(at, mark_radius, fitted)) else true)
+      and (loose.check().map(at => is_on_canvas(at, check_radius, fitted)) else true)
   })
 }
 
@@ -42,7 +42,7 @@ test "a dry sheet that's unpegged from left to right in a wind lands in the pict
 
   run(edit world, 5)
   for _ in 0..=60 {
-    expect world.sheets[0].mark() is not none and is_in_picture(world.sheets[0], layout)
+    expect world.sheets[0].check() is not none and is_in_picture(world.sheets[0], layout)
     run(edit world, 1)
   }
 }

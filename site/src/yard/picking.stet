@@ -12,7 +12,7 @@ const cloth_reach = 0.09
 pub type Target = peg(sheet: Int, Peg) | basket | cloth(sheet: Int, knot: Int)
 
 // Pegs come first, since they're small, then the basket, and then the sheet that you see there. To
-// fold, a mark in view comes even before a peg.
+// fold, a check in view comes even before a peg.
 pub fn target_at(world: Yard, point: Point, tool: Tool) -> Target? {
   claim if result is some(:peg(sheet, peg)) {
     seen_at(world, sheet, peg) is some(seen) and (seen - point).length() < 0.17
@@ -23,23 +23,23 @@ pub fn target_at(world: Yard, point: Point, tool: Tool) -> Target? {
   // The basket comes before any sheet, and takes no press that's outside it.
   claim if result is not some(:peg(_, _)) { (result == some(:basket)) == world.stand.has(point) }
 
-  // A sheet in view never loses a press to another, nor to a peg if you're folding it by its mark.
+  // A sheet in view never loses a press to another, nor to a peg if you're folding it by its check.
   claim if sheet_in_view(world, point) is some(shown) and not world.stand.has(point) {
     match result {
       some(:cloth(sheet, _)) => sheet == shown
       some(:peg(_, _)) =>
-        tool != :fold or not world.sheets[shown].is_marked_at(point, world.plan.eye)
+        tool != :fold or not world.sheets[shown].has_check_at(point, world.plan.eye)
       else => false
     }
   }
 
-  // The basket hides any sheet or mark that's behind it.
+  // The basket hides any sheet or check that's behind it.
   if world.stand.has(point) { return peg_near(world, point) else :basket }
 
   in_view = sheet_in_view(world, point)
   if tool == :fold
       and in_view is some(shown)
-      and world.sheets[shown].is_marked_at(point, world.plan.eye) {
+      and world.sheets[shown].has_check_at(point, world.plan.eye) {
     return cloth_of(world, shown, point)
   }
 
@@ -56,11 +56,11 @@ fn peg_near(world: Yard, point: Point) -> Target? {
   none
 }
 
-// The sheet whose cloth or mark is painted last over a point.
+// The sheet whose cloth or check is painted last over a point.
 fn sheet_in_view(world: Yard, point: Point) -> Int? {
   world.back_to_front().last_where(index => {
     sheet = world.sheets[index]
-    sheet.is_marked_at(point, world.plan.eye) or sheet.cloth.covers(point, world.plan.eye)
+    sheet.has_check_at(point, world.plan.eye) or sheet.cloth.covers(point, world.plan.eye)
   })
 }
 

@@ -10,7 +10,7 @@ import ./commands { obey }
 import ./hand { Grip }
 import ./helpers { cloth_point, dry_to, dry_yard, gingham, linen, peg_point, run, stripes, unpeg }
 import ./plan { Plan }
-import ./sheet { mark_radius }
+import ./sheet { check_radius }
 
 test "a press picks a peg, then the basket, then a sheet" {
   var world = dry_yard()
@@ -49,13 +49,13 @@ test "a press that just misses a sheet takes it, but only if no other sheet show
   expect target_at(world, beside, :tug) == some(:cloth(5, 462))
 }
 
-test "a press on a sheet's mark takes that sheet, hanging or on the grass" {
+test "a press on a sheet's check takes that sheet, hanging or on the grass" {
   var world = Yard(plan.wide, 1)
   dry_to(edit world, stripes, 0)
   unpeg(edit world, stripes, leaving: [0, 1, 2, 3][each(0, 2, 4)..])
   run(edit world, 3)
-  mark = world.sheets[stripes].mark() else panic("a dry sheet is marked")
-  expect target_at(world, plan.wide.eye.project(mark), :tug) is some(:cloth(0, _))
+  check = world.sheets[stripes].check() else panic("a dry sheet has a check")
+  expect target_at(world, plan.wide.eye.project(check), :tug) is some(:cloth(0, _))
 }
 
 fn sheet_seen_at(pixel: Point, scene: Scene) -> Int? {
@@ -116,14 +116,14 @@ test "however a sheet is pulled, you see the part in your hand, and no press tak
 // What the washing shows at a pixel.
 type Drawn = check(sheet: Int) | cloth(sheet: Int) | neither
 
-// This goes by the sprites and the marks, in the order that the painter lays them down.
+// This goes by the sprites and the checks, in the order that the painter lays them down.
 fn drawn_at(pixel: Point, scene: Scene, fitted: Viewport) -> Drawn {
   var top = Drawn.neither
   for index in scene.back_to_front {
     picture = scene.sheets[index]
     if is_painted(picture.sprite, pixel) { top = :cloth(index) }
-    at = picture.mark else continue
-    if (fitted.pixel(at) - pixel).length() < mark_radius * fitted.meter(at.z) {
+    at = picture.check else continue
+    if (fitted.pixel(at) - pixel).length() < check_radius * fitted.meter(at.z) {
       top = :check(index)
     }
   }
@@ -170,11 +170,11 @@ test "in any tangle, a press picks the cloth or check that's drawn there, after 
     scene = scene_of(engine, fitted, fitted.zoom)
 
     // Mistakes are likeliest round the hems and the checks.
-    marks = scene.sheets.filter_map(picture => picture.mark)
+    checks = scene.sheets.filter_map(picture => picture.check)
     hems = scene.sheets.flat_map(picture => picture.outline)
     for trial in 0..400 {
       around = if trial % 2 == 0 {
-        marks[rng.below(marks.size)]
+        checks[rng.below(checks.size)]
       } else {
         hems[rng.below(hems.size)]
       }

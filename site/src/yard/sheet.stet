@@ -19,8 +19,8 @@ const fullness = 1.1
 const dry_weight = 0.8
 const drop_weight = 0.0012
 
-// A dry sheet is marked with a green check, on a disc of this size.
-pub const mark_radius = 0.17
+// A dry sheet has a green check, on a disc of this size.
+pub const check_radius = 0.17
 
 // The pile isn't stored anywhere else, so no sheet can be in it twice, or in it and out of it.
 // A sheet lies above those with a lower `layer`, and `tick` is when it was folded.
@@ -105,19 +105,19 @@ pub fn Sheet.middle(self) -> F64 {
   (peg_x(@place, held[0]) + peg_x(@place, held[held.size - 1])) / 2.0
 }
 
-// Where it's marked as ready to fold, if it is.
-pub fn Sheet.mark(self) -> Vector? {
-  if @is_folded() or @water.in_cloth() > 0 { none } else { @place_for_mark() }
+// Where its check is, if it's ready to fold.
+pub fn Sheet.check(self) -> Vector? {
+  if @is_folded() or @water.in_cloth() > 0 { none } else { @place_for_check() }
 }
 
-// Whether its mark is drawn over a point of the picture.
-pub fn Sheet.is_marked_at(self, point: Point, eye: Eye) -> Bool {
-  @mark() is some(at) and (eye.project(at) - point).length() < mark_radius * eye.scale(at.z)
+// Whether its check is drawn over a point of the picture.
+pub fn Sheet.has_check_at(self, point: Point, eye: Eye) -> Bool {
+  @check() is some(at) and (eye.project(at) - point).length() < check_radius * eye.scale(at.z)
 }
 
-// The mark goes above her head on a hanging sheet. On the grass it goes just over the bottom hem,
+// The check goes above her head on a hanging sheet. On the grass it goes just over the bottom hem,
 // where the sheets in front are least in the way.
-pub fn Sheet.place_for_mark(self) -> Vector {
+pub fn Sheet.place_for_check(self) -> Vector {
   if not @is_up() {
     return @cloth.at(cloth.down - 1, cloth.across / 2) + Vector { y: 0.06 }
   }

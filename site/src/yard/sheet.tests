@@ -40,7 +40,7 @@ test "each sheet is drawn from four evenly spaced pegs, which are on its own lin
   }
 }
 
-test "a sheet is marked just when it has no drops, hanging or loose, until it's folded" {
+test "a sheet has a check just when it has no drops, hanging or loose, until it's folded" {
   fitted = Viewport(plan.wide, 200.0, 200.0)
   var engine = start(plan.wide, 1)
   for (sheet, drops) in [(stripes, 1), (daisies, 0), (dots, 0)] {
@@ -48,11 +48,11 @@ test "a sheet is marked just when it has no drops, hanging or loose, until it's 
   }
 
   unpeg(edit yard_in(edit engine), dots)
-  expect scene_of(engine, fitted, 100.0).sheets.map(picture => picture.mark is not none)
+  expect scene_of(engine, fitted, 100.0).sheets.map(picture => picture.check is not none)
     == [false, false, false, true, false, true, false]
 
   _ = advance(edit engine, [:fold(daisies)], 0.0, 0)
   scene = scene_of(engine, fitted, 100.0)
-  expect scene.sheets[daisies].mark is none and not scene.back_to_front.has(daisies)
+  expect scene.sheets[daisies].check is none and not scene.back_to_front.has(daisies)
   expect scene.pegs.size == 24 and scene.pegs.all(spot => spot.sheet != daisies)
 }
