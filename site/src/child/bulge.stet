@@ -35,9 +35,9 @@ pub fn parts_of(body: Pose) -> List<Part> {
 pub fn front_of(feet: Vector, body: Pose) -> F64 { feet.z - mix(0.26, 0.46, body.press) }
 
 // Pushes the cloth in front of her. Dry cloth stands off her like a tent, and wet cloth clings.
-pub fn press_into(edit fabric: Cloth, feet: Vector, body: Pose, eye: Eye) {
+pub fn press_into(edit cloth: Cloth, feet: Vector, body: Pose, eye: Eye) {
   parts = parts_of(body)
-  for edit knot in fabric.knots {
+  for edit knot in cloth.knots {
     if (knot.at.x - feet.x).abs() > 0.9 { continue }
     clearance = clearance_of(eye.seen_beside(feet, knot.at), parts)
     if clearance > 0.25 { continue }

@@ -1,6 +1,6 @@
 // How much of the child a cloth hides, as it hangs right now and from where you look.
 import ../rules/hiding { Percent }
-import ../yard/cloth { Cloth, across, down }
+import ../yard/cloth { Cloth, across, down, halves }
 import ../yard/space { Eye, Point, Vector }
 
 // She's measured standing up, at a hundred spots.
@@ -30,13 +30,13 @@ const columns = 9
 const rows = 19
 const spot_spacing = 0.065
 
-pub fn percent_hidden(fabric: Cloth, feet: Vector, eye: Eye) -> Percent {
-  smooth = fabric.smoothed()
+pub fn percent_hidden(cloth: Cloth, feet: Vector, eye: Eye) -> Percent {
+  smooth = cloth.smoothed()
   points = smooth.knots.map(knot => on_grid(eye.seen_beside(feet, knot.at)))
   var hidden = List.filled(columns * rows, false)
   for row in 0..down - 1 {
     for knot in row * across..(row + 1) * across - 1 {
-      for (a, b, c) in cloth.halves(knot, smooth.creases_from(knot)) {
+      for (a, b, c) in halves(knot, smooth.creases_from(knot)) {
         hide_spots(edit hidden, points[a], points[b], points[c])
       }
     }

@@ -1,5 +1,5 @@
 // Turns a cloth into a sprite, lit by the sun and darkened where it's wet.
-import ../yard/cloth { Cloth, Knot, across, down }
+import ../yard/cloth { Cloth, Knot, across, down, halves, knot_count, weave_position }
 import ../yard/space { Point, Vector, signed_area }
 import ./color { Pixel }
 import ./raster { Corner, Raster, Sprite, Surface }
@@ -10,15 +10,9 @@ import ./viewport { Viewport }
 // The sun is high on the left, so its light rakes across the folds.
 const toward_sun = Vector { x: -0.68, y: 0.5, z: -0.54 }
 
-pub fn sprite_of(
-  fabric: Cloth,
-  print: Texture,
-  fitted: Viewport,
-  behind: Relief? = none,
-) -> Sprite {
-  smooth = fabric.smoothed()
-  var corners =
-    List.filled_by(cloth.knot_count, index => corner_of(index, smooth.knots[index], fitted))
+pub fn sprite_of(cloth: Cloth, print: Texture, fitted: Viewport, behind: Relief? = none) -> Sprite {
+  smooth = cloth.smoothed()
+  var corners = List.filled_by(knot_count, index => corner_of(index, smooth.knots[index], fitted))
   var canvas = Raster.around(edit corners)
   origin = Point { x: F64(canvas.sprite.left), y: F64(canvas.sprite.top) }
   if behind is some(shape) {
@@ -40,12 +34,12 @@ fn weave(
   shade: fn(Surface, u16, u16) -> Pixel,
 ) {
   // These add up the sides shown on each side of the threads that run right and down from a knot.
-  var weft = [0; cloth.knot_count], warp = [0; cloth.knot_count]
+  var weft = [0; knot_count], warp = [0; knot_count]
   for knot, corner in corners {
     (row, column) = (knot / across, knot % across)
     if row < down - 1 and column < across - 1 {
       creases_here = smooth.creases_from(knot)
-      [upper, lower] = cloth.halves(knot, creases_here)
+      [upper, lower] = halves(knot, creases_here)
       for (a, b, c) in [upper, lower] { canvas.fill(corners[a], corners[b], corners[c], shade) }
 
       (upper_side, lower_side) = (side_shown(corners, upper), side_shown(corners, lower))
@@ -79,7 +73,7 @@ fn facing(knot: Knot, fitted: Viewport) -> F64 {
 }
 
 fn corner_of(index: Int, knot: Knot, fitted: Viewport) -> Corner {
-  (u, v) = cloth.weave_position(index)
+  (u, v) = weave_position(index)
 
   // The side that you see changes gradually, or a fold's edge would flicker.
   normal = knot.normal * (5.0 * facing(knot, fitted)).clamp(-1.0, 1.0)
@@ -93,7 +87,7 @@ fn corner_of(index: Int, knot: Knot, fitted: Viewport) -> Corner {
 fn light_on(normal: Vector) -> F64 { (0.52 + 0.52 * normal.dot(toward_sun)).clamp(0.0, 1.0) }
 
 test "a wet cloth is drawn darker than a dry one, in the right place" {
-  var fabric = Cloth(1.0, 1.0, (u, v) => Vector { x: u, y: 1.0 - v })
+  var cloth = Cloth(1.0, 1.0, (u, v) => Vector { x: u, y: 1.0 - v })
   fitted = Viewport {
     eye: space.Eye { height: 2.0, distance: 9.0 },
     width: 400.0,
@@ -102,11 +96,11 @@ test "a wet cloth is drawn darker than a dry one, in the right place" {
     origin: space.Point { x: 200.0, y: 300.0 },
   }
 
-  dry = sprite_of(fabric, Texture(:linen), fitted)
+  dry = sprite_of(cloth, Texture(:linen), fitted)
   expect (dry.left, dry.top, dry.width, dry.height) == (198, 248, 55, 55)
 
-  for edit knot in fabric.knots { knot.wetness = 1.0 }
-  wet = sprite_of(fabric, Texture(:linen), fitted)
+  for edit knot in cloth.knots { knot.wetness = 1.0 }
+  wet = sprite_of(cloth, Texture(:linen), fitted)
   middle = 4 * (27 * 55 + 27)
   expect dry.pixels[middle] > 230 and wet.pixels[middle] < 210
 }

@@ -1,14 +1,14 @@
 // Where the basket is in the picture, and how a sheet gets into it. Its size depends on the screen,
 // and nothing but the pointer ever touches it, so it's flat, and measured in the picture's meters.
-import ./cloth { Cloth, tick_seconds }
+import ./cloth { Cloth, across, down, tick_seconds }
 import ./space { Point, Vector, mix, ramp }
 
 // The box that the basket and a full pile take up.
 pub data Stand { left: F64 = 0.0, bottom: F64 = 0.0, width: F64 = 0.0, height: F64 = 0.0 }
 
-// `across` and `up` go from 0 to 1.
-pub fn Stand.at(self, across: F64, up: F64) -> Vector {
-  Vector { x: @left + across * @width, y: @bottom + up * @height }
+// `rightward` and `upward` go from 0 to 1.
+pub fn Stand.at(self, rightward: F64, upward: F64) -> Vector {
+  Vector { x: @left + rightward * @width, y: @bottom + upward * @height }
 }
 
 pub fn Stand.has(self, point: Point) -> Bool {
@@ -17,18 +17,18 @@ pub fn Stand.has(self, point: Point) -> Bool {
 
 // A cloth as it looks `ticks` after it was taken in, with `below` sheets under it in the pile. It
 // folds across and then up, and flies to the basket.
-pub fn folding(fabric: Cloth, ticks: Int, below: Int, stand: Stand) -> Cloth {
+pub fn folding(cloth: Cloth, ticks: Int, below: Int, stand: Stand) -> Cloth {
   seconds = F64(ticks) * tick_seconds
-  (across, up, flown) =
+  (inward, upward, flown) =
     (ramp(seconds, 0.0, 0.25), ramp(seconds, 0.15, 0.45), ramp(seconds, 0.4, 0.8))
   bed = stand.at(0.5 + 0.015 * (2.4 * F64(below)).sin(), 0.54 + 0.058 * F64(below))
-  middle = fabric.at(cloth.down / 2, cloth.across / 2).toward(bed, flown)
+  middle = cloth.at(down / 2, across / 2).toward(bed, flown)
     + Vector { y: 2.4 * flown * (1.0 - flown) }
 
-  var folded = Cloth(fabric.width, fabric.length, (u, v) => middle + in_bundle(u, v, stand))
+  var folded = Cloth(cloth.width, cloth.length, (u, v) => middle + in_bundle(u, v, stand))
   for index, edit knot in folded.knots {
-    spread = fabric.knots[index].at
-    knot.at = Vector { ..spread.toward(knot.at, up), x: mix(spread.x, knot.at.x, across) }
+    spread = cloth.knots[index].at
+    knot.at = Vector { ..spread.toward(knot.at, upward), x: mix(spread.x, knot.at.x, inward) }
   }
 
   folded.update_normals()

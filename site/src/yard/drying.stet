@@ -1,7 +1,7 @@
 // How quickly water moves. Where a drop may go is up to rules/water.stet.
 import random { Rng }
 import ../rules/water { Patch, Water, columns, follows, patch_count, rows }
-import ./cloth { Cloth, tick_seconds }
+import ./cloth { Cloth, across, down, tick_seconds, weave_position }
 import ./space { Vector, mix }
 
 // A patch with this many drops looks and acts soaked.
@@ -32,23 +32,23 @@ fn head_start(patch: Int) -> F64 {
 }
 
 // Lets water run down for a tick, and returns the places from which drops fell.
-pub fn seep(edit held: Water, fabric: Cloth, edit rng: Rng) -> List<Vector> {
+pub fn seep(edit held: Water, cloth: Cloth, edit rng: Rng) -> List<Vector> {
   claim follows(held, old held)
   claim held.fallen == old held.fallen + result.size and held.evaporated == old held.evaporated
 
   // "Lower" always means lower in the cloth as it hangs now.
   claim before Water.seep(_, _, given) {
-    every patch, height in given { height == millimeters_up(patch, fabric) }
+    every patch, height in given { height == millimeters_up(patch, cloth) }
   }
 
   heights =
-    List.filled_by(patch_count, patch => (1000.0 * middle_of(patch, fabric).y).to_int_clamped())
+    List.filled_by(patch_count, patch => (1000.0 * middle_of(patch, cloth).y).to_int_clamped())
   var fallen = List<Vector>()
   for patch in 0..patch_count {
     loose = F64(max(held.patches[patch] - bound_drops, 0))
     if happens(0.004 * loose * loose + 0.02 * loose, edit rng)
         and held.seep(patch, heights) is :dripped {
-      fallen.push(bottom_of(patch, fabric, edit rng))
+      fallen.push(bottom_of(patch, cloth, edit rng))
     }
   }
 
@@ -56,15 +56,15 @@ pub fn seep(edit held: Water, fabric: Cloth, edit rng: Rng) -> List<Vector> {
 }
 
 // The height of a patch's middle. A patch is three threads wide and two deep.
-pub spec fn millimeters_up(patch: Int, fabric: Cloth) -> Int? {
-  corner = 2 * (patch / 12) * cloth.across + 3 * (patch % 12)
-  top = try fabric.knots.get(corner)
-  bottom = try fabric.knots.get(corner + 2 * cloth.across + 3)
+pub spec fn millimeters_up(patch: Int, cloth: Cloth) -> Int? {
+  corner = 2 * (patch / 12) * across + 3 * (patch % 12)
+  top = try cloth.knots.get(corner)
+  bottom = try cloth.knots.get(corner + 2 * across + 3)
   (1000.0 * (top.at.y + (bottom.at.y - top.at.y) * 0.5)).to_int_clamped()
 }
 
 // Squeezes the cloth for a tick, and returns the places from which drops fell.
-pub fn wring(edit held: Water, fabric: Cloth, tightness: F64, edit rng: Rng) -> List<Vector> {
+pub fn wring(edit held: Water, cloth: Cloth, tightness: F64, edit rng: Rng) -> List<Vector> {
   claim follows(held, old held)
   claim held.fallen == old held.fallen + result.size and held.evaporated == old held.evaporated
 
@@ -73,7 +73,7 @@ pub fn wring(edit held: Water, fabric: Cloth, tightness: F64, edit rng: Rng) -> 
     if happens(0.55 * tightness.powi(3) * F64(held.patches[patch] + 1), edit rng)
         and held.squeeze(patch) {
       // The water runs down the outside of the twist, and leaves from its end.
-      fallen.push(bottom_of(patch_count - 1 - rng.below(columns), fabric, edit rng))
+      fallen.push(bottom_of(patch_count - 1 - rng.below(columns), cloth, edit rng))
     }
   }
 
@@ -103,12 +103,12 @@ fn happens(times_a_second: F64, edit rng: Rng) -> Bool {
 }
 
 // Moves each knot's wetness a share of the way toward that of the patches around it.
-pub fn dampen(edit fabric: Cloth, held: Water, share: F64) {
-  claim fabric.knots.size == old fabric.knots.size
-  claim every index, knot in fabric.knots { identical(knot.at, (old fabric).knots[index].at) }
+pub fn dampen(edit cloth: Cloth, held: Water, share: F64) {
+  claim cloth.knots.size == old cloth.knots.size
+  claim every index, knot in cloth.knots { identical(knot.at, (old cloth).knots[index].at) }
 
-  for index, edit knot in fabric.knots {
-    (u, v) = cloth.weave_position(index)
+  for index, edit knot in cloth.knots {
+    (u, v) = weave_position(index)
     knot.wetness = mix(knot.wetness, min(drops_around(u, v, held) / soaked_drops, 1.0), share)
   }
 }
@@ -129,18 +129,18 @@ fn between_patches(position: F64, count: Int) -> (Int, F64) {
   (before, (along - F64(before)).clamp(0.0, 1.0))
 }
 
-const knots_across_patch = (cloth.across - 1) / columns
-const knots_down_patch = (cloth.down - 1) / rows
+const knots_across_patch = (across - 1) / columns
+const knots_down_patch = (down - 1) / rows
 
-fn middle_of(patch: Int, fabric: Cloth) -> Vector {
+fn middle_of(patch: Int, cloth: Cloth) -> Vector {
   (row, column) = (patch / columns * knots_down_patch, patch % columns * knots_across_patch)
-  fabric.at(row, column).toward(fabric.at(row + knots_down_patch, column + knots_across_patch), 0.5)
+  cloth.at(row, column).toward(cloth.at(row + knots_down_patch, column + knots_across_patch), 0.5)
 }
 
 // The lower end of one of a patch's threads, chosen at random.
-fn bottom_of(patch: Patch, fabric: Cloth, edit rng: Rng) -> Vector {
+fn bottom_of(patch: Patch, cloth: Cloth, edit rng: Rng) -> Vector {
   row = patch / columns * knots_down_patch
   column = patch % columns * knots_across_patch + rng.below(knots_across_patch + 1)
-  (a, b) = (fabric.at(row, column), fabric.at(row + knots_down_patch, column))
+  (a, b) = (cloth.at(row, column), cloth.at(row + knots_down_patch, column))
   if a.y < b.y { a } else { b }
 }

@@ -1,3 +1,4 @@
+import ./cloth { knot_count }
 import ./commands { obey }
 import ./helpers { one_sheet, run, unpeg }
 import ./plan { Fabric }
@@ -15,7 +16,7 @@ test "in a breeze, a sheet dries from the top down" {
   expect drops_in_row(yard.sheets[0].water, 1) < 6
   expect drops_in_row(yard.sheets[0].water, 10) > 60
   knots = yard.sheets[0].cloth.knots
-  expect knots[18].wetness < 0.1 and knots[21 * cloth.across + 18].wetness > 0.4
+  expect knots[18].wetness < 0.1 and knots[21 * across + 18].wetness > 0.4
 }
 
 test "each drop that's counted as fallen is seen to leave the hem" {
@@ -25,7 +26,7 @@ test "each drop that's counted as fallen is seen to leave the hem" {
     yard.rain.drips.clear()
     yard.tick()
     expect yard.rain.drips.size == yard.sheets[0].water.fallen - before
-    hem = yard.sheets[0].cloth.knots[cloth.knot_count - cloth.across..]
+    hem = yard.sheets[0].cloth.knots[knot_count - across..]
     expect yard.rain.drips.all(drip => hem.any(knot => knot.at == drip.at))
   }
 
@@ -49,11 +50,11 @@ test "the line rises as its sheet lightens" {
 
 test "water runs to whichever hem is lowest and drips there, however slight the slope" {
   (low, rise) = (each(0..4), each(2.0, 0.05))
-  fabric =
+  cloth =
     Cloth(2.0, 2.0, (u, v) => Vector { x: u, y: 1.0 + rise * [v, 1.0 - v, u, 1.0 - u][low], z: v })
   var held = Water(patch => if patch == 65 { 200 } else { 0 }), rng = random.new(1)
   for _ in 0..1200 {
-    expect seep(edit held, fabric, edit rng).all(at => at.y < 1.0 + rise / 11.0)
+    expect seep(edit held, cloth, edit rng).all(at => at.y < 1.0 + rise / 11.0)
   }
 
   step = [-12, 12, -1, 1][low]
@@ -69,14 +70,14 @@ test "in a lifted or dangling sheet, water runs toward the grass and not toward 
   if is_lifted { obey(edit yard, :lift(0)) } else { unpeg(edit yard, 0, leaving: [3]) }
 
   run(edit yard, 2)
-  fabric = yard.sheets[0].cloth
+  cloth = yard.sheets[0].cloth
   var rng = random.new(1), turned_aside = 0
   for source in 0..144 {
     var held = Water(patch => if patch == source { 200 } else { 0 })
-    _ = seep(edit held, fabric, edit rng)
+    _ = seep(edit held, cloth, edit rng)
     for patch, drops in held.patches {
       if patch == source or drops == 0 { continue }
-      expect middle_of(patch, fabric).y < middle_of(source, fabric).y
+      expect middle_of(patch, cloth).y < middle_of(source, cloth).y
       if patch != source + 12 { turned_aside += 1 }
     }
   }
@@ -85,10 +86,10 @@ test "in a lifted or dangling sheet, water runs toward the grass and not toward 
 }
 
 test "cloth is wet just where its water is" {
-  var fabric = Cloth(2.0, 2.0, (u, v) => Vector { x: u, y: -v })
-  dampen(edit fabric, Water(patch => if patch / 12 >= 6 and patch % 12 < 6 { 13 } else { 0 }), 1.0)
+  var cloth = Cloth(2.0, 2.0, (u, v) => Vector { x: u, y: -v })
+  dampen(edit cloth, Water(patch => if patch / 12 >= 6 and patch % 12 < 6 { 13 } else { 0 }), 1.0)
   corners = [0, 36, 24 * 37, 24 * 37 + 36]
-  expect corners.map(knot => fabric.knots[knot].wetness) == [0.0, 0.0, 1.0, 0.0]
+  expect corners.map(knot => cloth.knots[knot].wetness) == [0.0, 0.0, 1.0, 0.0]
 }
 
 test "a sheet that's left on the grass still loses its last drop" {

@@ -1,6 +1,6 @@
 // What your hand is doing, and what that does to a sheet that it holds.
 import math { tau }
-import ./cloth { Cloth, Pin, cloth_between, tick_seconds }
+import ./cloth { Cloth, Pin, cloth_between, tick_seconds, weave_position }
 import ./space { Point, Vector, ramp }
 
 pub type Tool = tug | wring | fold
@@ -50,46 +50,46 @@ pub spec fn wrung_by(hand: Hand) -> Int? {
 }
 
 // Works the cloth for a tick. `pins` are the pegs that hold it.
-pub fn Grasp.work(edit self, edit fabric: Cloth, pins: [Pin]) {
+pub fn Grasp.work(edit self, edit cloth: Cloth, pins: [Pin]) {
   self = match self {
-    :tug(held, goal) => :tug(tug(edit fabric, held, goal, pins), goal)
+    :tug(held, goal) => :tug(tug(edit cloth, held, goal, pins), goal)
     :wring(tightness) => {
-      twist(edit fabric, tightness, pins)
+      twist(edit cloth, tightness, pins)
       :wring(min(tightness + tick_seconds / wringing_seconds, 1.0))
     }
   }
 }
 
 // Moves the hand toward its goal as far as the pegs allow, and returns where it got to.
-fn tug(edit fabric: Cloth, held: Pin, goal: Vector, pins: [Pin]) -> Pin {
+fn tug(edit cloth: Cloth, held: Pin, goal: Vector, pins: [Pin]) -> Pin {
   // Wet cloth is slower to follow.
-  var at = held.at.toward(goal, space.mix(0.35, 0.12, fabric.knots[held.knot].wetness))
+  var at = held.at.toward(goal, space.mix(0.35, 0.12, cloth.knots[held.knot].wetness))
     .tied_to(held.at, 0.12)
   for pin in pins {
-    at = at.tied_to(pin.at, cloth_between(held.knot, pin.knot, fabric.width, fabric.length))
+    at = at.tied_to(pin.at, cloth_between(held.knot, pin.knot, cloth.width, cloth.length))
   }
 
   moved = Pin { ..held, at }
-  fabric.hang_from(moved)
+  cloth.hang_from(moved)
   moved
 }
 
 // Draws the cloth into a twisted rope, below the middle of its pegs.
-fn twist(edit fabric: Cloth, tightness: F64, pins: [Pin]) {
+fn twist(edit cloth: Cloth, tightness: F64, pins: [Pin]) {
   first = pins.first() else return
   last = pins[pins.size - 1]
   top = first.at.toward(last.at, 0.5)
 
   // The further apart the pegs are, the more cloth it takes to reach them.
   shoulder = 0.16 * (last.at.x - first.at.x)
-  for index, edit knot in fabric.knots {
-    (u, v) = cloth.weave_position(index)
+  for index, edit knot in cloth.knots {
+    (u, v) = weave_position(index)
     angle = tau * (u + 1.7 * tightness * (v - shoulder))
     flare = 1.2 * ramp(v, 0.85, 1.05) + 1.5 * ramp(v, shoulder + 0.2, shoulder - 0.1)
     radius = (0.12 - 0.045 * tightness) * (1.0 + flare + 0.3 * (4.0 * tau * u).sin())
     in_rope = top + Vector {
       x: radius * angle.sin(),
-      y: -0.1 - 0.8 * v * fabric.length,
+      y: -0.1 - 0.8 * v * cloth.length,
       z: radius * angle.cos() - 0.1,
     }
 

@@ -2,7 +2,7 @@
 import random { Rng }
 import ../rules/pegs { Peg, Pegs, peg_count }
 import ../rules/water { Water, follows }
-import ./cloth { Cloth, Pin, tick_seconds }
+import ./cloth { Cloth, Pin, across, down, knot_count, tick_seconds }
 import ./drying
 import ./hand { Grasp }
 import ./landing
@@ -36,10 +36,10 @@ pub data Sheet {
 }
 
 pub fn Sheet.new(place: Place, line: Line) -> Sheet {
-  var fabric = spread_along(place, line)
+  var cloth = spread_along(place, line)
   soaked = drying.soak(place.fabric.drops)
-  drying.dampen(edit fabric, soaked, 1.0)
-  Sheet { place, cloth: fabric, water: soaked }
+  drying.dampen(edit cloth, soaked, 1.0)
+  Sheet { place, cloth, water: soaked }
 }
 
 fn spread_along(place: Place, line: Line) -> Cloth {
@@ -71,13 +71,13 @@ pub fn Sheet.moved_to(self, place: Place, line: Line, further: F64) -> Sheet {
   middle = if @is_up() {
     @place.middle()
   } else {
-    @cloth.knots.sum(knot => knot.at.x) / F64(cloth.knot_count)
+    @cloth.knots.sum(knot => knot.at.x) / F64(knot_count)
   }
 
   widening = (place.right - place.left) / (@place.right - @place.left)
   keeps_shape = @pegs != Pegs()
-  var fabric = spread_along(place, line)
-  for index, edit knot in fabric.knots {
+  var cloth = spread_along(place, line)
+  for index, edit knot in cloth.knots {
     former = @cloth.knots[index]
     knot.wetness = former.wetness
     if keeps_shape {
@@ -87,7 +87,7 @@ pub fn Sheet.moved_to(self, place: Place, line: Line, further: F64) -> Sheet {
     }
   }
 
-  Sheet { ..self, place, cloth: fabric }
+  Sheet { ..self, place, cloth }
 }
 
 pub fn Sheet.is_up(self) -> Bool {
@@ -118,12 +118,10 @@ pub fn Sheet.has_check_at(self, point: Point, eye: Eye) -> Bool {
 // The check goes above her head on a hanging sheet. On the grass it goes just over the bottom hem,
 // where the sheets in front are least in the way.
 pub fn Sheet.place_for_check(self) -> Vector {
-  if not @is_up() {
-    return @cloth.at(cloth.down - 1, cloth.across / 2) + Vector { y: 0.06 }
-  }
+  if not @is_up() { return @cloth.at(down - 1, across / 2) + Vector { y: 0.06 } }
 
   along = (@middle() - @place.left) / (@place.right - @place.left)
-  @cloth.at(4, (along * F64(cloth.across - 1)).round().to_int_clamped())
+  @cloth.at(4, (along * F64(across - 1)).round().to_int_clamped())
 }
 
 fn peg_x(place: Place, peg: Peg) -> F64 {
@@ -135,7 +133,7 @@ pub fn peg_pin(place: Place, peg: Peg, line: Line) -> Pin {
   claim never panics
   claim result.knot == 12 * peg and identical(result.at, line.point_at(result.at.x))
 
-  Pin { knot: peg * ((cloth.across - 1) / (peg_count - 1)), at: line.point_at(peg_x(place, peg)) }
+  Pin { knot: peg * ((across - 1) / (peg_count - 1)), at: line.point_at(peg_x(place, peg)) }
 }
 
 pub fn Sheet.pins(self, line: Line) -> List<Pin> {
@@ -197,8 +195,8 @@ pub spec fn hangs_on(sheet: Sheet, line: Line) -> Bool {
   }
 }
 
-spec fn is_pinned(fabric: Cloth, pin: Pin) -> Bool {
-  pin.knot < fabric.knots.size and identical(fabric.knots[pin.knot].at, pin.at)
+spec fn is_pinned(cloth: Cloth, pin: Pin) -> Bool {
+  pin.knot < cloth.knots.size and identical(cloth.knots[pin.knot].at, pin.at)
 }
 
 // Dries the sheet for a tick, and returns the drops that fell.
