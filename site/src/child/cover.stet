@@ -1,6 +1,6 @@
 // How much of the child a cloth hides, as it hangs right now and from where you look.
 import ../rules/hiding { Percent }
-import ../yard/cloth { Cloth, across, down, halves }
+import ../yard/cloth { Cloth }
 import ../yard/space { Eye, Point, Vector }
 
 // She's measured standing up, at a hundred spots.
@@ -30,19 +30,18 @@ const columns = 9
 const rows = 19
 const spot_spacing = 0.065
 
+// Each spot is one percent of her, so there's no need to look further once all are hidden.
 pub fn percent_hidden(cloth: Cloth, feet: Vector, eye: Eye) -> Percent {
-  smooth = cloth.smoothed()
-  points = smooth.knots.map(knot => on_grid(eye.seen_beside(feet, knot.at)))
-  var hidden = List.filled(columns * rows, false)
-  for row in 0..down - 1 {
-    for knot in row * across..(row + 1) * across - 1 {
-      for (a, b, c) in halves(knot, smooth.creases_from(knot)) {
-        hide_spots(edit hidden, points[a], points[b], points[c])
-      }
-    }
-  }
+  var hidden = List.filled(columns * rows, false), percent = 0
+  _ = cloth.any_triangle(
+    at => on_grid(eye.seen_beside(feet, at)),
+    (a, b, c) => {
+      percent += hide_spots(edit hidden, a, b, c)
+      percent == 100
+    },
+  )
 
-  hidden.count(is_hidden => is_hidden)
+  percent
 }
 
 // Converts meters from her feet to a column and a row of the silhouette.
@@ -53,16 +52,22 @@ fn on_grid(point: Point) -> Point {
   }
 }
 
-// Notes which spots of her are behind a triangle.
-fn hide_spots(edit hidden: [Bool], a: Point, b: Point, c: Point) {
+// Notes which spots of her are behind a triangle, and returns how many weren't hidden already.
+fn hide_spots(edit hidden: [Bool], a: Point, b: Point, c: Point) -> Int {
   (left, right) = extent(a.x, b.x, c.x, columns)
   (top, bottom) = extent(a.y, b.y, c.y, rows)
+  var added = 0
   for column in left..right {
     for row in top..bottom {
       is_inside = Point { x: F64(column), y: F64(row) }.is_within(a, b, c)
-      if is_inside and silhouette[row][column] == '#' { hidden[row * columns + column] = true }
+      if is_inside and silhouette[row][column] == '#' {
+        added += Int(not hidden[row * columns + column])
+        hidden[row * columns + column] = true
+      }
     }
   }
+
+  added
 }
 
 fn extent(a: F64, b: F64, c: F64, count: Size) -> (Int, Int) {

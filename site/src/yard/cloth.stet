@@ -197,13 +197,22 @@ pub fn Cloth.covers(self, point: Point, eye: Eye) -> Bool {
   // Most cloths are wholly to one side of the point, and needn't be smoothed.
   if @knots.all(knot => eye.project(knot.at).x < point.x) { return false }
   if @knots.all(knot => eye.project(knot.at).x > point.x) { return false }
+  @any_triangle(at => eye.project(at), (a, b, c) => point.is_within(a, b, c))
+}
 
+// Goes through the triangles that the cloth is drawn with, until `is_enough` says to stop, and
+// returns whether it did. `seen_at` turns their corners into points.
+pub fn Cloth.any_triangle(
+  self,
+  seen_at: fn(Vector) -> Point,
+  is_enough: fn(Point, Point, Point) -> Bool,
+) -> Bool {
   smooth = @smoothed()
-  corners = smooth.knots.map(knot => eye.project(knot.at))
+  corners = smooth.knots.map(knot => seen_at(knot.at))
   for row in 0..down - 1 {
     for knot in row * across..(row + 1) * across - 1 {
       for (a, b, c) in halves(knot, smooth.creases_from(knot)) {
-        if point.is_within(corners[a], corners[b], corners[c]) { return true }
+        if is_enough(corners[a], corners[b], corners[c]) { return true }
       }
     }
   }
