@@ -1,4 +1,5 @@
-// Turns the pointer's events on the canvas into commands.
+// Turns the pointer's events on the canvas into commands, and its pixels into points.
+import browser
 import ./picture/viewport { Viewport }
 import ./play
 import ./yard/commands { Command }
@@ -6,7 +7,7 @@ import ./yard/plan { Plan }
 import ./yard/space { Point }
 
 // The pixel that the mouse is at, while it's over the canvas. The yard may move under it.
-pub var hover: Point? = none
+var hover: Point? = none
 
 // You have one hand in the yard, so other fingers are ignored while this pointer is down.
 var pressed: Int? = none
@@ -37,7 +38,7 @@ pub fn cancel(event: PointerEvent) {
 }
 
 pub fn follow(event: PointerEvent) {
-  if not event.touch { @hover = Point { x: event.x, y: event.y } }
+  if not event.touch { @hover = pixel_under(event) }
 }
 
 pub fn leave(event: PointerEvent) {
@@ -59,8 +60,22 @@ task let_go_on_leaving {
   }
 }
 
-// Between a turn of the screen and the next frame, a pixel means no place in either layout.
+// Where the mouse is in the picture as that's drawn now, if it's over the canvas.
+pub fn hover_point(canvas: HTMLCanvasElement, layout: Plan) -> Point? {
+  pixel = try @hover
+  box = canvas.get_bounding_client_rect()
+  point_at(pixel, box.width, box.height, layout)
+}
+
 fn point_of(event: PointerEvent, layout: Plan) -> Point? {
+  point_at(pixel_under(event), event.width, event.height, layout)
+}
+
+fn pixel_under(event: PointerEvent) -> Point { Point { x: event.x, y: event.y } }
+
+// The point of the picture that a pixel shows, on a canvas of this size. Between a turn of the
+// screen and the next frame, a pixel means no place in either layout.
+fn point_at(pixel: Point, width: F64, height: F64, layout: Plan) -> Point? {
   if plan.fitting(Window.size()) != layout { return none }
-  Viewport(layout, event.width, event.height).point_at(Point { x: event.x, y: event.y })
+  Viewport(layout, width, height).point_at(pixel)
 }

@@ -92,9 +92,7 @@ fn play_wash(
 }
 
 fn under_mouse(canvas: HTMLCanvasElement, world: Engine) -> Target? {
-  pixel = try pointer.hover
-  box = canvas.get_bounding_client_rect()
-  engine.target_at(world, Viewport(@layout, box.width, box.height).point_at(pixel), play.tool)
+  engine.target_at(world, try pointer.hover_point(canvas, @layout), play.tool)
 }
 
 // Moves the washing if the window calls for the other layout. Returns true if it did.

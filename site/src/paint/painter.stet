@@ -49,6 +49,7 @@ pub fn spare_canvas() -> CanvasRenderingContext2D {
   canvas.get_context("2d") else panic("a new canvas has a 2D context")
 }
 
+// Always test `hovered` with `is`. With `==`, Stet 56's JavaScript takes any target for the basket.
 pub fn Painter.paint(self, scene: Scene, hovered: Target?) {
   sky.paint_sky(@pen, @horizon, scene.wind, scene.lateness)
   @pen.context.draw_image(@backdrop, 0, 0)
@@ -59,7 +60,6 @@ pub fn Painter.paint(self, scene: Scene, hovered: Target?) {
     @paint_row(scene, line, hovered)
   }
 
-  // This needs `is`. With `==`, Stet 56's JavaScript takes any target for the basket.
   @paint_basket(scene, hovered is some(:basket))
 
   // Once she's out in front, she goes over the basket too, so that it can't hide her face.
@@ -95,7 +95,8 @@ fn Painter.paint_row(self, scene: Scene, line: Int, hovered: Target?) {
 
   for spot in scene.pegs {
     if scene.sheets[spot.sheet].line == line {
-      washing.paint_peg(@pen, spot, hovered == some(:peg(spot.sheet, spot.peg)))
+      is_hovered = hovered is some(:peg(sheet, peg)) and sheet == spot.sheet and peg == spot.peg
+      washing.paint_peg(@pen, spot, is_hovered)
     }
   }
 }
