@@ -1,270 +1,271 @@
 # Behind the Washing
 
-Seven wet sheets hang on sagging lines, and a child is hiding behind one of them. You see her only
-as the shapes that she presses into the cloth. Water seeps down each sheet and drips from its hem,
-so the corners dry first and start to flutter, and the lines rise as their load lightens.
+This is a web page for anyone who misses running through laundry. Seven wet sheets hang on sagging
+lines, and a child is hiding behind one. Water seeps down each sheet and drips from its hem, so the
+corners dry first and flutter, and the lines rise as their load lightens. You dry the sheets, fold
+them into the basket, and find her by taking away her cover.
 
-It's a web page written in Stet, and drawn on a 2D canvas. Stet's pages are experimental, and this
-one has been tried only in Chromium.
+It's written in Stet, and drawn on a 2D canvas. Stet's pages are experimental, and this one has been
+tried only in Chromium.
 
-## Playing
+## Start here
 
-- **Tug** a sheet by dragging it. Lift hers, and she scampers to another.
-- **Wring** a sheet by choosing Wring, and then pressing and holding it.
-- **Pull a peg** by clicking it, or drag on from it to pull a row. Click its ring to put it back.
-- **Add wind** with the slider, to dry the sheets faster and blow her cover about.
-- **Fold** a dry sheet, which has a green check, by choosing Fold and pressing it. Or unpeg it, and
-  carry it to the basket.
-- **Hang out** the basket's top sheet by pressing the basket, with any tool.
-- **Find her** by leaving her no cover. The day ends when all seven sheets are in the basket.
+You need Stet, and Node 22.15 or later. Run this in the project's folder, and then open
+http://127.0.0.1:8080.
 
-**Sheets** shows each sheet's water and how much of her it would hide, and has buttons for playing
-by keyboard. A folded sheet's card offers only "Hang out". A sheet in reach that isn't hers, and
-would hide under half, says "Too little cover". Lift and Wring hold their sheet until three seconds
-after their last press. Sound is off until you turn it on. Nothing is saved. On a tall screen the
-wash goes on three lines, and it moves over when you turn the screen.
+    stet run --watch
+
+To get your first sheet into the basket:
+
+1. Press **Sheets**, at the bottom right, and find the card called "Yellow daisies".
+2. Press **Fold** on that card. The sheet is wet, so the caption under the yard says "Not yet".
+3. Press **Wring** on the card about once a second. In ten seconds or so the card says "Dry", and
+   the sheet has a green check.
+4. Press **Fold** on the card again. The sheet flies to the basket, which now says "1 of 7".
+
+You can also play in the yard itself, with the three tools below it.
+
+- Choose **Tug**, and drag a sheet to lift it. If it's hers, she scampers to another.
+- Choose **Wring**, and press and hold a hanging sheet. A loose one is picked up, as with Tug.
+- Choose **Fold**, and press a sheet that has a green check. Or unpeg it and carry it to the basket.
+- With any tool, click a peg to pull it, or its ring to put it back. Drag on from it to do a row.
+- With any tool, press the basket to hang out its top sheet.
+- Add wind with the slider, to dry the sheets faster and blow her cover about.
+
+The cards work by keyboard. Each gives its sheet's water and how much of her it would hide, or says
+"Too little cover" if it's in reach, isn't hers and would hide under half. Lift and Wring hold their
+sheet until three seconds after their last press, and a folded sheet offers only "Hang out". Sound
+is off until you turn it on, and nothing is saved.
 
 ## The rules
 
-The yard moves in *ticks*, sixty to the second. A *command* is one thing that you do, such as a
-press, a drag or a card's button. A *frame* carries out the waiting commands, runs the ticks that
-are due, and draws the result.
+The first three are from the owner's brief, SPEC.md.
 
-A proof below is about one tick, one command or one turn of the screen, unless it names a frame.
-It's only tested that a frame does those things and nothing else, that each control sends the right
-command, and that the page shows the figures that were worked out for it.
+### Water is counted in whole drops, each in a cloth, fallen or evaporated
 
-**Water is counted in whole drops, each in a cloth, fallen or evaporated.** A drop counts as fallen
-from the moment that it leaves the cloth.
+A wash has 10,000 drops. A drop seeps to a lower patch of the cloth next to its own, and drips when
+it's at an edge with nowhere lower to go. A patch's height is that of its middle as the cloth hangs,
+in whole millimeters. Wringing squeezes drops from anywhere in that one sheet. A drop counts as
+fallen from the moment that it leaves the cloth, and never goes back.
 
-- Proved: no tick, command or frame makes or loses a drop, or puts one back in a cloth. No count is
-  negative. The three totals are the sums over the sheets, and add up to the whole. Each card's
-  count is its own sheet's.
-- Proved: a drop that seeps goes to a lower patch of the cloth, next to its own. It drips just when
-  it's at an edge and has nowhere lower to go. A patch's height is that of its middle as the cloth
-  hangs, in whole millimeters.
-- Proved: only the sheet that's being wrung has drops squeezed out, which may be from anywhere in
-  it. Only the Wring tool or a Wring button begins that.
-- Only tested: that a wash has 10,000 drops, that water moves at all and how fast, where a drip is
-  seen to fall from, and that cloth looks wet where its water is.
+### The child always runs to the reachable sheet that hides the most of her
 
-**The child always runs to the reachable sheet that hides the most of her.** A sheet is reachable
-if it's up, isn't in your hand, and is within 5 m by the shortest path that goes straight through
-the middles of the gaps between sheets. What it hides is counted at 100 spots on her standing
-figure, as you'd see her, with the cloth as it's drawn when she sets off. Of equals, she takes the
-one that she's been away from longest. A run that she's turned back from isn't a visit.
+A sheet is *reachable* if it's up, isn't in your hand, and is within 5 m by the shortest path that
+goes straight through the middles of the gaps between sheets. It's *cover* if it's reachable and
+would hide at least 50% of her, and she never sets off for any other. That's counted at 100 spots on
+her standing figure, as you'd see her, with the cloth as it's drawn when she sets off. Of equals,
+she takes the one that she's been away from longest, and a run that she's turned back from isn't a
+visit. Her place is below the middle of the sheet's pegs.
 
-**A sheet is cover only if it's reachable and would hide at least 50% of her.** She never sets off
-for any other. She looks round on every tenth tick, which is six times a second, and stays put while
-her sheet is up and hides 75% of her. Below that she leaves if you're holding it, if some cover
-would hide 20 points more, or if it has hidden under 50% at six looks running. A look at 50% or more
-starts that count again, and so does arriving at a sheet. Whether she stays goes by what her sheet
-hides where she stands. If it has swung aside, it may still be the best cover, and then she runs to
-it. Once she's running, she chooses again only if that sheet falls or you take hold of it.
+She looks round six times a second, and stays put while her sheet is up and hides 75% of her where
+she stands. Below that she leaves if you're holding it, if some cover would hide 20 points more, or
+if it has hidden under 50% at six looks running. A look at 50% or more starts that count again, and
+so does arriving at a sheet. If her own sheet has swung aside, it may still be the best cover, and
+then she runs to it. Once she's running, she chooses again only if that sheet falls or you take hold
+of it.
 
-**She's found when she has to leave or choose again, and there's no cover.** She cheers for at least
-three seconds, and then until there's cover, which may be her old sheet. That counts as one find,
-even if it was the wind's doing. If a sheet is in the way of her face, she ducks under its line and
-cheers in front of it. She ducks back before she runs, so her reach is still counted from where she
-was found.
+She's *found* when she has to leave or choose again, and there's no cover. She cheers for at least
+three seconds, and then until there's cover, which may be her old sheet. That's one find, even if it
+was the wind's doing. Her face shows within a second, since she ducks under the line of any sheet
+that's in its way. She ducks back before she runs, so her reach is counted from where she was found.
 
-- Proved: she's never still hiding after six looks running with under half of her hidden, never
-  becomes found while there's cover, and sets off only for a sheet that would hide at least half.
-- Proved: at each look she stays, runs, turns back or is found just as these rules say, going by her
-  figures for cover and distance. Between looks she makes no choice. A run ends only when she's at
-  her place behind that sheet, as it's pegged then. Once found, she stays so for three seconds.
-- Proved: those figures are taken afresh at each look, from where she stands, and from the sheets,
-  the pegs and your hand as they are then. She remembers the sheet that she's behind as her latest,
-  and keeps her memory of the rest.
-- Only tested: that the figures are right, which the proofs take on trust. Cover is compared with
-  the drawn cloth, and distance with a search of every gap, on both layouts. That her place is
-  below the middle of the pegs, her getting there on foot, and the words that the page has for her
-  and her cover are only tested too. So is her face showing within a second of her being found.
+While she hides, she shows only as a bulge in the cloth. A print fades where she stretches it, so
+that her head and hands read in every fabric. She has seven shapes. Behind a sheet on one peg or on
+two neighboring pegs, she makes four others that keep her arms in, each with its own caption.
 
-**A sheet stays up as long as one peg holds it.**
+### A sheet stays up as long as one peg holds it
 
-- Proved: a sheet counts as up just when a peg holds it, on its card too. Each tick ends with every
-  cloth pinned to its own line at every peg that holds. No tick moves a peg, and nor does a frame in
-  which you do nothing, so wind and weight can't.
-- Proved: apart from folding or hanging out, a peg goes in or out just when you use its checkbox,
-  pick it with a press, or drag past it from another peg. A drag does to each peg what it did to the
-  first. A press or a drag has to come within 17 cm, at the front line's scale. Tugging, lifting and
-  wringing never move a peg.
-- Only tested: the pegs' even spacing on the line that's drawn, that the rest of the cloth hangs
-  from them, and that it falls when the last one goes.
+Apart from folding and hanging out, a peg goes in or out just when you use its checkbox, pick it
+with a press, or drag past it from another peg. A drag does to each peg what it did to the first.
+Wind, weight, tugging, lifting and wringing never move one.
 
-**A press picks what you see under it.** It picks a peg first, then the basket, and then the sheet
-whose cloth or check is in view there. With Fold chosen, a check in view comes before a peg. Only
-another sheet, its check or the basket hides a check, so a peg or a line across it doesn't. Where no
-sheet shows, a press that comes within 9 cm of one still takes it.
+A sheet with no peg is *loose*, and no wind takes it out of the picture for good. It glides back to
+the part of the yard that every screen shows, so opening Sheets or resizing the window can't lose
+it. From five seconds after it was last held or pegged, all of its check and at least nine tenths of
+its cloth are in the picture, though other things may stand in front.
 
-- Proved: a press anywhere in the space that the basket and a full pile take up picks the basket,
-  unless it picks a peg. Elsewhere, a press on the sheet that's found to be in view picks that sheet
-  or a peg, and never a peg if it's on that sheet's check with Fold chosen.
-- Only tested: finding which sheet or check is in view, which is compared with the drawn pixels in
-  random tangles on both layouts. So are that a press on a peg does pick it, the near miss, and
-  turning a pixel into a place in the yard.
+### A press picks what you see under it
 
-**Only what a press would pick lights up.** The basket is lit just while the mouse is over the space
-that it and a full pile take up, whether or not you're carrying a sheet. That holds when the yard
-moves under a mouse that's at rest, too. A finger lights nothing.
+It picks the first of these that's there. Distances are at the front line's scale.
 
-- Only tested: the basket's light, the pegs' lights and the cursor, with each tool.
+1. With Fold chosen, it picks a sheet whose check is in view. Only another sheet, its check or the
+   basket hides a check, so a peg or a line across it doesn't.
+2. It picks a peg or a ring within 17 cm, which is also how near a drag has to pass.
+3. It picks the basket if it's *over the basket*, which means anywhere in the space that the basket
+   and a full pile take up.
+4. It picks the sheet whose cloth or check is in view.
+5. Where no sheet shows, it picks one that's within 9 cm.
 
-**No wind takes a loose sheet out of the picture for good.** Five seconds after it was last held or
-pegged, and from then on, all of its check and at least nine tenths of its cloth are in the picture.
-It glides back to the part of the yard that every screen shows, so opening Sheets or resizing the
-window can't lose it, and a turn of the screen puts it there at once. Other things may still stand
-in front of it.
+A press goes through the child, the posts, the long grass and a sheet that's flying to the basket.
 
-- Only tested: all of that, and that it gets there without a jump, for each sheet on both layouts,
-  in random winds, with its pegs pulled in any order, and after being hauled about.
+Only what a press would pick lights up. The basket is lit just while the mouse is over it, whether
+or not you're carrying a sheet, and even if the yard moves under a mouse that's at rest. A finger
+lights nothing.
 
-**Every sheet is in just one place: on its line, loose, or in the basket.** Only a sheet with no
-drops can be folded. It loses its pegs and its rings, and counts as in the basket at once, on top of
-the pile. Nothing can peg, lift, tug or wring it there, and she treats it as one that has fallen.
-Hanging it out puts it back in its own place on four pegs, and leaves the rest of the pile in order.
-Either one lets go of whatever you held, changes no count of water, and moves no other sheet's pegs.
+### Only a dry sheet goes in the basket, and the day ends when all seven are in
 
-**A wet sheet is refused,** and the caption says how many drops it had, for three seconds or until
-it's dry. It drops if you were carrying it, which means holding it loose with the pointer. Nothing
-else changes, so a sheet that a button holds stays held, as it does if you press an empty basket. A
-carry that's interrupted, as by leaving the window, folds nothing.
+Every sheet is in just one place: on its line, loose, or in the basket. It goes in when it has no
+drops and you use its button, pick it with Fold, or carry it and let go over the basket. *Carrying*
+means holding it loose with the pointer, and a carry that's interrupted, as by leaving the window,
+folds nothing. The sheet loses its pegs and its rings, and counts as on top of the pile at once.
+Nothing can peg, lift, tug or wring it there, and she treats it as one that has fallen.
 
-- Proved: after every frame, a sheet in the basket has no drop and no peg, and isn't in your hand.
-  She never sets off for one, and no look leaves her behind one or running to one.
-- Proved: a sheet goes in just when it's dry and you use its button, pick it with the Fold tool, or
-  carry it and let go over the basket. It comes out just when you use its button, or press the
-  basket while it's on top. The other sheets keep their order and their pegs. Both let go of what
-  you held, and no command changes the water or her memory.
-- Proved: a refusal changes no sheet, and records how many drops were left. It lets go only if you
-  were carrying that sheet.
-- Proved: the caption gives the latest refusal just while that's under 180 ticks old and its sheet's
-  card shows a drop. Otherwise it's about her.
-- Only tested: which holds count as carrying, the caption's words, the green check, the rings going,
-  the keyboard's focus, that a sheet hung out is spread in its own place, and that a folded one
-  flies to the basket within a second and shows there in its order.
+Hanging a sheet out puts it back in its own place on four pegs, and leaves the rest of the pile in
+order. Folding and hanging out both let go of whatever you held, change no count of water, and move
+no other sheet's pegs.
 
-**The day ends when all seven are in the basket.** The ending waits until she's found, which is by
-her next look, so that it counts that find. It gives the time played until the last fold, rounded
-down to a second. That's the yard's own time, which stops while the tab is hidden, and runs slow
-under 15 frames a second. Hanging a sheet out takes the ending away until all are in again, and a
-fresh wash starts the time afresh. While the ending shows, the goal says "That's the washing done.",
-and "Another wash" starts over.
+A wet sheet is refused, and the caption says how many drops it had, for three seconds or until it's
+dry. It drops if you were carrying it. Nothing else changes, so a sheet that a button holds stays
+held, as it does if you press an empty basket.
 
-- Proved: there's an ending just when all are in and she's found. Its time is the ticks until the
-  last fold, in whole seconds.
-- Only tested: that ticks keep pace with the clock, the number of finds that the ending gives, its
-  words, the goal, and that it comes by her next look.
+With all seven in, the ending comes once she's found, which is by her next look, and it counts that
+find. It gives the time played until the last fold, rounded down to a second. That's the yard's own
+time, which stops while the tab is hidden. While the ending shows, the goal says "That's the washing
+done.", and "Another wash" starts over. Hanging a sheet out takes the ending away until all are in
+again. A fresh wash starts the time afresh, and keeps the wind, the tool, the sound and Sheets.
 
-**The basket is always in view,** at least 40 pixels wide, and clear of the words, the pegs and the
-sheets at rest on their lines. It stands beside the front line's left post, or in front of that
-where the screen has no room. It's never cover, and never hides her face. Its count is on the grass
-to its right, clear of the wicker, the pile and those sheets.
+### A turn of the screen carries on the same day
 
-- Only tested: its place and size, and its count's place, on the same screens as the words below,
-  and that it's clear of her face while she's behind a line. In front of them she's painted over it.
-  The wicker, and the fabrics in the pile, were checked by eye.
-
-**Half a second after the window last changed, the layout is the one that fits it.** That's three
-lines when the window's width is under four fifths of its height, and otherwise two. Opening or
-shutting Sheets never changes it, and a new size that calls for the same layout only rescales the
+The wash hangs on three lines when the window's width is under four fifths of its height, and
+otherwise on two. It has the layout that fits by half a second after the window last changed.
+Opening or shutting Sheets never changes that, and a new size with the same layout only rescales the
 yard.
 
-**A turn of the screen carries on the same day,** with the same time, wind, tool and sound. Each
-fabric jumps to its place in the other layout, with its water, its pegs and its puddles, and the
-cards take that layout's order. A loose sheet lies below its new place, wherever you'd left it, and
-the pile keeps its order. If she's behind a sheet she goes with it, and if she's running to one she
-lands behind it. If she's been found, she cheers on at the sheet that she was nearest to. The move
-lets go of whatever you held in the yard, and a pointer that's still down does nothing there until
-you press again. After it, a press picks what's drawn under it. A held wind slider stays held, and
-the cards needn't scroll to the one that has the focus.
+A turn keeps the time, the wind, the tool and the sound. Each fabric jumps to its place in the other
+layout with its water, its pegs and its puddles, and the cards take that layout's order. The pile
+keeps its order. A loose sheet is in the picture at once, below its new place, wherever you'd left
+it. She goes with the sheet that she's behind, lands behind the one that she's running to, or cheers
+on at the one that she was nearest to.
 
-- Proved: the layout that's chosen for a size has three lines just when the rule says so.
-- Proved: each fabric gets its own place in the new layout, and any pegs that it has pin it there.
-  It keeps the same water in each patch, the same pegs and the same layer of the pile. The three
-  counts and the yard's time are unchanged. Your hand is empty, and a drag along the pegs is over.
-- Proved: she's hiding, running or found as she was. If she has a sheet, it's the same fabric, and
-  she's at her place behind it. She keeps her memory of each fabric, her count of finds and of looks
-  in plain view, and the time that she's cheered for.
-- Only tested: that the page follows the window within half a second, that a press then picks what's
-  drawn, the pointer that's still down, the controls, and the cards' order and focus. So are the
-  cloth's shape after a move, where a loose sheet lies, the puddles, a refusal's caption, and where
-  she cheers. The half second is on the tests' own clock, and a slow device can take longer.
-- Not tested: that the pointer is ignored between a turn and the next frame, which the test browser
-  leaves no room for.
+A turn lets go of whatever you held in the yard, and a pointer that's still down does nothing there
+until you press again. A held wind slider stays held, and the cards needn't scroll to the one that
+has the focus.
 
-**She shows only as a bulge in the cloth,** while she hides. A print fades where she stretches it,
-so that her head and hands read in every fabric. Behind a sheet on one peg, or on two neighboring
-pegs, she makes four shapes that keep her arms in, each with its own caption, in place of her usual
-seven.
+### The washing stays in view
 
-- Only tested: that she pushes out and shows in each of the seven sheets on both layouts, and from
-  the middle of one shows in no other, and that her head and hands are shaded in each fabric much as
-  in the linen. Also that she goes through her shapes, and that on the two-line layout a sheet on
-  either line is painted over her. In still air, no arm shows beside a sheet on one peg while its
-  card says that it hides all of her, or on two neighboring pegs while it says 96% or more.
+From 360 by 550 upright and 740 by 360 sideways, at the browser's usual text size, the title, the
+ledger and the ending cover no peg and no sheet at rest on its line, with Sheets open or shut. They
+shrink to fit the sky, and on a narrow screen the ending takes the title's place. On a low screen
+the cards go beside the yard, so that the three counts never scroll away. The goal shows on every
+screen, though on a small one it gives way while Sheets is open.
 
-**The words keep off the washing.** From 360 by 550 upright and 740 by 360 sideways, at the
-browser's usual text size, the title, the ledger and the ending cover no peg and no sheet at rest on
-its line, with Sheets open or shut. They shrink to fit the sky, and on a narrow screen the ending
-takes the title's place. On a low screen the cards go beside the yard, so that the three counts
-never scroll away. The goal shows on every screen, though on a small one it gives way while Sheets
-is open. Smaller screens and larger text aren't promised.
+The basket is always in view, at least 40 pixels wide, and clear of the words, the pegs and the
+sheets at rest on their lines. It stands beside the front line's left post, or in front of that
+where there's no room. It's never cover, and never hides her face. Its count is on the grass to its
+right, clear of the wicker, the pile and those sheets.
 
-- Only tested: all of that, on over a hundred sizes of screen, with either layout on each. That the
-  goal stands out from the trees was checked by eye.
-
-**A restart of the browser's graphics changes nothing.** Within a second of the browser giving the
-picture back, the yard looks as it would have, with the same day going on.
-
-- Only tested: a script crashes Chromium's GPU process, and also blanks each canvas in turn. It
-  compares the picture and the words with those of the same play, undisturbed.
-
-The proofs don't rule out a crash. Indexes, overflow and `require` lines are checked as the page
-runs, and a test of rough, random play looks for failures. Fluttering, clinging, sagging and the
-drawing of the cloth are only tested. The scenery was checked by eye. Tests run the sounds, but
-nobody has listened to them.
+If the browser restarts its graphics, the same day goes on. Within a second of the picture coming
+back, the yard looks as it would have.
 
 ## Limits
 
-- She looks round six times a second, so she may miss a brief tap.
-- She doesn't choose again in mid-run just because her sheet gets worse.
+- She may miss a brief tap between looks, and doesn't choose again in mid-run just because her sheet
+  gets worse.
 - The gaps are those of the fully pegged wash. So she goes round a sheet that's down, and through
   one that dangles in a gap.
-- Cover is measured on her standing figure, without pigtails or outstretched arms. So a hand can
-  show while a card says 100%, beside a sheet that's blown or pulled aside, or on three pegs even in
-  still air.
+- The layouts have different distances, so a turn can change which sheets she can reach.
+- Cover is measured without her pigtails or outstretched arms. So a hand can show while a card says
+  100%, beside a sheet that's blown or pulled aside, or on three pegs even in still air.
 - A wet sheet on the grass dries very slowly, and can't be wrung, until it's pegged up again.
-- A slow device slows the yard and its clock, and so every time that's given above.
-- A double click is two presses. A sheet that's flying to the basket is already in it, so the second
-  press picks whatever was behind it.
-- A press goes through the child, the posts and the long grass, to whatever is behind them.
 - A loose sheet can land behind the basket or its count, mostly on a phone, where they're in front
   of the line. A front sheet can hide the check on one that's on the grass behind.
-- The layouts have different distances, so a turn can change which sheets she can reach.
 - A carried sheet stays at its own line's depth and between its posts, so it may stop short of the
-  basket. It's the pointer that has to be over the basket, which lights up for a mouse.
+  basket. It's the pointer that has to be over the basket.
+- A double click is two presses, so after a fold the second picks whatever was behind that sheet.
 - The keyboard has no sideways tug. Only the pointer can pull a sheet aside or carry one off.
 - Cloth doesn't collide. It passes through itself, other sheets and the posts, and where two sheets
   overlap, one is painted wholly over the other.
+- Under 15 frames a second the yard and its clock run slow, and so does every time given here.
+- Smaller screens and larger text aren't promised.
+
+## What is proved
+
+The yard moves in *ticks*, sixty to the second, and she looks round on every tenth. A *command* is
+one thing that you do, such as a press, a drag or a card's button. A *frame* carries out the waiting
+commands, runs the ticks that are due, and draws the result. Each proof is about one tick, command
+or turn of the screen, unless it names a frame.
+
+- **Water.** No tick, command, turn or frame makes or loses a drop, or puts one back in a cloth. No
+  count is negative, each card's count is its own sheet's, and the three totals are the sums over
+  the sheets. Drops seep and drip only as the rule says. Only the sheet that's being wrung is
+  squeezed, and only the Wring tool or a Wring button begins that.
+- **The child.** At each look she stays, runs, turns back or is found just as the rule says, going
+  by her figures for cover and distance. Those are taken afresh, from where she stands and from the
+  yard as it is then. She makes no choice between looks, is never still hiding after six looks
+  running at under 50%, and never becomes found while there's cover. A run ends only at her place
+  behind that sheet, and a find lasts at least three seconds. She remembers the sheet that she's
+  behind as her latest, and keeps her memory of the rest.
+- **Pegs.** A sheet counts as up just when a peg holds it, on its card too. Each tick ends with the
+  cloth pinned to its own line at every peg that holds. A command moves a peg just as the rule says,
+  and a press or a drag has to come within 17 cm of it. No tick moves one, and nor does a frame in
+  which you do nothing.
+- **Presses.** A press over the basket picks the basket, unless it picks a peg. Elsewhere, a press
+  on the sheet that's found to be in view picks that sheet or a peg, and never a peg if it's on that
+  sheet's check with Fold chosen.
+- **The basket.** A sheet goes in, comes out or is refused just when the rule says. Each of those
+  does what the rule says to the pile, the pegs and your hand, and leaves the water and the child
+  alone. After every frame, a sheet in the basket has no drop and no peg, and isn't in your hand.
+  She never sets off for one, and no look leaves her behind one or running to one. The caption gives
+  the latest refusal just while that's under 180 ticks old and its card shows a drop. There's an
+  ending just when all are in and she's found, and it's timed to the last fold, in whole seconds.
+- **A turn.** The layout that's chosen for a size has three lines just when the rule says so. Each
+  fabric gets its own place, pinned by any pegs that it has, and keeps its water patch by patch, its
+  pegs and its layer of the pile. The time is unchanged, and your hand is empty. She's hiding,
+  running or found as she was, at her place behind the same fabric if she has one. She keeps her
+  memory, her counts of finds and of looks in plain view, and the time that she's cheered for.
+
+The proofs don't rule out a crash. Indexes, overflow and `require` lines are checked as the page
+runs, and a test of rough, random play looks for failures.
+
+## What is only tested
+
+Everything else is only tested, including these things that the proofs take on trust.
+
+- **The page.** Tests check that a frame does its three jobs and nothing else, that ticks keep pace
+  with the clock, that each control sends the right command, and that the page shows the right
+  figures and words.
+- **Water and cloth.** Tests check that a wash has 10,000 drops, that water moves at all and how
+  fast, and where it's seen. They cover the pegs' spacing, and how cloth hangs, flutters, clings and
+  falls. A loose sheet's glide into sight is tried in random winds, hauls and orders of pegs.
+- **The child.** Her figures for cover are compared with the drawn cloth, and those for distance
+  with a search of every gap. Tests also cover her place, her running, her face and her bulge. In
+  still air, no arm shows beside a sheet on one peg whose card says that it hides all of her, or on
+  two neighboring pegs at 96% or more.
+- **Presses.** Finding the sheet or check that's in view is compared with the drawn pixels, in
+  random tangles. Tests also cover turning a pixel into a place, that a press on a peg does pick it,
+  the 9 cm, the lights and the cursor.
+- **The basket.** Tests cover which holds count as carrying, that a sheet stays held until the end
+  of a refused press, the check, the rings and the keyboard's focus. They check that a folded sheet
+  shows in the pile within a second, that one hung out is spread in its place, and the ending's
+  timing and number of finds.
+- **A turn.** Tests cover the half second, on their own clock, and that a press then picks what's
+  drawn. They also cover the pointer that's still down, the controls, the cards, the cloth's shape,
+  a loose sheet, the puddles, a refusal's caption and where she cheers.
+- **The view.** The words and the basket are measured on over a hundred sizes of screen. A script
+  crashes Chromium's GPU process, blanks each canvas, and compares the result with undisturbed play.
+
+The scenery, the wicker, the fabrics in the pile and the goal against the trees were only checked by
+eye. Tests run the sounds, but nobody has listened to them. No test checks that the pointer is
+ignored between a turn and the next frame, since the test browser leaves no room for that.
 
 ## The code
 
-    stet run --watch                  # serves the page, and needs Node 22.15 or later
     stet prove --thorough
     stet test --thorough --scripts    # the page tests need Chromium, and test/ needs Python too
     stet release                      # writes the site to site/dist
 
 | In site/src | What's there |
 |-|-|
-| rules/ | The three rules, in whole numbers |
-| yard/ | Cloth, lines, wind, drying, the basket and your hand |
+| rules/ | The brief's three rules, in whole numbers |
+| yard/ | Cloth, lines, wind, drying, the basket, your hand and what a press picks |
 | child/ | Her cover, paths, poses and bulge, and how she shows herself |
 | picture/ | Turning cloth into pixels |
 | paint/ | Painting the canvas |
 | engine.stet | The way in to the first four, which run as Wasm |
 | The rest | The views, the frame loop, the pointer and the sound |
+
+Tests sit beside the code that they're about, and those that open the page are directly in site/src.
+They share helpers.tests, and the rest share yard/helpers.tests.
 
 The page uses Stet's look and icons. It leaves extra/data_table, because the sheets' cards are seven
 groups of controls in a strip, with nothing to sort or filter, and seven rows would crowd out the

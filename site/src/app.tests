@@ -1,5 +1,8 @@
-import test_tabs { css, open_blank_tab, wait }
-import ./helpers { color_of, counts, is_grass, is_on_screen, is_washing_clear, open_yard, screens }
+import test_tabs { css, open_blank_tab, role, wait }
+import ./helpers {
+  basket_count, color_of, counts, is_grass, is_on_screen, is_washing_clear, open_yard, screens,
+  wring_dry,
+}
 import ./yard/plan
 
 with test_tabs
@@ -126,4 +129,22 @@ test "the air starts still for someone who asks for less motion" {
   tab.set_reduced_motion(is_reduced)
   tab.visit("/")
   expect tab.value("Wind") == if is_reduced { "0" } else { "40" }
+}
+
+test "the example in README.md takes the daisies from wet to the basket" {
+  set_time_limit(3m)
+  tab = open_yard(wind: 40)
+  tab.click("Sheets")
+  expect tab.texts(css(".fabric-daisies h2")) == ["Yellow daisies"]
+  tab.click("Fold the yellow daisies")
+  wait(200ms)
+  expect tab.has_text(role(:status), "Not yet") and basket_count(tab) == "0 of 7"
+
+  started = Clock.monotonic()
+  wring_dry(tab, :daisies)
+  expect Clock.monotonic() - started < 12s
+  tab.click("Fold the yellow daisies")
+  wait(1s)
+  expect basket_count(tab) == "1 of 7"
+  expect tab.texts(css(".fabric-daisies .cover")) == ["In the basket"]
 }
